@@ -1,11 +1,23 @@
 // Finds every sufficiently similar pair between two collections of tag sets.
+//
+//     jobs = TagSets<Text>.of([["go", "sql", "docker"]])
+//     profiles = TagSets<Text>.of([["figma"], ["sql", "go"]])
+//     matches = Index(profiles, Threshold.percent(60)).all_matches(jobs)
+//
+// A pair's similarity is the number of tags that both sets have, divided by the number that either
+// has. That's also known as the Jaccard index.
 
 pub module
 
+import ./src/index
+import ./src/matches
 import ./src/tag_sets
 import ./src/threshold
 
-pub type Threshold = threshold.Threshold
-pub type BadThreshold = threshold.BadThreshold
 pub type TagSets<Tag: Key + Copy> = tag_sets.TagSets<Tag>
+pub type Threshold = threshold.Threshold
+pub type Index<Tag: Key + Copy> = index.Index<Tag>
+pub type Match = matches.Match
+
 pub type Full = tag_sets.Full
+pub type BadThreshold = threshold.BadThreshold

@@ -1,0 +1,76 @@
+import ./src/plain { plain_matches, related_sets }
+
+fn check(jobs: [List<Int>], profiles: [List<Int>], numerator: Int, denominator: Int) {
+  index = Index(TagSets<Int>.of(profiles), Threshold(numerator, denominator))
+  expected = plain_matches(jobs, profiles, numerator, denominator)
+  expect index.all_matches(TagSets<Int>.of(jobs)) == expected
+}
+
+test "matches come by job, then best first, and then by profile" {
+  jobs = TagSets<Text>.of([["go", "sql", "docker"], ["cobol"], ["figma", "css"]])
+  profiles = TagSets<Text>.of([["figma"], ["sql", "go"], ["docker", "go", "sql"], ["go", "docker"]])
+  expect Index(profiles, Threshold.percent(50)).all_matches(jobs) == [
+    Match { job: 0, profile: 2, shared: 3, combined: 3 },
+    Match { job: 0, profile: 1, shared: 2, combined: 3 },
+    Match { job: 0, profile: 3, shared: 2, combined: 3 },
+    Match { job: 2, profile: 0, shared: 1, combined: 2 },
+  ]
+}
+
+test "two thirds reaches 2/3, but not the next number up" {
+  jobs = TagSets<Int>.of([[1, 2, 3]])
+  profiles = TagSets<Int>.of([[1, 2]])
+  whole = 1_000_000_000_000_000_000
+  expect Index(profiles, Threshold(2, 3)).all_matches(jobs).size == 1
+  expect Index(profiles, Threshold(666_666_666_666_666_666, whole)).all_matches(jobs).size == 1
+  expect Index(profiles, Threshold(666_666_666_666_666_667, whole)).all_matches(jobs).size == 0
+}
+
+test "empty sets and empty collections match nothing" {
+  index = Index(TagSets<Int>.of(each([], [[]], [[], [1]])), Threshold(1, 100))
+  expect index.all_matches(TagSets<Int>.of(each([], [[]], [[2], []]))).is_empty()
+}
+
+test "tags can be borrowed from the text that they're in" {
+  text = "go,sql\nsql,go,c"
+  var sets = TagSets<Str>.new()
+  for line in text.lines() { sets.add(line.split(',').list()) }
+  expect Index(sets, Threshold(2, 3)).all_matches(sets).size == 4
+}
+
+test "every pair of sets of up to 6 tags, at every threshold that tells them apart" {
+  subsets = List.filled_by(64, bits => [0, 1, 2, 3, 4, 5].filter(tag => ((bits >> tag) & 1) == 1))
+  denominator = each(4, 5, 6)
+  check(subsets, subsets, each(1..=denominator), denominator)
+}
+
+type Percent = Int where 1 <= it <= 100
+type FewTags = Int where 0 <= it < 8
+
+test "it agrees with the plain version on any sets" (
+  jobs: List<List<FewTags>>,
+  profiles: List<List<FewTags>>,
+  percent: Percent,
+) {
+  as_jobs = jobs.map(tags => tags.map(tag => Int(tag)))
+  check(as_jobs, profiles.map(tags => tags.map(tag => Int(tag))), percent, 100)
+}
+
+test "it agrees with the plain version on sets that are alike" (seed: u32, percent: Percent) {
+  (jobs, profiles) = related_sets(seed, 8, 40, 400)
+  check(jobs, profiles, percent, 100)
+}
+
+test "it agrees with the plain version on sets that are too large for a sketch" {
+  (jobs, profiles) = related_sets(each(1, 2), 4, 1500, 5000)
+  check(jobs, profiles, each(1, 30, 60, 90), 100)
+}
+
+test "a pair is found when its first shared tag is past the last position that a sketch holds" {
+  // The 300 tags that they share are the commonest, and make them exactly 1/3 similar.
+  shared = List.filled_by(300, n => n)
+  job = shared + List.filled_by(300, n => 1000 + n)
+  profile = shared + List.filled_by(300, n => 2000 + n)
+  check([job], [profile, shared], 1, 3)
+  check([job], [profile, shared], 334, 1000)
+}

@@ -1,0 +1,23 @@
+// Ties the steps together: rank the tags, index the profiles' prefixes, and search for the jobs.
+
+import ./matches { Match }
+import ./ranking { Ranking }
+import ./search { Catalog }
+import ./tag_sets { TagSets }
+import ./threshold { Threshold }
+
+// Profiles that are ready to be matched with any number of jobs, at one threshold. It has its own
+// copy of what it needs, so later changes to the profiles don't reach it.
+pub type Index<Tag: Key + Copy> { ranking: Ranking<Tag>, catalog: Catalog }
+
+pub fn Index.new(profiles: TagSets<Tag>, threshold: Threshold) -> Index<Tag> {
+  ranking = Ranking(profiles)
+  catalog = Catalog(ranking.apply(profiles), ranking.rank_count(), threshold)
+  Index { ranking, catalog }
+}
+
+// Returns every qualifying pair. They're in order of job, then from most to least similar, and then
+// in order of profile.
+pub fn Index.all_matches(self, jobs: TagSets<Tag>) -> List<Match> {
+  @catalog.search(@ranking.apply(jobs))
+}

@@ -1,0 +1,65 @@
+// The plain version, which compares every pair. It's written from the spec, and calls nothing of
+// the package's. Also some inputs to try it on.
+
+import random
+import ./matches { Match }
+
+pub fn plain_matches(
+  jobs: [List<Int>],
+  profiles: [List<Int>],
+  numerator: Int,
+  denominator: Int,
+) -> List<Match> {
+  profile_sets = profiles.map(tags => Set.of(tags))
+  var all = List<Match>()
+  for job, tags in jobs {
+    job_set = Set.of(tags)
+    var found = List<Match>()
+    for profile, profile_set in profile_sets {
+      shared = u32(job_set.count(tag => profile_set.has(tag)))
+      combined = u32(profile_set.size + job_set.count(tag => not profile_set.has(tag)))
+      if combined > 0 and i128(shared) * denominator >= i128(combined) * numerator {
+        found.push(Match { job: u32(job), profile: u32(profile), shared, combined })
+      }
+    }
+
+    // The sort is stable, so ties stay in order of profile.
+    found.sort_with((a, b) => Int(a.shared) * b.combined > Int(b.shared) * a.combined)
+    all.append(found)
+  }
+
+  all
+}
+
+// Returns sets that are each a few changes away from one of `bases`, so that many pairs are close
+// to any threshold. Tags are below `tag_count`.
+pub fn variations(
+  edit rng: random.Rng,
+  bases: [List<Int>],
+  count: Int,
+  tag_count: Int,
+) -> List<List<Int>> {
+  List.filled_by(count, _ => {
+    base = bases[rng.below(bases.size)]
+    change = rng.float() * rng.float()
+    var tags = base.filter(_ => not rng.chance(change))
+    for _ in base {
+      if rng.chance(change) { tags.push(rng.below(tag_count)) }
+    }
+
+    tags
+  })
+}
+
+// Returns jobs and profiles that resemble each other, with about `size` tags at most.
+pub fn related_sets(
+  seed: Int,
+  count: Int,
+  size: Int,
+  tag_count: Int,
+) -> (List<List<Int>>, List<List<Int>>) {
+  var rng = random.new(seed)
+  bases = List.filled_by(3, _ => List.filled_by(1 + rng.below(size), _ => rng.below(tag_count)))
+  jobs = variations(edit rng, bases, count, tag_count)
+  (jobs, variations(edit rng, bases, 3 * count, tag_count))
+}
