@@ -1,9 +1,13 @@
-import ./src/plain { plain_matches, related_sets }
+import ./src/plain { first_of_each_job, plain_matches, related_sets }
 
 fn check(jobs: [List<Int>], profiles: [List<Int>], numerator: Int, denominator: Int) {
   index = Index(TagSets<Int>.of(profiles), Threshold(numerator, denominator))
   expected = plain_matches(jobs, profiles, numerator, denominator)
-  expect index.all_matches(TagSets<Int>.of(jobs)) == expected
+  job_sets = TagSets<Int>.of(jobs)
+  expect index.all_matches(job_sets) == expected
+  for limit in [0, 1, 2, 5] {
+    expect index.best_matches(job_sets, limit) == first_of_each_job(expected, limit)
+  }
 }
 
 test "matches come by job, then best first, and then by profile" {
@@ -14,6 +18,16 @@ test "matches come by job, then best first, and then by profile" {
     Match { job: 0, profile: 1, shared: 2, combined: 3 },
     Match { job: 0, profile: 3, shared: 2, combined: 3 },
     Match { job: 2, profile: 0, shared: 1, combined: 2 },
+  ]
+}
+
+test "the best few are the most similar, and a tie goes to the earlier profile" {
+  jobs = TagSets<Int>.of([[1, 2, 3], [4]])
+  profiles = TagSets<Int>.of([[1], [2, 3], [1, 2], [1, 2, 3], [4, 5]])
+  expect Index(profiles, Threshold(1, 3)).best_matches(jobs, 2) == [
+    Match { job: 0, profile: 3, shared: 3, combined: 3 },
+    Match { job: 0, profile: 1, shared: 2, combined: 3 },
+    Match { job: 1, profile: 4, shared: 1, combined: 2 },
   ]
 }
 

@@ -4,7 +4,7 @@ import ./matches { Match }
 import ./ranking { Ranking }
 import ./search { Catalog }
 import ./tag_sets { TagSets }
-import ./threshold { Threshold }
+import ./threshold { Threshold, max_count }
 
 // Profiles that are ready to be matched with any number of jobs, at one threshold. It has its own
 // copy of what it needs, so later changes to the profiles don't reach it.
@@ -18,6 +18,11 @@ pub fn Index.new(profiles: TagSets<Tag>, threshold: Threshold) -> Index<Tag> {
 
 // Returns every qualifying pair. They're in order of job, then from most to least similar, and then
 // in order of profile.
-pub fn Index.all_matches(self, jobs: TagSets<Tag>) -> List<Match> {
-  @catalog.search(@ranking.apply(jobs))
+pub fn Index.all_matches(self, jobs: TagSets<Tag>) -> List<Match> { @best_matches(jobs, max_count) }
+
+// Returns the first `limit` of each job's matches, in the same order as `all_matches`. The others
+// are never stored, and most are never found.
+pub fn Index.best_matches(self, jobs: TagSets<Tag>, limit: Size) -> List<Match> {
+  if limit == 0 { return [] }
+  @catalog.search(@ranking.apply(jobs), limit)
 }

@@ -31,6 +31,10 @@ pub fn plain_matches(
   all
 }
 
+pub fn first_of_each_job(all: [Match], limit: Int) -> List<Match> {
+  all.chunks_by(found => found.job).flat_map(matches => matches.first_items(limit).list())
+}
+
 // Returns sets that are each a few changes away from one of `bases`, so that many pairs are close
 // to any threshold. Tags are below `tag_count`.
 pub fn variations(

@@ -4,14 +4,18 @@
 // only counts under the first. So no pair is found twice, nothing has to remember the pairs that it
 // has seen, and the filters may assume that none of the earlier tags are shared.
 
-import ./matches { Match, is_better }
+import ./matches { Match }
 import ./postings { Bucket, Candidates, Postings, Shard }
 import ./ranking { RankedSets }
+import ./shortlist { Shortlist }
 import ./sketch { Sketch, least_missing, position_of, sketch_prefix }
 import ./threshold { Threshold }
 
 // The profiles, ready to be searched.
 internal type Catalog { threshold: Threshold, profiles: RankedSets, postings: Postings }
+
+// A job, as it looks up the tag at `position`.
+type Probe { job: u32, tags: [u32], position: Int, sketch: Sketch }
 
 internal fn Catalog.new(
   take profiles: RankedSets,
@@ -30,34 +34,55 @@ fn Catalog.candidates(self, job: [u32], position: Int) -> Candidates {
   @postings.candidates(job[position], smallest, largest)
 }
 
-internal fn Catalog.search(self, jobs: RankedSets) -> List<Match> {
-  var found = List<Match>(), sketches = List<Sketch>()
+// Returns up to `limit` matches for each job.
+internal fn Catalog.search(self, jobs: RankedSets, limit: Int) -> List<Match> {
+  var shortlist = Shortlist(limit), sketches = List<Sketch>()
   for number in 0..jobs.count() {
-    job = jobs.get(number)
-    first_match = found.size
-    sketch_prefix(job, @threshold.prefix_size(job.size), edit sketches)
+    tags = jobs.get(number)
+    sketch_prefix(tags, @threshold.prefix_size(tags.size), edit sketches)
     for position, sketch in sketches {
-      candidates = @candidates(job, position)
+      probe = Probe { job: u32(number), tags, position, sketch }
+      candidates = @candidates(tags, position)
       for bucket in candidates.buckets {
-        needed = @threshold.least_shared(job.size, bucket.set_size)
-        for at in bucket.start..bucket.end() {
-          other = candidates.shard.sketches[at]
-          if position_of(other) > bucket.set_size - needed { break }
-          if least_missing(sketch, other) > job.size - needed { continue }
-          if least_missing(other, sketch) > bucket.set_size - needed { continue }
-
-          profile = candidates.shard.profiles[at]
-          shared = verify(job, position, @profiles.get(profile), needed) else continue
-          combined = u32(job.size + bucket.set_size - shared)
-          found.push(Match { job: u32(number), profile, shared: u32(shared), combined })
-        }
+        @search_bucket(probe, candidates.shard, bucket, edit shortlist)
       }
     }
 
-    found[first_match..].sort_with(is_better)
+    shortlist.finish_job()
   }
 
-  found
+  shortlist.into_matches()
+}
+
+fn Catalog.search_bucket(
+  self,
+  probe: Probe,
+  shard: Shard,
+  bucket: Bucket,
+  edit shortlist: Shortlist,
+) {
+  needed = @threshold_now(shortlist).least_shared(probe.tags.size, bucket.set_size)
+  for at in bucket.start..bucket.end() {
+    other = shard.sketches[at]
+    if position_of(other) > bucket.set_size - needed { break }
+    if least_missing(probe.sketch, other) > probe.tags.size - needed { continue }
+    if least_missing(other, probe.sketch) > bucket.set_size - needed { continue }
+
+    profile = shard.profiles[at]
+    shared = verify(probe.tags, probe.position, @profiles.get(profile), needed) else continue
+    shortlist.offer(probe.match_with(profile, bucket.set_size, shared))
+  }
+}
+
+// Once a job has enough matches, the last of them sets a higher threshold for the rest.
+fn Catalog.threshold_now(self, shortlist: Shortlist) -> Threshold {
+  cutoff = shortlist.cutoff else return @threshold
+  Threshold(cutoff.shared, cutoff.combined) catch _ { panic("a match shares some of its tags") }
+}
+
+fn Probe.match_with(self, profile: u32, profile_size: Int, shared: Int) -> Match {
+  combined = @tags.size + profile_size - shared
+  Match { job: @job, profile, shared: u32(shared), combined: u32(combined) }
 }
 
 // Returns how many tags two ranked sets share, if that's at least `needed` and the first of them is

@@ -1,0 +1,54 @@
+// Collects matches a job at a time, and keeps the best few of each job's.
+
+import ./matches { Match, is_better }
+
+internal type Shortlist {
+  limit: Int where it > 0,
+  // The finished jobs' matches, and from `job_start` on, the current job's in no set order.
+  matches: List<Match> = [],
+  job_start: Int = 0,
+  // The last of the current job's best `limit`, when they were last sorted.
+  internal readonly cutoff: Match? = none,
+}
+
+internal fn Shortlist.new(limit: Int) -> Shortlist {
+  require limit > 0
+
+  Shortlist { limit }
+}
+
+// Returns false if the current job has enough matches that are better than this one.
+internal fn Shortlist.has_room_for(self, candidate: Match) -> Bool {
+  cutoff = @cutoff else return true
+  is_better(candidate, cutoff)
+}
+
+internal fn Shortlist.offer(edit self, candidate: Match) {
+  if not @has_room_for(candidate) { return }
+  @matches.push(candidate)
+
+  // The first cutoff is set as soon as it can be. Later ones wait for as many matches again, so
+  // that each sort is paid for.
+  surplus = @matches.size - @job_start - @limit
+  if surplus >= (if @cutoff is none { 0 } else { @limit }) {
+    @keep_best()
+    @cutoff = @matches.last()
+  }
+}
+
+// Puts the current job's matches in order, and starts on the next job.
+internal fn Shortlist.finish_job(edit self) {
+  @keep_best()
+  @job_start = @matches.size
+  @cutoff = none
+}
+
+internal fn Shortlist.into_matches(take self) -> List<Match> {
+  @finish_job()
+  @matches
+}
+
+fn Shortlist.keep_best(edit self) {
+  @matches[@job_start..].sort_with(is_better)
+  @matches.truncate(@job_start + min(@limit, @matches.size - @job_start))
+}
