@@ -113,4 +113,25 @@ internal fn Postings.candidates(self, rank: u32, smallest: Int, largest: Int) ->
   Candidates { shard, buckets: large_enough[..count] }
 }
 
+// The candidates are `count()` of their shard's entries in a row, from `start()` on.
+internal fn Candidates.start(self) -> Int {
+  if @buckets.is_empty() { 0 } else { @buckets[0].start }
+}
+
+internal fn Candidates.count(self) -> Int {
+  last = @buckets.last() else return 0
+  last.end() - @start()
+}
+
 internal fn Bucket.end(self) -> Int { @start + @count }
+
+// Returns the bucket's entries that are from `start` up to `end`, if there are any.
+internal fn Bucket.within(self, start: Int, end: Int) -> Bucket? {
+  first = max(@start, start)
+  count = min(@end(), end) - first
+  if count > 0 {
+    Bucket { start: first, count: u32(count), set_size: @set_size }
+  } else {
+    none
+  }
+}

@@ -4,12 +4,20 @@
 // only counts under the first. So no pair is found twice, nothing has to remember the pairs that it
 // has seen, and the filters may assume that none of the earlier tags are shared.
 
+import parallel
+import ./blocks { Piece, Plan }
 import ./matches { Match }
 import ./postings { Bucket, Candidates, Postings, Shard }
 import ./ranking { RankedSets }
-import ./shortlist { Shortlist }
+import ./shortlist { Shortlist, join_blocks }
 import ./sketch { Sketch, least_missing, position_of, sketch_prefix }
 import ./threshold { Threshold }
+
+// Costs are counted in candidates. Finding a tag's list takes about as long as sifting this many.
+const lookup_cost = 256
+
+// A smaller block wouldn't be worth giving to another thread.
+const default_block_cost = 1 << 16
 
 // The profiles, ready to be searched.
 internal type Catalog { threshold: Threshold, profiles: RankedSets, postings: Postings }
@@ -35,17 +43,50 @@ fn Catalog.candidates(self, job: [u32], position: Int) -> Candidates {
 }
 
 // Returns up to `limit` matches for each job.
-internal fn Catalog.search(self, jobs: RankedSets, limit: Int) -> List<Match> {
+internal fn Catalog.search(
+  self,
+  jobs: RankedSets,
+  limit: Int,
+  least_block_cost: Int = default_block_cost,
+) -> List<Match> {
+  costs = parallel.filled_by(jobs.count(), job => @cost(jobs.get(job)))
+  plan = Plan(costs, least_block_cost)
+  blocks = parallel.filled_by(plan.block_count(), block => {
+    @search_block(jobs, plan.pieces(block), limit)
+  })
+
+  join_blocks(blocks, limit)
+}
+
+// A job costs `lookup_cost` for each tag of its prefix, followed by 1 for each of that tag's
+// candidates. `search_block` has to count in the same way, to find a piece's candidates.
+fn Catalog.cost(self, job: [u32]) -> Int {
+  var cost = 0
+  for position in 0..@threshold.prefix_size(job.size) {
+    cost += lookup_cost + @candidates(job, position).count()
+  }
+
+  cost
+}
+
+fn Catalog.search_block(self, jobs: RankedSets, pieces: [Piece], limit: Int) -> List<Match> {
   var shortlist = Shortlist(limit), sketches = List<Sketch>()
-  for number in 0..jobs.count() {
-    tags = jobs.get(number)
+  for piece in pieces {
+    tags = jobs.get(piece.job)
     sketch_prefix(tags, @threshold.prefix_size(tags.size), edit sketches)
+
+    var cost = 0
     for position, sketch in sketches {
-      probe = Probe { job: u32(number), tags, position, sketch }
+      probe = Probe { job: u32(piece.job), tags, position, sketch }
       candidates = @candidates(tags, position)
+      cost += lookup_cost
+      offset = candidates.start() - cost
       for bucket in candidates.buckets {
-        @search_bucket(probe, candidates.shard, bucket, edit shortlist)
+        part = bucket.within(piece.start + offset, piece.end + offset) else continue
+        @search_bucket(probe, candidates.shard, part, edit shortlist)
       }
+
+      cost += candidates.count()
     }
 
     shortlist.finish_job()

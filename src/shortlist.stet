@@ -48,6 +48,29 @@ internal fn Shortlist.into_matches(take self) -> List<Match> {
   @matches
 }
 
+// Joins the blocks' finished shortlists, in order. A job that was cut up has some matches in each
+// of several neighboring blocks, and only those are sorted again.
+internal fn join_blocks(take blocks: List<List<Match>>, limit: Int) -> List<Match> {
+  var joined = Shortlist(limit)
+  joined.matches.reserve(blocks.sum(block => block.size))
+  for block in take blocks { joined.add_block(block) }
+  joined.into_matches()
+}
+
+// The block's last job becomes the current one, since the next block may have more for it.
+fn Shortlist.add_block(edit self, block: [Match]) {
+  current_job = @matches.last()?.job
+  continued = block.partition_point(found => found.job == current_job)
+  @matches.extend(block[..continued])
+  if continued == block.size { return }
+
+  @finish_job()
+  later = block[continued..]
+  last_job = later[later.size - 1].job
+  @job_start = @matches.size + later.partition_point(found => found.job < last_job)
+  @matches.extend(later)
+}
+
 fn Shortlist.keep_best(edit self) {
   @matches[@job_start..].sort_with(is_better)
   @matches.truncate(@job_start + min(@limit, @matches.size - @job_start))
