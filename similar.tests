@@ -88,3 +88,18 @@ test "a pair is found when its first shared tag is past the last position that a
   check([job], [profile, shared], 1, 3)
   check([job], [profile, shared], 334, 1000)
 }
+
+test "among crowds of ties, the earliest profiles win wherever they're found" {
+  // Each profile has two of the job's tags and one other, so all of them tie.
+  count = 90
+  shift = each(0..6)
+  profiles = List<List<Int>>.filled_by(count, n => {
+    pair = [[1, 2], [2, 3], [1, 3]][(n + shift) % 3]
+    [pair[0], pair[1], if (n + shift) % 2 == 0 { 100 + n } else { 4 }]
+  })
+
+  check([[1, 2, 3]], profiles, 1, 2)
+
+  // A better profile at the end of a run of ties still gets in.
+  check([[1, 2, 3]], profiles + [[1, 2, 3]], 1, 2)
+}

@@ -113,6 +113,13 @@ internal fn Postings.candidates(self, rank: u32, smallest: Int, largest: Int) ->
   Candidates { shard, buckets: large_enough[..count] }
 }
 
+// Returns where the entries with the same position as the one at `start` end, in a bucket that goes
+// on to `end`. Those are a *run*, and are in order of profile.
+internal fn Shard.end_of_run(self, start: Int, end: Int) -> Int {
+  position = position_of(@sketches[start])
+  start + @sketches[start..end].partition_point(sketch => position_of(sketch) == position)
+}
+
 // The candidates are `count()` of their shard's entries in a row, from `start()` on.
 internal fn Candidates.start(self) -> Int {
   if @buckets.is_empty() { 0 } else { @buckets[0].start }

@@ -10,7 +10,7 @@ import ./matches { Match }
 import ./postings { Bucket, Candidates, Postings, Shard }
 import ./ranking { RankedSets }
 import ./shortlist { Shortlist, join_blocks }
-import ./sketch { Sketch, least_missing, position_of, sketch_prefix }
+import ./sketch { Filter, Sketch, position_of, sketch_prefix }
 import ./threshold { Threshold }
 
 // Costs are counted in candidates. Finding a tag's list takes about as long as sifting this many.
@@ -102,16 +102,39 @@ fn Catalog.search_bucket(
   bucket: Bucket,
   edit shortlist: Shortlist,
 ) {
-  needed = @threshold_now(shortlist).least_shared(probe.tags.size, bucket.set_size)
-  for at in bucket.start..bucket.end() {
-    other = shard.sketches[at]
-    if position_of(other) > bucket.set_size - needed { break }
-    if least_missing(probe.sketch, other) > probe.tags.size - needed { continue }
-    if least_missing(other, probe.sketch) > bucket.set_size - needed { continue }
+  var at = bucket.start
+  while at < bucket.end() {
+    var needed = @threshold_now(shortlist).least_shared(probe.tags.size, bucket.set_size)
+    var end = bucket.end()
+    if needed > min(probe.tags.size - probe.position, bucket.set_size) { return }
+
+    // If this profile would tie with the cutoff and lose, then so would the rest of its run. They
+    // need one more shared tag, which spares a job from going through a crowd of equal profiles.
+    if shortlist.cutoff is not none {
+      if position_of(shard.sketches[at]) > bucket.set_size - needed { return }
+      if not shortlist.has_room_for(probe.match_with(shard.profiles[at], bucket.set_size, needed)) {
+        needed += 1
+        end = shard.end_of_run(at, end)
+      }
+    }
+
+    filter = Filter {
+      sketch: probe.sketch,
+      job_spare: probe.tags.size - needed,
+      profile_spare: bucket.set_size - needed,
+    }
+
+    at += filter.find(shard.sketches[at..end]) else {
+      at = end
+      continue
+    }
 
     profile = shard.profiles[at]
-    shared = verify(probe.tags, probe.position, @profiles.get(profile), needed) else continue
-    shortlist.offer(probe.match_with(profile, bucket.set_size, shared))
+    if verify(probe.tags, probe.position, @profiles.get(profile), needed) is some(shared) {
+      shortlist.offer(probe.match_with(profile, bucket.set_size, shared))
+    }
+
+    at += 1
   }
 }
 

@@ -33,6 +33,23 @@ internal fn position_of(sketch: Sketch) -> Int { Int(sketch >> tag_bits) }
 
 // Returns how many of one set's tags, at least, are missing from another. Both sketches have to be
 // of the first tag that the sets share, so that all the tags before it are missing.
-internal inline fn least_missing(sketch: Sketch, other: Sketch) -> Int {
+inline fn least_missing(sketch: Sketch, other: Sketch) -> Int {
   position_of(sketch) + (sketch & ~other & tag_mask).count_ones()
+}
+
+// A job's sketch, and how many tags it and a profile can each have that the other lacks.
+internal data Filter { sketch: Sketch, job_spare: Int, profile_spare: Int }
+
+// Returns the place of the first profile that might qualify. They have to be in order of position.
+internal fn Filter.find(self, profiles: [Sketch]) -> Int? {
+  if position_of(@sketch) > @job_spare { return none }
+  for at, profile in profiles {
+    if position_of(profile) > @profile_spare { break }
+    if least_missing(@sketch, profile) <= @job_spare
+        and least_missing(profile, @sketch) <= @profile_spare {
+      return at
+    }
+  }
+
+  none
 }
