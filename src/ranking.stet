@@ -45,3 +45,11 @@ internal fn RankedSets.count(self) -> Count { @starts.size - 1 }
 internal fn RankedSets.get(self, number: Int) -> [u32] {
   @ranks[@starts[number]..@starts[number + 1]]
 }
+
+// These start to load what `get` will read. The second one reads what the first loads.
+internal fn RankedSets.prefetch_start(self, number: Int) { @starts.prefetch(number) }
+
+internal fn RankedSets.prefetch_tags(self, number: Int) {
+  @ranks.prefetch(@starts[number])
+  @ranks.prefetch(@starts[number + 1] - 1)
+}

@@ -19,6 +19,9 @@ const lookup_cost = 256
 // A smaller block wouldn't be worth giving to another thread.
 const default_block_cost = 1 << 16
 
+// Candidates are verified about this many at a time. More would be slow to raise a job's cutoff.
+const batch_size = 32
+
 // The profiles, ready to be searched.
 internal type Catalog { threshold: Threshold, profiles: RankedSets, postings: Postings }
 
@@ -70,7 +73,7 @@ fn Catalog.cost(self, job: [u32]) -> Int {
 }
 
 fn Catalog.search_block(self, jobs: RankedSets, pieces: [Piece], limit: Int) -> List<Match> {
-  var shortlist = Shortlist(limit), sketches = List<Sketch>()
+  var shortlist = Shortlist(limit), sketches = List<Sketch>(), survivors = List<Int>()
   for piece in pieces {
     tags = jobs.get(piece.job)
     sketch_prefix(tags, @threshold.prefix_size(tags.size), edit sketches)
@@ -80,12 +83,14 @@ fn Catalog.search_block(self, jobs: RankedSets, pieces: [Piece], limit: Int) -> 
       probe = Probe { job: u32(piece.job), tags, position, sketch }
       candidates = @candidates(tags, position)
       cost += lookup_cost
+      for bucket in candidates.buckets { candidates.shard.sketches.prefetch(bucket.start) }
       offset = candidates.start() - cost
       for bucket in candidates.buckets {
         part = bucket.within(piece.start + offset, piece.end + offset) else continue
-        @search_bucket(probe, candidates.shard, part, edit shortlist)
+        @search_bucket(probe, candidates.shard, part, edit survivors, edit shortlist)
       }
 
+      @verify_batch(probe, candidates.shard, edit survivors, edit shortlist)
       cost += candidates.count()
     }
 
@@ -100,6 +105,7 @@ fn Catalog.search_bucket(
   probe: Probe,
   shard: Shard,
   bucket: Bucket,
+  edit survivors: List<Int>,
   edit shortlist: Shortlist,
 ) {
   var at = bucket.start
@@ -124,18 +130,31 @@ fn Catalog.search_bucket(
       profile_spare: bucket.set_size - needed,
     }
 
-    at += filter.find(shard.sketches[at..end]) else {
-      at = end
-      continue
-    }
-
-    profile = shard.profiles[at]
-    if verify(probe.tags, probe.position, @profiles.get(profile), needed) is some(shared) {
-      shortlist.offer(probe.match_with(profile, bucket.set_size, shared))
-    }
-
-    at += 1
+    at = filter.sift(shard.sketches[..end], at, batch_size, edit survivors)
+    if survivors.size >= batch_size { @verify_batch(probe, shard, edit survivors, edit shortlist) }
   }
+}
+
+// Each candidate takes three reads from far apart in memory: its number, where its tags are, and
+// the tags. Doing each for the whole batch at once lets those reads overlap.
+fn Catalog.verify_batch(
+  self,
+  probe: Probe,
+  shard: Shard,
+  edit survivors: List<Int>,
+  edit shortlist: Shortlist,
+) {
+  for at in survivors { @profiles.prefetch_start(shard.profiles[at]) }
+  for at in survivors { @profiles.prefetch_tags(shard.profiles[at]) }
+  for at in survivors {
+    profile = shard.profiles[at]
+    tags = @profiles.get(profile)
+    needed = @threshold_now(shortlist).least_shared(probe.tags.size, tags.size)
+    shared = verify(probe.tags, probe.position, tags, needed) else continue
+    shortlist.offer(probe.match_with(profile, tags.size, shared))
+  }
+
+  survivors.clear()
 }
 
 // Once a job has enough matches, the last of them sets a higher threshold for the rest.

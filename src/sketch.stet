@@ -40,16 +40,25 @@ inline fn least_missing(sketch: Sketch, other: Sketch) -> Int {
 // A job's sketch, and how many tags it and a profile can each have that the other lacks.
 internal data Filter { sketch: Sketch, job_spare: Int, profile_spare: Int }
 
-// Returns the place of the first profile that might qualify. They have to be in order of position.
-internal fn Filter.find(self, profiles: [Sketch]) -> Int? {
-  if position_of(@sketch) > @job_spare { return none }
-  for at, profile in profiles {
+// Adds the places of the profiles that might qualify to `survivors`, from `start` on, until it has
+// `enough`. Returns the place to go on from. The profiles have to be in order of position.
+internal fn Filter.sift(
+  self,
+  profiles: [Sketch],
+  start: Int,
+  enough: Int,
+  edit survivors: List<Int>,
+) -> Int {
+  if position_of(@sketch) > @job_spare { return profiles.size }
+  for at in start..profiles.size {
+    profile = profiles[at]
     if position_of(profile) > @profile_spare { break }
     if least_missing(@sketch, profile) <= @job_spare
         and least_missing(profile, @sketch) <= @profile_spare {
-      return at
+      survivors.push(at)
+      if survivors.size >= enough { return at + 1 }
     }
   }
 
-  none
+  profiles.size
 }

@@ -26,3 +26,33 @@ test "it never says that more tags are missing than are" (a: List<u8>, b: List<u
   missing = mine.count(rank => not theirs.has(rank))
   expect least_missing(sketch_at(mine, i), sketch_at(theirs, j)) <= missing
 }
+
+type Spare = Int where 0 <= it <= 4
+type Enough = Int where 1 <= it <= 40
+
+// Sparse sketches with early positions, so that many are near the limits.
+fn small_sketch(bits: u16) -> Sketch { (u64(bits >> 14) << tag_bits) | u64(bits & 0x3f) }
+
+test "sifting a batch at a time gives each profile that's within both limits" (
+  job: u16,
+  others: List<u16>,
+  job_spare: Spare,
+  profile_spare: Spare,
+  enough: Enough,
+) {
+  sketch = small_sketch(job)
+  profiles = others.repeat(5).map(small_sketch).sorted_by(position_of)
+  filter = Filter { sketch, job_spare, profile_spare }
+
+  var found = List<Int>(), at = 0
+  while at < profiles.size {
+    var survivors = List<Int>()
+    at = filter.sift(profiles, at, enough, edit survivors)
+    found.append(survivors)
+  }
+
+  expect found == List.filled_by(profiles.size, n => n).filter(n => {
+    least_missing(sketch, profiles[n]) <= job_spare
+      and least_missing(profiles[n], sketch) <= profile_spare
+  })
+}
