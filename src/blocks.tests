@@ -1,5 +1,11 @@
+fn plan_for(costs: [Int], least_block_cost: Int) -> Plan {
+  estimates =
+    List.filled_by(costs.size, job => Estimate { job: u32(job), cost: costs[job], group: 0 })
+  Plan(estimates, least_block_cost)
+}
+
 test "a crowded job is cut up, and cheap ones share a block" {
-  plan = Plan([2, 0, 3, 17, 1], 10)
+  plan = plan_for([2, 0, 3, 17, 1], 10)
   expect plan.block_count() == 3
   expect plan.pieces(0) == [
     Piece { job: 0, start: 0, end: 2 },
@@ -12,9 +18,9 @@ test "a crowded job is cut up, and cheap ones share a block" {
     == [Piece { job: 3, start: 15, end: 17 }, Piece { job: 4, start: 0, end: 1 }]
 }
 
-expect Plan([], 10).block_count() == 0
-expect Plan([0, 0], 10).block_count() == 0
-expect Plan([1 << 50], 10).block_count() == most_blocks
+expect plan_for([], 10).block_count() == 0
+expect plan_for([0, 0], 10).block_count() == 0
+expect plan_for([1 << 50], 10).block_count() == most_blocks
 
 type BlockCost = Int where 1 <= it <= 300
 
@@ -22,8 +28,8 @@ test "each job is covered once and in order, by blocks of equal cost" (
   costs: List<u8>,
   least: BlockCost,
 ) {
-  plan = Plan(costs.map(cost => Int(cost)), least)
-  var covered = List.filled(costs.size, 0), last_job = 0
+  plan = plan_for(costs.map(cost => Int(cost)), least)
+  var covered = List.filled(costs.size, 0), last_job: u32 = 0
   for block in 0..plan.block_count() {
     pieces = plan.pieces(block)
     for piece in pieces {
@@ -38,4 +44,9 @@ test "each job is covered once and in order, by blocks of equal cost" (
   }
 
   expect covered == costs.map(cost => Int(cost))
+}
+
+test "jobs of one group are next to each other" {
+  estimates = List.filled_by(5, job => Estimate { job: u32(job), cost: 1, group: job % 2 })
+  expect Plan(estimates, 10).pieces(0).map(piece => piece.job) == [0, 2, 4, 1, 3]
 }

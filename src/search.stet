@@ -5,7 +5,7 @@
 // has seen, and the filters may assume that none of the earlier tags are shared.
 
 import parallel
-import ./blocks { Piece, Plan }
+import ./blocks { Estimate, Piece, Plan }
 import ./matches { Match }
 import ./postings { Bucket, Candidates, Postings, Shard }
 import ./ranking { RankedSets }
@@ -52,8 +52,8 @@ internal fn Catalog.search(
   limit: Int,
   least_block_cost: Int = default_block_cost,
 ) -> List<Match> {
-  costs = parallel.filled_by(jobs.count(), job => @cost(jobs.get(job)))
-  plan = Plan(costs, least_block_cost)
+  estimates = parallel.filled_by(jobs.count(), job => @estimate(u32(job), jobs.get(job)))
+  plan = Plan(estimates, least_block_cost)
   blocks = parallel.filled_by(plan.block_count(), block => {
     @search_block(jobs, plan.pieces(block), limit)
   })
@@ -63,13 +63,16 @@ internal fn Catalog.search(
 
 // A job costs `lookup_cost` for each tag of its prefix, followed by 1 for each of that tag's
 // candidates. `search_block` has to count in the same way, to find a piece's candidates.
-fn Catalog.cost(self, job: [u32]) -> Int {
-  var cost = 0
-  for position in 0..@threshold.prefix_size(job.size) {
-    cost += lookup_cost + @candidates(job, position).count()
+fn Catalog.estimate(self, job: u32, tags: [u32]) -> Estimate {
+  var cost = 0, longest = 0, busiest_tag: u32 = 0
+  for position in 0..@threshold.prefix_size(tags.size) {
+    count = @candidates(tags, position).count()
+    cost += lookup_cost + count
+    if count > longest { (longest, busiest_tag) = (count, tags[position]) }
   }
 
-  cost
+  // Jobs of one size that have the same longest list go through the same candidates there.
+  Estimate { job, cost, group: (Int(busiest_tag) << 31) | tags.size }
 }
 
 fn Catalog.search_block(self, jobs: RankedSets, pieces: [Piece], limit: Int) -> List<Match> {
@@ -80,7 +83,7 @@ fn Catalog.search_block(self, jobs: RankedSets, pieces: [Piece], limit: Int) -> 
 
     var cost = 0
     for position, sketch in sketches {
-      probe = Probe { job: u32(piece.job), tags, position, sketch }
+      probe = Probe { job: piece.job, tags, position, sketch }
       candidates = @candidates(tags, position)
       cost += lookup_cost
       for bucket in candidates.buckets { candidates.shard.sketches.prefetch(bucket.start) }

@@ -36,7 +36,7 @@ test "a cut may fall between any two candidates" {
 
 test "one job's crowded list is shared among blocks" {
   (catalog, jobs) = prepare([[1]], List.filled(5000, [1]), 100)
-  expect Plan([catalog.cost(jobs.get(0))], 1000).block_count() == 6
+  expect Plan([catalog.estimate(0, jobs.get(0))], 1000).block_count() == 6
 
   found = catalog.search(jobs, 5000, 1000)
   expect found.map(one => Int(one.profile)) == List.filled_by(5000, profile => profile)

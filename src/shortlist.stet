@@ -48,13 +48,22 @@ internal fn Shortlist.into_matches(take self) -> List<Match> {
   @matches
 }
 
-// Joins the blocks' finished shortlists, in order. A job that was cut up has some matches in each
-// of several neighboring blocks, and only those are sorted again.
+// Joins the blocks' finished shortlists, and puts the jobs back in order. A job that was cut up has
+// some matches in each of several neighboring blocks, and only those are sorted again.
 internal fn join_blocks(take blocks: List<List<Match>>, limit: Int) -> List<Match> {
   var joined = Shortlist(limit)
   joined.matches.reserve(blocks.sum(block => block.size))
   for block in take blocks { joined.add_block(block) }
-  joined.into_matches()
+  in_order_of_job(joined.into_matches())
+}
+
+// Each job's matches have to be together.
+fn in_order_of_job(matches: [Match]) -> List<Match> {
+  var jobs = matches.chunks_by(found => found.job), sorted = List<Match>()
+  jobs.sort_by_int(of_job => of_job[0].job)
+  sorted.reserve(matches.size)
+  for of_job in jobs { sorted.extend(of_job) }
+  sorted
 }
 
 // The block's last job becomes the current one, since the next block may have more for it.
@@ -67,7 +76,7 @@ fn Shortlist.add_block(edit self, block: [Match]) {
   @finish_job()
   later = block[continued..]
   last_job = later[later.size - 1].job
-  @job_start = @matches.size + later.partition_point(found => found.job < last_job)
+  @job_start = @matches.size + later.partition_point(found => found.job != last_job)
   @matches.extend(later)
 }
 
