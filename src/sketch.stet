@@ -40,25 +40,55 @@ inline fn least_missing(sketch: Sketch, other: Sketch) -> Int {
 // A job's sketch, and how many tags it and a profile can each have that the other lacks.
 internal data Filter { sketch: Sketch, job_spare: Int, profile_spare: Int }
 
-// Adds the places of the profiles that might qualify to `survivors`, from `start` on, until it has
-// `enough`. Returns the place to go on from. The profiles have to be in order of position.
-internal fn Filter.sift(
+// Sketches are sifted this many at a time, as vectors where the processor can count their bits.
+const row_size = 16
+
+// How far ahead to load, in sketches. A row is two cache lines.
+const lookahead = 4 * row_size
+
+// Adds the places of the profiles that might qualify to `survivors`, from `start` on, and may stop
+// once it has `enough`. Returns the place to go on from. The profiles have to be in order of
+// position.
+internal simd fn Filter.sift(
   self,
   profiles: [Sketch],
-  start: Int,
+  start: Size,
   enough: Int,
   edit survivors: List<Int>,
 ) -> Int {
   if position_of(@sketch) > @job_spare { return profiles.size }
-  for at in start..profiles.size {
-    profile = profiles[at]
-    if position_of(profile) > @profile_spare { break }
-    if least_missing(@sketch, profile) <= @job_spare
-        and least_missing(profile, @sketch) <= @profile_spare {
-      survivors.push(at)
-      if survivors.size >= enough { return at + 1 }
+
+  var at = start
+  while at + row_size <= profiles.size {
+    row = profiles[at..at + row_size]
+    if position_of(row[0]) > @profile_spare { return profiles.size }
+    profiles.prefetch(at + lookahead)
+    profiles.prefetch(at + lookahead + row_size / 2)
+
+    var passed: u32 = 0
+    for k in 0..row_size {
+      passed |= if @lets_through(row[k]) { u32(1) << k } else { 0 }
     }
+
+    while passed != 0 {
+      survivors.push(at + passed.trailing_zeros())
+      passed &= passed - 1
+    }
+
+    at += row_size
+    if survivors.size >= enough { return at }
+  }
+
+  for place in at..profiles.size {
+    if position_of(profiles[place]) > @profile_spare { break }
+    if @lets_through(profiles[place]) { survivors.push(place) }
   }
 
   profiles.size
+}
+
+inline fn Filter.lets_through(self, profile: Sketch) -> Bool {
+  job_fits = least_missing(@sketch, profile) <= @job_spare
+  profile_fits = least_missing(profile, @sketch) <= @profile_spare
+  job_fits & profile_fits
 }
