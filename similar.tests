@@ -103,3 +103,14 @@ test "among crowds of ties, the earliest profiles win wherever they're found" {
   // A better profile at the end of a run of ties still gets in.
   check([[1, 2, 3]], profiles + [[1, 2, 3]], 1, 2)
 }
+
+test "huge sets that collide under thousands of tags are matched once" {
+  shared = List.filled_by(30_000, n => n)
+  job = shared + List.filled_by(10_000, n => 100_000 + n)
+  profile = shared + List.filled_by(10_000, n => 200_000 + n)
+  index = Index(TagSets<Int>.of([profile, shared]), Threshold(1, 3))
+  expect index.all_matches(TagSets<Int>.of([job])) == [
+    Match { job: 0, profile: 1, shared: 30_000, combined: 40_000 },
+    Match { job: 0, profile: 0, shared: 30_000, combined: 50_000 },
+  ]
+}

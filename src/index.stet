@@ -20,8 +20,8 @@ pub fn Index.new(profiles: TagSets<Tag>, threshold: Threshold) -> Index<Tag> {
 // in order of profile.
 pub fn Index.all_matches(self, jobs: TagSets<Tag>) -> List<Match> { @best_matches(jobs, max_count) }
 
-// Returns the first `limit` of each job's matches, in the same order as `all_matches`. The others
-// are never stored, and most are never found.
+// Returns the first `limit` of each job's matches, in the same order as `all_matches`. That's
+// usually faster, since a job that has enough matches only looks for better ones.
 pub fn Index.best_matches(self, jobs: TagSets<Tag>, limit: Size) -> List<Match> {
   if limit == 0 { return [] }
   @catalog.search(@ranking.apply(jobs), limit)

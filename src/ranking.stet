@@ -42,6 +42,12 @@ internal fn Ranking.apply(self, sets: TagSets<Tag>) -> RankedSets {
 
 internal fn RankedSets.count(self) -> Count { @starts.size - 1 }
 
+internal fn RankedSets.largest_size(self) -> Count {
+  var largest = 0
+  for number in 0..@count() { largest = max(largest, @get(number).size) }
+  largest
+}
+
 internal fn RankedSets.get(self, number: Int) -> [u32] {
   @ranks[@starts[number]..@starts[number + 1]]
 }

@@ -17,7 +17,7 @@ import ./threshold { Threshold }
 const lookup_cost = 256
 
 // A smaller block wouldn't be worth giving to another thread.
-const default_block_cost = 1 << 16
+const smallest_block = 1 << 16
 
 // Candidates are verified about this many at a time. More would be slow to raise a job's cutoff.
 const batch_size = 32
@@ -46,11 +46,17 @@ fn Catalog.candidates(self, job: [u32], position: Int) -> Candidates {
 }
 
 // Returns up to `limit` matches for each job.
-internal fn Catalog.search(
+internal fn Catalog.search(self, jobs: RankedSets, limit: Int) -> List<Match> {
+  // Each piece of a job looks up all of its tags again, so a block has to cost more than that does.
+  most_lookups = @threshold.prefix_size(jobs.largest_size())
+  @search_in_blocks(jobs, limit, max(smallest_block, 2 * lookup_cost * most_lookups))
+}
+
+fn Catalog.search_in_blocks(
   self,
   jobs: RankedSets,
   limit: Int,
-  least_block_cost: Int = default_block_cost,
+  least_block_cost: Int,
 ) -> List<Match> {
   estimates = parallel.filled_by(jobs.count(), job => @estimate(u32(job), jobs.get(job)))
   plan = Plan(estimates, least_block_cost)
@@ -174,12 +180,8 @@ fn Probe.match_with(self, profile: u32, profile_size: Int, shared: Int) -> Match
 // Returns how many tags two ranked sets share, if that's at least `needed` and the first of them is
 // `job[position]`, which the profile has to have.
 fn verify(job: [u32], position: Int, profile: [u32], needed: Int) -> Int? {
-  var i = 0, j = 0
-  while job[i] != profile[j] {
-    if job[i] < profile[j] { i += 1 } else { j += 1 }
-  }
-
-  if i != position { return none }
+  var i = position, j = profile.partition_point(rank => rank < job[position])
+  if share_any(job[..i], profile[..j]) { return none }
 
   // The merge stops once either set has too few tags left.
   var shared = 0
@@ -192,4 +194,18 @@ fn verify(job: [u32], position: Int, profile: [u32], needed: Int) -> Int? {
   }
 
   if shared >= needed { shared } else { none }
+}
+
+// This starts from the end, so it only goes back as far as the pair's previous collision. From the
+// front, two huge sets would go over the same tags again for each one that they share.
+fn share_any(a: [u32], b: [u32]) -> Bool {
+  var i = a.size, j = b.size
+  while i > 0 and j > 0 {
+    (mine, theirs) = (a[i - 1], b[j - 1])
+    if mine == theirs { return true }
+    i -= Int(mine > theirs)
+    j -= Int(theirs > mine)
+  }
+
+  false
 }

@@ -13,7 +13,7 @@ fn check_cuts(jobs: [List<Int>], profiles: [List<Int>], percent: Int, block_cost
   (catalog, ranked_jobs) = prepare(jobs, profiles, percent)
   all = plain_matches(jobs, profiles, percent, 100)
   for limit in [1, 3, profiles.size] {
-    expect catalog.search(ranked_jobs, limit, block_cost) == first_of_each_job(all, limit)
+    expect catalog.search_in_blocks(ranked_jobs, limit, block_cost) == first_of_each_job(all, limit)
   }
 }
 
@@ -38,6 +38,6 @@ test "one job's crowded list is shared among blocks" {
   (catalog, jobs) = prepare([[1]], List.filled(5000, [1]), 100)
   expect Plan([catalog.estimate(0, jobs.get(0))], 1000).block_count() == 6
 
-  found = catalog.search(jobs, 5000, 1000)
+  found = catalog.search_in_blocks(jobs, 5000, 1000)
   expect found.map(one => Int(one.profile)) == List.filled_by(5000, profile => profile)
 }
