@@ -114,3 +114,18 @@ test "huge sets that collide under thousands of tags are matched once" {
     Match { job: 0, profile: 0, shared: 30_000, combined: 50_000 },
   ]
 }
+
+test "it agrees with the plain version when lists are longer than a batch" (
+  seed: u32,
+  percent: Percent,
+) {
+  (jobs, profiles) = related_sets(seed, 100, 5, 9)
+  check(jobs[..3], profiles, percent, 100)
+}
+
+test "skipping a run of ties doesn't skip an earlier profile in the next run" {
+  // Tag 1 is the rarest in each of the crowd, but second in profile 0, which is listed after them.
+  crowd = List<List<Int>>.filled(100, [1, 2, 3])
+  first: List<List<Int>> = [[1, 2, 99]]
+  check([[1, 2]], first + crowd + List<List<Int>>.filled(5, [2, 3]), 1, 2)
+}

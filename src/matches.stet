@@ -13,3 +13,11 @@ internal fn is_better(a: Match, b: Match) -> Bool {
   right = u64(b.shared) * a.combined
   left > right or (left == right and a.profile < b.profile)
 }
+
+// A job's matches have only one order, so it can't depend on the order that they were found in.
+pub proof fn order_is_total(a: Match, b: Match, c: Match) {
+  require a.combined > 0, b.combined > 0, c.combined > 0
+
+  claim if a.profile != b.profile { is_better(a, b) != is_better(b, a) }
+  claim if is_better(a, b) and is_better(b, c) { is_better(a, c) }
+}

@@ -23,7 +23,11 @@ const smallest_block = 1 << 16
 const batch_size = 32
 
 // The profiles, ready to be searched.
-internal type Catalog { threshold: Threshold, profiles: RankedSets, postings: Postings }
+internal type Catalog {
+  internal readonly threshold: Threshold,
+  profiles: RankedSets,
+  postings: Postings,
+}
 
 // A job, as it looks up the tag at `position`.
 type Probe { job: u32, tags: [u32], position: Int, sketch: Sketch }
