@@ -15,3 +15,11 @@
 4. A job's best few really are its best: no profile that's left out is more similar than one that's
    kept.
 5. The same input gives the same matches in the same order, at any thread count.
+
+## Other rules
+- A collection that's matched with itself gives each set that isn't empty with itself, and each other
+  pair both ways round.
+- Tags are compared exactly, so "SQL" and "sql" are different tags.
+- A job's tag that no profile has still counts toward the combined tags.
+- `best_matches` returns only pairs that qualify, so a job may get fewer than were asked for. A
+  limit of 0 gives none.
