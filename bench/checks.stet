@@ -1,0 +1,60 @@
+// Checks on a benchmark's matches.
+
+import similar { Match }
+
+const checked_jobs = 16
+
+// Returns the number of matches, and a digest of them in order.
+pub fn summary(matches: [Match]) -> Text {
+  var hash: u64 = 0
+  for found in matches {
+    for part in [found.job, found.profile, found.shared, found.combined] {
+      hash = (hash.rotate_left(5) ^ u64(part)) *% 0x517c_c1b7_2722_0a95
+    }
+  }
+
+  "{matches.size} matches, digest {hash.hex(16)}"
+}
+
+pub data Question { jobs: Size, profiles: Size, percent: Int, limit: Size? }
+
+// Returns a job whose matches aren't those that comparing it with every profile gives. The two
+// functions replace a list with the tags of a numbered set.
+pub fn wrong_job(
+  question: Question,
+  matches: [Match],
+  draw_job: fn(Int, edit List<Int>),
+  draw_profile: fn(Int, edit List<Int>),
+) -> Int? {
+  count = min(checked_jobs, question.jobs)
+  numbers = List.filled_by(count, n => n * question.jobs / count)
+  var tags = List<Int>(), jobs = List<Set<Int>>()
+  for number in numbers {
+    draw_job(number, edit tags)
+    jobs.push(Set.of(tags))
+  }
+
+  var expected = List.filled(count, List<Match>())
+  for profile in 0..question.profiles {
+    draw_profile(profile, edit tags)
+    tags.sort()
+    tags.dedup()
+    for n, job in jobs {
+      shared = u32(tags.count(tag => job.has(tag)))
+      combined = u32(job.size + tags.size - shared)
+      if 100 * Int(shared) >= question.percent * combined {
+        expected[n].push(Match { job: u32(numbers[n]), profile: u32(profile), shared, combined })
+      }
+    }
+  }
+
+  for n, number in numbers {
+    expected[n].sort_with((a, b) => a.shared * b.combined > b.shared * a.combined)
+    if question.limit is some(limit) { expected[n].truncate(limit) }
+    start = matches.partition_point(found => found.job < number)
+    end = matches.partition_point(found => found.job <= number)
+    if matches[start..end] != expected[n] { return number }
+  }
+
+  none
+}

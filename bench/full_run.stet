@@ -1,0 +1,145 @@
+// Times a marketplace's full run, from adding sets of skill names to having the matches. It asks
+// once for all matches at 50%, and once for each job's best 10 at 30%.
+//
+// It prints a digest of each answer. The times, and on Linux the memory, go to standard error.
+
+import io
+import parallel
+import random
+import similar { Index, Match, TagSets, Threshold }
+import ./checks { Question, summary, wrong_job }
+import ./shapes { popular }
+
+const trade_count = 200
+const skills_per_trade = 100
+const general_skills = 5000
+
+table Side | seed: Int | least: Int | most: Int {
+  job      | 1         | 3          | 12
+  profile  | 2         | 5          | 30
+}
+
+// Replaces `skills` with a set's, which are all different. One set in twenty is long.
+fn Side.draw(self, number: Int, edit skills: List<Int>) {
+  var rng = random.stream(@seed, number)
+  size = if rng.chance(0.05) { 30 + rng.below(61) } else { @least + rng.below(@most - @least + 1) }
+  first_of_trade = general_skills + skills_per_trade * popular(edit rng, trade_count)
+
+  skills.clear()
+  for count in 0..size {
+    is_general = rng.chance(0.25)
+    while skills.size == count {
+      skills.push_unique(
+        if is_general {
+          popular(edit rng, general_skills)
+        } else {
+          first_of_trade + popular(edit rng, skills_per_trade)
+        }
+      )
+    }
+  }
+}
+
+// Returns a different name for each skill, of 4 to 20 letters and digits.
+fn skill_names() -> List<Text> {
+  var rng = random.new(3)
+  List.filled_by(general_skills + trade_count * skills_per_trade, skill => {
+    letters = List.filled_by(3 + rng.below(13), _ => Char(u8(97 + rng.below(26))))
+    "{Text.from_chars(letters)}{skill}"
+  })
+}
+
+// Each set has its own copies of its names, as it would if it came from a file or a database.
+fn Side.listings(self, count: Size, names: [Text]) -> List<List<Text>> {
+  parallel.filled_by(count, number => {
+    var skills = List<Int>()
+    @draw(number, edit skills)
+    skills.map(skill => copy names[skill])
+  })
+}
+
+type Adding = one_by_one | all_at_once
+
+fn Adding.collect(self, listings: [List<Text>]) -> TagSets<Text> {
+  if self is :all_at_once { return TagSets<Text>.of(listings) }
+
+  var sets = TagSets<Text>.new()
+  for skills in listings { sets.add(skills) }
+  sets
+}
+
+fn read_options() -> (Adding, Size, Size)? {
+  args = Env.args()
+  [adding, jobs, profiles] = args else return none
+  (
+    try Adding.from_name(try adding.utf8()),
+    try Size.of(try jobs.to_int()),
+    try Size.of(try profiles.to_int()),
+  )
+}
+
+// Returns one of Linux's measures of this process's memory, in megabytes.
+fn memory(measure: Str) -> Int? {
+  status = io.read("/proc/self/status") catch _ { return none }
+  line = try status.utf8_lossy().lines().first_where(line => line.starts_with(measure))
+  (try (try line.words().get(1)).to_int()) / 1024
+}
+
+fn answer(jobs: TagSets<Text>, profiles: TagSets<Text>, question: Question) -> List<Match> {
+  started = Clock.monotonic()
+  index = Index(profiles, Threshold.percent(question.percent))
+  indexed = Clock.monotonic()
+  matches = match question.limit {
+    some(limit) => index.best_matches(jobs, limit)
+    none => index.all_matches(jobs)
+  }
+
+  Log.line("index {(indexed - started).ms()} ms, match {(Clock.monotonic() - indexed).ms()} ms")
+  matches
+}
+
+fn main() -> u8 {
+  (adding, job_count, profile_count) = read_options() else {
+    Log.line("usage: full_run one_by_one|all_at_once JOBS PROFILES")
+    return 2
+  }
+
+  names = skill_names()
+  job_listings = Side.job.listings(job_count, names)
+  profile_listings = Side.profile.listings(profile_count, names)
+  questions = [
+    Question { jobs: job_count, profiles: profile_count, percent: 50, limit: none },
+    Question { jobs: job_count, profiles: profile_count, percent: 30, limit: 10 },
+  ]
+
+  memory_before = memory("VmRSS:")
+  started = Clock.monotonic()
+  jobs = adding.collect(job_listings)
+  profiles = adding.collect(profile_listings)
+  Log.line("add {(Clock.monotonic() - started).ms()} ms")
+  answers = questions.map(question => answer(jobs, profiles, question))
+  Log.line("total {(Clock.monotonic() - started).ms()} ms")
+  if memory_before is some(before) and memory("VmHWM:") is some(peak) {
+    // Using the listings here keeps their memory from being freed for the package to reuse.
+    count = job_listings.size + profile_listings.size
+    Log.line("peak {peak - before} MB, beyond the {before} MB of the caller's {count} listings")
+  }
+
+  for n, question in questions {
+    wrong = wrong_job(
+      question,
+      answers[n],
+      (job, edit skills) => Side.job.draw(job, edit skills),
+      (profile, edit skills) => Side.profile.draw(profile, edit skills),
+    )
+
+    if wrong is some(job) {
+      Log.line("job {job} has the wrong matches")
+      return 1
+    }
+
+    Console.print(summary(answers[n]))
+  }
+
+  0
+}
