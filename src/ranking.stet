@@ -35,9 +35,14 @@ internal fn Ranking.apply(self, sets: TagSets<Tag>) -> RankedSets {
     @ranks.get(sets.usage.key_at(number)) else unknown
   })
 
-  var ranks = parallel.map(sets.tags, number => rank_of[number])
-  parallel.parts(edit ranks, sets.starts, (_, edit set) => set.sort())
-  RankedSets { ranks, starts: sets.starts }
+  var ranks = List<u32>(), starts: List<Int> = [0]
+  for set in 0..sets.count() {
+    sets.sets.each_tag(set, tag => ranks.push(rank_of[tag]))
+    starts.push(ranks.size)
+  }
+
+  parallel.parts(edit ranks, starts, (_, edit set) => set.sort())
+  RankedSets { ranks, starts }
 }
 
 internal fn RankedSets.count(self) -> Count { @starts.size - 1 }

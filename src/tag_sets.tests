@@ -1,5 +1,7 @@
 fn TagSets.tags_of(self, number: Int) -> List<Tag> {
-  @tags[@starts[number]..@starts[number + 1]].map(tag => @usage.key_at(tag))
+  var tags = List<u32>()
+  @sets.each_tag(number, tag => tags.push(tag))
+  tags.map(tag => @usage.key_at(tag))
 }
 
 test "a repeated tag counts once, and an empty set still gets a number" {
@@ -11,8 +13,17 @@ test "a repeated tag counts once, and an empty set still gets a number" {
   expect sets.usage["sql"].sets == 2
 }
 
-test "a collection holds the sets that it was given" (lists: List<List<u8>>) {
-  sets = TagSets<u8>.of(lists)
+type PartCount = Int where 1 <= it <= 5
+
+test "a collection holds the sets that it was given" (
+  first: List<List<u8>>,
+  later: List<List<u8>>,
+  part_count: PartCount,
+) {
+  var sets = TagSets<u8>.in_parts(first, part_count, max_count)
+  for tags in later { sets.add(tags) }
+
+  lists = first + later
   expect sets.count() == lists.size
   for number, list in lists {
     expect sets.tags_of(number).sorted() == Set.of(list).keys().sorted()
@@ -26,4 +37,24 @@ test "a set is refused only if it doesn't fit" {
   expect sets.check_room([], 2) fails :too_many_sets
   expect sets.check_room([3, 4], 3) fails :too_many_tags
   sets.check_room([1, 2, 3, 3], 3)
+}
+
+test "parts that fit by themselves are refused if they don't fit together" {
+  expect TagSets<Int>.in_parts([[1], [1], [1]], 2, 2) fails :too_many_sets
+  expect TagSets<Int>.in_parts([[1, 2], [3]], 2, 2) fails :too_many_tags
+  expect TagSets<Int>.in_parts([[1, 2], [2]], 2, 2).count() == 2
+}
+
+test "sets keep their tags when there come to be too many to number in two bytes" {
+  tag_count = each(65_536, 65_537)
+  lists: List<List<Int>> = [[7, 3], List.filled_by(tag_count - 1, n => n), [tag_count - 1, 3]]
+  sets = TagSets<Int>.in_parts(lists, each(1, 3), max_count)
+  for number, list in lists { expect sets.tags_of(number) == list }
+}
+
+test "adding to a collection leaves alone the sets that were shared from it" {
+  var collection = TagSets<Int>.of([[1, 2]])
+  shared = collection.sets
+  collection.add([3])
+  expect shared.count() == 1 and collection.count() == 2
 }
