@@ -29,6 +29,23 @@ internal inline fn Sets.each_tag(self, set: Int, visit: fn(u32)) {
   }
 }
 
+// These start to load what `each_tag` will read. The second one reads what the first loads.
+internal fn Sets.prefetch_start(self, set: Int) { @starts.prefetch(set) }
+
+internal inline fn Sets.prefetch_tags(self, set: Int) {
+  (first, last) = (@starts[set], @starts[set + 1] - 1)
+  match @numbers {
+    :narrow(tags) => {
+      tags.prefetch(first)
+      tags.prefetch(last)
+    }
+    :wide(tags) => {
+      tags.prefetch(first)
+      tags.prefetch(last)
+    }
+  }
+}
+
 // Adds a set, whose tags all have numbers below `tag_count`.
 internal fn Sets.add(edit self, tags: [u32], tag_count: Int) {
   if tag_count > narrow_tag_count and @numbers is :narrow(narrow) {

@@ -1,0 +1,91 @@
+// Finds *families* of tags that mostly turn up together, such as the skills of one trade.
+//
+// A family's tags share one list in the index. A profile with a dozen of them is then listed once,
+// and a job that has them goes through those profiles once. Any division into families would give
+// the same matches, so this is a quick guess from a sample.
+
+import ./sets { Sets }
+
+// One profile in this many is sampled, but no fewer than `least_sample` if there are that many.
+const sampled_one_in = 32
+const least_sample = 4000
+
+// A set with more tags than this would take long to sample, and is seldom about one thing.
+const largest_sampled = 127
+
+// It takes this many of a profile's tags to say which family it's from.
+const least_support = 3
+
+// A tag stays out of a family if that would make its list more than this many times as long.
+const most_dilution = 128
+
+// Families are numbered from 0. A tag that goes with no others is a family by itself.
+internal type Families { internal readonly of_tag: List<u32>, internal readonly count: Int }
+
+// Each sampled profile gets the label that most of its tags have, and then votes for them all to
+// have it. A tag keeps its label for as long as that has a `lead` over the other votes together.
+type Ballot { label: u32 = 0, lead: u32 = 0, votes: u32 = 0 }
+
+// How many profiles have been given a label, and how many of the current one's tags have it.
+type Label { members: u32 = 0, support: u32 = 0, family: u32? = none }
+
+internal fn Families.of(profiles: Sets, tag_count: Int) -> Families {
+  var ballots = List.filled(tag_count, Ballot {}), labels = List.filled(1, Label {})
+  var tags = List<u32>()
+  step = (profiles.count() / least_sample).clamp(1, sampled_one_in)
+  for profile in 0..profiles.count() by step {
+    profiles.prefetch_start(profile + 8 * step)
+    if profile + 4 * step < profiles.count() { profiles.prefetch_tags(profile + 4 * step) }
+    if not (least_support <= profiles.size_of(profile) <= largest_sampled) { continue }
+
+    tags.clear()
+    profiles.each_tag(profile, tag => tags.push(tag))
+    label = choose_label(tags, ballots, edit labels)
+    labels[label].members += 1
+    for tag in tags { ballots[tag].vote(label) }
+  }
+
+  var of_tag = List<u32>(), count = 0
+  for ballot in ballots {
+    edit label = labels[ballot.label]
+    joins = ballot.is_clear() and Int(ballot.votes) * most_dilution >= label.members
+    if joins and label.family is some(family) {
+      of_tag.push(family)
+    } else {
+      if joins { label.family = u32(count) }
+      of_tag.push(u32(count))
+      count += 1
+    }
+  }
+
+  Families { of_tag, count }
+}
+
+// Returns the commonest label among some tags, or a new one if more of them have none. That's the
+// label 0, which no profile gets.
+fn choose_label(tags: [u32], ballots: [Ballot], edit labels: List<Label>) -> u32 {
+  var best: u32 = 0, most: u32 = 0
+  for tag in tags {
+    label = ballots[tag].label
+    labels[label].support += 1
+    support = labels[label].support
+    best = if support > most { label } else { best }
+    most = max(most, support)
+  }
+
+  for tag in tags { labels[ballots[tag].label].support = 0 }
+  if best != 0 and most >= least_support { return best }
+
+  labels.push(Label {})
+  u32(labels.size - 1)
+}
+
+fn Ballot.vote(edit self, label: u32) {
+  agrees = (@lead == 0) | (@label == label)
+  @label = if agrees { label } else { @label }
+  @lead = @lead + 2 * u32(agrees) - 1
+  @votes += 1
+}
+
+// Returns true if about two thirds of the votes were for the tag's label.
+fn Ballot.is_clear(self) -> Bool { @lead >= 2 and 3 * Int(@lead) >= @votes }
