@@ -3,7 +3,7 @@ import random
 const general_tags = 300
 const trade_count = 10
 const tags_per_trade = 30
-const tag_count = general_tags + trade_count * tags_per_trade
+const all_tags = general_tags + trade_count * tags_per_trade
 
 // Each profile has a dozen tags of one trade or so, and four general ones.
 fn tradespeople(seed: Int) -> Sets {
@@ -16,14 +16,14 @@ fn tradespeople(seed: Int) -> Sets {
       tags.push_unique(u32(rng.below(1 + rng.below(general_tags))))
     }
 
-    profiles.add(tags, tag_count)
+    profiles.add(tags, all_tags)
   }
 
   profiles
 }
 
 test "each trade's tags are one family, and a common general tag is by itself" {
-  families = Families.of(tradespeople(each(1, 2, 3)), tag_count)
+  families = Families.of(tradespeople(each(1, 2, 3)), all_tags)
   trades = families.of_tag[general_tags..].chunks(tags_per_trade).list()
   for trade in trades { expect Set.of(trade).size == 1 }
   expect Set.of(trades.map(trade => trade[0])).size == trade_count

@@ -1,0 +1,57 @@
+import ./families { families_by_remainder }
+
+// Returns the size and number of each profile.
+fn Candidates.entries(self) -> List<(Int, Int)> {
+  @buckets.flat_map(bucket => {
+    @profiles_in(bucket).map(profile => (Int(bucket.size_class), Int(profile)))
+  })
+}
+
+// A tag's rank is its number here.
+fn check_lists(lists: [List<Int>], tag_count: Int, family_count: Int, smallest: Int, largest: Int) {
+  threshold = Threshold(2, 3)
+  var profiles = Sets.new()
+  for list in lists { profiles.add(Set.of(list).map(tag => u32(tag)), tag_count) }
+  families = families_by_remainder(tag_count, family_count)
+  index = Lists(profiles, Rarity(List.filled(tag_count, u32(1))), families, threshold)
+
+  sorted = lists.map(list => Set.of(list).keys().sorted())
+  for family in 0..families.count {
+    var expected = List<(Int, Int)>()
+    for profile, set in sorted {
+      in_prefix = set[..threshold.prefix_size(set.size)].any(tag => tag % family_count == family)
+      is_listed = in_prefix or set.count(tag => tag % family_count == family) >= 2
+      if is_listed and smallest <= set.size <= largest { expected.push((set.size, profile)) }
+    }
+
+    found = index.candidates(u32(family), smallest, largest)
+    expect found.entries() == expected.sorted()
+    expect found.count() == expected.size
+  }
+}
+
+type Small = Int where 0 <= it < 12
+
+test "a family's list has the profiles with a tag of it in their prefix or two in all, in order" (
+  lists: List<List<Small>>,
+  families: Small,
+  smallest: Small,
+  largest: Small,
+) {
+  check_lists(lists.map(list => list.map(tag => Int(tag))), 12, families + 1, smallest, largest)
+}
+
+test "families that share a shard keep their own lists" {
+  lists = List.filled_by(40, n => List.filled_by(20 + n % 3, i => 17 * n + i))
+  check_lists(lists, 700, 700, 0, 100)
+}
+
+test "profiles from several batches stay in order" {
+  check_lists(List<List<Int>>.filled_by(2 * least_batch_size + 1, n => [n % 3, n % 2]), 3, 2, 0, 5)
+}
+
+test "a larger size never has a lower class" {
+  size = (1 << each(6..=31)) - each(1..=3)
+  expect size_class(size - 1) <= size_class(size) <= size_class(min(size + 1, (1 << 31) - 1))
+  expect (size_class(size) > largest_exact_size) == (size > largest_exact_size)
+}
