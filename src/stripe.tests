@@ -1,0 +1,63 @@
+import random
+
+fn Lanes.list(self) -> List<Int> {
+  var lanes = List<Int>()
+  _ = @all(lane => {
+    lanes.push(lane)
+    true
+  })
+
+  lanes
+}
+
+// The job has the first `job_size` tags, and the profiles may have any of 10 more too.
+fn check_counts<rows, digits>(seed: Int, profile_count: Int, job_size: Int) {
+  var rng = random.new(seed), sets = Sets.new(), shared = List<Int>()
+  tags = List.filled_by(job_size + 10, tag => u32(tag))
+  for _ in 0..profile_count {
+    set = rng.sample(tags, rng.below(tags.size + 1))
+    sets.add(set, tags.size)
+    shared.push(set.count(tag => tag < job_size))
+  }
+
+  column_of = tags.map(tag => if tag < job_size { tag + 2 } else { unused_column })
+  var columns = copy column_of[..job_size], stripe = Stripe()
+  columns.grow_to(job_size.round_up(columns_per_step), empty_column)
+
+  // Nothing is left of the first filling.
+  profiles = List.filled_by(profile_count, profile => u32(profile))
+  stripe.fill<rows>(sets, profiles.reversed(), column_of, job_size + 2)
+  stripe.fill<rows>(sets, profiles, column_of, job_size + 2)
+
+  tally = stripe.tally<rows, digits>(columns)
+  for least in 1..=job_size + 1 {
+    expected = profiles.map(lane => Int(lane)).filter(lane => shared[lane] >= least)
+    expect tally.at_least(least).list() == expected
+    expect tally.at_least(least).is_empty() == expected.is_empty()
+  }
+}
+
+type FourBits = Int where 1 <= it <= 15
+
+test "each lane's count is the number of tags that its profile shares" (
+  seed: u32,
+  profile_count: u8,
+  job_size: FourBits,
+) {
+  check_counts<1, 4>(seed, profile_count, job_size)
+}
+
+test "the counts are right in every lane of a full stripe, and up to the most that fit" {
+  check_counts<4, 4>(1, 4 * row_lanes, 15)
+  check_counts<2, 7>(2, row_lanes + 1, 127)
+}
+
+test "going through the lanes stops at the first that's refused" {
+  var seen = 0
+  expect not Lanes<1>.all_if(true).all(lane => {
+    seen += 1
+    lane < 70
+  })
+
+  expect seen == 71
+}
