@@ -9,6 +9,7 @@
 
 import parallel
 import ./families { Families }
+import ./grade { largest_short_size }
 import ./rarity { Rarity }
 import ./sets { Sets }
 import ./threshold { Count, Threshold }
@@ -19,9 +20,6 @@ const shard_count = 256
 // The profiles are read in up to this many batches, if each has enough for a thread.
 const most_batches = 16
 const least_batch_size = 2000
-
-// Sizes up to this are told apart in the lists. Larger ones are grouped with those close to them.
-internal const largest_exact_size = 127
 
 internal type Lists { shards: List<Shard> }
 
@@ -39,11 +37,11 @@ internal data Bucket { start: Int, count: u32, size_class: u32 }
 // The part of one list that has profiles of a suitable size.
 internal type Candidates { internal readonly buckets: [Bucket], profiles: [u32] }
 
-// A size is its own class up to `largest_exact_size`. Beyond that, each doubling has 16 classes.
+// A size is its own class up to `largest_short_size`. Beyond that, each doubling has 16 classes.
 fn size_class(size: Count) -> Int {
   claim 0 <= result < 512
 
-  if size <= largest_exact_size { return size }
+  if size <= largest_short_size { return size }
   shift = size.bit_width() - 5
   64 + 16 * shift + (size >> shift)
 }
@@ -136,7 +134,7 @@ fn Shard.new(sorted: [Entry], slot_count: Int) -> Shard {
 }
 
 // Returns a family's entries for profiles whose size is from `smallest` to `largest`, inclusive.
-// Beyond `largest_exact_size`, some that are close to those sizes come with them.
+// Beyond `largest_short_size`, some that are close to those sizes come with them.
 internal fn Lists.candidates(self, family: u32, smallest: Count, largest: Count) -> Candidates {
   shard = @shards[family % shard_count]
   slot = family / shard_count

@@ -53,5 +53,5 @@ test "profiles from several batches stay in order" {
 test "a larger size never has a lower class" {
   size = (1 << each(6..=31)) - each(1..=3)
   expect size_class(size - 1) <= size_class(size) <= size_class(min(size + 1, (1 << 31) - 1))
-  expect (size_class(size) > largest_exact_size) == (size > largest_exact_size)
+  expect (size_class(size) > largest_short_size) == (size > largest_short_size)
 }

@@ -1,0 +1,138 @@
+// Collects the grades of each job's best matches, from blocks of work that run in any order.
+
+import parallel
+import sorted/numbers
+import ./grade { Grade, match_of }
+import ./matches { Match }
+
+// Up to this many of a job's best are kept in order, so that its cutoff is never out of date.
+const most_kept_in_order = 32
+
+// The matches are written out in up to this many parts, if each has enough runs for a thread.
+const most_parts = 64
+const least_part_size = 1000
+
+// The best grades that one job has met in one place. Any others that it takes are below `cutoff`.
+internal type Picks { internal readonly cutoff: Grade, grades: List<Grade> = [] }
+
+internal fn Picks.new(cutoff: Grade) -> Picks { Picks { cutoff } }
+
+// Returns false if the grade doesn't beat the cutoff.
+internal inline fn Picks.offer(edit self, grade: Grade, limit: Int) -> Bool {
+  if grade >= @cutoff { return false }
+
+  if limit <= most_kept_in_order {
+    var carried = grade
+    for edit kept in @grades { (kept, carried) = (min(kept, carried), max(kept, carried)) }
+    if @grades.size < limit { @grades.push(carried) }
+    if @grades.size == limit { @cutoff = @grades[limit - 1] }
+  } else {
+    // Each sort waits for as many grades again, so that it's paid for.
+    @grades.push(grade)
+    if @grades.size - limit >= limit {
+      keep_best(edit @grades, limit)
+      @cutoff = @grades[limit - 1]
+    }
+  }
+
+  true
+}
+
+fn keep_best(edit grades: List<Grade>, limit: Int) {
+  numbers.sort_ints(edit grades)
+  grades.truncate(limit)
+}
+
+// Some of a job's grades, best first. They're in one block's list, from `start` on.
+type Run { job: u32, count: u32, block: u32, start: Int }
+
+// What one block of work has found.
+internal type Haul { grades: List<Grade> = [], runs: List<Run> = [] }
+
+internal fn Haul.new() -> Haul { Haul {} }
+
+internal fn Haul.add(edit self, job: u32, take picks: Picks, limit: Int) {
+  if picks.grades.is_empty() { return }
+  if limit > most_kept_in_order { keep_best(edit picks.grades, limit) }
+  @runs.push(Run { job, count: u32(picks.grades.size), block: 0, start: @grades.size })
+  @grades.extend(picks.grades)
+}
+
+internal type Findings { limit: Int, blocks: List<List<Grade>> = [], runs: List<Run> = [] }
+
+internal fn Findings.new(limit: Int) -> Findings { Findings { limit } }
+
+internal fn Findings.add(edit self, take hauls: List<Haul>) {
+  @runs.reserve_exact(hauls.sum(haul => haul.runs.size))
+  for haul in take hauls {
+    for run in haul.runs { @runs.push(Run { ..run, block: u32(@blocks.size) }) }
+    @blocks.push(haul.grades)
+  }
+}
+
+// Lowers the cutoff of each job that has enough matches in one run.
+internal fn Findings.lower_cutoffs(self, edit cutoffs: [Grade]) {
+  for run in @runs {
+    if run.count == @limit {
+      cutoffs[run.job] = min(cutoffs[run.job], @blocks[run.block][run.start + run.count - 1])
+    }
+  }
+}
+
+// Returns each job's best matches, in order.
+internal fn Findings.into_matches(take self) -> List<Match> {
+  parallel.sort_by_int(edit @runs, run => run.job)
+
+  // Each part has whole jobs.
+  part_count = (@runs.size / least_part_size).clamp(1, most_parts)
+  run_bounds = List.filled_by(part_count + 1, part => {
+    first = @runs.get(@runs.size * part / part_count) else return @runs.size
+    @runs.partition_point(run => run.job < first.job)
+  })
+
+  counts = parallel.filled_by(part_count, part => {
+    var count = 0
+    each_job(@runs[run_bounds[part]..run_bounds[part + 1]], of_job => {
+      count += min(@limit, of_job.sum(run => Int(run.count)))
+    })
+
+    count
+  })
+
+  var bounds: List<Int> = [0]
+  for part, count in counts { bounds.push(bounds[part] + count) }
+
+  var matches =
+    List.filled(bounds[part_count], Match { job: 0, profile: 0, shared: 0, combined: 0 })
+  parallel.parts(edit matches, bounds, (part, edit out) => {
+    @write(@runs[run_bounds[part]..run_bounds[part + 1]], edit out)
+  })
+
+  matches
+}
+
+fn Findings.write(self, runs: [Run], edit out: [Match]) {
+  var grades = List<Grade>(), at = 0, ahead = 8
+  each_job(runs, of_job => {
+    grades.clear()
+    for run in of_job {
+      if runs.get(ahead) is some(later) { @blocks[later.block].prefetch(later.start) }
+      ahead += 1
+      grades.extend(@blocks[run.block][run.start..run.start + run.count])
+    }
+
+    if of_job.size > 1 { keep_best(edit grades, @limit) }
+    for n, grade in grades { out[at + n] = match_of(of_job[0].job, grade) }
+    at += grades.size
+  })
+}
+
+inline fn each_job(runs: [Run], visit: fn([Run])) {
+  var start = 0
+  while start < runs.size {
+    var end = start + 1
+    while end < runs.size and runs[end].job == runs[start].job { end += 1 }
+    visit(runs[start..end])
+    start = end
+  }
+}
