@@ -17,6 +17,12 @@ internal fn Sets.count(self) -> Count { @starts.size - 1 }
 
 internal fn Sets.size_of(self, set: Int) -> Count { @starts[set + 1] - @starts[set] }
 
+internal fn Sets.largest_size(self) -> Count {
+  var largest = 0
+  for set in 0..@count() { largest = max(largest, @size_of(set)) }
+  largest
+}
+
 internal inline fn Sets.each_tag(self, set: Int, visit: fn(u32)) {
   (start, end) = (@starts[set], @starts[set + 1])
   match @numbers {
@@ -27,6 +33,33 @@ internal inline fn Sets.each_tag(self, set: Int, visit: fn(u32)) {
       for tag in tags[start..end] { visit(tag) }
     }
   }
+}
+
+// Returns how many of a set's tags pass a test, and gives up once that can't come to `least`.
+internal inline fn Sets.count_if_at_least(
+  self,
+  set: Int,
+  least: Int,
+  test: fn(u32) -> Bool,
+) -> Int? {
+  (start, end) = (@starts[set], @starts[set + 1])
+  var most = end - start
+  match @numbers {
+    :narrow(tags) => {
+      for tag in tags[start..end] {
+        most -= Int(not test(tag))
+        if most < least { break }
+      }
+    }
+    :wide(tags) => {
+      for tag in tags[start..end] {
+        most -= Int(not test(tag))
+        if most < least { break }
+      }
+    }
+  }
+
+  if most >= least { most } else { none }
 }
 
 // These start to load what `each_tag` will read. The second one reads what the first loads.

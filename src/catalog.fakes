@@ -1,0 +1,28 @@
+import ./families { families_by_remainder }
+
+// Prepares sets whose tags are small numbers. The tags are put in families whether or not they go
+// together, which mustn't change any match.
+pub fn prepare(
+  jobs: [List<Int>],
+  profiles: [List<Int>],
+  percent: Int,
+  family_count: Int,
+) -> (Catalog, Jobs) {
+  tag_count = 1 + (((jobs + profiles).flatten().max()) else 0)
+  var counts = List.filled(tag_count, u32(0))
+  for tags in profiles {
+    for tag in Set.of(tags) { counts[tag] += 1 }
+  }
+
+  families = families_by_remainder(tag_count, family_count)
+  catalog = Catalog(sets_of(profiles, tag_count), counts, families, Threshold.percent(percent))
+  translation =
+    List.filled_by(tag_count, tag => if counts[tag] > 0 { u32(tag) } else { unknown_tag })
+  (catalog, Jobs { sets: sets_of(jobs, tag_count), translation })
+}
+
+fn sets_of(lists: [List<Int>], tag_count: Int) -> Frozen<Sets> {
+  var sets = Sets.new()
+  for tags in lists { sets.add(Set.of(tags).map(tag => u32(tag)), tag_count) }
+  Frozen.of(sets)
+}

@@ -1,0 +1,44 @@
+import ./catalog { prepare }
+import ./plain { first_of_each_job, plain_matches, related_sets }
+import ./threshold { max_count }
+
+fn errands_for(job_count: Int) -> List<Errand> {
+  sizes = Sizes { smallest: 1, largest: max_count }
+  List.filled_by(job_count, job => Errand { job: u32(job), sizes })
+}
+
+fn check_cuts(jobs: [List<Int>], profiles: [List<Int>], percent: Int, families: Int, cost: Int) {
+  (catalog, prepared) = prepare(jobs, profiles, percent, families)
+  all = plain_matches(jobs, profiles, percent, 100)
+  for limit in [1, 3, profiles.size] {
+    found = match_in_blocks(catalog, prepared, errands_for(jobs.size), limit, cost)
+    expect found == first_of_each_job(all, limit)
+  }
+}
+
+type Percent = Int where 1 <= it <= 100
+type FamilyCount = Int where 1 <= it <= 12
+type BlockCost = Int where 5 <= it <= 500
+
+test "the matches don't depend on the families, or on where the blocks are cut" (
+  seed: u32,
+  percent: Percent,
+  families: FamilyCount,
+  block_cost: BlockCost,
+) {
+  (jobs, profiles) = related_sets(seed, 6, 8, 12)
+  check_cuts(jobs, profiles, percent, families, block_cost)
+}
+
+test "a cut may fall between any two candidates" {
+  (jobs, profiles) = related_sets(each(1, 2, 3), 20, 5, 6)
+  check_cuts(jobs[..3], profiles, each(20, 50), 6, each(1, 2, 7))
+}
+
+test "one job's crowded list is shared among blocks" {
+  (catalog, jobs) = prepare([[1]], List.filled(5000, [1]), 100, 2)
+  expect Plan([estimate(catalog, jobs, errands_for(1), 0)], 1000).block_count() == 6
+
+  found = match_in_blocks(catalog, jobs, errands_for(1), 5000, 1000)
+  expect found.map(one => Int(one.profile)) == List.filled_by(5000, profile => profile)
+}
