@@ -133,16 +133,23 @@ fn Shard.new(sorted: [Entry], slot_count: Int) -> Shard {
   Shard { first_buckets, buckets, profiles: sorted.map(entry => entry.profile()) }
 }
 
+fn Lists.whole(self, family: u32) -> Candidates {
+  shard = @shards[family % shard_count]
+  slot = family / shard_count
+  buckets = shard.buckets[shard.first_buckets[slot]..shard.first_buckets[slot + 1]]
+  Candidates { buckets, profiles: shard.profiles }
+}
+
+internal fn Lists.size_of(self, family: u32) -> Int { @whole(family).count() }
+
 // Returns a family's entries for profiles whose size is from `smallest` to `largest`, inclusive.
 // Beyond `largest_short_size`, some that are close to those sizes come with them.
 internal fn Lists.candidates(self, family: u32, smallest: Count, largest: Count) -> Candidates {
-  shard = @shards[family % shard_count]
-  slot = family / shard_count
   (lowest, highest) = (size_class(smallest), size_class(largest))
-  all = shard.buckets[shard.first_buckets[slot]..shard.first_buckets[slot + 1]]
-  large_enough = all[all.partition_point(bucket => bucket.size_class < lowest)..]
+  all = @whole(family)
+  large_enough = all.buckets[all.buckets.partition_point(bucket => bucket.size_class < lowest)..]
   count = large_enough.partition_point(bucket => bucket.size_class <= highest)
-  Candidates { buckets: large_enough[..count], profiles: shard.profiles }
+  Candidates { ..all, buckets: large_enough[..count] }
 }
 
 internal fn Candidates.count(self) -> Int {
