@@ -51,7 +51,7 @@ internal type Haul { grades: List<Grade> = [], runs: List<Run> = [] }
 
 internal fn Haul.new() -> Haul { Haul {} }
 
-internal fn Haul.add(edit self, job: u32, take picks: Picks, limit: Int) {
+internal fn Haul.add(edit self, job: u32, edit picks: Picks, limit: Int) {
   if picks.grades.is_empty() { return }
   if limit > most_kept_in_order { keep_best(edit picks.grades, limit) }
   @runs.push(Run { job, count: u32(picks.grades.size), block: 0, start: @grades.size })

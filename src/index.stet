@@ -1,19 +1,28 @@
 // Ties the steps together: rank the tags, index the profiles' prefixes, and search for the jobs.
 
+import parallel
+import ./catalog { Catalog, Jobs, unknown_tag }
+import ./families { Families }
 import ./matches { Match, is_better }
-import ./ranking { Ranking }
-import ./search { Catalog }
-import ./tag_sets { TagSets }
+import ./search { search }
+import ./tag_sets { TagSets, Usage }
 import ./threshold { Threshold, max_count }
 
-// Profiles that are ready to be matched with any number of jobs, at one threshold. It has its own
-// copy of what it needs, so later changes to the profiles don't reach it.
-pub type Index<Tag: Key + Copy> { ranking: Ranking<Tag>, catalog: Catalog }
+// Profiles that are ready to be matched with any number of jobs, at one threshold. Later changes to
+// the profiles don't reach it.
+pub type Index<Tag: Key + Copy> {
+  // A tag's number is its position in this map, as it is in the profiles'.
+  usage: Map<Tag, Usage>,
+  catalog: Catalog,
+}
 
 pub fn Index.new(profiles: TagSets<Tag>, threshold: Threshold) -> Index<Tag> {
-  ranking = Ranking(profiles)
-  catalog = Catalog(ranking.apply(profiles), ranking.rank_count(), threshold)
-  Index { ranking, catalog }
+  profile_counts = profiles.usage.map((_, usage) => usage.sets)
+  families = Families.of(profiles.sets, profile_counts.size)
+  Index {
+    usage: profiles.usage,
+    catalog: Catalog(profiles.sets, profile_counts, families, threshold),
+  }
 }
 
 // Returns every qualifying pair. They're in order of job, then from most to least similar, and then
@@ -35,5 +44,10 @@ pub fn Index.best_matches(self, jobs: TagSets<Tag>, limit: Size) -> List<Match> 
   }
 
   if limit == 0 { return [] }
-  @catalog.search(@ranking.apply(jobs), limit)
+
+  translation = parallel.filled_by(jobs.usage.size, number => {
+    @usage.position(jobs.usage.key_at(number)).map(known => u32(known)) else unknown_tag
+  })
+
+  search(@catalog, Jobs { sets: jobs.sets, translation }, limit)
 }

@@ -1,43 +1,57 @@
+import ./catalog { prepare }
 import ./plain { first_of_each_job, plain_matches, related_sets }
-import ./ranking { Ranking }
-import ./tag_sets { TagSets }
 
-fn prepare(jobs: [List<Int>], profiles: [List<Int>], percent: Int) -> (Catalog, RankedSets) {
-  sets = TagSets<Int>.of(profiles)
-  ranking = Ranking(sets)
-  catalog = Catalog(ranking.apply(sets), ranking.rank_count(), Threshold.percent(percent))
-  (catalog, ranking.apply(TagSets<Int>.of(jobs)))
-}
-
-fn check_cuts(jobs: [List<Int>], profiles: [List<Int>], percent: Int, block_cost: Int) {
-  (catalog, ranked_jobs) = prepare(jobs, profiles, percent)
+fn check_cuts(jobs: [List<Int>], profiles: [List<Int>], percent: Int, families: Int, cost: Int) {
+  (catalog, prepared) = prepare(jobs, profiles, percent, families)
   all = plain_matches(jobs, profiles, percent, 100)
-  for limit in [1, 3, profiles.size] {
-    expect catalog.search_in_blocks(ranked_jobs, limit, block_cost) == first_of_each_job(all, limit)
+  for limit in [1, 3, 33, profiles.size] {
+    expect search_in_blocks(catalog, prepared, limit, cost) == first_of_each_job(all, limit)
   }
 }
 
 type Percent = Int where 1 <= it <= 100
-type BlockCost = Int where 20 <= it <= 2000
+type FamilyCount = Int where 1 <= it <= 16
+type BlockCost = Int where 20 <= it <= 20_000
 
-test "the matches don't depend on where the blocks are cut" (
+test "the matches don't depend on the families, or on where the blocks are cut" (
   seed: u32,
   percent: Percent,
+  families: FamilyCount,
   block_cost: BlockCost,
 ) {
-  (jobs, profiles) = related_sets(seed, 6, 8, 12)
-  check_cuts(jobs, profiles, percent, block_cost)
+  (jobs, profiles) = related_sets(seed, 30, 10, 16)
+  check_cuts(jobs[..6], profiles, percent, families, block_cost)
 }
 
 test "a cut may fall between any two candidates" {
   (jobs, profiles) = related_sets(each(1, 2, 3), 20, 5, 6)
-  check_cuts(jobs[..3], profiles, each(20, 50), each(1, 2, 7))
+  check_cuts(jobs[..1], profiles, each(20, 50), each(2, 6), 1)
+}
+
+test "every pair of sets of up to 6 tags belongs to one list, however they're put in families" {
+  subsets = List.filled_by(64, bits => [0, 1, 2, 3, 4, 5].filter(tag => ((bits >> tag) & 1) == 1))
+  check_cuts(subsets, subsets, each(1, 34, 50, 75), each(1..=6), smallest_block)
+}
+
+test "sets on both sides of the longest that stripes take are matched with each other" {
+  sets = [1, 15, 16, 17, 126, 127, 128, 129, 200].flat_map(size => {
+    List<List<Int>>.filled_by(6, shift => List.filled_by(size, tag => tag + shift / 2))
+  })
+
+  check_cuts(sets, sets, each(1, 60), each(3, 300), smallest_block)
+}
+
+test "lists of one size fill stripes of each height, and several in a row" {
+  count = each(512, 513, 1025, 2049, 4200)
+  profiles = List<List<Int>>.filled_by(count, n => [0, 1 + n % 5, 6 + n * n % 7, 13 + n / 1000])
+  check_cuts([[0, 1, 6, 17], [0, 5, 13], [0]], profiles, 25, 1, 1 << 30)
 }
 
 test "one job's crowded list is shared among blocks" {
-  (catalog, jobs) = prepare([[1]], List.filled(5000, [1]), 100)
-  expect Plan([catalog.estimate(0, jobs.get(0))], 1000).block_count() == 6
+  (catalog, jobs) = prepare([[1]], List.filled(5000, [1]), 100, 2)
+  visits = main_visits(catalog, jobs, main_families(catalog, jobs))
+  expect cut_into_blocks(visits, 50_000).size == 6
 
-  found = catalog.search_in_blocks(jobs, 5000, 1000)
+  found = search_in_blocks(catalog, jobs, 5000, 50_000)
   expect found.map(one => Int(one.profile)) == List.filled_by(5000, profile => profile)
 }

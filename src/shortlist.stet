@@ -57,6 +57,27 @@ internal fn join_blocks(take blocks: List<List<Match>>, limit: Int) -> List<Matc
   in_order_of_job(joined.into_matches())
 }
 
+// Merges two lists of different matches that are each in order, and keeps each job's best `limit`.
+internal fn merge_matches(take a: List<Match>, take b: List<Match>, limit: Int) -> List<Match> {
+  if b.is_empty() { return a }
+  if a.is_empty() { return b }
+
+  var merged = List<Match>(), i = 0, j = 0
+  merged.reserve_exact(a.size + b.size)
+  while i < a.size or j < b.size {
+    is_from_a = j == b.size or (i < a.size and comes_before(a[i], b[j]))
+    next = if is_from_a { a[i] } else { b[j] }
+    if is_from_a { i += 1 } else { j += 1 }
+    if merged.size < limit or merged[merged.size - limit].job != next.job { merged.push(next) }
+  }
+
+  merged
+}
+
+fn comes_before(a: Match, b: Match) -> Bool {
+  a.job < b.job or (a.job == b.job and is_better(a, b))
+}
+
 // Each job's matches have to be together.
 fn in_order_of_job(matches: [Match]) -> List<Match> {
   var jobs = matches.chunks_by(found => found.job), sorted = List<Match>()
