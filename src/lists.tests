@@ -41,13 +41,15 @@ test "a family's list has the profiles with a tag of it in their prefix or two i
   check_lists(lists.map(list => list.map(tag => Int(tag))), 12, families + 1, smallest, largest)
 }
 
-test "families that share a shard keep their own lists" {
-  lists = List.filled_by(40, n => List.filled_by(20 + n % 3, i => 17 * n + i))
-  check_lists(lists, 700, 700, 0, 100)
+test "profiles of every short size are listed by the same rule" {
+  lists =
+    List.filled_by(largest_short_size + 1, size => List.filled_by(size, n => (17 * n + size) % 200))
+  check_lists(lists, 200, each(3, 120, 200), 0, largest_short_size)
 }
 
-test "profiles from several batches stay in order" {
-  check_lists(List<List<Int>>.filled_by(2 * least_batch_size + 1, n => [n % 3, n % 2]), 3, 2, 0, 5)
+test "profiles from several segments stay in order" {
+  lists = List<List<Int>>.filled_by(2 * least_segment_tags + 1, n => [n % 3, n % 2])
+  check_lists(lists, 3, 2, 0, 5)
 }
 
 test "a larger size never has a lower class" {

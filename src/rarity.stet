@@ -7,7 +7,7 @@
 const most_compared = 128
 const row_size = 16
 
-internal type Rarity { ranks: List<u32> }
+internal type Rarity { internal readonly ranks: List<u32> }
 
 // Takes the number of profiles that have each tag. Tags that are equally common stay in order.
 internal fn Rarity.new(profile_counts: [u32]) -> Rarity {
