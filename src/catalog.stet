@@ -3,7 +3,7 @@
 import ./families { Families }
 import ./lists { Candidates, Lists }
 import ./rarity { Rarity }
-import ./sets { Sets }
+import ./sets { Sets, Shelf }
 import ./threshold { Count, Threshold }
 
 internal data Catalog {
@@ -24,7 +24,8 @@ internal fn Catalog.new(
 ) -> Catalog {
   rarity = Rarity(profile_counts)
   lists = Lists(profiles, rarity, families, threshold)
-  Catalog { threshold, largest_size: profiles.largest_size(), profiles, rarity, families, lists }
+  largest_size = profiles.sizes().last() else 0
+  Catalog { threshold, largest_size, profiles, rarity, families, lists }
 }
 
 internal fn Catalog.tag_count(self) -> Int { @families.of_tag.size }
@@ -67,15 +68,19 @@ internal const unknown_tag: u32 = u32.max_value()
 internal data Jobs { sets: Frozen<Sets>, translation: List<u32> }
 
 // One job. `known` has those of its tags that some profile has, from rarest to commonest.
-internal type Job { internal readonly size: Count = 0, internal readonly known: List<u32> = [] }
+internal type Job {
+  internal readonly number: u32 = 0,
+  internal readonly size: Count = 0,
+  internal readonly known: List<u32> = [],
+}
 
 internal fn Job.new() -> Job { Job {} }
 
-// Replaces this job with one of `jobs`.
-internal fn Job.load(edit self, jobs: Jobs, number: Int, catalog: Catalog) {
-  @size = jobs.sets.size_of(number)
+// Replaces this job with the one at a place on one of the jobs' shelves.
+internal fn Job.load(edit self, jobs: Jobs, shelf: Shelf, place: u32, catalog: Catalog) {
+  (@number, @size) = (shelf.numbers[place], shelf.size)
   @known.clear()
-  jobs.sets.each_tag(number, tag => {
+  shelf.each_tag(place, tag => {
     if jobs.translation[tag] != unknown_tag { @known.push(jobs.translation[tag]) }
   })
 

@@ -1,12 +1,12 @@
 test "tags that no profile has come first, and still count toward a job's size" {
-  (catalog, jobs) = prepare([[1, 7, 2, 8], [7, 8, 9, 1], []], [[1, 2], [1]], 50, 10)
+  (catalog, jobs) = prepare([[1, 7, 2, 8], [], [7, 8, 9, 1]], [[1, 2], [1]], 50, 10)
   var job = Job()
-  job.load(jobs, 0, catalog)
+  job.load(jobs, jobs.sets.shelf(4), 0, catalog)
   expect job.size == 4 and job.known == [2, 1] and job.prefix_size(catalog.threshold) == 1
 
-  job.load(jobs, 1, catalog)
-  expect job.size == 4 and job.known == [1] and job.prefix_size(catalog.threshold) == 0
-
-  job.load(jobs, 2, catalog)
-  expect job.size == 0 and job.known.is_empty() and job.prefix_size(catalog.threshold) == 0
+  job.load(jobs, jobs.sets.shelf(4), 1, catalog)
+  expect job.number == 2
+    and job.size == 4
+    and job.known == [1]
+    and job.prefix_size(catalog.threshold) == 0
 }

@@ -4,11 +4,12 @@
 // and a job that has them goes through those profiles once. Any division into families would give
 // the same matches, so this is a quick guess from a sample.
 
-import ./sets { Sets }
+import ./sets { Sets, Shelf }
 
 // One profile in this many is sampled, but no fewer than `least_sample` if there are that many.
 const sampled_one_in = 32
 const least_sample = 4000
+const turn_count = 64
 
 // A set with more tags than this would take long to sample, and is seldom about one thing.
 const largest_sampled = 127
@@ -32,18 +33,13 @@ type Label { members: u32 = 0, support: u32 = 0, family: u32? = none }
 internal fn Families.of(profiles: Sets, tag_count: Int) -> Families {
   var ballots = List.filled(tag_count, Ballot {}), labels = List.filled(1, Label {})
   var tags = List<u32>()
-  step = (profiles.count() / least_sample).clamp(1, sampled_one_in)
-  for profile in 0..profiles.count() by step {
-    profiles.prefetch_start(profile + 8 * step)
-    if profile + 4 * step < profiles.count() { profiles.prefetch_tags(profile + 4 * step) }
-    if not (least_support <= profiles.size_of(profile) <= largest_sampled) { continue }
-
+  each_sampled(profiles, (shelf, place) => {
     tags.clear()
-    profiles.each_tag(profile, tag => tags.push(tag))
+    shelf.each_tag(place, tag => tags.push(tag))
     label = choose_label(tags, ballots, edit labels)
     labels[label].members += 1
     for tag in tags { ballots[tag].vote(label) }
-  }
+  })
 
   var of_tag = List<u32>(), count = 0
   for ballot in ballots {
@@ -59,6 +55,23 @@ internal fn Families.of(profiles: Sets, tag_count: Int) -> Families {
   }
 
   Families { of_tag, count }
+}
+
+// The sample takes some of each shelf in turn, since profiles with few tags say too little to start
+// with by themselves.
+fn each_sampled(profiles: Sets, visit: fn(Shelf, u32)) {
+  step = (profiles.count / least_sample).clamp(1, sampled_one_in)
+  sizes = profiles.sizes().filter(size => least_support <= size <= largest_sampled)
+  for turn in 0..turn_count {
+    for size in sizes {
+      shelf = profiles.shelf(size)
+      count = shelf.count().ceil_div(step)
+      for n in count * turn / turn_count..count * (turn + 1) / turn_count {
+        shelf.prefetch(u32((n + 4) * step))
+        visit(shelf, u32(n * step))
+      }
+    }
+  }
 }
 
 // Returns the commonest label among some tags, or a new one if more of them have none. That's the

@@ -10,23 +10,21 @@
 import bitset { BitSet }
 import masks
 import parallel
+import cpu/simd512
 import ./families { Families }
-import ./grade { largest_short_size }
 import ./rarity { Rarity }
-import ./sets { Sets }
+import ./sets { Sets, Shelf, Span }
 import ./threshold { Count, Threshold, max_count }
 
-const class_count = 512
-
-// A class of sizes is cut into several segments if it has more than this part of all the tags, and
-// more than enough for a thread.
+// A shelf is cut into several segments if it has more than this part of all the tags, and more than
+// enough for a thread.
 const largest_share = 16
 const least_segment_tags = 20_000
 
-// How many profiles ahead to load.
-const lookahead = 8
+// The segments are dealt out to up to this many tasks, which each have a table of all the families.
+const most_tasks = 32
 
-// A *segment* has the entries of some profiles of one class of size. Each is built on one thread.
+// A *segment* has the entries for one span of a shelf. An entry is a profile's place there.
 internal type Lists {
   segments: List<List<u32>>,
   // The buckets of family n are from `first_buckets[n]` up to `first_buckets[n + 1]`.
@@ -36,25 +34,13 @@ internal type Lists {
 
 // The entries of one list that are in one segment. It's never empty. `earlier` counts the list's
 // entries before these.
-internal data Bucket { segment: u16, size_class: u16, start: u32, count: u32, earlier: u32 }
+internal data Bucket { set_size: u32, segment: u32, start: u32, count: u32, earlier: u32 }
 
 // The part of one list that has profiles of a suitable size.
 internal type Candidates { internal readonly buckets: [Bucket], segments: [List<u32>] }
 
-// A size is its own class up to `largest_short_size`. Beyond that, each doubling has 16 classes.
-fn size_class(size: Count) -> Int {
-  claim 0 <= result < class_count
-
-  if size <= largest_short_size { return size }
-  shift = size.bit_width() - 5
-  64 + 16 * shift + (size >> shift)
-}
-
-// The profiles of one class of size, in order, and how many tags they have together.
-type Class { profiles: List<u32> = [], tag_count: Int = 0 }
-
 // A segment's entries are in order of `families`, and `counts` says how many each of those has.
-type Segment { size_class: u16, entries: List<u32>, families: List<u32>, counts: List<u32> }
+type Segment { span: Span, entries: List<u32>, families: List<u32>, counts: List<u32> }
 
 internal fn Lists.new(
   profiles: Sets,
@@ -62,38 +48,28 @@ internal fn Lists.new(
   families: Families,
   threshold: Threshold,
 ) -> Lists {
-  classes = classes_of(profiles)
-  all_tags = classes.sum(class => class.tag_count)
-  most_tags = (all_tags / largest_share).clamp(least_segment_tags, max_count / 2)
-  var groups = List<[u32]>()
-  for class in classes {
-    if class.tag_count == 0 { continue }
-    group_size = class.profiles.size.ceil_div(class.tag_count.ceil_div(most_tags))
-    for group in class.profiles.chunks(group_size) { groups.push(group) }
-  }
+  total_size = profiles.total_size()
+  most_tags = (total_size / largest_share).clamp(least_segment_tags, max_count / 2)
 
-  lister = Lister { profiles, rarity, family_of: families.of_tag, threshold }
-  Lists.of(parallel.map(groups, group => lister.segment(group, families.count)), families.count)
-}
+  // The largest go first, so that no thread is left with one at the end.
+  spans = profiles.spans(most_tags).sorted_by(span => -span.size * (span.end - span.start))
+  task_count = (total_size / least_segment_tags).clamp(1, most_tasks)
+  tasks = parallel.filled_by(task_count, task => {
+    var segments = List<Segment>(), places = List.filled(families.count, u32(0))
+    for n in task..spans.size by task_count {
+      shelf = profiles.shelf(spans[n].size)
+      prefix_size = threshold.prefix_size(shelf.size)
+      lister = Lister { shelf, span: spans[n], prefix_size, rarity, family_of: families.of_tag }
+      segments.push(Segment(spans[n], lister.choose(), edit places))
+    }
 
-fn classes_of(profiles: Sets) -> List<Class> {
-  parallel.fold(
-    profiles.count(),
-    (profiles.count() / least_segment_tags).clamp(1, 8),
-    List.filled(class_count, Class {}),
-    (edit classes, profile) => {
-      size = profiles.size_of(profile)
-      edit class = classes[size_class(size)]
-      class.profiles.push(u32(profile))
-      class.tag_count += size
-    },
-    (edit classes, take later) => {
-      for n, edit class in classes {
-        class.profiles.extend(later[n].profiles)
-        class.tag_count += later[n].tag_count
-      }
-    },
-  )
+    segments
+  })
+
+  var segments = List<Segment>()
+  for of_task in take tasks { segments.append(of_task) }
+  segments.sort_by(segment => (segment.span.size, segment.span.start))
+  Lists.of(segments, families.count)
 }
 
 // The segments have to be in the order that the lists are.
@@ -105,7 +81,7 @@ fn Lists.of(take segments: List<Segment>, family_count: Int) -> Lists {
 
   for family in 0..family_count { first_buckets[family + 1] += first_buckets[family] }
 
-  no_bucket = Bucket { segment: 0, size_class: 0, start: 0, count: 0, earlier: 0 }
+  no_bucket = Bucket { set_size: 0, segment: 0, start: 0, count: 0, earlier: 0 }
   var buckets = List.filled(first_buckets[family_count], no_bucket)
   var added = List.filled(family_count, (u32(0), u32(0))), entries = List<List<u32>>()
   for segment in take segments {
@@ -113,8 +89,8 @@ fn Lists.of(take segments: List<Segment>, family_count: Int) -> Lists {
     for n, family in segment.families {
       (count, (place, earlier)) = (segment.counts[n], added[family])
       buckets[first_buckets[family] + place] = Bucket {
-        segment: u16(entries.size),
-        size_class: segment.size_class,
+        set_size: u32(segment.span.size),
+        segment: u32(entries.size),
         start,
         count,
         earlier,
@@ -130,24 +106,13 @@ fn Lists.of(take segments: List<Segment>, family_count: Int) -> Lists {
   Lists { segments: entries, first_buckets, buckets }
 }
 
-// Works out where profiles are listed.
-type Lister { profiles: read Sets, rarity: read Rarity, family_of: [u32], threshold: Threshold }
-
 // The families that some profiles are listed under, end to end, and where each profile's end.
 type Chosen { families: List<u32> = [], ends: List<u32> = [] }
 
-fn Lister.segment(self, group: [u32], family_count: Int) -> Segment {
-  size = @profiles.size_of(group[0])
-  chosen = match size {
-    0..=16 => @choose_by_masks<1>(group)
-    17..=32 => @choose_by_masks<2>(group)
-    33..=64 => @choose_by_masks<4>(group)
-    else => @choose_by_sorting(group)
-  }
-
-  // This is a counting sort. `places` first counts each family's entries, and then says where its
-  // next one goes.
-  var places = List.filled(family_count, u32(0)), families = List<u32>()
+// This is a counting sort. `places` has a 0 for each family, before and after. In between it counts
+// the family's entries, and then says where its next one goes.
+fn Segment.new(span: Span, chosen: Chosen, edit places: [u32]) -> Segment {
+  var families = List<u32>()
   for family in chosen.families {
     if places[family] == 0 { families.push(family) }
     places[family] += 1
@@ -159,35 +124,46 @@ fn Lister.segment(self, group: [u32], family_count: Int) -> Segment {
     total += replace(edit places[family], total)
   }
 
-  var entries = List.filled(total, u32(0)), owner = 0
+  var entries = List.filled(total, u32(0)), owner: u32 = 0
   for at, family in chosen.families {
     // Every profile is listed somewhere, so this keeps up.
-    owner += Int(at == chosen.ends[owner])
-    entries[places[family]] = group[owner]
+    owner += u32(at == chosen.ends[owner])
+    entries[places[family]] = span.start + owner
     places[family] += 1
   }
 
-  Segment { size_class: u16(size_class(size)), entries, families, counts }
+  for family in families { places[family] = 0 }
+  Segment { span, entries, families, counts }
 }
 
-inline fn Lister.prefetch_after(self, group: [u32], at: Int) {
-  if group.get(at + 2 * lookahead) is some(later) { @profiles.prefetch_start(later) }
-  if group.get(at + lookahead) is some(soon) { @profiles.prefetch_tags(soon) }
+// Works out where one span's profiles are listed.
+type Lister {
+  shelf: read Shelf,
+  span: Span,
+  prefix_size: Int,
+  rarity: read Rarity,
+  family_of: [u32],
 }
 
-fn Lister.choose_by_sorting(self, group: [u32]) -> Chosen {
+fn Lister.choose(self) -> Chosen {
+  match @shelf.size {
+    1..=16 => @choose_by_masks<1>()
+    17..=32 => @choose_by_masks<2>()
+    33..=64 => @choose_by_masks<4>()
+    else => @choose_by_sorting()
+  }
+}
+
+fn Lister.choose_by_sorting(self) -> Chosen {
   var chosen = Chosen {}, tags = List<u32>(), seen = BitSet(), listed = BitSet()
-  for at, profile in group {
-    @prefetch_after(group, at)
+  for place in @span.start..@span.end {
     tags.clear()
-    @profiles.each_tag(profile, tag => tags.push(tag))
+    @shelf.each_tag(place, tag => tags.push(tag))
     @rarity.sort(edit tags)
-
-    prefix_size = @threshold.prefix_size(tags.size)
     for position, tag in tags {
       family = @family_of[tag]
       is_first = seen.add(family)
-      if (position < prefix_size or not is_first) and listed.add(family) {
+      if (position < @prefix_size or not is_first) and listed.add(family) {
         chosen.families.push(family)
       }
     }
@@ -203,26 +179,24 @@ fn Lister.choose_by_sorting(self, group: [u32]) -> Chosen {
   chosen
 }
 
-// Makes the same choices without sorting, for profiles of one size that fits in `rows` of 16 tags.
-// It takes a family at a time, and only works out a tag's position if it's alone in its family.
-simd fn Lister.choose_by_masks<rows>(self, group: [u32]) -> Chosen {
-  size = @profiles.size_of(group[0])
-  prefix_size = @threshold.prefix_size(size)
+// Makes the same choices without sorting, for profiles that fit in `rows` of 16 tags. It takes a
+// family at a time, and only needs a tag's position if it's alone in its family.
+simd fn Lister.choose_by_masks<rows>(self) -> Chosen {
+  simd512.enable()
 
   // No family has the number that the spare places hold, and no tag is commoner.
   var families = [u32.max_value(); 16 * rows], ranks = [u32.max_value(); 16 * rows]
   var chosen = Chosen {}, count = 0
-  chosen.ends.reserve_exact(group.size)
-  for at, profile in group {
-    @prefetch_after(group, at)
+  chosen.ends.reserve_exact(@span.end - @span.start)
+  for place in @span.start..@span.end {
     var filled = 0
-    @profiles.each_tag(profile, tag => {
+    @shelf.each_tag(place, tag => {
       (families[filled], ranks[filled]) = (@family_of[tag], @rarity.ranks[tag])
       filled += 1
     })
 
-    if chosen.families.size < count + size { chosen.families.grow_by(1024, 0) }
-    var left = u64.max_value() >> (64 - size)
+    if chosen.families.size < count + filled { chosen.families.grow_by(1024, 0) }
+    var left = u64.max_value() >> (64 - filled)
     while left != 0 {
       first = masks.first_set_bit(left)
       (family, rank) = (families[first], ranks[first])
@@ -234,7 +208,7 @@ simd fn Lister.choose_by_masks<rows>(self, group: [u32]) -> Chosen {
 
       left &= ~in_family
       chosen.families[count] = family
-      count += Int((in_family.count_ones() >= 2) | (rarer.count_ones() < prefix_size))
+      count += Int((in_family.count_ones() >= 2) | (rarer.count_ones() < @prefix_size))
     }
 
     chosen.ends.push(u32(count))
@@ -252,12 +226,10 @@ fn Lists.whole(self, family: u32) -> Candidates {
 internal fn Lists.size_of(self, family: u32) -> Int { @whole(family).count() }
 
 // Returns a family's entries for profiles whose size is from `smallest` to `largest`, inclusive.
-// Beyond `largest_short_size`, some that are close to those sizes come with them.
 internal fn Lists.candidates(self, family: u32, smallest: Count, largest: Count) -> Candidates {
-  (lowest, highest) = (size_class(smallest), size_class(largest))
   all = @whole(family)
-  large_enough = all.buckets[all.buckets.partition_point(bucket => bucket.size_class < lowest)..]
-  count = large_enough.partition_point(bucket => bucket.size_class <= highest)
+  large_enough = all.buckets[all.buckets.partition_point(bucket => bucket.set_size < smallest)..]
+  count = large_enough.partition_point(bucket => bucket.set_size <= largest)
   Candidates { ..all, buckets: large_enough[..count] }
 }
 
@@ -266,7 +238,7 @@ internal fn Candidates.count(self) -> Int {
   last.earlier + last.count - @buckets[0].earlier
 }
 
-// Returns one of the buckets' profiles, in ascending order.
-internal fn Candidates.profiles_in(self, bucket: Bucket) -> [u32] {
+// Returns the places of a bucket's profiles on their shelf, in ascending order.
+internal fn Candidates.places_in(self, bucket: Bucket) -> [u32] {
   @segments[bucket.segment][bucket.start..Int(bucket.start) + bucket.count]
 }

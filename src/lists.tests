@@ -1,9 +1,10 @@
 import ./families { families_by_remainder }
 
 // Returns the size and number of each profile.
-fn Candidates.entries(self) -> List<(Int, Int)> {
+fn Candidates.entries(self, profiles: Sets) -> List<(Int, Int)> {
   @buckets.flat_map(bucket => {
-    @profiles_in(bucket).map(profile => (Int(bucket.size_class), Int(profile)))
+    numbers = profiles.shelf(bucket.set_size).numbers
+    @places_in(bucket).map(place => (Int(bucket.set_size), Int(numbers[place])))
   })
 }
 
@@ -25,7 +26,7 @@ fn check_lists(lists: [List<Int>], tag_count: Int, family_count: Int, smallest: 
     }
 
     found = index.candidates(u32(family), smallest, largest)
-    expect found.entries() == expected.sorted()
+    expect found.entries(profiles) == expected.sorted()
     expect found.count() == expected.size
   }
 }
@@ -41,19 +42,12 @@ test "a family's list has the profiles with a tag of it in their prefix or two i
   check_lists(lists.map(list => list.map(tag => Int(tag))), 12, families + 1, smallest, largest)
 }
 
-test "profiles of every short size are listed by the same rule" {
-  lists =
-    List.filled_by(largest_short_size + 1, size => List.filled_by(size, n => (17 * n + size) % 200))
-  check_lists(lists, 200, each(3, 120, 200), 0, largest_short_size)
+test "profiles of every size are listed by the same rule" {
+  lists = List.filled_by(140, size => List.filled_by(size, n => (17 * n + size) % 200))
+  check_lists(lists, 200, each(3, 120, 200), 0, 140)
 }
 
 test "profiles from several segments stay in order" {
   lists = List<List<Int>>.filled_by(2 * least_segment_tags + 1, n => [n % 3, n % 2])
   check_lists(lists, 3, 2, 0, 5)
-}
-
-test "a larger size never has a lower class" {
-  size = (1 << each(6..=31)) - each(1..=3)
-  expect size_class(size - 1) <= size_class(size) <= size_class(min(size + 1, (1 << 31) - 1))
-  expect (size_class(size) > largest_short_size) == (size > largest_short_size)
 }

@@ -6,8 +6,9 @@ import parallel
 import ./blocks { Estimate, Plan }
 import ./catalog { Catalog, Job, Jobs, Sizes }
 import ./matches { Match }
+import ./sets { Shelf }
 import ./shortlist { Shortlist, join_blocks }
-import ./threshold { Threshold }
+import ./threshold { Count, Threshold }
 
 // Costs are counted in candidates. Sorting one of a job's tags and finding its list takes about as
 // long as verifying this many.
@@ -22,8 +23,12 @@ const bits_per_cost = 1 << 10
 // How many candidates ahead to load.
 const lookahead = 8
 
-// A job, and the sizes of the profiles to match it with here.
-internal data Errand { job: u32, sizes: Sizes }
+// A job, by its size and its place on that shelf, and the sizes of the profiles to match it with.
+internal data Errand { job_size: Count, place: u32, sizes: Sizes }
+
+fn Errand.load(self, catalog: Catalog, jobs: Jobs, edit job: Job) {
+  job.load(jobs, jobs.sets.shelf(@job_size), @place, catalog)
+}
 
 // Returns up to `limit` matches for each errand, in order of job. No job has two errands.
 internal fn match_pairwise(
@@ -33,8 +38,8 @@ internal fn match_pairwise(
   limit: Int,
 ) -> List<Match> {
   // Each piece of a job looks up all of its tags again, so a block has to cost more than that does.
-  largest_job = errands.map(errand => jobs.sets.size_of(errand.job)).max() else return []
-  setup_cost = (catalog.tag_count() + catalog.profiles.count()) / bits_per_cost
+  largest_job = errands.map(errand => errand.job_size).max() else return []
+  setup_cost = (catalog.tag_count() + catalog.profiles.count) / bits_per_cost
   least_block_cost = max(smallest_block, 2 * (lookup_cost * largest_job + setup_cost))
   match_in_blocks(catalog, jobs, errands, limit, least_block_cost)
 }
@@ -51,10 +56,8 @@ fn match_in_blocks(
   blocks = parallel.filled_by(plan.block_count(), block => {
     var verifier = Verifier { shortlist: Shortlist(limit) }
     for piece in plan.pieces(block) {
-      // A piece has the same part of the profiles' numbers as it has of its job's cost.
-      (count, cost) = (i128(catalog.profiles.count()), estimates[piece.job].cost)
-      (first, end) = (Int(count * piece.start / cost), Int(count * piece.end / cost))
-      verifier.search(catalog, jobs, errands[piece.job], first, end)
+      share = Share { start: piece.start, end: piece.end, whole: estimates[piece.job].cost }
+      verifier.search(catalog, jobs, errands[piece.job], share)
     }
 
     verifier.shortlist.into_matches()
@@ -66,7 +69,7 @@ fn match_in_blocks(
 // Jobs that have the same longest list go through the same candidates there, so they're a group.
 fn estimate(catalog: Catalog, jobs: Jobs, errands: [Errand], number: Int) -> Estimate {
   var job = Job(), total = 0, longest = 0, group = 0
-  job.load(jobs, errands[number].job, catalog)
+  errands[number].load(catalog, jobs, edit job)
   for position in 0..job.prefix_size(catalog.threshold) {
     count = catalog.candidates_at(job, position, catalog.threshold, errands[number].sizes).count()
     total += count
@@ -77,38 +80,53 @@ fn estimate(catalog: Catalog, jobs: Jobs, errands: [Errand], number: Int) -> Est
   Estimate { job: u32(number), cost, group }
 }
 
+// A piece of a job has the same share of each shelf as it has of the job's cost.
+data Share { start: Int, end: Int, whole: Int }
+
+// Returns the places that are in this share of a shelf.
+fn Share.of(self, shelf: Shelf, places: [u32]) -> [u32] {
+  if @end - @start == @whole { return places }
+  (first, end) = (i128(shelf.count()) * @start / @whole, i128(shelf.count()) * @end / @whole)
+  places[
+    places.partition_point(place => place < first)..places.partition_point(place => place < end)
+  ]
+}
+
+// A profile that a job has collided with.
+type Met { shelf: read Shelf, place: u32 }
+
 // Its sets are left empty after each job.
 type Verifier {
   shortlist: Shortlist,
   job: Job = Job(),
   job_tags: BitSet = BitSet(),
   searched_families: BitSet = BitSet(),
-  // The profiles that the job has collided with so far, as a set and in order.
+  // The numbers of the profiles that the job has collided with so far, as a set and as a list.
   is_met: BitSet = BitSet(),
-  met: List<u32> = [],
+  met_numbers: List<u32> = [],
 }
 
-// Finds a job's matches among the profiles whose numbers are from `first` up to `end`.
-fn Verifier.search(edit self, catalog: Catalog, jobs: Jobs, errand: Errand, first: Int, end: Int) {
-  @job.load(jobs, errand.job, catalog)
+fn Verifier.search(edit self, catalog: Catalog, jobs: Jobs, errand: Errand, share: Share) {
+  errand.load(catalog, jobs, edit @job)
   for tag in @job.known { @job_tags.add(tag) }
 
   // The prefix gets shorter as the threshold rises.
-  var position = 0
+  var position = 0, met = List<Met>()
   while position < @job.prefix_size(@threshold_now(catalog)) {
     if @searched_families.add(catalog.families.of_tag[@job.known[position]]) {
-      already_met = @met.size
       candidates = catalog.candidates_at(@job, position, @threshold_now(catalog), errand.sizes)
       for bucket in candidates.buckets {
-        profiles = candidates.profiles_in(bucket)
-        start = if first == 0 { 0 } else { profiles.partition_point(profile => profile < first) }
-        for profile in profiles[start..] {
-          if profile >= end { break }
-          if @is_met.add(profile) { @met.push(profile) }
+        shelf = catalog.profiles.shelf(bucket.set_size)
+        for place in share.of(shelf, candidates.places_in(bucket)) {
+          if @is_met.add(shelf.numbers[place]) {
+            @met_numbers.push(shelf.numbers[place])
+            met.push(Met { shelf, place })
+          }
         }
       }
 
-      @verify_from(already_met, catalog, errand.job)
+      @verify(met, catalog)
+      met.clear()
     }
 
     position += 1
@@ -117,24 +135,25 @@ fn Verifier.search(edit self, catalog: Catalog, jobs: Jobs, errand: Errand, firs
   @shortlist.finish_job()
   for tag in @job.known { @job_tags.remove(tag) }
   for tag in @job.known[..position] { @searched_families.remove(catalog.families.of_tag[tag]) }
-  for profile in @met { @is_met.remove(profile) }
-  @met.clear()
+  for number in @met_numbers { @is_met.remove(number) }
+  @met_numbers.clear()
 }
 
-// Offers the shortlist each qualifying profile in `met`, from `start` on.
-fn Verifier.verify_from(edit self, start: Int, catalog: Catalog, job: u32) {
-  profiles = catalog.profiles.value
-  for profile in @met[start..].first_items(2 * lookahead) { profiles.prefetch_start(profile) }
-  for profile in @met[start..].first_items(lookahead) { profiles.prefetch_tags(profile) }
-  for at in start..@met.size {
-    if @met.get(at + 2 * lookahead) is some(later) { profiles.prefetch_start(later) }
-    if @met.get(at + lookahead) is some(soon) { profiles.prefetch_tags(soon) }
+// Offers the shortlist each of these profiles that qualifies.
+fn Verifier.verify(edit self, met: [Met], catalog: Catalog) {
+  for first in met.first_items(lookahead) { first.shelf.prefetch(first.place) }
+  for at, next in met {
+    if met.get(at + lookahead) is some(soon) { soon.shelf.prefetch(soon.place) }
 
-    (profile, size) = (@met[at], profiles.size_of(@met[at]))
-    needed = @threshold_now(catalog).least_shared(@job.size, size)
-    shared = profiles.count_if_at_least(profile, needed, tag => @job_tags.has(tag)) else continue
-    combined = @job.size + size - shared
-    @shortlist.offer(Match { job, profile, shared: u32(shared), combined: u32(combined) })
+    needed = @threshold_now(catalog).least_shared(@job.size, next.shelf.size)
+    shared =
+      next.shelf.count_if_at_least(next.place, needed, tag => @job_tags.has(tag)) else continue
+    @shortlist.offer(Match {
+      job: @job.number,
+      profile: next.shelf.numbers[next.place],
+      shared: u32(shared),
+      combined: u32(@job.size + next.shelf.size - shared),
+    })
   }
 }
 

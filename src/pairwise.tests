@@ -2,16 +2,22 @@ import ./catalog { prepare }
 import ./plain { first_of_each_job, plain_matches, related_sets }
 import ./threshold { max_count }
 
-fn errands_for(job_count: Int) -> List<Errand> {
+fn errands_for(jobs: Jobs) -> List<Errand> {
   sizes = Sizes { smallest: 1, largest: max_count }
-  List.filled_by(job_count, job => Errand { job: u32(job), sizes })
+  jobs.sets.sizes().flat_map(job_size => {
+    List.filled_by(jobs.sets.shelf(job_size).count(), place => Errand {
+      job_size,
+      place: u32(place),
+      sizes,
+    })
+  })
 }
 
 fn check_cuts(jobs: [List<Int>], profiles: [List<Int>], percent: Int, families: Int, cost: Int) {
   (catalog, prepared) = prepare(jobs, profiles, percent, families)
   all = plain_matches(jobs, profiles, percent, 100)
   for limit in [1, 3, profiles.size] {
-    found = match_in_blocks(catalog, prepared, errands_for(jobs.size), limit, cost)
+    found = match_in_blocks(catalog, prepared, errands_for(prepared), limit, cost)
     expect found == first_of_each_job(all, limit)
   }
 }
@@ -37,8 +43,8 @@ test "a cut may fall between any two candidates" {
 
 test "one job's crowded list is shared among blocks" {
   (catalog, jobs) = prepare([[1]], List.filled(5000, [1]), 100, 2)
-  expect Plan([estimate(catalog, jobs, errands_for(1), 0)], 1000).block_count() == 6
+  expect Plan([estimate(catalog, jobs, errands_for(jobs), 0)], 1000).block_count() == 6
 
-  found = match_in_blocks(catalog, jobs, errands_for(1), 5000, 1000)
+  found = match_in_blocks(catalog, jobs, errands_for(jobs), 5000, 1000)
   expect found.map(one => Int(one.profile)) == List.filled_by(5000, profile => profile)
 }

@@ -9,7 +9,7 @@ import ./pairwise { Errand, match_pairwise }
 import ./shortlist { merge_matches }
 import ./sweep { sweep_block }
 import ./tiles { cut_into_blocks }
-import ./visits { Visit, main_families, main_visits, other_visits }
+import ./visits { Batch, Visit, batches_of, main_visits, other_visits }
 
 // A smaller block wouldn't be worth giving to another thread.
 const smallest_block = 1 << 18
@@ -26,17 +26,18 @@ fn search_in_blocks(
   limit: Int,
   least_block_cost: Int,
 ) -> List<Match> {
-  mains = main_families(catalog, jobs)
-  var findings = Findings(limit), cutoffs = List.filled(mains.size, first_cutoff(catalog.threshold))
+  batches = batches_of(catalog, jobs)
+  var findings = Findings(limit)
+  var cutoffs = List.filled(jobs.sets.count, first_cutoff(catalog.threshold))
 
-  first_round = main_visits(catalog, jobs, mains)
+  first_round = main_visits(catalog, jobs, batches)
   findings.add(run_round(catalog, jobs, first_round, cutoffs, limit, least_block_cost))
   findings.lower_cutoffs(edit cutoffs)
 
-  second_round = other_visits(catalog, jobs, mains, cutoffs)
+  second_round = other_visits(catalog, jobs, batches, cutoffs)
   findings.add(run_round(catalog, jobs, second_round, cutoffs, limit, least_block_cost))
 
-  pairwise = match_pairwise(catalog, jobs, errands(catalog, jobs, mains), limit)
+  pairwise = match_pairwise(catalog, jobs, errands(catalog, batches), limit)
   merge_matches(findings.into_matches(), pairwise, limit)
 }
 
@@ -54,18 +55,20 @@ fn run_round(
 
 // Returns what the rounds leave: all of a job that has no main family, and the others' long
 // profiles.
-fn errands(catalog: Catalog, jobs: Jobs, mains: [u32?]) -> List<Errand> {
+fn errands(catalog: Catalog, batches: [Batch]) -> List<Errand> {
   all_sizes = Sizes { smallest: 1, largest: catalog.largest_size }
   long_sizes = Sizes { ..all_sizes, smallest: largest_short_size + 1 }
 
   var left = List<Errand>()
-  for job, main in mains {
-    if main is none {
-      left.push(Errand { job: u32(job), sizes: all_sizes })
-    } else if catalog.largest_size > largest_short_size {
-      size = jobs.sets.size_of(job)
-      if catalog.threshold.largest_partner(size, size) > largest_short_size {
-        left.push(Errand { job: u32(job), sizes: long_sizes })
+  for batch in batches {
+    job_size = batch.span.size
+    largest = min(catalog.largest_size, catalog.threshold.largest_partner(job_size, job_size))
+    for n, main in batch.main_families {
+      place = u32(batch.span.start + n)
+      if main is none {
+        left.push(Errand { job_size, place, sizes: all_sizes })
+      } else if largest > largest_short_size {
+        left.push(Errand { job_size, place, sizes: long_sizes })
       }
     }
   }

@@ -49,7 +49,7 @@ test "lists of one size fill stripes of each height, and several in a row" {
 
 test "one job's crowded list is shared among blocks" {
   (catalog, jobs) = prepare([[1]], List.filled(5000, [1]), 100, 2)
-  visits = main_visits(catalog, jobs, main_families(catalog, jobs))
+  visits = main_visits(catalog, jobs, batches_of(catalog, jobs))
   expect cut_into_blocks(visits, 50_000).size == 6
 
   found = search_in_blocks(catalog, jobs, 5000, 50_000)

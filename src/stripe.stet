@@ -5,7 +5,7 @@
 // of shared tags in every lane.
 
 import masks
-import ./sets { Sets }
+import ./sets { Shelf }
 
 // A row is one vector, where the processor has AVX-512. A stripe has `rows` of them in each column.
 const row_words = 8
@@ -33,27 +33,26 @@ internal type Stripe { words: List<u64> = [] }
 
 internal fn Stripe.new() -> Stripe { Stripe {} }
 
-// Replaces the stripe's profiles. `column_of` has a column below `column_count` for each tag.
+// Replaces the stripe's profiles with some from a shelf. `column_of` has a column below
+// `column_count` for each tag.
 internal simd fn Stripe.fill<rows>(
   edit self,
-  sets: Sets,
-  profiles: [u32],
+  shelf: Shelf,
+  places: [u32],
   column_of: [u32],
   column_count: Int,
 ) {
-  require profiles.size <= rows * row_lanes
+  require places.size <= rows * row_lanes
 
-  for profile in profiles.first_items(2 * lookahead) { sets.prefetch_start(profile) }
+  for place in places.first_items(lookahead) { shelf.prefetch(place) }
   @words.clear()
   @words.grow_by(column_count * rows * row_words, 0)
-  for profile in profiles.first_items(lookahead) { sets.prefetch_tags(profile) }
 
   edit words = @words[..]
-  for lane, profile in profiles {
-    if profiles.get(lane + 2 * lookahead) is some(later) { sets.prefetch_start(later) }
-    if profiles.get(lane + lookahead) is some(soon) { sets.prefetch_tags(soon) }
+  for lane, place in places {
+    if places.get(lane + lookahead) is some(soon) { shelf.prefetch(soon) }
     (word, bit) = (lane >> 6, u64(1) << (lane & 63))
-    sets.each_tag(profile, tag => { words[Int(column_of[tag]) * rows * row_words + word] |= bit })
+    shelf.each_tag(place, tag => { words[Int(column_of[tag]) * rows * row_words + word] |= bit })
   }
 }
 

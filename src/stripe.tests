@@ -1,4 +1,5 @@
 import random
+import ./sets { Sets }
 
 fn Lanes.list(self) -> List<Int> {
   var lanes = List<Int>()
@@ -10,12 +11,13 @@ fn Lanes.list(self) -> List<Int> {
   lanes
 }
 
-// The job has the first `job_size` tags, and the profiles may have any of 10 more too.
+// The job has the first `job_size` tags, and each profile has as many, out of twice that number.
 fn check_counts<rows, digits>(seed: Int, profile_count: Int, job_size: Int) {
   var rng = random.new(seed), sets = Sets.new(), shared = List<Int>()
-  tags = List.filled_by(job_size + 10, tag => u32(tag))
+  tags = List.filled_by(2 * job_size, tag => u32(tag))
   for _ in 0..profile_count {
-    set = rng.sample(tags, rng.below(tags.size + 1))
+    overlap = rng.below(job_size + 1)
+    set = rng.sample(tags[..job_size], overlap) + rng.sample(tags[job_size..], job_size - overlap)
     sets.add(set, tags.size)
     shared.push(set.count(tag => tag < job_size))
   }
@@ -26,8 +28,8 @@ fn check_counts<rows, digits>(seed: Int, profile_count: Int, job_size: Int) {
 
   // Nothing is left of the first filling.
   profiles = List.filled_by(profile_count, profile => u32(profile))
-  stripe.fill<rows>(sets, profiles.reversed(), column_of, job_size + 2)
-  stripe.fill<rows>(sets, profiles, column_of, job_size + 2)
+  stripe.fill<rows>(sets.shelf(job_size), profiles.reversed(), column_of, job_size + 2)
+  stripe.fill<rows>(sets.shelf(job_size), profiles, column_of, job_size + 2)
 
   tally = stripe.tally<rows, digits>(columns)
   for least in 1..=job_size + 1 {
@@ -44,7 +46,7 @@ test "each lane's count is the number of tags that its profile shares" (
   profile_count: u8,
   job_size: FourBits,
 ) {
-  check_counts<1, 4>(seed, profile_count, job_size)
+  check_counts<1, 4>(seed, 1 + Int(profile_count), job_size)
 }
 
 test "the counts are right in every lane of a full stripe, and up to the most that fit" {

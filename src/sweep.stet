@@ -4,7 +4,7 @@
 import ./catalog { Catalog, Job, Jobs }
 import ./findings { Haul, Picks }
 import ./grade { Grade, grade_of, needed_to_beat, profile_part }
-import ./sets { Sets }
+import ./sets { Shelf }
 import ./stripe { Lanes, Stripe, Tally, columns_per_step, empty_column, row_lanes, unused_column }
 import ./tiles { Tile }
 import ./visits { Visit, short_sizes }
@@ -16,6 +16,7 @@ const lookahead = 8
 
 // A job during a visit. Its tags' columns are in `Sweep.columns`, from rarest to commonest.
 type Visitor {
+  job: u32,
   picks: Picks,
   first_column: Int,
   main_family: u32,
@@ -53,19 +54,21 @@ internal fn sweep_block(
   for tile in tiles {
     of_tile = visits[tile.start..tile.end]
     sweep.start_tile(of_tile[0].family)
-    for at, visit in of_tile {
-      if visits.get(tile.start + at + 2 * lookahead) is some(later) {
-        jobs.sets.prefetch_start(later.job)
-        cutoffs.prefetch(later.job)
-      }
+    for of_size in of_tile.chunks_by(visit => visit.job_size) {
+      shelf = jobs.sets.shelf(of_size[0].job_size)
+      for at, visit in of_size {
+        if of_size.get(at + lookahead) is some(soon) {
+          shelf.prefetch(soon.place)
+          cutoffs.prefetch(shelf.numbers[soon.place])
+        }
 
-      if visits.get(tile.start + at + lookahead) is some(soon) { jobs.sets.prefetch_tags(soon.job) }
-      job.load(jobs, visit.job, catalog)
-      sweep.admit(visit, job, cutoffs[visit.job], catalog.families.of_tag)
+        job.load(jobs, shelf, visit.place, catalog)
+        sweep.admit(visit, job, cutoffs[job.number], catalog.families.of_tag)
+      }
     }
 
     sweep.search_list(catalog, tile, of_tile)
-    for at, visit in of_tile { haul.add(visit.job, edit sweep.visitors[at].picks, limit) }
+    for edit visitor in sweep.visitors { haul.add(visitor.job, edit visitor.picks, limit) }
   }
 
   haul
@@ -98,6 +101,7 @@ fn Sweep.admit(edit self, visit: Visit, job: Job, cutoff: Grade, family_of: [u32
   @columns.grow_to(@columns.size.round_up(columns_per_step), empty_column)
   is_main = visit.family == visit.main_family
   @visitors.push(Visitor {
+    job: job.number,
     picks: Picks(cutoff),
     first_column,
     main_family: visit.main_family,
@@ -120,20 +124,20 @@ fn Sweep.search_list(edit self, catalog: Catalog, tile: Tile, visits: [Visit]) {
   smallest = catalog.threshold.smallest_partner(visits[0].job_size)
   candidates = catalog.lists.candidates(@family, smallest, short_sizes.largest)
   for bucket in candidates.buckets {
-    size = u8(bucket.size_class)
-    var profiles = tile.part_of(candidates.profiles_in(bucket))
-    if profiles.is_empty() { continue }
+    var places = tile.part_of(candidates.places_in(bucket))
+    if places.is_empty() { continue }
 
-    @gather_hopeful(size, profiles[0])
-    while not profiles.is_empty() and not @hopeful.is_empty() {
-      in_stripe = profiles.first_items(most_rows * row_lanes)
+    shelf = catalog.profiles.shelf(bucket.set_size)
+    @gather_hopeful(u8(shelf.size), 0)
+    while not places.is_empty() and not @hopeful.is_empty() {
+      in_stripe = places.first_items(most_rows * row_lanes)
       match in_stripe.size.ceil_div(row_lanes) {
-        1 => @search_stripe<1>(catalog.profiles, in_stripe, size)
-        2 => @search_stripe<2>(catalog.profiles, in_stripe, size)
-        else => @search_stripe<most_rows>(catalog.profiles, in_stripe, size)
+        1 => @search_stripe<1>(shelf, in_stripe)
+        2 => @search_stripe<2>(shelf, in_stripe)
+        else => @search_stripe<most_rows>(shelf, in_stripe)
       }
 
-      profiles = profiles[in_stripe.size..]
+      places = places[in_stripe.size..]
     }
   }
 }
@@ -149,9 +153,10 @@ fn Sweep.gather_hopeful(edit self, size: u8, first_profile: u32) {
   @hopeful.truncate(count)
 }
 
-// The profiles all have one size, and are in ascending order.
-simd fn Sweep.search_stripe<rows>(edit self, sets: Sets, profiles: [u32], size: u8) {
-  @stripe.fill<rows>(sets, profiles, @column_of, @family_in_column.size)
+simd fn Sweep.search_stripe<rows>(edit self, shelf: Shelf, places: [u32]) {
+  @stripe.fill<rows>(shelf, places, @column_of, @family_in_column.size)
+  profiles = places.map(place => shelf.numbers[place])
+  size = u8(shelf.size)
 
   var still_hopeful = 0
   for at in 0..@hopeful.size {

@@ -72,7 +72,7 @@ fn TagSets.in_parts(sets: [List<Tag>], part_count: Int, limit: Int) -> TagSets<T
 }
 
 // Returns the number of sets.
-pub fn TagSets.count(self) -> Int { @sets.count() }
+pub fn TagSets.count(self) -> Int { @sets.count }
 
 // Adds a set. Its tags may be in any order, and one that's repeated counts once. If this fails, the
 // collection is left as it was.

@@ -1,6 +1,10 @@
 fn TagSets.tags_of(self, number: Int) -> List<Tag> {
   var tags = List<u32>()
-  @sets.each_tag(number, tag => tags.push(tag))
+  for size in @sets.sizes() {
+    place = @sets.shelf(size).numbers.find(u32(number)) else continue
+    @sets.shelf(size).each_tag(u32(place), tag => tags.push(tag))
+  }
+
   tags.map(tag => @usage.key_at(tag))
 }
 
@@ -56,5 +60,5 @@ test "adding to a collection leaves alone the sets that were shared from it" {
   var collection = TagSets<Int>.of([[1, 2]])
   shared = collection.sets
   collection.add([3])
-  expect shared.count() == 1 and collection.count() == 2
+  expect shared.count == 1 and collection.count() == 2
 }

@@ -12,19 +12,21 @@
 import parallel
 import ./catalog { Catalog, Job, Jobs, Sizes }
 import ./grade { Grade, largest_short_size, threshold_of }
+import ./sets { Span }
 
-// The jobs are read in up to this many batches, if each has enough for a thread.
-const most_batches = 64
-const least_batch_size = 500
+// The jobs are read in about this many batches, if each has enough tags for a thread.
+const batch_count = 64
+const least_batch_tags = 5000
 
 // A job whose lists have no more than this many candidates each is quicker to match pairwise.
 const few_candidates = 4
 
 internal const short_sizes = Sizes { smallest: 1, largest: largest_short_size }
 
-// `most_shared` is a limit on the pairs that belong to this list.
+// The job is at `place` on the shelf for its size. `most_shared` is a limit on the pairs that
+// belong to this list.
 internal data Visit {
-  job: u32,
+  place: u32,
   family: u32,
   main_family: u32,
   candidate_count: u32,
@@ -32,17 +34,21 @@ internal data Visit {
   most_shared: u8,
 }
 
-// Returns each job's main family, or none if it's to be matched pairwise.
-internal fn main_families(catalog: Catalog, jobs: Jobs) -> List<u32?> {
-  in_batches<u32?>(jobs, (number, edit job, edit families) => {
-    if jobs.sets.size_of(number) > largest_short_size {
-      families.push(none)
-    } else {
-      job.load(jobs, number, catalog)
-      families.push(
-        if has_many_candidates(catalog, job) { main_family(catalog, job) } else { none }
-      )
-    }
+// Some jobs of one size, and each one's main family, or none if it's to be matched pairwise.
+internal data Batch { span: Span, main_families: List<u32?> }
+
+internal fn batches_of(catalog: Catalog, jobs: Jobs) -> List<Batch> {
+  spans = jobs.sets.spans(max(least_batch_tags, jobs.sets.total_size() / batch_count))
+  each_batch(spans, jobs, span => {
+    shelf = jobs.sets.shelf(span.size)
+    var job = Job()
+    main_families = List<u32?>.filled_by(span.end - span.start, n => {
+      if span.size > largest_short_size { return none }
+      job.load(jobs, shelf, u32(span.start + n), catalog)
+      if has_many_candidates(catalog, job) { main_family(catalog, job) } else { none }
+    })
+
+    Batch { span, main_families }
   })
 }
 
@@ -71,22 +77,25 @@ fn main_family(catalog: Catalog, job: Job) -> u32? {
 }
 
 // Returns the first round's visits, in order.
-internal fn main_visits(catalog: Catalog, jobs: Jobs, mains: [u32?]) -> List<Visit> {
-  in_order(in_batches<Visit>(jobs, (number, edit _, edit visits) => {
-    if mains[number] is some(family) {
-      size = jobs.sets.size_of(number)
+internal fn main_visits(catalog: Catalog, jobs: Jobs, batches: [Batch]) -> List<Visit> {
+  in_order(each_batch(batches, jobs, batch => {
+    size = batch.span.size
+    var visits = List<Visit>()
+    for n, main in batch.main_families {
+      family = main else continue
       count = catalog.candidates(family, catalog.threshold, size, size, short_sizes).count()
-      if count > 0 {
-        visits.push(Visit {
-          job: u32(number),
-          family,
-          main_family: family,
-          candidate_count: u32(count),
-          job_size: u8(size),
-          most_shared: u8(size),
-        })
-      }
+      if count == 0 { continue }
+      visits.push(Visit {
+        place: u32(batch.span.start + n),
+        family,
+        main_family: family,
+        candidate_count: u32(count),
+        job_size: u8(size),
+        most_shared: u8(size),
+      })
     }
+
+    visits
   }))
 }
 
@@ -94,21 +103,27 @@ internal fn main_visits(catalog: Catalog, jobs: Jobs, mains: [u32?]) -> List<Vis
 internal fn other_visits(
   catalog: Catalog,
   jobs: Jobs,
-  mains: [u32?],
+  batches: [Batch],
   cutoffs: [Grade],
 ) -> List<Visit> {
-  in_order(in_batches<Visit>(jobs, (number, edit job, edit visits) => {
-    if mains[number] is some(main) {
-      job.load(jobs, number, catalog)
-      add_other_visits(catalog, job, u32(number), main, cutoffs[number], edit visits)
+  in_order(each_batch(batches, jobs, batch => {
+    shelf = jobs.sets.shelf(batch.span.size)
+    var visits = List<Visit>(), job = Job()
+    for n, main in batch.main_families {
+      family = main else continue
+      place = u32(batch.span.start + n)
+      job.load(jobs, shelf, place, catalog)
+      add_other_visits(catalog, job, place, family, cutoffs[job.number], edit visits)
     }
+
+    visits
   }))
 }
 
 fn add_other_visits(
   catalog: Catalog,
   job: Job,
-  number: u32,
+  place: u32,
   main_family: u32,
   cutoff: Grade,
   edit visits: List<Visit>,
@@ -129,7 +144,7 @@ fn add_other_visits(
       count = catalog.candidates(family, threshold, job.size, most_shared, short_sizes).count()
       if count == 0 { continue }
       visits.push(Visit {
-        job: number,
+        place,
         family,
         main_family,
         candidate_count: u32(count),
@@ -140,25 +155,18 @@ fn add_other_visits(
   }
 }
 
-// Calls `add` for each job's number, with a job to load it into, and joins all that it adds.
-fn in_batches<T: Plain>(jobs: Jobs, add: pure fn(Int, edit Job, edit List<T>)) -> List<T> {
-  count = jobs.sets.count()
-  batch_count = (count / least_batch_size).clamp(1, most_batches)
-  parallel
-    .filled_by(batch_count, batch => {
-      var job = Job(), items = List<T>()
-      for number in count * batch / batch_count..count * (batch + 1) / batch_count {
-        add(number, edit job, edit items)
-      }
-
-      items
-    })
-    .flatten()
+// A few jobs aren't worth waking other threads for, however many sizes they have.
+fn each_batch<T, U>(batches: [T], jobs: Jobs, work: pure fn(T) -> U) -> List<U> {
+  if jobs.sets.total_size() <= least_batch_tags {
+    batches.map(work)
+  } else {
+    parallel.map(batches, work)
+  }
 }
 
-// Visits to one list are together, and among those, jobs of one size, which have the same
-// candidates.
-fn in_order(take visits: List<Visit>) -> List<Visit> {
-  parallel.sort_by_int(edit visits, visit => (Int(visit.family) << 7) | Int(visit.job_size))
+// Visits to one list are together. The sort is stable, so they stay in order of the job's size.
+fn in_order(take batches: List<List<Visit>>) -> List<Visit> {
+  var visits = batches.flatten()
+  parallel.sort_by_int(edit visits, visit => visit.family)
   visits
 }

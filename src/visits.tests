@@ -8,23 +8,24 @@ fn crowd() -> (Catalog, Jobs) {
   prepare([[1, 3, 10, 20, 30], [], List.filled_by(128, tag => tag), [7]], profiles + [[7]], 40, 10)
 }
 
-test "a job is matched pairwise if it's empty or long, or has few candidates" {
+test "a job is matched pairwise if it's long, or has few candidates" {
   (catalog, jobs) = crowd()
-  expect main_families(catalog, jobs) == [0, none, none, none]
+  mains = batches_of(catalog, jobs).map(batch => (Int(batch.span.size), batch.main_families))
+  expect mains == [(1, [none]), (5, [0]), (128, [none])]
 }
 
 test "a job visits its main family first, and then the rest of its prefix" {
   (catalog, jobs) = crowd()
-  mains = main_families(catalog, jobs)
-  first = main_visits(catalog, jobs, mains)
-  expect first.map(visit => (visit.job, visit.family, visit.candidate_count)) == [(0, 0, 40)]
+  batches = batches_of(catalog, jobs)
+  first = main_visits(catalog, jobs, batches)
+  expect first.map(visit => (visit.place, visit.family, visit.candidate_count)) == [(0, 0, 40)]
 
-  others = other_visits(catalog, jobs, mains, List.filled(4, first_cutoff(catalog.threshold)))
-  expect others.map(visit => (visit.job, visit.family, visit.most_shared)) == [(0, 1, 3)]
+  others = other_visits(catalog, jobs, batches, List.filled(4, first_cutoff(catalog.threshold)))
+  expect others.map(visit => (visit.place, visit.family, visit.most_shared)) == [(0, 1, 3)]
 }
 
 test "a high cutoff spares a job its other visits" {
   (catalog, jobs) = crowd()
   cutoffs = List.filled(4, grade_of(4, 5, 0))
-  expect other_visits(catalog, jobs, main_families(catalog, jobs), cutoffs).is_empty()
+  expect other_visits(catalog, jobs, batches_of(catalog, jobs), cutoffs).is_empty()
 }
