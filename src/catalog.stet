@@ -68,17 +68,13 @@ internal const unknown_tag: u32 = u32.max_value()
 internal data Jobs { sets: Frozen<Sets>, translation: List<u32> }
 
 // One job. `known` has those of its tags that some profile has, from rarest to commonest.
-internal type Job {
-  internal readonly number: u32 = 0,
-  internal readonly size: Count = 0,
-  internal readonly known: List<u32> = [],
-}
+internal type Job { internal readonly size: Count = 0, internal readonly known: List<u32> = [] }
 
 internal fn Job.new() -> Job { Job {} }
 
 // Replaces this job with the one at a place on one of the jobs' shelves.
 internal fn Job.load(edit self, jobs: Jobs, shelf: Shelf, place: u32, catalog: Catalog) {
-  (@number, @size) = (shelf.numbers[place], shelf.size)
+  @size = shelf.size
   @known.clear()
   shelf.each_tag(place, tag => {
     if jobs.translation[tag] != unknown_tag { @known.push(jobs.translation[tag]) }

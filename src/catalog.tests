@@ -5,8 +5,5 @@ test "tags that no profile has come first, and still count toward a job's size" 
   expect job.size == 4 and job.known == [2, 1] and job.prefix_size(catalog.threshold) == 1
 
   job.load(jobs, jobs.sets.shelf(4), 1, catalog)
-  expect job.number == 2
-    and job.size == 4
-    and job.known == [1]
-    and job.prefix_size(catalog.threshold) == 0
+  expect job.size == 4 and job.known == [1] and job.prefix_size(catalog.threshold) == 0
 }

@@ -17,6 +17,8 @@ internal type Picks { internal readonly cutoff: Grade, grades: List<Grade> = [] 
 
 internal fn Picks.new(cutoff: Grade) -> Picks { Picks { cutoff } }
 
+internal fn Picks.prefetch(self) { @grades.prefetch(0) }
+
 // Returns false if the grade doesn't beat the cutoff.
 internal inline fn Picks.offer(edit self, grade: Grade, limit: Int) -> Bool {
   if grade >= @cutoff { return false }

@@ -108,6 +108,7 @@ type Verifier {
 
 fn Verifier.search(edit self, catalog: Catalog, jobs: Jobs, errand: Errand, share: Share) {
   errand.load(catalog, jobs, edit @job)
+  number = jobs.sets.shelf(errand.job_size).numbers[errand.place]
   for tag in @job.known { @job_tags.add(tag) }
 
   // The prefix gets shorter as the threshold rises.
@@ -125,7 +126,7 @@ fn Verifier.search(edit self, catalog: Catalog, jobs: Jobs, errand: Errand, shar
         }
       }
 
-      @verify(met, catalog)
+      @verify(number, met, catalog)
       met.clear()
     }
 
@@ -135,12 +136,12 @@ fn Verifier.search(edit self, catalog: Catalog, jobs: Jobs, errand: Errand, shar
   @shortlist.finish_job()
   for tag in @job.known { @job_tags.remove(tag) }
   for tag in @job.known[..position] { @searched_families.remove(catalog.families.of_tag[tag]) }
-  for number in @met_numbers { @is_met.remove(number) }
+  for profile in @met_numbers { @is_met.remove(profile) }
   @met_numbers.clear()
 }
 
 // Offers the shortlist each of these profiles that qualifies.
-fn Verifier.verify(edit self, met: [Met], catalog: Catalog) {
+fn Verifier.verify(edit self, job: u32, met: [Met], catalog: Catalog) {
   for first in met.first_items(lookahead) { first.shelf.prefetch(first.place) }
   for at, next in met {
     if met.get(at + lookahead) is some(soon) { soon.shelf.prefetch(soon.place) }
@@ -149,7 +150,7 @@ fn Verifier.verify(edit self, met: [Met], catalog: Catalog) {
     shared =
       next.shelf.count_if_at_least(next.place, needed, tag => @job_tags.has(tag)) else continue
     @shortlist.offer(Match {
-      job: @job.number,
+      job,
       profile: next.shelf.numbers[next.place],
       shared: u32(shared),
       combined: u32(@job.size + next.shelf.size - shared),

@@ -65,30 +65,61 @@ inline fn Stripe.column<rows>(self, column: u32) -> [u64] {
 internal inline fn Stripe.tally<rows, digits>(self, columns: [u32]) -> Tally<rows, digits> {
   require columns.size % columns_per_step == 0
 
-  var bits = [[[u64(0); row_words]; rows]; digits]
+  var tally = Tally<rows, digits> { bits: [[[u64(0); row_words]; rows]; digits] }
   for at in 0..columns.size by columns_per_step {
-    (first, second) = (@column<rows>(columns[at]), @column<rows>(columns[at + 1]))
-    (third, fourth) = (@column<rows>(columns[at + 2]), @column<rows>(columns[at + 3]))
-    for row in 0..rows {
-      var carry = [u64(0); row_words]
-      for k in 0..row_words {
-        word = row * row_words + k
-        (ones, two) = add_bits(bits[0][row][k], first[word], second[word])
-        (last_ones, another_two) = add_bits(ones, third[word], fourth[word])
-        (twos, four) = add_bits(bits[1][row][k], two, another_two)
-        (bits[0][row][k], bits[1][row][k], carry[k]) = (last_ones, twos, four)
+    add_columns<rows, digits, 4>(edit tally, self, columns[at..at + 4])
+  }
+
+  tally
+}
+
+// The same for the first `count` columns, which is even and at most 12, with no loop to go round.
+internal inline fn Stripe.tally_first<rows, count>(self, columns: [u32]) -> Tally<rows, 4> {
+  first = columns[..count]
+  var tally = Tally<rows, 4> { bits: [[[u64(0); row_words]; rows]; 4] }
+  add_columns<rows, 4, 4>(edit tally, self, first)
+  if count > 4 {
+    add_columns<rows, 4, min(4, count - 4)>(edit tally, self, first[4..])
+  }
+
+  if count > 8 {
+    add_columns<rows, 4, max(0, count - 8)>(edit tally, self, first[8..])
+  }
+
+  tally
+}
+
+// Adds the first two or four columns.
+inline fn add_columns<rows, digits, count>(
+  edit tally: Tally<rows, digits>,
+  stripe: Stripe,
+  columns: [u32],
+) {
+  (first, second) = (stripe.column<rows>(columns[0]), stripe.column<rows>(columns[1]))
+  third = stripe.column<rows>(columns[count - 2])
+  fourth = stripe.column<rows>(columns[count - 1])
+  for row in 0..rows {
+    var carry = [u64(0); row_words]
+    for k in 0..row_words {
+      word = row * row_words + k
+      (ones, two) = add_bits(tally.bits[0][row][k], first[word], second[word])
+      (last_ones, another_two) = if count == 4 {
+        add_bits(ones, third[word], fourth[word])
+      } else {
+        (ones, u64(0))
       }
 
-      for digit in 2..digits {
-        for k in 0..row_words {
-          before = bits[digit][row][k]
-          (bits[digit][row][k], carry[k]) = (before ^ carry[k], before & carry[k])
-        }
+      (twos, four) = add_bits(tally.bits[1][row][k], two, another_two)
+      (tally.bits[0][row][k], tally.bits[1][row][k], carry[k]) = (last_ones, twos, four)
+    }
+
+    for digit in 2..digits {
+      for k in 0..row_words {
+        before = tally.bits[digit][row][k]
+        (tally.bits[digit][row][k], carry[k]) = (before ^ carry[k], before & carry[k])
       }
     }
   }
-
-  Tally { bits }
 }
 
 // Adds three bits in each lane, and returns the low and high bits of the sums.

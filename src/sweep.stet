@@ -1,6 +1,7 @@
 // Carries out the visits of one block. It takes a list's profiles a stripe at a time, and has every
 // visiting job go through each stripe while that's in the cache.
 
+import hint
 import ./catalog { Catalog, Job, Jobs }
 import ./findings { Haul, Picks }
 import ./grade { Grade, grade_of, needed_to_beat, profile_part }
@@ -20,12 +21,16 @@ type Visitor {
   picks: Picks,
   first_column: Int,
   main_family: u32,
-  column_count: u8,
+  tag_count: u8,
   size: u8,
   most_shared: u8,
   // A pair with this many shared tags is sure to belong to this list.
   surely_belongs: u8,
 }
+
+// A visitor that could find a match among profiles of the current size, and all that a stripe needs
+// to know of it unless some lane has `needed` tags.
+type Hopeful { first_column: Int, visitor: u32, tag_count: u8, needed: u8 }
 
 // Only the tags that a tile's jobs have get columns of their own.
 type Sweep {
@@ -36,9 +41,12 @@ type Sweep {
   family_in_column: List<u32> = [],
   columns: List<u32> = [],
   visitors: List<Visitor> = [],
-  // The visitors that could still find a match among profiles of the current size.
-  hopeful: List<u32> = [],
+  // The visitors that could find a match among profiles of the current size, or a larger one.
+  waiting: List<u32> = [],
+  hopefuls: List<Hopeful> = [],
   stripe: Stripe = Stripe(),
+  // The hopefuls that have enough tags in some lane of the current stripe.
+  hits: List<u32> = [],
 }
 
 internal fn sweep_block(
@@ -59,11 +67,11 @@ internal fn sweep_block(
       for at, visit in of_size {
         if of_size.get(at + lookahead) is some(soon) {
           shelf.prefetch(soon.place)
-          cutoffs.prefetch(shelf.numbers[soon.place])
+          cutoffs.prefetch(soon.job)
         }
 
         job.load(jobs, shelf, visit.place, catalog)
-        sweep.admit(visit, job, cutoffs[job.number], catalog.families.of_tag)
+        sweep.admit(visit, job, cutoffs[visit.job], catalog.families.of_tag)
       }
     }
 
@@ -101,111 +109,172 @@ fn Sweep.admit(edit self, visit: Visit, job: Job, cutoff: Grade, family_of: [u32
   @columns.grow_to(@columns.size.round_up(columns_per_step), empty_column)
   is_main = visit.family == visit.main_family
   @visitors.push(Visitor {
-    job: job.number,
+    job: visit.job,
     picks: Picks(cutoff),
     first_column,
     main_family: visit.main_family,
-    column_count: u8(@columns.size - first_column),
+    tag_count: u8(job.known.size),
     size: visit.job_size,
     most_shared: min(visit.most_shared, u8(job.known.size)),
     surely_belongs: if is_main { u8(job.known.size - main_tags + 2) } else { u8.max_value() },
   })
 }
 
-// Returns how many tags a profile of this size, with this number or a later one, has to share. It's
-// more than `most` if the job can't use any of them.
-inline fn Visitor.needed(self, profile_size: u8, profile: u32) -> Int {
-  needed_to_beat(@picks.cutoff, @size + profile_size, profile)
-}
-
-inline fn Visitor.most(self, profile_size: u8) -> Int { min(@most_shared, profile_size) }
-
+// The visits are in order of the job's size, so each starts to wait no later than the next.
 fn Sweep.search_list(edit self, catalog: Catalog, tile: Tile, visits: [Visit]) {
   smallest = catalog.threshold.smallest_partner(visits[0].job_size)
   candidates = catalog.lists.candidates(@family, smallest, short_sizes.largest)
+
+  var next = 0
+  @waiting.clear()
   for bucket in candidates.buckets {
-    var places = tile.part_of(candidates.places_in(bucket))
-    if places.is_empty() { continue }
+    size = u8(bucket.set_size)
+    largest_job = catalog.threshold.largest_partner(size, size)
+    while next < visits.size and visits[next].job_size <= largest_job {
+      @waiting.push(u32(next))
+      next += 1
+    }
 
-    shelf = catalog.profiles.shelf(bucket.set_size)
-    @gather_hopeful(u8(shelf.size), 0)
-    while not places.is_empty() and not @hopeful.is_empty() {
-      in_stripe = places.first_items(most_rows * row_lanes)
-      match in_stripe.size.ceil_div(row_lanes) {
-        1 => @search_stripe<1>(shelf, in_stripe)
-        2 => @search_stripe<2>(shelf, in_stripe)
-        else => @search_stripe<most_rows>(shelf, in_stripe)
-      }
-
-      places = places[in_stripe.size..]
+    if @waiting.is_empty() and next == visits.size { return }
+    @gather_hopefuls(size)
+    if not @hopefuls.is_empty() {
+      @search_bucket(catalog.profiles.shelf(size), tile.part_of(candidates.places_in(bucket)))
     }
   }
 }
 
-fn Sweep.gather_hopeful(edit self, size: u8, first_profile: u32) {
-  @hopeful.grow_to(@visitors.size, 0)
-  var count = 0
-  for number, visitor in @visitors {
-    @hopeful[count] = u32(number)
-    count += Int(visitor.needed(size, first_profile) <= visitor.most(size))
+fn Sweep.gather_hopefuls(edit self, profile_size: u8) {
+  @hopefuls.grow_to(@waiting.size, Hopeful { first_column: 0, visitor: 0, tag_count: 0, needed: 0 })
+  var hopeful_count = 0, waiting_count = 0
+  for at in 0..@waiting.size {
+    number = @waiting[at]
+    visitor = @visitors[number]
+    needed = needed_to_beat(visitor.picks.cutoff, visitor.size + profile_size, 0)
+    @hopefuls[hopeful_count] = Hopeful {
+      first_column: visitor.first_column,
+      visitor: number,
+      tag_count: visitor.tag_count,
+      needed: u8(needed),
+    }
+
+    // Larger profiles only need more tags.
+    @waiting[waiting_count] = number
+    waiting_count += Int(needed <= visitor.most_shared)
+    hopeful_count += Int(needed <= min(visitor.most_shared, profile_size))
   }
 
-  @hopeful.truncate(count)
+  @hopefuls.truncate(hopeful_count)
+  @waiting.truncate(waiting_count)
 }
 
+fn Sweep.search_bucket(edit self, shelf: Shelf, places: [u32]) {
+  for in_stripe in places.chunks(most_rows * row_lanes) {
+    if @hopefuls.is_empty() { return }
+    match in_stripe.size.ceil_div(row_lanes) {
+      1 => @search_stripe<1>(shelf, in_stripe)
+      2 => @search_stripe<2>(shelf, in_stripe)
+      else => @search_stripe<most_rows>(shelf, in_stripe)
+    }
+  }
+}
+
+// Most hopefuls find nothing in a stripe. So they're all screened first, in a loop with no branch
+// on the result, and the few that hit are counted again.
 simd fn Sweep.search_stripe<rows>(edit self, shelf: Shelf, places: [u32]) {
   @stripe.fill<rows>(shelf, places, @column_of, @family_in_column.size)
-  profiles = places.map(place => shelf.numbers[place])
-  size = u8(shelf.size)
+  @hits.grow_to(@hopefuls.size, 0)
+  hit_count = screen<rows>(@stripe, @columns, @hopefuls, edit @hits)
 
-  var still_hopeful = 0
-  for at in 0..@hopeful.size {
-    number = @hopeful[at]
-    needed = @visitors[number].needed(size, profiles[0])
-    if needed > @visitors[number].most(size) { continue }
-
-    @hopeful[still_hopeful] = number
-    still_hopeful += 1
-    if min(@visitors[number].size, size) < 16 {
-      @visit_stripe<rows, 4>(number, profiles, size, needed)
+  var has_losses = false
+  for n in 0..hit_count {
+    if n + 4 < hit_count { @visitors.prefetch(@hopefuls[@hits[n + 4]].visitor) }
+    if n + 2 < hit_count { @visitors[@hopefuls[@hits[n + 2]].visitor].picks.prefetch() }
+    at = @hits[n]
+    if @hopefuls[at].tag_count < 16 {
+      @take_matches<rows, 4>(at, shelf, places)
     } else {
-      @visit_stripe<rows, 7>(number, profiles, size, needed)
+      @take_matches<rows, 7>(at, shelf, places)
     }
+
+    has_losses |= @hopefuls[at].needed == 0
   }
 
-  @hopeful.truncate(still_hopeful)
+  if has_losses { @hopefuls.retain(hopeful => hopeful.needed > 0) }
 }
 
-inline fn Sweep.visit_stripe<rows, digits>(
-  edit self,
-  number: u32,
-  profiles: [u32],
-  size: u8,
-  needed: Int,
-) {
-  edit visitor = @visitors[number]
-  columns = @columns[visitor.first_column..visitor.first_column + visitor.column_count]
-  tally = @stripe.tally<rows, digits>(columns)
-  if tally.at_least(needed).is_empty() { return }
+// Writes the positions of the hopefuls that have enough tags in some lane, and returns their
+// number.
+simd fn screen<rows>(
+  stripe: Stripe,
+  all_columns: [u32],
+  hopefuls: [Hopeful],
+  edit hits: [u32],
+) -> Int {
+  hint.no_inline()
+  var count = 0
+  for at, hopeful in hopefuls {
+    (columns, needed) = (all_columns[hopeful.first_column..], Int(hopeful.needed))
+    is_miss = match hopeful.tag_count {
+      0..=4 => stripe.tally_first<rows, 4>(columns).at_least(needed).is_empty()
+      5..=6 => stripe.tally_first<rows, 6>(columns).at_least(needed).is_empty()
+      7..=8 => stripe.tally_first<rows, 8>(columns).at_least(needed).is_empty()
+      9..=10 => stripe.tally_first<rows, 10>(columns).at_least(needed).is_empty()
+      11..=12 => stripe.tally_first<rows, 12>(columns).at_least(needed).is_empty()
+      else => is_long_miss<rows>(stripe, hopeful.columns_in(all_columns), needed)
+    }
 
-  belonging = if needed >= visitor.surely_belongs {
+    hits[count] = u32(at)
+    count += Int(not is_miss)
+  }
+
+  count
+}
+
+simd fn is_long_miss<rows>(stripe: Stripe, columns: [u32], needed: Int) -> Bool {
+  hint.no_inline()
+  if columns.size < 32 {
+    stripe.tally<rows, 5>(columns).at_least(needed).is_empty()
+  } else {
+    stripe.tally<rows, 7>(columns).at_least(needed).is_empty()
+  }
+}
+
+inline fn Hopeful.columns_in(self, all_columns: [u32]) -> [u32] {
+  all_columns[@first_column..@first_column + Int(@tag_count).round_up(columns_per_step)]
+}
+
+// Offers a hopeful its matches in the stripe, and works out what it needs from later ones. That's 0
+// if it can't use any more profiles of this size.
+inline fn Sweep.take_matches<rows, digits>(edit self, at: u32, shelf: Shelf, places: [u32]) {
+  edit hopeful = @hopefuls[at]
+  edit visitor = @visitors[hopeful.visitor]
+  (size, columns) = (u8(shelf.size), hopeful.columns_in(@columns))
+  tally = @stripe.tally<rows, digits>(columns)
+  belonging = if hopeful.needed >= visitor.surely_belongs {
     Lanes<rows>.all_if(true)
   } else {
     lanes_belonging<rows>(@stripe, columns, @family_in_column, @family, visitor.main_family)
   }
 
   // The best are offered first, so once one is refused, the rest would be too.
-  var shared = needed
+  var shared = Int(hopeful.needed), better = Lanes<rows>.all_if(false)
   while not tally.at_least(shared + 1).within(belonging).is_empty() { shared += 1 }
-  while shared >= needed {
+  while shared >= hopeful.needed {
     grade = grade_of(shared, Int(visitor.size) + size - shared, 0)
-    lanes = tally.at_least(shared).without(tally.at_least(shared + 1)).within(belonging)
-    if not lanes.all(lane => visitor.picks.offer(grade + profile_part(profiles[lane]), @limit)) {
-      return
-    }
+    lanes = tally.at_least(shared).within(belonging)
+    is_all_taken = lanes.without(better).all(lane => {
+      visitor.picks.offer(grade + profile_part(shelf.numbers[places[lane]]), @limit)
+    })
 
+    if not is_all_taken { break }
+    better = lanes
     shared -= 1
   }
+
+  // Later stripes have later profiles, which lose ties.
+  last_profile = shelf.numbers[places[places.size - 1]]
+  needed = needed_to_beat(visitor.picks.cutoff, visitor.size + size, last_profile)
+  hopeful.needed = if needed <= min(visitor.most_shared, size) { u8(needed) } else { 0 }
 }
 
 // Returns the lanes whose pairs with a job belong to `family`'s list, by the rule in visits.stet.

@@ -1,5 +1,13 @@
 fn visit_to(family: u32, candidate_count: u32) -> Visit {
-  Visit { place: 0, family, main_family: family, candidate_count, job_size: 8, most_shared: 8 }
+  Visit {
+    job: 0,
+    place: 0,
+    family,
+    main_family: family,
+    candidate_count,
+    job_size: 8,
+    most_shared: 8,
+  }
 }
 
 expect cut_into_blocks([], 10).is_empty()

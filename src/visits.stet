@@ -26,6 +26,7 @@ internal const short_sizes = Sizes { smallest: 1, largest: largest_short_size }
 // The job is at `place` on the shelf for its size. `most_shared` is a limit on the pairs that
 // belong to this list.
 internal data Visit {
+  job: u32,
   place: u32,
   family: u32,
   main_family: u32,
@@ -80,12 +81,14 @@ fn main_family(catalog: Catalog, job: Job) -> u32? {
 internal fn main_visits(catalog: Catalog, jobs: Jobs, batches: [Batch]) -> List<Visit> {
   in_order(each_batch(batches, jobs, batch => {
     size = batch.span.size
+    numbers = jobs.sets.shelf(size).numbers
     var visits = List<Visit>()
     for n, main in batch.main_families {
       family = main else continue
       count = catalog.candidates(family, catalog.threshold, size, size, short_sizes).count()
       if count == 0 { continue }
       visits.push(Visit {
+        job: numbers[batch.span.start + n],
         place: u32(batch.span.start + n),
         family,
         main_family: family,
@@ -113,7 +116,8 @@ internal fn other_visits(
       family = main else continue
       place = u32(batch.span.start + n)
       job.load(jobs, shelf, place, catalog)
-      add_other_visits(catalog, job, place, family, cutoffs[job.number], edit visits)
+      number = shelf.numbers[place]
+      add_other_visits(catalog, job, number, place, family, cutoffs[number], edit visits)
     }
 
     visits
@@ -123,6 +127,7 @@ internal fn other_visits(
 fn add_other_visits(
   catalog: Catalog,
   job: Job,
+  number: u32,
   place: u32,
   main_family: u32,
   cutoff: Grade,
@@ -144,6 +149,7 @@ fn add_other_visits(
       count = catalog.candidates(family, threshold, job.size, most_shared, short_sizes).count()
       if count == 0 { continue }
       visits.push(Visit {
+        job: number,
         place,
         family,
         main_family,
