@@ -3,8 +3,6 @@
 // Any order would give the same matches. This one puts rare tags in the sets' prefixes, so that few
 // pairs collide there by chance.
 
-// A set of up to this many tags is sorted by comparing each with every other, a row at a time.
-const most_compared = 128
 const row_size = 16
 
 internal type Rarity { internal readonly ranks: List<u32> }
@@ -21,19 +19,24 @@ internal fn Rarity.new(profile_counts: [u32]) -> Rarity {
 
 // Sorts a set's tags, which have to be different, from rarest to commonest.
 internal simd fn Rarity.sort(self, edit tags: [u32]) {
-  if tags.size > most_compared {
-    tags.sort_by_int(tag => @ranks[tag])
-    return
+  match tags.size {
+    0..=16 => @sort_by_counting<1>(edit tags)
+    17..=128 => @sort_by_counting<8>(edit tags)
+    else => tags.sort_by_int(tag => @ranks[tag])
   }
+}
 
-  var unsorted = [u32(0); most_compared], ranks = [u32(0); most_compared]
+// A tag's place is the number of tags that are rarer, which is counted for a row of them at a time.
+inline fn Rarity.sort_by_counting<rows>(self, edit tags: [u32]) {
+  require tags.size <= rows * row_size
+
+  var unsorted = [u32(0); rows * row_size], ranks = [u32(0); rows * row_size]
   for at, tag in tags {
     unsorted[at] = tag
     ranks[at] = @ranks[tag]
   }
 
-  // A tag's place is the number of tags that are rarer.
-  var places = [u32(0); most_compared]
+  var places = [u32(0); rows * row_size]
   for start in 0..tags.size by row_size {
     row = ranks[start..start + row_size]
     var rarer = [u32(0); row_size]

@@ -47,6 +47,8 @@ type Sweep {
   stripe: Stripe = Stripe(),
   // The hopefuls that have enough tags in some lane of the current stripe.
   hits: List<u32> = [],
+  // The number of the profile in each lane.
+  profiles: List<u32> = [],
 }
 
 internal fn sweep_block(
@@ -185,15 +187,20 @@ simd fn Sweep.search_stripe<rows>(edit self, shelf: Shelf, places: [u32]) {
   @hits.grow_to(@hopefuls.size, 0)
   hit_count = screen<rows>(@stripe, @columns, @hopefuls, edit @hits)
 
+  if hit_count == 0 { return }
+
+  @profiles.clear()
+  for place in places { @profiles.push(shelf.numbers[place]) }
+
   var has_losses = false
   for n in 0..hit_count {
     if n + 4 < hit_count { @visitors.prefetch(@hopefuls[@hits[n + 4]].visitor) }
     if n + 2 < hit_count { @visitors[@hopefuls[@hits[n + 2]].visitor].picks.prefetch() }
     at = @hits[n]
     if @hopefuls[at].tag_count < 16 {
-      @take_matches<rows, 4>(at, shelf, places)
+      @take_matches<rows, 4>(at, u8(shelf.size))
     } else {
-      @take_matches<rows, 7>(at, shelf, places)
+      @take_matches<rows, 7>(at, u8(shelf.size))
     }
 
     has_losses |= @hopefuls[at].needed == 0
@@ -245,10 +252,10 @@ inline fn Hopeful.columns_in(self, all_columns: [u32]) -> [u32] {
 
 // Offers a hopeful its matches in the stripe, and works out what it needs from later ones. That's 0
 // if it can't use any more profiles of this size.
-inline fn Sweep.take_matches<rows, digits>(edit self, at: u32, shelf: Shelf, places: [u32]) {
+inline fn Sweep.take_matches<rows, digits>(edit self, at: u32, size: u8) {
   edit hopeful = @hopefuls[at]
   edit visitor = @visitors[hopeful.visitor]
-  (size, columns) = (u8(shelf.size), hopeful.columns_in(@columns))
+  columns = hopeful.columns_in(@columns)
   tally = @stripe.tally<rows, digits>(columns)
   belonging = if hopeful.needed >= visitor.surely_belongs {
     Lanes<rows>.all_if(true)
@@ -263,7 +270,7 @@ inline fn Sweep.take_matches<rows, digits>(edit self, at: u32, shelf: Shelf, pla
     grade = grade_of(shared, Int(visitor.size) + size - shared, 0)
     lanes = tally.at_least(shared).within(belonging)
     is_all_taken = lanes.without(better).all(lane => {
-      visitor.picks.offer(grade + profile_part(shelf.numbers[places[lane]]), @limit)
+      visitor.picks.offer(grade + profile_part(@profiles[lane]), @limit)
     })
 
     if not is_all_taken { break }
@@ -272,7 +279,7 @@ inline fn Sweep.take_matches<rows, digits>(edit self, at: u32, shelf: Shelf, pla
   }
 
   // Later stripes have later profiles, which lose ties.
-  last_profile = shelf.numbers[places[places.size - 1]]
+  last_profile = @profiles[@profiles.size - 1]
   needed = needed_to_beat(visitor.picks.cutoff, visitor.size + size, last_profile)
   hopeful.needed = if needed <= min(visitor.most_shared, size) { u8(needed) } else { 0 }
 }

@@ -5,9 +5,13 @@
 
 import ./visits { Visit }
 
-// More blocks than threads make up for costs that were misjudged. But each tile of a list puts its
-// profiles in stripes again, so there aren't very many.
-const most_blocks = 64
+// Each tile of a list puts its profiles in stripes again, so a list is only cut if it's more than
+// this part of all the work.
+const largest_share = 24
+
+// A block is filled up to this part of a largest tile's cost. The small blocks go last, and make up
+// for costs that were misjudged.
+const blocks_per_tile = 4
 
 // Costs are roughly in processor cycles.
 const cost_per_visit = 500
@@ -32,16 +36,18 @@ internal fn cut_into_blocks(visits: [Visit], least_block_cost: Int) -> List<Bloc
 
   grids = grids_of(visits)
   total = grids.sum(grid => grid.visit_cost + grid.fill_cost)
-  block_cost = max(least_block_cost, total / most_blocks)
+  tile_cost = max(least_block_cost, total / largest_share)
 
   var blocks = List<Block>(), block = Block {}
   for grid in grids {
-    part_count = grid.fill_cost.ceil_div(block_cost)
-    each_band(visits, grid, block_cost * part_count, (start, end, visit_cost) => {
+    part_count = grid.fill_cost.ceil_div(tile_cost)
+    each_band(visits, grid, tile_cost * part_count, (start, end, visit_cost) => {
       for part in 0..part_count {
         block.tiles.push(Tile { start, end, part, part_count })
         block.cost += (visit_cost + grid.fill_cost) / part_count
-        if 2 * block.cost >= block_cost { blocks.push(replace(edit block, Block {})) }
+        if block.cost >= max(least_block_cost, tile_cost / blocks_per_tile) {
+          blocks.push(replace(edit block, Block {}))
+        }
       }
     })
   }

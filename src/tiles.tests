@@ -24,7 +24,7 @@ test "cheap lists share a block" {
 
 test "a crowded list is cut into blocks of similar cost, whether it has one visit or many" {
   blocks = cut_into_blocks(List.filled(each(1, 100, 100_000), visit_to(0, 2_000_000)), 1000)
-  expect most_blocks / 2 <= blocks.size <= 2 * most_blocks
+  expect largest_share / 2 <= blocks.size <= 2 * largest_share
   expect blocks[0].cost <= 2 * blocks[blocks.size - 1].cost
 }
 
