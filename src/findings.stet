@@ -3,6 +3,7 @@
 import parallel
 import sorted/numbers
 import ./grade { Grade, match_of }
+import ./grouping { grouped }
 import ./matches { Match }
 
 // Up to this many of a job's best are kept in order, so that its cutoff is never out of date.
@@ -60,41 +61,44 @@ internal fn Haul.add(edit self, job: u32, edit picks: Picks, limit: Int) {
   @grades.extend(picks.grades)
 }
 
-internal type Findings { limit: Int, blocks: List<List<Grade>> = [], runs: List<Run> = [] }
+// `grades` and `runs` each have a list for every block.
+internal type Findings { limit: Int, grades: List<List<Grade>> = [], runs: List<List<Run>> = [] }
 
 internal fn Findings.new(limit: Int) -> Findings { Findings { limit } }
 
 internal fn Findings.add(edit self, take hauls: List<Haul>) {
-  @runs.reserve_exact(hauls.sum(haul => haul.runs.size))
-  for haul in take hauls {
-    for run in haul.runs { @runs.push(Run { ..run, block: u32(@blocks.size) }) }
-    @blocks.push(haul.grades)
+  for edit haul in hauls {
+    for edit run in haul.runs { run.block = u32(@grades.size) }
+    @grades.push(haul.grades.take())
+    @runs.push(haul.runs.take())
   }
 }
 
 // Lowers the cutoff of each job that has enough matches in one run.
 internal fn Findings.lower_cutoffs(self, edit cutoffs: [Grade]) {
-  for run in @runs {
-    if run.count == @limit {
-      cutoffs[run.job] = min(cutoffs[run.job], @blocks[run.block][run.start + run.count - 1])
+  for block, runs in @runs {
+    for run in runs {
+      if run.count == @limit {
+        cutoffs[run.job] = min(cutoffs[run.job], @grades[block][run.start + run.count - 1])
+      }
     }
   }
 }
 
 // Returns each job's best matches, in order.
-internal fn Findings.into_matches(take self) -> List<Match> {
-  parallel.sort_by_int(edit @runs, run => run.job)
+internal fn Findings.into_matches(take self, job_count: Int) -> List<Match> {
+  runs = grouped(@runs.take(), job_count, run => run.job)
 
   // Each part has whole jobs.
-  part_count = (@runs.size / least_part_size).clamp(1, most_parts)
+  part_count = (runs.size / least_part_size).clamp(1, most_parts)
   run_bounds = List.filled_by(part_count + 1, part => {
-    first = @runs.get(@runs.size * part / part_count) else return @runs.size
-    @runs.partition_point(run => run.job < first.job)
+    first = runs.get(runs.size * part / part_count) else return runs.size
+    runs.partition_point(run => run.job < first.job)
   })
 
   counts = parallel.filled_by(part_count, part => {
     var count = 0
-    each_job(@runs[run_bounds[part]..run_bounds[part + 1]], of_job => {
+    each_job(runs[run_bounds[part]..run_bounds[part + 1]], of_job => {
       count += min(@limit, of_job.sum(run => Int(run.count)))
     })
 
@@ -107,7 +111,7 @@ internal fn Findings.into_matches(take self) -> List<Match> {
   var matches =
     List.filled(bounds[part_count], Match { job: 0, profile: 0, shared: 0, combined: 0 })
   parallel.parts(edit matches, bounds, (part, edit out) => {
-    @write(@runs[run_bounds[part]..run_bounds[part + 1]], edit out)
+    @write(runs[run_bounds[part]..run_bounds[part + 1]], edit out)
   })
 
   matches
@@ -118,9 +122,9 @@ fn Findings.write(self, runs: [Run], edit out: [Match]) {
   each_job(runs, of_job => {
     grades.clear()
     for run in of_job {
-      if runs.get(ahead) is some(later) { @blocks[later.block].prefetch(later.start) }
+      if runs.get(ahead) is some(later) { @grades[later.block].prefetch(later.start) }
       ahead += 1
-      grades.extend(@blocks[run.block][run.start..run.start + run.count])
+      grades.extend(@grades[run.block][run.start..run.start + run.count])
     }
 
     if of_job.size > 1 { keep_best(edit grades, @limit) }

@@ -24,7 +24,7 @@ fn check_best(seed: Int, job_count: Int, offer_count: Int, limit: Int) {
   var findings = Findings(limit)
   findings.add(hauls.split_off(1))
   findings.add(hauls)
-  expect findings.into_matches() == expected
+  expect findings.into_matches(job_count) == expected
 }
 
 type Limit = Int where 1 <= it <= 40

@@ -38,7 +38,7 @@ fn search_in_blocks(
   findings.add(run_round(catalog, jobs, second_round, cutoffs, limit, least_block_cost))
 
   pairwise = match_pairwise(catalog, jobs, errands(catalog, batches), limit)
-  merge_matches(findings.into_matches(), pairwise, limit)
+  merge_matches(findings.into_matches(jobs.sets.count), pairwise, limit)
 }
 
 fn run_round(

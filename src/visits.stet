@@ -12,14 +12,19 @@
 import parallel
 import ./catalog { Catalog, Job, Jobs, Sizes }
 import ./grade { Grade, largest_short_size, threshold_of }
+import ./grouping { grouped }
 import ./sets { Span }
 
 // The jobs are read in about this many batches, if each has enough tags for a thread.
 const batch_count = 64
 const least_batch_tags = 5000
+const counted_together = 4096
 
 // A job whose lists have no more than this many candidates each is quicker to match pairwise.
 const few_candidates = 4
+
+// How many jobs ahead to load.
+const lookahead = 16
 
 internal const short_sizes = Sizes { smallest: 1, largest: largest_short_size }
 
@@ -30,7 +35,7 @@ internal data Visit {
   place: u32,
   family: u32,
   main_family: u32,
-  candidate_count: u32,
+  candidate_count: u32 = 0,
   job_size: u8,
   most_shared: u8,
 }
@@ -79,20 +84,18 @@ fn main_family(catalog: Catalog, job: Job) -> u32? {
 
 // Returns the first round's visits, in order.
 internal fn main_visits(catalog: Catalog, jobs: Jobs, batches: [Batch]) -> List<Visit> {
-  in_order(each_batch(batches, jobs, batch => {
+  in_order(catalog, each_batch(batches, jobs, batch => {
     size = batch.span.size
     numbers = jobs.sets.shelf(size).numbers
     var visits = List<Visit>()
+    visits.reserve_exact(batch.main_families.size)
     for n, main in batch.main_families {
       family = main else continue
-      count = catalog.candidates(family, catalog.threshold, size, size, short_sizes).count()
-      if count == 0 { continue }
       visits.push(Visit {
         job: numbers[batch.span.start + n],
         place: u32(batch.span.start + n),
         family,
         main_family: family,
-        candidate_count: u32(count),
         job_size: u8(size),
         most_shared: u8(size),
       })
@@ -109,10 +112,14 @@ internal fn other_visits(
   batches: [Batch],
   cutoffs: [Grade],
 ) -> List<Visit> {
-  in_order(each_batch(batches, jobs, batch => {
+  in_order(catalog, each_batch(batches, jobs, batch => {
     shelf = jobs.sets.shelf(batch.span.size)
     var visits = List<Visit>(), job = Job()
     for n, main in batch.main_families {
+      if n + lookahead < batch.main_families.size {
+        cutoffs.prefetch(shelf.numbers[batch.span.start + n + lookahead])
+      }
+
       family = main else continue
       place = u32(batch.span.start + n)
       job.load(jobs, shelf, place, catalog)
@@ -146,14 +153,11 @@ fn add_other_visits(
     if family == main_family {
       main_tags_left -= 1
     } else if not job.known[..position].any(earlier => family_of[earlier] == family) {
-      count = catalog.candidates(family, threshold, job.size, most_shared, short_sizes).count()
-      if count == 0 { continue }
       visits.push(Visit {
         job: number,
         place,
         family,
         main_family,
-        candidate_count: u32(count),
         job_size: u8(job.size),
         most_shared: u8(most_shared),
       })
@@ -170,9 +174,24 @@ fn each_batch<T, U>(batches: [T], jobs: Jobs, work: pure fn(T) -> U) -> List<U> 
   }
 }
 
-// Visits to one list are together. The sort is stable, so they stay in order of the job's size.
-fn in_order(take batches: List<List<Visit>>) -> List<Visit> {
-  var visits = batches.flatten()
-  parallel.sort_by_int(edit visits, visit => visit.family)
+// Puts the visits to each list together, still in order of the job's size. Their candidates are
+// counted after that, when each list is only read once, and any with none are dropped.
+fn in_order(catalog: Catalog, take batches: List<List<Visit>>) -> List<Visit> {
+  var visits = grouped(batches, catalog.families.count, visit => visit.family)
+  visits.parallel_chunks(counted_together, (_, edit chunk) => {
+    var last_question = (u32(0), u8(0), u8(0)), count: u32 = 0
+    for edit visit in chunk {
+      (family, size, most_shared) = (visit.family, visit.job_size, visit.most_shared)
+      if (family, size, most_shared) != last_question {
+        count =
+          u32(catalog.candidates(family, catalog.threshold, size, most_shared, short_sizes).count())
+        last_question = (family, size, most_shared)
+      }
+
+      visit.candidate_count = count
+    }
+  })
+
+  visits.retain(visit => visit.candidate_count > 0)
   visits
 }
