@@ -4,8 +4,9 @@ import parallel
 import ./catalog { Catalog, Jobs, unknown_tag }
 import ./families { Families }
 import ./matches { Match, is_better }
+import ./numbering { Usage }
 import ./search { search }
-import ./tag_sets { TagSets, Usage }
+import ./tag_sets { TagSets }
 import ./threshold { Threshold, max_count }
 
 // Profiles that are ready to be matched with any number of jobs, at one threshold. Later changes to
@@ -17,10 +18,10 @@ pub type Index<Tag: Key + Copy> {
 }
 
 pub fn Index.new(profiles: TagSets<Tag>, threshold: Threshold) -> Index<Tag> {
-  profile_counts = profiles.usage.map((_, usage) => usage.sets)
+  profile_counts = profiles.numbering.usage.map((_, usage) => usage.sets)
   families = Families.of(profiles.sets, profile_counts.size)
   Index {
-    usage: profiles.usage,
+    usage: profiles.numbering.usage,
     catalog: Catalog(profiles.sets, profile_counts, families, threshold),
   }
 }
@@ -45,8 +46,8 @@ pub fn Index.best_matches(self, jobs: TagSets<Tag>, limit: Size) -> List<Match> 
 
   if limit == 0 { return [] }
 
-  translation = parallel.filled_by(jobs.usage.size, number => {
-    @usage.position(jobs.usage.key_at(number)).map(known => u32(known)) else unknown_tag
+  translation = parallel.filled_by(jobs.numbering.usage.size, number => {
+    @usage.position(jobs.numbering.usage.key_at(number)).map(known => u32(known)) else unknown_tag
   })
 
   search(@catalog, Jobs { sets: jobs.sets, translation }, limit)

@@ -3,7 +3,6 @@
 // A search goes through sets of one size at a time. On a shelf those are close together in memory,
 // and a set's *place* there says where its tags are, with no table to read first.
 
-import parallel
 import ./threshold { Count }
 
 // Tag numbers take two bytes each, as long as all of them fit in that.
@@ -21,16 +20,27 @@ internal type Shelf {
 
 fn Shelf.new(size: Count) -> Shelf { Shelf { size, numbers: [], tags: :narrow([]) } }
 
+inline fn Shelf.widen_for(edit self, tag_count: Int) {
+  if tag_count > narrow_tag_count and @tags is :narrow(narrow) {
+    @tags = :wide(narrow.map(tag => u32(tag)))
+  }
+}
+
 internal fn Shelf.count(self) -> Int { @numbers.size }
 
 internal inline fn Shelf.each_tag(self, place: u32, visit: fn(u32)) {
-  start = Int(place) * @size
+  @each_tag_in(place, 1, visit)
+}
+
+// Visits the tags of `count` sets in a row.
+inline fn Shelf.each_tag_in(self, first_place: Int, count: Int, visit: fn(u32)) {
+  (start, end) = (first_place * @size, (first_place + count) * @size)
   match @tags {
     :narrow(tags) => {
-      for tag in tags[start..start + @size] { visit(tag) }
+      for tag in tags[start..end] { visit(tag) }
     }
     :wide(tags) => {
-      for tag in tags[start..start + @size] { visit(tag) }
+      for tag in tags[start..end] { visit(tag) }
     }
   }
 }
@@ -93,10 +103,7 @@ internal fn Sets.add(edit self, tags: [u32], tag_count: Int) {
   if tags.is_empty() { return }
 
   edit shelf = @shelves.get_or_insert_by(tags.size, () => Shelf(tags.size))
-  if tag_count > narrow_tag_count and shelf.tags is :narrow(narrow) {
-    shelf.tags = :wide(narrow.map(tag => u32(tag)))
-  }
-
+  shelf.widen_for(tag_count)
   shelf.numbers.push(u32(@count - 1))
   match edit shelf.tags {
     :narrow(all) => {
@@ -130,52 +137,49 @@ internal fn Sets.total_size(self) -> Int {
   total
 }
 
-// Some sets that numbered their tags by themselves, and the number that each of those should have.
-internal data Part { sets: Sets, new_numbers: List<u32> }
+// Forgets the sets, but keeps their memory for more.
+internal fn Sets.clear(edit self) {
+  @count = 0
+  for _, edit shelf in @shelves {
+    shelf.numbers.clear()
+    match edit shelf.tags {
+      :narrow(tags) => tags.clear()
+      :wide(tags) => tags.clear()
+    }
+  }
+}
 
-// Puts the parts end to end, with their new numbers, which are all below `tag_count`.
-internal fn Sets.joined(parts: [Part], tag_count: Int) -> Sets {
-  sizes = Set.of(parts.flat_map(part => part.sets.sizes())).keys()
-  shelves = parallel.map(sizes, size => {
-    var numbers = List<u32>(), earlier_sets = 0
-    numbers.reserve_exact(parts.sum(part => part.sets.shelves.get(size)?.count() else 0))
+// Some sets that numbered their tags by themselves, and the number that each of those should have.
+internal data Part { sets: read Sets, new_numbers: [u32] }
+
+// Adds the parts' sets in order, with their new numbers, which are all below `tag_count`.
+internal fn Sets.add_parts(edit self, parts: [Part], tag_count: Int) {
+  for part in parts {
+    for size, _ in part.sets.shelves { _ = @shelves.get_or_insert_by(size, () => Shelf(size)) }
+  }
+
+  var shelves = replace(edit @shelves, Map()).into_list()
+  first_number = @count
+  shelves.parallel_each((_, edit entry) => {
+    entry.1.widen_for(tag_count)
+    var earlier_sets: Int = first_number
     for part in parts {
-      if part.sets.shelves.get(size) is some(shelf) {
-        for number in shelf.numbers { numbers.push(u32(earlier_sets + number)) }
+      if part.sets.shelves.get(entry.0) is some(more) {
+        entry.1.extend(more, earlier_sets, part.new_numbers)
       }
 
       earlier_sets += part.sets.count
     }
-
-    tags: Tags = if tag_count <= narrow_tag_count {
-      :narrow(renumbered(parts, size, numbers.size, number => u16(number)))
-    } else {
-      :wide(renumbered(parts, size, numbers.size, number => number))
-    }
-
-    Shelf { size, numbers, tags }
   })
 
-  var joined = Sets { count: parts.sum(part => Int(part.sets.count)) }
-  for shelf in take shelves { joined.shelves[shelf.size] = shelf }
-  joined
+  @shelves = Map.of_pairs(shelves)
+  @count += parts.sum(part => Int(part.sets.count))
 }
 
-// Returns the tags of the parts' `count` sets of one size.
-fn renumbered<T: Plain>(parts: [Part], size: Int, count: Int, convert: fn(u32) -> T) -> List<T> {
-  var all = List<T>()
-  all.reserve_exact(size * count)
-  for part in parts {
-    shelf = part.sets.shelves.get(size) else continue
-    match shelf.tags {
-      :narrow(tags) => {
-        for tag in tags { all.push(convert(part.new_numbers[tag])) }
-      }
-      :wide(tags) => {
-        for tag in tags { all.push(convert(part.new_numbers[tag])) }
-      }
-    }
+fn Shelf.extend(edit self, more: Shelf, earlier_sets: Int, new_numbers: [u32]) {
+  for number in more.numbers { @numbers.push(u32(earlier_sets + number)) }
+  match edit @tags {
+    :narrow(all) => more.each_tag_in(0, more.count(), tag => all.push(u16(new_numbers[tag])))
+    :wide(all) => more.each_tag_in(0, more.count(), tag => all.push(new_numbers[tag]))
   }
-
-  all
 }

@@ -5,7 +5,7 @@ fn TagSets.tags_of(self, number: Int) -> List<Tag> {
     @sets.shelf(size).each_tag(u32(place), tag => tags.push(tag))
   }
 
-  tags.map(tag => @usage.key_at(tag))
+  tags.map(tag => @numbering.usage.key_at(tag))
 }
 
 test "a repeated tag counts once, and an empty set still gets a number" {
@@ -13,18 +13,19 @@ test "a repeated tag counts once, and an empty set still gets a number" {
   expect sets.count() == 3
   expect sets.tags_of(0) == ["go", "sql"]
   expect sets.tags_of(1).is_empty()
-  expect sets.usage["go"].sets == 1
-  expect sets.usage["sql"].sets == 2
+  expect sets.numbering.usage["go"].sets == 1
+  expect sets.numbering.usage["sql"].sets == 2
 }
 
-type PartCount = Int where 1 <= it <= 5
+type Few = Int where 1 <= it <= 5
 
 test "a collection holds the sets that it was given" (
   first: List<List<u8>>,
   later: List<List<u8>>,
-  part_count: PartCount,
+  helper_count: Few,
+  per_turn: Few,
 ) {
-  var sets = TagSets<u8>.in_parts(first, part_count, max_count)
+  var sets = TagSets<u8>.with_helpers(first, helper_count, per_turn, max_count)
   for tags in later { sets.add(tags) }
 
   lists = first + later
@@ -33,7 +34,7 @@ test "a collection holds the sets that it was given" (
     expect sets.tags_of(number).sorted() == Set.of(list).keys().sorted()
   }
 
-  for tag, usage in sets.usage { expect usage.sets == lists.count(list => list.has(tag)) }
+  for tag, usage in sets.numbering.usage { expect usage.sets == lists.count(list => list.has(tag)) }
 }
 
 test "a set is refused only if it doesn't fit" {
@@ -44,15 +45,15 @@ test "a set is refused only if it doesn't fit" {
 }
 
 test "parts that fit by themselves are refused if they don't fit together" {
-  expect TagSets<Int>.in_parts([[1], [1], [1]], 2, 2) fails :too_many_sets
-  expect TagSets<Int>.in_parts([[1, 2], [3]], 2, 2) fails :too_many_tags
-  expect TagSets<Int>.in_parts([[1, 2], [2]], 2, 2).count() == 2
+  expect TagSets<Int>.with_helpers([[1], [1], [1]], 2, 5, 2) fails :too_many_sets
+  expect TagSets<Int>.with_helpers([[1, 2], [3]], 2, 5, 2) fails :too_many_tags
+  expect TagSets<Int>.with_helpers([[1, 2], [2]], 2, 5, 2).count() == 2
 }
 
 test "sets keep their tags when there come to be too many to number in two bytes" {
   tag_count = each(65_536, 65_537)
   lists: List<List<Int>> = [[7, 3], List.filled_by(tag_count - 1, n => n), [tag_count - 1, 3]]
-  sets = TagSets<Int>.in_parts(lists, each(1, 3), max_count)
+  sets = TagSets<Int>.with_helpers(lists, each(1, 3), 1, max_count)
   for number, list in lists { expect sets.tags_of(number) == list }
 }
 
