@@ -20,8 +20,13 @@ const least_support = 3
 // A tag stays out of a family if that would make its list more than this many times as long.
 const most_dilution = 128
 
-// Families are numbered from 0. A tag that goes with no others is a family by itself.
-internal type Families { internal readonly of_tag: List<u32>, internal readonly count: Int }
+// Families are numbered from 0. A tag that goes with no others is a family by itself, and those
+// come after the first `joint_count`.
+internal type Families {
+  internal readonly of_tag: List<u32>,
+  internal readonly count: Int,
+  internal readonly joint_count: Int,
+}
 
 // Each sampled profile gets the label that most of its tags have, and then votes for them all to
 // have it. A tag keeps its label for as long as that has a `lead` over the other votes together.
@@ -41,20 +46,22 @@ internal fn Families.of(profiles: Sets, tag_count: Int) -> Families {
     for tag in tags { ballots[tag].vote(label) }
   })
 
-  var of_tag = List<u32>(), count = 0
-  for ballot in ballots {
+  var joint_count = 0
+  joined = List<u32?>.filled_by(tag_count, tag => {
+    ballot = ballots[tag]
     edit label = labels[ballot.label]
-    joins = ballot.is_clear() and Int(ballot.votes) * most_dilution >= label.members
-    if joins and label.family is some(family) {
-      of_tag.push(family)
-    } else {
-      if joins { label.family = u32(count) }
-      of_tag.push(u32(count))
-      count += 1
+    if not ballot.is_clear() or Int(ballot.votes) * most_dilution < label.members { return none }
+    if label.family is none {
+      label.family = u32(joint_count)
+      joint_count += 1
     }
-  }
 
-  Families { of_tag, count }
+    label.family
+  })
+
+  var count = joint_count
+  of_tag = joined.map(family => family else u32(replace(edit count, count + 1)))
+  Families { of_tag, count, joint_count }
 }
 
 // The sample takes some of each shelf in turn, since profiles with few tags say too little to start

@@ -38,5 +38,7 @@ test "every tag has a family, and every family has a tag" (lists: List<List<u8>>
 
   families = Families.of(profiles, 256)
   expect families.of_tag.size == 256
+  alone = families.of_tag.filter(family => family >= families.joint_count)
+  expect Set.of(alone).size == alone.size
   expect Set.of(families.of_tag) == Set.of(List.filled_by(families.count, family => u32(family)))
 }

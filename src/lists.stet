@@ -30,6 +30,8 @@ internal type Lists {
   // The buckets of family n are from `first_buckets[n]` up to `first_buckets[n + 1]`.
   first_buckets: List<Int>,
   buckets: List<Bucket>,
+  // The joint families whose lists have every profile with any of their tags.
+  complete: BitSet,
 }
 
 // The entries of one list that are in one segment. It's never empty. `earlier` counts the list's
@@ -55,25 +57,32 @@ internal fn Lists.new(
   spans = profiles.spans(most_tags).sorted_by(span => -span.size * (span.end - span.start))
   task_count = (total_size / least_segment_tags).clamp(1, most_tasks)
   tasks = parallel.filled_by(task_count, task => {
-    var segments = List<Segment>(), places = List.filled(families.count, u32(0))
+    var segments = List<Segment>()
+    var incomplete = BitSet()
+    var places = List.filled(families.count, u32(0))
     for n in task..spans.size by task_count {
       shelf = profiles.shelf(spans[n].size)
       prefix_size = threshold.prefix_size(shelf.size)
-      lister = Lister { shelf, span: spans[n], prefix_size, rarity, family_of: families.of_tag }
-      segments.push(Segment(spans[n], lister.choose(), edit places))
+      lister = Lister { shelf, span: spans[n], prefix_size, rarity, families }
+      segments.push(Segment(spans[n], lister.choose(edit incomplete), edit places))
     }
 
-    segments
+    (segments, incomplete)
   })
 
-  var segments = List<Segment>()
-  for of_task in take tasks { segments.append(of_task) }
+  var segments = List<Segment>(), complete = BitSet()
+  _ = complete.add_range(0, families.joint_count)
+  for (of_task, incomplete) in take tasks {
+    segments.append(of_task)
+    complete.remove_all(incomplete)
+  }
+
   segments.sort_by(segment => (segment.span.size, segment.span.start))
-  Lists.of(segments, families.count)
+  Lists.of(segments, families.count, complete)
 }
 
 // The segments have to be in the order that the lists are.
-fn Lists.of(take segments: List<Segment>, family_count: Int) -> Lists {
+fn Lists.of(take segments: List<Segment>, family_count: Int, take complete: BitSet) -> Lists {
   var first_buckets = List.filled(family_count + 1, 0)
   for segment in segments {
     for family in segment.families { first_buckets[Int(family) + 1] += 1 }
@@ -103,7 +112,7 @@ fn Lists.of(take segments: List<Segment>, family_count: Int) -> Lists {
     entries.push(segment.entries)
   }
 
-  Lists { segments: entries, first_buckets, buckets }
+  Lists { segments: entries, first_buckets, buckets, complete }
 }
 
 // The families that some profiles are listed under, end to end, and where each profile's end.
@@ -142,26 +151,27 @@ type Lister {
   span: Span,
   prefix_size: Int,
   rarity: read Rarity,
-  family_of: [u32],
+  families: read Families,
 }
 
-fn Lister.choose(self) -> Chosen {
+// Adds to `incomplete` each joint family that a profile has a tag of, but isn't listed under.
+fn Lister.choose(self, edit incomplete: BitSet) -> Chosen {
   match @shelf.size {
-    1..=16 => @choose_by_masks<1>()
-    17..=32 => @choose_by_masks<2>()
-    33..=64 => @choose_by_masks<4>()
-    else => @choose_by_sorting()
+    1..=16 => @choose_by_masks<1>(edit incomplete)
+    17..=32 => @choose_by_masks<2>(edit incomplete)
+    33..=64 => @choose_by_masks<4>(edit incomplete)
+    else => @choose_by_sorting(edit incomplete)
   }
 }
 
-fn Lister.choose_by_sorting(self) -> Chosen {
+fn Lister.choose_by_sorting(self, edit incomplete: BitSet) -> Chosen {
   var chosen = Chosen {}, tags = List<u32>(), seen = BitSet(), listed = BitSet()
   for place in @span.start..@span.end {
     tags.clear()
     @shelf.each_tag(place, tag => tags.push(tag))
     @rarity.sort(edit tags)
     for position, tag in tags {
-      family = @family_of[tag]
+      family = @families.of_tag[tag]
       is_first = seen.add(family)
       if (position < @prefix_size or not is_first) and listed.add(family) {
         chosen.families.push(family)
@@ -169,8 +179,10 @@ fn Lister.choose_by_sorting(self) -> Chosen {
     }
 
     for tag in tags {
-      seen.remove(@family_of[tag])
-      listed.remove(@family_of[tag])
+      family = @families.of_tag[tag]
+      if seen.remove(family) and not listed.remove(family) and family < @families.joint_count {
+        incomplete.add(family)
+      }
     }
 
     chosen.ends.push(u32(chosen.families.size))
@@ -181,8 +193,11 @@ fn Lister.choose_by_sorting(self) -> Chosen {
 
 // Makes the same choices without sorting, for profiles that fit in `rows` of 16 tags. It takes a
 // family at a time, and only needs a tag's position if it's alone in its family.
-simd fn Lister.choose_by_masks<rows>(self) -> Chosen {
+simd fn Lister.choose_by_masks<rows>(self, edit incomplete: BitSet) -> Chosen {
   simd512.enable()
+
+  (family_of, rank_of) = (@families.of_tag[..], @rarity.ranks[..])
+  (joint_count, prefix_size) = (u32(@families.joint_count), @prefix_size)
 
   // No family has the number that the spare places hold, and no tag is commoner.
   var families = [u32.max_value(); 16 * rows], ranks = [u32.max_value(); 16 * rows]
@@ -191,24 +206,33 @@ simd fn Lister.choose_by_masks<rows>(self) -> Chosen {
   for place in @span.start..@span.end {
     var filled = 0
     @shelf.each_tag(place, tag => {
-      (families[filled], ranks[filled]) = (@family_of[tag], @rarity.ranks[tag])
+      (families[filled], ranks[filled]) = (family_of[tag], rank_of[tag])
       filled += 1
     })
 
     if chosen.families.size < count + filled { chosen.families.grow_by(1024, 0) }
-    var left = u64.max_value() >> (64 - filled)
-    while left != 0 {
-      first = masks.first_set_bit(left)
+    var joint = mask_of<rows>(at => families[at] < joint_count)
+    var alone = (u64.max_value() >> (64 - filled)) & ~joint
+    while joint != 0 {
+      first = masks.first_set_bit(joint)
       (family, rank) = (families[first], ranks[first])
-      var in_family: u64 = 0, rarer: u64 = 0
-      for row in 0..rows {
-        in_family |= u64(masks.bitmask_x16(k => families[16 * row + k] == family)) << (16 * row)
-        rarer |= u64(masks.bitmask_x16(k => ranks[16 * row + k] < rank)) << (16 * row)
+      in_family = mask_of<rows>(at => families[at] == family)
+      joint &= ~in_family
+      if in_family.count_ones() >= 2
+          or mask_of<rows>(at => ranks[at] < rank).count_ones() < prefix_size {
+        chosen.families[count] = family
+        count += 1
+      } else {
+        incomplete.add(family)
       }
+    }
 
-      left &= ~in_family
-      chosen.families[count] = family
-      count += Int((in_family.count_ones() >= 2) | (rarer.count_ones() < @prefix_size))
+    while alone != 0 {
+      first = masks.first_set_bit(alone)
+      rank = ranks[first]
+      chosen.families[count] = families[first]
+      count += Int(mask_of<rows>(at => ranks[at] < rank).count_ones() < prefix_size)
+      alone = masks.clear_first_set_bit(alone)
     }
 
     chosen.ends.push(u32(count))
@@ -217,6 +241,18 @@ simd fn Lister.choose_by_masks<rows>(self) -> Chosen {
   chosen.families.truncate(count)
   chosen
 }
+
+inline fn mask_of<rows>(is_set: fn(Int) -> Bool) -> u64 {
+  var mask: u64 = 0
+  for row in 0..rows {
+    mask |= u64(masks.bitmask_x16(k => is_set(16 * row + k))) << (16 * row)
+  }
+
+  mask
+}
+
+// Returns the most tags of a family that a profile can have without being in its list.
+internal fn Lists.most_unlisted(self, family: u32) -> Int { Int(not @complete.has(family)) }
 
 fn Lists.whole(self, family: u32) -> Candidates {
   buckets = @buckets[@first_buckets[family]..@first_buckets[Int(family) + 1]]

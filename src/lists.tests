@@ -22,6 +22,10 @@ fn check_lists(lists: [List<Int>], tag_count: Int, family_count: Int, smallest: 
     for profile, set in sorted {
       in_prefix = set[..threshold.prefix_size(set.size)].any(tag => tag % family_count == family)
       is_listed = in_prefix or set.count(tag => tag % family_count == family) >= 2
+      if not is_listed {
+        expect set.count(tag => tag % family_count == family) <= index.most_unlisted(u32(family))
+      }
+
       if is_listed and smallest <= set.size <= largest { expected.push((set.size, profile)) }
     }
 

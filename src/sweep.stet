@@ -26,6 +26,8 @@ type Visitor {
   most_shared: u8,
   // A pair with this many shared tags is sure to belong to this list.
   surely_belongs: u8,
+  // Whether one shared tag of the main family makes a pair belong there, or it takes two.
+  is_one_enough: Bool,
 }
 
 // A visitor that could find a match among profiles of the current size, and all that a stripe needs
@@ -73,7 +75,7 @@ internal fn sweep_block(
         }
 
         job.load(jobs, shelf, visit.place, catalog)
-        sweep.admit(visit, job, cutoffs[visit.job], catalog.families.of_tag)
+        sweep.admit(visit, job, cutoffs[visit.job], catalog)
       }
     }
 
@@ -94,7 +96,8 @@ fn Sweep.start_tile(edit self, family: u32) {
   @visitors.clear()
 }
 
-fn Sweep.admit(edit self, visit: Visit, job: Job, cutoff: Grade, family_of: [u32]) {
+fn Sweep.admit(edit self, visit: Visit, job: Job, cutoff: Grade, catalog: Catalog) {
+  family_of = catalog.families.of_tag[..]
   first_column = @columns.size
   var main_tags = 0
   for tag in job.known {
@@ -109,6 +112,7 @@ fn Sweep.admit(edit self, visit: Visit, job: Job, cutoff: Grade, family_of: [u32
   }
 
   @columns.grow_to(@columns.size.round_up(columns_per_step), empty_column)
+  most_unlisted = catalog.lists.most_unlisted(visit.main_family)
   is_main = visit.family == visit.main_family
   @visitors.push(Visitor {
     job: visit.job,
@@ -118,7 +122,12 @@ fn Sweep.admit(edit self, visit: Visit, job: Job, cutoff: Grade, family_of: [u32
     tag_count: u8(job.known.size),
     size: visit.job_size,
     most_shared: min(visit.most_shared, u8(job.known.size)),
-    surely_belongs: if is_main { u8(job.known.size - main_tags + 2) } else { u8.max_value() },
+    surely_belongs: if is_main {
+      u8(job.known.size - main_tags + most_unlisted + 1)
+    } else {
+      u8.max_value()
+    },
+    is_one_enough: most_unlisted == 0,
   })
 }
 
@@ -260,7 +269,7 @@ inline fn Sweep.take_matches<rows, digits>(edit self, at: u32, size: u8) {
   belonging = if hopeful.needed >= visitor.surely_belongs {
     Lanes<rows>.all_if(true)
   } else {
-    lanes_belonging<rows>(@stripe, columns, @family_in_column, @family, visitor.main_family)
+    lanes_belonging<rows>(@stripe, columns, @family_in_column, @family, visitor)
   }
 
   // The best are offered first, so once one is refused, the rest would be too.
@@ -290,23 +299,24 @@ inline fn lanes_belonging<rows>(
   columns: [u32],
   family_in_column: [u32],
   family: u32,
-  main_family: u32,
+  visitor: Visitor,
 ) -> Lanes<rows> {
   no_lanes = Lanes<rows>.all_if(false)
   var any_tag = no_lanes, first_is_here = no_lanes, one_main = no_lanes, two_main = no_lanes
   for column in columns {
     lanes = stripe.lanes_in<rows>(column)
     here = lanes.within(Lanes<rows>.all_if(family_in_column[column] == family))
-    main = lanes.within(Lanes<rows>.all_if(family_in_column[column] == main_family))
+    main = lanes.within(Lanes<rows>.all_if(family_in_column[column] == visitor.main_family))
     first_is_here = first_is_here.union(here.without(any_tag))
     any_tag = any_tag.union(lanes)
     two_main = two_main.union(main.within(one_main))
     one_main = one_main.union(main)
   }
 
-  if family == main_family {
-    first_is_here.union(two_main)
+  in_main = if visitor.is_one_enough { one_main } else { two_main }
+  if family == visitor.main_family {
+    first_is_here.union(in_main)
   } else {
-    first_is_here.without(two_main)
+    first_is_here.without(in_main)
   }
 }

@@ -6,8 +6,8 @@
 // rest of its prefix, which it visits in a second round.
 //
 // A pair may collide in several lists, and *belongs* to just one of them. That's the main family's
-// if it shares two or more of that family's tags, and otherwise the one of the first tag that it
-// shares. Either way the profile is listed there, and the job visits it.
+// if it shares more of that family's tags than an unlisted profile can have, and otherwise the one
+// of the first tag that it shares. Either way the profile is listed there, and the job visits it.
 
 import parallel
 import ./catalog { Catalog, Job, Jobs, Sizes }
@@ -143,10 +143,11 @@ fn add_other_visits(
   family_of = catalog.families.of_tag[..]
   threshold = threshold_of(cutoff)
   least_shared = threshold.smallest_partner(job.size)
+  most_unlisted = catalog.lists.most_unlisted(main_family)
   var main_tags_left = job.known.count(tag => family_of[tag] == main_family)
   for position, tag in job.known {
-    // A pair whose first shared tag is this one has at most one of the main family's.
-    most_shared = job.known.size - position - max(0, main_tags_left - 1)
+    // A pair whose first shared tag is this one has few of the main family's, or it belongs there.
+    most_shared = job.known.size - position - max(0, main_tags_left - most_unlisted)
     if most_shared < least_shared { return }
 
     family = family_of[tag]

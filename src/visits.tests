@@ -1,11 +1,17 @@
 import ./catalog { prepare }
 import ./grade { first_cutoff, grade_of }
 
-// Even tags are one family. The job's odd tags are rarer, and each is a family by itself.
-fn crowd() -> (Catalog, Jobs) {
+// Tags 10, 20 and 30 are one family. Tags 1 and 3 are rarer, and each in another. A `stray` profile
+// has one tag of the first family, which isn't in its prefix.
+fn crowd(has_stray: Bool = true) -> (Catalog, Jobs) {
   all = List<List<Int>>.filled(20, [1, 3, 10, 20, 30])
   profiles = all + List<List<Int>>.filled(20, [10, 20, 30])
-  prepare([[1, 3, 10, 20, 30], [], List.filled_by(128, tag => tag), [7]], profiles + [[7]], 40, 10)
+  prepare(
+    [[1, 3, 10, 20, 30], [], List.filled_by(128, tag => tag), [7]],
+    profiles + [[7], if has_stray { [1, 3, 5, 30] } else { [] }],
+    40,
+    10,
+  )
 }
 
 test "a job is matched pairwise if it's long, or has few candidates" {
@@ -27,5 +33,11 @@ test "a job visits its main family first, and then the rest of its prefix" {
 test "a high cutoff spares a job its other visits" {
   (catalog, jobs) = crowd()
   cutoffs = List.filled(4, grade_of(4, 5, 0))
+  expect other_visits(catalog, jobs, batches_of(catalog, jobs), cutoffs).is_empty()
+}
+
+test "a job is spared more if its main family's list has every profile with any of those tags" {
+  (catalog, jobs) = crowd(has_stray: false)
+  cutoffs = List.filled(4, first_cutoff(catalog.threshold))
   expect other_visits(catalog, jobs, batches_of(catalog, jobs), cutoffs).is_empty()
 }
