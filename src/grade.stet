@@ -51,6 +51,12 @@ internal inline fn needed_to_beat(cutoff: Grade, both_sizes: u8, profile: u32) -
   (u32(both_sizes) * shared - u32(wins_ties)) / (shared + combined) + 1
 }
 
+// Returns false if a set that shares this many tags falls short of the cutoff, whatever its
+// partner.
+internal fn could_share_enough(cutoff: Grade, size: u8, shared: u8) -> Bool {
+  u32(shared) * combined_of(cutoff) >= u32(size) * shared_of(cutoff)
+}
+
 // Returns the cutoff's similarity, which any match that beats it reaches.
 internal fn threshold_of(cutoff: Grade) -> Threshold {
   Threshold(shared_of(cutoff), combined_of(cutoff)) catch _ { panic("a grade has shared tags") }

@@ -63,7 +63,7 @@ fn errands(catalog: Catalog, batches: [Batch]) -> List<Errand> {
   for batch in batches {
     job_size = batch.span.size
     largest = min(catalog.largest_size, catalog.threshold.largest_partner(job_size, job_size))
-    for n, main in batch.main_families {
+    for n, main in batch.mains {
       place = u32(batch.span.start + n)
       if main is none {
         left.push(Errand { job_size, place, sizes: all_sizes })

@@ -11,6 +11,16 @@ fn Lanes.list(self) -> List<Int> {
   lanes
 }
 
+fn first_few<rows>(stripe: Stripe, columns: [u32], job_size: Int) -> Tally<rows, 4> {
+  match job_size {
+    0..=4 => stripe.tally_first<rows, 4>(columns)
+    5..=6 => stripe.tally_first<rows, 6>(columns)
+    7..=8 => stripe.tally_first<rows, 8>(columns)
+    9..=10 => stripe.tally_first<rows, 10>(columns)
+    else => stripe.tally_first<rows, 12>(columns)
+  }
+}
+
 // The job has the first `job_size` tags, and each profile has as many, out of twice that number.
 fn check_counts<rows, digits>(seed: Int, profile_count: Int, job_size: Int) {
   var rng = random.new(seed), sets = Sets.new(), shared = List<Int>()
@@ -36,6 +46,9 @@ fn check_counts<rows, digits>(seed: Int, profile_count: Int, job_size: Int) {
     expected = profiles.map(lane => Int(lane)).filter(lane => shared[lane] >= least)
     expect tally.at_least(least).list() == expected
     expect tally.at_least(least).is_empty() == expected.is_empty()
+    if job_size <= 12 {
+      expect first_few<rows>(stripe, columns, job_size).at_least(least).list() == expected
+    }
   }
 }
 

@@ -138,7 +138,8 @@ fn Sweep.search_list(edit self, catalog: Catalog, tile: Tile, visits: [Visit]) {
 
   var next = 0
   @waiting.clear()
-  for bucket in candidates.buckets {
+  for n, bucket in candidates.buckets {
+    if candidates.buckets.get(n + 2) is some(soon) { candidates.places_in(soon).prefetch(0) }
     size = u8(bucket.set_size)
     largest_job = catalog.threshold.largest_partner(size, size)
     while next < visits.size and visits[next].job_size <= largest_job {

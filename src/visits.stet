@@ -11,7 +11,7 @@
 
 import parallel
 import ./catalog { Catalog, Job, Jobs, Sizes }
-import ./grade { Grade, largest_short_size, threshold_of }
+import ./grade { Grade, could_share_enough, largest_short_size, threshold_of }
 import ./grouping { grouped }
 import ./sets { Span }
 
@@ -40,21 +40,24 @@ internal data Visit {
   most_shared: u8,
 }
 
+// A job's main family, and how many of its tags a pair that doesn't belong there could share.
+internal data Main { family: u32, most_elsewhere: u8 }
+
 // Some jobs of one size, and each one's main family, or none if it's to be matched pairwise.
-internal data Batch { span: Span, main_families: List<u32?> }
+internal data Batch { span: Span, mains: List<Main?> }
 
 internal fn batches_of(catalog: Catalog, jobs: Jobs) -> List<Batch> {
   spans = jobs.sets.spans(max(least_batch_tags, jobs.sets.total_size() / batch_count))
   each_batch(spans, jobs, span => {
     shelf = jobs.sets.shelf(span.size)
     var job = Job()
-    main_families = List<u32?>.filled_by(span.end - span.start, n => {
+    mains = List<Main?>.filled_by(span.end - span.start, n => {
       if span.size > largest_short_size { return none }
       job.load(jobs, shelf, u32(span.start + n), catalog)
-      if has_many_candidates(catalog, job) { main_family(catalog, job) } else { none }
+      if has_many_candidates(catalog, job) { main_of(catalog, job) } else { none }
     })
 
-    Batch { span, main_families }
+    Batch { span, mains }
   })
 }
 
@@ -69,7 +72,7 @@ fn has_many_candidates(catalog: Catalog, job: Job) -> Bool {
   false
 }
 
-fn main_family(catalog: Catalog, job: Job) -> u32? {
+fn main_of(catalog: Catalog, job: Job) -> Main? {
   family_of = catalog.families.of_tag[..]
   var main: u32? = none, most = 0
   for tag in reverse job.known[..job.prefix_size(catalog.threshold)] {
@@ -79,7 +82,8 @@ fn main_family(catalog: Catalog, job: Job) -> u32? {
     if 2 * most >= job.known.size { break }
   }
 
-  main
+  family = try main
+  Main { family, most_elsewhere: u8(job.known.size - most + catalog.lists.most_unlisted(family)) }
 }
 
 // Returns the first round's visits, in order.
@@ -88,9 +92,9 @@ internal fn main_visits(catalog: Catalog, jobs: Jobs, batches: [Batch]) -> List<
     size = batch.span.size
     numbers = jobs.sets.shelf(size).numbers
     var visits = List<Visit>()
-    visits.reserve_exact(batch.main_families.size)
-    for n, main in batch.main_families {
-      family = main else continue
+    visits.reserve_exact(batch.mains.size)
+    for n, main in batch.mains {
+      family = main?.family else continue
       visits.push(Visit {
         job: numbers[batch.span.start + n],
         place: u32(batch.span.start + n),
@@ -115,15 +119,17 @@ internal fn other_visits(
   in_order(catalog, each_batch(batches, jobs, batch => {
     shelf = jobs.sets.shelf(batch.span.size)
     var visits = List<Visit>(), job = Job()
-    for n, main in batch.main_families {
-      if n + lookahead < batch.main_families.size {
+    for n, main in batch.mains {
+      if n + lookahead < batch.mains.size {
         cutoffs.prefetch(shelf.numbers[batch.span.start + n + lookahead])
       }
 
-      family = main else continue
+      Main { family, most_elsewhere } = main else continue
       place = u32(batch.span.start + n)
-      job.load(jobs, shelf, place, catalog)
       number = shelf.numbers[place]
+      if not could_share_enough(cutoffs[number], u8(shelf.size), most_elsewhere) { continue }
+
+      job.load(jobs, shelf, place, catalog)
       add_other_visits(catalog, job, number, place, family, cutoffs[number], edit visits)
     }
 

@@ -16,7 +16,8 @@ fn crowd(has_stray: Bool = true) -> (Catalog, Jobs) {
 
 test "a job is matched pairwise if it's long, or has few candidates" {
   (catalog, jobs) = crowd()
-  mains = batches_of(catalog, jobs).map(batch => (Int(batch.span.size), batch.main_families))
+  mains = batches_of(catalog, jobs)
+    .map(batch => (Int(batch.span.size), batch.mains.map(main => main?.family)))
   expect mains == [(1, [none]), (5, [0]), (128, [none])]
 }
 
