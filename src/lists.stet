@@ -27,6 +27,8 @@ const most_tasks = 32
 // A *segment* has the entries for one span of a shelf. An entry is a profile's place there.
 internal type Lists {
   segments: List<List<u32>>,
+  // For each segment, how many profiles are on shelves before its own.
+  shelf_starts: List<Int>,
   // The buckets of family n are from `first_buckets[n]` up to `first_buckets[n + 1]`.
   first_buckets: List<Int>,
   buckets: List<Bucket>,
@@ -93,6 +95,7 @@ fn Lists.of(take segments: List<Segment>, family_count: Int, take complete: BitS
   no_bucket = Bucket { set_size: 0, segment: 0, start: 0, count: 0, earlier: 0 }
   var buckets = List.filled(first_buckets[family_count], no_bucket)
   var added = List.filled(family_count, (u32(0), u32(0))), entries = List<List<u32>>()
+  var shelf_starts = List<Int>(), profile_count = 0
   for segment in take segments {
     var start: u32 = 0
     for n, family in segment.families {
@@ -109,10 +112,12 @@ fn Lists.of(take segments: List<Segment>, family_count: Int, take complete: BitS
       start += count
     }
 
+    shelf_starts.push(profile_count - segment.span.start)
+    profile_count += segment.span.end - segment.span.start
     entries.push(segment.entries)
   }
 
-  Lists { segments: entries, first_buckets, buckets, complete }
+  Lists { segments: entries, shelf_starts, first_buckets, buckets, complete }
 }
 
 // The families that some profiles are listed under, end to end, and where each profile's end.
@@ -250,6 +255,9 @@ inline fn mask_of<rows>(is_set: fn(Int) -> Bool) -> u64 {
 
   mask
 }
+
+// Adding this to a place in the bucket gives a number that no other profile has.
+internal fn Lists.shelf_start(self, bucket: Bucket) -> Int { @shelf_starts[bucket.segment] }
 
 // Returns the most tags of a family that a profile can have without being in its list.
 internal fn Lists.most_unlisted(self, family: u32) -> Int { Int(not @complete.has(family)) }

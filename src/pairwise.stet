@@ -101,9 +101,10 @@ type Verifier {
   job: Job = Job(),
   job_tags: BitSet = BitSet(),
   searched_families: BitSet = BitSet(),
-  // The numbers of the profiles that the job has collided with so far, as a set and as a list.
+  // The profiles that the job has collided with so far, by their order on the shelves, as a set and
+  // as a list.
   is_met: BitSet = BitSet(),
-  met_numbers: List<u32> = [],
+  all_met: List<u32> = [],
 }
 
 fn Verifier.search(edit self, catalog: Catalog, jobs: Jobs, errand: Errand, share: Share) {
@@ -118,9 +119,10 @@ fn Verifier.search(edit self, catalog: Catalog, jobs: Jobs, errand: Errand, shar
       candidates = catalog.candidates_at(@job, position, @threshold_now(catalog), errand.sizes)
       for bucket in candidates.buckets {
         shelf = catalog.profiles.shelf(bucket.set_size)
+        shelf_start = catalog.lists.shelf_start(bucket)
         for place in share.of(shelf, candidates.places_in(bucket)) {
-          if @is_met.add(shelf.numbers[place]) {
-            @met_numbers.push(shelf.numbers[place])
+          if @is_met.add(shelf_start + place) {
+            @all_met.push(u32(shelf_start + place))
             met.push(Met { shelf, place })
           }
         }
@@ -136,8 +138,8 @@ fn Verifier.search(edit self, catalog: Catalog, jobs: Jobs, errand: Errand, shar
   @shortlist.finish_job()
   for tag in @job.known { @job_tags.remove(tag) }
   for tag in @job.known[..position] { @searched_families.remove(catalog.families.of_tag[tag]) }
-  for profile in @met_numbers { @is_met.remove(profile) }
-  @met_numbers.clear()
+  for profile in @all_met { @is_met.remove(profile) }
+  @all_met.clear()
 }
 
 // Offers the shortlist each of these profiles that qualifies.

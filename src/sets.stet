@@ -72,19 +72,19 @@ internal inline fn Shelf.count_if_at_least(
   if most >= least { most } else { none }
 }
 
-// Starts to load a set's tags.
+// Starts to load a set's tags, or the first few hundred bytes of a long one's.
 internal inline fn Shelf.prefetch(self, place: u32) {
   start = Int(place) * @size
   match @tags {
-    :narrow(tags) => {
-      tags.prefetch(start)
-      tags.prefetch(start + @size - 1)
-    }
-    :wide(tags) => {
-      tags.prefetch(start)
-      tags.prefetch(start + @size - 1)
-    }
+    :narrow(tags) => prefetch_items(tags, start, @size, 32)
+    :wide(tags) => prefetch_items(tags, start, @size, 16)
   }
+}
+
+inline fn prefetch_items<T>(items: [T], start: Int, count: Int, per_line: Int) {
+  items.prefetch(start)
+  items.prefetch(start + count - 1)
+  for at in per_line..min(count, 8 * per_line) by per_line { items.prefetch(start + at) }
 }
 
 // An empty set is counted, but is on no shelf.
