@@ -46,8 +46,14 @@ fn keep_best(edit grades: List<Grade>, limit: Int) {
   grades.truncate(limit)
 }
 
-// Some of a job's grades, best first. They're in one block's list, from `start` on.
-type Run { job: u32, count: u32, block: u32, start: Int }
+// Some of a job's grades, best first. There's a run or more for most jobs, so `position` packs the
+// number of their block and their start in its list.
+type Run { job: u32, count: u32, position: Int }
+
+const start_bits = 40
+
+fn Run.block(self) -> Int { @position >> start_bits }
+fn Run.start(self) -> Int { @position & ((1 << start_bits) - 1) }
 
 // What one block of work has found.
 internal type Haul { grades: List<Grade> = [], runs: List<Run> = [] }
@@ -57,7 +63,7 @@ internal fn Haul.new() -> Haul { Haul {} }
 internal fn Haul.add(edit self, job: u32, edit picks: Picks, limit: Int) {
   if picks.grades.is_empty() { return }
   if limit > most_kept_in_order { keep_best(edit picks.grades, limit) }
-  @runs.push(Run { job, count: u32(picks.grades.size), block: 0, start: @grades.size })
+  @runs.push(Run { job, count: u32(picks.grades.size), position: @grades.size })
   @grades.extend(picks.grades)
 }
 
@@ -68,7 +74,7 @@ internal fn Findings.new(limit: Int) -> Findings { Findings { limit } }
 
 internal fn Findings.add(edit self, take hauls: List<Haul>) {
   for edit haul in hauls {
-    for edit run in haul.runs { run.block = u32(@grades.size) }
+    for edit run in haul.runs { run.position += @grades.size << start_bits }
     @grades.push(haul.grades.take())
     @runs.push(haul.runs.take())
   }
@@ -79,7 +85,7 @@ internal fn Findings.lower_cutoffs(self, edit cutoffs: [Grade]) {
   for block, runs in @runs {
     for run in runs {
       if run.count == @limit {
-        cutoffs[run.job] = min(cutoffs[run.job], @grades[block][run.start + run.count - 1])
+        cutoffs[run.job] = min(cutoffs[run.job], @grades[block][run.start() + run.count - 1])
       }
     }
   }
@@ -122,9 +128,9 @@ fn Findings.write(self, runs: [Run], edit out: [Match]) {
   each_job(runs, of_job => {
     grades.clear()
     for run in of_job {
-      if runs.get(ahead) is some(later) { @grades[later.block].prefetch(later.start) }
+      if runs.get(ahead) is some(later) { @grades[later.block()].prefetch(later.start()) }
       ahead += 1
-      grades.extend(@grades[run.block][run.start..run.start + run.count])
+      grades.extend(@grades[run.block()][run.start()..run.start() + run.count])
     }
 
     if of_job.size > 1 { keep_best(edit grades, @limit) }
