@@ -14,28 +14,40 @@ import ./visits { Batch, Visit, batches_of, main_visits, other_visits }
 // A smaller block wouldn't be worth giving to another thread.
 const smallest_block = 1 << 18
 
+// A list with this many candidates is quicker to verify pairwise.
+const few_candidates = 4
+
+// Stripes need tables of all the tags. Setting up this many takes as long as verifying one more
+// candidate in each of a job's lists.
+const tags_per_candidate = 128
+
+// These decide how the work is done, and never what it finds.
+data Tuning { least_block_cost: Int, few_candidates: Int }
+
 // Returns up to `limit` matches for each job.
 internal fn search(catalog: Catalog, jobs: Jobs, limit: Int) -> List<Match> {
-  // Each block sets up a table of all the tags, so it has to cost more than that does.
-  search_in_blocks(catalog, jobs, limit, max(smallest_block, 4 * catalog.tag_count()))
+  if jobs.sets.count == 0 { return [] }
+
+  // A block has to cost more than its tables do, and so does a small batch of jobs.
+  tuning = Tuning {
+    least_block_cost: max(smallest_block, 4 * catalog.tag_count()),
+    few_candidates: few_candidates + catalog.tag_count() / tags_per_candidate / jobs.sets.count,
+  }
+
+  search_with(catalog, jobs, limit, tuning)
 }
 
-fn search_in_blocks(
-  catalog: Catalog,
-  jobs: Jobs,
-  limit: Int,
-  least_block_cost: Int,
-) -> List<Match> {
-  batches = batches_of(catalog, jobs)
+fn search_with(catalog: Catalog, jobs: Jobs, limit: Int, tuning: Tuning) -> List<Match> {
+  batches = batches_of(catalog, jobs, tuning.few_candidates)
   var findings = Findings(limit)
   var cutoffs = List.filled(jobs.sets.count, first_cutoff(catalog.threshold))
 
   first_round = main_visits(catalog, jobs, batches)
-  findings.add(run_round(catalog, jobs, first_round, cutoffs, limit, least_block_cost))
+  findings.add(run_round(catalog, jobs, first_round, cutoffs, limit, tuning.least_block_cost))
   findings.lower_cutoffs(edit cutoffs)
 
   second_round = other_visits(catalog, jobs, batches, cutoffs)
-  findings.add(run_round(catalog, jobs, second_round, cutoffs, limit, least_block_cost))
+  findings.add(run_round(catalog, jobs, second_round, cutoffs, limit, tuning.least_block_cost))
 
   pairwise = match_pairwise(catalog, jobs, errands(catalog, batches), limit)
   merge_matches(findings.into_matches(jobs.sets.count), pairwise, limit)

@@ -5,7 +5,10 @@ fn check_cuts(jobs: [List<Int>], profiles: [List<Int>], percent: Int, families: 
   (catalog, prepared) = prepare(jobs, profiles, percent, families)
   all = plain_matches(jobs, profiles, percent, 100)
   for limit in [1, 3, 33, profiles.size] {
-    expect search_in_blocks(catalog, prepared, limit, cost) == first_of_each_job(all, limit)
+    for few in [0, 10] {
+      tuning = Tuning { least_block_cost: cost, few_candidates: few }
+      expect search_with(catalog, prepared, limit, tuning) == first_of_each_job(all, limit)
+    }
   }
 }
 
@@ -49,9 +52,9 @@ test "lists of one size fill stripes of each height, and several in a row" {
 
 test "one job's crowded list is shared among blocks" {
   (catalog, jobs) = prepare([[1]], List.filled(5000, [1]), 100, 2)
-  visits = main_visits(catalog, jobs, batches_of(catalog, jobs))
+  visits = main_visits(catalog, jobs, batches_of(catalog, jobs, 0))
   expect cut_into_blocks(visits, 50_000).size == 6
 
-  found = search_in_blocks(catalog, jobs, 5000, 50_000)
+  found = search_with(catalog, jobs, 5000, Tuning { least_block_cost: 50_000, few_candidates: 0 })
   expect found.map(one => Int(one.profile)) == List.filled_by(5000, profile => profile)
 }

@@ -20,9 +20,6 @@ const batch_count = 64
 const least_batch_tags = 5000
 const counted_together = 4096
 
-// A job whose lists have no more than this many candidates each is quicker to match pairwise.
-const few_candidates = 4
-
 // How many jobs ahead to load.
 const lookahead = 16
 
@@ -46,7 +43,8 @@ internal data Main { family: u32, most_elsewhere: u8 }
 // Some jobs of one size, and each one's main family, or none if it's to be matched pairwise.
 internal data Batch { span: Span, mains: List<Main?> }
 
-internal fn batches_of(catalog: Catalog, jobs: Jobs) -> List<Batch> {
+// A job is left to be matched pairwise if its lists have no more than `few_candidates` on average.
+internal fn batches_of(catalog: Catalog, jobs: Jobs, few_candidates: Int) -> List<Batch> {
   spans = jobs.sets.spans(max(least_batch_tags, jobs.sets.total_size() / batch_count))
   each_batch(spans, jobs, span => {
     shelf = jobs.sets.shelf(span.size)
@@ -54,19 +52,19 @@ internal fn batches_of(catalog: Catalog, jobs: Jobs) -> List<Batch> {
     mains = List<Main?>.filled_by(span.end - span.start, n => {
       if span.size > largest_short_size { return none }
       job.load(jobs, shelf, u32(span.start + n), catalog)
-      if has_many_candidates(catalog, job) { main_of(catalog, job) } else { none }
+      if has_more_candidates(catalog, job, few_candidates) { main_of(catalog, job) } else { none }
     })
 
     Batch { span, mains }
   })
 }
 
-fn has_many_candidates(catalog: Catalog, job: Job) -> Bool {
+fn has_more_candidates(catalog: Catalog, job: Job, per_tag: Int) -> Bool {
   prefix = job.known[..job.prefix_size(catalog.threshold)]
   var count = 0
   for tag in reverse prefix {
     count += catalog.lists.size_of(catalog.families.of_tag[tag])
-    if count > few_candidates * prefix.size { return true }
+    if count > per_tag * prefix.size { return true }
   }
 
   false
