@@ -10,7 +10,6 @@
 import bitset { BitSet }
 import masks
 import parallel
-import cpu/simd512
 import ./families { Families }
 import ./rarity { Rarity }
 import ./sets { Sets, Shelf, Span }
@@ -199,8 +198,6 @@ fn Lister.choose_by_sorting(self, edit incomplete: BitSet) -> Chosen {
 // Makes the same choices without sorting, for profiles that fit in `rows` of 16 tags. It takes a
 // family at a time, and only needs a tag's position if it's alone in its family.
 simd fn Lister.choose_by_masks<rows>(self, edit incomplete: BitSet) -> Chosen {
-  simd512.enable()
-
   (family_of, rank_of) = (@families.of_tag[..], @rarity.ranks[..])
   (joint_count, prefix_size) = (u32(@families.joint_count), @prefix_size)
 

@@ -1,7 +1,6 @@
 // Carries out the visits of one block. It takes a list's profiles a stripe at a time, and has every
 // visiting job go through each stripe while that's in the cache.
 
-import hint
 import ./catalog { Catalog, Job, Jobs }
 import ./findings { Haul, Picks }
 import ./grade { Grade, grade_of, needed_to_beat, profile_part }
@@ -227,7 +226,6 @@ simd fn screen<rows>(
   hopefuls: [Hopeful],
   edit hits: [u32],
 ) -> Int {
-  hint.no_inline()
   var count = 0
   for at, hopeful in hopefuls {
     (columns, needed) = (all_columns[hopeful.first_column..], Int(hopeful.needed))
@@ -248,7 +246,6 @@ simd fn screen<rows>(
 }
 
 simd fn is_long_miss<rows>(stripe: Stripe, columns: [u32], needed: Int) -> Bool {
-  hint.no_inline()
   if columns.size < 32 {
     stripe.tally<rows, 5>(columns).at_least(needed).is_empty()
   } else {
