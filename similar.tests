@@ -1,3 +1,4 @@
+import random
 import ./src/plain { first_of_each_job, plain_matches, related_sets }
 
 fn check(jobs: [List<Int>], profiles: [List<Int>], numerator: Int, denominator: Int) {
@@ -128,4 +129,43 @@ test "skipping a run of ties doesn't skip an earlier profile in the next run" {
   crowd = List<List<Int>>.filled(100, [1, 2, 3])
   first: List<List<Int>> = [[1, 2, 99]]
   check([[1, 2]], first + crowd + List<List<Int>>.filled(5, [2, 3]), 1, 2)
+}
+
+test "it agrees with the plain version on a small marketplace, whose trades become families" {
+  var rng = random.new(each(1, 2))
+  jobs = List.filled_by(40, _ => listing(edit rng, 3, 12))
+  profiles = List.filled_by(800, _ => listing(edit rng, 5, 30))
+  check(jobs, profiles, each(30, 50), 100)
+}
+
+// Three quarters of the skills are from one of four trades, and one set in twenty is long.
+fn listing(edit rng: random.Rng, least: Int, most: Int) -> List<Int> {
+  size = if rng.chance(0.05) { 30 + rng.below(61) } else { least + rng.below(most - least + 1) }
+  first_of_trade = 1000 * (1 + rng.below(4))
+  List.filled_by(size, _ => {
+    if rng.chance(0.25) {
+      rng.below(1 + rng.below(200))
+    } else {
+      first_of_trade + rng.below(1 + rng.below(50))
+    }
+  })
+}
+
+test "tags whose numbers don't fit in two bytes are told apart from those that do" {
+  many: List<List<Int>> = [List.filled_by(65_536, n => n)]
+  late = List<List<Int>>.filled_by(600, n => [65_536, 65_537, 65_538 + n % 3])
+  sets = many + late + List<List<Int>>.filled(5, [0, 1, 2])
+  check(late[..4].list() + [[0, 1, 65_538]], sets, 1, 2)
+}
+
+test "profiles that are added later don't reach an index" {
+  var profiles = TagSets<Int>.of([[1, 2]])
+  index = Index(profiles, Threshold(1, 2))
+  profiles.add([1, 2, 3])
+  expect index.all_matches(profiles).map(found => (found.job, found.profile)) == [(0, 0), (1, 0)]
+}
+
+test "the largest limit gives every match" {
+  sets = TagSets<Int>.of(List<List<Int>>.filled(50, [1, 2]))
+  expect Index(sets, Threshold(1, 2)).best_matches(sets, 1 << 56).size == 2500
 }

@@ -22,6 +22,8 @@ expect_same() {
 expect_same "1 2 3 8" market 20000 100000 35 all
 expect_same "1 2 3 8" market 20000 100000 20 5
 expect_same "1 2 3 8" long 2000 20000 25 all
+expect_same "1 2 3 8" scattered 20000 100000 40 3
+expect_same "1 2 3 8" documents 500 5000 30 2
 
 # A few jobs whose lists are each cut into many blocks.
 expect_same "1 2 3 8" crowded 5 500000 40 all
