@@ -33,7 +33,8 @@ job 0, profile 1: 2/3
 
 | Call | What it does |
 |-|-|
-| `TagSets<Tag>.new()`, `.add(tags)`, `.of(lists)` | Collect sets, which are numbered from 0. A tag is anything that can be a Map's key. One that's repeated in a set counts once. |
+| `TagSets<Tag>.of(lists)` | Collects sets, which are numbered from 0, using all cores. A tag is anything that can be a Map's key. One that's repeated in a set counts once. |
+| `TagSets<Tag>.new()`, `.add(tags)` | Collect the same sets one at a time, on one core. |
 | `Threshold(2, 3)`, `Threshold.percent(60)` | Make a threshold. They fail unless it's above 0 and at most 1. |
 | `Index(profiles, threshold)` | Indexes the profiles. Keep it to match more jobs later. |
 | `index.all_matches(jobs)` | Returns every qualifying pair, by job, then most similar first, and then by profile. |
@@ -43,55 +44,92 @@ A `Match` has `job`, `profile`, `shared` and `combined`, and `similarity()` give
 display. Empty sets match nothing. A collection can have up to 2^31 - 1 sets, and as many different
 tags.
 
-Matches take 16 bytes each, and two or three times that while they're put in order. If all of them
-wouldn't fit in memory, use `best_matches`, or give the index a batch of jobs at a time.
+Matches take 16 bytes each, and up to about three times that while they're put in order. If all of
+them wouldn't fit in memory, use `best_matches`, or give the index a batch of jobs at a time. Large
+batches are much quicker for each job than small ones.
+
+An index shares its profiles' memory. Profiles that are added later don't reach it, and the first of
+them makes a copy of the collection, if the index is still in use.
 
 [demo/main.stet](demo/main.stet) leads from matches back to names. To run it:
 
     stet build demo/main.stet -o tmp/demo && tmp/demo
 
 ## How it works
-1. **Rank** the tags from rarest to commonest among the profiles, and sort each set that way
-   (src/ranking.stet).
-2. **Index** each profile under its prefix: just enough of its first tags that any qualifying job
-   has one of them in its own prefix (src/threshold.stet, src/postings.stet).
-3. **Cut** the jobs' candidates into blocks of similar cost. A crowded list is spread over many
-   blocks, so even one job can use every core (src/blocks.stet).
-4. **Verify** the blocks on threads. A one-word sketch rules out most candidates, and the rest are
-   compared tag by tag. A pair only counts under the first tag that it shares, so it's never found
-   twice (src/sketch.stet, src/search.stet).
-5. **Join** the blocks' matches in a fixed order (src/shortlist.stet).
+1. **Rank** the tags from rarest to commonest among the profiles (src/rarity.stet). A sample shows
+   which tags go together, such as the skills of one trade, and each such *family* shares one list
+   (src/families.stet).
+2. **Index** each profile under its prefix: just enough of its rarest tags that any qualifying job
+   has one of them in its own prefix. It's also listed under a family that it has two tags of
+   (src/threshold.stet, src/lists.stet).
+3. **Plan** each job's visits to the lists of its prefix. Its main family comes first, and what it
+   finds there often rules out the rest. A pair belongs to just one list, so it's never found twice
+   (src/visits.stet).
+4. **Cut** the visits into blocks of similar cost. A crowded list is cut by its jobs and by its
+   profiles, so even one job can use many cores (src/tiles.stet).
+5. **Verify** the blocks on threads. A list's profiles become a matrix of bits, in which a job
+   counts the tags that it shares with up to 2,048 of them at once (src/stripe.stet,
+   src/sweep.stet).
+6. **Join** the blocks' matches in a fixed order (src/findings.stet).
+
+Sets of over 127 tags, and jobs with few candidates, skip steps 3 to 6. Their candidates are cut
+into blocks too, and verified a pair at a time (src/pairwise.stet).
 
 ## Speed
-These are from four cores of a Xeon with AVX-512, without which matching takes about 1.4 times as
-long. bench/shapes.stet describes the made-up sets, and the times leave out making them.
+These are from four cores of an EPYC with AVX-512, without which matching takes about 1.6 times as
+long. The sets are made up, and the times leave out making them.
+
+A marketplace's full run has 1 million jobs and 4 million profiles, with 25,000 skills as text. It
+takes 1.9 s, and 0.7 GB beyond the caller's own lists of names:
+
+| Step | Matches | Time |
+|-|-:|-:|
+| Collect both sides with `TagSets.of` (or with `add`, 1.8 s) | | 0.5 s |
+| Index, and find all matches at 50% | 5.5M | 0.5 s |
+| Index, and find each job's best 10 at 30% | 8.2M | 0.9 s |
+
+    stet build bench/full_run.stet -o tmp/full && tmp/full all_at_once 1000000 4000000
+
+bench/shapes.stet describes some other kinds of sets:
 
 | Sets | Jobs | Profiles | Threshold | Wanted | Matches | Index | Match | Peak memory |
 |-|-:|-:|-:|-|-:|-:|-:|-:|
-| market (4 to 20 tags) | 1M | 2M | 60% | all | 0.5M | 0.4 s | 1.7 s | 0.7 GB |
-| market | 1M | 2M | 40% | best 10 | 2.9M | 0.5 s | 5.6 s | 0.9 GB |
-| market | 5M | 10M | 70% | all | 1.4M | 2.1 s | 9.8 s | 2.9 GB |
-| crowded (12 tags in all) | 1M | 2M | 50% | best 10 | 10M | 0.3 s | 2.3 s | 0.5 GB |
-| long (30 to 90 tags) | 0.1M | 1M | 50% | all | 22 | 0.8 s | 7.5 s | 1.3 GB |
-
-A low threshold or long sets leave more candidates to check. For the first row:
+| market (4 to 20 tags) | 1M | 2M | 60% | all | 0.5M | 0.05 s | 0.5 s | 0.2 GB |
+| market | 1M | 2M | 40% | best 10 | 2.9M | 0.05 s | 0.9 s | 0.3 GB |
+| market | 5M | 10M | 70% | all | 1.4M | 0.14 s | 2.7 s | 0.8 GB |
+| crowded (12 tags in all) | 1M | 2M | 50% | best 10 | 10M | 0.01 s | 0.3 s | 0.3 GB |
+| long (30 to 90 tags) | 0.1M | 1M | 50% | all | 22 | 0.05 s | 0.15 s | 0.2 GB |
+| scattered (a million tags, and no trades) | 1M | 2M | 60% | all | 2.1M | 0.3 s | 2.4 s | 0.6 GB |
+| documents (100 to 500 tags) | 50,000 | 0.2M | 70% | all | 1,000 | 0.9 s | 2.5 s | 0.8 GB |
 
     stet build bench/main.stet -o tmp/bench && tmp/bench market 1000000 2000000 60 all
+
+The search is quickest when many jobs go through the same lists. A call with just one job takes
+about 0.35 ms against 2 million market profiles.
 
 `STET_CORES` in the environment limits the threads. Inside a server's request, it uses only one.
 
 ## What's proved, and what's tested
 Proved, for every threshold and size of set:
-- The number of shared tags that's asked of a pair is exactly the number that reaches the threshold.
+- A threshold is accepted exactly when it's above 0 and at most 1, and it keeps its exact value.
 - The limits on a partner's size rule out no pair that qualifies, and the tags after a set's prefix
   are too few to qualify by themselves.
-- Two matches of one job always have a definite order.
+- Where a pair is verified by itself, the number of shared tags that's asked of it is exactly the
+  number that reaches the threshold.
+- The rule that orders a job's matches gives them only one order.
 
-The search that uses those rules is only tested:
+Most pairs aren't verified by themselves. They use quicker forms of those last two rules, for sets of
+up to 127 tags (src/grade.stet), and those are only tested: the order against the proved rule for
+every similarity, and the number of shared tags for generated thresholds and sizes.
+
+The search that uses the rules is only tested too:
 - That no pair is missed, wrong or found twice, and that the best few are the best, is tested against
-  a plain version that compares every pair. That covers all subsets of 6 tags, generated sets,
-  crowds of ties, and blocks that are cut between any two candidates.
+  a plain version that compares every pair. That covers all subsets of 6 tags, generated sets and
+  families, crowds of ties, sets on both sides of 127 tags, and blocks that are cut between any two
+  candidates.
 - That threads don't change the matches or their order is tested by test/threads.sh, which also
   checks a sample of a million jobs against each of two million profiles.
+- test/full_run.sh checks that the full run gives the same matches as an earlier and quite different
+  search did.
 
 Array indexes and arithmetic that aren't proved safe are checked at run time.

@@ -1,4 +1,4 @@
-// Cuts the work into blocks of similar cost, for threads to share.
+// Cuts the jobs that are matched pairwise into blocks of similar cost, for threads to share.
 //
 // The jobs' costs are laid end to end, and that line is cut at even steps, wherever they fall. So a
 // block may hold thousands of cheap jobs, or one stretch of a crowded job's candidates. The cuts

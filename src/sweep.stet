@@ -30,7 +30,7 @@ type Visitor {
 }
 
 // A visitor that could find a match among profiles of the current size, and all that a stripe needs
-// to know of it unless some lane has `needed` tags.
+// to know of it unless some lane has `needed` tags. A `needed` of 0 marks it to be dropped.
 type Hopeful { first_column: Int, visitor: u32, tag_count: u8, needed: u8 }
 
 // Only the tags that a tile's jobs have get columns of their own.
@@ -195,7 +195,6 @@ simd fn Sweep.search_stripe<rows>(edit self, shelf: Shelf, places: [u32]) {
   @stripe.fill<rows>(shelf, places, @column_of, @family_in_column.size)
   @hits.grow_to(@hopefuls.size, 0)
   hit_count = screen<rows>(@stripe, @columns, @hopefuls, edit @hits)
-
   if hit_count == 0 { return }
 
   @profiles.clear()

@@ -1,5 +1,4 @@
-// Decides which lists each short job has to go through. One job going through one list is
-// a *visit*.
+// Plans the short jobs' *visits*. A visit is one job going through one list.
 //
 // A job first visits its *main* family, which is the one in its prefix that it has the most tags
 // of. Nearly all of its matches are usually there, and they set a cutoff that spares it most of the
@@ -18,6 +17,8 @@ import ./sets { Span }
 // The jobs are read in about this many batches, if each has enough tags for a thread.
 const batch_count = 64
 const least_batch_tags = 5000
+
+// A thread counts the candidates of this many visits at a time.
 const counted_together = 4096
 
 // How many jobs ahead to load.
