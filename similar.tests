@@ -76,12 +76,12 @@ test "it agrees with the plain version on sets that are alike" (seed: u32, perce
   check(jobs, profiles, percent, 100)
 }
 
-test "it agrees with the plain version on sets that are too large for a sketch" {
+test "it agrees with the plain version on sets that are too large for stripes" {
   (jobs, profiles) = related_sets(each(1, 2), 4, 1500, 5000)
   check(jobs, profiles, each(1, 30, 60, 90), 100)
 }
 
-test "a pair is found when its first shared tag is past the last position that a sketch holds" {
+test "a pair is found when its first shared tag is the last of a long prefix" {
   // The 300 tags that they share are the commonest, and make them exactly 1/3 similar.
   shared = List.filled_by(300, n => n)
   job = shared + List.filled_by(300, n => 1000 + n)
@@ -116,7 +116,7 @@ test "huge sets that collide under thousands of tags are matched once" {
   ]
 }
 
-test "it agrees with the plain version when lists are longer than a batch" (
+test "it agrees with the plain version when a few jobs have long lists" (
   seed: u32,
   percent: Percent,
 ) {
@@ -124,8 +124,8 @@ test "it agrees with the plain version when lists are longer than a batch" (
   check(jobs[..3], profiles, percent, 100)
 }
 
-test "skipping a run of ties doesn't skip an earlier profile in the next run" {
-  // Tag 1 is the rarest in each of the crowd, but second in profile 0, which is listed after them.
+test "an earlier profile wins a tie with a crowd that has a different rarest tag" {
+  // Tag 1 is the rarest in each of the crowd, but second in profile 0.
   crowd = List<List<Int>>.filled(100, [1, 2, 3])
   first: List<List<Int>> = [[1, 2, 99]]
   check([[1, 2]], first + crowd + List<List<Int>>.filled(5, [2, 3]), 1, 2)
