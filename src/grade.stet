@@ -1,7 +1,9 @@
 // A match between two short sets, packed into one number that's lower for a better match.
 
-import ./matches { Match }
-import ./threshold { Threshold, max_count }
+part proofs/grade
+
+import ./matches { Match, is_better, outranks }
+import ./threshold { Threshold, max_count, reaches }
 
 // A set is *short* if it has at most this many tags, so that two of them have at most 254 together.
 internal const largest_short_size = 127
@@ -13,15 +15,59 @@ const most_combined = 2 * largest_short_size
 // 256 are over 1/65,536 apart, so the 16 bits order them exactly.
 internal type Grade = Int
 
+// What `grade_of` packs, in plain arithmetic.
+internal spec fn packed(shared: Int, combined: Int, profile: Int) -> Int {
+  unshared = if combined > 0 { (combined - shared) * (1 << 16) / combined } else { 0 }
+  unshared * (1 << 47) + profile * (1 << 16) + shared * (1 << 8) + combined
+}
+
+// Whether `grade_of` could have made this number.
+internal spec fn is_grade(grade: Grade) -> Bool {
+  0 < shared_of(grade) <= combined_of(grade) <= most_combined
+    and grade == packed(shared_of(grade), combined_of(grade), profile_of(grade))
+}
+
+// Whether a pair comes before the match that a grade stands for.
+internal spec fn beats(shared: Int, combined: Int, profile: Int, grade: Grade) -> Bool {
+  outranks(shared, combined, profile, match_of(0, grade))
+}
+
+internal spec fn is_as_similar(shared: Int, combined: Int, grade: Grade) -> Bool {
+  shared * combined_of(grade) >= shared_of(grade) * combined
+}
+
+// One grade is below another exactly when its match is the better one, unless both have the same
+// profile. A job has only one match with each.
+pub proof fn grades_are_in_order(job: u32, a: Grade, b: Grade) {
+  require is_grade(a), is_grade(b)
+
+  claim if is_better(match_of(job, a), match_of(job, b)) { a < b }
+  claim if a < b and profile_of(a) != profile_of(b) {
+    is_better(match_of(job, a), match_of(job, b))
+  }
+
+  packing_keeps_order(shared_of(a), combined_of(a), profile_of(a), b)
+}
+
 internal fn grade_of(shared: Int, combined: Int, profile: u32) -> Grade {
   require 0 < shared <= combined <= most_combined, profile <= max_count
+
+  claim result == packed(shared, combined, profile) and is_grade(result)
+  claim shared_of(result) == shared and combined_of(result) == combined
+  claim profile_of(result) == profile
 
   unshared = (u32(combined - shared) << 16) / u32(combined)
   (Int(unshared) << 47) | (Int(profile) << 16) | (shared << 8) | combined
 }
 
 // Returns what to add to a grade for profile 0, to make it the same one for this profile.
-internal fn profile_part(profile: u32) -> Int { Int(profile) << 16 }
+internal fn profile_part(profile: u32) -> Int {
+  claim every shared: u8, combined: u8 {
+    packed(shared, combined, 0) + result == packed(shared, combined, profile)
+  }
+
+  Int(profile) << 16
+}
 
 fn profile_of(grade: Grade) -> u32 { u32((grade >> 16) & max_count) }
 fn shared_of(grade: Grade) -> u32 { u32((grade >> 8) & 255) }
@@ -34,18 +80,55 @@ internal fn match_of(job: u32, grade: Grade) -> Match {
 // A *cutoff* is a grade that a match has to be below. This one lets in exactly the short pairs that
 // qualify: it has the least similarity that does, and a profile that comes after every real one.
 internal fn first_cutoff(threshold: Threshold) -> Grade {
-  var cutoff = 0
-  for combined in 1..=most_combined {
-    cutoff = max(cutoff, grade_of(threshold.smallest_partner(combined), combined, max_count))
+  claim is_grade(result) and profile_of(result) == max_count
+  claim every combined in 1..=most_combined {
+    every shared in 1..=combined {
+      reaches(threshold, shared, combined) == is_as_similar(shared, combined, result)
+    }
+  }
+
+  var cutoff = grade_of(1, 1, max_count)
+  for combined in 2..most_combined + 1 {
+    invariant is_grade(cutoff) and profile_of(cutoff) == max_count
+    invariant reaches(threshold, shared_of(cutoff), combined_of(cutoff))
+    invariant lets_in_all(cutoff, threshold, combined)
+
+    least = grade_of(threshold.smallest_partner(combined), combined, max_count)
+    proof higher_cutoff_lets_in_more(cutoff, least, threshold, combined)
+    cutoff = max(cutoff, least)
+  }
+
+  prove every combined in 1..=most_combined {
+    every shared in 1..=combined {
+      if is_as_similar(shared, combined, cutoff) { reaches(threshold, shared, combined) }
+    }
   }
 
   cutoff
+}
+
+// A short pair's grade is below the first cutoff exactly when the pair qualifies.
+pub proof fn first_cutoff_is_exact(threshold: Threshold, shared: u8, combined: u8, profile: u32) {
+  require 0 < shared <= combined <= most_combined, profile < max_count
+
+  claim (grade_of(shared, combined, profile) < first_cutoff(threshold))
+    == reaches(threshold, shared, combined)
+
+  packing_keeps_order(shared, combined, profile, first_cutoff(threshold))
 }
 
 // Returns how many tags two sets have to share to beat a cutoff, given their sizes added together.
 // That depends on the profile, since a tie goes to the earlier one, and never falls for a later
 // one.
 internal inline fn needed_to_beat(cutoff: Grade, both_sizes: u8, profile: u32) -> Int {
+  claim if is_grade(cutoff) and both_sizes > 0 {
+    every tags in 0..=both_sizes {
+      (tags >= result) == beats(tags, both_sizes - tags, profile, cutoff)
+    }
+  }
+
+  claim if both_sizes > 0 and is_grade(cutoff) { result > 0 }
+
   (shared, combined) = (shared_of(cutoff), combined_of(cutoff))
   wins_ties = profile < profile_of(cutoff)
   (u32(both_sizes) * shared - u32(wins_ties)) / (shared + combined) + 1
@@ -54,10 +137,21 @@ internal inline fn needed_to_beat(cutoff: Grade, both_sizes: u8, profile: u32) -
 // Returns false if a set that shares this many tags falls short of the cutoff, whatever its
 // partner.
 internal fn could_share_enough(cutoff: Grade, size: u8, shared: u8) -> Bool {
+  claim result == is_as_similar(shared, size, cutoff)
+  claim if not result {
+    every tags in 0..=shared {
+      every combined in size..=most_combined {
+        every profile: u32 { not beats(tags, combined, profile, cutoff) }
+      }
+    }
+  }
+
   u32(shared) * combined_of(cutoff) >= u32(size) * shared_of(cutoff)
 }
 
 // Returns the cutoff's similarity, which any match that beats it reaches.
 internal fn threshold_of(cutoff: Grade) -> Threshold {
+  claim result.numerator == shared_of(cutoff) and result.denominator == combined_of(cutoff)
+
   Threshold(shared_of(cutoff), combined_of(cutoff)) catch _ { panic("a grade has shared tags") }
 }

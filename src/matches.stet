@@ -7,8 +7,16 @@ pub data Match { job: u32, profile: u32, shared: u32, combined: u32 }
 // Returns the similarity as a float, for display. The package never compares these.
 pub fn Match.similarity(self) -> F64 { F64(@shared) / F64(@combined) }
 
-// Of two matches for one job, the more similar comes first, and then the earlier profile.
+// The order itself, for a pair that may never become a Match. Of two pairs with one job, the more
+// similar comes first, and then the earlier profile.
+internal spec fn outranks(shared: Int, combined: Int, profile: Int, other: Match) -> Bool {
+  shared * other.combined > other.shared * combined
+    or (shared * other.combined == other.shared * combined and profile < other.profile)
+}
+
 internal fn is_better(a: Match, b: Match) -> Bool {
+  claim result == outranks(a.shared, a.combined, a.profile, b)
+
   left = u64(a.shared) * b.combined
   right = u64(b.shared) * a.combined
   left > right or (left == right and a.profile < b.profile)

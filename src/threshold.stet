@@ -33,10 +33,14 @@ pub fn Threshold.new(numerator: Int, denominator: Int) -> Threshold fails BadThr
 
 pub fn Threshold.percent(percent: Int) -> Threshold fails BadThreshold { Threshold(percent, 100) }
 
-// The rule itself, for sets of sizes `a` and `b` that have `shared` tags in common.
-pub spec fn qualifies(threshold: Threshold, shared: Int, a: Int, b: Int) -> Bool {
-  combined = a + b - shared
+// The rule itself.
+pub spec fn reaches(threshold: Threshold, shared: Int, combined: Int) -> Bool {
   combined > 0 and shared * threshold.denominator >= combined * threshold.numerator
+}
+
+// The same, for sets of sizes `a` and `b` that have `shared` tags in common.
+pub spec fn qualifies(threshold: Threshold, shared: Int, a: Int, b: Int) -> Bool {
+  reaches(threshold, shared, a + b - shared)
 }
 
 // Returns how many tags two sets of these sizes have to share. That may be more than either has.
@@ -59,6 +63,7 @@ internal fn Threshold.smallest_partner(self, size: Count) -> Int {
     }
   }
 
+  claim size == 0 or every shared in 0..=size { reaches(self, shared, size) == (shared >= result) }
   claim 0 <= result <= size and (result == 0) == (size == 0)
 
   Int((i128(size) * @numerator + @denominator - 1) / @denominator)
@@ -71,7 +76,9 @@ internal fn Threshold.prefix_size(self, size: Count) -> Int {
     every shared in 0..=min(size - result, other) { not qualifies(self, shared, size, other) }
   }
 
-  claim 0 <= result <= size
+  // It's no longer than it has to be.
+  claim size == 0 or reaches(self, size - result + 1, size)
+  claim 0 <= result <= size and (result == 0) == (size == 0)
 
   if size == 0 { 0 } else { size - @smallest_partner(size) + 1 }
 }

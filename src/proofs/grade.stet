@@ -1,0 +1,49 @@
+// Why 16 bits are enough to put grades in order.
+
+part of grade
+
+proof fn fractions_stay_apart(a: Int, b: Int, c: Int, d: Int) {
+  require 0 <= a, 0 < b <= most_combined, 0 <= c, 0 < d <= most_combined
+
+  claim if a * d < c * b { a * (1 << 16) / b < c * (1 << 16) / d }
+  claim if a * d == c * b { a * (1 << 16) / b == c * (1 << 16) / d }
+
+  left = a * (1 << 16) / b
+  if a * d == c * b {
+    prove left * b * d <= c * b * (1 << 16) < (left + 1) * b * d
+    prove left * d <= c * (1 << 16) < (left + 1) * d
+  }
+}
+
+internal proof fn packing_keeps_order(shared: Int, combined: Int, profile: Int, grade: Grade) {
+  require 0 < shared <= combined <= most_combined, 0 <= profile <= max_count, is_grade(grade)
+
+  claim if beats(shared, combined, profile, grade) { packed(shared, combined, profile) < grade }
+  claim if packed(shared, combined, profile) <= grade { is_as_similar(shared, combined, grade) }
+  claim if packed(shared, combined, profile) < grade and profile != profile_of(grade) {
+    beats(shared, combined, profile, grade)
+  }
+
+  unshared = combined_of(grade) - shared_of(grade)
+  fractions_stay_apart(combined - shared, combined, unshared, combined_of(grade))
+  fractions_stay_apart(unshared, combined_of(grade), combined - shared, combined)
+}
+
+// Every pair that qualifies with fewer than `end` combined tags is as similar as the cutoff.
+spec fn lets_in_all(cutoff: Grade, threshold: Threshold, end: Int) -> Bool {
+  every combined in 1..end {
+    every shared in 1..=combined {
+      if reaches(threshold, shared, combined) { is_as_similar(shared, combined, cutoff) }
+    }
+  }
+}
+
+proof fn higher_cutoff_lets_in_more(a: Grade, b: Grade, threshold: Threshold, end: Int) {
+  require is_grade(a), is_grade(b), lets_in_all(a, threshold, end), combined_of(b) == end
+  require every shared in 0..=end { reaches(threshold, shared, end) == (shared >= shared_of(b)) }
+
+  claim lets_in_all(max(a, b), threshold, end + 1)
+
+  packing_keeps_order(shared_of(a), combined_of(a), profile_of(a), b)
+  packing_keeps_order(shared_of(b), combined_of(b), profile_of(b), a)
+}
