@@ -22,6 +22,11 @@ internal fn is_better(a: Match, b: Match) -> Bool {
   left > right or (left == right and a.profile < b.profile)
 }
 
+// The order of a whole answer.
+internal fn comes_before(a: Match, b: Match) -> Bool {
+  a.job < b.job or (a.job == b.job and is_better(a, b))
+}
+
 // A job's matches have only one order, so it can't depend on the order that they were found in.
 pub proof fn order_is_total(a: Match, b: Match, c: Match) {
   require a.combined > 0, b.combined > 0, c.combined > 0

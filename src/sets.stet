@@ -28,6 +28,16 @@ inline fn Shelf.widen_for(edit self, tag_count: Int) {
 
 internal fn Shelf.count(self) -> Int { @numbers.size }
 
+// The tags of the set at a place.
+internal spec fn Shelf.tags_at(self, place: Int) -> [u32] {
+  (start, end) = (place * @size, place * @size + @size)
+  match @tags {
+    :narrow(tags) if 0 <= start and end <= tags.size => tags[start..end].map(tag => u32(tag))
+    :wide(tags) if 0 <= start and end <= tags.size => tags[start..end]
+    else => []
+  }
+}
+
 internal inline fn Shelf.each_tag(self, place: u32, visit: fn(u32)) {
   @each_tag_in(place, 1, visit)
 }
@@ -96,6 +106,17 @@ internal fn Sets.new() -> Sets { Sets {} }
 internal fn Sets.sizes(self) -> List<Int> { @shelves.keys().sorted() }
 
 internal fn Sets.shelf(self, size: Int) -> read Shelf { @shelves[size] }
+
+// The tags of the set that has this number.
+internal spec fn Sets.tags_of(self, number: Int) -> [u32] {
+  for _, shelf in @shelves {
+    if shelf.numbers.find_where(other => other == number) is some(place) {
+      return shelf.tags_at(place)
+    }
+  }
+
+  []
+}
 
 // Adds a set, whose tags all have numbers below `tag_count`.
 internal fn Sets.add(edit self, tags: [u32], tag_count: Int) {

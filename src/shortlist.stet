@@ -1,6 +1,6 @@
 // Collects matches a job at a time, and keeps the best few of each job's.
 
-import ./matches { Match, is_better }
+import ./matches { Match, comes_before, is_better }
 
 internal type Shortlist {
   limit: Int where it > 0,
@@ -72,10 +72,6 @@ internal fn merge_matches(take a: List<Match>, take b: List<Match>, limit: Int) 
   }
 
   merged
-}
-
-fn comes_before(a: Match, b: Match) -> Bool {
-  a.job < b.job or (a.job == b.job and is_better(a, b))
 }
 
 // Each job's matches have to be together.

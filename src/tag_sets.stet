@@ -1,7 +1,7 @@
 // A collection of tag sets. Each distinct tag is stored once, and the sets hold its number.
 
 import parallel
-import ./numbering { Numbering }
+import ./numbering { Numbering, Usage }
 import ./sets { Part, Sets }
 import ./threshold { max_count }
 
@@ -16,6 +16,11 @@ pub type TagSets<Tag: Key + Copy> {
   internal readonly numbering: Numbering<Tag>,
   // An index shares these, so they're only copied if more are added while it's alive.
   internal readonly sets: Frozen<Sets>,
+}
+
+// The sets in order, with the tags themselves in place of their numbers.
+internal spec fn named<Tag: Key + Copy>(sets: Sets, usage: Map<Tag, Usage>) -> [List<Tag>] {
+  range_list(0, sets.count).map(number => sets.tags_of(number).map(tag => usage.key_at(tag)))
 }
 
 pub type Full = too_many_sets | too_many_tags
