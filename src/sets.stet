@@ -3,6 +3,8 @@
 // A search goes through sets of one size at a time. On a shelf those are close together in memory,
 // and a set's *place* there says where its tags are, with no table to read first.
 
+part proofs/sets
+
 import ./threshold { Count }
 
 // Tag numbers take two bytes each, as long as all of them fit in that.
@@ -21,6 +23,8 @@ internal type Shelf {
 fn Shelf.new(size: Count) -> Shelf { Shelf { size, numbers: [], tags: :narrow([]) } }
 
 inline fn Shelf.widen_for(edit self, tag_count: Int) {
+  claim @tags.items() == (old @tags).items()
+
   if tag_count > narrow_tag_count and @tags is :narrow(narrow) {
     @tags = :wide(narrow.map(tag => u32(tag)))
   }
@@ -29,14 +33,7 @@ inline fn Shelf.widen_for(edit self, tag_count: Int) {
 internal fn Shelf.count(self) -> Int { @numbers.size }
 
 // The tags of the set at a place.
-internal spec fn Shelf.tags_at(self, place: Int) -> [u32] {
-  (start, end) = (place * @size, place * @size + @size)
-  match @tags {
-    :narrow(tags) if 0 <= start and end <= tags.size => tags[start..end].map(tag => u32(tag))
-    :wide(tags) if 0 <= start and end <= tags.size => tags[start..end]
-    else => []
-  }
-}
+internal spec fn Shelf.tags_at(self, place: Int) -> [u32] { row(@tags.items(), @size, place) }
 
 internal inline fn Shelf.each_tag(self, place: u32, visit: fn(u32)) {
   @each_tag_in(place, 1, visit)
@@ -98,14 +95,30 @@ inline fn prefetch_items<T>(items: [T], start: Int, count: Int, per_line: Int) {
 }
 
 // An empty set is counted, but is on no shelf.
-internal type Sets { internal readonly count: Count = 0, shelves: Map<Int, Shelf> = Map() }
+internal type Sets {
+  internal readonly count: Count = 0,
+  shelves: Map<Int, Shelf> = Map(),
+  // Each set's tags, by its number.
+  internal readonly lists: ProofOnly<List<List<u32>>> = proof_only([]),
+}
+  claim @lists.size == @count and every list in @lists { is_distinct(list) }
+  claim every list in @lists { list.size == 0 or @shelves.has(list.size) }
+  claim every size, shelf in @shelves { shelf.size == size and shelf.holds(@lists) }
 
-internal fn Sets.new() -> Sets { Sets {} }
+internal fn Sets.new() -> Sets {
+  claim result.count == 0
+
+  Sets {}
+}
 
 // Returns the shelves' sizes, in ascending order.
 internal fn Sets.sizes(self) -> List<Int> { @shelves.keys().sorted() }
 
-internal fn Sets.shelf(self, size: Int) -> read Shelf { @shelves[size] }
+internal fn Sets.shelf(self, size: Int) -> read Shelf {
+  claim result.size == size and result.holds(@lists)
+
+  @shelves[size]
+}
 
 // The tags of the set that has this number.
 internal spec fn Sets.tags_of(self, number: Int) -> [u32] {
@@ -120,13 +133,28 @@ internal spec fn Sets.tags_of(self, number: Int) -> [u32] {
 
 // Adds a set, whose tags all have numbers below `tag_count`.
 internal fn Sets.add(edit self, tags: [u32], tag_count: Int) {
+  proved require is_distinct(tags)
+  claim @lists == old @lists + [tags]
+
+  proof other_shelves_still_hold(self, tags)
+  spec before = @lists
   @count += 1
+  @lists = proof_only(@lists + [tags])
   if tags.is_empty() { return }
 
   edit shelf = @shelves.get_or_insert_by(tags.size, () => Shelf(tags.size))
+  prove shelf.holds(before)
+  spec was = shelf
   shelf.widen_for(tag_count)
-  shelf.numbers.push(u32(@count - 1))
-  match edit shelf.tags {
+  shelf.push(u32(@count - 1), tags)
+  proof pushing_holds(was, shelf, before, tags)
+}
+
+inline fn Shelf.push(edit self, number: u32, tags: [u32]) {
+  claim @numbers == old @numbers + [number] and @tags.items() == (old @tags).items() + tags
+
+  @numbers.push(number)
+  match edit @tags {
     :narrow(all) => {
       for tag in tags { all.push(u16(tag)) }
     }
@@ -160,7 +188,10 @@ internal fn Sets.total_size(self) -> Int {
 
 // Forgets the sets, but keeps their memory for more.
 internal fn Sets.clear(edit self) {
+  claim @count == 0
+
   @count = 0
+  @lists = proof_only([])
   for _, edit shelf in @shelves {
     shelf.numbers.clear()
     match edit shelf.tags {
@@ -173,31 +204,88 @@ internal fn Sets.clear(edit self) {
 // Some sets that numbered their tags by themselves, and the number that each of those should have.
 internal data Part { sets: read Sets, new_numbers: [u32] }
 
+// The part's sets, with their tags' new numbers.
+internal spec fn Part.lists(self) -> [List<u32>] {
+  @sets.lists.map(list => renumbered(list, @new_numbers))
+}
+
 // Adds the parts' sets in order, with their new numbers, which are all below `tag_count`.
 internal fn Sets.add_parts(edit self, parts: [Part], tag_count: Int) {
+  proved require every part in parts {
+    every list in part.lists() { is_distinct(list) }
+  }
+
+  claim @lists == old @lists + joined(parts)
+
   for part in parts {
     for size, _ in part.sets.shelves { _ = @shelves.get_or_insert_by(size, () => Shelf(size)) }
   }
 
-  var shelves = replace(edit @shelves, Map()).into_list()
-  first_number = @count
-  shelves.parallel_each((_, edit entry) => {
-    entry.1.widen_for(tag_count)
-    var earlier_sets: Int = first_number
-    for part in parts {
-      if part.sets.shelves.get(entry.0) is some(more) {
-        entry.1.extend(more, earlier_sets, part.new_numbers)
-      }
+  spec all = @lists + joined(parts)
+  prove every list in all { list.size == 0 or @shelves.has(list.size) }
 
-      earlier_sets += part.sets.count
-    }
+  var shelves = replace(edit @shelves, Map()).into_list()
+  (first_number, lists) = (@count, @lists)
+  spec before = shelves
+  shelves.parallel_each((_, edit entry) => {
+    entry.1.add_parts(parts, tag_count, first_number, lists)
   })
+
+  prove every at, entry in shelves {
+    entry.0 == before[at].0 == entry.1.size and entry.1.holds(all)
+  }
 
   @shelves = Map.of_pairs(shelves)
   @count += parts.sum(part => Int(part.sets.count))
+  @lists = proof_only(all)
+  proof joined_size(parts)
+}
+
+fn Shelf.add_parts(
+  edit self,
+  parts: [Part],
+  tag_count: Int,
+  first_number: Count,
+  lists: ProofOnly<List<List<u32>>>,
+) {
+  claim if (old self).holds(lists) and first_number == lists.size { @holds(lists + joined(parts)) }
+  claim @size == old @size
+
+  spec held = @holds(lists) and first_number == lists.size
+  @widen_for(tag_count)
+  var earlier_sets: Int = first_number
+  for at, part in parts {
+    invariant earlier_sets == first_number + joined(parts[..at]).size
+    invariant if held { @holds(lists + joined(parts[..at])) }
+
+    spec was = self
+    if part.sets.shelves.get(@size) is some(more) {
+      @extend(more, earlier_sets, part.new_numbers)
+      proof if held {
+        extending_holds(was, self, more, lists + joined(parts[..at]), part)
+      }
+    } else {
+      proof if held {
+        others_change_nothing(self, lists + joined(parts[..at]), part.lists())
+      }
+    }
+
+    prove joined(parts[..at + 1]) == joined(parts[..at]) + part.lists()
+    earlier_sets += part.sets.count
+  }
 }
 
 fn Shelf.extend(edit self, more: Shelf, earlier_sets: Int, new_numbers: [u32]) {
+  claim @numbers.size == old @numbers.size + more.numbers.size
+  claim @numbers[..old @numbers.size] == old @numbers
+  claim every at, number in more.numbers {
+    @numbers[old @numbers.size + at] == earlier_sets + number
+  }
+
+  claim if more.tags.items().size == more.size * more.numbers.size {
+    @tags.items() == (old @tags).items() + renumbered(more.tags.items(), new_numbers)
+  }
+
   for number in more.numbers { @numbers.push(u32(earlier_sets + number)) }
   match edit @tags {
     :narrow(all) => more.each_tag_in(0, more.count(), tag => all.push(u16(new_numbers[tag])))

@@ -1,8 +1,10 @@
 // A collection of tag sets. Each distinct tag is stored once, and the sets hold its number.
 
+part proofs/tag_sets
+
 import parallel
-import ./numbering { Numbering, Usage }
-import ./sets { Part, Sets }
+import ./numbering { Numbering, Usage, spells }
+import ./sets { Part, Sets, is_distinct, joined, renumbered }
 import ./threshold { max_count }
 
 // `of` has up to this many helpers number the tags, if each has enough sets for a thread. They take
@@ -16,7 +18,10 @@ pub type TagSets<Tag: Key + Copy> {
   internal readonly numbering: Numbering<Tag>,
   // An index shares these, so they're only copied if more are added while it's alive.
   internal readonly sets: Frozen<Sets>,
+  // The sets as they were given.
+  internal readonly given: ProofOnly<List<List<Tag>>>,
 }
+  claim spells_all(@sets.lists, @numbering.names(), @given)
 
 // The sets in order, with the tags themselves in place of their numbers.
 internal spec fn named<Tag: Key + Copy>(sets: Sets, usage: Map<Tag, Usage>) -> [List<Tag>] {
@@ -35,18 +40,27 @@ Full is Shown {
 }
 
 pub fn TagSets.new() -> TagSets<Tag> {
-  TagSets { numbering: Numbering(), sets: Frozen.of(Sets.new()) }
+  claim result.given.size == 0
+
+  TagSets { numbering: Numbering(), sets: Frozen.of(Sets.new()), given: proof_only([]) }
 }
 
 // Gives the same collection as adding each set would, but uses all cores.
 pub fn TagSets.of(sets: [List<Tag>]) -> TagSets<Tag> fails Full {
+  claim if succeeds { result.given == sets }
+
   helper_count = min(sets.size / least_per_helper, most_helpers)
   if helper_count > 1 {
     return TagSets<Tag>.with_helpers(sets, helper_count, most_per_turn, max_count)
   }
 
   var collection = TagSets<Tag>.new()
-  for tags in sets { collection.add(tags) }
+  for at, tags in sets {
+    invariant collection.given == sets[..at]
+
+    collection.add(tags)
+  }
+
   collection
 }
 
@@ -55,6 +69,7 @@ type Helper<Tag: Key + Copy> {
   numbering: Numbering<Tag>,
   sets: Sets = Sets(),
   new_numbers: List<u32> = [],
+  is_full: Bool = false,
 }
 
 fn Helper.new() -> Helper<Tag> { Helper { numbering: Numbering() } }
@@ -65,54 +80,155 @@ fn TagSets.with_helpers(
   per_turn: Int,
   limit: Int,
 ) -> TagSets<Tag> fails Full {
+  require helper_count > 0, per_turn > 0
+
+  claim if succeeds { result.given == sets }
+
   if sets.size > limit { fail :too_many_sets }
 
   var numbering = Numbering<Tag>(), all = Sets()
   var helpers = List.filled_by(helper_count, _ => Helper<Tag>())
-  for of_turn in sets.chunks(helper_count * per_turn) {
-    helpers.parallel_each((n, edit shared) => {
-      // Neighbors in the list share cache lines, so each works on its own stack.
-      var helper = replace(edit shared, Helper<Tag>())
-      (start, end) = (of_turn.size * n / helper_count, of_turn.size * (n + 1) / helper_count)
-      helper.take_turn(of_turn[start..end], limit)
-      shared = helper
-    })
+  while all.count < sets.size {
+    invariant all.count <= sets.size and spells_all(all.lists, numbering.names(), sets[..all.count])
+    invariant helpers.size == helper_count
+    invariant every helper in helpers { helper.translates_to(numbering.names()) }
 
-    for edit helper in helpers {
-      usage = helper.numbering.usage
-      first = helper.new_numbers.size
-      known = parallel.filled_by(
-        usage.size - first,
-        n => numbering.usage.position(usage.key_at(first + n)),
-      )
-      for n, position in known {
-        number = position else numbering.number_for(usage.key_at(first + n))
-        if number >= limit { fail :too_many_tags }
-        helper.new_numbers.push(u32(number))
-      }
-    }
+    of_turn = sets[all.count..].first_items(helper_count * per_turn)
+    spec names = numbering.names()
+    share_out(of_turn, edit helpers, limit)
+    catch_up(edit helpers, edit numbering, limit)
 
     parts = helpers.map(helper => Part { sets: helper.sets, new_numbers: helper.new_numbers })
+    proof parts_spell_the_turn(helpers, parts, numbering.names(), of_turn, helper_count)
+    proof spelling_more(
+      all.lists,
+      names,
+      sets[..all.count],
+      joined(parts),
+      numbering.names(),
+      of_turn,
+    )
+    prove sets[..all.count] + of_turn == sets[..all.count + of_turn.size]
     all.add_parts(parts, numbering.tag_count())
   }
 
-  for helper in helpers { numbering.add_counts(helper.numbering, helper.new_numbers) }
-  TagSets { numbering, sets: Frozen.of(all) }
+  spec names = numbering.names()
+  for helper in helpers {
+    invariant numbering.names() == names
+
+    numbering.add_counts(helper.numbering, helper.new_numbers)
+  }
+
+  TagSets { numbering, sets: Frozen.of(all), given: proof_only(sets) }
+}
+
+// Replaces the helpers' sets with an even share of these each.
+fn share_out<Tag: Key + Copy>(sets: [List<Tag>], edit helpers: [Helper<Tag>], limit: Int)
+    fails Full {
+  from sets
+
+  claim if succeeds {
+    every n, helper in helpers { helper.took_share((old helpers)[n], sets, n, helpers.size) }
+  }
+
+  count = helpers.size
+  helpers.parallel_each((n, edit shared) => {
+    invariant every k in 0..n {
+      helpers[k].is_full or helpers[k].took_share((old helpers)[k], sets, k, count)
+    }
+
+    invariant every k in n..count { identical(helpers[k], (old helpers)[k]) }
+
+    shared.take_share(sets, n, count, limit)
+  })
+
+  if helpers.any(helper => helper.is_full) { fail :too_many_tags }
+}
+
+// This doesn't fail, since a proof can't follow a parallel loop that may.
+fn Helper.take_share(edit self, sets: [List<Tag>], n: Int, count: Int, limit: Int) {
+  require 0 <= n < count
+  from sets
+
+  claim @is_full or @took_share(old self, sets, n, count)
+
+  // Neighbors in the list share cache lines, so each works on its own stack.
+  var helper = replace(edit self, Helper<Tag>())
+  helper.take_turn(sets[sets.size * n / count..sets.size * (n + 1) / count], limit) catch _ {
+    helper.is_full = true
+  }
+
+  self = helper
 }
 
 // Replaces the helper's sets with these.
 fn Helper.take_turn(edit self, sets: [List<Tag>], limit: Int) fails Full {
   from sets
 
+  claim if succeeds { @follows(old self) and @has(sets) }
+
   @sets.clear()
   for at, tags in sets {
+    invariant @follows(old self) and @has(sets[..at])
+
     if sets.get(at + 2) is some(soon) {
       for k in 0..soon.size by 2 { soon.prefetch(k) }
     }
 
     check_room_for_tags(@numbering, tags, limit)
+    spec names = @numbering.names()
     @numbering.read_set(tags)
+    proof spelling_more(@sets.lists, names, sets[..at], [@numbering.latest], @numbering.names(), [
+      tags,
+    ])
+    prove sets[..at] + [tags] == sets[..at + 1]
     @sets.add(@numbering.latest, @numbering.tag_count())
+  }
+}
+
+// Finds the whole collection's numbers for the tags that are new to each helper.
+fn catch_up<Tag: Key + Copy>(
+  edit helpers: [Helper<Tag>],
+  edit numbering: Numbering<Tag>,
+  limit: Int,
+) fails Full {
+  proved require every helper in helpers { helper.translates_to(numbering.names()) }
+
+  claim (old numbering).names().is_prefix_of(numbering.names())
+  claim if succeeds {
+    every n, helper in helpers { helper.has_caught_up((old helpers)[n], numbering.names()) }
+  }
+
+  for at, edit helper in helpers {
+    invariant (old numbering).names().is_prefix_of(numbering.names())
+    invariant every n in 0..at {
+      helpers[n].has_caught_up((old helpers)[n], numbering.names())
+    }
+
+    invariant every n in at..helpers.size { identical(helpers[n], (old helpers)[n]) }
+
+    helper.catch_up(edit numbering, limit)
+  }
+}
+
+fn Helper.catch_up(edit self, edit numbering: Numbering<Tag>, limit: Int) fails Full {
+  proved require @translates_to(numbering.names())
+
+  claim (old numbering).names().is_prefix_of(numbering.names())
+  claim if succeeds { @has_caught_up(old self, numbering.names()) }
+
+  usage = @numbering.usage
+  first = @new_numbers.size
+  known =
+    parallel.filled_by(usage.size - first, n => numbering.usage.position(usage.key_at(first + n)))
+
+  for n, position in known {
+    invariant (old numbering).names().is_prefix_of(numbering.names())
+    invariant @new_numbers.size == first + n and @translates_to(numbering.names())
+
+    number = position else numbering.number_for(usage.key_at(first + n))
+    if number >= limit { fail :too_many_tags }
+    @new_numbers.push(u32(number))
   }
 }
 
@@ -124,9 +240,14 @@ pub fn TagSets.count(self) -> Int { @sets.count }
 pub fn TagSets.add(edit self, tags: [Tag]) fails Full {
   from tags
 
+  claim if succeeds { @given == old @given + [tags] } else { identical(self, old self) }
+
   @check_room(tags, max_count)
+  spec names = @numbering.names()
   @numbering.read_set(tags)
+  proof spelling_more(@sets.lists, names, @given, [@numbering.latest], @numbering.names(), [tags])
   @sets.edit_value(sets => sets.add(@numbering.latest, @numbering.tag_count()))
+  @given = proof_only(@given + [tags])
 }
 
 fn TagSets.check_room(self, tags: [Tag], limit: Int) fails Full {
