@@ -27,6 +27,16 @@ internal type Families {
   internal readonly count: Int,
   internal readonly joint_count: Int,
 }
+  claim every b in 0..@of_tag.size {
+    every a in 0..b { @of_tag[a] != @of_tag[b] or @of_tag[a] < @joint_count }
+  }
+
+internal spec fn Families.family(self, tag: u32) -> u32 { @of_tag.get(tag) else 0 }
+
+// How many of a set's tags are in a family.
+internal spec fn Families.count_in(self, tags: [u32], family: u32) -> Int {
+  tags.count(tag => @family(tag) == family)
+}
 
 // Each sampled profile gets the label that most of its tags have, and then votes for them all to
 // have it. A tag keeps its label for as long as that has a `lead` over the other votes together.
@@ -59,8 +69,28 @@ internal fn Families.of(profiles: Sets, tag_count: Int) -> Families {
     label.family
   })
 
-  var count = joint_count
-  of_tag = joined.map(family => family else u32(replace(edit count, count + 1)))
+  Families.numbered(joined, joint_count)
+}
+
+// Gives a family of its own to each tag that isn't in one of the first `joint_count`.
+fn Families.numbered(joined: [u32?], joint_count: Int) -> Families {
+  var of_tag = List<u32>(), count = joint_count
+  of_tag.reserve_exact(joined.size)
+  for family in joined {
+    invariant count >= joint_count and every earlier in of_tag { earlier < count }
+    invariant every b in 0..of_tag.size {
+      every a in 0..b { of_tag[a] != of_tag[b] or of_tag[a] < joint_count }
+    }
+
+    if family is some(joint) {
+      if joint >= joint_count { panic("a label's family has been counted") }
+      of_tag.push(joint)
+    } else {
+      of_tag.push(u32(count))
+      count += 1
+    }
+  }
+
   Families { of_tag, count, joint_count }
 }
 

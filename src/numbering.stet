@@ -1,6 +1,6 @@
 // Gives each different tag a number, and counts the sets that have it.
 
-import ./sets { is_distinct }
+import ./counting { is_distinct }
 
 // A tag's number is its position in `usage`, so tags are numbered in the order they're first seen.
 internal type Numbering<Tag: Key + Copy> {

@@ -5,6 +5,7 @@
 
 part proofs/sets
 
+import ./counting { is_ascending, is_distinct }
 import ./threshold { Count }
 
 // Tag numbers take two bytes each, as long as all of them fit in that.

@@ -3,8 +3,9 @@
 part proofs/tag_sets
 
 import parallel
+import ./counting { is_distinct }
 import ./numbering { Numbering, Usage, spells }
-import ./sets { Part, Sets, is_distinct, joined, renumbered }
+import ./sets { Part, Sets, joined, renumbered }
 import ./threshold { max_count }
 
 // `of` has up to this many helpers number the tags, if each has enough sets for a thread. They take

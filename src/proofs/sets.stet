@@ -2,18 +2,6 @@
 
 part of sets
 
-internal spec fn is_distinct<T: Exact>(items: [T]) -> Bool {
-  every j in 0..items.size {
-    every i in 0..j { items[i] != items[j] }
-  }
-}
-
-internal spec fn is_ascending(numbers: [u32]) -> Bool {
-  every j in 0..numbers.size {
-    every i in 0..j { numbers[i] < numbers[j] }
-  }
-}
-
 internal spec fn renumbered(tags: [u32], new_numbers: [u32]) -> [u32] {
   tags.map(tag => new_numbers.get(tag) else 0)
 }
