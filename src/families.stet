@@ -49,8 +49,7 @@ internal fn Families.of(profiles: Sets, tag_count: Int) -> Families {
   var ballots = List.filled(tag_count, Ballot {}), labels = List.filled(1, Label {})
   var tags = List<u32>()
   each_sampled(profiles, (shelf, place) => {
-    tags.clear()
-    shelf.each_tag(place, tag => tags.push(tag))
+    shelf.copy_tags(place, edit tags)
     label = choose_label(tags, ballots, edit labels)
     labels[label].members += 1
     for tag in tags { ballots[tag].vote(label) }

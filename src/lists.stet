@@ -8,11 +8,11 @@
 // A list is sorted by the profile's size, and then by its number.
 
 import bitset { BitSet }
-import masks
 import parallel
 import ./families { Families }
+import ./lister { Chosen, Lister }
 import ./rarity { Rarity }
-import ./sets { Sets, Shelf, Span }
+import ./sets { Sets, Span }
 import ./threshold { Count, Threshold, max_count }
 
 // A shelf is cut into several segments if it has more than this part of all the tags, and more than
@@ -63,8 +63,7 @@ internal fn Lists.new(
     var places = List.filled(families.count, u32(0))
     for n in task..spans.size by task_count {
       shelf = profiles.shelf(spans[n].size)
-      prefix_size = threshold.prefix_size(shelf.size)
-      lister = Lister { shelf, span: spans[n], prefix_size, rarity, families }
+      lister = Lister { shelf, span: spans[n], threshold, rarity, families }
       segments.push(Segment(spans[n], lister.choose(edit incomplete), edit places))
     }
 
@@ -119,9 +118,6 @@ fn Lists.of(take segments: List<Segment>, family_count: Int, take complete: BitS
   Lists { segments: entries, shelf_starts, first_buckets, buckets, complete }
 }
 
-// The families that some profiles are listed under, end to end, and where each profile's end.
-type Chosen { families: List<u32> = [], ends: List<u32> = [] }
-
 // This is a counting sort. `places` has a 0 for each family, before and after. In between it counts
 // the family's entries, and then says where its next one goes.
 fn Segment.new(span: Span, chosen: Chosen, edit places: [u32]) -> Segment {
@@ -147,110 +143,6 @@ fn Segment.new(span: Span, chosen: Chosen, edit places: [u32]) -> Segment {
 
   for family in families { places[family] = 0 }
   Segment { span, entries, families, counts }
-}
-
-// Works out where one span's profiles are listed.
-type Lister {
-  shelf: read Shelf,
-  span: Span,
-  prefix_size: Int,
-  rarity: read Rarity,
-  families: read Families,
-}
-
-// Adds to `incomplete` each joint family that a profile has a tag of, but isn't listed under.
-fn Lister.choose(self, edit incomplete: BitSet) -> Chosen {
-  match @shelf.size {
-    1..=16 => @choose_by_masks<1>(edit incomplete)
-    17..=32 => @choose_by_masks<2>(edit incomplete)
-    33..=64 => @choose_by_masks<4>(edit incomplete)
-    else => @choose_by_sorting(edit incomplete)
-  }
-}
-
-fn Lister.choose_by_sorting(self, edit incomplete: BitSet) -> Chosen {
-  var chosen = Chosen {}, tags = List<u32>(), seen = BitSet(), listed = BitSet()
-  for place in @span.start..@span.end {
-    tags.clear()
-    @shelf.each_tag(place, tag => tags.push(tag))
-    @rarity.sort(edit tags)
-    for position, tag in tags {
-      family = @families.of_tag[tag]
-      is_first = seen.add(family)
-      if (position < @prefix_size or not is_first) and listed.add(family) {
-        chosen.families.push(family)
-      }
-    }
-
-    for tag in tags {
-      family = @families.of_tag[tag]
-      if seen.remove(family) and not listed.remove(family) and family < @families.joint_count {
-        incomplete.add(family)
-      }
-    }
-
-    chosen.ends.push(u32(chosen.families.size))
-  }
-
-  chosen
-}
-
-// Makes the same choices without sorting, for profiles that fit in `rows` of 16 tags. It takes a
-// family at a time, and only needs a tag's position if it's alone in its family.
-simd fn Lister.choose_by_masks<rows>(self, edit incomplete: BitSet) -> Chosen {
-  (family_of, rank_of) = (@families.of_tag[..], @rarity.ranks[..])
-  (joint_count, prefix_size) = (u32(@families.joint_count), @prefix_size)
-
-  // No family has the number that the spare places hold, and no tag is commoner.
-  var families = [u32.max_value(); 16 * rows], ranks = [u32.max_value(); 16 * rows]
-  var chosen = Chosen {}, count = 0
-  chosen.ends.reserve_exact(@span.end - @span.start)
-  for place in @span.start..@span.end {
-    var filled = 0
-    @shelf.each_tag(place, tag => {
-      (families[filled], ranks[filled]) = (family_of[tag], rank_of[tag])
-      filled += 1
-    })
-
-    if chosen.families.size < count + filled { chosen.families.grow_by(1024, 0) }
-    var joint = mask_of<rows>(at => families[at] < joint_count)
-    var alone = (u64.max_value() >> (64 - filled)) & ~joint
-    while joint != 0 {
-      first = masks.first_set_bit(joint)
-      (family, rank) = (families[first], ranks[first])
-      in_family = mask_of<rows>(at => families[at] == family)
-      joint &= ~in_family
-      if in_family.count_ones() >= 2
-          or mask_of<rows>(at => ranks[at] < rank).count_ones() < prefix_size {
-        chosen.families[count] = family
-        count += 1
-      } else {
-        incomplete.add(family)
-      }
-    }
-
-    while alone != 0 {
-      first = masks.first_set_bit(alone)
-      rank = ranks[first]
-      chosen.families[count] = families[first]
-      count += Int(mask_of<rows>(at => ranks[at] < rank).count_ones() < prefix_size)
-      alone = masks.clear_first_set_bit(alone)
-    }
-
-    chosen.ends.push(u32(count))
-  }
-
-  chosen.families.truncate(count)
-  chosen
-}
-
-inline fn mask_of<rows>(is_set: fn(Int) -> Bool) -> u64 {
-  var mask: u64 = 0
-  for row in 0..rows {
-    mask |= u64(masks.bitmask_x16(k => is_set(16 * row + k))) << (16 * row)
-  }
-
-  mask
 }
 
 // Adding this to a place in the bucket gives a number that no other profile has.

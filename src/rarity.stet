@@ -5,7 +5,7 @@
 
 part proofs/rarity
 
-import ./counting { has_same_items, is_distinct }
+import ./counting { has_same_items, is_distinct, same_items_count_alike }
 
 const row_size = 16
 

@@ -40,6 +40,14 @@ internal inline fn Shelf.each_tag(self, place: u32, visit: fn(u32)) {
   @each_tag_in(place, 1, visit)
 }
 
+// Replaces a list with the tags of the set at a place.
+internal inline fn Shelf.copy_tags(self, place: u32, edit tags: List<u32>) {
+  claim tags == @tags_at(place)
+
+  tags.clear()
+  @each_tag(place, tag => tags.push(tag))
+}
+
 // Visits the tags of `count` sets in a row.
 inline fn Shelf.each_tag_in(self, first_place: Int, count: Int, visit: fn(u32)) {
   (start, end) = (first_place * @size, (first_place + count) * @size)

@@ -76,8 +76,7 @@ internal fn Threshold.prefix_size(self, size: Count) -> Int {
     every shared in 0..=min(size - result, other) { not qualifies(self, shared, size, other) }
   }
 
-  // It's no longer than it has to be.
-  claim size == 0 or reaches(self, size - result + 1, size)
+  claim every position in 0..size { (position < result) == reaches(self, size - position, size) }
   claim 0 <= result <= size and (result == 0) == (size == 0)
 
   if size == 0 { 0 } else { size - @smallest_partner(size) + 1 }

@@ -43,3 +43,19 @@ proof fn placing_sorts(rarity: Rarity, tags: [u32], placed: [u32]) {
   pigeonhole_in_range(tags, tag => rarity.position(tags, tag), 0, tags.size)
   prove every at, tag in placed { tags.has(tag) and rarity.position(tags, tag) == at }
 }
+
+internal proof fn positions_in_order(rarity: Rarity, tags: [u32]) {
+  spec sorted = rarity.in_order(tags)
+
+  require is_distinct(tags)
+
+  claim sorted.size == tags.size and is_distinct(sorted)
+  claim every at, tag in sorted { rarity.position(tags, tag) == at }
+
+  same_items_count_alike(sorted, tags, _ => true)
+  prove every at, tag in sorted { rarity.position(tags, tag) == at } by {
+    same_items_count_alike(sorted, tags, other => rarity.rank(other) < rarity.rank(tag))
+    prove sorted == sorted[..at] + sorted[at..]
+    prove rarity.position(sorted[..at], tag) == at and rarity.position(sorted[at..], tag) == 0
+  }
+}
