@@ -38,3 +38,31 @@ internal proof fn same_items_count_alike(a: [u32], b: [u32], test: fn(u32) -> Bo
   pigeonhole(a, item => item, b)
   pigeonhole(b, item => item, a)
 }
+
+// A counting sort is under way. Pile k is in `out` from `starts[k]` on, and stops short of the
+// next.
+internal spec fn is_dealt<T: Exact>(out: [T], starts: [Int], piles: [List<T>]) -> Bool {
+  opaque
+  starts.size == piles.size + 1 and has_room(starts, out.size) and every k, pile in piles {
+    starts[k] + pile.size <= starts[k + 1] and out[starts[k]..starts[k] + pile.size] == pile
+  }
+}
+
+internal spec fn has_room(starts: [Int], size: Int) -> Bool {
+  every j in 0..starts.size {
+    0 <= starts[j] <= size and every i in 0..j { starts[i] <= starts[j] }
+  }
+}
+
+internal proof fn dealing<T: Exact>(out: [T], starts: [Int], piles: [List<T>], k: Int, item: T) {
+  require is_dealt(out, starts, piles), 0 <= k < piles.size
+  require starts[k] + piles[k].size < starts[k + 1]
+
+  claim is_dealt(
+    out.with_item_at(starts[k] + piles[k].size, item),
+    starts,
+    piles.with_item_at(k, piles[k] + [item]),
+  )
+
+  unfold is_dealt(out, starts, piles)
+}

@@ -10,8 +10,9 @@
 import bitset { BitSet }
 import parallel
 import ./families { Families }
-import ./lister { Chosen, Lister }
+import ./lister { Lister }
 import ./rarity { Rarity }
+import ./segment { Places, Segment }
 import ./sets { Sets, Span }
 import ./threshold { Count, Threshold, max_count }
 
@@ -42,9 +43,6 @@ internal data Bucket { set_size: u32, segment: u32, start: u32, count: u32, earl
 // The part of one list that has profiles of a suitable size.
 internal type Candidates { internal readonly buckets: [Bucket], segments: [List<u32>] }
 
-// A segment's entries are in order of `families`, and `counts` says how many each of those has.
-type Segment { span: Span, entries: List<u32>, families: List<u32>, counts: List<u32> }
-
 internal fn Lists.new(
   profiles: Sets,
   rarity: Rarity,
@@ -60,7 +58,7 @@ internal fn Lists.new(
   tasks = parallel.filled_by(task_count, task => {
     var segments = List<Segment>()
     var incomplete = BitSet()
-    var places = List.filled(families.count, u32(0))
+    var places = Places(families.count)
     for n in task..spans.size by task_count {
       shelf = profiles.shelf(spans[n].size)
       lister = Lister { shelf, span: spans[n], threshold, rarity, families }
@@ -116,33 +114,6 @@ fn Lists.of(take segments: List<Segment>, family_count: Int, take complete: BitS
   }
 
   Lists { segments: entries, shelf_starts, first_buckets, buckets, complete }
-}
-
-// This is a counting sort. `places` has a 0 for each family, before and after. In between it counts
-// the family's entries, and then says where its next one goes.
-fn Segment.new(span: Span, chosen: Chosen, edit places: [u32]) -> Segment {
-  var families = List<u32>()
-  for family in chosen.families {
-    if places[family] == 0 { families.push(family) }
-    places[family] += 1
-  }
-
-  var counts = List<u32>(), total: u32 = 0
-  for family in families {
-    counts.push(places[family])
-    total += replace(edit places[family], total)
-  }
-
-  var entries = List.filled(total, u32(0)), owner: u32 = 0
-  for at, family in chosen.families {
-    // Every profile is listed somewhere, so this keeps up.
-    owner += u32(at == chosen.ends[owner])
-    entries[places[family]] = span.start + owner
-    places[family] += 1
-  }
-
-  for family in families { places[family] = 0 }
-  Segment { span, entries, families, counts }
 }
 
 // Adding this to a place in the bucket gives a number that no other profile has.

@@ -6,7 +6,7 @@
 part proofs/sets
 
 import ./counting { is_ascending, is_distinct }
-import ./threshold { Count }
+import ./threshold { Count, max_count }
 
 // Tag numbers take two bytes each, as long as all of them fit in that.
 const narrow_tag_count = 1 << 16
@@ -121,10 +121,53 @@ internal fn Sets.new() -> Sets {
 }
 
 // Returns the shelves' sizes, in ascending order.
-internal fn Sets.sizes(self) -> List<Int> { @shelves.keys().sorted() }
+internal fn Sets.sizes(self) -> List<Int> {
+  claim every j in 0..result.size {
+    every i in 0..j { result[i] < result[j] }
+  }
+
+  claim every size: Count { @numbers(size).size == 0 or result.has(size) }
+
+  @shelves.keys().sorted()
+}
+
+// The tags of the set that has this number.
+internal spec fn Sets.tags(self, number: Int) -> [u32] {
+  claim is_distinct(result) and result.size <= max_count
+
+  @lists.get(number) else []
+}
+
+// The numbers of the sets on a shelf, by their places.
+internal spec fn Sets.numbers(self, size: Int) -> [u32] {
+  opaque
+
+  claim is_ascending(result)
+  claim every number in result { number < @count and @tags(number).size == size and size > 0 }
+
+  if @shelves.get(size) is some(shelf) { shelf.numbers } else { [] }
+}
+
+// Where a set is on its shelf.
+internal spec fn Sets.place_of(self, number: Int) -> Int {
+  opaque
+
+  claim if @tags(number).size > 0 {
+    0 <= result < @numbers(@tags(number).size).size
+      and @numbers(@tags(number).size)[result] == number
+  }
+
+  @numbers(@tags(number).size).find_where(own => own == number) else 0
+}
+
+internal spec fn Shelf.is_in(self, sets: Sets) -> Bool {
+  @size > 0
+    and @numbers == sets.numbers(@size)
+    and every place, number in @numbers { @tags_at(place) == sets.tags(number) }
+}
 
 internal fn Sets.shelf(self, size: Int) -> read Shelf {
-  claim result.size == size and result.holds(@lists)
+  claim result.size == size and result.is_in(self)
 
   @shelves[size]
 }
@@ -176,13 +219,37 @@ internal data Span { size: Count, start: u32, end: u32 }
 
 // Cuts the shelves into spans with about `most_tags` tags at most, in order of size and then place.
 internal fn Sets.spans(self, most_tags: Int) -> List<Span> {
+  claim are_in_order(result) and every span in result { span.is_in(self) }
+  claim every size: Count { covers(result, size, @numbers(size).size) }
+
   var spans = List<Span>()
-  for size in @sizes() {
-    count = @shelves[size].count()
-    step = count.ceil_div((count * size).ceil_div(most_tags))
-    for start in 0..count by step {
-      spans.push(Span { size, start: u32(start), end: u32(min(start + step, count)) })
-    }
+  sizes = @sizes()
+  for at, size in sizes {
+    invariant are_in_order(spans)
+      and every span in spans { span.is_in(self) and sizes[..at].has(span.size) }
+    invariant every done in sizes[..at] { covers(spans, done, @numbers(done).size) }
+
+    count = @shelf(size).count()
+    spans.append(spans_of(size, count, count.ceil_div((count * size).ceil_div(most_tags))))
+  }
+
+  spans
+}
+
+fn spans_of(size: Count, count: Count, step: Int) -> List<Span> {
+  require step > 0
+
+  claim are_in_order(result) and covers(result, size, count)
+  claim every span in result { span.size == size and span.start < span.end <= count }
+
+  var spans = List<Span>(), start = 0
+  while start < count {
+    invariant 0 <= start <= count and are_in_order(spans) and covers(spans, size, start)
+    invariant every span in spans { span.size == size and span.start < span.end <= start }
+
+    end = min(start + step, count)
+    spans.push(Span { size, start: u32(start), end: u32(end) })
+    start = end
   }
 
   spans

@@ -105,3 +105,26 @@ proof fn joined_size(parts: [Part]) {
     prove joined(parts) == joined(parts[..parts.size - 1]) + parts[parts.size - 1].lists()
   }
 }
+
+internal spec fn Span.has(self, size: Int, place: Int) -> Bool {
+  @size == size and @start <= place < @end
+}
+
+internal spec fn Span.is_in(self, sets: Sets) -> Bool { @start < @end <= sets.numbers(@size).size }
+
+// The spans are in order of size and then place, and don't overlap.
+internal spec fn are_in_order(spans: [Span]) -> Bool {
+  every j in 0..spans.size {
+    every i in 0..j {
+      spans[i].size < spans[j].size
+        or (spans[i].size == spans[j].size and spans[i].end <= spans[j].start)
+    }
+  }
+}
+
+// The spans have the first `count` places on a shelf.
+internal spec fn covers(spans: [Span], size: Int, count: Int) -> Bool {
+  every place in 0..count {
+    any span in spans { span.has(size, place) }
+  }
+}
