@@ -7,13 +7,17 @@
 //
 // A list is sorted by the profile's size, and then by its number.
 
+part proofs/lists
+
 import bitset { BitSet }
 import parallel
+import ./counting { dealing, has_room, is_ascending, is_dealt, is_distinct }
 import ./families { Families }
-import ./lister { Lister }
+import ./lister { Lister, is_divided, is_noted, is_right_choice, is_within, nth }
 import ./rarity { Rarity }
+import ./scheme { Scheme }
 import ./segment { Places, Segment }
-import ./sets { Sets, Span }
+import ./sets { Sets, Span, are_in_order, covers }
 import ./threshold { Count, Threshold, max_count }
 
 // A shelf is cut into several segments if it has more than this part of all the tags, and more than
@@ -34,6 +38,7 @@ internal type Lists {
   buckets: List<Bucket>,
   // The joint families whose lists have every profile with any of their tags.
   complete: BitSet,
+  spans: ProofOnly<List<Span>>,
 }
 
 // The entries of one list that are in one segment. It's never empty. `earlier` counts the list's
@@ -43,86 +48,278 @@ internal data Bucket { set_size: u32, segment: u32, start: u32, count: u32, earl
 // The part of one list that has profiles of a suitable size.
 internal type Candidates { internal readonly buckets: [Bucket], segments: [List<u32>] }
 
+// The lists have each profile wherever a search counts on finding it.
+internal spec fn Lists.is_index_of(self, profiles: Sets, scheme: Scheme) -> Bool {
+  opaque
+  @is_sound() and (every span in @spans { span.is_in(profiles) }) and every profile: u32 {
+    tags = profiles.tags(profile)
+    every tag in tags {
+      family = scheme.families.family(tag)
+      @has(family, tags.size, profiles.place_of(profile))
+        or not (scheme.is_listed(tags, family) or @is_complete(family))
+    }
+  }
+}
+
+// Whether a family's list has the profile at a place on a shelf.
+internal spec fn Lists.has(self, family: u32, size: Int, place: Int) -> Bool {
+  any bucket in @buckets_of(family) {
+    bucket.set_size == size and any own in @places(bucket) { own == place }
+  }
+}
+
+internal spec fn Lists.is_complete(self, family: u32) -> Bool { @complete.has(family) }
+
 internal fn Lists.new(
   profiles: Sets,
   rarity: Rarity,
   families: Families,
   threshold: Threshold,
 ) -> Lists {
+  spec scheme = Scheme { rarity, families, threshold }
+
+  claim result.is_index_of(profiles, scheme)
+
   total_size = profiles.total_size()
-  most_tags = (total_size / largest_share).clamp(least_segment_tags, max_count / 2)
+  spans = profiles.spans((total_size / largest_share).clamp(least_segment_tags, max_count / 2))
 
   // The largest go first, so that no thread is left with one at the end.
-  spans = profiles.spans(most_tags).sorted_by(span => -span.size * (span.end - span.start))
+  by_cost = spans.sorted_by(span => -span.size * (span.end - span.start))
   task_count = (total_size / least_segment_tags).clamp(1, most_tasks)
   tasks = parallel.filled_by(task_count, task => {
-    var segments = List<Segment>()
-    var incomplete = BitSet()
-    var places = Places(families.count)
-    for n in task..spans.size by task_count {
-      shelf = profiles.shelf(spans[n].size)
-      lister = Lister { shelf, span: spans[n], threshold, rarity, families }
-      segments.push(Segment(spans[n], lister.choose(edit incomplete), edit places))
-    }
-
-    (segments, incomplete)
+    list_spans(profiles, rarity, families, threshold, by_cost, task, task_count)
   })
 
-  var segments = List<Segment>(), complete = BitSet()
-  _ = complete.add_range(0, families.joint_count)
-  for (of_task, incomplete) in take tasks {
-    segments.append(of_task)
-    complete.remove_all(incomplete)
+  var segments = List<Segment>(), incomplete = BitSet()
+  prove every task in tasks { are_right(task.segments, profiles, scheme, task.incomplete) }
+  for task in take tasks {
+    invariant are_right(segments, profiles, scheme, incomplete)
+
+    spec before = incomplete
+    incomplete.add_all(task.incomplete)
+    proof noting_more(segments, profiles, scheme, before, incomplete)
+    proof noting_more(task.segments, profiles, scheme, task.incomplete, incomplete)
+    segments.append(task.segments)
   }
 
   segments.sort_by(segment => (segment.span.size, segment.span.start))
-  Lists.of(segments, families.count, complete)
+  if segments.map(segment => segment.span) != spans { panic("each span is dealt to one task") }
+
+  spec all = segments
+  prove every at, segment in all {
+    segment.span == spans[at] and is_right(segment, profiles, scheme, incomplete)
+  }
+
+  lists = Lists.of(segments, families.count, families_without(incomplete, families.joint_count))
+  proof lists_are_an_index(lists, all, profiles, scheme, incomplete)
+  lists
+}
+
+// One task's segments, and the joint families that they leave a profile out of.
+type Task { segments: List<Segment> = [], incomplete: BitSet = BitSet() }
+
+// Makes a segment for the span at `first`, and for every `step` after it.
+fn list_spans(
+  profiles: Sets,
+  rarity: Rarity,
+  families: Families,
+  threshold: Threshold,
+  spans: [Span],
+  first: Int,
+  step: Int,
+) -> Task {
+  spec scheme = Scheme { rarity, families, threshold }
+
+  claim are_right(result.segments, profiles, scheme, result.incomplete)
+
+  var task = Task {}, places = Places(families.count)
+  for n in first..spans.size by step {
+    invariant are_right(task.segments, profiles, scheme, task.incomplete)
+
+    lister = Lister {
+      shelf: profiles.shelf(spans[n].size),
+      span: spans[n],
+      threshold,
+      rarity,
+      families,
+    }
+
+    spec before = task
+    chosen = lister.choose(edit task.incomplete)
+    segment = Segment(spans[n], chosen, edit places)
+    proof segment_is_right(lister, chosen.families, chosen.ends, segment, profiles, task.incomplete)
+    proof noting_more(before.segments, profiles, scheme, before.incomplete, task.incomplete)
+    task.segments.push(segment)
+  }
+
+  task
+}
+
+fn families_without(incomplete: BitSet, count: Int) -> BitSet {
+  claim every family: u32 {
+    result.has(family) == (family < count and not incomplete.has(family))
+  }
+
+  var complete = BitSet()
+  for family in 0..count {
+    invariant every other: u32 {
+      complete.has(other) == (other < family and not incomplete.has(other))
+    }
+
+    if not incomplete.has(family) { complete.add(family) }
+  }
+
+  complete
 }
 
 // The segments have to be in the order that the lists are.
-fn Lists.of(take segments: List<Segment>, family_count: Int, take complete: BitSet) -> Lists {
-  var first_buckets = List.filled(family_count + 1, 0)
-  for segment in segments {
-    for family in segment.families { first_buckets[Int(family) + 1] += 1 }
+fn Lists.of(take segments: List<Segment>, family_count: Size, take complete: BitSet) -> Lists {
+  proved require every segment in segments {
+    segment.is_sound() and segment.span.start < segment.span.end
   }
 
-  for family in 0..family_count { first_buckets[family + 1] += first_buckets[family] }
+  claim result.is_made_of(old segments) and identical(result.complete, old complete)
 
-  no_bucket = Bucket { set_size: 0, segment: 0, start: 0, count: 0, earlier: 0 }
-  var buckets = List.filled(first_buckets[family_count], no_bucket)
-  var added = List.filled(family_count, (u32(0), u32(0))), entries = List<List<u32>>()
-  var shelf_starts = List<Int>(), profile_count = 0
-  for segment in take segments {
-    var start: u32 = 0
-    for n, family in segment.families {
-      (count, (place, earlier)) = (segment.counts[n], added[family])
-      buckets[first_buckets[family] + place] = Bucket {
-        set_size: u32(segment.span.size),
-        segment: u32(entries.size),
-        start,
-        count,
-        earlier,
-      }
+  spec all = segments
+  first_buckets = first_buckets_of(segments, family_count)
+  buckets = buckets_of(segments, first_buckets)
 
-      added[family] = (place + 1, earlier + count)
-      start += count
-    }
+  var entries = List<List<u32>>(), shelf_starts = List<Int>(), profile_count = 0
+  for at, segment in take segments {
+    invariant entries == all[..at].map(done => done.entries) and shelf_starts.size == at
+    invariant are_end_to_end(spans_of(all[..at]), shelf_starts, profile_count)
 
     shelf_starts.push(profile_count - segment.span.start)
     profile_count += segment.span.end - segment.span.start
     entries.push(segment.entries)
   }
 
-  Lists { segments: entries, shelf_starts, first_buckets, buckets, complete }
+  Lists {
+    segments: entries,
+    shelf_starts,
+    first_buckets,
+    buckets,
+    complete,
+    spans: proof_only(spans_of(all)),
+  }
+}
+
+// Each family has a bucket for each segment that it's in.
+fn first_buckets_of(segments: [Segment], family_count: Size) -> List<Int> {
+  proved require every segment in segments { is_distinct(segment.families) }
+
+  claim result.size == family_count + 1 and result[0] == 0
+  claim every family in 0..family_count {
+    result[family + 1] == result[family] + segments_with(segments, family)
+  }
+
+  var first_buckets = List.filled(family_count + 1, 0)
+  for at, segment in segments {
+    invariant first_buckets[0] == 0
+    invariant every family in 0..family_count {
+      first_buckets[family + 1] == segments_with(segments[..at], family)
+    }
+
+    for n, family in segment.families {
+      invariant first_buckets[0] == 0
+      invariant every other in 0..family_count {
+        first_buckets[other + 1]
+          == segments_with(segments[..at], other) + Int(is_among(other, segment.families[..n]))
+      }
+
+      first_buckets[Int(family) + 1] += 1
+    }
+  }
+
+  for family in 0..family_count {
+    invariant first_buckets[0] == 0
+    invariant every other in 0..family_count {
+      first_buckets[other + 1]
+        == segments_with(segments, other) + if other < family { first_buckets[other] } else { 0 }
+    }
+
+    first_buckets[family + 1] += first_buckets[family]
+  }
+
+  first_buckets
+}
+
+// This is a counting sort.
+fn buckets_of(segments: [Segment], first_buckets: [Int]) -> List<Bucket> {
+  spec family_count = first_buckets.size - 1
+
+  proved require every segment in segments { is_distinct(segment.families) }
+  proved require first_buckets.first() == 0 and every family in 0..family_count {
+    first_buckets[family + 1] == first_buckets[family] + segments_with(segments, family)
+  }
+
+  claim every family: u32 {
+    is_list_of(slice_of(result, first_buckets, family), segments, family)
+  }
+
+  no_bucket = Bucket { set_size: 0, segment: 0, start: 0, count: 0, earlier: 0 }
+  var buckets = List.filled(first_buckets[first_buckets.size - 1], no_bucket)
+  var added = List.filled(first_buckets.size - 1, (u32(0), u32(0)))
+  spec var piles = range_list(0, family_count).map(_ => List<Bucket>())
+  prove has_room(first_buckets, buckets.size)
+  for at, segment in segments {
+    invariant is_dealt(buckets, first_buckets, piles) and are_tallied(piles, added)
+    invariant every done in segments[..at] {
+      every family in done.families { family < family_count }
+    }
+
+    invariant every family, pile in piles { is_list_of(pile, segments[..at], family) }
+
+    spec before = piles
+    var start: u32 = 0
+    for n, family in segment.families {
+      invariant is_dealt(buckets, first_buckets, piles) and are_tallied(piles, added)
+      invariant start == segment.start(n)
+        and every done in segment.families[..n] { done < family_count }
+      invariant every other, pile in piles {
+        if is_among(other, segment.families[..n]) {
+          is_list_of(pile, segments[..at + 1], other)
+        } else {
+          pile == before[other]
+        }
+      }
+
+      (count, (place, earlier)) = (segment.counts[n], added[family])
+      bucket = Bucket { set_size: u32(segment.span.size), segment: u32(at), start, count, earlier }
+      proof adding_a_bucket(piles[family], segments, at, n, bucket)
+      proof dealing(buckets, first_buckets, piles, family, bucket)
+      spec piles = piles.with_item_at(family, piles[family] + [bucket])
+      buckets[first_buckets[family] + place] = bucket
+      added[family] = (place + 1, earlier + count)
+      start += count
+    }
+
+    prove every other, pile in piles { is_list_of(pile, segments[..at + 1], other) } by {
+      if not is_among(other, segment.families) { adding_no_bucket(pile, segments, at, other) }
+    }
+  }
+
+  proof piles_fill_their_slices(buckets, first_buckets, piles, segments)
+  buckets
 }
 
 // Adding this to a place in the bucket gives a number that no other profile has.
-internal fn Lists.shelf_start(self, bucket: Bucket) -> Int { @shelf_starts[bucket.segment] }
+internal fn Lists.shelf_start(self, bucket: Bucket) -> Int {
+  claim result == @first_number(bucket)
+
+  @shelf_starts[bucket.segment]
+}
 
 // Returns the most tags of a family that a profile can have without being in its list.
-internal fn Lists.most_unlisted(self, family: u32) -> Int { Int(not @complete.has(family)) }
+internal fn Lists.most_unlisted(self, family: u32) -> Int {
+  claim result == Int(not @is_complete(family))
+
+  Int(not @complete.has(family))
+}
 
 fn Lists.whole(self, family: u32) -> Candidates {
+  claim result.buckets == @buckets_of(family) and result.is_from(self)
+
   buckets = @buckets[@first_buckets[family]..@first_buckets[Int(family) + 1]]
   Candidates { buckets, segments: @segments }
 }
@@ -131,18 +328,34 @@ internal fn Lists.size_of(self, family: u32) -> Int { @whole(family).count() }
 
 // Returns a family's entries for profiles whose size is from `smallest` to `largest`, inclusive.
 internal fn Lists.candidates(self, family: u32, smallest: Count, largest: Count) -> Candidates {
+  claim result.is_from(self)
+  claim if @is_sound() {
+    @is_list(result.buckets)
+      and (every bucket in result.buckets {
+        smallest <= bucket.set_size <= largest and @buckets_of(family).has(bucket)
+      })
+      and every bucket in @buckets_of(family) {
+        result.buckets.has(bucket) or not (smallest <= bucket.set_size <= largest)
+      }
+  }
+
   all = @whole(family)
+  prove if @is_sound() { @is_list(all.buckets) }
   large_enough = all.buckets[all.buckets.partition_point(bucket => bucket.set_size < smallest)..]
   count = large_enough.partition_point(bucket => bucket.set_size <= largest)
   Candidates { ..all, buckets: large_enough[..count] }
 }
 
 internal fn Candidates.count(self) -> Int {
+  claim if are_counted(@buckets) { result >= Int(@buckets.size > 0) }
+
   last = @buckets.last() else return 0
   last.earlier + last.count - @buckets[0].earlier
 }
 
 // Returns the places of a bucket's profiles on their shelf, in ascending order.
 internal fn Candidates.places_in(self, bucket: Bucket) -> [u32] {
+  claim result == places_in(@segments, bucket)
+
   @segments[bucket.segment][bucket.start..Int(bucket.start) + bucket.count]
 }
