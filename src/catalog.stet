@@ -1,18 +1,26 @@
 // The profiles, ready to be searched, and the jobs in their terms.
 
+import ./counting { is_distinct }
 import ./families { Families }
 import ./lists { Candidates, Lists }
-import ./rarity { Rarity }
+import ./rarity { Rarity, positions_in_order }
+import ./scheme { Scheme }
 import ./sets { Sets, Shelf }
-import ./threshold { Count, Threshold }
+import ./threshold { Count, Threshold, max_count, qualifies, reaches }
 
-internal data Catalog {
-  threshold: Threshold,
-  profiles: Frozen<Sets>,
-  largest_size: Count,
-  rarity: Rarity,
-  families: Families,
-  lists: Lists,
+internal type Catalog {
+  internal readonly threshold: Threshold,
+  internal readonly profiles: Frozen<Sets>,
+  internal readonly largest_size: Count,
+  internal readonly rarity: Rarity,
+  internal readonly families: Families,
+  internal readonly lists: Lists,
+}
+  claim @lists.is_index_of(@profiles, @scheme()) and @lists.is_sound()
+  claim every tags in @profiles.lists { tags.size <= @largest_size }
+
+internal spec fn Catalog.scheme(self) -> Scheme {
+  Scheme { rarity: @rarity, families: @families, threshold: @threshold }
 }
 
 // `profile_counts` says how many profiles have each tag.
@@ -22,9 +30,15 @@ internal fn Catalog.new(
   take families: Families,
   threshold: Threshold,
 ) -> Catalog {
+  claim result.profiles.lists == (old profiles).lists and result.threshold == threshold
+
   rarity = Rarity(profile_counts)
   lists = Lists(profiles, rarity, families, threshold)
   largest_size = profiles.sizes().last() else 0
+  prove every number, tags in profiles.lists {
+    tags.size == 0 or profiles.place_of(number) < profiles.numbers(tags.size).size
+  }
+
   Catalog { threshold, largest_size, profiles, rarity, families, lists }
 }
 
@@ -40,9 +54,26 @@ internal fn Catalog.candidates(
   most_shared: Count,
   sizes: Sizes,
 ) -> Candidates {
+  claim result.is_from(@lists) and @lists.is_list(result.buckets)
+  claim every bucket in result.buckets {
+    sizes.has(bucket.set_size) and @lists.buckets_of(family).has(bucket)
+  }
+
+  claim every bucket in @lists.buckets_of(family) {
+    result.buckets.has(bucket)
+      or not sizes.has(bucket.set_size)
+      or not could_qualify(threshold, job_size, bucket.set_size, most_shared)
+  }
+
   smallest = max(sizes.smallest, threshold.smallest_partner(job_size))
   largest = min(sizes.largest, threshold.largest_partner(job_size, most_shared))
   @lists.candidates(family, smallest, max(0, largest))
+}
+
+// Sets of these sizes qualify with some number of shared tags up to `most_shared`.
+internal spec fn could_qualify(threshold: Threshold, a: Int, b: Int, most_shared: Int) -> Bool {
+  b <= max_count
+    and any shared in 0..=min(most_shared, min(a, b)) { qualifies(threshold, shared, a, b) }
 }
 
 // Returns the profiles that could reach `threshold` with a job, if the first tag that they share is
@@ -61,11 +92,52 @@ internal fn Catalog.candidates_at(
 // A range of sizes, with both ends included.
 internal data Sizes { smallest: Count, largest: Count }
 
+internal spec fn Sizes.has(self, size: Int) -> Bool { @smallest <= size <= @largest }
+
 // Stands for a tag that no profile has. Those are the rarest of all, and are never shared.
 internal const unknown_tag: u32 = u32.max_value()
 
 // Jobs number their tags by themselves, and `translation` has the profiles' number for each.
-internal data Jobs { sets: Frozen<Sets>, translation: List<u32> }
+internal type Jobs {
+  internal readonly sets: Frozen<Sets>,
+  internal readonly translation: List<u32>,
+}
+  claim keeps_tags_apart(@translation)
+
+internal spec fn keeps_tags_apart(translation: [u32]) -> Bool {
+  every b in 0..translation.size {
+    every a in 0..b {
+      translation[a] != translation[b] or translation[a] == unknown_tag
+    }
+  }
+}
+
+internal fn Jobs.new(take sets: Frozen<Sets>, take translation: List<u32>) -> Jobs {
+  proved require keeps_tags_apart(translation)
+  claim result.sets.lists == (old sets).lists and result.translation == old translation
+
+  Jobs { sets, translation }
+}
+
+// The profiles' numbers for those of some tags that they have.
+internal spec fn Jobs.translated(self, tags: [u32]) -> [u32] {
+  claim result.size <= tags.size
+  claim if is_distinct(tags) { is_distinct(result) }
+
+  tags.map(tag => @translation.get(tag) else unknown_tag).filter(tag => tag != unknown_tag)
+}
+
+// What `Job.known` is for the job that has this number.
+internal spec fn known_tags(catalog: Catalog, jobs: Jobs, job: Int) -> [u32] {
+  opaque
+
+  claim catalog.rarity.is_in_order(result) and is_distinct(result)
+  claim result.size <= jobs.sets.tags(job).size by {
+    positions_in_order(catalog.rarity, jobs.translated(jobs.sets.tags(job)))
+  }
+
+  catalog.rarity.in_order(jobs.translated(jobs.sets.tags(job)))
+}
 
 // One job. `known` has those of its tags that some profile has, from rarest to commonest.
 internal type Job { internal readonly size: Count = 0, internal readonly known: List<u32> = [] }
@@ -74,9 +146,19 @@ internal fn Job.new() -> Job { Job {} }
 
 // Replaces this job with the one at a place on one of the jobs' shelves.
 internal fn Job.load(edit self, jobs: Jobs, shelf: Shelf, place: u32, catalog: Catalog) {
+  claim @size == shelf.size
+  claim if shelf.is_in(jobs.sets) and shelf.numbers.get(place) is some(number) {
+    @known == known_tags(catalog, jobs, number)
+  }
+
   @size = shelf.size
   @known.clear()
+  spec var done = 0
   shelf.each_tag(place, tag => {
+    invariant 0 <= done <= shelf.tags_at(place).size
+    invariant @known == jobs.translated(shelf.tags_at(place)[..done])
+
+    spec done += 1
     if jobs.translation[tag] != unknown_tag { @known.push(jobs.translation[tag]) }
   })
 
@@ -85,5 +167,11 @@ internal fn Job.load(edit self, jobs: Jobs, shelf: Shelf, place: u32, catalog: C
 
 // Returns how many of the known tags are in the job's prefix, which starts with the unknown ones.
 internal fn Job.prefix_size(self, threshold: Threshold) -> Int {
+  claim if @known.size <= @size {
+    0 <= result <= @known.size and every position in 0..@known.size {
+      (position < result) == reaches(threshold, @known.size - position, @size)
+    }
+  }
+
   max(0, threshold.prefix_size(@size) - (@size - @known.size))
 }

@@ -59,7 +59,7 @@ pub fn Index.best_matches(self, jobs: TagSets<Tag>, limit: Size) -> List<Match> 
     @usage.position(jobs.numbering.usage.key_at(number)).map(known => u32(known)) else unknown_tag
   })
 
-  search(@catalog, Jobs { sets: jobs.sets, translation }, limit)
+  search(@catalog, Jobs(jobs.sets, translation), limit)
 }
 
 // Each job's counts with each profile, whether or not they qualify.

@@ -1,0 +1,173 @@
+// What's true of a job and a profile, and why a pair that qualifies can be found in the index. None
+// of this runs: it's what the search is proved against.
+
+import ./catalog { Catalog, Jobs, known_tags }
+import ./counting { count_within }
+import ./threshold { Threshold, max_count, reaches }
+
+// Jobs and profiles go by their numbers here.
+internal spec data Pairs { catalog: Catalog, jobs: Jobs }
+
+internal spec fn Pairs.job_size(self, job: u32) -> Int { @jobs.sets.tags(job).size }
+internal spec fn Pairs.known(self, job: u32) -> [u32] { known_tags(@catalog, @jobs, job) }
+internal spec fn Pairs.tags(self, profile: u32) -> [u32] { @catalog.profiles.tags(profile) }
+internal spec fn Pairs.family(self, tag: u32) -> u32 { @catalog.families.family(tag) }
+
+internal spec fn Pairs.shared(self, job: u32, profile: u32) -> Int {
+  opaque
+
+  claim 0 <= result <= @known(job).size
+  claim result <= @tags(profile).size by {
+    count_within(@known(job), tag => @tags(profile).has(tag), @tags(profile), _ => true)
+  }
+
+  @known(job).count(tag => @tags(profile).has(tag))
+}
+
+internal spec fn Pairs.combined(self, job: u32, profile: u32) -> Int {
+  @job_size(job) + @tags(profile).size - @shared(job, profile)
+}
+
+internal spec fn Pairs.reaches(self, job: u32, profile: u32, threshold: Threshold) -> Bool {
+  opaque
+
+  claim if result {
+    @shared(job, profile) > 0 and job < max_count and profile < max_count
+  }
+
+  reaches(threshold, @shared(job, profile), @combined(job, profile))
+}
+
+internal spec fn Pairs.qualifies(self, job: u32, profile: u32) -> Bool {
+  @reaches(job, profile, @catalog.threshold)
+}
+
+// Whether a family's list has the profile.
+internal spec fn Pairs.is_in_list(self, profile: u32, family: u32) -> Bool {
+  @catalog.lists.has(family, @tags(profile).size, @catalog.profiles.place_of(profile))
+}
+
+// Where the rarest tag that they share is among the job's known ones.
+internal spec fn Pairs.first_shared(self, job: u32, profile: u32) -> Int {
+  opaque
+
+  claim 0 <= result <= @known(job).size
+  claim every tag in @known(job)[..result] { not @tags(profile).has(tag) }
+  claim result == @known(job).size or @tags(profile).has(@known(job)[result])
+
+  @known(job).find_where(tag => @tags(profile).has(tag)) else @known(job).size
+}
+
+internal spec fn Pairs.first_family(self, job: u32, profile: u32) -> u32 {
+  @family(@known(job).get(@first_shared(job, profile)) else 0)
+}
+
+// Prefix filtering. The first tag that a qualifying pair shares is in the job's prefix, and the
+// profile is in the list of that tag's family. The same goes for any higher threshold.
+pub proof fn qualifying_pairs_collide(pairs: Pairs, job: u32, profile: u32, threshold: Threshold) {
+  spec from_first = pairs.known(job).size - pairs.first_shared(job, profile)
+
+  require pairs.qualifies(job, profile), pairs.reaches(job, profile, threshold)
+
+  claim pairs.shared(job, profile) <= from_first
+    and reaches(threshold, from_first, pairs.job_size(job))
+  claim pairs.is_in_list(profile, pairs.first_family(job, profile))
+
+  (known, tags, catalog) = (pairs.known(job), pairs.tags(profile), pairs.catalog)
+  none_are_shared_earlier(pairs, job, profile, pairs.first_shared(job, profile))
+  first = known[pairs.first_shared(job, profile)]
+  count_within(
+    known,
+    tag => tags.has(tag),
+    tags,
+    tag => catalog.rarity.rank(tag) >= catalog.rarity.rank(first),
+  )
+  prove pairs.shared(job, profile) <= tags.size - catalog.rarity.position(tags, first)
+  prove reaches(catalog.threshold, pairs.shared(job, profile), pairs.combined(job, profile))
+  prove catalog.scheme().is_in_prefix(tags, first)
+  prove catalog.scheme().is_listed(tags, pairs.family(first))
+  unfold catalog.lists.is_index_of(catalog.profiles, catalog.scheme())
+}
+
+proof fn none_are_shared_earlier(pairs: Pairs, job: u32, profile: u32, position: Int) {
+  spec (known, tags) = (pairs.known(job), pairs.tags(profile))
+
+  require 0 <= position <= pairs.first_shared(job, profile)
+
+  claim pairs.shared(job, profile) == known[position..].count(tag => tags.has(tag))
+
+  prove known == known[..position] + known[position..]
+  prove known[..position].count(tag => tags.has(tag)) == 0
+}
+
+// How many of the tags that they share are in a family.
+internal spec fn Pairs.shared_in(self, job: u32, profile: u32, family: u32) -> Int {
+  @known(job).count(tag => @tags(profile).has(tag) and @family(tag) == family)
+}
+
+internal spec fn Pairs.most_unlisted(self, family: u32) -> Int {
+  Int(not @catalog.lists.is_complete(family))
+}
+
+// The one list that a pair *belongs* to, given the job's main family. That's the main family's if
+// they share more of its tags than an unlisted profile can have, and otherwise their first tag's.
+internal spec fn Pairs.home(self, job: u32, profile: u32, main: u32) -> u32 {
+  opaque
+  if @shared_in(job, profile, main) > @most_unlisted(main) {
+    main
+  } else {
+    @first_family(job, profile)
+  }
+}
+
+// A qualifying pair is in the list that it belongs to, whichever family is the main one.
+pub proof fn qualifying_pairs_are_at_home(pairs: Pairs, job: u32, profile: u32, main: u32) {
+  require pairs.qualifies(job, profile)
+
+  claim pairs.is_in_list(profile, pairs.home(job, profile, main))
+
+  (known, tags, catalog) = (pairs.known(job), pairs.tags(profile), pairs.catalog)
+  qualifying_pairs_collide(pairs, job, profile, catalog.threshold)
+  count_within(
+    known,
+    tag => tags.has(tag) and pairs.family(tag) == main,
+    tags,
+    tag => pairs.family(tag) == main,
+  )
+  unfold pairs.home(job, profile, main)
+  if pairs.shared_in(job, profile, main) > pairs.most_unlisted(main) {
+    prove any tag in tags { pairs.family(tag) == main }
+    prove catalog.scheme().is_listed(tags, main) or catalog.lists.is_complete(main)
+    unfold catalog.lists.is_index_of(catalog.profiles, catalog.scheme())
+  }
+}
+
+// The most that a pair can share if it doesn't belong to the main family's list, and shares none
+// of the job's tags before `position`.
+internal spec fn Pairs.most_elsewhere(self, job: u32, main: u32, position: Int) -> Int {
+  left = @known(job)[position.clamp(0, @known(job).size)..]
+  left.size - max(0, @catalog.families.count_in(left, main) - @most_unlisted(main))
+}
+
+internal proof fn sharing_elsewhere(
+  pairs: Pairs,
+  job: u32,
+  profile: u32,
+  main: u32,
+  position: Int,
+) {
+  require 0 <= position <= pairs.first_shared(job, profile), pairs.home(job, profile, main) != main
+
+  claim pairs.home(job, profile, main) == pairs.first_family(job, profile)
+  claim pairs.shared(job, profile) <= pairs.most_elsewhere(job, main, position)
+
+  (known, tags) = (pairs.known(job), pairs.tags(profile))
+  unfold pairs.home(job, profile, main)
+  none_are_shared_earlier(pairs, job, profile, position)
+  prove known == known[..position] + known[position..]
+  left = known[position..]
+  both = left.count(tag => tags.has(tag) and pairs.family(tag) == main)
+  prove both <= pairs.shared_in(job, profile, main)
+  prove left.count(tag => tags.has(tag)) + pairs.catalog.families.count_in(left, main)
+    <= left.size + both
+}
