@@ -66,3 +66,20 @@ internal proof fn dealing<T: Exact>(out: [T], starts: [Int], piles: [List<T>], k
 
   unfold is_dealt(out, starts, piles)
 }
+
+internal spec fn flattened<T: Exact>(lists: [List<T>]) -> [T] { lists.flat_map(list => list) }
+
+internal proof fn flattening_around<T: Exact>(lists: [List<T>], at: Int) {
+  require 0 <= at < lists.size
+
+  claim flattened(lists) == flattened(lists[..at]) + lists[at] + flattened(lists[at + 1..])
+
+  prove lists == lists[..at] + [lists[at]] + lists[at + 1..]
+}
+
+// Each item is `before` all the later ones.
+internal spec fn is_chain<T: Exact>(items: [T], before: fn(T, T) -> Bool) -> Bool {
+  every j in 0..items.size {
+    every i in 0..j { before(items[i], items[j]) }
+  }
+}

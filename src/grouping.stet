@@ -1,25 +1,69 @@
 // A counting sort, for items that come in several lists.
 
+part proofs/grouping
+
+import ./counting {
+  dealing, flattened, flattening_around, has_room, has_same_items, is_chain, is_dealt,
+}
+
 // Joins the lists and sorts their items by a key below `key_count`. Equal keys stay in order.
-internal fn grouped<T: Plain>(lists: [List<T>], key_count: Int, key: fn(T) -> u32) -> List<T> {
+internal fn grouped<T: Plain>(lists: [List<T>], key_count: Size, key: fn(T) -> u32) -> List<T> {
+  claim is_grouping_of(result, flattened(lists), key)
+
   first = lists.first_where(list => not list.is_empty()) else return []
 
   // This first counts each key's items, and then says where its next one goes.
-  var places = List.filled(key_count, 0), total = 0
-  for list in lists {
-    for item in list { places[key(item)] += 1 }
+  var places = counts_of(lists, key_count, key), total = 0
+  spec all = flattened(lists)
+  for at, edit place in places {
+    invariant total == starts_of(all, key_count, key)[at]
+    invariant every k, other in places {
+      other == if k < at { starts_of(all, key_count, key)[k] } else { with_key(all, k, key).size }
+    }
+
+    total += replace(edit place, total)
   }
 
-  for edit place in places { total += replace(edit place, total) }
-
   var sorted = List.filled(total, first[0])
-  for list in lists {
-    for item in list {
+  for at, list in lists {
+    invariant is_sorting(sorted, places, all, flattened(lists[..at]), key)
+
+    spec earlier = flattened(lists[..at])
+    prove all == earlier + list + flattened(lists[at + 1..]) by { flattening_around(lists, at) }
+    for n, item in list {
+      invariant is_sorting(sorted, places, all, earlier + list[..n], key)
+
+      prove all[..earlier.size + n] == earlier + list[..n] and all[earlier.size + n] == item
+      proof sorting_one_more(sorted, places, all, earlier.size + n, key)
+      prove all[..earlier.size + n + 1] == earlier + list[..n + 1]
       edit place = places[key(item)]
       sorted[place] = item
       place += 1
     }
+
+    prove flattened(lists[..at + 1]) == earlier + list
   }
 
+  proof sorting_groups(sorted, places, all, key)
   sorted
+}
+
+inline fn counts_of<T: Plain>(lists: [List<T>], key_count: Size, key: fn(T) -> u32) -> List<Int> {
+  claim result.size == key_count and are_counts(result, flattened(lists), key)
+
+  var counts = List.filled(key_count, 0)
+  for at, list in lists {
+    invariant are_counts(counts, flattened(lists[..at]), key)
+
+    for n, item in list {
+      invariant are_counts(counts, flattened(lists[..at]) + list[..n], key)
+
+      prove flattened(lists[..at]) + list[..n + 1] == flattened(lists[..at]) + list[..n] + [item]
+      counts[key(item)] += 1
+    }
+
+    prove flattened(lists[..at + 1]) == flattened(lists[..at]) + list
+  }
+
+  counts
 }
