@@ -38,6 +38,12 @@ internal spec fn Families.count_in(self, tags: [u32], family: u32) -> Int {
   tags.count(tag => @family(tag) == family)
 }
 
+internal inline fn Families.count_of(self, tags: [u32], family: u32) -> Int {
+  claim result == @count_in(tags, family)
+
+  tags.count(tag => @of_tag[tag] == family)
+}
+
 // Each sampled profile gets the label that most of its tags have, and then votes for them all to
 // have it. A tag keeps its label for as long as that has a `lead` over the other votes together.
 type Ballot { label: u32 = 0, lead: u32 = 0, votes: u32 = 0 }

@@ -21,19 +21,25 @@ internal spec fn packed(shared: Int, combined: Int, profile: Int) -> Int {
   unshared * (1 << 47) + profile * (1 << 16) + shared * (1 << 8) + combined
 }
 
+// The match that a grade stands for, as job 0's.
+internal spec fn unpacked(grade: Int) -> Match {
+  (shared, combined) = (u32((grade >> 8) & 255), u32(grade & 255))
+  Match { job: 0, profile: u32((grade >> 16) & max_count), shared, combined }
+}
+
 // Whether `grade_of` could have made this number.
-internal spec fn is_grade(grade: Grade) -> Bool {
-  0 < shared_of(grade) <= combined_of(grade) <= most_combined
-    and grade == packed(shared_of(grade), combined_of(grade), profile_of(grade))
+internal spec fn is_grade(grade: Int) -> Bool {
+  Match { profile, shared, combined, .. } = unpacked(grade)
+  0 < shared <= combined <= most_combined and grade == packed(shared, combined, profile)
 }
 
 // Whether a pair comes before the match that a grade stands for.
-internal spec fn beats(shared: Int, combined: Int, profile: Int, grade: Grade) -> Bool {
-  outranks(shared, combined, profile, match_of(0, grade))
+internal spec fn beats(shared: Int, combined: Int, profile: Int, grade: Int) -> Bool {
+  outranks(shared, combined, profile, unpacked(grade))
 }
 
-internal spec fn is_as_similar(shared: Int, combined: Int, grade: Grade) -> Bool {
-  shared * combined_of(grade) >= shared_of(grade) * combined
+internal spec fn is_as_similar(shared: Int, combined: Int, grade: Int) -> Bool {
+  shared * unpacked(grade).combined >= unpacked(grade).shared * combined
 }
 
 // One grade is below another exactly when its match is the better one, unless both have the same
@@ -74,6 +80,8 @@ fn shared_of(grade: Grade) -> u32 { u32((grade >> 8) & 255) }
 fn combined_of(grade: Grade) -> u32 { u32(grade & 255) }
 
 internal fn match_of(job: u32, grade: Grade) -> Match {
+  claim result == Match { ..unpacked(grade), job }
+
   Match { job, profile: profile_of(grade), shared: shared_of(grade), combined: combined_of(grade) }
 }
 

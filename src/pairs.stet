@@ -3,6 +3,7 @@
 
 import ./catalog { Catalog, Jobs, known_tags }
 import ./counting { count_within }
+import ./grade { largest_short_size, packed }
 import ./threshold { Threshold, max_count, reaches }
 
 // Jobs and profiles go by their numbers here.
@@ -12,6 +13,11 @@ internal spec fn Pairs.job_size(self, job: u32) -> Int { @jobs.sets.tags(job).si
 internal spec fn Pairs.known(self, job: u32) -> [u32] { known_tags(@catalog, @jobs, job) }
 internal spec fn Pairs.tags(self, profile: u32) -> [u32] { @catalog.profiles.tags(profile) }
 internal spec fn Pairs.family(self, tag: u32) -> u32 { @catalog.families.family(tag) }
+
+// The job is at a place on the shelf for a size.
+internal spec fn Pairs.is_at(self, job: u32, size: Int, place: Int) -> Bool {
+  @jobs.sets.numbers(size).get(place) == job
+}
 
 internal spec fn Pairs.shared(self, job: u32, profile: u32) -> Int {
   opaque
@@ -40,6 +46,18 @@ internal spec fn Pairs.reaches(self, job: u32, profile: u32, threshold: Threshol
 
 internal spec fn Pairs.qualifies(self, job: u32, profile: u32) -> Bool {
   @reaches(job, profile, @catalog.threshold)
+}
+
+// The pair qualifies, and both of its sets are short.
+internal spec fn Pairs.is_short_match(self, job: u32, profile: u32) -> Bool {
+  @qualifies(job, profile)
+    and @job_size(job) <= largest_short_size
+    and @tags(profile).size <= largest_short_size
+}
+
+internal spec fn Pairs.grade(self, job: u32, profile: u32) -> Int {
+  opaque
+  packed(@shared(job, profile), @combined(job, profile), profile)
 }
 
 // Whether a family's list has the profile.

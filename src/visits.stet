@@ -8,11 +8,19 @@
 // if it shares more of that family's tags than an unlisted profile can have, and otherwise the one
 // of the first tag that it shares. Either way the profile is listed there, and the job visits it.
 
+part proofs/visits
+
 import parallel
-import ./catalog { Catalog, Job, Jobs, Sizes }
-import ./grade { Grade, could_share_enough, largest_short_size, threshold_of }
-import ./grouping { grouped }
-import ./sets { Span }
+import ./catalog { Catalog, Job, Jobs, Sizes, could_qualify }
+import ./counting { flattened, has_same_items, is_chain }
+import ./grade {
+  Grade, could_share_enough, is_as_similar, is_grade, largest_short_size, packing_keeps_order,
+  threshold_of,
+}
+import ./grouping { grouped, grouping_keeps }
+import ./pairs { Pairs, qualifying_pairs_are_at_home, qualifying_pairs_collide, sharing_elsewhere }
+import ./sets { Span, are_in_order, covers }
+import ./threshold { Count, qualifies }
 
 // The jobs are read in about this many batches, if each has enough tags for a thread.
 const batch_count = 64
@@ -46,18 +54,31 @@ internal data Batch { span: Span, mains: List<Main?> }
 
 // A job is left to be matched pairwise if its lists have no more than `few_candidates` on average.
 internal fn batches_of(catalog: Catalog, jobs: Jobs, few_candidates: Int) -> List<Batch> {
-  spans = jobs.sets.spans(max(least_batch_tags, jobs.sets.total_size() / batch_count))
-  each_batch(spans, jobs, span => {
-    shelf = jobs.sets.shelf(span.size)
-    var job = Job()
-    mains = List<Main?>.filled_by(span.end - span.start, n => {
-      if span.size > largest_short_size { return none }
-      job.load(jobs, shelf, u32(span.start + n), catalog)
-      if has_more_candidates(catalog, job, few_candidates) { main_of(catalog, job) } else { none }
-    })
+  claim are_batches(result, Pairs { catalog, jobs })
 
-    Batch { span, mains }
-  })
+  spans = jobs.sets.spans(max(least_batch_tags, jobs.sets.total_size() / batch_count))
+  batches = each_batch(spans, jobs, span => batch_of(catalog, jobs, span, few_candidates))
+  prove batches.map(batch => batch.span) == spans
+  batches
+}
+
+fn batch_of(catalog: Catalog, jobs: Jobs, span: Span, few_candidates: Int) -> Batch {
+  spec pairs = Pairs { catalog, jobs }
+
+  claim result.span == span and if span.is_in(jobs.sets) { result.is_right(pairs) }
+
+  shelf = jobs.sets.shelf(span.size)
+  var job = Job(), mains = List<Main?>.filled(span.end - span.start, none)
+  if span.size > largest_short_size { return Batch { span, mains } }
+
+  for n in 0..mains.size {
+    invariant if span.is_in(jobs.sets) { Batch { span, mains }.is_right(pairs) }
+
+    job.load(jobs, shelf, u32(span.start + n), catalog)
+    if has_more_candidates(catalog, job, few_candidates) { mains[n] = main_of(catalog, job) }
+  }
+
+  Batch { span, mains }
 }
 
 fn has_more_candidates(catalog: Catalog, job: Job, per_tag: Int) -> Bool {
@@ -72,11 +93,19 @@ fn has_more_candidates(catalog: Catalog, job: Job, per_tag: Int) -> Bool {
 }
 
 fn main_of(catalog: Catalog, job: Job) -> Main? {
-  family_of = catalog.families.of_tag[..]
+  claim if result is some(main) {
+    main.most_elsewhere
+      == job.known.size
+        - catalog.families.count_in(job.known, main.family)
+        + Int(not catalog.lists.is_complete(main.family))
+  }
+
   var main: u32? = none, most = 0
   for tag in reverse job.known[..job.prefix_size(catalog.threshold)] {
-    family = family_of[tag]
-    count = job.known.count(other => family_of[other] == family)
+    invariant if main is some(family) { most == catalog.families.count_in(job.known, family) }
+
+    family = catalog.families.of_tag[tag]
+    count = catalog.families.count_of(job.known, family)
     if count > most { (main, most) = (family, count) }
     if 2 * most >= job.known.size { break }
   }
@@ -87,13 +116,33 @@ fn main_of(catalog: Catalog, job: Job) -> Main? {
 
 // Returns the first round's visits, in order.
 internal fn main_visits(catalog: Catalog, jobs: Jobs, batches: [Batch]) -> List<Visit> {
-  in_order(catalog, each_batch(batches, jobs, batch => {
-    size = batch.span.size
-    numbers = jobs.sets.shelf(size).numbers
-    var visits = List<Visit>()
-    visits.reserve_exact(batch.mains.size)
-    for n, main in batch.mains {
-      family = main?.family else continue
+  spec round = Round.first(Pairs { catalog, jobs })
+
+  proved require are_batches(batches, round.pairs)
+  claim round.is_planned(result, batches)
+
+  lists = each_batch(batches, jobs, batch => main_visits_of(catalog, jobs, batch))
+  spec all = flattened(lists)
+  proof joining_plans(round, lists, batches)
+  visits = in_order(catalog, lists)
+  proof ordering_keeps_the_plan(round, all, visits, batches)
+  visits
+}
+
+fn main_visits_of(catalog: Catalog, jobs: Jobs, batch: Batch) -> List<Visit> {
+  spec round = Round.first(Pairs { catalog, jobs })
+
+  claim if batch.is_right(round.pairs) { round.plans(result, batch, batch.mains.size) }
+
+  size = batch.span.size
+  numbers = jobs.sets.shelf(size).numbers
+  var visits = List<Visit>()
+  visits.reserve_exact(batch.mains.size)
+  for n, main in batch.mains {
+    invariant if batch.is_right(round.pairs) { round.plans(visits, batch, n) }
+
+    spec before = visits
+    if main?.family is some(family) {
       visits.push(Visit {
         job: numbers[batch.span.start + n],
         place: u32(batch.span.start + n),
@@ -104,8 +153,10 @@ internal fn main_visits(catalog: Catalog, jobs: Jobs, batches: [Batch]) -> List<
       })
     }
 
-    visits
-  }))
+    proof if batch.is_right(round.pairs) { planning_one_more(round, before, visits, batch, n) }
+  }
+
+  visits
 }
 
 // Returns the second round's visits, in order, leaving out any that couldn't beat the job's cutoff.
@@ -115,25 +166,58 @@ internal fn other_visits(
   batches: [Batch],
   cutoffs: [Grade],
 ) -> List<Visit> {
-  in_order(catalog, each_batch(batches, jobs, batch => {
-    shelf = jobs.sets.shelf(batch.span.size)
-    var visits = List<Visit>(), job = Job()
-    for n, main in batch.mains {
-      if n + lookahead < batch.mains.size {
-        cutoffs.prefetch(shelf.numbers[batch.span.start + n + lookahead])
-      }
+  spec round = Round.second(Pairs { catalog, jobs }, cutoffs)
 
-      Main { family, most_elsewhere } = main else continue
-      place = u32(batch.span.start + n)
-      number = shelf.numbers[place]
-      if not could_share_enough(cutoffs[number], u8(shelf.size), most_elsewhere) { continue }
+  proved require are_batches(batches, round.pairs)
+  claim round.is_planned(result, batches)
 
-      job.load(jobs, shelf, place, catalog)
-      add_other_visits(catalog, job, number, place, family, cutoffs[number], edit visits)
+  lists = each_batch(batches, jobs, batch => other_visits_of(catalog, jobs, batch, cutoffs))
+  spec all = flattened(lists)
+  proof joining_plans(round, lists, batches)
+  visits = in_order(catalog, lists)
+  proof ordering_keeps_the_plan(round, all, visits, batches)
+  visits
+}
+
+fn other_visits_of(catalog: Catalog, jobs: Jobs, batch: Batch, cutoffs: [Grade]) -> List<Visit> {
+  spec round = Round.second(Pairs { catalog, jobs }, cutoffs)
+
+  claim if batch.is_right(round.pairs) { round.plans(result, batch, batch.mains.size) }
+
+  shelf = jobs.sets.shelf(batch.span.size)
+  var visits = List<Visit>(), job = Job()
+  for n, main in batch.mains {
+    invariant if batch.is_right(round.pairs) { round.plans(visits, batch, n) }
+
+    if n + lookahead < batch.mains.size {
+      cutoffs.prefetch(shelf.numbers[batch.span.start + n + lookahead])
     }
 
-    visits
-  }))
+    spec before = visits
+    if main is some(Main { family, most_elsewhere }) {
+      place = u32(batch.span.start + n)
+      number = shelf.numbers[place]
+      if could_share_enough(cutoffs[number], u8(shelf.size), most_elsewhere) {
+        job.load(jobs, shelf, place, catalog)
+        add_other_visits(
+          catalog,
+          job,
+          number,
+          place,
+          family,
+          cutoffs[number],
+          edit visits,
+          proof_only(round),
+        )
+      } else {
+        proof if batch.is_right(round.pairs) { nothing_is_wanted_from(round, number, family, 0) }
+      }
+    }
+
+    proof if batch.is_right(round.pairs) { planning_one_more(round, before, visits, batch, n) }
+  }
+
+  visits
 }
 
 fn add_other_visits(
@@ -144,17 +228,41 @@ fn add_other_visits(
   main_family: u32,
   cutoff: Grade,
   edit visits: List<Visit>,
+  round: ProofOnly<Round>,
 ) {
+  spec start = old visits.size
+  spec is_loaded = job.size <= largest_short_size
+    and round.pairs.is_at(number, job.size, place)
+    and job.known == round.pairs.known(number)
+
+  proved require identical(round.pairs.catalog, catalog) and not round.is_first
+  proved require round.cutoffs.get(number) == cutoff
+
+  claim (old visits).is_prefix_of(visits)
+  claim if is_loaded { round.plans_job(visits[start..], number, main_family) }
+
   family_of = catalog.families.of_tag[..]
-  threshold = threshold_of(cutoff)
-  least_shared = threshold.smallest_partner(job.size)
+  least_shared = threshold_of(cutoff).smallest_partner(job.size)
   most_unlisted = catalog.lists.most_unlisted(main_family)
-  var main_tags_left = job.known.count(tag => family_of[tag] == main_family)
+  var main_tags_left = catalog.families.count_of(job.known, main_family)
   for position, tag in job.known {
+    invariant (old visits).is_prefix_of(visits)
+    invariant main_tags_left == catalog.families.count_in(job.known[position..], main_family)
+    invariant if is_loaded {
+      round.plans_up_to(visits[start..], number, main_family, position)
+    }
+
     // A pair whose first shared tag is this one has few of the main family's, or it belongs there.
     most_shared = job.known.size - position - max(0, main_tags_left - most_unlisted)
-    if most_shared < least_shared { return }
+    if most_shared < least_shared {
+      proof if is_loaded {
+        stopping_loses_nothing(round, visits[start..], number, main_family, position)
+      }
 
+      return
+    }
+
+    spec before = visits[start..]
     family = family_of[tag]
     if family == main_family {
       main_tags_left -= 1
@@ -168,6 +276,14 @@ fn add_other_visits(
         most_shared: u8(most_shared),
       })
     }
+
+    proof if is_loaded {
+      planning_a_tag(round, before, visits[start..], number, main_family, position)
+    }
+  }
+
+  proof if is_loaded {
+    stopping_loses_nothing(round, visits[start..], number, main_family, job.known.size)
   }
 }
 
@@ -183,21 +299,45 @@ fn each_batch<T, U>(batches: [T], jobs: Jobs, work: pure fn(T) -> U) -> List<U> 
 // Puts the visits to each list together, still in order of the job's size. Their candidates are
 // counted after that, when each list is only read once, and any with none are dropped.
 fn in_order(catalog: Catalog, take batches: List<List<Visit>>) -> List<Visit> {
-  var visits = grouped(batches, catalog.families.count, visit => visit.family)
-  visits.parallel_chunks(counted_together, (_, edit chunk) => {
-    var last_question = (u32(0), u8(0), u8(0)), count: u32 = 0
-    for edit visit in chunk {
-      (family, size, most_shared) = (visit.family, visit.job_size, visit.most_shared)
-      if (family, size, most_shared) != last_question {
-        count =
-          u32(catalog.candidates(family, catalog.threshold, size, most_shared, short_sizes).count())
-        last_question = (family, size, most_shared)
-      }
+  claim is_ordering_of(result, flattened(old batches), catalog)
 
-      visit.candidate_count = count
+  var visits = grouped(batches, catalog.families.count, visit => visit.family)
+  spec (all, sorted) = (flattened(batches), visits)
+  proof grouping_keeps(sorted, all, visit => visit.family, (a, b) => may_precede(a, b))
+  visits.parallel_chunks(counted_together, (start, edit chunk) => {
+    invariant every at, visit in visits {
+      visit.is_like(sorted[at]) and (at >= start or visit.is_counted(catalog))
     }
+
+    count_candidates(catalog, edit chunk)
   })
 
+  spec counted = visits
   visits.retain(visit => visit.candidate_count > 0)
+  proof dropping_keeps_the_order(all, sorted, counted, catalog)
   visits
+}
+
+fn count_candidates(catalog: Catalog, edit visits: [Visit]) {
+  claim every at, visit in visits {
+    visit.is_like((old visits)[at]) and visit.is_counted(catalog)
+  }
+
+  var last_question = (u32(0), u8(0), u8(0)), count: u32 = 0
+  for at, edit visit in visits {
+    invariant count > 0
+      or not has_candidates(catalog, last_question.0, last_question.1, last_question.2)
+    invariant every n, other in visits {
+      other.is_like((old visits)[n]) and (n >= at or other.is_counted(catalog))
+    }
+
+    (family, size, most_shared) = (visit.family, visit.job_size, visit.most_shared)
+    if (family, size, most_shared) != last_question {
+      count =
+        u32(catalog.candidates(family, catalog.threshold, size, most_shared, short_sizes).count())
+      last_question = (family, size, most_shared)
+    }
+
+    visit.candidate_count = count
+  }
 }

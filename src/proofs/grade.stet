@@ -20,13 +20,13 @@ internal proof fn packing_keeps_order(shared: Int, combined: Int, profile: Int, 
 
   claim if beats(shared, combined, profile, grade) { packed(shared, combined, profile) < grade }
   claim if packed(shared, combined, profile) <= grade { is_as_similar(shared, combined, grade) }
-  claim if packed(shared, combined, profile) < grade and profile != profile_of(grade) {
+  claim if packed(shared, combined, profile) < grade and profile != unpacked(grade).profile {
     beats(shared, combined, profile, grade)
   }
 
-  unshared = combined_of(grade) - shared_of(grade)
-  fractions_stay_apart(combined - shared, combined, unshared, combined_of(grade))
-  fractions_stay_apart(unshared, combined_of(grade), combined - shared, combined)
+  other = unpacked(grade)
+  fractions_stay_apart(combined - shared, combined, other.combined - other.shared, other.combined)
+  fractions_stay_apart(other.combined - other.shared, other.combined, combined - shared, combined)
 }
 
 // Every pair that qualifies with fewer than `end` combined tags is as similar as the cutoff.
