@@ -3,6 +3,8 @@
 // One list's work is a grid, of its visits against its profiles. A crowded list's grid is cut into
 // *tiles*, both ways if need be, so even one job can use every core. Cheap lists share a block.
 
+part proofs/tiles
+
 import ./visits { Visit }
 
 // Each tile of a list puts its profiles in stripes again, so a list is only cut if it's more than
@@ -34,31 +36,30 @@ fn cost_of(visit: Visit) -> Int {
 internal fn cut_into_blocks(visits: [Visit], least_block_cost: Int) -> List<Block> {
   require least_block_cost > 0
 
+  // Each visit meets each of its list's profiles in exactly one tile.
+  claim cover(result, visits, visits.size)
+
   grids = grids_of(visits)
   total = grids.sum(grid => grid.visit_cost + grid.fill_cost)
   tile_cost = max(least_block_cost, total / largest_share)
 
-  var blocks = List<Block>(), block = Block {}
-  for grid in grids {
-    part_count = grid.fill_cost.ceil_div(tile_cost)
-    each_band(visits, grid, tile_cost * part_count, (start, end, visit_cost) => {
-      for part in 0..part_count {
-        block.tiles.push(Tile { start, end, part, part_count })
-        block.cost += (visit_cost + grid.fill_cost) / part_count
-        if block.cost >= max(least_block_cost, tile_cost / blocks_per_tile) {
-          blocks.push(replace(edit block, Block {}))
-        }
-      }
-    })
+  var cutter = Cutter { tile_cost, block_cost: max(least_block_cost, tile_cost / blocks_per_tile) }
+  for at, grid in grids {
+    invariant cutter.covers(visits, end_of(grids[..at]))
+
+    cutter.add_grid(visits, grid)
   }
 
-  if not block.tiles.is_empty() { blocks.push(block) }
-  blocks.sorted_by(one => -one.cost)
+  cutter.into_blocks(visits)
 }
 
 fn grids_of(visits: [Visit]) -> List<Grid> {
+  claim are_grids(result, visits, visits.size)
+
   var grids = List<Grid>()
   for at, visit in visits {
+    invariant are_grids(grids, visits, at)
+
     if at == 0 or visit.family != visits[at - 1].family {
       grids.push(Grid { start: at, end: at, visit_cost: 0, fill_cost: 0 })
     }
@@ -72,27 +73,88 @@ fn grids_of(visits: [Visit]) -> List<Grid> {
   grids
 }
 
-// Divides a grid's visits into bands of even cost, which is about `most_cost` at most. Calls `add`
-// with each band's start, end and cost.
-fn each_band(visits: [Visit], grid: Grid, most_cost: Int, add: fn(Int, Int, Int)) {
+// The full blocks so far, and the one that's being filled.
+type Cutter { tile_cost: Int, block_cost: Int, blocks: List<Block> = [], block: Block = Block {} }
+
+// Divides a grid's visits into bands of even cost, which is about a tile's for each part at most.
+fn Cutter.add_grid(edit self, visits: [Visit], grid: Grid) {
+  proved require is_to_one_list(visits, grid.start, grid.end) and @covers(visits, grid.start)
+  claim @covers(visits, grid.end)
+
+  part_count = grid.fill_cost.ceil_div(@tile_cost)
+  most_cost = @tile_cost * part_count
   if grid.visit_cost <= most_cost {
-    add(grid.start, grid.end, grid.visit_cost)
+    @add_band(visits, grid.start, grid.end, part_count, grid.visit_cost + grid.fill_cost)
     return
   }
 
   band_cost = grid.visit_cost.ceil_div(grid.visit_cost.ceil_div(most_cost))
   var start = grid.start, cost = 0
   for at in grid.start..grid.end {
+    invariant grid.start <= start <= at
+      and @covers(visits, start)
+      and (at < grid.end or start == at)
+
     cost += cost_of(visits[at])
     if cost >= band_cost or at + 1 == grid.end {
-      add(start, at + 1, cost)
+      @add_band(visits, start, at + 1, part_count, cost + grid.fill_cost)
       (start, cost) = (at + 1, 0)
     }
   }
 }
 
+// Adds a tile for each part of the list's profiles.
+fn Cutter.add_band(edit self, visits: [Visit], start: Int, end: Int, part_count: Int, cost: Int) {
+  require part_count > 0
+  proved require is_to_one_list(visits, start, end) and @covers(visits, start)
+
+  claim @covers(visits, end)
+
+  for part in 0..part_count {
+    invariant @has_tiles_of(visits)
+    invariant every cell: Cell {
+      @times_covered(cell)
+        == (old self).times_covered(cell)
+          + Int(start <= cell.visit < end and cell.spot.is_before(part, part_count))
+    }
+
+    @add_tile(Tile { start, end, part, part_count }, cost / part_count, visits)
+  }
+}
+
+inline fn Cutter.add_tile(edit self, tile: Tile, cost: Int, visits: [Visit]) {
+  claim every cell: Cell {
+    @times_covered(cell) == (old self).times_covered(cell) + Int(tile.has(cell))
+  }
+
+  claim @has_tiles_of(visits) or not ((old self).has_tiles_of(visits) and tile.is_of(visits))
+
+  @block.tiles.push(tile)
+  @block.cost += cost
+  if @block.cost >= @block_cost { @blocks.push(replace(edit @block, Block {})) }
+}
+
+fn Cutter.into_blocks(take self, visits: [Visit]) -> List<Block> {
+  proved require @covers(visits, visits.size)
+  claim cover(result, visits, visits.size)
+
+  if not @block.tiles.is_empty() { @blocks.push(@block) }
+  @blocks.sorted_by(block => -block.cost)
+}
+
 // Returns the tile's part of some profiles.
 internal fn Tile.part_of(self, profiles: [u32]) -> [u32] {
+  claim if 0 <= @part < @part_count {
+    result
+      == profiles[
+        part_start(profiles.size, @part, @part_count)..part_start(
+          profiles.size,
+          @part + 1,
+          @part_count,
+        )
+      ]
+  }
+
   if @part_count == 1 { return profiles }
   profiles[profiles.size * @part / @part_count..profiles.size * (@part + 1) / @part_count]
 }
