@@ -153,12 +153,9 @@ internal fn Job.load(edit self, jobs: Jobs, shelf: Shelf, place: u32, catalog: C
 
   @size = shelf.size
   @known.clear()
-  spec var done = 0
-  shelf.each_tag(place, tag => {
-    invariant 0 <= done <= shelf.tags_at(place).size
-    invariant @known == jobs.translated(shelf.tags_at(place)[..done])
+  shelf.each_tag(place, (at, tag) => {
+    invariant @known == jobs.translated(shelf.tags_at(place)[..at])
 
-    spec done += 1
     if jobs.translation[tag] != unknown_tag { @known.push(jobs.translation[tag]) }
   })
 

@@ -187,13 +187,10 @@ inline fn Row.load(edit self, shelf: Shelf, place: u32, family_of: [u32], rank_o
   proved require @is_spare_from(shelf.size)
   claim @is_spare_from(shelf.size) and @is_of(shelf.tags_at(place), family_of, rank_of)
 
-  var filled = 0
-  shelf.each_tag(place, tag => {
-    invariant @is_spare_from(shelf.size) and 0 <= filled <= shelf.tags_at(place).size
-    invariant @is_of(shelf.tags_at(place)[..filled], family_of, rank_of)
+  shelf.each_tag(place, (at, tag) => {
+    invariant @is_spare_from(shelf.size) and @is_of(shelf.tags_at(place)[..at], family_of, rank_of)
 
-    (@families[filled], @ranks[filled]) = (family_of[tag], rank_of[tag])
-    filled += 1
+    (@families[at], @ranks[at]) = (family_of[tag], rank_of[tag])
   })
 }
 

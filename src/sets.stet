@@ -36,7 +36,8 @@ internal fn Shelf.count(self) -> Int { @numbers.size }
 // The tags of the set at a place.
 internal spec fn Shelf.tags_at(self, place: Int) -> [u32] { row(@tags.items(), @size, place) }
 
-internal inline fn Shelf.each_tag(self, place: u32, visit: fn(u32)) {
+// Visits each tag of a set, with the number of those before it.
+internal inline fn Shelf.each_tag(self, place: u32, visit: fn(Int, u32)) {
   @each_tag_in(place, 1, visit)
 }
 
@@ -45,18 +46,18 @@ internal inline fn Shelf.copy_tags(self, place: u32, edit tags: List<u32>) {
   claim tags == @tags_at(place)
 
   tags.clear()
-  @each_tag(place, tag => tags.push(tag))
+  @each_tag(place, (_, tag) => tags.push(tag))
 }
 
 // Visits the tags of `count` sets in a row.
-inline fn Shelf.each_tag_in(self, first_place: Int, count: Int, visit: fn(u32)) {
+inline fn Shelf.each_tag_in(self, first_place: Int, count: Int, visit: fn(Int, u32)) {
   (start, end) = (first_place * @size, (first_place + count) * @size)
   match @tags {
     :narrow(tags) => {
-      for tag in tags[start..end] { visit(tag) }
+      for at, tag in tags[start..end] { visit(at, tag) }
     }
     :wide(tags) => {
-      for tag in tags[start..end] { visit(tag) }
+      for at, tag in tags[start..end] { visit(at, tag) }
     }
   }
 }
@@ -364,7 +365,7 @@ fn Shelf.extend(edit self, more: Shelf, earlier_sets: Int, new_numbers: [u32]) {
 
   for number in more.numbers { @numbers.push(u32(earlier_sets + number)) }
   match edit @tags {
-    :narrow(all) => more.each_tag_in(0, more.count(), tag => all.push(u16(new_numbers[tag])))
-    :wide(all) => more.each_tag_in(0, more.count(), tag => all.push(new_numbers[tag]))
+    :narrow(all) => more.each_tag_in(0, more.count(), (_, tag) => all.push(u16(new_numbers[tag])))
+    :wide(all) => more.each_tag_in(0, more.count(), (_, tag) => all.push(new_numbers[tag]))
   }
 }

@@ -2,12 +2,8 @@ import random
 import ./sets { Sets }
 
 fn Lanes.list(self) -> List<Int> {
-  var lanes = List<Int>()
-  _ = @all(lane => {
-    lanes.push(lane)
-    true
-  })
-
+  var lanes = List<Int>(), queue = @queue()
+  while queue.pop() is some(lane) { lanes.push(lane) }
   lanes
 }
 
@@ -67,12 +63,7 @@ test "the counts are right in every lane of a full stripe, and up to the most th
   check_counts<2, 7>(2, row_lanes + 1, 127)
 }
 
-test "going through the lanes stops at the first that's refused" {
-  var seen = 0
-  expect not Lanes<1>.all_if(true).all(lane => {
-    seen += 1
-    lane < 70
-  })
-
-  expect seen == 71
+test "a queue gives every lane once, in order" {
+  expect Lanes<4>.all_if(true).list() == List.filled_by(4 * row_lanes, lane => lane)
+  expect Lanes<4>.all_if(false).list().is_empty()
 }

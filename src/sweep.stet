@@ -275,11 +275,10 @@ inline fn Sweep.take_matches<rows, digits>(edit self, at: u32, size: u8) {
   while shared >= hopeful.needed {
     grade = grade_of(shared, Int(visitor.size) + size - shared, 0)
     lanes = tally.at_least(shared).within(belonging)
-    is_all_taken = lanes.without(better).all(lane => {
-      visitor.picks.offer(grade + profile_part(@profiles[lane]), @limit)
-    })
+    if not offer_all<rows>(edit visitor.picks, lanes.without(better), grade, @profiles, @limit) {
+      break
+    }
 
-    if not is_all_taken { break }
     better = lanes
     shared -= 1
   }
@@ -288,6 +287,22 @@ inline fn Sweep.take_matches<rows, digits>(edit self, at: u32, size: u8) {
   last_profile = @profiles[@profiles.size - 1]
   needed = needed_to_beat(visitor.picks.cutoff, visitor.size + size, last_profile)
   hopeful.needed = if needed <= min(visitor.most_shared, size) { u8(needed) } else { 0 }
+}
+
+// Offers the lanes' profiles in order, until one is refused. Returns true if none was.
+inline fn offer_all<rows>(
+  edit picks: Picks,
+  lanes: Lanes<rows>,
+  grade: Grade,
+  profiles: [u32],
+  limit: Int,
+) -> Bool {
+  var queue = lanes.queue()
+  while queue.pop() is some(lane) {
+    if not picks.offer(grade + profile_part(profiles[lane]), limit) { return false }
+  }
+
+  true
 }
 
 // Returns the lanes whose pairs with a job belong to `family`'s list, by the rule in visits.stet.

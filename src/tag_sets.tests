@@ -2,7 +2,7 @@ fn TagSets.tags_of(self, number: Int) -> List<Tag> {
   var tags = List<u32>()
   for size in @sets.sizes() {
     place = @sets.shelf(size).numbers.find(u32(number)) else continue
-    @sets.shelf(size).each_tag(u32(place), tag => tags.push(tag))
+    @sets.shelf(size).each_tag(u32(place), (_, tag) => tags.push(tag))
   }
 
   tags.map(tag => @numbering.usage.key_at(tag))
