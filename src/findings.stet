@@ -1,50 +1,14 @@
 // Collects the grades of each job's best matches, from blocks of work that run in any order.
 
 import parallel
-import sorted/numbers
 import ./grade { Grade, match_of }
 import ./grouping { grouped }
 import ./matches { Match }
-
-// Up to this many of a job's best are kept in order, so that its cutoff is never out of date.
-const most_kept_in_order = 32
+import ./picks { Picks, keep_best }
 
 // The matches are written out in up to this many parts, if each has enough runs for a thread.
 const most_parts = 64
 const least_part_size = 1000
-
-// The best grades that one job has met in one place. Any others that it takes are below `cutoff`.
-internal type Picks { internal readonly cutoff: Grade, grades: List<Grade> = [] }
-
-internal fn Picks.new(cutoff: Grade) -> Picks { Picks { cutoff } }
-
-internal fn Picks.prefetch(self) { @grades.prefetch(0) }
-
-// Returns false if the grade doesn't beat the cutoff.
-internal inline fn Picks.offer(edit self, grade: Grade, limit: Int) -> Bool {
-  if grade >= @cutoff { return false }
-
-  if limit <= most_kept_in_order {
-    var carried = grade
-    for edit kept in @grades { (kept, carried) = (min(kept, carried), max(kept, carried)) }
-    if @grades.size < limit { @grades.push(carried) }
-    if @grades.size == limit { @cutoff = @grades[limit - 1] }
-  } else {
-    // Each sort waits for as many grades again, so that it's paid for.
-    @grades.push(grade)
-    if @grades.size - limit >= limit {
-      keep_best(edit @grades, limit)
-      @cutoff = @grades[limit - 1]
-    }
-  }
-
-  true
-}
-
-fn keep_best(edit grades: List<Grade>, limit: Int) {
-  numbers.sort_ints(edit grades)
-  grades.truncate(limit)
-}
 
 // Some of a job's grades, best first. There's a run or more for most jobs, so `position` packs the
 // number of their block and their start in its list.
@@ -60,11 +24,12 @@ internal type Haul { grades: List<Grade> = [], runs: List<Run> = [] }
 
 internal fn Haul.new() -> Haul { Haul {} }
 
-internal fn Haul.add(edit self, job: u32, edit picks: Picks, limit: Int) {
-  if picks.grades.is_empty() { return }
-  if limit > most_kept_in_order { keep_best(edit picks.grades, limit) }
-  @runs.push(Run { job, count: u32(picks.grades.size), position: @grades.size })
-  @grades.extend(picks.grades)
+internal fn Haul.add(edit self, job: u32, picks: Picks, limit: Int) {
+  position = @grades.size
+  picks.write(edit @grades, limit)
+  if @grades.size > position {
+    @runs.push(Run { job, count: u32(@grades.size - position), position })
+  }
 }
 
 // `grades` and `runs` each have a list for every block.
@@ -133,7 +98,7 @@ fn Findings.write(self, runs: [Run], edit out: [Match]) {
       grades.extend(@grades[run.block()][run.start()..run.start() + run.count])
     }
 
-    if of_job.size > 1 { keep_best(edit grades, @limit) }
+    if of_job.size > 1 { keep_best(edit grades, 0, @limit) }
     for n, grade in grades { out[at + n] = match_of(of_job[0].job, grade) }
     at += grades.size
   })

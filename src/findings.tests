@@ -1,5 +1,6 @@
 import random
 import ./grade { first_cutoff, grade_of }
+import ./picks { Picks }
 import ./threshold { Threshold }
 
 // Each job is offered `offer_count` profiles, which are dealt out to three blocks.
@@ -16,7 +17,7 @@ fn check_best(seed: Int, job_count: Int, offer_count: Int, limit: Int) {
       _ = picks[rng.below(3)].offer(grade_of(offer.shared, 4, offer.profile), limit)
     }
 
-    for block in 0..3 { hauls[block].add(u32(job), edit picks[block], limit) }
+    for block in 0..3 { hauls[block].add(u32(job), picks[block], limit) }
     qualifying = offers.filter(offer => offer.shared >= 2)
     expected.extend(qualifying.sorted_by(offer => 4 - offer.shared).first_items(limit))
   }
@@ -45,9 +46,9 @@ test "only a job with enough matches gets a lower cutoff" {
   cutoff = first_cutoff(Threshold(1, 4))
   var haul = Haul(), picks = Picks(cutoff)
   expect picks.offer(grade_of(1, 2, 5), 2)
-  haul.add(0, edit picks, 2)
+  haul.add(0, picks, 2)
   expect picks.offer(grade_of(2, 3, 9), 2)
-  haul.add(1, edit picks, 2)
+  haul.add(1, picks, 2)
 
   // Equal fractions tie, however they're written.
   expect not picks.offer(grade_of(2, 4, 6), 2)

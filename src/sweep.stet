@@ -2,8 +2,9 @@
 // visiting job go through each stripe while that's in the cache.
 
 import ./catalog { Catalog, Job, Jobs }
-import ./findings { Haul, Picks }
+import ./findings { Haul }
 import ./grade { Grade, grade_of, needed_to_beat, profile_part }
+import ./picks { Picks }
 import ./sets { Shelf }
 import ./stripe { Lanes, Stripe, Tally, columns_per_step, empty_column, row_lanes, unused_column }
 import ./tiles { Tile }
@@ -79,7 +80,7 @@ internal fn sweep_block(
     }
 
     sweep.search_list(catalog, tile, of_tile)
-    for edit visitor in sweep.visitors { haul.add(visitor.job, edit visitor.picks, limit) }
+    for visitor in sweep.visitors { haul.add(visitor.job, visitor.picks, limit) }
   }
 
   haul
