@@ -1,14 +1,20 @@
 // Collects the grades of each job's best matches, from blocks of work that run in any order.
 
+part proofs/findings
+
 import parallel
-import ./grade { Grade, match_of }
-import ./grouping { grouped }
+import ./counting { flattened, flattening_around, is_chain }
+import ./grade { Grade, match_of, unpacked }
+import ./grouping { grouped, grouping_keeps, is_grouping_of, with_key }
 import ./matches { Match }
-import ./picks { Picks, keep_best }
+import ./picks { Picks, best_of, count_up_to, is_rising, keep_best, rising_is_in_order }
 
 // The matches are written out in up to this many parts, if each has enough runs for a thread.
 const most_parts = 64
 const least_part_size = 1000
+
+// How many runs ahead to load.
+const lookahead = 8
 
 // Some of a job's grades, best first. There's a run or more for most jobs, so `position` packs the
 // number of their block and their start in its list.
@@ -22,94 +28,250 @@ fn Run.start(self) -> Int { @position & ((1 << start_bits) - 1) }
 // What one block of work has found.
 internal type Haul { grades: List<Grade> = [], runs: List<Run> = [] }
 
-internal fn Haul.new() -> Haul { Haul {} }
+// All the grades that it has for a job.
+internal spec fn Haul.of(self, job: u32) -> [Int] {
+  opaque
+  of_job(@runs, job).flat_map(run => slice(@grades, run.position, run.count))
+}
+
+internal fn Haul.new() -> Haul {
+  claim every job: u32 { result.of(job) == [] }
+  claim every limit: Int { result.is_sound(limit) }
+
+  Haul {}
+}
 
 internal fn Haul.add(edit self, job: u32, picks: Picks, limit: Int) {
+  spec earlier = (old self).of(job)
+
+  claim if (old self).is_sound(limit) and picks.is_sound(limit) {
+    @is_sound(limit)
+      and earlier.is_prefix_of(@of(job))
+      and picks.is_written(@of(job)[earlier.size..], limit)
+      and every other: u32 { other == job or @of(other) == (old self).of(other) }
+  }
+
   position = @grades.size
   picks.write(edit @grades, limit)
   if @grades.size > position {
     @runs.push(Run { job, count: u32(@grades.size - position), position })
   }
+
+  proof if (old self).is_sound(limit) and picks.is_sound(limit) {
+    adding_a_run(self, old self, job, limit)
+  }
 }
 
 // `grades` and `runs` each have a list for every block.
-internal type Findings { limit: Int, grades: List<List<Grade>> = [], runs: List<List<Run>> = [] }
+internal type Findings {
+  internal readonly limit: Int,
+  grades: List<List<Grade>> = [],
+  runs: List<List<Run>> = [],
+}
 
-internal fn Findings.new(limit: Int) -> Findings { Findings { limit } }
+// All the grades that have been found for a job.
+internal spec fn Findings.of(self, job: u32) -> [Int] {
+  opaque
+  grades_of(@grades, of_job(flattened(@runs), job))
+}
+
+internal fn Findings.new(limit: Int) -> Findings {
+  claim result.limit == limit and result.is_sound() and every job: u32 { result.of(job) == [] }
+
+  Findings { limit }
+}
 
 internal fn Findings.add(edit self, take hauls: List<Haul>) {
-  for edit haul in hauls {
-    for edit run in haul.runs { run.position += @grades.size << start_bits }
-    @grades.push(haul.grades.take())
-    @runs.push(haul.runs.take())
+  spec are_sound = (old self).is_sound() and every haul in old hauls { haul.is_sound(old @limit) }
+
+  claim @limit == old @limit
+  claim if are_sound {
+    @is_sound() and every job: u32 { @of(job) == (old self).of(job) + hauled(old hauls, job) }
   }
+
+  for at, haul in take hauls {
+    invariant @limit == old @limit
+    invariant if are_sound {
+      @is_sound() and every job: u32 {
+        @of(job) == (old self).of(job) + hauled((old hauls)[..at], job)
+      }
+    }
+
+    prove (old hauls)[..at + 1] == (old hauls)[..at] + [haul]
+    @add_haul(haul)
+  }
+}
+
+fn Findings.add_haul(edit self, take haul: Haul) {
+  require haul.grades.size < 1 << start_bits
+
+  spec are_sound = (old self).is_sound() and (old haul).is_sound(old @limit)
+
+  claim @limit == old @limit
+  claim if are_sound {
+    @is_sound() and every job: u32 { @of(job) == (old self).of(job) + (old haul).of(job) }
+  }
+
+  Haul { grades, runs: in_haul } = take haul
+  var runs = in_haul
+  for edit run in runs { run.position += @grades.size << start_bits }
+  @grades.push(grades)
+  @runs.push(runs)
+  proof if are_sound { adding_a_haul(self, old self, old haul) }
 }
 
 // Lowers the cutoff of each job that has enough matches in one run.
 internal fn Findings.lower_cutoffs(self, edit cutoffs: [Grade]) {
+  claim if @is_sound() { @has_lowered(old cutoffs, cutoffs) }
+
   for block, runs in @runs {
-    for run in runs {
+    invariant if @is_sound() { @has_lowered(old cutoffs, cutoffs) }
+
+    for n, run in runs {
+      invariant if @is_sound() { @has_lowered(old cutoffs, cutoffs) }
+
       if run.count == @limit {
-        cutoffs[run.job] = min(cutoffs[run.job], @grades[block][run.start() + run.count - 1])
+        last = @grades[block][run.start() + run.count - 1]
+        proof if @is_sound() { a_full_run_sets_a_cutoff(self, block, n) }
+        cutoffs[run.job] = min(cutoffs[run.job], last)
       }
     }
   }
 }
 
 // Returns each job's best matches, in order.
-internal fn Findings.into_matches(take self, job_count: Int) -> List<Match> {
+internal fn Findings.into_matches(take self, job_count: Size) -> List<Match> {
+  claim if (old self).is_sound() {
+    is_chain(result, (a, b) => a.job <= b.job) and every job: u32 {
+      with_key(result, job, found => found.job)
+        == matches_of(job, best_of((old self).of(job), old @limit))
+    }
+  }
+
   runs = grouped(@runs.take(), job_count, run => run.job)
-
-  // Each part has whole jobs.
-  part_count = (runs.size / least_part_size).clamp(1, most_parts)
-  run_bounds = List.filled_by(part_count + 1, part => {
-    first = runs.get(runs.size * part / part_count) else return runs.size
-    runs.partition_point(run => run.job < first.job)
-  })
-
-  counts = parallel.filled_by(part_count, part => {
-    var count = 0
-    each_job(runs[run_bounds[part]..run_bounds[part + 1]], of_job => {
-      count += min(@limit, of_job.sum(run => Int(run.count)))
-    })
-
-    count
+  run_bounds = cut_between_jobs(runs, (runs.size / least_part_size).clamp(1, most_parts))
+  counts = parallel.filled_by(run_bounds.size - 1, part => {
+    @count_matches(runs[run_bounds[part]..run_bounds[part + 1]])
   })
 
   var bounds: List<Int> = [0]
   for part, count in counts { bounds.push(bounds[part] + count) }
 
+  spec is_sound = (old self).is_sound()
+  proof if is_sound { grouping_the_runs(old self, runs) }
   var matches =
-    List.filled(bounds[part_count], Match { job: 0, profile: 0, shared: 0, combined: 0 })
+    List.filled(bounds[counts.size], Match { job: 0, profile: 0, shared: 0, combined: 0 })
   parallel.parts(edit matches, bounds, (part, edit out) => {
+    invariant if is_sound {
+      @has_written(matches[..bounds[part]], runs[..run_bounds[part]])
+    }
+
     @write(runs[run_bounds[part]..run_bounds[part + 1]], edit out)
+    proof if is_sound {
+      writing_more(self, out, runs, run_bounds[part], run_bounds[part + 1])
+    }
   })
 
+  proof unfold @has_written(matches, runs)
   matches
 }
 
-fn Findings.write(self, runs: [Run], edit out: [Match]) {
-  var grades = List<Grade>(), at = 0, ahead = 8
-  each_job(runs, of_job => {
-    grades.clear()
-    for run in of_job {
-      if runs.get(ahead) is some(later) { @grades[later.block()].prefetch(later.start()) }
-      ahead += 1
-      grades.extend(@grades[run.block()][run.start()..run.start() + run.count])
-    }
+// Returns the bounds of `count` parts of about the same size, which each have whole jobs.
+fn cut_between_jobs(runs: [Run], count: Int) -> List<Int> {
+  require count > 0
+  proved require is_chain(runs, (a, b) => a.job <= b.job)
 
-    if of_job.size > 1 { keep_best(edit grades, 0, @limit) }
-    for n, grade in grades { out[at + n] = match_of(of_job[0].job, grade) }
-    at += grades.size
+  claim result.size == count + 1 and result[0] == 0 and result[count] == runs.size
+  claim every bound in result { is_between_jobs(runs, bound) }
+
+  List.filled_by(count + 1, part => {
+    first = runs.get(runs.size * part / count) else return runs.size
+    runs.partition_point(run => run.job < first.job)
   })
 }
 
-inline fn each_job(runs: [Run], visit: fn([Run])) {
-  var start = 0
+fn Findings.count_matches(self, runs: [Run]) -> Int {
+  var count = 0, start = 0
   while start < runs.size {
-    var end = start + 1
-    while end < runs.size and runs[end].job == runs[start].job { end += 1 }
-    visit(runs[start..end])
+    end = end_of_job(runs, start)
+    count += min(@limit, runs[start..end].sum(run => Int(run.count)))
     start = end
   }
+
+  count
+}
+
+fn Findings.write(self, runs: [Run], edit out: [Match]) {
+  spec are_sound = @can_write(runs)
+
+  claim if are_sound { @has_written(out, runs) }
+
+  var grades = List<Grade>(), start = 0, at = 0
+  while start < runs.size {
+    invariant 0 <= start <= runs.size and 0 <= at <= out.size
+    invariant if are_sound {
+      is_between_jobs(runs, start) and @has_written(out[..at], runs[..start])
+    }
+
+    end = end_of_job(runs, start)
+    @gather(runs, start, end, edit grades)
+    spec before = out[..at]
+    write_matches(runs[start].job, grades, edit out[at..at + grades.size])
+    proof if are_sound {
+      added = matches_of(runs[start].job, grades)
+      writing_a_job(self, runs[start..end])
+      writing_more(self, added, runs, start, end)
+      prove out[..at + grades.size] == before + added
+    }
+
+    (start, at) = (end, at + grades.size)
+  }
+
+  if at != out.size { panic("the matches have been counted") }
+}
+
+// Replaces `grades` with the best of one job's, whose runs are from `start` up to `end`.
+inline fn Findings.gather(self, runs: [Run], start: Int, end: Int, edit grades: List<Grade>) {
+  require 0 <= start < end <= runs.size
+
+  claim if @can_write(runs) {
+    grades == best_of(grades_of(@grades, runs[start..end]), @limit)
+  }
+
+  grades.clear()
+  for at in start..end {
+    invariant grades == grades_of(@grades, runs[start..at])
+
+    if runs.get(at + lookahead) is some(soon) { @grades[soon.block()].prefetch(soon.start()) }
+    run = runs[at]
+    grades.extend(@grades[run.block()][run.start()..run.start() + run.count])
+    prove runs[start..at + 1] == runs[start..at] + [run]
+  }
+
+  // One run by itself is in order already.
+  if end - start > 1 {
+    keep_best(edit grades, 0, @limit)
+  } else {
+    proof if @can_write(runs) { rising_is_in_order(grades) }
+  }
+}
+
+inline fn write_matches(job: u32, grades: [Grade], edit out: [Match]) {
+  require out.size == grades.size
+
+  claim out == matches_of(job, grades)
+
+  for n, grade in grades { out[n] = match_of(job, grade) }
+}
+
+inline fn end_of_job(runs: [Run], start: Int) -> Int {
+  require 0 <= start < runs.size
+
+  claim start < result <= runs.size
+    and every at in start..result { runs[at].job == runs[start].job }
+  claim result == runs.size or runs[result].job != runs[start].job
+
+  var end = start + 1
+  while end < runs.size and runs[end].job == runs[start].job { end += 1 }
+  end
 }

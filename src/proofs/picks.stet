@@ -138,3 +138,11 @@ proof fn writing_the_best(picks: Picks, list: [Int], limit: Int) {
     }
   }
 }
+
+internal proof fn rising_is_in_order(grades: [Int]) {
+  require is_rising(grades)
+
+  claim in_order(grades) == grades
+
+  permutation_sorted(in_order(grades), grades, (a, b) => a < b)
+}

@@ -1,0 +1,254 @@
+// Why runs keep each job's grades, through being hauled, grouped and written out.
+
+part of findings
+
+spec fn slice(grades: [Int], start: Int, count: u32) -> [Int] {
+  if 0 <= start and start + count <= grades.size { grades[start..start + count] } else { [] }
+}
+
+spec fn of_job(runs: [Run], job: u32) -> [Run] { with_key(runs, job, run => run.job) }
+
+spec fn Run.grades(self, blocks: [List<Int>]) -> [Int] {
+  slice(blocks.get(@block()) else [], @start(), @count)
+}
+
+spec fn grades_of(blocks: [List<Int>], runs: [Run]) -> [Int] {
+  runs.flat_map(run => run.grades(blocks))
+}
+
+internal spec fn hauled(hauls: [Haul], job: u32) -> [Int] { hauls.flat_map(haul => haul.of(job)) }
+
+internal spec fn matches_of(job: u32, grades: [Int]) -> [Match] {
+  grades.map(grade => Match { ..unpacked(grade), job })
+}
+
+spec fn is_run(grades: [Int], count: Int, limit: Int) -> Bool {
+  0 < count <= limit and grades.size == count and is_rising(grades)
+}
+
+internal spec fn Haul.is_sound(self, limit: Int) -> Bool {
+  opaque
+  every run in @runs {
+    is_run(slice(@grades, run.position, run.count), run.count, limit)
+  }
+}
+
+internal spec fn Findings.is_sound(self) -> Bool {
+  opaque
+  @runs.size == @grades.size and every block, runs in @runs {
+    every run in runs {
+      run.block() == block and is_run(run.grades(@grades), run.count, @limit)
+    }
+  }
+}
+
+proof fn same_pieces<T: Exact>(items: [T], f: fn(T) -> [Int], g: fn(T) -> [Int]) {
+  require every item in items { f(item) == g(item) }
+
+  claim items.flat_map(f) == items.flat_map(g)
+}
+
+proof fn adding_a_run(haul: Haul, earlier: Haul, job: u32, limit: Int) {
+  spec added = haul.grades[earlier.grades.size..]
+
+  require earlier.is_sound(limit), earlier.grades.is_prefix_of(haul.grades)
+  require is_rising(added), added.size <= limit
+  require if added.size == 0 {
+    haul.runs == earlier.runs
+  } else {
+    haul.runs.last() is some(run)
+      and haul.runs == earlier.runs + [run]
+      and run.job == job
+      and run.count == added.size
+      and run.position == earlier.grades.size
+  }
+
+  claim haul.is_sound(limit)
+  claim every other: u32 {
+    haul.of(other) == earlier.of(other) + if other == job { added } else { [] }
+  } by {
+    same_pieces(
+      of_job(earlier.runs, other),
+      run => slice(earlier.grades, run.position, run.count),
+      run => slice(haul.grades, run.position, run.count),
+    )
+
+    unfold haul.of(other)
+    unfold earlier.of(other)
+  }
+
+  unfold earlier.is_sound(limit)
+  prove every run in earlier.runs {
+    slice(haul.grades, run.position, run.count) == slice(earlier.grades, run.position, run.count)
+  }
+}
+
+proof fn moving_runs(moved: [Run], runs: [Run], blocks: [List<Int>], grades: [Int], job: u32) {
+  require moved.size == runs.size
+  require every at, run in runs {
+    moved[at].job == run.job and moved[at].grades(blocks) == slice(grades, run.position, run.count)
+  }
+
+  claim grades_of(blocks, of_job(moved, job))
+    == of_job(runs, job).flat_map(run => slice(grades, run.position, run.count))
+  decreases runs.size
+
+  if runs.size > 0 {
+    last = runs.size - 1
+    moving_runs(moved[..last], runs[..last], blocks, grades, job)
+    prove moved == moved[..last] + [moved[last]] and runs == runs[..last] + [runs[last]]
+  }
+}
+
+proof fn adding_a_haul(findings: Findings, earlier: Findings, haul: Haul) {
+  spec block = earlier.grades.size
+
+  require earlier.is_sound(), haul.is_sound(earlier.limit), haul.grades.size < 1 << start_bits
+  require findings.limit == earlier.limit, findings.grades == earlier.grades + [haul.grades]
+  require findings.runs.last() is some(moved)
+    and findings.runs == earlier.runs + [moved]
+    and moved.size == haul.runs.size
+    and every at, run in haul.runs {
+      moved[at].job == run.job
+        and moved[at].count == run.count
+        and moved[at].position == run.position + (block << start_bits)
+    }
+
+  claim findings.is_sound()
+  claim every job: u32 { findings.of(job) == earlier.of(job) + haul.of(job) } by {
+    moved = findings.runs[block]
+    moving_runs(moved, haul.runs, findings.grades, haul.grades, job)
+    same_pieces(
+      of_job(flattened(earlier.runs), job),
+      run => run.grades(earlier.grades),
+      run => run.grades(findings.grades),
+    )
+    prove flattened(findings.runs) == flattened(earlier.runs) + moved
+    unfold findings.of(job)
+    unfold earlier.of(job)
+    unfold haul.of(job)
+  }
+
+  unfold earlier.is_sound()
+  unfold haul.is_sound(earlier.limit)
+  prove every at, run in findings.runs[block] {
+    run.block() == block and run.start() == haul.runs[at].position
+  }
+
+  prove every run in flattened(earlier.runs) {
+    run.grades(findings.grades) == run.grades(earlier.grades)
+  }
+}
+
+// Each cutoff is as it was, or else a grade that the job has, and has `limit` as good as.
+internal spec fn Findings.has_lowered(self, before: [Grade], cutoffs: [Grade]) -> Bool {
+  before.size == cutoffs.size and every job: u32 {
+    job >= cutoffs.size or cutoffs[job] == before[job] or @is_enough(job, cutoffs[job])
+  }
+}
+
+internal spec fn Findings.is_enough(self, job: u32, cutoff: Int) -> Bool {
+  @of(job).has(cutoff) and count_up_to(@of(job), cutoff) >= @limit
+}
+
+proof fn a_full_run_sets_a_cutoff(findings: Findings, block: Int, n: Int) {
+  spec run = findings.runs[block][n]
+
+  require findings.is_sound(), 0 <= block < findings.runs.size, 0 <= n < findings.runs[block].size
+  require run.count == findings.limit
+
+  claim findings.grades.get(block) is some(grades)
+    and grades.get(run.start() + run.count - 1) is some(last)
+    and findings.is_enough(run.job, last)
+
+  unfold findings.is_sound()
+  (runs, own) = (findings.runs[block], run.grades(findings.grades))
+  flattening_around(findings.runs, block)
+  before = flattened(findings.runs[..block]) + runs[..n]
+  after = runs[n + 1..] + flattened(findings.runs[block + 1..])
+  prove runs == runs[..n] + [run] + runs[n + 1..]
+  prove flattened(findings.runs) == before + [run] + after
+  prove of_job(flattened(findings.runs), run.job)
+    == of_job(before, run.job) + [run] + of_job(after, run.job)
+  prove findings.of(run.job)
+    == grades_of(findings.grades, of_job(before, run.job))
+      + own
+      + grades_of(findings.grades, of_job(after, run.job))
+  prove count_up_to(own, own[run.count - 1]) == run.count
+}
+
+spec fn is_between_jobs(runs: [Run], at: Int) -> Bool {
+  at == 0 or at == runs.size or (0 < at < runs.size and runs[at - 1].job < runs[at].job)
+}
+
+spec fn Findings.can_write(self, runs: [Run]) -> Bool {
+  is_chain(runs, (a, b) => a.job <= b.job)
+    and every run in runs { is_run(run.grades(@grades), run.count, @limit) }
+}
+
+// The matches are the best of each job's runs, in order.
+spec fn Findings.has_written(self, matches: [Match], runs: [Run]) -> Bool {
+  opaque
+  is_chain(matches, (a, b) => a.job <= b.job)
+    and (every found in matches {
+      any run in runs { run.job == found.job }
+    })
+    and every job: u32 {
+      with_key(matches, job, found => found.job)
+        == matches_of(job, best_of(grades_of(@grades, of_job(runs, job)), @limit))
+    }
+}
+
+proof fn grouping_the_runs(findings: Findings, runs: [Run]) {
+  require findings.is_sound(), is_grouping_of(runs, flattened(findings.runs), run => run.job)
+
+  claim findings.can_write(runs)
+  claim every job: u32 {
+    grades_of(findings.grades, of_job(runs, job)) == findings.of(job)
+  }
+
+  unfold findings.is_sound()
+  grouping_keeps(runs, flattened(findings.runs), run => run.job, (_, _) => true)
+}
+
+proof fn writing_a_job(findings: Findings, runs: [Run]) {
+  spec matches = matches_of(runs[0].job, best_of(grades_of(findings.grades, runs), findings.limit))
+
+  require runs.size > 0, every run in runs { run.job == runs[0].job }
+
+  claim findings.has_written(matches, runs)
+
+  prove every job: u32 {
+    if job == runs[0].job {
+      of_job(runs, job) == runs and with_key(matches, job, found => found.job) == matches
+    } else {
+      of_job(runs, job) == [] and with_key(matches, job, found => found.job) == []
+    }
+  }
+}
+
+proof fn writing_more(findings: Findings, added: [Match], runs: [Run], start: Int, end: Int) {
+  require 0 <= start <= end <= runs.size,
+    is_chain(runs, (a, b) => a.job <= b.job),
+    is_between_jobs(runs, start)
+  require findings.has_written(added, runs[start..end])
+
+  claim every matches: List<Match> {
+    if findings.has_written(matches, runs[..start]) {
+      findings.has_written(matches + added, runs[..end])
+    }
+  } by {
+    unfold findings.has_written(matches, runs[..start])
+    unfold findings.has_written(added, runs[start..end])
+    prove runs[..end] == runs[..start] + runs[start..end]
+    prove every a in runs[..start] {
+      every b in runs[start..end] { a.job < b.job }
+    }
+
+    prove every job: u32 {
+      of_job(runs[..start], job) == [] or of_job(runs[start..end], job) == []
+    }
+
+    prove is_chain(matches + added, (a, b) => a.job <= b.job)
+  }
+}
