@@ -2,11 +2,13 @@
 // visiting job go through each stripe while that's in the cache.
 
 import ./catalog { Catalog, Job, Jobs }
+import ./columns { Columns }
 import ./findings { Haul }
 import ./grade { Grade, grade_of, needed_to_beat, profile_part }
 import ./picks { Picks }
+import ./screen { Hopeful, screen }
 import ./sets { Shelf }
-import ./stripe { Lanes, Stripe, Tally, columns_per_step, empty_column, row_lanes, unused_column }
+import ./stripe { Lanes, Stripe, row_lanes }
 import ./tiles { Tile }
 import ./visits { Visit, short_sizes }
 
@@ -30,18 +32,10 @@ type Visitor {
   is_one_enough: Bool,
 }
 
-// A visitor that could find a match among profiles of the current size, and all that a stripe needs
-// to know of it unless some lane has `needed` tags. A `needed` of 0 marks it to be dropped.
-type Hopeful { first_column: Int, visitor: u32, tag_count: u8, needed: u8 }
-
-// Only the tags that a tile's jobs have get columns of their own.
 type Sweep {
   limit: Int,
   family: u32 = 0,
-  column_of: List<u32>,
-  tag_in_column: List<u32> = [],
-  family_in_column: List<u32> = [],
-  columns: List<u32> = [],
+  columns: Columns,
   visitors: List<Visitor> = [],
   // The visitors that could find a match among profiles of the current size, or a larger one.
   waiting: List<u32> = [],
@@ -61,7 +55,7 @@ internal fn sweep_block(
   cutoffs: [Grade],
   limit: Int,
 ) -> Haul {
-  var sweep = Sweep { limit, column_of: List.filled(catalog.tag_count(), unused_column) }
+  var sweep = Sweep { limit, columns: Columns(catalog.tag_count()) }
   var haul = Haul(), job = Job()
   for tile in tiles {
     of_tile = visits[tile.start..tile.end]
@@ -87,31 +81,14 @@ internal fn sweep_block(
 }
 
 fn Sweep.start_tile(edit self, family: u32) {
-  for tag in @tag_in_column { @column_of[tag] = unused_column }
   @family = family
-  @tag_in_column.clear()
-  @family_in_column.clear()
-  @family_in_column.grow_to(empty_column + 1, family)
   @columns.clear()
   @visitors.clear()
 }
 
 fn Sweep.admit(edit self, visit: Visit, job: Job, cutoff: Grade, catalog: Catalog) {
-  family_of = catalog.families.of_tag[..]
-  first_column = @columns.size
-  var main_tags = 0
-  for tag in job.known {
-    if @column_of[tag] == unused_column {
-      @column_of[tag] = u32(@family_in_column.size)
-      @tag_in_column.push(tag)
-      @family_in_column.push(family_of[tag])
-    }
-
-    @columns.push(@column_of[tag])
-    main_tags += Int(family_of[tag] == visit.main_family)
-  }
-
-  @columns.grow_to(@columns.size.round_up(columns_per_step), empty_column)
+  first_column = @columns.add(job.known, catalog.families)
+  main_tags = catalog.families.count_of(job.known, visit.main_family)
   most_unlisted = catalog.lists.most_unlisted(visit.main_family)
   is_main = visit.family == visit.main_family
   @visitors.push(Visitor {
@@ -190,12 +167,10 @@ fn Sweep.search_bucket(edit self, shelf: Shelf, places: [u32]) {
   }
 }
 
-// Most hopefuls find nothing in a stripe. So they're all screened first, in a loop with no branch
-// on the result, and the few that hit are counted again.
 simd fn Sweep.search_stripe<rows>(edit self, shelf: Shelf, places: [u32]) {
-  @stripe.fill<rows>(shelf, places, @column_of, @family_in_column.size)
+  @stripe.fill<rows>(shelf, places, @columns.of_tag, @columns.families.size)
   @hits.grow_to(@hopefuls.size, 0)
-  hit_count = screen<rows>(@stripe, @columns, @hopefuls, edit @hits)
+  hit_count = screen<rows>(@stripe, @columns.of_jobs, @hopefuls, edit @hits)
   if hit_count == 0 { return }
 
   @profiles.clear()
@@ -218,56 +193,17 @@ simd fn Sweep.search_stripe<rows>(edit self, shelf: Shelf, places: [u32]) {
   if has_losses { @hopefuls.retain(hopeful => hopeful.needed > 0) }
 }
 
-// Writes the positions of the hopefuls that have enough tags in some lane, and returns their
-// number.
-simd fn screen<rows>(
-  stripe: Stripe,
-  all_columns: [u32],
-  hopefuls: [Hopeful],
-  edit hits: [u32],
-) -> Int {
-  var count = 0
-  for at, hopeful in hopefuls {
-    (columns, needed) = (all_columns[hopeful.first_column..], Int(hopeful.needed))
-    is_miss = match hopeful.tag_count {
-      0..=4 => stripe.tally_first<rows, 4>(columns).at_least(needed).is_empty()
-      5..=6 => stripe.tally_first<rows, 6>(columns).at_least(needed).is_empty()
-      7..=8 => stripe.tally_first<rows, 8>(columns).at_least(needed).is_empty()
-      9..=10 => stripe.tally_first<rows, 10>(columns).at_least(needed).is_empty()
-      11..=12 => stripe.tally_first<rows, 12>(columns).at_least(needed).is_empty()
-      else => is_long_miss<rows>(stripe, hopeful.columns_in(all_columns), needed)
-    }
-
-    hits[count] = u32(at)
-    count += Int(not is_miss)
-  }
-
-  count
-}
-
-simd fn is_long_miss<rows>(stripe: Stripe, columns: [u32], needed: Int) -> Bool {
-  if columns.size < 32 {
-    stripe.tally<rows, 5>(columns).at_least(needed).is_empty()
-  } else {
-    stripe.tally<rows, 7>(columns).at_least(needed).is_empty()
-  }
-}
-
-inline fn Hopeful.columns_in(self, all_columns: [u32]) -> [u32] {
-  all_columns[@first_column..@first_column + Int(@tag_count).round_up(columns_per_step)]
-}
-
 // Offers a hopeful its matches in the stripe, and works out what it needs from later ones. That's 0
 // if it can't use any more profiles of this size.
 inline fn Sweep.take_matches<rows, digits>(edit self, at: u32, size: u8) {
   edit hopeful = @hopefuls[at]
   edit visitor = @visitors[hopeful.visitor]
-  columns = hopeful.columns_in(@columns)
+  columns = hopeful.columns_in(@columns.of_jobs)
   tally = @stripe.tally<rows, digits>(columns)
   belonging = if hopeful.needed >= visitor.surely_belongs {
     Lanes<rows>.all_if(true)
   } else {
-    lanes_belonging<rows>(@stripe, columns, @family_in_column, @family, visitor)
+    lanes_belonging<rows>(@stripe, columns, @columns.families, @family, visitor)
   }
 
   // The best are offered first, so once one is refused, the rest would be too.
