@@ -8,7 +8,7 @@ import ./threshold { Threshold, max_count, reaches }
 // A set is *short* if it has at most this many tags, so that two of them have at most 254 together.
 internal const largest_short_size = 127
 
-const most_combined = 2 * largest_short_size
+internal const most_combined = 2 * largest_short_size
 
 // From the top, that's 16 bits for the part of the combined tags that isn't shared, 31 for the
 // profile, and 8 each for the shared and combined tags. Different fractions with denominators below

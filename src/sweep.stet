@@ -4,7 +4,8 @@
 import ./catalog { Catalog, Job, Jobs }
 import ./columns { Columns }
 import ./findings { Haul }
-import ./grade { Grade, grade_of, needed_to_beat, profile_part }
+import ./grade { Grade, needed_to_beat }
+import ./offers { offer_best }
 import ./picks { Picks }
 import ./screen { Hopeful, screen }
 import ./sets { Shelf }
@@ -206,40 +207,20 @@ inline fn Sweep.take_matches<rows, digits>(edit self, at: u32, size: u8) {
     lanes_belonging<rows>(@stripe, columns, @columns.families, @family, visitor)
   }
 
-  // The best are offered first, so once one is refused, the rest would be too.
-  var shared = Int(hopeful.needed), better = Lanes<rows>.all_if(false)
-  while not tally.at_least(shared + 1).within(belonging).is_empty() { shared += 1 }
-  while shared >= hopeful.needed {
-    grade = grade_of(shared, Int(visitor.size) + size - shared, 0)
-    lanes = tally.at_least(shared).within(belonging)
-    if not offer_all<rows>(edit visitor.picks, lanes.without(better), grade, @profiles, @limit) {
-      break
-    }
-
-    better = lanes
-    shared -= 1
-  }
+  offer_best<rows, digits>(
+    edit visitor.picks,
+    tally,
+    belonging,
+    hopeful.needed,
+    visitor.size + size,
+    @profiles,
+    @limit,
+  )
 
   // Later stripes have later profiles, which lose ties.
   last_profile = @profiles[@profiles.size - 1]
   needed = needed_to_beat(visitor.picks.cutoff, visitor.size + size, last_profile)
   hopeful.needed = if needed <= min(visitor.most_shared, size) { u8(needed) } else { 0 }
-}
-
-// Offers the lanes' profiles in order, until one is refused. Returns true if none was.
-inline fn offer_all<rows>(
-  edit picks: Picks,
-  lanes: Lanes<rows>,
-  grade: Grade,
-  profiles: [u32],
-  limit: Int,
-) -> Bool {
-  var queue = lanes.queue()
-  while queue.pop() is some(lane) {
-    if not picks.offer(grade + profile_part(profiles[lane]), limit) { return false }
-  }
-
-  true
 }
 
 // Returns the lanes whose pairs with a job belong to `family`'s list, by the rule in visits.stet.

@@ -47,3 +47,15 @@ proof fn higher_cutoff_lets_in_more(a: Grade, b: Grade, threshold: Threshold, en
   packing_keeps_order(shared_of(a), combined_of(a), profile_of(a), b)
   packing_keeps_order(shared_of(b), combined_of(b), profile_of(b), a)
 }
+
+internal proof fn unpacking(shared: Int, combined: Int, profile: Int) {
+  spec grade = packed(shared, combined, profile)
+
+  require 0 < shared <= combined <= most_combined, 0 <= profile <= max_count
+
+  claim is_grade(grade) and 0 < grade <= Int.max_value()
+  claim unpacked(grade).shared == shared and unpacked(grade).combined == combined
+  claim unpacked(grade).profile == profile
+
+  prove grade_of(shared, combined, u32(profile)) == grade
+}
