@@ -83,3 +83,17 @@ internal spec fn is_chain<T: Exact>(items: [T], before: fn(T, T) -> Bool) -> Boo
     every i in 0..j { before(items[i], items[j]) }
   }
 }
+
+// Two lists that pass their tests at the same positions have the same count. `a` may go on.
+internal proof fn counting_in_step(
+  a: [u32],
+  in_a: fn(u32) -> Bool,
+  b: [u32],
+  in_b: fn(u32) -> Bool,
+) {
+  require b.size <= a.size, every at, item in a { in_a(item) == (at < b.size and in_b(b[at])) }
+
+  claim a.count(in_a) == b.count(in_b)
+
+  prove every n in 0..=a.size { a[..n].count(in_a) == b[..min(n, b.size)].count(in_b) }
+}

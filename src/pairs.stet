@@ -3,7 +3,10 @@
 
 import ./catalog { Catalog, Jobs, known_tags }
 import ./counting { count_within }
-import ./grade { largest_short_size, packed }
+import ./grade {
+  beats, is_grade, largest_short_size, packed, packing_keeps_order, unpacked, unpacking,
+}
+import ./matches { Match }
 import ./threshold { Threshold, max_count, reaches }
 
 // Jobs and profiles go by their numbers here.
@@ -188,4 +191,58 @@ internal proof fn sharing_elsewhere(
   prove both <= pairs.shared_in(job, profile, main)
   prove left.count(tag => tags.has(tag)) + pairs.catalog.families.count_in(left, main)
     <= left.size + both
+}
+
+// The number is the grade of one of the job's short matches.
+internal spec fn Pairs.is_grade_of(self, job: u32, grade: Int) -> Bool {
+  @is_short_match(job, unpacked(grade).profile) and grade == @grade(job, unpacked(grade).profile)
+}
+
+// A job's cutoff reaches the threshold, and is either one of its grades or no profile's.
+internal spec fn Pairs.is_cutoff(self, job: u32, cutoff: Int) -> Bool {
+  opaque
+
+  claim if result { is_grade(cutoff) }
+
+  Match { profile, shared, combined, .. } = unpacked(cutoff)
+  is_grade(cutoff)
+    and reaches(@catalog.threshold, shared, combined)
+    and (profile == max_count or cutoff == @grade(job, profile))
+}
+
+internal proof fn grading(pairs: Pairs, job: u32, profile: u32) {
+  spec grade = pairs.grade(job, profile)
+
+  require pairs.shared(job, profile) > 0
+  require pairs.job_size(job) <= largest_short_size, pairs.tags(profile).size <= largest_short_size
+
+  claim is_grade(grade) and 0 < grade <= Int.max_value() and profile < max_count
+  claim unpacked(grade).shared == pairs.shared(job, profile)
+  claim unpacked(grade).combined == pairs.combined(job, profile)
+    and unpacked(grade).profile == profile
+  claim if pairs.qualifies(job, profile) {
+    pairs.is_cutoff(job, grade) and pairs.is_grade_of(job, grade)
+  }
+
+  unfold pairs.grade(job, profile)
+  unfold pairs.reaches(job, profile, pairs.catalog.threshold)
+  unpacking(pairs.shared(job, profile), pairs.combined(job, profile), profile)
+}
+
+// A short pair whose grade is below a cutoff qualifies, and is the better match.
+internal proof fn being_below(pairs: Pairs, job: u32, profile: u32, cutoff: Int) {
+  spec (shared, combined) = (pairs.shared(job, profile), pairs.combined(job, profile))
+
+  require shared > 0,
+    pairs.job_size(job) <= largest_short_size,
+    pairs.tags(profile).size <= largest_short_size
+  require pairs.is_cutoff(job, cutoff), pairs.grade(job, profile) < cutoff
+
+  claim pairs.qualifies(job, profile) and beats(shared, combined, profile, cutoff)
+
+  grading(pairs, job, profile)
+  unfold pairs.is_cutoff(job, cutoff)
+  unfold pairs.grade(job, profile)
+  packing_keeps_order(shared, combined, profile, cutoff)
+  prove reaches(pairs.catalog.threshold, shared, combined)
 }

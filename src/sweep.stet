@@ -4,34 +4,19 @@
 import ./catalog { Catalog, Job, Jobs }
 import ./columns { Columns }
 import ./findings { Haul }
-import ./grade { Grade, needed_to_beat }
-import ./offers { offer_best }
-import ./picks { Picks }
+import ./grade { Grade }
+import ./pairs { Pairs }
 import ./screen { Hopeful, screen }
 import ./sets { Shelf }
-import ./stripe { Lanes, Stripe, row_lanes }
+import ./stripe { Stripe, row_lanes }
 import ./tiles { Tile }
+import ./visitor { Stage, Visitor }
 import ./visits { Visit, short_sizes }
 
 const most_rows = 4
 
 // How many jobs ahead to load.
 const lookahead = 8
-
-// A job during a visit. Its tags' columns are in `Sweep.columns`, from rarest to commonest.
-type Visitor {
-  job: u32,
-  picks: Picks,
-  first_column: Int,
-  main_family: u32,
-  tag_count: u8,
-  size: u8,
-  most_shared: u8,
-  // A pair with this many shared tags is sure to belong to this list.
-  surely_belongs: u8,
-  // Whether one shared tag of the main family makes a pair belong there, or it takes two.
-  is_one_enough: Bool,
-}
 
 type Sweep {
   limit: Int,
@@ -46,6 +31,7 @@ type Sweep {
   hits: List<u32> = [],
   // The number of the profile in each lane.
   profiles: List<u32> = [],
+  stage: ProofOnly<Stage>,
 }
 
 internal fn sweep_block(
@@ -56,7 +42,12 @@ internal fn sweep_block(
   cutoffs: [Grade],
   limit: Int,
 ) -> Haul {
-  var sweep = Sweep { limit, columns: Columns(catalog.tag_count()) }
+  var sweep = Sweep {
+    limit,
+    columns: Columns(catalog.tag_count()),
+    stage: proof_only(Stage { pairs: Pairs { catalog, jobs }, met: [], ahead: [] }),
+  }
+
   var haul = Haul(), job = Job()
   for tile in tiles {
     of_tile = visits[tile.start..tile.end]
@@ -89,24 +80,7 @@ fn Sweep.start_tile(edit self, family: u32) {
 
 fn Sweep.admit(edit self, visit: Visit, job: Job, cutoff: Grade, catalog: Catalog) {
   first_column = @columns.add(job.known, catalog.families)
-  main_tags = catalog.families.count_of(job.known, visit.main_family)
-  most_unlisted = catalog.lists.most_unlisted(visit.main_family)
-  is_main = visit.family == visit.main_family
-  @visitors.push(Visitor {
-    job: visit.job,
-    picks: Picks(cutoff),
-    first_column,
-    main_family: visit.main_family,
-    tag_count: u8(job.known.size),
-    size: visit.job_size,
-    most_shared: min(visit.most_shared, u8(job.known.size)),
-    surely_belongs: if is_main {
-      u8(job.known.size - main_tags + most_unlisted + 1)
-    } else {
-      u8.max_value()
-    },
-    is_one_enough: most_unlisted == 0,
-  })
+  @visitors.push(Visitor(visit, job, cutoff, first_column, catalog))
 }
 
 // The visits are in order of the job's size, so each starts to wait no later than the next.
@@ -139,13 +113,8 @@ fn Sweep.gather_hopefuls(edit self, profile_size: u8) {
   for at in 0..@waiting.size {
     number = @waiting[at]
     visitor = @visitors[number]
-    needed = needed_to_beat(visitor.picks.cutoff, visitor.size + profile_size, 0)
-    @hopefuls[hopeful_count] = Hopeful {
-      first_column: visitor.first_column,
-      visitor: number,
-      tag_count: visitor.tag_count,
-      needed: u8(needed),
-    }
+    needed = visitor.needed(profile_size, 0)
+    @hopefuls[hopeful_count] = visitor.hopeful(number, u8(needed))
 
     // Larger profiles only need more tags.
     @waiting[waiting_count] = number
@@ -194,59 +163,9 @@ simd fn Sweep.search_stripe<rows>(edit self, shelf: Shelf, places: [u32]) {
   if has_losses { @hopefuls.retain(hopeful => hopeful.needed > 0) }
 }
 
-// Offers a hopeful its matches in the stripe, and works out what it needs from later ones. That's 0
-// if it can't use any more profiles of this size.
 inline fn Sweep.take_matches<rows, digits>(edit self, at: u32, size: u8) {
   edit hopeful = @hopefuls[at]
-  edit visitor = @visitors[hopeful.visitor]
-  columns = hopeful.columns_in(@columns.of_jobs)
-  tally = @stripe.tally<rows, digits>(columns)
-  belonging = if hopeful.needed >= visitor.surely_belongs {
-    Lanes<rows>.all_if(true)
-  } else {
-    lanes_belonging<rows>(@stripe, columns, @columns.families, @family, visitor)
-  }
-
-  offer_best<rows, digits>(
-    edit visitor.picks,
-    tally,
-    belonging,
-    hopeful.needed,
-    visitor.size + size,
-    @profiles,
-    @limit,
+  hopeful.needed = @visitors[hopeful.visitor].take_matches<rows, digits>(
+    hopeful, @stripe, @columns, @family, @profiles, size, @limit, @stage,
   )
-
-  // Later stripes have later profiles, which lose ties.
-  last_profile = @profiles[@profiles.size - 1]
-  needed = needed_to_beat(visitor.picks.cutoff, visitor.size + size, last_profile)
-  hopeful.needed = if needed <= min(visitor.most_shared, size) { u8(needed) } else { 0 }
-}
-
-// Returns the lanes whose pairs with a job belong to `family`'s list, by the rule in visits.stet.
-inline fn lanes_belonging<rows>(
-  stripe: Stripe,
-  columns: [u32],
-  family_in_column: [u32],
-  family: u32,
-  visitor: Visitor,
-) -> Lanes<rows> {
-  no_lanes = Lanes<rows>.all_if(false)
-  var any_tag = no_lanes, first_is_here = no_lanes, one_main = no_lanes, two_main = no_lanes
-  for column in columns {
-    lanes = stripe.lanes_in<rows>(column)
-    here = lanes.within(Lanes<rows>.all_if(family_in_column[column] == family))
-    main = lanes.within(Lanes<rows>.all_if(family_in_column[column] == visitor.main_family))
-    first_is_here = first_is_here.union(here.without(any_tag))
-    any_tag = any_tag.union(lanes)
-    two_main = two_main.union(main.within(one_main))
-    one_main = one_main.union(main)
-  }
-
-  in_main = if visitor.is_one_enough { one_main } else { two_main }
-  if family == visitor.main_family {
-    first_is_here.union(in_main)
-  } else {
-    first_is_here.without(in_main)
-  }
 }
