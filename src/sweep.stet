@@ -1,16 +1,19 @@
 // Carries out the visits of one block. It takes a list's profiles a stripe at a time, and has every
 // visiting job go through each stripe while that's in the cache.
 
+part proofs/sweep
+
 import ./catalog { Catalog, Job, Jobs }
 import ./columns { Columns }
+import ./counting { is_ascending, is_chain }
 import ./findings { Haul }
 import ./grade { Grade }
 import ./pairs { Pairs }
-import ./screen { Hopeful, screen }
+import ./screen { Hopeful, are_hits, screen }
 import ./sets { Shelf }
 import ./stripe { Stripe, row_lanes }
 import ./tiles { Tile }
-import ./visitor { Stage, Visitor }
+import ./visitor { Scan, Stage, Visitor, lanes_show_pairs, looking_ahead, needing, passing }
 import ./visits { Visit, short_sizes }
 
 const most_rows = 4
@@ -31,6 +34,7 @@ type Sweep {
   hits: List<u32> = [],
   // The number of the profile in each lane.
   profiles: List<u32> = [],
+  // How far the visitors have got.
   stage: ProofOnly<Stage>,
 }
 
@@ -100,72 +104,210 @@ fn Sweep.search_list(edit self, catalog: Catalog, tile: Tile, visits: [Visit]) {
     }
 
     if @waiting.is_empty() and next == visits.size { return }
-    @gather_hopefuls(size)
-    if not @hopefuls.is_empty() {
-      @search_bucket(catalog.profiles.shelf(size), tile.part_of(candidates.places_in(bucket)))
-    }
+    shelf = catalog.profiles.shelf(size)
+    places = tile.part_of(candidates.places_in(bucket))
+    @gather_hopefuls(size, proof_only(numbers_at(shelf.numbers, places)))
+    @search_bucket(shelf, places)
   }
 }
 
-fn Sweep.gather_hopefuls(edit self, profile_size: u8) {
+// Finds the waiting visitors that could use profiles of this size, which are the ones `ahead`.
+fn Sweep.gather_hopefuls(edit self, profile_size: u8, ahead: ProofOnly<List<u32>>) {
+  spec scan = (old self).scan()
+  spec next = Stage { ..old @stage, ahead }
+  spec is_ready = (old self).is_between_buckets()
+    and next.is_of(profile_size)
+    and only_waiting_could_take(scan, old @visitors, old @waiting, profile_size)
+
+  claim identical(@stage, next)
+  claim if is_ready {
+    @is_in_bucket() and drops_the_finished(scan, @visitors, old @waiting, @waiting, profile_size)
+  }
+
   @hopefuls.grow_to(@waiting.size, Hopeful { first_column: 0, visitor: 0, tag_count: 0, needed: 0 })
   var hopeful_count = 0, waiting_count = 0
   for at in 0..@waiting.size {
+    invariant 0 <= hopeful_count <= at
+      and 0 <= waiting_count <= at
+      and @waiting[at..] == (old @waiting)[at..]
+    invariant if is_ready {
+      are_gathered(scan, @visitors, @hopefuls[..hopeful_count], next, (old @waiting)[..at])
+        and drops_the_finished(
+          scan,
+          @visitors,
+          (old @waiting)[..at],
+          @waiting[..waiting_count],
+          profile_size,
+        )
+    }
+
     number = @waiting[at]
     visitor = @visitors[number]
     needed = visitor.needed(profile_size, 0)
+    spec (hopefuls, waiting) = (@hopefuls[..hopeful_count], @waiting[..waiting_count])
     @hopefuls[hopeful_count] = visitor.hopeful(number, u8(needed))
 
     // Larger profiles only need more tags.
     @waiting[waiting_count] = number
     waiting_count += Int(needed <= visitor.most_shared)
     hopeful_count += Int(needed <= min(visitor.most_shared, profile_size))
+    proof if is_ready {
+      needing(scan, visitor, old @stage, 0, needed, profile_size, 0)
+      looking_ahead(
+        scan,
+        visitor,
+        old @stage,
+        next,
+        if hopeful_count > hopefuls.size { needed } else { 0 },
+      )
+      prove (old @waiting)[..at + 1] == (old @waiting)[..at] + [number]
+      gathering_one(
+        scan,
+        @visitors,
+        hopefuls,
+        @hopefuls[..hopeful_count],
+        next,
+        (old @waiting)[..at],
+        number,
+      )
+      keeping_one(
+        scan,
+        @visitors,
+        (old @waiting)[..at],
+        waiting,
+        @waiting[..waiting_count],
+        number,
+        profile_size,
+      )
+    }
   }
 
   @hopefuls.truncate(hopeful_count)
   @waiting.truncate(waiting_count)
+  proof if is_ready {
+    gathering_all(scan, @visitors, @hopefuls, @stage, next, old @waiting, profile_size)
+  }
+
+  @stage = proof_only(next)
 }
 
+// Takes the hopefuls through the profiles at some places, a stripe at a time.
 fn Sweep.search_bucket(edit self, shelf: Shelf, places: [u32]) {
-  for in_stripe in places.chunks(most_rows * row_lanes) {
-    if @hopefuls.is_empty() { return }
+  spec is_ready = (old self).can_search(shelf, places) and places.size == (old @stage).ahead.size
+
+  claim if is_ready { @has_passed(old self, places.size) }
+
+  var start = 0
+  while start < places.size and not @hopefuls.is_empty() {
+    invariant 0 <= start <= places.size and if is_ready { @has_passed(old self, start) }
+
+    in_stripe = places[start..].first_items(most_rows * row_lanes)
+    spec before = self
+    proof if is_ready {
+      searching_on(self, old self, shelf, places, start, in_stripe.size)
+    }
+
     match in_stripe.size.ceil_div(row_lanes) {
       1 => @search_stripe<1>(shelf, in_stripe)
       2 => @search_stripe<2>(shelf, in_stripe)
       else => @search_stripe<most_rows>(shelf, in_stripe)
     }
+
+    proof if is_ready { passing_twice(self, before, old self, start, in_stripe.size) }
+    start += in_stripe.size
+  }
+
+  spec before = self
+  @stage = proof_only(@stage.after(places.size - start))
+  proof if is_ready {
+    skipping(before.scan(), @visitors, @hopefuls, before.stage, places.size - start)
+    passing_twice(self, before, old self, start, places.size - start)
   }
 }
 
 simd fn Sweep.search_stripe<rows>(edit self, shelf: Shelf, places: [u32]) {
+  spec is_ready = (old self).can_search(shelf, places)
+
+  claim if is_ready { @has_passed(old self, places.size) }
+
   @stripe.fill<rows>(shelf, places, @columns.of_tag, @columns.families.size)
   @hits.grow_to(@hopefuls.size, 0)
   hit_count = screen<rows>(@stripe, @columns.of_jobs, @hopefuls, edit @hits)
-  if hit_count == 0 { return }
+  spec profiles = numbers_at(shelf.numbers, places)
+  proof if is_ready {
+    prove @scan().shows<rows>(@stripe, profiles)
+    missing<rows>(@scan(), @visitors, @hopefuls, @stage, @stripe, profiles, @hits[..hit_count])
+  }
 
-  @profiles.clear()
-  for place in places { @profiles.push(shelf.numbers[place]) }
+  if hit_count > 0 {
+    @profiles.clear()
+    for at, place in places {
+      invariant @profiles == profiles[..at]
+
+      @profiles.push(shelf.numbers[place])
+    }
+
+    @take_hits<rows>(hit_count, u8(shelf.size))
+  }
+
+  @stage = proof_only(@stage.after(places.size))
+}
+
+inline fn Sweep.take_hits<rows>(edit self, hit_count: Int, size: u8) {
+  require 0 <= hit_count <= @hits.size
+
+  spec scan = (old self).scan()
+  spec later = (old @stage).after(old @profiles.size)
+  spec is_ready = (old self).is_taking<rows>((old @hits)[..hit_count], size)
+    and every hopeful in old @hopefuls { hopeful.needed > 0 }
+
+  claim if is_ready {
+    are_at(scan, @visitors, @hopefuls, later) and are_like(@visitors, old @visitors)
+  }
 
   var has_losses = false
   for n in 0..hit_count {
+    invariant if is_ready {
+      @is_taking<rows>(@hits[n..hit_count], size)
+        and are_like(@visitors, old @visitors)
+        and (has_losses or every hopeful in @hopefuls { hopeful.needed > 0 })
+    }
+
     if n + 4 < hit_count { @visitors.prefetch(@hopefuls[@hits[n + 4]].visitor) }
     if n + 2 < hit_count { @visitors[@hopefuls[@hits[n + 2]].visitor].picks.prefetch() }
     at = @hits[n]
-    if @hopefuls[at].tag_count < 16 {
-      @take_matches<rows, 4>(at, u8(shelf.size))
-    } else {
-      @take_matches<rows, 7>(at, u8(shelf.size))
+    spec (visitors, hopefuls) = (@visitors, @hopefuls)
+    proof if is_ready {
+      the_next_hit_is_ready(scan, visitors, hopefuls, @stage, later, @hits[n..hit_count])
     }
 
-    has_losses |= @hopefuls[at].needed == 0
+    edit hopeful = @hopefuls[at]
+    edit visitor = @visitors[hopeful.visitor]
+    hopeful.needed = if hopeful.tag_count < 16 {
+      visitor.take_matches<rows, 4>(
+        hopeful, @stripe, @columns, @family, @profiles, size, @limit, @stage,
+      )
+    } else {
+      visitor.take_matches<rows, 7>(
+        hopeful, @stripe, @columns, @family, @profiles, size, @limit, @stage,
+      )
+    }
+
+    has_losses |= hopeful.needed == 0
+    proof if is_ready {
+      taking_a_hit(
+        scan,
+        @visitors,
+        visitors,
+        @hopefuls,
+        hopefuls,
+        @stage,
+        later,
+        @hits[n..hit_count],
+      )
+    }
   }
 
+  proof if is_ready { dropping_losses(scan, @visitors, @hopefuls, @stage, later) }
   if has_losses { @hopefuls.retain(hopeful => hopeful.needed > 0) }
-}
-
-inline fn Sweep.take_matches<rows, digits>(edit self, at: u32, size: u8) {
-  edit hopeful = @hopefuls[at]
-  hopeful.needed = @visitors[hopeful.visitor].take_matches<rows, digits>(
-    hopeful, @stripe, @columns, @family, @profiles, size, @limit, @stage,
-  )
 }

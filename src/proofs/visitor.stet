@@ -119,6 +119,11 @@ internal spec fn Scan.has_met(self, visitor: Visitor, met: [u32]) -> Bool {
 // And any profile ahead that it would take shares `needed` tags. If that's 0, there's none.
 internal spec fn Scan.is_at(self, visitor: Visitor, stage: Stage, needed: Int) -> Bool {
   opaque
+
+  claim if result {
+    visitor.size == @pairs.job_size(visitor.job) and visitor.tag_count <= largest_short_size
+  }
+
   @describes(visitor) and @has_met(visitor, stage.met) and every profile in stage.ahead {
     not @would_take(visitor, profile) or 0 < needed <= @pairs.shared(visitor.job, profile)
   }
@@ -463,4 +468,34 @@ proof fn taking_offers(
   prove every profile in later.ahead {
     profile > profiles[profiles.size - 1] and pairs.tags(profile).size == size
   }
+}
+
+// A visitor needn't look at profiles that share too few tags with it.
+internal proof fn passing(scan: Scan, visitor: Visitor, stage: Stage, needed: Int, count: Int) {
+  require scan.is_at(visitor, stage, needed), 0 <= count <= stage.ahead.size
+  require needed == 0
+    or every profile in stage.ahead[..count] { scan.pairs.shared(visitor.job, profile) < needed }
+
+  claim scan.is_at(visitor, stage.after(count), needed)
+
+  unfold scan.is_at(visitor, stage, needed)
+  prove every profile in stage.ahead[..count] { not scan.would_take(visitor, profile) }
+  prove scan.has_met(visitor, stage.met + stage.ahead[..count])
+}
+
+internal proof fn looking_ahead(
+  scan: Scan,
+  visitor: Visitor,
+  stage: Stage,
+  next: Stage,
+  needed: Int,
+) {
+  require scan.is_at(visitor, stage, 0), next.met == stage.met
+  require every profile in next.ahead {
+    not scan.would_take(visitor, profile) or 0 < needed <= scan.pairs.shared(visitor.job, profile)
+  }
+
+  claim scan.is_at(visitor, next, needed)
+
+  unfold scan.is_at(visitor, stage, 0)
 }
