@@ -1,18 +1,21 @@
 // Carries out the visits of one block. It takes a list's profiles a stripe at a time, and has every
 // visiting job go through each stripe while that's in the cache.
 
-part proofs/sweep
+part proofs/buckets, proofs/sweep
 
 import ./catalog { Catalog, Job, Jobs }
 import ./columns { Columns }
 import ./counting { is_ascending, is_chain }
+import ./entries { buckets_have_profiles, buckets_share_none, numbers_at, profiles_in }
 import ./findings { Haul }
-import ./grade { Grade }
+import ./grade { Grade, largest_short_size, unpacked }
+import ./lists { Bucket }
 import ./pairs { Pairs }
 import ./screen { Hopeful, are_hits, screen }
 import ./sets { Shelf }
 import ./stripe { Stripe, row_lanes }
-import ./tiles { Tile }
+import ./threshold { qualifies, reaches }
+import ./tiles { Tile, part_start }
 import ./visitor { Scan, Stage, Visitor, lanes_show_pairs, looking_ahead, needing, passing }
 import ./visits { Visit, short_sizes }
 
@@ -89,26 +92,94 @@ fn Sweep.admit(edit self, visit: Visit, job: Job, cutoff: Grade, catalog: Catalo
 
 // The visits are in order of the job's size, so each starts to wait no later than the next.
 fn Sweep.search_list(edit self, catalog: Catalog, tile: Tile, visits: [Visit]) {
+  spec scan = (old self).scan()
+  spec is_ready = (old self).can_start(visits)
+    and identical(scan.pairs.catalog, catalog)
+    and 0 <= tile.part < tile.part_count
+
+  claim if is_ready {
+    are_like(@visitors, old @visitors)
+      and every visitor in @visitors { is_done(scan, visitor, tile) }
+  }
+
   smallest = catalog.threshold.smallest_partner(visits[0].job_size)
   candidates = catalog.lists.candidates(@family, smallest, short_sizes.largest)
+  proof if is_ready {
+    other_sizes_are_no_use(scan, @visitors, @stage, visits[0].job_size, smallest)
+  }
 
-  var next = 0
+  // The visitors before `next` have started to wait.
+  var next = 0, n = 0
+  spec var last_size = 0
   @waiting.clear()
-  for n, bucket in candidates.buckets {
-    if candidates.buckets.get(n + 2) is some(soon) { candidates.places_in(soon).prefetch(0) }
-    size = u8(bucket.set_size)
-    largest_job = catalog.threshold.largest_partner(size, size)
-    while next < visits.size and visits[next].job_size <= largest_job {
-      @waiting.push(u32(next))
-      next += 1
+  while n < candidates.buckets.size and (next < visits.size or not @waiting.is_empty()) {
+    invariant 0 <= n <= candidates.buckets.size and 0 <= next <= visits.size
+    invariant if is_ready {
+      identical(@scan(), scan)
+        and are_like(@visitors, old @visitors)
+        and @is_between_buckets()
+        and @stage.met == met_in(scan.pairs, tile, candidates.buckets[..n])
+        and are_waiting(scan, @visitors, @waiting, next, last_size)
+        and every later in candidates.buckets[n..] { later.set_size >= last_size }
     }
 
-    if @waiting.is_empty() and next == visits.size { return }
+    if candidates.buckets.get(n + 2) is some(soon) { candidates.places_in(soon).prefetch(0) }
+    bucket = candidates.buckets[n]
+    size = u8(bucket.set_size)
+    spec (waiting, started) = (@waiting, next)
+    next = start_waiting(edit @waiting, visits, next, catalog.threshold.largest_partner(size, size))
+
     shelf = catalog.profiles.shelf(size)
     places = tile.part_of(candidates.places_in(bucket))
-    @gather_hopefuls(size, proof_only(numbers_at(shelf.numbers, places)))
+    spec (ahead, visitors, all_waiting) = (part_of(scan.pairs, tile, bucket), @visitors, @waiting)
+    proof if is_ready {
+      the_next_bucket_is_new(scan.pairs, tile, candidates.buckets, n)
+      prove ahead == numbers_at(shelf.numbers, places)
+      waiting_more(scan, @visitors, @stage, waiting, started, last_size, @waiting, next, size)
+    }
+
+    @gather_hopefuls(size, proof_only(ahead))
     @search_bucket(shelf, places)
+    proof if is_ready {
+      leaving_a_bucket(scan, @visitors, @hopefuls, @stage)
+      waiting_on(scan, @visitors, visitors, all_waiting, @waiting, next, size)
+    }
+
+    spec last_size = size
+    n += 1
   }
+
+  prove if is_ready {
+    every visitor in @visitors { is_done(scan, visitor, tile) }
+  } by {
+    finishing(
+      scan, @visitors, @stage, tile, candidates.buckets, n, smallest, @waiting, next, last_size,
+    )
+  }
+}
+
+// Adds the visits from `first` on whose jobs are small enough, and returns where they end.
+inline fn start_waiting(
+  edit waiting: List<u32>,
+  visits: [Visit],
+  first: Int,
+  largest_job: Int,
+) -> Int {
+  require 0 <= first <= visits.size
+
+  claim first <= result <= visits.size
+    and (result == visits.size or visits[result].job_size > largest_job)
+  claim has_more(waiting, old waiting, first, result)
+
+  var next = first
+  while next < visits.size and visits[next].job_size <= largest_job {
+    invariant first <= next <= visits.size and has_more(waiting, old waiting, first, next)
+
+    waiting.push(u32(next))
+    next += 1
+  }
+
+  next
 }
 
 // Finds the waiting visitors that could use profiles of this size, which are the ones `ahead`.

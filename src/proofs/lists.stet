@@ -321,3 +321,26 @@ proof fn lists_are_an_index(
     }
   }
 }
+
+// Each entry is a real place, is in just one segment, and has a number of its own.
+internal proof fn buckets_are_apart(
+  lists: Lists,
+  profiles: Sets,
+  scheme: Scheme,
+  a: Bucket,
+  b: Bucket,
+) {
+  require lists.is_index_of(profiles, scheme), lists.is_bucket(a), lists.is_bucket(b)
+
+  claim every place in lists.places(a) { place < profiles.numbers(a.set_size).size }
+  claim every left in lists.places(a) {
+    every right in lists.places(b) {
+      is_same = a.set_size == b.set_size and left == right
+      is_same == (lists.first_number(a) + left == lists.first_number(b) + right)
+        and (a.segment == b.segment or not is_same)
+    }
+  }
+
+  unfold lists.is_index_of(profiles, scheme)
+  unfold lists.is_sound()
+}

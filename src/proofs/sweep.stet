@@ -1,374 +1,242 @@
-// Why all of a tile's visitors keep pace, though most of them skip most of its stripes.
+// Why going through a list's buckets gives each visitor the best that the tile has for it.
 
 part of sweep
 
-spec fn Sweep.scan(self) -> Scan {
-  Scan { pairs: @stage.pairs, columns: @columns, family: @family, limit: @limit }
+// The tile's part of a bucket's profiles.
+internal spec fn part_of(pairs: Pairs, tile: Tile, bucket: Bucket) -> [u32] {
+  (all, count) = (profiles_in(pairs, bucket), tile.part_count)
+  if not (0 <= tile.part < count) { return [] }
+  (start, end) =
+    (part_start(all.size, tile.part, count), part_start(all.size, tile.part + 1, count))
+  if start <= end { all[start..end] } else { [] }
 }
 
-spec fn numbers_at(numbers: [u32], places: [u32]) -> [u32] {
-  places.map(place => numbers.get(place) else 0)
+internal spec fn is_in_tile(pairs: Pairs, tile: Tile, family: u32, profile: u32) -> Bool {
+  any bucket in pairs.catalog.lists.buckets_of(family) { part_of(pairs, tile, bucket).has(profile) }
 }
 
-spec fn are_like(visitors: [Visitor], earlier: [Visitor]) -> Bool {
-  visitors.size == earlier.size and every n, visitor in visitors { visitor.is_like(earlier[n]) }
-}
-
-spec fn is_among(number: Int, hopefuls: [Hopeful]) -> Bool {
-  any hopeful in hopefuls { hopeful.visitor == number }
-}
-
-// Each hopeful stands for a different visitor.
-spec fn are_of(hopefuls: [Hopeful], visitors: [Visitor]) -> Bool {
-  is_chain(hopefuls, (a, b) => a.visitor < b.visitor) and every hopeful in hopefuls {
-    hopeful.visitor < visitors.size and visitors[hopeful.visitor].is_hoping_as(hopeful)
-  }
-}
-
-spec fn are_hopeful(scan: Scan, visitors: [Visitor], hopefuls: [Hopeful], stage: Stage) -> Bool {
-  are_of(hopefuls, visitors) and every hopeful in hopefuls {
-    hopeful.needed > 0 and scan.is_at(visitors[hopeful.visitor], stage, hopeful.needed)
-  }
-}
-
-// All the visitors are at this stage, and only the hopefuls would take anything that's ahead.
-spec fn are_at(scan: Scan, visitors: [Visitor], hopefuls: [Hopeful], stage: Stage) -> Bool {
-  are_hopeful(scan, visitors, hopefuls, stage)
-    and every n, visitor in visitors { is_among(n, hopefuls) or scan.is_at(visitor, stage, 0) }
-}
-
-spec fn Sweep.is_in_bucket(self) -> Bool { are_at(@scan(), @visitors, @hopefuls, @stage) }
-
-spec fn Sweep.is_between_buckets(self) -> Bool {
-  every visitor in @visitors { @scan().is_at(visitor, @stage, 0) }
-}
-
-// The profiles at these places are the next ones ahead.
-spec fn Sweep.can_search(self, shelf: Shelf, places: [u32]) -> Bool {
-  @is_in_bucket()
-    and @stage.is_of(shelf.size)
-    and shelf.is_in(@stage.pairs.catalog.profiles)
-    and (every place in places { place < shelf.numbers.size })
-    and numbers_at(shelf.numbers, places).is_prefix_of(@stage.ahead)
-}
-
-spec fn Sweep.has_passed(self, earlier: Sweep, count: Int) -> Bool {
-  identical(@stage, earlier.stage.after(count))
-    and identical(@scan(), earlier.scan())
-    and @is_in_bucket()
-    and are_like(@visitors, earlier.visitors)
-}
-
-proof fn searching_on(
-  sweep: Sweep,
-  first: Sweep,
-  shelf: Shelf,
-  places: [u32],
-  start: Int,
-  count: Int,
-) {
-  require first.can_search(shelf, places),
-    sweep.has_passed(first, start),
-    0 <= start <= start + count <= places.size
-
-  claim sweep.can_search(shelf, places[start..start + count])
-
-  ahead = first.stage.ahead
-  prove every a in ahead[..start] {
-    every b in ahead[start..] { a < b }
-  }
-
-  prove sweep.stage.is_of(shelf.size)
-  prove numbers_at(shelf.numbers, places[start..start + count]) == ahead[start..][..count]
-}
-
-proof fn passing_twice(sweep: Sweep, before: Sweep, first: Sweep, start: Int, count: Int) {
-  require 0 <= start <= start + count <= first.stage.ahead.size
-  require before.has_passed(first, start), sweep.has_passed(before, count)
-
-  claim sweep.has_passed(first, start + count)
-
-  ahead = first.stage.ahead
-  prove first.stage.met + ahead[..start] + ahead[start..][..count]
-    == first.stage.met + ahead[..start + count]
-  prove ahead[start..][count..] == ahead[start + count..]
-}
-
-proof fn skipping(scan: Scan, visitors: [Visitor], hopefuls: [Hopeful], stage: Stage, count: Int) {
-  require are_at(scan, visitors, hopefuls, stage), 0 <= count <= stage.ahead.size
-  require count == 0 or hopefuls.size == 0
-
-  claim are_at(scan, visitors, hopefuls, stage.after(count))
-
-  if count == 0 {
-    prove identical(stage.after(count), stage)
-  } else {
-    prove every visitor in visitors { scan.is_at(visitor, stage.after(count), 0) } by {
-      passing(scan, visitor, stage, 0, count)
-    }
-  }
-}
-
-// Only the hopefuls at the positions in `hits` have yet to go from one stage to the later one.
-spec fn are_passing(
-  scan: Scan,
-  visitors: [Visitor],
-  hopefuls: [Hopeful],
-  stage: Stage,
-  later: Stage,
-  hits: [u32],
-) -> Bool {
+spec fn met_in(pairs: Pairs, tile: Tile, buckets: [Bucket]) -> [u32] {
   opaque
-  are_of(hopefuls, visitors)
-    and is_ascending(hits)
-    and (every hit in hits { hit < hopefuls.size })
-    and (every at, hopeful in hopefuls {
-      is_hit = any hit in hits { hit == at }
-      scan.is_at(visitors[hopeful.visitor], if is_hit { stage } else { later }, hopeful.needed)
+
+  claim every profile: u32 {
+    result.has(profile) == any bucket in buckets { part_of(pairs, tile, bucket).has(profile) }
+  }
+
+  buckets.flat_map(bucket => part_of(pairs, tile, bucket))
+}
+
+// The visitor's picks are the best of what it wants in the tile.
+spec fn is_done(scan: Scan, visitor: Visitor, tile: Tile) -> Bool {
+  opaque
+  (pairs, picks) = (scan.pairs, visitor.picks)
+  picks.is_sound(scan.limit)
+    and (every grade in picks.grades {
+      profile = unpacked(grade).profile
+      is_in_tile(pairs, tile, scan.family, profile)
+        and scan.wants(visitor, profile)
+        and grade == pairs.grade(visitor.job, profile)
     })
-    and every n, visitor in visitors { is_among(n, hopefuls) or scan.is_at(visitor, later, 0) }
+    and every profile: u32 {
+      not (is_in_tile(pairs, tile, scan.family, profile) and scan.wants(visitor, profile))
+        or picks.accounts_for(pairs.grade(visitor.job, profile))
+    }
 }
 
-spec fn Sweep.is_taking<rows>(self, hits: [u32], size: u8) -> Bool {
-  @scan().shows<rows>(@stripe, @profiles)
-    and @stage.is_of(size)
-    and @profiles.is_prefix_of(@stage.ahead)
-    and are_passing(@scan(), @visitors, @hopefuls, @stage, @stage.after(@profiles.size), hits)
+spec fn Sweep.can_start(self, visits: [Visit]) -> Bool {
+  @is_between_buckets()
+    and @stage.met == []
+    and @visitors.size == visits.size
+    and is_chain(@visitors, (a, b) => a.size <= b.size)
+    and every n, visitor in @visitors { visitor.size == visits[n].job_size }
 }
 
-proof fn missing<rows>(
+// Each visitor that has started to wait either still does, or would take no more profiles.
+spec fn are_waiting(scan: Scan, visitors: [Visitor], waiting: [u32], next: Int, size: Int) -> Bool {
+  opaque
+  next <= visitors.size
+    and is_ascending(waiting)
+    and (every number in waiting { number < next })
+    and every n in 0..next {
+      is_listed(n, waiting) or is_finished(scan, visitors[n], size)
+    }
+}
+
+spec fn has_more(waiting: [u32], earlier: [u32], first: Int, next: Int) -> Bool {
+  earlier.is_prefix_of(waiting)
+    and waiting.size == earlier.size + next - first
+    and every at in earlier.size..waiting.size { waiting[at] == first + at - earlier.size }
+}
+
+proof fn other_sizes_are_no_use(
   scan: Scan,
   visitors: [Visitor],
-  hopefuls: [Hopeful],
   stage: Stage,
-  stripe: Stripe,
-  profiles: [u32],
-  hits: [u32],
+  job_size: Int,
+  smallest: Int,
 ) {
-  spec later = stage.after(profiles.size)
+  spec pairs = scan.pairs
 
-  require are_at(scan, visitors, hopefuls, stage),
-    scan.shows<rows>(stripe, profiles),
-    profiles.is_prefix_of(stage.ahead)
-  require are_hits<rows>(hits, hopefuls, stripe, scan.columns.of_jobs)
-
-  claim are_passing(scan, visitors, hopefuls, stage, later, hits)
-  claim hits.size > 0 or are_at(scan, visitors, hopefuls, later)
-
-  prove every hopeful in hopefuls {
-    if hopeful.misses<rows>(stripe, scan.columns.of_jobs) {
-      scan.is_at(visitors[hopeful.visitor], later, hopeful.needed)
-    }
-  } by {
-    visitor = visitors[hopeful.visitor]
-    lanes_show_pairs<rows>(scan, visitor, stage, hopeful, stripe, profiles)
-    unfold hopeful.misses<rows>(stripe, scan.columns.of_jobs)
-    prove every lane, profile in profiles {
-      hopeful.count<rows>(stripe, scan.columns.of_jobs, lane)
-        == scan.pairs.shared(visitor.job, profile)
-    }
-
-    prove stage.ahead[..profiles.size] == profiles
-    passing(scan, visitor, stage, hopeful.needed, profiles.size)
+  require every visitor in visitors { scan.is_at(visitor, stage, 0) and visitor.size >= job_size }
+  require smallest <= job_size
+  require job_size == 0 or every shared in 0..=job_size {
+    reaches(pairs.catalog.threshold, shared, job_size) == (shared >= smallest)
   }
 
-  prove every visitor in visitors {
-    if scan.is_at(visitor, stage, 0) { scan.is_at(visitor, later, 0) }
+  claim every visitor in visitors {
+    every profile: u32 {
+      if scan.wants(visitor, profile) { pairs.tags(profile).size >= smallest }
+    }
   } by {
-    passing(scan, visitor, stage, 0, profiles.size)
+    unfold pairs.reaches(visitor.job, profile, pairs.catalog.threshold)
+    prove job_size <= 0
+      or reaches(pairs.catalog.threshold, pairs.shared(visitor.job, profile), job_size)
   }
 }
 
-proof fn the_next_hit_is_ready(
+proof fn the_next_bucket_is_new(pairs: Pairs, tile: Tile, buckets: [Bucket], n: Int) {
+  spec (bucket, met) = (buckets[n], met_in(pairs, tile, buckets[..n]))
+  spec ahead = part_of(pairs, tile, bucket)
+
+  require pairs.catalog.lists.is_list(buckets), 0 <= n < buckets.size
+
+  claim is_ascending(ahead) and every profile in ahead {
+    pairs.tags(profile).size == bucket.set_size and not met.has(profile)
+  }
+
+  claim every place in pairs.catalog.lists.places(bucket) {
+    place < pairs.catalog.profiles.numbers(bucket.set_size).size
+  }
+
+  claim met_in(pairs, tile, buckets[..n + 1]) == met + ahead
+
+  buckets_have_profiles(pairs, bucket)
+  prove every profile in ahead { profiles_in(pairs, bucket).has(profile) }
+  prove every earlier in buckets[..n] {
+    every profile in part_of(pairs, tile, earlier) { not ahead.has(profile) }
+  } by {
+    buckets_share_none(pairs, earlier, bucket)
+    prove profiles_in(pairs, earlier).has(profile)
+  }
+
+  prove buckets[..n + 1] == buckets[..n] + [bucket]
+  unfold met_in(pairs, tile, buckets[..n + 1])
+  unfold met_in(pairs, tile, buckets[..n])
+}
+
+proof fn waiting_more(
   scan: Scan,
   visitors: [Visitor],
-  hopefuls: [Hopeful],
   stage: Stage,
-  later: Stage,
-  hits: [u32],
+  earlier: [u32],
+  first: Int,
+  last_size: Int,
+  waiting: [u32],
+  next: Int,
+  size: u8,
 ) {
-  require hits.size > 0, are_passing(scan, visitors, hopefuls, stage, later, hits)
+  spec (pairs, threshold) = (scan.pairs, scan.pairs.catalog.threshold)
 
-  claim hopefuls.get(hits[0]) is some(hopeful)
-    and visitors.get(hopeful.visitor) is some(visitor)
-    and visitor.is_hoping_as(hopeful)
-    and scan.is_at(visitor, stage, hopeful.needed)
+  require are_waiting(scan, visitors, earlier, first, last_size), last_size <= size
+  require 0 <= first <= next <= visitors.size, has_more(waiting, earlier, first, next)
+  require every visitor in visitors { scan.is_at(visitor, stage, 0) }
+  require every n in next..visitors.size {
+    visitors[n].size > threshold.largest_partner(size, size)
+  }
 
-  unfold are_passing(scan, visitors, hopefuls, stage, later, hits)
+  claim are_waiting(scan, visitors, waiting, next, size)
+    and only_waiting_could_take(scan, visitors, waiting, size)
+
+  unfold are_waiting(scan, visitors, earlier, first, last_size)
+  prove every n in first..next { waiting[earlier.size + n - first] == n }
+  prove every n in 0..first { is_listed(n, waiting) or not is_listed(n, earlier) }
+  prove every n in next..visitors.size {
+    every profile: u32 {
+      if pairs.tags(profile).size == size { not scan.wants(visitors[n], profile) }
+    }
+  } by {
+    job = visitors[n].job
+    unfold pairs.reaches(job, profile, threshold)
+    prove not qualifies(threshold, pairs.shared(job, profile), size, visitors[n].size)
+  }
 }
 
-proof fn taking_a_hit(
+proof fn leaving_a_bucket(scan: Scan, visitors: [Visitor], hopefuls: [Hopeful], stage: Stage) {
+  require are_at(scan, visitors, hopefuls, stage), stage.ahead == []
+
+  claim every visitor in visitors { scan.is_at(visitor, stage, 0) }
+
+  prove every hopeful in hopefuls { scan.is_at(visitors[hopeful.visitor], stage, 0) } by {
+    unfold scan.is_at(visitors[hopeful.visitor], stage, hopeful.needed)
+  }
+}
+
+proof fn waiting_on(
   scan: Scan,
   visitors: [Visitor],
   earlier: [Visitor],
-  hopefuls: [Hopeful],
-  earlier_hopefuls: [Hopeful],
-  stage: Stage,
-  later: Stage,
-  hits: [u32],
-) {
-  spec (at, hopeful) = (hits[0], hopefuls[hits[0]])
-  spec visitor = visitors[hopeful.visitor]
-
-  require hits.size > 0, are_passing(scan, earlier, earlier_hopefuls, stage, later, hits)
-  require hopefuls.size == earlier_hopefuls.size, visitors.size == earlier.size
-  require at < hopefuls.size, hopeful.visitor < visitors.size
-  require hopefuls
-    == earlier_hopefuls.with_item_at(at, Hopeful { ..earlier_hopefuls[at], needed: hopeful.needed })
-  require identical(visitors, earlier.with_item_at(hopeful.visitor, visitor))
-  require visitor.is_like(earlier[hopeful.visitor]), scan.is_at(visitor, later, hopeful.needed)
-
-  claim are_passing(scan, visitors, hopefuls, stage, later, hits[1..])
-
-  unfold are_passing(scan, earlier, earlier_hopefuls, stage, later, hits)
-  prove every n, other in hopefuls { other.visitor == earlier_hopefuls[n].visitor }
-  prove are_of(hopefuls, visitors)
-  prove every n in 0..hopefuls.size {
-    (any hit in hits[1..] { hit == n }) == (n != at and any hit in hits { hit == n })
-  }
-
-  prove every n in 0..visitors.size { is_among(n, hopefuls) == is_among(n, earlier_hopefuls) }
-}
-
-proof fn dropping_losses(
-  scan: Scan,
-  visitors: [Visitor],
-  hopefuls: [Hopeful],
-  stage: Stage,
-  later: Stage,
-) {
-  spec kept = hopefuls.filter(hopeful => hopeful.needed > 0)
-
-  require are_passing(scan, visitors, hopefuls, stage, later, [])
-
-  claim are_at(scan, visitors, kept, later)
-  claim kept == hopefuls or any hopeful in hopefuls { hopeful.needed == 0 }
-
-  unfold are_passing(scan, visitors, hopefuls, stage, later, [])
-  filter_is(hopefuls, hopeful => hopeful.needed > 0)
-  prove is_chain(kept, (a, b) => a.visitor < b.visitor)
-}
-
-// It would take no profile that's this large or larger.
-spec fn is_finished(scan: Scan, visitor: Visitor, size: Int) -> Bool {
-  every profile: u32 {
-    scan.pairs.tags(profile).size < size or not scan.would_take(visitor, profile)
-  }
-}
-
-spec fn is_listed(number: Int, waiting: [u32]) -> Bool {
-  any other in waiting { other == number }
-}
-
-spec fn only_waiting_could_take(
-  scan: Scan,
-  visitors: [Visitor],
+  all: [u32],
   waiting: [u32],
-  size: Int,
-) -> Bool {
-  is_ascending(waiting) and every n, visitor in visitors {
-    is_listed(n, waiting) or every profile: u32 {
-      scan.pairs.tags(profile).size != size or not scan.would_take(visitor, profile)
-    }
-  }
-}
-
-spec fn drops_the_finished(
-  scan: Scan,
-  visitors: [Visitor],
-  earlier: [u32],
-  waiting: [u32],
-  size: Int,
-) -> Bool {
-  opaque
-  is_ascending(waiting)
-    and (every number in waiting { earlier.has(number) })
-    and every number in earlier {
-      number < visitors.size and (waiting.has(number) or is_finished(scan, visitors[number], size))
-    }
-}
-
-// The same as `are_at`, for the visitors that are `done`.
-spec fn are_gathered(
-  scan: Scan,
-  visitors: [Visitor],
-  hopefuls: [Hopeful],
-  stage: Stage,
-  done: [u32],
-) -> Bool {
-  opaque
-  are_hopeful(scan, visitors, hopefuls, stage)
-    and (every hopeful in hopefuls { done.has(hopeful.visitor) })
-    and every n in done {
-      n < visitors.size and (is_among(n, hopefuls) or scan.is_at(visitors[n], stage, 0))
-    }
-}
-
-proof fn gathering_one(
-  scan: Scan,
-  visitors: [Visitor],
-  earlier: [Hopeful],
-  hopefuls: [Hopeful],
-  stage: Stage,
-  done: [u32],
-  number: u32,
-) {
-  require are_gathered(scan, visitors, earlier, stage, done),
-    number < visitors.size,
-    every n in done { n < number }
-  require if hopefuls.get(earlier.size) is some(hopeful) {
-    hopefuls == earlier + [hopeful]
-      and hopeful.visitor == number
-      and are_hopeful(scan, visitors, [hopeful], stage)
-  } else {
-    hopefuls == earlier and scan.is_at(visitors[number], stage, 0)
-  }
-
-  claim are_gathered(scan, visitors, hopefuls, stage, done + [number])
-
-  unfold are_gathered(scan, visitors, earlier, stage, done)
-}
-
-proof fn keeping_one(
-  scan: Scan,
-  visitors: [Visitor],
-  done: [u32],
-  earlier: [u32],
-  waiting: [u32],
-  number: u32,
+  next: Int,
   size: Int,
 ) {
-  require drops_the_finished(scan, visitors, done, earlier, size),
-    number < visitors.size,
-    every n in done { n < number }
-  require waiting == earlier + [number]
-    or (waiting == earlier and is_finished(scan, visitors[number], size))
+  require are_waiting(scan, earlier, all, next, size),
+    drops_the_finished(scan, earlier, all, waiting, size)
+  require are_like(visitors, earlier)
 
-  claim drops_the_finished(scan, visitors, done + [number], waiting, size)
+  claim are_waiting(scan, visitors, waiting, next, size)
 
-  unfold drops_the_finished(scan, visitors, done, earlier, size)
+  unfold are_waiting(scan, earlier, all, next, size)
+  unfold drops_the_finished(scan, earlier, all, waiting, size)
 }
 
-proof fn gathering_all(
+proof fn finishing(
   scan: Scan,
   visitors: [Visitor],
-  hopefuls: [Hopeful],
   stage: Stage,
-  next: Stage,
+  tile: Tile,
+  buckets: [Bucket],
+  count: Int,
+  smallest: Int,
   waiting: [u32],
+  next: Int,
   size: Int,
 ) {
+  spec (pairs, all) = (scan.pairs, scan.pairs.catalog.lists.buckets_of(scan.family))
+
   require every visitor in visitors { scan.is_at(visitor, stage, 0) }
-  require next.met == stage.met, next.is_of(size), identical(next.pairs, scan.pairs)
-  require are_gathered(scan, visitors, hopefuls, next, waiting),
-    only_waiting_could_take(scan, visitors, waiting, size)
+  require 0 <= count <= buckets.size, stage.met == met_in(pairs, tile, buckets[..count])
+  require every bucket in buckets { all.has(bucket) }
+  require every bucket in all {
+    buckets.has(bucket) or not (smallest <= bucket.set_size <= largest_short_size)
+  }
 
-  claim are_at(scan, visitors, hopefuls, next)
+  require every visitor in visitors {
+    every profile: u32 {
+      if scan.wants(visitor, profile) { pairs.tags(profile).size >= smallest }
+    }
+  }
 
-  unfold are_gathered(scan, visitors, hopefuls, next, waiting)
-  prove every n, visitor in visitors {
-    if not is_listed(n, waiting) { scan.is_at(visitor, next, 0) }
+  require are_waiting(scan, visitors, waiting, next, size),
+    every later in buckets[count..] { later.set_size >= size }
+  require count == buckets.size or (waiting == [] and next == visitors.size)
+
+  claim every visitor in visitors { is_done(scan, visitor, tile) } by {
+    unfold scan.is_at(visitor, stage, 0)
+    prove every bucket in all {
+      every profile in part_of(pairs, tile, bucket) {
+        stage.met.has(profile) or not scan.would_take(visitor, profile)
+      }
+    } by {
+      prove buckets[..count].has(bucket) or buckets[count..].has(bucket) or not buckets.has(bucket)
+    }
+  }
+
+  unfold are_waiting(scan, visitors, waiting, next, size)
+  unfold pairs.catalog.lists.is_sound()
+  prove every bucket in all {
+    every profile in part_of(pairs, tile, bucket) { pairs.tags(profile).size == bucket.set_size }
   } by {
-    looking_ahead(scan, visitor, stage, next, 0)
+    buckets_have_profiles(pairs, bucket)
+    prove profiles_in(pairs, bucket).has(profile)
   }
 }

@@ -69,7 +69,7 @@ internal spec fn Visitor.is_needed(self, needed: Int, size: Int, profile: u32) -
     })
 }
 
-spec fn Scan.is_home(self, visitor: Visitor, profile: u32) -> Bool {
+internal spec fn Scan.is_home(self, visitor: Visitor, profile: u32) -> Bool {
   @pairs.home(visitor.job, profile, visitor.main_family) == @family
 }
 
