@@ -1,23 +1,26 @@
 // Carries out the visits of one block. It takes a list's profiles a stripe at a time, and has every
 // visiting job go through each stripe while that's in the cache.
 
-part proofs/buckets, proofs/sweep
+part proofs/buckets, proofs/sweep, proofs/work
 
 import ./catalog { Catalog, Job, Jobs }
-import ./columns { Columns }
-import ./counting { is_ascending, is_chain }
+import ./columns { Columns, spelling_lasts }
+import ./counting { is_ascending, is_chain, is_distinct }
 import ./entries { buckets_have_profiles, buckets_share_none, numbers_at, profiles_in }
 import ./findings { Haul }
 import ./grade { Grade, largest_short_size, unpacked }
 import ./lists { Bucket }
-import ./pairs { Pairs }
+import ./pairs { Pairs, grading }
+import ./picks { settles }
 import ./screen { Hopeful, are_hits, screen }
 import ./sets { Shelf }
 import ./stripe { Stripe, row_lanes }
 import ./threshold { qualifies, reaches }
-import ./tiles { Tile, part_start }
-import ./visitor { Scan, Stage, Visitor, lanes_show_pairs, looking_ahead, needing, passing }
-import ./visits { Visit, short_sizes }
+import ./tiles { Tile, is_to_one_list, part_start }
+import ./visitor {
+  Scan, Stage, Visitor, lanes_show_pairs, looking_ahead, needing, passing, starting_a_visit,
+}
+import ./visits { Visit, may_precede, short_sizes }
 
 const most_rows = 4
 
@@ -49,45 +52,96 @@ internal fn sweep_block(
   cutoffs: [Grade],
   limit: Int,
 ) -> Haul {
+  spec pairs = Pairs { catalog, jobs }
+  spec work = Work { pairs, visits, cutoffs, limit }
+  spec is_ready = work.is_sound() and every tile in tiles { tile.is_of(visits) }
+
+  claim if is_ready { work.has_hauled(result, tiles) }
+
   var sweep = Sweep {
     limit,
     columns: Columns(catalog.tag_count()),
-    stage: proof_only(Stage { pairs: Pairs { catalog, jobs }, met: [], ahead: [] }),
+    stage: proof_only(Stage.first(pairs)),
   }
 
   var haul = Haul(), job = Job()
-  for tile in tiles {
+  for at, tile in tiles {
+    invariant sweep.limit == limit and if is_ready { work.has_hauled(haul, tiles[..at]) }
+
     of_tile = visits[tile.start..tile.end]
-    sweep.start_tile(of_tile[0].family)
-    for of_size in of_tile.chunks_by(visit => visit.job_size) {
-      shelf = jobs.sets.shelf(of_size[0].job_size)
-      for at, visit in of_size {
-        if of_size.get(at + lookahead) is some(soon) {
-          shelf.prefetch(soon.place)
-          cutoffs.prefetch(soon.job)
-        }
-
-        job.load(jobs, shelf, visit.place, catalog)
-        sweep.admit(visit, job, cutoffs[visit.job], catalog)
-      }
-    }
-
+    proof if is_ready { a_tile_is_sound(work, tile) }
+    sweep.start_tile(catalog, jobs, of_tile, cutoffs, edit job)
     sweep.search_list(catalog, tile, of_tile)
-    for visitor in sweep.visitors { haul.add(visitor.job, visitor.picks, limit) }
+    spec before = haul
+    add_picks(edit haul, sweep.visitors, limit)
+    proof if is_ready {
+      hauling_a_tile(work, sweep.scan(), sweep.visitors, haul, before, tiles[..at], tile)
+      prove tiles[..at + 1] == tiles[..at] + [tile]
+    }
   }
 
   haul
 }
 
-fn Sweep.start_tile(edit self, family: u32) {
-  @family = family
+// Replaces the visitors with those of some visits to one list.
+fn Sweep.start_tile(
+  edit self,
+  catalog: Catalog,
+  jobs: Jobs,
+  visits: [Visit],
+  cutoffs: [Grade],
+  edit job: Job,
+) {
+  spec pairs = Pairs { catalog, jobs }
+  spec work = Work { pairs, visits, cutoffs, limit: old @limit }
+  spec is_ready = work.is_sound() and is_to_one_list(visits, 0, visits.size)
+
+  claim @family == visits[0].family and identical(@stage, Stage.first(pairs))
+  claim if is_ready {
+    @can_start(visits) and work.has_admitted(@visitors, visits.size)
+  }
+
+  @family = visits[0].family
+  @stage = proof_only(Stage.first(pairs))
   @columns.clear()
   @visitors.clear()
+
+  var shelf = jobs.sets.shelf(visits[0].job_size)
+  for at, visit in visits {
+    invariant shelf.is_in(jobs.sets) and @columns.are_of(catalog.families)
+    invariant if is_ready { work.are_new(@visitors, @columns, at) }
+
+    if visit.job_size != shelf.size { shelf = jobs.sets.shelf(visit.job_size) }
+    if visits.get(at + lookahead) is some(soon) and soon.job_size == visit.job_size {
+      shelf.prefetch(soon.place)
+      cutoffs.prefetch(soon.job)
+    }
+
+    spec (visitors, columns) = (@visitors, @columns)
+    proof if is_ready { unfold visit.is_right(pairs) }
+    job.load(jobs, shelf, visit.place, catalog)
+    first_column = @columns.add(job.known, catalog.families)
+    @visitors.push(Visitor(visit, job, cutoffs[visit.job], first_column, catalog))
+    proof if is_ready {
+      admitting_one(work, visitors, columns, @visitors[at], @columns)
+    }
+  }
+
+  proof if is_ready { admitting_all(work, @scan(), @visitors) }
 }
 
-fn Sweep.admit(edit self, visit: Visit, job: Job, cutoff: Grade, catalog: Catalog) {
-  first_column = @columns.add(job.known, catalog.families)
-  @visitors.push(Visitor(visit, job, cutoff, first_column, catalog))
+fn add_picks(edit haul: Haul, visitors: [Visitor], limit: Int) {
+  spec is_ready = (old haul).is_sound(limit)
+    and is_chain(visitors, (a, b) => a.job != b.job)
+    and every visitor in visitors { visitor.picks.is_sound(limit) }
+
+  claim if is_ready { has_added(haul, old haul, visitors, limit) }
+
+  for at, visitor in visitors {
+    invariant if is_ready { has_added(haul, old haul, visitors[..at], limit) }
+
+    haul.add(visitor.job, visitor.picks, limit)
+  }
 }
 
 // The visits are in order of the job's size, so each starts to wait no later than the next.

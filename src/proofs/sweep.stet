@@ -28,6 +28,9 @@ spec fn met_in(pairs: Pairs, tile: Tile, buckets: [Bucket]) -> [u32] {
 // The visitor's picks are the best of what it wants in the tile.
 spec fn is_done(scan: Scan, visitor: Visitor, tile: Tile) -> Bool {
   opaque
+
+  claim if result { visitor.picks.is_sound(scan.limit) }
+
   (pairs, picks) = (scan.pairs, visitor.picks)
   picks.is_sound(scan.limit)
     and (every grade in picks.grades {

@@ -8,6 +8,8 @@ internal spec data Scan { pairs: Pairs, columns: Columns, family: u32, limit: In
 // The tile's profiles that have been gone through, and those that are left in the current bucket.
 internal spec data Stage { pairs: Pairs, met: List<u32>, ahead: List<u32> }
 
+internal spec fn Stage.first(pairs: Pairs) -> Stage { Stage { pairs, met: [], ahead: [] } }
+
 internal spec fn Stage.after(self, count: Int) -> Stage {
   taken = count.clamp(0, @ahead.size)
   Stage { pairs: @pairs, met: @met + @ahead[..taken], ahead: @ahead[taken..] }
