@@ -17,7 +17,7 @@ internal spec fn has_same_items<T: Exact>(a: [T], b: [T]) -> Bool {
 }
 
 // If each item that's counted in `a` is counted in `b` too, there are at least as many there.
-internal proof fn count_within(a: [u32], in_a: fn(u32) -> Bool, b: [u32], in_b: fn(u32) -> Bool) {
+internal proof fn count_within<T: Exact>(a: [T], in_a: fn(T) -> Bool, b: [T], in_b: fn(T) -> Bool) {
   require is_distinct(a), every item in a { not in_a(item) or (b.has(item) and in_b(item)) }
 
   claim a.count(in_a) <= b.count(in_b)

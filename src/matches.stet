@@ -14,8 +14,13 @@ internal spec fn outranks(shared: Int, combined: Int, profile: Int, other: Match
     or (shared * other.combined == other.shared * combined and profile < other.profile)
 }
 
+internal spec fn is_ahead(a: Match, b: Match) -> Bool {
+  opaque
+  outranks(a.shared, a.combined, a.profile, b)
+}
+
 internal fn is_better(a: Match, b: Match) -> Bool {
-  claim result == outranks(a.shared, a.combined, a.profile, b)
+  claim result == is_ahead(a, b)
 
   left = u64(a.shared) * b.combined
   right = u64(b.shared) * a.combined
@@ -33,4 +38,22 @@ pub proof fn order_is_total(a: Match, b: Match, c: Match) {
 
   claim if a.profile != b.profile { is_better(a, b) != is_better(b, a) }
   claim if is_better(a, b) and is_better(b, c) { is_better(a, c) }
+}
+
+// The same, for the other proofs to use.
+internal proof fn order_holds() {
+  claim every a: Match, b: Match {
+    not (is_ahead(a, b) and is_ahead(b, a))
+      and (a.profile == b.profile or is_ahead(a, b) or is_ahead(b, a))
+  }
+
+  claim every a: Match, b: Match, c: Match {
+    if a.combined > 0 and b.combined > 0 and c.combined > 0 and is_ahead(a, c) {
+      is_ahead(a, b) or is_ahead(b, c)
+    }
+  } by {
+    unfold is_ahead(a, b)
+    unfold is_ahead(b, c)
+    unfold is_ahead(a, c)
+  }
 }

@@ -37,6 +37,15 @@ internal spec fn Pairs.combined(self, job: u32, profile: u32) -> Int {
   @job_size(job) + @tags(profile).size - @shared(job, profile)
 }
 
+internal spec fn Pairs.match_of(self, job: u32, profile: u32) -> Match {
+  opaque
+
+  claim result.job == job and result.profile == profile
+  claim result.shared == @shared(job, profile) and result.combined == @combined(job, profile)
+
+  Match { job, profile, shared: u32(@shared(job, profile)), combined: u32(@combined(job, profile)) }
+}
+
 internal spec fn Pairs.reaches(self, job: u32, profile: u32, threshold: Threshold) -> Bool {
   opaque
 

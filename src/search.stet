@@ -1,15 +1,32 @@
 // Finds the jobs' matches. Pairs of short sets are verified in stripes, and the rest one at a time.
 
+part proofs/rounds
+
 import parallel
+import ./answers { Question, are_by_job, count_ahead, of_job }
 import ./catalog { Catalog, Jobs, Sizes }
-import ./findings { Findings, Haul }
-import ./grade { Grade, first_cutoff, largest_short_size }
-import ./matches { Match }
+import ./counting { is_chain, is_distinct }
+import ./entries {
+  buckets_have_profiles, buckets_share_none, listed_profiles_are_in_buckets, profiles_in,
+}
+import ./findings { Findings, Haul, hauled, matches_of }
+import ./grade {
+  Grade, first_cutoff, is_as_similar, is_grade, largest_short_size, most_combined,
+  packing_keeps_order, unpacked,
+}
+import ./lists { Bucket }
+import ./matches { Match, is_ahead }
+import ./pairs { Pairs, being_below, grading, qualifying_pairs_are_at_home }
 import ./pairwise { Errand, match_pairwise }
+import ./picks { best_of, best_settle, count_up_to, in_order, is_rising, settles, sorting_rises }
 import ./shortlist { merge_matches }
-import ./sweep { sweep_block }
-import ./tiles { cut_into_blocks }
-import ./visits { Batch, Visit, batches_of, main_visits, other_visits }
+import ./sweep { Work, finding_more, is_in_tile, part_of, sweep_block }
+import ./threshold { max_count, reaches }
+import ./tiles { Block, Cell, Spot, Tile, cover, cut_into_blocks, part_start }
+import ./visits {
+  Batch, Round, Visit, are_batches, batches_of, main_family_of, main_visits,
+  only_short_jobs_have_mains, other_visits,
+}
 
 // A smaller block wouldn't be worth giving to another thread.
 const smallest_block = 1 << 18
@@ -39,30 +56,114 @@ internal fn search(catalog: Catalog, jobs: Jobs, limit: Int) -> List<Match> {
 
 fn search_with(catalog: Catalog, jobs: Jobs, limit: Int, tuning: Tuning) -> List<Match> {
   batches = batches_of(catalog, jobs, tuning.few_candidates)
+  in_stripes = match_in_stripes(catalog, jobs, batches, limit, tuning.least_block_cost)
+  merge_matches(in_stripes, match_pairwise(catalog, jobs, errands(catalog, batches), limit), limit)
+}
+
+// Returns the best short profiles for each job that has a main family.
+fn match_in_stripes(
+  catalog: Catalog,
+  jobs: Jobs,
+  batches: [Batch],
+  limit: Int,
+  least_block_cost: Int,
+) -> List<Match> {
+  spec pairs = Pairs { catalog, jobs }
+
+  require limit > 0
+  proved require are_batches(batches, pairs)
+
+  claim are_by_job(result)
+  claim every job: u32 {
+    short_question(pairs, batches, job, limit).is_answered_by(of_job(result, job))
+  }
+
   var findings = Findings(limit)
   var cutoffs = List.filled(jobs.sets.count, first_cutoff(catalog.threshold))
+  proof first_cutoffs_let_in_all(pairs, cutoffs)
 
   first_round = main_visits(catalog, jobs, batches)
-  findings.add(run_round(catalog, jobs, first_round, cutoffs, limit, tuning.least_block_cost))
+  spec first_cutoffs = cutoffs
+  run_round(
+    edit findings,
+    catalog,
+    jobs,
+    first_round,
+    cutoffs,
+    least_block_cost,
+    proof_only(Round.first(pairs)),
+    batches,
+  )
+  spec after_first = findings
   findings.lower_cutoffs(edit cutoffs)
+  proof lowering_leaves_cutoffs(pairs, batches, findings, first_cutoffs, cutoffs)
 
   second_round = other_visits(catalog, jobs, batches, cutoffs)
-  findings.add(run_round(catalog, jobs, second_round, cutoffs, limit, tuning.least_block_cost))
+  run_round(
+    edit findings,
+    catalog,
+    jobs,
+    second_round,
+    cutoffs,
+    least_block_cost,
+    proof_only(Round.second(pairs, cutoffs)),
+    batches,
+  )
+  prove every job: u32 {
+    short_question(pairs, batches, job, limit)
+      .is_answered_by(matches_of(job, best_of(findings.of(job), limit)))
+  } by {
+    two_rounds_answer(pairs, batches, findings, after_first, first_cutoffs, cutoffs, job)
+  }
 
-  pairwise = match_pairwise(catalog, jobs, errands(catalog, batches), limit)
-  merge_matches(findings.into_matches(jobs.sets.count), pairwise, limit)
+  findings.into_matches(jobs.sets.count)
 }
 
 fn run_round(
+  edit findings: Findings,
   catalog: Catalog,
   jobs: Jobs,
   visits: [Visit],
   cutoffs: [Grade],
-  limit: Int,
   least_block_cost: Int,
-) -> List<Haul> {
+  round: ProofOnly<Round>,
+  batches: [Batch],
+) {
+  spec work = Work { pairs: round.pairs, visits, cutoffs, limit: old findings.limit }
+
+  proved require identical(round.pairs, Pairs { catalog, jobs })
+    and round.is_planned(visits, batches)
+  proved require findings.is_sound() and findings.limit > 0 and are_cutoffs(round.pairs, cutoffs)
+  proved require round.is_first or round.cutoffs == cutoffs
+
+  claim findings.is_sound() and findings.limit == old findings.limit
+  claim every job: u32 {
+    earlier = (old findings).of(job)
+    earlier.is_prefix_of(findings.of(job))
+      and has_found_all(
+        round,
+        batches,
+        findings.of(job)[earlier.size..],
+        job,
+        cutoffs,
+        findings.limit,
+      )
+  }
+
+  proof planned_work_is_sound(round, batches, work)
   blocks = cut_into_blocks(visits, least_block_cost)
-  parallel.map(blocks, block => sweep_block(catalog, jobs, visits, block.tiles, cutoffs, limit))
+  limit = findings.limit
+  hauls =
+    parallel.map(blocks, block => sweep_block(catalog, jobs, visits, block.tiles, cutoffs, limit))
+  prove every at, haul in hauls { work.has_hauled(haul, blocks[at].tiles) }
+  prove every job: u32 {
+    has_found_all(round, batches, hauled(hauls, job), job, cutoffs, limit)
+  } by {
+    hauling_all(work, hauls, blocks, job)
+    a_round_finds_all(round, batches, work, blocks, hauled(hauls, job), job)
+  }
+
+  findings.add(hauls)
 }
 
 // Returns what the rounds leave: all of a job that has no main family, and the others' long

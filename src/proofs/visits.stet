@@ -452,3 +452,12 @@ proof fn ordering_keeps_the_plan(
     )
   }
 }
+
+internal proof fn only_short_jobs_have_mains(batches: [Batch], pairs: Pairs, job: u32) {
+  require are_batches(batches, pairs)
+
+  claim main_family_of(batches, pairs.jobs, job) is none
+    or pairs.job_size(job) <= largest_short_size
+
+  unfold main_family_of(batches, pairs.jobs, job)
+}
