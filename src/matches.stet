@@ -28,7 +28,13 @@ internal fn is_better(a: Match, b: Match) -> Bool {
 }
 
 // The order of a whole answer.
+internal spec fn precedes(a: Match, b: Match) -> Bool {
+  a.job < b.job or (a.job == b.job and is_ahead(a, b))
+}
+
 internal fn comes_before(a: Match, b: Match) -> Bool {
+  claim result == precedes(a, b)
+
   a.job < b.job or (a.job == b.job and is_better(a, b))
 }
 

@@ -5,9 +5,10 @@ import bitset { BitSet }
 import parallel
 import ./blocks { Estimate, Plan }
 import ./catalog { Catalog, Job, Jobs, Sizes }
+import ./joining { join_blocks }
 import ./matches { Match }
 import ./sets { Shelf }
-import ./shortlist { Shortlist, join_blocks }
+import ./shortlist { Shortlist }
 import ./threshold { Count, Threshold }
 
 // Costs are counted in candidates. Sorting one of a job's tags and finding its list takes about as
@@ -63,7 +64,7 @@ fn match_in_blocks(
     verifier.shortlist.into_matches()
   })
 
-  join_blocks(blocks, limit)
+  join_blocks(blocks, jobs.sets.count, limit)
 }
 
 // Jobs that have the same longest list go through the same candidates there, so they're a group.

@@ -14,12 +14,12 @@ import ./grade {
   Grade, first_cutoff, is_as_similar, is_grade, largest_short_size, most_combined,
   packing_keeps_order, unpacked,
 }
+import ./joining { merge_matches }
 import ./lists { Bucket }
 import ./matches { Match, is_ahead }
 import ./pairs { Pairs, being_below, grading, qualifying_pairs_are_at_home }
 import ./pairwise { Errand, match_pairwise }
 import ./picks { best_of, best_settle, count_up_to, in_order, is_rising, settles, sorting_rises }
-import ./shortlist { merge_matches }
 import ./sweep { Work, finding_more, is_in_tile, part_of, sweep_block }
 import ./threshold { max_count, reaches }
 import ./tiles { Block, Cell, Spot, Tile, cover, cut_into_blocks, part_start }

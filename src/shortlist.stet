@@ -1,18 +1,51 @@
 // Collects matches a job at a time, and keeps the best few of each job's.
 
-import ./matches { Match, comes_before, is_better }
+part proofs/shortlist
+
+import ./answers { are_rivals, count_ahead, is_top_of, the_top_stay_ahead }
+import ./counting { is_chain }
+import ./matches { Match, is_ahead, is_better, order_holds }
 
 internal type Shortlist {
-  limit: Int where it > 0,
+  internal readonly limit: Int where it > 0,
   // The finished jobs' matches, and from `job_start` on, the current job's in no set order.
   matches: List<Match> = [],
   job_start: Int = 0,
   // The last of the current job's best `limit`, when they were last sorted.
   internal readonly cutoff: Match? = none,
 }
+  claim 0 <= @job_start <= @matches.size
+
+internal spec fn Shortlist.finished(self) -> [Match] { @matches[..@job_start] }
+internal spec fn Shortlist.current(self) -> [Match] { @matches[@job_start..] }
+internal spec fn Shortlist.is_between_jobs(self) -> Bool { @current() == [] and @cutoff is none }
+
+// The current job has the match, or enough better ones.
+internal spec fn Shortlist.accounts_for(self, pair: Match) -> Bool {
+  @current().has(pair) or count_ahead(@current(), pair) >= @limit
+}
+
+// The cutoff is one of the current job's matches, and is only ahead of those that are no use.
+internal spec fn Shortlist.is_sound(self) -> Bool {
+  are_rivals(@current())
+    and if @cutoff is some(cutoff) {
+      @current().has(cutoff) and every pair: Match {
+        if pair.combined > 0 and is_ahead(cutoff, pair) { count_ahead(@current(), pair) >= @limit }
+      }
+    }
+}
+
+// The current job has lost nothing since.
+internal spec fn Shortlist.follows(self, earlier: Shortlist) -> Bool {
+  @limit == earlier.limit and @finished() == earlier.finished() and every pair: Match {
+    if pair.combined > 0 and earlier.accounts_for(pair) { @accounts_for(pair) }
+  }
+}
 
 internal fn Shortlist.new(limit: Int) -> Shortlist {
   require limit > 0
+
+  claim result.limit == limit and result.finished() == [] and result.is_between_jobs()
 
   Shortlist { limit }
 }
@@ -24,80 +57,62 @@ internal fn Shortlist.has_room_for(self, candidate: Match) -> Bool {
 }
 
 internal fn Shortlist.offer(edit self, candidate: Match) {
+  spec is_new = (old self).is_sound() and are_rivals((old self).current() + [candidate])
+
+  claim if is_new {
+    @is_sound() and @follows(old self) and @accounts_for(candidate)
+  }
+
+  claim if is_new {
+    every found in @current() { found == candidate or (old self).current().has(found) }
+  }
+
+  proof order_holds()
   if not @has_room_for(candidate) { return }
   @matches.push(candidate)
+  prove @current() == (old self).current() + [candidate]
 
   // The first cutoff is set as soon as it can be. Later ones wait for as many matches again, so
   // that each sort is paid for.
   surplus = @matches.size - @job_start - @limit
   if surplus >= (if @cutoff is none { 0 } else { @limit }) {
+    spec before = self
     @keep_best()
     @cutoff = @matches.last()
+    proof if is_new { setting_a_cutoff(self, before) }
   }
 }
 
-// Puts the current job's matches in order, and starts on the next job.
+// Puts the current job's best in order, and starts on the next job.
 internal fn Shortlist.finish_job(edit self) {
+  spec earlier = (old self).finished()
+
+  claim @limit == old @limit and @is_between_jobs() and earlier.is_prefix_of(@finished())
+  claim if are_rivals((old self).current()) {
+    is_top_of(@finished()[earlier.size..], (old self).current(), @limit)
+  }
+
   @keep_best()
   @job_start = @matches.size
   @cutoff = none
 }
 
 internal fn Shortlist.into_matches(take self) -> List<Match> {
+  claim if (old self).is_between_jobs() { result == (old self).finished() }
+
   @finish_job()
   @matches
 }
 
-// Joins the blocks' finished shortlists, and puts the jobs back in order. A job that was cut up has
-// some matches in each of several neighboring blocks, and only those are sorted again.
-internal fn join_blocks(take blocks: List<List<Match>>, limit: Int) -> List<Match> {
-  var joined = Shortlist(limit)
-  joined.matches.reserve(blocks.sum(block => block.size))
-  for block in take blocks { joined.add_block(block) }
-  in_order_of_job(joined.into_matches())
-}
+fn Shortlist.keep_best(edit self) {
+  claim @limit == old @limit and @finished() == (old self).finished()
+  claim @current().size == min(@limit, (old self).current().size)
+  claim if are_rivals((old self).current()) { is_top_of(@current(), (old self).current(), @limit) }
 
-// Merges two lists of different matches that are each in order, and keeps each job's best `limit`.
-internal fn merge_matches(take a: List<Match>, take b: List<Match>, limit: Int) -> List<Match> {
-  if b.is_empty() { return a }
-  if a.is_empty() { return b }
-
-  var merged = List<Match>(), i = 0, j = 0
-  merged.reserve_exact(a.size + b.size)
-  while i < a.size or j < b.size {
-    is_from_a = j == b.size or (i < a.size and comes_before(a[i], b[j]))
-    next = if is_from_a { a[i] } else { b[j] }
-    if is_from_a { i += 1 } else { j += 1 }
-    if merged.size < limit or merged[merged.size - limit].job != next.job { merged.push(next) }
+  @matches[@job_start..].sort_with(is_better)
+  proof if are_rivals((old self).current()) {
+    sorting_gives_the_top(@matches[@job_start..], (old self).current(), @limit)
   }
 
-  merged
-}
-
-// Each job's matches have to be together.
-fn in_order_of_job(matches: [Match]) -> List<Match> {
-  var jobs = matches.chunks_by(found => found.job), sorted = List<Match>()
-  jobs.sort_by_int(of_job => of_job[0].job)
-  sorted.reserve(matches.size)
-  for of_job in jobs { sorted.extend(of_job) }
-  sorted
-}
-
-// The block's last job becomes the current one, since the next block may have more for it.
-fn Shortlist.add_block(edit self, block: [Match]) {
-  current_job = @matches.last()?.job
-  continued = block.partition_point(found => found.job == current_job)
-  @matches.extend(block[..continued])
-  if continued == block.size { return }
-
-  @finish_job()
-  later = block[continued..]
-  last_job = later[later.size - 1].job
-  @job_start = @matches.size + later.partition_point(found => found.job != last_job)
-  @matches.extend(later)
-}
-
-fn Shortlist.keep_best(edit self) {
-  @matches[@job_start..].sort_with(is_better)
   @matches.truncate(@job_start + min(@limit, @matches.size - @job_start))
 }

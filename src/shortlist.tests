@@ -25,23 +25,3 @@ test "equal fractions tie, however they're written" {
   expect shortlist.has_room_for(Match { job: 0, profile: 4, shared: 2, combined: 4 })
   expect not shortlist.has_room_for(Match { job: 0, profile: 6, shared: 2, combined: 4 })
 }
-
-test "merging two lists keeps each job's best of both" (
-  jobs: List<List<(Shared, Bool)>>,
-  limit: Limit,
-) {
-  var left = List<Match>(), right = List<Match>(), expected = List<Match>()
-  for job, offers in jobs {
-    matches = List
-      .filled_by(offers.size, profile => {
-        Match { job: u32(job), profile: u32(profile), shared: offers[profile].0, combined: 4 }
-      })
-      .sorted_by(found => 4 - found.shared)
-
-    left.extend(matches.filter(found => offers[found.profile].1).first_items(limit))
-    right.extend(matches.filter(found => not offers[found.profile].1).first_items(limit))
-    expected.extend(matches.first_items(limit))
-  }
-
-  expect merge_matches(left, right, limit) == expected
-}

@@ -140,19 +140,30 @@ internal proof fn grouping_keeps<T: Exact>(
   }
 
   if is_chain(items, (a, b) => key(a) != key(b) or before(a, b)) {
-    prove every j in 0..sorted.size {
-      every i in 0..j {
-        key(sorted[i]) != key(sorted[j]) or before(sorted[i], sorted[j])
-      }
-    } by {
-      own = key(sorted[j])
-      group = with_key(items, own, key)
-      prove is_chain(group, before)
-      (earlier, later) = (with_key(sorted[..j], own, key), with_key(sorted[j + 1..], own, key))
-      prove sorted == sorted[..j] + [sorted[j]] + sorted[j + 1..]
-      prove group == earlier + [sorted[j]] + later
-      prove every at, item in earlier { group[at] == item and before(item, group[earlier.size]) }
-      prove earlier.has(sorted[i])
-    }
+    prove every wanted: u32 { is_chain(with_key(items, wanted, key), before) }
+    chaining_groups(sorted, key, before)
+  }
+}
+
+// If each key's items are in some order, any two items with the same key are.
+internal proof fn chaining_groups<T: Exact>(
+  items: [T],
+  key: fn(T) -> u32,
+  before: fn(T, T) -> Bool,
+) {
+  require every wanted: u32 { is_chain(with_key(items, wanted, key), before) }
+
+  claim is_chain(items, (a, b) => key(a) != key(b) or before(a, b))
+
+  prove every j in 0..items.size {
+    every i in 0..j { key(items[i]) != key(items[j]) or before(items[i], items[j]) }
+  } by {
+    own = key(items[j])
+    group = with_key(items, own, key)
+    (earlier, later) = (with_key(items[..j], own, key), with_key(items[j + 1..], own, key))
+    prove items == items[..j] + [items[j]] + items[j + 1..]
+    prove group == earlier + [items[j]] + later
+    prove every at, item in earlier { group[at] == item and before(item, group[earlier.size]) }
+    prove earlier.has(items[i])
   }
 }
