@@ -69,17 +69,24 @@ internal inline fn Shelf.count_if_at_least(
   least: Int,
   test: fn(u32) -> Bool,
 ) -> Int? {
+  claim (result is not none) == (@tags_at(place).count(test) >= least)
+  claim if result is some(count) { count == @tags_at(place).count(test) }
+
   start = Int(place) * @size
   var most: Int = @size
   match @tags {
     :narrow(tags) => {
-      for tag in tags[start..start + @size] {
+      for at, tag in tags[start..start + @size] {
+        invariant most == @size - at + @tags_at(place)[..at].count(test)
+
         most -= Int(not test(tag))
         if most < least { break }
       }
     }
     :wide(tags) => {
-      for tag in tags[start..start + @size] {
+      for at, tag in tags[start..start + @size] {
+        invariant most == @size - at + @tags_at(place)[..at].count(test)
+
         most -= Int(not test(tag))
         if most < least { break }
       }
