@@ -78,7 +78,7 @@ internal spec fn could_qualify(threshold: Threshold, a: Int, b: Int, most_shared
 
 // Returns the profiles that could reach `threshold` with a job, if the first tag that they share is
 // the known one at `position`.
-internal fn Catalog.candidates_at(
+internal inline fn Catalog.candidates_at(
   self,
   job: Job,
   position: Int,

@@ -18,11 +18,12 @@ import ./joining { merge_matches }
 import ./lists { Bucket }
 import ./matches { Match, is_ahead }
 import ./pairs { Pairs, being_below, grading, qualifying_pairs_are_at_home }
-import ./pairwise { Errand, match_pairwise }
+import ./pairwise { match_pairwise }
 import ./picks { best_of, best_settle, count_up_to, in_order, is_rising, settles, sorting_rises }
 import ./sweep { Work, finding_more, is_in_tile, part_of, sweep_block }
 import ./threshold { max_count, reaches }
 import ./tiles { Block, Cell, Spot, Tile, cover, cut_into_blocks, part_start }
+import ./verifier { Errand }
 import ./visits {
   Batch, Round, Visit, are_batches, batches_of, main_family_of, main_visits,
   only_short_jobs_have_mains, other_visits,

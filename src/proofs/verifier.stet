@@ -1,0 +1,516 @@
+// Why going through a job's prefix finds its best matches, though the threshold rises on the way.
+
+part of verifier
+
+// Whether a place is in the first `part` of `whole` of a shelf that has `count` sets.
+internal spec fn is_in_first(place: Int, count: Int, part: Int, whole: Int) -> Bool {
+  whole > 0 and place < count * part / whole
+}
+
+internal spec fn Share.is_sound(self) -> Bool { 0 <= @start < @end <= @whole }
+
+internal spec fn Share.has(self, place: Int, count: Int) -> Bool {
+  is_in_first(place, count, @end, @whole) and not is_in_first(place, count, @start, @whole)
+}
+
+internal spec fn is_loaded(job: Job, pairs: Pairs, number: u32) -> Bool {
+  job.size == pairs.job_size(number) and job.known == pairs.known(number)
+}
+
+spec fn is_marked(set: BitSet, number: Int) -> Bool {
+  0 <= number <= Int.max_value() and set.has(number)
+}
+
+spec fn is_clear(set: BitSet) -> Bool {
+  every number: Int { not set.has(number) }
+}
+
+spec fn has_just(set: BitSet, numbers: [u32]) -> Bool {
+  every number: Int {
+    set.has(number) == any own in numbers { own == number }
+  }
+}
+
+internal spec fn Verifier.is_between_jobs(self) -> Bool {
+  @shortlist.is_between_jobs()
+    and is_clear(@job_tags)
+    and is_clear(@searched_families)
+    and is_clear(@collisions.is_met)
+}
+
+spec fn Met.profile(self) -> u32 { @shelf.numbers.get(@place) else 0 }
+
+spec fn profiles_of(met: [Met]) -> [u32] { met.map(one => one.profile()) }
+
+spec fn is_threshold_of(threshold: Threshold, shortlist: Shortlist, catalog: Catalog) -> Bool {
+  if shortlist.cutoff is some(cutoff) {
+    threshold.numerator == cutoff.shared and threshold.denominator == cutoff.combined
+  } else {
+    threshold == catalog.threshold
+  }
+}
+
+// One job, and the profiles to match it with.
+internal spec data Task { pairs: Pairs, job: u32, sizes: Sizes, share: Share }
+
+internal spec fn Task.has(self, profile: u32) -> Bool {
+  opaque
+  (size, profiles) = (@pairs.tags(profile).size, @pairs.catalog.profiles)
+  @sizes.has(size) and @share.has(profiles.place_of(profile), profiles.numbers(size).size)
+}
+
+internal spec fn Task.wants(self, profile: u32) -> Bool {
+  @has(profile) and @pairs.qualifies(@job, profile)
+}
+
+spec fn Task.match_of(self, profile: u32) -> Match { @pairs.match_of(@job, profile) }
+
+// The matches are true and different, and any that's wanted is only left out for enough better
+// ones.
+internal spec fn Task.is_settled_by(self, matches: [Match], limit: Int) -> Bool {
+  opaque
+  is_distinct(matches)
+    and (every found in matches { found == @match_of(found.profile) and @wants(found.profile) })
+    and every profile: u32 {
+      not @wants(profile)
+        or matches.has(@match_of(profile))
+        or count_ahead(matches, @match_of(profile)) >= limit
+    }
+}
+
+// The shortlist has the best of the profiles that have been seen.
+spec fn Task.has_verified(self, shortlist: Shortlist, seen: [u32]) -> Bool {
+  opaque
+  shortlist.is_sound()
+    and (every found in shortlist.current() {
+      found == @match_of(found.profile) and @wants(found.profile) and seen.has(found.profile)
+    })
+    and every profile in seen {
+      not @wants(profile) or shortlist.accounts_for(@match_of(profile))
+    }
+}
+
+// An entry of any list is marked just when its profile has been seen.
+spec fn Task.has_marked(self, marks: BitSet, seen: [u32]) -> Bool {
+  opaque
+  lists = @pairs.catalog.lists
+  every bucket: Bucket {
+    if lists.is_bucket(bucket) {
+      every at, place in lists.places(bucket) {
+        is_marked(marks, lists.first_number(bucket) + place)
+          == seen.has(profiles_in(@pairs, bucket)[at])
+      }
+    }
+  }
+}
+
+spec fn Task.are_new(self, seen: [u32], met: [Met]) -> Bool {
+  is_distinct(profiles_of(met)) and every one in met {
+    one.shelf.is_in(@pairs.catalog.profiles)
+      and one.place < one.shelf.numbers.size
+      and @has(one.profile())
+      and not seen.has(one.profile())
+  }
+}
+
+spec fn Task.has_gathered(self, marks: BitSet, seen: [u32], met: [Met]) -> Bool {
+  @are_new(seen, met) and @has_marked(marks, seen + profiles_of(met))
+}
+
+spec fn Task.can_gather(self, candidates: Candidates, catalog: Catalog, share: Share) -> Bool {
+  identical(@pairs.catalog, catalog)
+    and share == @share
+    and share.is_sound()
+    and candidates.is_from(catalog.lists)
+    and every bucket in candidates.buckets {
+      catalog.lists.is_bucket(bucket) and @sizes.has(bucket.set_size)
+    }
+}
+
+spec fn Task.has_all_of(self, buckets: [Bucket], seen: [u32]) -> Bool {
+  opaque
+  every bucket in buckets {
+    every profile in profiles_in(@pairs, bucket) { seen.has(profile) or not @has(profile) }
+  }
+}
+
+proof fn meeting(
+  task: Task,
+  marks: BitSet,
+  now: BitSet,
+  seen: [u32],
+  earlier: [Met],
+  met: [Met],
+  bucket: Bucket,
+  next: Met,
+) {
+  spec (pairs, catalog) = (task.pairs, task.pairs.catalog)
+  spec (number, all) =
+    (catalog.lists.first_number(bucket) + next.place, seen + profiles_of(earlier))
+
+  require task.has_gathered(marks, seen, earlier),
+    catalog.lists.is_bucket(bucket),
+    task.sizes.has(bucket.set_size)
+  require next.shelf.is_in(catalog.profiles), next.shelf.size == bucket.set_size
+  require catalog.lists.places(bucket).has(next.place),
+    task.share.has(next.place, next.shelf.numbers.size)
+  require 0 <= number <= Int.max_value(),
+    every other: Int { now.has(other) == (other == number or marks.has(other)) }
+  require identical(met, if marks.has(number) { earlier } else { earlier + [next] })
+
+  claim task.has_gathered(now, seen, met)
+  claim all.is_prefix_of(seen + profiles_of(met)) and (seen + profiles_of(met)).has(next.profile())
+
+  unfold task.has_marked(marks, all)
+  buckets_have_profiles(pairs, bucket)
+  at = catalog.lists.places(bucket).find(next.place) else 0
+  prove profiles_in(pairs, bucket)[at] == next.profile()
+    and marks.has(number) == all.has(next.profile())
+  prove task.has(next.profile())
+  prove seen + profiles_of(met) == if marks.has(number) { all } else { all + [next.profile()] }
+  prove every other: Bucket {
+    if catalog.lists.is_bucket(other) {
+      every n, place in catalog.lists.places(other) {
+        (catalog.lists.first_number(other) + place == number)
+          == (profiles_in(pairs, other)[n] == next.profile())
+      }
+    }
+  } by {
+    buckets_have_profiles(pairs, other)
+    buckets_are_apart(catalog.lists, catalog.profiles, catalog.scheme(), other, bucket)
+  }
+
+  prove task.has_marked(now, seen + profiles_of(met))
+}
+
+proof fn meeting_a_bucket(
+  task: Task,
+  buckets: [Bucket],
+  at: Int,
+  places: [u32],
+  earlier: [u32],
+  seen: [u32],
+) {
+  spec (bucket, catalog) = (buckets[at], task.pairs.catalog)
+  spec numbers = catalog.profiles.numbers(bucket.set_size)
+
+  require 0 <= at < buckets.size, catalog.lists.is_bucket(bucket)
+  require task.has_all_of(buckets[..at], earlier), earlier.is_prefix_of(seen)
+  require every place in catalog.lists.places(bucket) {
+    places.has(place) or not task.share.has(place, numbers.size)
+  }
+
+  require every place in places { seen.has(numbers.get(place) else 0) }
+
+  claim task.has_all_of(buckets[..at + 1], seen)
+
+  unfold task.has_all_of(buckets[..at], earlier)
+  buckets_have_profiles(task.pairs, bucket)
+  prove every profile in profiles_in(task.pairs, bucket) {
+    seen.has(profile) or not task.has(profile)
+  } by {
+    unfold task.has(profile)
+  }
+
+  prove every profile in earlier { seen.has(profile) }
+}
+
+proof fn the_next_is_new(
+  task: Task,
+  job_tags: BitSet,
+  shortlist: Shortlist,
+  seen: [u32],
+  met: [Met],
+  at: Int,
+) {
+  spec (pairs, next) = (task.pairs, met[at])
+  spec (profile, done) = (next.profile(), seen + profiles_of(met[..at]))
+
+  require 0 <= at < met.size, task.are_new(seen, met), task.has_verified(shortlist, done)
+  require has_just(job_tags, pairs.known(task.job))
+
+  claim next.shelf.tags_at(next.place).count(tag => job_tags.has(tag))
+    == pairs.shared(task.job, profile)
+  claim next.shelf.size == pairs.tags(profile).size and task.has(profile) and not done.has(profile)
+  claim seen + profiles_of(met[..at + 1]) == done + [profile]
+
+  (known, tags) = (pairs.known(task.job), pairs.tags(profile))
+  prove next.shelf.tags_at(next.place) == tags
+  count_within(known, tag => tags.has(tag), tags, tag => job_tags.has(tag))
+  count_within(tags, tag => job_tags.has(tag), known, tag => tags.has(tag))
+  unfold pairs.shared(task.job, profile)
+  prove every n in 0..at { profiles_of(met)[n] != profiles_of(met)[at] }
+}
+
+// A pair that reaches the higher threshold qualifies, and one that doesn't is no use.
+proof fn raising_the_threshold(
+  task: Task,
+  shortlist: Shortlist,
+  seen: [u32],
+  threshold: Threshold,
+  profile: u32,
+) {
+  spec (pairs, job, pair) = (task.pairs, task.job, task.match_of(profile))
+
+  require task.has_verified(shortlist, seen), is_threshold_of(threshold, shortlist, pairs.catalog)
+
+  claim if pairs.reaches(job, profile, threshold) {
+    pairs.qualifies(job, profile)
+  } else {
+    shortlist.accounts_for(pair) or not pairs.qualifies(job, profile)
+  }
+
+  unfold task.has_verified(shortlist, seen)
+  unfold pairs.reaches(job, profile, threshold)
+  unfold pairs.reaches(job, profile, pairs.catalog.threshold)
+  if shortlist.cutoff is some(cutoff) {
+    prove cutoff == task.match_of(cutoff.profile) and pairs.qualifies(job, cutoff.profile)
+    unfold pairs.reaches(job, cutoff.profile, pairs.catalog.threshold)
+    prove reaches(pairs.catalog.threshold, cutoff.shared, cutoff.combined)
+    unfold is_ahead(cutoff, pair)
+    prove if reaches(threshold, pair.shared, pair.combined) {
+      reaches(pairs.catalog.threshold, pair.shared, pair.combined)
+    }
+  }
+}
+
+proof fn verifying(
+  task: Task,
+  earlier: Shortlist,
+  shortlist: Shortlist,
+  seen: [u32],
+  profile: u32,
+  threshold: Threshold,
+) {
+  spec (pairs, pair) = (task.pairs, task.match_of(profile))
+
+  require task.has_verified(earlier, seen), is_threshold_of(threshold, earlier, pairs.catalog)
+  require task.has(profile), not seen.has(profile)
+  require if not reaches(threshold, pair.shared, pair.combined) {
+    identical(shortlist, earlier)
+  } else if earlier.is_sound() and are_rivals(earlier.current() + [pair]) {
+    shortlist.is_sound()
+      and shortlist.follows(earlier)
+      and shortlist.accounts_for(pair)
+      and every found in shortlist.current() { found == pair or earlier.current().has(found) }
+  }
+
+  claim shortlist.follows(earlier) and task.has_verified(shortlist, seen + [profile])
+
+  raising_the_threshold(task, earlier, seen, threshold, profile)
+  unfold task.has_verified(earlier, seen)
+  unfold pairs.reaches(task.job, profile, threshold)
+  prove pair.combined == 0 or are_rivals(earlier.current() + [pair])
+}
+
+// The families of the tags before `position` have been searched, for every pair that starts there.
+spec fn Task.has_searched(self, families: BitSet, shortlist: Shortlist, position: Int) -> Bool {
+  opaque
+  known = @pairs.known(@job)
+  0 <= position <= known.size
+    and has_just(families, known[..position].map(tag => @pairs.family(tag)))
+    and every profile: u32 {
+      if @wants(profile) and families.has(@pairs.first_family(@job, profile)) {
+        shortlist.accounts_for(@match_of(profile))
+      }
+    }
+}
+
+// Any pair whose first shared tag is in this family, and isn't before `position`, is accounted for.
+spec fn Task.has_searched_at(self, shortlist: Shortlist, position: Int) -> Bool {
+  opaque
+  family = @pairs.family(@pairs.known(@job).get(position) else 0)
+  every profile: u32 {
+    if @wants(profile)
+        and @pairs.first_family(@job, profile) == family
+        and @pairs.first_shared(@job, profile) >= position {
+      shortlist.accounts_for(@match_of(profile))
+    }
+  }
+}
+
+// A pair that reaches the threshold is among the candidates for its first shared tag's family.
+internal proof fn being_a_candidate(
+  pairs: Pairs,
+  job: u32,
+  profile: u32,
+  threshold: Threshold,
+  position: Int,
+) {
+  spec most_shared = pairs.known(job).size - position
+
+  require pairs.qualifies(job, profile),
+    pairs.reaches(job, profile, threshold),
+    position <= pairs.first_shared(job, profile)
+
+  claim could_qualify(threshold, pairs.job_size(job), pairs.tags(profile).size, most_shared)
+  claim any bucket in pairs.catalog.lists.buckets_of(pairs.first_family(job, profile)) {
+    bucket.set_size == pairs.tags(profile).size and profiles_in(pairs, bucket).has(profile)
+  }
+
+  qualifying_pairs_collide(pairs, job, profile, threshold)
+  listed_profiles_are_in_buckets(pairs, profile, pairs.first_family(job, profile))
+  unfold pairs.reaches(job, profile, threshold)
+  prove qualifies(
+    threshold,
+    pairs.shared(job, profile),
+    pairs.job_size(job),
+    pairs.tags(profile).size,
+  )
+  prove every bucket in pairs.catalog.lists.buckets_of(pairs.first_family(job, profile)) {
+    if profiles_in(pairs, bucket).has(profile) { bucket.set_size == pairs.tags(profile).size }
+  } by {
+    buckets_have_profiles(pairs, bucket)
+  }
+}
+
+proof fn searching_a_list(
+  task: Task,
+  earlier: Shortlist,
+  shortlist: Shortlist,
+  seen: [u32],
+  position: Int,
+  threshold: Threshold,
+  buckets: [Bucket],
+) {
+  spec (pairs, job, known) = (task.pairs, task.job, task.pairs.known(task.job))
+
+  require 0 <= position < known.size,
+    is_threshold_of(threshold, earlier, pairs.catalog),
+    shortlist.follows(earlier)
+  require task.has_verified(shortlist, seen), task.has_all_of(buckets, seen)
+  require every profile: u32 {
+    if pairs.qualifies(job, profile) and not pairs.reaches(job, profile, threshold) {
+      earlier.accounts_for(task.match_of(profile))
+    }
+  }
+
+  require every bucket in pairs.catalog.lists.buckets_of(pairs.family(known[position])) {
+    buckets.has(bucket)
+      or not task.sizes.has(bucket.set_size)
+      or not could_qualify(threshold, pairs.job_size(job), bucket.set_size, known.size - position)
+  }
+
+  claim task.has_searched_at(shortlist, position)
+
+  unfold task.has_verified(shortlist, seen)
+  unfold task.has_all_of(buckets, seen)
+  prove every profile: u32 {
+    if task.wants(profile)
+        and pairs.first_family(job, profile) == pairs.family(known[position])
+        and pairs.first_shared(job, profile) >= position {
+      shortlist.accounts_for(task.match_of(profile))
+    }
+  } by {
+    if pairs.reaches(job, profile, threshold) {
+      being_a_candidate(pairs, job, profile, threshold, position)
+      unfold task.has(profile)
+      prove seen.has(profile)
+    }
+  }
+}
+
+proof fn lower_pairs_are_no_use(
+  task: Task,
+  shortlist: Shortlist,
+  seen: [u32],
+  threshold: Threshold,
+) {
+  spec (pairs, job) = (task.pairs, task.job)
+
+  require task.has_verified(shortlist, seen), is_threshold_of(threshold, shortlist, pairs.catalog)
+
+  claim every profile: u32 {
+    if pairs.qualifies(job, profile) and not pairs.reaches(job, profile, threshold) {
+      shortlist.accounts_for(task.match_of(profile))
+    }
+  } by {
+    raising_the_threshold(task, shortlist, seen, threshold, profile)
+  }
+}
+
+proof fn searching_on(
+  task: Task,
+  searched: BitSet,
+  earlier: Shortlist,
+  families: BitSet,
+  shortlist: Shortlist,
+  position: Int,
+) {
+  spec (pairs, known) = (task.pairs, task.pairs.known(task.job))
+  spec family = pairs.family(known[position])
+
+  require 0 <= position < known.size,
+    task.has_searched(searched, earlier, position),
+    shortlist.follows(earlier)
+  require every other: Int {
+    families.has(other) == (other == family or searched.has(other))
+  }
+
+  require searched.has(family) or task.has_searched_at(shortlist, position)
+
+  claim task.has_searched(families, shortlist, position + 1)
+
+  unfold task.has_searched(searched, earlier, position)
+  unfold task.has_searched_at(shortlist, position)
+  prove known[..position + 1].map(tag => pairs.family(tag))
+    == known[..position].map(tag => pairs.family(tag)) + [family]
+  prove every at in 0..position { searched.has(pairs.family(known[at])) } by {
+    prove known[..position].map(tag => pairs.family(tag))[at] == pairs.family(known[at])
+  }
+}
+
+proof fn the_prefix_is_enough(
+  task: Task,
+  families: BitSet,
+  shortlist: Shortlist,
+  seen: [u32],
+  position: Int,
+  threshold: Threshold,
+) {
+  spec (pairs, job, known) = (task.pairs, task.job, task.pairs.known(task.job))
+
+  require task.has_searched(families, shortlist, position), task.has_verified(shortlist, seen)
+  require is_threshold_of(threshold, shortlist, pairs.catalog)
+  require every at in max(position, 0)..known.size {
+    not reaches(threshold, known.size - at, pairs.job_size(job))
+  }
+
+  claim are_rivals(shortlist.current())
+  claim every profile: u32 {
+    if task.wants(profile) { shortlist.accounts_for(task.match_of(profile)) }
+  } by {
+    raising_the_threshold(task, shortlist, seen, threshold, profile)
+    if pairs.reaches(job, profile, threshold) {
+      qualifying_pairs_collide(pairs, job, profile, threshold)
+      first = pairs.first_shared(job, profile)
+      prove first < position
+        and known[..position].map(tag => pairs.family(tag))[first]
+          == pairs.first_family(job, profile)
+    }
+  }
+
+  unfold task.has_searched(families, shortlist, position)
+  unfold task.has_verified(shortlist, seen)
+}
+
+proof fn finishing(task: Task, shortlist: Shortlist, seen: [u32], best: [Match]) {
+  spec (all, limit) = (shortlist.current(), shortlist.limit)
+
+  require task.has_verified(shortlist, seen), is_top_of(best, all, limit)
+  require every profile: u32 {
+    if task.wants(profile) { shortlist.accounts_for(task.match_of(profile)) }
+  }
+
+  claim task.is_settled_by(best, limit)
+
+  unfold task.has_verified(shortlist, seen)
+  the_top_are_rivals(best, all, limit)
+  prove every profile: u32 {
+    if task.wants(profile) {
+      best.has(task.match_of(profile)) or count_ahead(best, task.match_of(profile)) >= limit
+    }
+  } by {
+    the_top_stay_ahead(best, all, limit, task.match_of(profile))
+  }
+}

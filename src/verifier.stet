@@ -1,0 +1,346 @@
+// Goes through one job's candidates, and verifies them a pair at a time.
+
+part proofs/verifier
+
+import bitset { BitSet }
+import ./answers { are_rivals, count_ahead, is_top_of, the_top_stay_ahead }
+import ./catalog { Catalog, Job, Jobs, Sizes, could_qualify }
+import ./counting { count_within, is_ascending, is_distinct }
+import ./entries { buckets_have_profiles, listed_profiles_are_in_buckets, profiles_in }
+import ./families { Families }
+import ./lists { Bucket, Candidates, buckets_are_apart }
+import ./matches { Match, is_ahead }
+import ./pairs { Pairs, qualifying_pairs_collide }
+import ./sets { Shelf }
+import ./shortlist { Shortlist, the_top_are_rivals }
+import ./threshold { Count, Threshold, qualifies, reaches }
+
+// How many candidates ahead to load.
+const lookahead = 8
+
+// A job, by its size and its place on that shelf, and the sizes of the profiles to match it with.
+internal data Errand { job_size: Count, place: u32, sizes: Sizes }
+
+internal spec fn Errand.job(self, jobs: Jobs) -> u32 {
+  jobs.sets.numbers(@job_size).get(@place) else 0
+}
+
+internal spec fn Errand.is_of(self, jobs: Jobs) -> Bool {
+  @place < jobs.sets.numbers(@job_size).size
+}
+
+internal fn Errand.load(self, catalog: Catalog, jobs: Jobs, edit job: Job) {
+  claim if @is_of(jobs) { is_loaded(job, Pairs { catalog, jobs }, @job(jobs)) }
+
+  job.load(jobs, jobs.sets.shelf(@job_size), @place, catalog)
+}
+
+// A piece of a job has the same share of each shelf as it has of the job's cost.
+internal data Share { start: Int, end: Int, whole: Int }
+
+// Returns the places that are in this share of a shelf.
+fn Share.of(self, shelf: Shelf, places: [u32]) -> [u32] {
+  claim if @is_sound()
+      and is_ascending(places)
+      and every place in places { place < shelf.numbers.size } {
+    every place: u32 {
+      result.has(place) == (places.has(place) and @has(place, shelf.numbers.size))
+    }
+  }
+
+  if @end - @start == @whole { return places }
+  (first, end) = (i128(shelf.count()) * @start / @whole, i128(shelf.count()) * @end / @whole)
+  places[
+    places.partition_point(place => place < first)..places.partition_point(place => place < end)
+  ]
+}
+
+// A profile that a job has collided with.
+type Met { shelf: read Shelf, place: u32 }
+
+// The profiles that a job has collided with so far, by their order on the shelves, as a set and as
+// a list.
+type Collisions { is_met: BitSet = BitSet(), all: List<u32> = [] }
+  claim every number: Int {
+    @is_met.has(number) == any own in @all { own == number }
+  }
+
+inline fn Collisions.add(edit self, number: Size) -> Bool {
+  claim result == not (old self).is_met.has(number)
+  claim every other: Int {
+    @is_met.has(other) == (other == number or (old self).is_met.has(other))
+  }
+
+  if not @is_met.add(number) { return false }
+  @all.push(u32(number))
+  true
+}
+
+fn Collisions.clear(edit self) {
+  claim is_clear(@is_met)
+
+  for at, number in @all {
+    invariant every other: Int {
+      not @is_met.has(other) or any left in @all[at..] { left == other }
+    }
+
+    @is_met.remove(number)
+  }
+
+  @all.clear()
+}
+
+// Its sets are left empty after each job.
+internal type Verifier {
+  internal readonly shortlist: Shortlist,
+  job: Job = Job(),
+  job_tags: BitSet = BitSet(),
+  searched_families: BitSet = BitSet(),
+  collisions: Collisions = Collisions {},
+}
+
+internal fn Verifier.new(limit: Int) -> Verifier {
+  require limit > 0
+
+  claim result.is_between_jobs()
+    and result.shortlist.limit == limit
+    and result.shortlist.finished() == []
+
+  Verifier { shortlist: Shortlist(limit) }
+}
+
+// Adds the job's best matches in its share of the profiles to the shortlist.
+internal fn Verifier.search(edit self, catalog: Catalog, jobs: Jobs, errand: Errand, share: Share) {
+  spec task = Task {
+    pairs: Pairs { catalog, jobs },
+    job: errand.job(jobs),
+    sizes: errand.sizes,
+    share,
+  }
+
+  spec earlier = (old self).shortlist.finished()
+  spec is_ready = (old self).is_between_jobs() and errand.is_of(jobs) and share.is_sound()
+
+  claim if is_ready {
+    @is_between_jobs()
+      and @shortlist.limit == (old self).shortlist.limit
+      and earlier.is_prefix_of(@shortlist.finished())
+      and task.is_settled_by(@shortlist.finished()[earlier.size..], @shortlist.limit)
+  }
+
+  errand.load(catalog, jobs, edit @job)
+  number = jobs.sets.shelf(errand.job_size).numbers[errand.place]
+  add_all(edit @job_tags, @job.known)
+
+  // The prefix gets shorter as the threshold rises.
+  var position = 0, met = List<Met>()
+  spec var seen = List<u32>()
+  while position < @job.prefix_size(threshold_now(@shortlist, catalog)) {
+    invariant if is_ready {
+      0 <= position <= @job.known.size
+        and @shortlist.follows((old self).shortlist)
+        and task.has_verified(@shortlist, seen)
+        and task.has_marked(@collisions.is_met, seen)
+        and task.has_searched(@searched_families, @shortlist, position)
+    }
+
+    spec (searched, before) = (@searched_families, @shortlist)
+    if @searched_families.add(catalog.families.of_tag[@job.known[position]]) {
+      threshold = threshold_now(@shortlist, catalog)
+      candidates = catalog.candidates_at(@job, position, threshold, errand.sizes)
+      proof if is_ready { lower_pairs_are_no_use(task, @shortlist, seen, threshold) }
+      met.clear()
+      gather(
+        candidates,
+        share,
+        catalog,
+        edit @collisions,
+        edit met,
+        proof_only(task),
+        proof_only(seen),
+      )
+      verify(
+        number,
+        @job.size,
+        @job_tags,
+        met,
+        catalog,
+        edit @shortlist,
+        proof_only(task),
+        proof_only(seen),
+      )
+      spec seen = seen + profiles_of(met)
+      proof if is_ready {
+        searching_a_list(task, before, @shortlist, seen, position, threshold, candidates.buckets)
+      }
+    }
+
+    proof if is_ready {
+      searching_on(task, searched, before, @searched_families, @shortlist, position)
+    }
+
+    position += 1
+  }
+
+  spec all = @shortlist
+  proof if is_ready {
+    the_prefix_is_enough(task, @searched_families, all, seen, position, threshold_now(all, catalog))
+  }
+
+  @shortlist.finish_job()
+  proof if is_ready {
+    finishing(task, all, seen, @shortlist.finished()[earlier.size..])
+  }
+
+  proof if is_ready { unfold task.has_searched(@searched_families, all, position) }
+  remove_all(edit @job_tags, @job.known)
+  remove_families(edit @searched_families, @job.known[..position], catalog.families)
+  @collisions.clear()
+}
+
+inline fn add_all(edit set: BitSet, tags: [u32]) {
+  claim has_just(set, tags) or not is_clear(old set)
+
+  for at, tag in tags {
+    invariant has_just(set, tags[..at]) or not is_clear(old set)
+
+    set.add(tag)
+  }
+}
+
+inline fn remove_all(edit set: BitSet, tags: [u32]) {
+  claim is_clear(set) or not has_just(old set, tags)
+
+  for at, tag in tags {
+    invariant every number: Int {
+      not set.has(number) or ((old set).has(number) and every done in tags[..at] { done != number })
+    }
+
+    set.remove(tag)
+  }
+}
+
+inline fn remove_families(edit set: BitSet, tags: [u32], families: Families) {
+  spec all = tags.map(tag => families.family(tag))
+
+  claim is_clear(set) or not has_just(old set, all)
+
+  for at, tag in tags {
+    invariant every number: Int {
+      not set.has(number) or ((old set).has(number) and every done in all[..at] { done != number })
+    }
+
+    set.remove(families.of_tag[tag])
+  }
+}
+
+// Adds the candidates that are in the share, unless they've been met already.
+inline fn gather(
+  candidates: Candidates,
+  share: Share,
+  catalog: Catalog,
+  edit collisions: Collisions,
+  edit met: List<Met>,
+  task: ProofOnly<Task>,
+  seen: ProofOnly<List<u32>>,
+) {
+  from catalog
+
+  spec is_ready = task.can_gather(candidates, catalog, share)
+    and task.has_marked((old collisions).is_met, seen)
+    and (old met).size == 0
+
+  claim if is_ready {
+    task.has_gathered(collisions.is_met, seen, met)
+      and task.has_all_of(candidates.buckets, seen + profiles_of(met))
+  }
+
+  for at, bucket in candidates.buckets {
+    invariant if is_ready {
+      task.has_gathered(collisions.is_met, seen, met)
+        and task.has_all_of(candidates.buckets[..at], seen + profiles_of(met))
+    }
+
+    shelf = catalog.profiles.shelf(bucket.set_size)
+    shelf_start = catalog.lists.shelf_start(bucket)
+    proof if is_ready { buckets_have_profiles(task.pairs, bucket) }
+    places = share.of(shelf, candidates.places_in(bucket))
+    spec earlier = seen + profiles_of(met)
+    for n, place in places {
+      invariant if is_ready {
+        task.has_gathered(collisions.is_met, seen, met)
+          and earlier.is_prefix_of(seen + profiles_of(met))
+          and every done in places[..n] {
+            (seen + profiles_of(met)).has(shelf.numbers.get(done) else 0)
+          }
+      }
+
+      spec (marks, before) = (collisions.is_met, met)
+      if collisions.add(shelf_start + place) { met.push(Met { shelf, place }) }
+      proof if is_ready {
+        meeting(task, marks, collisions.is_met, seen, before, met, bucket, Met { shelf, place })
+      }
+    }
+
+    proof if is_ready {
+      meeting_a_bucket(task, candidates.buckets, at, places, earlier, seen + profiles_of(met))
+    }
+  }
+}
+
+// Offers the shortlist each of these profiles that qualifies.
+fn verify(
+  job: u32,
+  job_size: Count,
+  job_tags: BitSet,
+  met: [Met],
+  catalog: Catalog,
+  edit shortlist: Shortlist,
+  task: ProofOnly<Task>,
+  seen: ProofOnly<List<u32>>,
+) {
+  spec is_ready = identical(task.pairs.catalog, catalog)
+    and (job, job_size) == (task.job, task.pairs.job_size(task.job))
+    and has_just(job_tags, task.pairs.known(job))
+    and task.are_new(seen, met)
+    and task.has_verified(old shortlist, seen)
+
+  claim if is_ready {
+    shortlist.follows(old shortlist) and task.has_verified(shortlist, seen + profiles_of(met))
+  }
+
+  for first in met.first_items(lookahead) { first.shelf.prefetch(first.place) }
+  for at, next in met {
+    invariant if is_ready {
+      shortlist.follows(old shortlist)
+        and task.has_verified(shortlist, seen + profiles_of(met[..at]))
+    }
+
+    if met.get(at + lookahead) is some(soon) { soon.shelf.prefetch(soon.place) }
+
+    threshold = threshold_now(shortlist, catalog)
+    needed = threshold.least_shared(job_size, next.shelf.size)
+    spec (before, done) = (shortlist, seen + profiles_of(met[..at]))
+    proof if is_ready { the_next_is_new(task, job_tags, shortlist, seen, met, at) }
+    if next.shelf.count_if_at_least(next.place, needed, tag => job_tags.has(tag)) is some(shared) {
+      shortlist.offer(Match {
+        job,
+        profile: next.shelf.numbers[next.place],
+        shared: u32(shared),
+        combined: u32(job_size + next.shelf.size - shared),
+      })
+    }
+
+    proof if is_ready {
+      verifying(task, before, shortlist, done, next.profile(), threshold)
+    }
+  }
+}
+
+// Once a job has enough matches, the last of them sets a higher threshold for the rest.
+fn threshold_now(shortlist: Shortlist, catalog: Catalog) -> Threshold {
+  claim is_threshold_of(result, shortlist, catalog)
+
+  cutoff = shortlist.cutoff else return catalog.threshold
+  Threshold(cutoff.shared, cutoff.combined) catch _ { panic("a match shares some of its tags") }
+}
