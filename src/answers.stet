@@ -120,3 +120,14 @@ internal proof fn joining_sizes(question: Question, cut: Int, small: [Match], la
 
   prove is_distinct(small + large)
 }
+
+// Two questions that want the same profiles have the same answers.
+internal proof fn wanting_the_same(a: Question, b: Question, matches: [Match]) {
+  require identical(b, Question { ..a, smallest: b.smallest, largest: b.largest })
+  require every profile: u32 { a.wants(profile) == b.wants(profile) }
+  require a.is_settled_by(matches)
+
+  claim b.is_settled_by(matches)
+
+  unfold a.is_settled_by(matches)
+}

@@ -1,12 +1,20 @@
 // Verifies a job's candidates one at a time. That works for sets of any size, and is used where
 // stripes can't be, or where a job has too few candidates to fill one.
 
+part proofs/pairwise
+
 import parallel
-import ./blocks { Estimate, Plan }
-import ./catalog { Catalog, Job, Jobs }
-import ./joining { join_blocks }
+import ./answers {
+  Question, are_by_job, count_ahead, of_job, settling_takes_rivals, the_top_answer,
+}
+import ./blocks { Estimate, Piece, Plan }
+import ./catalog { Catalog, Job, Jobs, Sizes, could_qualify }
+import ./counting { flattened, is_chain, is_distinct }
+import ./joining { has_the_top, join_blocks }
 import ./matches { Match }
-import ./verifier { Errand, Share, Verifier }
+import ./pairs { Pairs, qualifying_pairs_collide }
+import ./threshold { reaches }
+import ./verifier { Errand, Share, Task, Verifier, being_a_candidate }
 
 // Costs are counted in candidates. Sorting one of a job's tags and finding its list takes about as
 // long as verifying this many.
@@ -25,8 +33,15 @@ internal fn match_pairwise(
   errands: [Errand],
   limit: Int,
 ) -> List<Match> {
+  claim if are_errands(errands, jobs) { are_run(errands, result, Pairs { catalog, jobs }, limit) }
+
+  if errands.is_empty() {
+    proof nothing_is_asked(Pairs { catalog, jobs }, limit)
+    return []
+  }
+
   // Each piece of a job looks up all of its tags again, so a block has to cost more than that does.
-  largest_job = errands.map(errand => errand.job_size).max() else return []
+  largest_job = errands.map(errand => errand.job_size).max() else 0
   setup_cost = (catalog.tag_count() + catalog.profiles.count) / bits_per_cost
   least_block_cost = max(smallest_block, 2 * (lookup_cost * largest_job + setup_cost))
   match_in_blocks(catalog, jobs, errands, limit, least_block_cost)
@@ -39,31 +54,88 @@ fn match_in_blocks(
   limit: Int,
   least_block_cost: Int,
 ) -> List<Match> {
+  spec pairs = Pairs { catalog, jobs }
+
+  claim if are_errands(errands, jobs) { are_run(errands, result, pairs, limit) }
+
   estimates = parallel.filled_by(errands.size, n => estimate(catalog, jobs, errands, n))
+  prove every n, one in estimates { one.job == n and is_right_for(one, errands[n], pairs) }
   plan = Plan(estimates, least_block_cost)
   blocks = parallel.filled_by(plan.block_count(), block => {
-    var verifier = Verifier(limit)
-    for piece in plan.pieces(block) {
-      share = Share { start: piece.start, end: piece.end, whole: estimates[piece.job].cost }
-      verifier.search(catalog, jobs, errands[piece.job], share)
-    }
-
-    verifier.shortlist.into_matches()
+    match_block(catalog, jobs, errands, estimates, plan, block, limit)
   })
 
-  join_blocks(blocks, jobs.sets.count, limit)
+  spec (work, all) = (Errands { pairs, errands, estimates, plan, limit }, blocks)
+  matches = join_blocks(blocks, jobs.sets.count, limit)
+  proof if are_errands(errands, jobs) {
+    prove every block, found in all { work.has_found(found, block, block + 1) }
+    joining_blocks(work, all, all.size)
+    running_errands(work, flattened(all), matches)
+  }
+
+  matches
+}
+
+fn match_block(
+  catalog: Catalog,
+  jobs: Jobs,
+  errands: [Errand],
+  estimates: [Estimate],
+  plan: Plan,
+  block: Size,
+  limit: Int,
+) -> List<Match> {
+  spec work = Errands { pairs: Pairs { catalog, jobs }, errands, estimates, plan, limit }
+  spec is_ready = work.is_sound() and block < plan.count_of_blocks()
+
+  claim if is_ready { work.has_found(result, block, block + 1) }
+
+  var verifier = Verifier(limit)
+  pieces = plan.pieces(block)
+  for at, piece in pieces {
+    invariant if is_ready {
+      verifier.is_between_jobs()
+        and verifier.shortlist.limit == limit
+        and work.has_searched(verifier.shortlist.finished(), pieces[..at])
+    }
+
+    share = Share { start: piece.start, end: piece.end, whole: estimates[piece.job].cost }
+    spec before = verifier.shortlist.finished()
+    proof if is_ready { a_piece_is_a_share(work, pieces, block, at) }
+    verifier.search(catalog, jobs, errands[piece.job], share)
+    proof if is_ready {
+      searching_a_piece(work, before, verifier.shortlist.finished(), pieces, at)
+    }
+  }
+
+  proof if is_ready {
+    searching_a_block(work, verifier.shortlist.finished(), pieces, block)
+  }
+
+  verifier.into_matches()
 }
 
 // Jobs that have the same longest list go through the same candidates there, so they're a group.
 fn estimate(catalog: Catalog, jobs: Jobs, errands: [Errand], number: Int) -> Estimate {
+  spec pairs = Pairs { catalog, jobs }
+  spec errand = errands[number]
+
+  claim result.job == number and is_right_for(result, errand, pairs)
+
   var job = Job(), total = 0, longest = 0, group = 0
   errands[number].load(catalog, jobs, edit job)
   for position in 0..job.prefix_size(catalog.threshold) {
-    count = catalog.candidates_at(job, position, catalog.threshold, errands[number].sizes).count()
+    invariant total >= 0
+      and if errand.is_of(jobs) and total == 0 { starts_later(errand, pairs, position) }
+
+    candidates = catalog.candidates_at(job, position, catalog.threshold, errands[number].sizes)
+    count = candidates.count()
+    proof if errand.is_of(jobs) and count == 0 { none_start_here(errand, pairs, position) }
     total += count
     if count > longest { (longest, group) = (count, job.known[position]) }
   }
 
+  proof if errand.is_of(jobs) { none_start_after_the_prefix(errand, pairs) }
   cost = if total == 0 { 0 } else { lookup_cost * job.size + total }
   Estimate { job: u32(number), cost, group }
 }

@@ -1,4 +1,4 @@
-import ./catalog { Sizes, prepare }
+import ./catalog { prepare }
 import ./plain { first_of_each_job, plain_matches, related_sets }
 import ./threshold { max_count }
 

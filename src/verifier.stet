@@ -109,6 +109,12 @@ internal fn Verifier.new(limit: Int) -> Verifier {
   Verifier { shortlist: Shortlist(limit) }
 }
 
+internal fn Verifier.into_matches(take self) -> List<Match> {
+  claim if (old self).is_between_jobs() { result == (old self).shortlist.finished() }
+
+  @shortlist.into_matches()
+}
+
 // Adds the job's best matches in its share of the profiles to the shortlist.
 internal fn Verifier.search(edit self, catalog: Catalog, jobs: Jobs, errand: Errand, share: Share) {
   spec task = Task {

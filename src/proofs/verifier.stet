@@ -63,7 +63,7 @@ internal spec fn Task.wants(self, profile: u32) -> Bool {
   @has(profile) and @pairs.qualifies(@job, profile)
 }
 
-spec fn Task.match_of(self, profile: u32) -> Match { @pairs.match_of(@job, profile) }
+internal spec fn Task.match_of(self, profile: u32) -> Match { @pairs.match_of(@job, profile) }
 
 // The matches are true and different, and any that's wanted is only left out for enough better
 // ones.
