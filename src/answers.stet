@@ -4,9 +4,14 @@ import ./counting { count_within, is_chain, is_distinct }
 import ./grouping { with_key }
 import ./matches { Match, is_ahead, order_holds }
 import ./pairs { Pairs }
+import ./threshold { max_count }
 
 // One job's best `limit`, among the profiles whose size is from `smallest` to `largest`.
 internal spec data Question { pairs: Pairs, job: u32, limit: Int, smallest: Int, largest: Int }
+
+internal spec fn Question.whole(pairs: Pairs, job: u32, limit: Int) -> Question {
+  Question { pairs, job, limit, smallest: 1, largest: max_count }
+}
 
 internal spec fn Question.wants(self, profile: u32) -> Bool {
   @pairs.qualifies(@job, profile) and @smallest <= @pairs.tags(profile).size <= @largest
@@ -41,6 +46,12 @@ internal spec fn of_job(matches: [Match], job: u32) -> [Match] {
 
 internal spec fn are_by_job(matches: [Match]) -> Bool {
   is_chain(matches, (a, b) => a.job <= b.job)
+}
+
+internal spec fn is_the_answer(matches: [Match], pairs: Pairs, limit: Int) -> Bool {
+  are_by_job(matches) and every job: u32 {
+    Question.whole(pairs, job, limit).is_answered_by(of_job(matches, job))
+  }
 }
 
 // The order can compare any two of these.

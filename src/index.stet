@@ -53,8 +53,6 @@ pub fn Index.best_matches(self, jobs: TagSets<Tag>, limit: Size) -> List<Match> 
     }
   }
 
-  if limit == 0 { return [] }
-
   translation = parallel.filled_by(jobs.numbering.usage.size, number => {
     @usage.position(jobs.numbering.usage.key_at(number)).map(known => u32(known)) else unknown_tag
   })

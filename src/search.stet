@@ -1,9 +1,12 @@
 // Finds the jobs' matches. Pairs of short sets are verified in stripes, and the rest one at a time.
 
-part proofs/rounds
+part proofs/rounds, proofs/search
 
 import parallel
-import ./answers { Question, are_by_job, count_ahead, of_job }
+import ./answers {
+  Question, are_by_job, are_rivals, count_ahead, is_the_answer, joining_sizes, of_job,
+  settling_takes_rivals, the_top_answer, wanting_the_same,
+}
 import ./catalog { Catalog, Jobs, Sizes }
 import ./counting { is_chain, is_distinct }
 import ./entries {
@@ -14,19 +17,19 @@ import ./grade {
   Grade, first_cutoff, is_as_similar, is_grade, largest_short_size, most_combined,
   packing_keeps_order, unpacked,
 }
-import ./joining { merge_matches }
+import ./joining { can_merge, merge_matches }
 import ./lists { Bucket }
 import ./matches { Match, is_ahead }
 import ./pairs { Pairs, being_below, grading, qualifying_pairs_are_at_home }
-import ./pairwise { match_pairwise }
+import ./pairwise { are_errands, are_run, match_pairwise, question_of }
 import ./picks { best_of, best_settle, count_up_to, in_order, is_rising, settles, sorting_rises }
 import ./sweep { Work, finding_more, is_in_tile, part_of, sweep_block }
-import ./threshold { max_count, reaches }
+import ./threshold { Count, max_count, qualifies, reaches }
 import ./tiles { Block, Cell, Spot, Tile, cover, cut_into_blocks, part_start }
 import ./verifier { Errand }
 import ./visits {
   Batch, Round, Visit, are_batches, batches_of, main_family_of, main_visits,
-  only_short_jobs_have_mains, other_visits,
+  mains_are_in_their_batches, only_short_jobs_have_mains, other_visits,
 }
 
 // A smaller block wouldn't be worth giving to another thread.
@@ -42,9 +45,14 @@ const tags_per_candidate = 128
 // These decide how the work is done, and never what it finds.
 data Tuning { least_block_cost: Int, few_candidates: Int }
 
-// Returns up to `limit` matches for each job.
-internal fn search(catalog: Catalog, jobs: Jobs, limit: Int) -> List<Match> {
-  if jobs.sets.count == 0 { return [] }
+// Returns each job's best `limit` matches, in order.
+internal fn search(catalog: Catalog, jobs: Jobs, limit: Size) -> List<Match> {
+  claim is_the_answer(result, Pairs { catalog, jobs }, limit)
+
+  if jobs.sets.count == 0 or limit == 0 {
+    proof nothing_is_wanted(Pairs { catalog, jobs }, limit)
+    return []
+  }
 
   // A block has to cost more than its tables do, and so does a small batch of jobs.
   tuning = Tuning {
@@ -56,9 +64,25 @@ internal fn search(catalog: Catalog, jobs: Jobs, limit: Int) -> List<Match> {
 }
 
 fn search_with(catalog: Catalog, jobs: Jobs, limit: Int, tuning: Tuning) -> List<Match> {
+  spec pairs = Pairs { catalog, jobs }
+
+  claim is_the_answer(result, pairs, limit)
+
   batches = batches_of(catalog, jobs, tuning.few_candidates)
   in_stripes = match_in_stripes(catalog, jobs, batches, limit, tuning.least_block_cost)
-  merge_matches(in_stripes, match_pairwise(catalog, jobs, errands(catalog, batches), limit), limit)
+  left = errands(catalog, jobs, batches)
+  pairwise = match_pairwise(catalog, jobs, left, limit)
+  spec both = in_stripes + pairwise
+  proof both_ways_settle_all(pairs, batches, left, in_stripes, pairwise, limit)
+  matches = merge_matches(in_stripes, pairwise, limit)
+  prove every job: u32 {
+    Question.whole(pairs, job, limit).is_answered_by(of_job(matches, job))
+  } by {
+    settling_takes_rivals(Question.whole(pairs, job, limit), of_job(both, job))
+    the_top_answer(Question.whole(pairs, job, limit), of_job(matches, job), of_job(both, job))
+  }
+
+  matches
 }
 
 // Returns the best short profiles for each job that has a main family.
@@ -169,23 +193,44 @@ fn run_round(
 
 // Returns what the rounds leave: all of a job that has no main family, and the others' long
 // profiles.
-fn errands(catalog: Catalog, batches: [Batch]) -> List<Errand> {
-  all_sizes = Sizes { smallest: 1, largest: catalog.largest_size }
-  long_sizes = Sizes { ..all_sizes, smallest: largest_short_size + 1 }
+fn errands(catalog: Catalog, jobs: Jobs, batches: [Batch]) -> List<Errand> {
+  spec pairs = Pairs { catalog, jobs }
+
+  proved require are_batches(batches, pairs)
+  claim are_left(result, pairs, batches, batches.size)
 
   var left = List<Errand>()
-  for batch in batches {
-    job_size = batch.span.size
-    largest = min(catalog.largest_size, catalog.threshold.largest_partner(job_size, job_size))
-    for n, main in batch.mains {
-      place = u32(batch.span.start + n)
-      if main is none {
-        left.push(Errand { job_size, place, sizes: all_sizes })
-      } else if largest > largest_short_size {
-        left.push(Errand { job_size, place, sizes: long_sizes })
-      }
-    }
+  for at, batch in batches {
+    invariant are_left(left, pairs, batches, at)
+
+    spec before = left
+    add_errands(catalog, batch, edit left)
+    proof leaving_more(before, left[before.size..], pairs, batches, at)
+    prove left == before + left[before.size..]
   }
 
   left
+}
+
+fn add_errands(catalog: Catalog, batch: Batch, edit errands: List<Errand>) {
+  spec start = old errands.size
+
+  claim (old errands).is_prefix_of(errands)
+    and are_left_of(errands[start..], catalog, batch, batch.mains.size)
+
+  job_size = batch.span.size
+  all_sizes = Sizes { smallest: 1, largest: catalog.largest_size }
+  long_sizes = Sizes { ..all_sizes, smallest: largest_short_size + 1 }
+  largest = min(catalog.largest_size, catalog.threshold.largest_partner(job_size, job_size))
+  for n, main in batch.mains {
+    invariant (old errands).is_prefix_of(errands)
+      and are_left_of(errands[start..], catalog, batch, n)
+
+    place = u32(batch.span.start + n)
+    if main is none {
+      errands.push(Errand { job_size, place, sizes: all_sizes })
+    } else if largest > largest_short_size {
+      errands.push(Errand { job_size, place, sizes: long_sizes })
+    }
+  }
 }

@@ -1,0 +1,144 @@
+// Why the errands are just what the rounds leave, so that the two together answer every job.
+
+part of search
+
+proof fn nothing_is_wanted(pairs: Pairs, limit: Size) {
+  require pairs.jobs.sets.count == 0 or limit == 0
+
+  claim is_the_answer([], pairs, limit)
+
+  prove every job: u32 { Question.whole(pairs, job, limit).is_settled_by([]) }
+}
+
+// No profile that's too long for the stripes could qualify with a job of this size.
+spec fn has_only_short_partners(catalog: Catalog, job_size: Count) -> Bool {
+  every size in largest_short_size + 1..=catalog.largest_size {
+    every shared in 0..=job_size { not qualifies(catalog.threshold, shared, job_size, size) }
+  }
+}
+
+// The errands are for the first `count` jobs of a batch.
+spec fn are_left_of(errands: [Errand], catalog: Catalog, batch: Batch, count: Int) -> Bool {
+  count <= batch.mains.size
+    and is_chain(errands, (a, b) => a.place < b.place)
+    and (every errand in errands {
+      n = errand.place - batch.span.start
+      errand.job_size == batch.span.size
+        and 0 <= n < count
+        and errand.sizes.smallest
+          == (if batch.mains[n] is none { 1 } else { largest_short_size + 1 })
+        and errand.sizes.largest == catalog.largest_size
+    })
+    and every n in 0..count {
+      (any errand in errands { errand.place == batch.span.start + n })
+        or (batch.mains[n] is not none and has_only_short_partners(catalog, batch.span.size))
+    }
+}
+
+// The job has an errand, unless the rounds find all that it has.
+spec fn is_seen_to(errands: [Errand], pairs: Pairs, batches: [Batch], job: u32) -> Bool {
+  (any errand in errands { errand.job(pairs.jobs) == job }) or every profile: u32 {
+    not pairs.qualifies(job, profile)
+      or pairs.tags(profile).size <= largest_in_stripes(batches, pairs.jobs, job)
+  }
+}
+
+// The errands are for the jobs of the first `count` batches.
+spec fn are_left(errands: [Errand], pairs: Pairs, batches: [Batch], count: Int) -> Bool {
+  opaque
+
+  claim if result { are_errands(errands, pairs.jobs) }
+
+  0 <= count <= batches.size
+    and are_errands(errands, pairs.jobs)
+    and (every errand in errands {
+      errand.sizes.smallest == largest_in_stripes(batches, pairs.jobs, errand.job(pairs.jobs)) + 1
+        and errand.sizes.largest == pairs.catalog.largest_size
+        and any at in 0..count { batches[at].span.has(errand.job_size, errand.place) }
+    })
+    and every at in 0..count {
+      every n in 0..batches[at].mains.size {
+        is_seen_to(errands, pairs, batches, batches[at].job(pairs.jobs, n))
+      }
+    }
+}
+
+proof fn leaving_more(errands: [Errand], added: [Errand], pairs: Pairs, batches: [Batch], at: Int) {
+  spec (batch, jobs) = (batches[at], pairs.jobs)
+
+  require are_batches(batches, pairs), 0 <= at < batches.size, are_left(errands, pairs, batches, at)
+  require are_left_of(added, pairs.catalog, batch, batch.mains.size)
+
+  claim are_left(errands + added, pairs, batches, at + 1)
+
+  unfold are_left(errands, pairs, batches, at)
+  mains_are_in_their_batches(batches, pairs)
+  prove every errand in added {
+    errand.is_of(jobs) and errand.job(jobs) == batch.job(jobs, errand.place - batch.span.start)
+  }
+
+  prove every earlier in 0..at {
+    every errand in added { not batches[earlier].span.has(errand.job_size, errand.place) }
+  } by {
+    prove batches.map(one => one.span)[earlier] == batches[earlier].span
+      and batches.map(one => one.span)[at] == batch.span
+  }
+
+  prove are_errands(errands + added, jobs)
+  prove every n in 0..batch.mains.size {
+    is_seen_to(added, pairs, batches, batch.job(jobs, n))
+  } by {
+    job = batch.job(jobs, n)
+    prove pairs.job_size(job) == batch.span.size
+    prove every profile: u32 {
+      if pairs.qualifies(job, profile) {
+        qualifies(
+          pairs.catalog.threshold,
+          pairs.shared(job, profile),
+          batch.span.size,
+          pairs.tags(profile).size,
+        )
+      }
+    } by {
+      unfold pairs.reaches(job, profile, pairs.catalog.threshold)
+    }
+  }
+}
+
+proof fn both_ways_settle_all(
+  pairs: Pairs,
+  batches: [Batch],
+  errands: [Errand],
+  in_stripes: [Match],
+  pairwise: [Match],
+  limit: Int,
+) {
+  require are_batches(batches, pairs), are_left(errands, pairs, batches, batches.size), limit > 0
+  require are_run(errands, pairwise, pairs, limit), are_by_job(in_stripes)
+  require every job: u32 {
+    short_question(pairs, batches, job, limit).is_answered_by(of_job(in_stripes, job))
+  }
+
+  claim every job: u32 {
+    Question.whole(pairs, job, limit).is_settled_by(of_job(in_stripes + pairwise, job))
+  }
+
+  claim can_merge(in_stripes, pairwise, limit)
+
+  unfold are_left(errands, pairs, batches, batches.size)
+  mains_are_in_their_batches(batches, pairs)
+  prove every job: u32 {
+    both = of_job(in_stripes, job) + of_job(pairwise, job)
+    Question.whole(pairs, job, limit).is_settled_by(both) and are_rivals(both)
+  } by {
+    (whole, cut) = (Question.whole(pairs, job, limit), largest_in_stripes(batches, pairs.jobs, job))
+    prove is_seen_to(errands, pairs, batches, job)
+    wanting_the_same(
+      question_of(errands, pairs, job, limit),
+      Question { ..whole, smallest: cut + 1 },
+      of_job(pairwise, job),
+    )
+    joining_sizes(whole, cut, of_job(in_stripes, job), of_job(pairwise, job))
+    settling_takes_rivals(whole, of_job(in_stripes, job) + of_job(pairwise, job))
+  }
+}
