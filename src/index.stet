@@ -1,12 +1,23 @@
 // Ties the steps together: rank the tags, index the profiles' prefixes, and search for the jobs.
+//
+// The claims here are the package's rules. They're about the lists of tags that the caller gave,
+// and use only the words at the end of this file, `reaches` and `outranks`.
+
+part proofs/index
 
 import parallel
-import ./catalog { Catalog, Jobs, unknown_tag }
+import ./answers { Question, count_ahead, is_the_answer, of_job, settling_takes_rivals }
+import ./catalog { Catalog, Jobs, known_tags, unknown_tag }
+import ./counting {
+  count_within, counting_in_step, has_same_items, is_chain, is_distinct, same_items_count_alike,
+}
 import ./families { Families }
-import ./matches { Match, comes_before, is_better }
-import ./numbering { Usage }
+import ./grouping { chaining_groups }
+import ./matches { Match, is_ahead, outranks }
+import ./numbering { Usage, names_in, spells }
+import ./pairs { Pairs }
 import ./search { search }
-import ./tag_sets { TagSets, named }
+import ./tag_sets { TagSets, spells_all }
 import ./threshold { Threshold, max_count, reaches }
 
 // Profiles that are ready to be matched with any number of jobs, at one threshold. Later changes to
@@ -15,60 +26,140 @@ pub type Index<Tag: Key + Copy> {
   // A tag's number is its position in this map, as it is in the profiles'.
   usage: Map<Tag, Usage>,
   catalog: Catalog,
+  // The profiles as they were given.
+  profiles: ProofOnly<List<List<Tag>>>,
 }
+  claim spells_all(@catalog.profiles.lists, names_in(@usage), @profiles)
 
 pub fn Index.new(profiles: TagSets<Tag>, threshold: Threshold) -> Index<Tag> {
+  claim result.profiles == profiles.given and result.catalog.threshold == threshold
+
   profile_counts = profiles.numbering.usage.map((_, usage) => usage.sets)
   families = Families.of(profiles.sets, profile_counts.size)
   Index {
     usage: profiles.numbering.usage,
     catalog: Catalog(profiles.sets, profile_counts, families, threshold),
+    profiles: profiles.given,
   }
 }
 
 // Returns every qualifying pair. They're in order of job, then from most to least similar, and then
 // in order of profile.
-pub fn Index.all_matches(self, jobs: TagSets<Tag>) -> List<Match> { @best_matches(jobs, max_count) }
-
-// Returns the first `limit` of each job's matches, in the same order as `all_matches`. That's
-// usually faster, since a job that has enough matches only looks for better ones.
-pub fn Index.best_matches(self, jobs: TagSets<Tag>, limit: Size) -> List<Match> {
-  spec pairs = @every_pair(jobs)
+pub fn Index.all_matches(self, jobs: TagSets<Tag>) -> List<Match> {
   spec threshold = @catalog.threshold
 
-  // Each match has its two sets' true counts, and they reach the threshold.
-  tested claim every found in result { pairs[found.job][found.profile] == found }
-  tested claim every found in result { reaches(threshold, found.shared, found.combined) }
+  claim every found in result { is_true(found, jobs.given, @profiles, threshold) }
+  claim are_in_order(result) and has_no_pair_twice(result)
 
-  // Each comes strictly after the one before it, so none is there twice.
-  tested claim every at in 1..result.size { comes_before(result[at - 1], result[at]) }
-
-  // A job gets at most `limit`, and a pair that qualifies is only left out for as many better ones.
-  tested claim every job, of_job in pairs {
-    kept = result.filter(found => found.job == job)
-    kept.size <= limit and every pair in of_job {
-      if reaches(threshold, pair.shared, pair.combined) and not kept.has(pair) {
-        kept.size == limit and kept.all(found => is_better(found, pair))
+  // No qualifying pair is missed.
+  claim every job, a in jobs.given {
+    every profile, b in @profiles {
+      if reaches(threshold, shared_tags(a, b), combined_tags(a, b)) {
+        has_pair(result, job, profile)
       }
     }
   }
 
-  translation = parallel.filled_by(jobs.numbering.usage.size, number => {
-    @usage.position(jobs.numbering.usage.key_at(number)).map(known => u32(known)) else unknown_tag
-  })
-
-  search(@catalog, Jobs(jobs.sets, translation), limit)
+  matches = @best_matches(jobs, max_count)
+  proof no_job_fills_up(matches, @profiles.size)
+  matches
 }
 
-// Each job's counts with each profile, whether or not they qualify.
-spec fn Index.every_pair(self, jobs: TagSets<Tag>) -> [List<Match>] {
-  profiles = named(@catalog.profiles, @usage)
-  job_tags = named(jobs.sets, jobs.numbering.usage)
-  range_list(0, job_tags.size).map(job => {
-    range_list(0, profiles.size).map(profile => {
-      shared = job_tags[job].count(tag => profiles[profile].has(tag))
-      combined = job_tags[job].size + profiles[profile].size - shared
-      Match { job: u32(job), profile: u32(profile), shared: u32(shared), combined: u32(combined) }
-    })
+// Returns the first `limit` of each job's matches, in the same order as `all_matches`. That's
+// usually faster, since a job that has enough matches only looks for better ones.
+pub fn Index.best_matches(self, jobs: TagSets<Tag>, limit: Size) -> List<Match> {
+  spec threshold = @catalog.threshold
+
+  claim every found in result { is_true(found, jobs.given, @profiles, threshold) }
+  claim are_in_order(result) and has_no_pair_twice(result)
+  claim every job in 0..jobs.given.size { matches_of(result, job).size <= limit }
+
+  // A qualifying pair is only left out if its job has all that it may, and they're all better.
+  claim every job, a in jobs.given {
+    every profile, b in @profiles {
+      (shared, combined, kept) = (shared_tags(a, b), combined_tags(a, b), matches_of(result, job))
+      if reaches(threshold, shared, combined) and not has_pair(result, job, profile) {
+        kept.size == limit
+          and every found in kept { not outranks(shared, combined, profile, found) }
+      }
+    }
+  }
+
+  translated = Jobs(jobs.sets, translation(jobs.numbering.usage, @usage))
+  matches = search(@catalog, translated, limit)
+  proof {
+    pairs = Pairs { catalog: @catalog, jobs: translated }
+    numbers_stand_for_tags(pairs, jobs.numbering.names(), jobs.given, names_in(@usage), @profiles)
+    the_answer_is_true(matches, pairs, limit, jobs.given, @profiles)
+    the_answer_is_in_order(matches, pairs, limit)
+    the_answer_is_complete(matches, pairs, limit, jobs.given, @profiles)
+  }
+
+  matches
+}
+
+// Returns the profiles' number for each of the jobs' tags.
+fn translation<Tag: Key + Copy>(
+  of_jobs: Map<Tag, Usage>,
+  of_profiles: Map<Tag, Usage>,
+) -> List<u32> {
+  claim translates(result, names_in(of_jobs), names_in(of_profiles))
+
+  parallel.filled_by(of_jobs.size, number => {
+    of_profiles.position(of_jobs.key_at(number)).map(known => u32(known)) else unknown_tag
   })
+}
+
+// Some tags, without their repeats.
+spec fn different<Tag: Exact>(tags: [Tag]) -> [Tag] {
+  opaque
+
+  claim is_distinct(result) and has_same_items(result, tags)
+
+  last = tags.last() else return []
+  earlier = different(tags[..tags.size - 1])
+  if earlier.has(last) { earlier } else { earlier + [last] }
+}
+
+// How many tags both sets have, and how many either has.
+spec fn shared_tags<Tag: Exact>(a: [Tag], b: [Tag]) -> Int { different(a).count(tag => b.has(tag)) }
+spec fn combined_tags<Tag: Exact>(a: [Tag], b: [Tag]) -> Int { different(a + b).size }
+
+// The match has the true counts of a real job and profile, and they reach the threshold.
+spec fn is_true<Tag: Exact>(
+  found: Match,
+  jobs: [List<Tag>],
+  profiles: [List<Tag>],
+  threshold: Threshold,
+) -> Bool {
+  jobs.get(found.job) is some(a)
+    and profiles.get(found.profile) is some(b)
+    and found.shared == shared_tags(a, b)
+    and found.combined == combined_tags(a, b)
+    and reaches(threshold, found.shared, found.combined)
+}
+
+spec fn are_in_order(matches: [Match]) -> Bool {
+  every j in 0..matches.size {
+    every i in 0..j {
+      (a, b) = (matches[i], matches[j])
+      a.job < b.job or (a.job == b.job and outranks(a.shared, a.combined, a.profile, b))
+    }
+  }
+}
+
+spec fn has_no_pair_twice(matches: [Match]) -> Bool {
+  every j in 0..matches.size {
+    every i in 0..j {
+      matches[i].job != matches[j].job or matches[i].profile != matches[j].profile
+    }
+  }
+}
+
+spec fn has_pair(matches: [Match], job: Int, profile: Int) -> Bool {
+  any found in matches { found.job == job and found.profile == profile }
+}
+
+spec fn matches_of(matches: [Match], job: Int) -> [Match] {
+  matches.filter(found => found.job == job)
 }

@@ -180,17 +180,6 @@ internal fn Sets.shelf(self, size: Int) -> read Shelf {
   @shelves[size]
 }
 
-// The tags of the set that has this number.
-internal spec fn Sets.tags_of(self, number: Int) -> [u32] {
-  for _, shelf in @shelves {
-    if shelf.numbers.find_where(other => other == number) is some(place) {
-      return shelf.tags_at(place)
-    }
-  }
-
-  []
-}
-
 // Adds a set, whose tags all have numbers below `tag_count`.
 internal fn Sets.add(edit self, tags: [u32], tag_count: Int) {
   proved require is_distinct(tags)

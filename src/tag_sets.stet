@@ -4,7 +4,7 @@ part proofs/tag_sets
 
 import parallel
 import ./counting { is_distinct }
-import ./numbering { Numbering, Usage, spells }
+import ./numbering { Numbering, spells }
 import ./sets { Part, Sets, joined, renumbered }
 import ./threshold { max_count }
 
@@ -23,11 +23,6 @@ pub type TagSets<Tag: Key + Copy> {
   internal readonly given: ProofOnly<List<List<Tag>>>,
 }
   claim spells_all(@sets.lists, @numbering.names(), @given)
-
-// The sets in order, with the tags themselves in place of their numbers.
-internal spec fn named<Tag: Key + Copy>(sets: Sets, usage: Map<Tag, Usage>) -> [List<Tag>] {
-  range_list(0, sets.count).map(number => sets.tags_of(number).map(tag => usage.key_at(tag)))
-}
 
 pub type Full = too_many_sets | too_many_tags
 
