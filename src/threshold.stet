@@ -31,7 +31,12 @@ pub fn Threshold.new(numerator: Int, denominator: Int) -> Threshold fails BadThr
   Threshold { numerator, denominator }
 }
 
-pub fn Threshold.percent(percent: Int) -> Threshold fails BadThreshold { Threshold(percent, 100) }
+pub fn Threshold.percent(percent: Int) -> Threshold fails BadThreshold {
+  claim succeeds == (0 < percent <= 100)
+  claim if succeeds { result.numerator == percent and result.denominator == 100 }
+
+  Threshold(percent, 100)
+}
 
 // The rule itself.
 pub spec fn reaches(threshold: Threshold, shared: Int, combined: Int) -> Bool {
