@@ -75,8 +75,6 @@ internal proof fn settling_takes_rivals(question: Question, matches: [Match]) {
   require question.is_settled_by(matches)
 
   claim are_rivals(matches) and every found in matches { found.job == question.job }
-
-  unfold question.is_settled_by(matches)
 }
 
 // Whatever `limit` matches are ahead of, the top `limit` are too.
@@ -86,9 +84,9 @@ internal proof fn the_top_stay_ahead(best: [Match], all: [Match], limit: Int, ot
 
   claim best.has(other) or count_ahead(best, other) >= limit
 
-  unfold is_top_of(best, all, limit)
   order_holds()
   if all.first_where(found => is_ahead(found, other) and not best.has(found)) is some(left_out) {
+    // All of the best are ahead of one that was left out, and so of `other`.
     prove best.size == limit
       and every found in best { is_ahead(found, left_out) and is_ahead(found, other) }
   } else {
@@ -101,10 +99,7 @@ internal proof fn the_top_answer(question: Question, best: [Match], all: [Match]
 
   claim question.is_answered_by(best)
 
-  settling_takes_rivals(question, all)
-  unfold question.is_settled_by(all)
   unfold is_top_of(best, all, question.limit)
-  prove is_distinct(best) by { order_holds() }
   prove every profile: u32 {
     if question.wants(profile) {
       pair = question.pairs.match_of(question.job, profile)
@@ -122,14 +117,6 @@ internal proof fn joining_sizes(question: Question, cut: Int, small: [Match], la
   require Question { ..question, smallest: cut + 1 }.is_settled_by(large)
 
   claim question.is_settled_by(small + large)
-
-  unfold Question { ..question, largest: cut }.is_settled_by(small)
-  unfold Question { ..question, smallest: cut + 1 }.is_settled_by(large)
-  prove every a in small {
-    every b in large { a != b }
-  }
-
-  prove is_distinct(small + large)
 }
 
 // Two questions that want the same profiles have the same answers.
@@ -139,6 +126,4 @@ internal proof fn wanting_the_same(a: Question, b: Question, matches: [Match]) {
   require a.is_settled_by(matches)
 
   claim b.is_settled_by(matches)
-
-  unfold a.is_settled_by(matches)
 }

@@ -64,14 +64,12 @@ internal fn Plan.new(take estimates: List<Estimate>, least_block_cost: Int) -> P
   }
 
   parallel.sort_by_int(edit estimates, estimate => estimate.group)
-  proof permutation_distinct(estimates, old estimates, estimate => estimate.job)
   jobs = estimates.map(estimate => estimate.job)
 
   var job_starts: List<Int> = [0], total = 0
   job_starts.reserve(jobs.size)
   for at, estimate in estimates {
     invariant job_starts.size == at + 1 and job_starts[0] == 0 and job_starts[at] == total
-    invariant is_chain(job_starts, (a, b) => a <= b)
     invariant every n in 0..at { job_starts[n + 1] == job_starts[n] + estimates[n].cost }
 
     total += estimate.cost
@@ -79,7 +77,6 @@ internal fn Plan.new(take estimates: List<Estimate>, least_block_cost: Int) -> P
   }
 
   plan = Plan { jobs, job_starts, block_cost: max(least_block_cost, total.ceil_div(most_blocks)) }
-  prove plan.count_of_blocks() * plan.block_cost >= total
   prove every n, estimate in estimates { plan.jobs.find(estimate.job) == n }
   plan
 }
@@ -100,7 +97,6 @@ internal fn Plan.pieces(self, block: Size) -> List<Piece> {
   end = min(start + @block_cost, @total_cost())
 
   var pieces = List<Piece>(), n = @job_starts.partition_point(at => at <= start) - 1
-  prove every at, job in @jobs { @jobs.find(job) == at }
   while @job_starts[n] < end {
     invariant 0 <= n <= @jobs.size
       and (n == @jobs.size or @job_starts[n + 1] > start)

@@ -1,7 +1,7 @@
 // Gives a column of the stripes to each tag that a tile's jobs have.
 
 import ./families { Families }
-import ./stripe { columns_per_step, empty_column, has_column, unused_column }
+import ./stripe { columns_per_step, empty_column, unused_column }
 
 const first_own_column = 2
 
@@ -60,14 +60,7 @@ internal fn Columns.new(tag_count: Size) -> Columns {
 internal fn Columns.clear(edit self) {
   claim every families: Families { @are_of(families) }
 
-  for at, tag in @tags {
-    invariant every other, column in @of_tag {
-      column == unused_column
-        or (column == (old @of_tag)[other] and column >= first_own_column + at)
-    }
-
-    @of_tag[tag] = unused_column
-  }
+  for tag in @tags { @of_tag[tag] = unused_column }
 
   @tags.clear()
   @families.truncate(first_own_column)
@@ -81,16 +74,8 @@ internal inline fn Columns.add(edit self, tags: [u32], families: Families) -> In
     and (@are_of(families) or not (old self).are_of(families))
 
   first = @of_jobs.size
-  for at, tag in tags {
+  for tag in tags {
     invariant are_inverses(@of_tag, @tags) and @families.size == first_own_column + @tags.size
-    invariant (old @tags).is_prefix_of(@tags)
-      and (old @of_jobs).is_prefix_of(@of_jobs)
-      and @of_jobs.size == first + at
-    invariant every done in 0..at {
-      @tags.get(@of_jobs[first + done] - first_own_column) == tags[done]
-    }
-
-    invariant @are_of(families) or not (old self).are_of(families)
 
     if @of_tag[tag] == unused_column {
       @of_tag[tag] = u32(@families.size)
@@ -103,34 +88,4 @@ internal inline fn Columns.add(edit self, tags: [u32], families: Families) -> In
 
   @of_jobs.grow_to(@of_jobs.size.round_up(columns_per_step), empty_column)
   first
-}
-
-internal proof fn spelling_lasts(columns: Columns, earlier: Columns, first: Int, tags: [u32]) {
-  require earlier.spell(first, tags), columns.follow(earlier)
-
-  claim columns.spell(first, tags)
-
-  unfold earlier.spell(first, tags)
-}
-
-// A profile's lane is in just those of a job's columns whose tags the two share.
-internal proof fn columns_show_tags(
-  columns: Columns,
-  families: Families,
-  first: Int,
-  tags: [u32],
-  profile: [u32],
-) {
-  require columns.spell(first, tags), columns.are_of(families)
-
-  claim every at in 0..padded(tags.size) {
-    has_column(profile, columns.of_tag, columns.of_jobs[first + at])
-      == (at < tags.size and profile.has(tags[at]))
-  }
-
-  claim every at, tag in tags {
-    columns.families.get(columns.of_jobs[first + at]) == families.family(tag)
-  }
-
-  unfold columns.spell(first, tags)
 }

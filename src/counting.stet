@@ -22,9 +22,6 @@ internal proof fn count_within<T: Exact>(a: [T], in_a: fn(T) -> Bool, b: [T], in
 
   claim a.count(in_a) <= b.count(in_b)
 
-  filter_is(a, in_a)
-  filter_is(b, in_b)
-  prove is_distinct(a.filter(in_a))
   pigeonhole(a.filter(in_a), item => item, b.filter(in_b))
 }
 
@@ -63,19 +60,9 @@ internal proof fn dealing<T: Exact>(out: [T], starts: [Int], piles: [List<T>], k
     starts,
     piles.with_item_at(k, piles[k] + [item]),
   )
-
-  unfold is_dealt(out, starts, piles)
 }
 
 internal spec fn flattened<T: Exact>(lists: [List<T>]) -> [T] { lists.flat_map(list => list) }
-
-internal proof fn flattening_around<T: Exact>(lists: [List<T>], at: Int) {
-  require 0 <= at < lists.size
-
-  claim flattened(lists) == flattened(lists[..at]) + lists[at] + flattened(lists[at + 1..])
-
-  prove lists == lists[..at] + [lists[at]] + lists[at + 1..]
-}
 
 // Each item is `before` all the later ones.
 internal spec fn is_chain<T: Exact>(items: [T], before: fn(T, T) -> Bool) -> Bool {
@@ -94,6 +81,4 @@ internal proof fn counting_in_step(
   require b.size <= a.size, every at, item in a { in_a(item) == (at < b.size and in_b(b[at])) }
 
   claim a.count(in_a) == b.count(in_b)
-
-  prove every n in 0..=a.size { a[..n].count(in_a) == b[..min(n, b.size)].count(in_b) }
 }

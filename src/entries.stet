@@ -1,7 +1,7 @@
 // The lists' entries, as the profiles that they stand for. None of this runs.
 
 import ./counting { is_ascending }
-import ./lists { Bucket, buckets_are_apart }
+import ./lists { Bucket }
 import ./pairs { Pairs }
 
 internal spec fn numbers_at(numbers: [u32], places: [u32]) -> [u32] {
@@ -23,8 +23,6 @@ internal proof fn buckets_have_profiles(pairs: Pairs, bucket: Bucket) {
       and catalog.profiles.numbers(bucket.set_size).get(place) == profile
       and catalog.profiles.place_of(profile) == place
   }
-
-  buckets_are_apart(catalog.lists, catalog.profiles, catalog.scheme(), bucket, bucket)
 }
 
 // A list has no profile twice.
@@ -34,10 +32,6 @@ internal proof fn buckets_share_none(pairs: Pairs, a: Bucket, b: Bucket) {
   require catalog.lists.is_bucket(a), catalog.lists.is_bucket(b), a.segment != b.segment
 
   claim every profile in profiles_in(pairs, a) { not profiles_in(pairs, b).has(profile) }
-
-  buckets_are_apart(catalog.lists, catalog.profiles, catalog.scheme(), a, b)
-  buckets_have_profiles(pairs, a)
-  buckets_have_profiles(pairs, b)
 }
 
 internal proof fn listed_profiles_are_in_buckets(pairs: Pairs, profile: u32, family: u32) {
@@ -47,16 +41,4 @@ internal proof fn listed_profiles_are_in_buckets(pairs: Pairs, profile: u32, fam
 
   claim lists.is_list(lists.buckets_of(family))
   claim any bucket in lists.buckets_of(family) { profiles_in(pairs, bucket).has(profile) }
-
-  unfold lists.is_sound()
-  place = pairs.catalog.profiles.place_of(profile)
-  prove every bucket in lists.buckets_of(family) {
-    every at, own in lists.places(bucket) {
-      if bucket.set_size == pairs.tags(profile).size and own == place {
-        profiles_in(pairs, bucket)[at] == profile
-      }
-    }
-  } by {
-    buckets_have_profiles(pairs, bucket)
-  }
 }

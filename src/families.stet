@@ -83,9 +83,6 @@ fn Families.numbered(joined: [u32?], joint_count: Int) -> Families {
   of_tag.reserve_exact(joined.size)
   for family in joined {
     invariant count >= joint_count and every earlier in of_tag { earlier < count }
-    invariant every b in 0..of_tag.size {
-      every a in 0..b { of_tag[a] != of_tag[b] or of_tag[a] < joint_count }
-    }
 
     if family is some(joint) {
       if joint >= joint_count { panic("a label's family has been counted") }

@@ -3,7 +3,7 @@
 part proofs/findings
 
 import parallel
-import ./counting { flattened, flattening_around, is_chain }
+import ./counting { flattened, is_chain }
 import ./grade { Grade, match_of, unpacked }
 import ./grouping { grouped, grouping_keeps, is_grouping_of, with_key }
 import ./matches { Match }
@@ -89,17 +89,7 @@ internal fn Findings.add(edit self, take hauls: List<Haul>) {
     @is_sound() and every job: u32 { @of(job) == (old self).of(job) + hauled(old hauls, job) }
   }
 
-  for at, haul in take hauls {
-    invariant @limit == old @limit
-    invariant if are_sound {
-      @is_sound() and every job: u32 {
-        @of(job) == (old self).of(job) + hauled((old hauls)[..at], job)
-      }
-    }
-
-    prove (old hauls)[..at + 1] == (old hauls)[..at] + [haul]
-    @add_haul(haul)
-  }
+  for haul in take hauls { @add_haul(haul) }
 }
 
 fn Findings.add_haul(edit self, take haul: Haul) {
@@ -125,11 +115,7 @@ internal fn Findings.lower_cutoffs(self, edit cutoffs: [Grade]) {
   claim if @is_sound() { @has_lowered(old cutoffs, cutoffs) }
 
   for block, runs in @runs {
-    invariant if @is_sound() { @has_lowered(old cutoffs, cutoffs) }
-
     for n, run in runs {
-      invariant if @is_sound() { @has_lowered(old cutoffs, cutoffs) }
-
       if run.count == @limit {
         last = @grades[block][run.start() + run.count - 1]
         proof if @is_sound() { a_full_run_sets_a_cutoff(self, block, n) }
@@ -172,7 +158,6 @@ internal fn Findings.into_matches(take self, job_count: Size) -> List<Match> {
     }
   })
 
-  proof unfold @has_written(matches, runs)
   matches
 }
 
@@ -208,20 +193,17 @@ fn Findings.write(self, runs: [Run], edit out: [Match]) {
 
   var grades = List<Grade>(), start = 0, at = 0
   while start < runs.size {
-    invariant 0 <= start <= runs.size and 0 <= at <= out.size
     invariant if are_sound {
       is_between_jobs(runs, start) and @has_written(out[..at], runs[..start])
     }
 
     end = end_of_job(runs, start)
     @gather(runs, start, end, edit grades)
-    spec before = out[..at]
     write_matches(runs[start].job, grades, edit out[at..at + grades.size])
     proof if are_sound {
       added = matches_of(runs[start].job, grades)
       writing_a_job(self, runs[start..end])
       writing_more(self, added, runs, start, end)
-      prove out[..at + grades.size] == before + added
     }
 
     (start, at) = (end, at + grades.size)
@@ -245,7 +227,6 @@ inline fn Findings.gather(self, runs: [Run], start: Int, end: Int, edit grades: 
     if runs.get(at + lookahead) is some(soon) { @grades[soon.block()].prefetch(soon.start()) }
     run = runs[at]
     grades.extend(@grades[run.block()][run.start()..run.start() + run.count])
-    prove runs[start..at + 1] == runs[start..at] + [run]
   }
 
   // One run by itself is in order already.

@@ -99,17 +99,13 @@ internal fn first_cutoff(threshold: Threshold) -> Grade {
   for combined in 2..most_combined + 1 {
     invariant is_grade(cutoff) and profile_of(cutoff) == max_count
     invariant reaches(threshold, shared_of(cutoff), combined_of(cutoff))
+
+    // It's the least similarity that qualifies, of the denominators so far.
     invariant lets_in_all(cutoff, threshold, combined)
 
     least = grade_of(threshold.smallest_partner(combined), combined, max_count)
     proof higher_cutoff_lets_in_more(cutoff, least, threshold, combined)
     cutoff = max(cutoff, least)
-  }
-
-  prove every combined in 1..=most_combined {
-    every shared in 1..=combined {
-      if is_as_similar(shared, combined, cutoff) { reaches(threshold, shared, combined) }
-    }
   }
 
   cutoff

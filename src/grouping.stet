@@ -2,9 +2,7 @@
 
 part proofs/grouping
 
-import ./counting {
-  dealing, flattened, flattening_around, has_room, has_same_items, is_chain, is_dealt,
-}
+import ./counting { dealing, flattened, has_room, has_same_items, is_chain, is_dealt }
 
 // Joins the lists and sorts their items by a key below `key_count`. Equal keys stay in order.
 internal fn grouped<T: Plain>(lists: [List<T>], key_count: Size, key: fn(T) -> u32) -> List<T> {
@@ -29,19 +27,15 @@ internal fn grouped<T: Plain>(lists: [List<T>], key_count: Size, key: fn(T) -> u
     invariant is_sorting(sorted, places, all, flattened(lists[..at]), key)
 
     spec earlier = flattened(lists[..at])
-    prove all == earlier + list + flattened(lists[at + 1..]) by { flattening_around(lists, at) }
+    prove all == earlier + list + flattened(lists[at + 1..])
     for n, item in list {
       invariant is_sorting(sorted, places, all, earlier + list[..n], key)
 
-      prove all[..earlier.size + n] == earlier + list[..n] and all[earlier.size + n] == item
       proof sorting_one_more(sorted, places, all, earlier.size + n, key)
-      prove all[..earlier.size + n + 1] == earlier + list[..n + 1]
       edit place = places[key(item)]
       sorted[place] = item
       place += 1
     }
-
-    prove flattened(lists[..at + 1]) == earlier + list
   }
 
   proof sorting_groups(sorted, places, all, key)
@@ -53,16 +47,11 @@ inline fn counts_of<T: Plain>(lists: [List<T>], key_count: Size, key: fn(T) -> u
 
   var counts = List.filled(key_count, 0)
   for at, list in lists {
-    invariant are_counts(counts, flattened(lists[..at]), key)
-
     for n, item in list {
       invariant are_counts(counts, flattened(lists[..at]) + list[..n], key)
 
-      prove flattened(lists[..at]) + list[..n + 1] == flattened(lists[..at]) + list[..n] + [item]
       counts[key(item)] += 1
     }
-
-    prove flattened(lists[..at + 1]) == flattened(lists[..at]) + list
   }
 
   counts

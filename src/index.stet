@@ -6,10 +6,10 @@
 part proofs/index
 
 import parallel
-import ./answers { Question, count_ahead, is_the_answer, of_job, settling_takes_rivals }
-import ./catalog { Catalog, Jobs, known_tags, unknown_tag }
+import ./answers { Question, count_ahead, is_the_answer, of_job }
+import ./catalog { Catalog, Jobs, unknown_tag }
 import ./counting {
-  count_within, counting_in_step, has_same_items, is_chain, is_distinct, same_items_count_alike,
+  count_within, counting_in_step, has_same_items, is_distinct, same_items_count_alike,
 }
 import ./families { Families }
 import ./grouping { chaining_groups }

@@ -30,6 +30,8 @@ internal fn join_blocks(
   var kept = 0, start = 0
   while start < matches.size {
     invariant 0 <= kept <= start <= matches.size and matches[start..] == all[start..]
+
+    // The front has the best of each job that's been passed.
     invariant has_joined(matches[..kept], all, start, limit)
 
     end = end_of_job(matches, start)
@@ -70,11 +72,7 @@ fn move_best(edit matches: [Match], start: Int, limit: Int) -> Int {
   spec sorted = matches[start..]
   proof if are_rivals(all) { sorting_gives_the_top(sorted, all, limit) }
   count = min(limit, matches.size - start)
-  for n in 0..count {
-    invariant matches[..n] == sorted[..n] and matches[start + n..] == sorted[n..]
-
-    matches[n] = matches[start + n]
-  }
+  for n in 0..count { matches[n] = matches[start + n] }
 
   count
 }
@@ -92,6 +90,7 @@ internal fn merge_matches(take a: List<Match>, take b: List<Match>, limit: Int) 
   var merged = List<Match>(), i = 0, j = 0
   merged.reserve_exact(a.size + b.size)
   while i < a.size or j < b.size {
+    // Each match so far was kept, or its job had `limit` better ones.
     invariant 0 <= i <= a.size
       and 0 <= j <= b.size
       and if is_ready { has_merged(merged, a, b, i, j, limit) }

@@ -49,9 +49,6 @@ fn Lister.choose_by_sorting(self, edit incomplete: BitSet) -> Chosen {
   prefix_size = @threshold.prefix_size(@shelf.size)
   var chosen = Chosen {}, tags = List<u32>(), marks = Marks {}
   for place in @span.start..@span.end {
-    invariant if @has_sets() { @has_chosen(chosen.families, chosen.ends, place, incomplete) }
-    invariant is_within(old incomplete, incomplete)
-
     spec (before, was_incomplete) = (chosen, incomplete)
     @shelf.copy_tags(place, edit tags)
     @rarity.sort(edit tags)
@@ -61,7 +58,6 @@ fn Lister.choose_by_sorting(self, edit incomplete: BitSet) -> Chosen {
       added = chosen.families[before.families.size..]
       sorted_choice_is_right(@scheme(), @shelf.tags_at(place), prefix_size, added, incomplete)
       choosing_one_more(self, before.families, before.ends, was_incomplete, added, incomplete)
-      prove chosen.families == before.families + added
     }
   }
 
@@ -105,7 +101,6 @@ inline fn Marks.choose(
   }
 
   for position, tag in tags {
-    invariant is_within(old incomplete, incomplete)
     invariant every family: u32 {
       if @seen.has(family) {
         @listed.has(family) == chosen[start..].has(family)
@@ -149,13 +144,6 @@ simd fn Lister.choose_by_masks<rows>(self, edit incomplete: BitSet) -> Chosen {
   var chosen = Chosen {}, count = 0
   chosen.ends.reserve_exact(@span.end - @span.start)
   for place in @span.start..@span.end {
-    invariant 0 <= count <= chosen.families.size and is_within(old incomplete, incomplete)
-    invariant if @has_sets() {
-      @has_chosen(chosen.families[..count], chosen.ends, place, incomplete)
-    }
-
-    invariant row.is_spare_from(@shelf.size)
-
     spec (before, ends, was_incomplete) = (chosen.families[..count], chosen.ends, incomplete)
     row.load(@shelf, place, family_of, rank_of)
     if chosen.families.size < count + @shelf.size { chosen.families.grow_by(1024, 0) }
@@ -172,7 +160,6 @@ simd fn Lister.choose_by_masks<rows>(self, edit incomplete: BitSet) -> Chosen {
       added = chosen.families[before.size..count]
       row_choice_is_right(@scheme(), @shelf.tags_at(place), prefix_size, row, added, incomplete)
       choosing_one_more(self, before, ends, was_incomplete, added, incomplete)
-      prove chosen.families[..count] == before + added
     }
   }
 

@@ -11,9 +11,9 @@ part proofs/lists
 
 import bitset { BitSet }
 import parallel
-import ./counting { dealing, has_room, is_ascending, is_dealt, is_distinct }
+import ./counting { has_room, is_ascending, is_dealt, is_distinct }
 import ./families { Families }
-import ./lister { Lister, is_divided, is_noted, is_right_choice, is_within, nth }
+import ./lister { Lister, is_divided, is_noted, is_within, nth }
 import ./rarity { Rarity }
 import ./scheme { Scheme }
 import ./segment { Places, Segment }
@@ -93,12 +93,9 @@ internal fn Lists.new(
   var segments = List<Segment>(), incomplete = BitSet()
   prove every task in tasks { are_right(task.segments, profiles, scheme, task.incomplete) }
   for task in take tasks {
-    invariant are_right(segments, profiles, scheme, incomplete)
-
     spec before = incomplete
     incomplete.add_all(task.incomplete)
     proof noting_more(segments, profiles, scheme, before, incomplete)
-    proof noting_more(task.segments, profiles, scheme, task.incomplete, incomplete)
     segments.append(task.segments)
   }
 
@@ -134,8 +131,6 @@ fn list_spans(
 
   var task = Task {}, places = Places(families.count)
   for n in first..spans.size by step {
-    invariant are_right(task.segments, profiles, scheme, task.incomplete)
-
     lister = Lister {
       shelf: profiles.shelf(spans[n].size),
       span: spans[n],
@@ -162,10 +157,6 @@ fn families_without(incomplete: BitSet, count: Int) -> BitSet {
 
   var complete = BitSet()
   for family in 0..count {
-    invariant every other: u32 {
-      complete.has(other) == (other < family and not incomplete.has(other))
-    }
-
     if not incomplete.has(family) { complete.add(family) }
   }
 
@@ -186,7 +177,6 @@ fn Lists.of(take segments: List<Segment>, family_count: Size, take complete: Bit
 
   var entries = List<List<u32>>(), shelf_starts = List<Int>(), profile_count = 0
   for at, segment in take segments {
-    invariant entries == all[..at].map(done => done.entries) and shelf_starts.size == at
     invariant are_end_to_end(spans_of(all[..at]), shelf_starts, profile_count)
 
     shelf_starts.push(profile_count - segment.span.start)
@@ -215,13 +205,7 @@ fn first_buckets_of(segments: [Segment], family_count: Size) -> List<Int> {
 
   var first_buckets = List.filled(family_count + 1, 0)
   for at, segment in segments {
-    invariant first_buckets[0] == 0
-    invariant every family in 0..family_count {
-      first_buckets[family + 1] == segments_with(segments[..at], family)
-    }
-
     for n, family in segment.families {
-      invariant first_buckets[0] == 0
       invariant every other in 0..family_count {
         first_buckets[other + 1]
           == segments_with(segments[..at], other) + Int(is_among(other, segment.families[..n]))
@@ -232,7 +216,6 @@ fn first_buckets_of(segments: [Segment], family_count: Size) -> List<Int> {
   }
 
   for family in 0..family_count {
-    invariant first_buckets[0] == 0
     invariant every other in 0..family_count {
       first_buckets[other + 1]
         == segments_with(segments, other) + if other < family { first_buckets[other] } else { 0 }
@@ -263,7 +246,6 @@ fn buckets_of(segments: [Segment], first_buckets: [Int]) -> List<Bucket> {
   spec var piles = range_list(0, family_count).map(_ => List<Bucket>())
   prove has_room(first_buckets, buckets.size)
   for at, segment in segments {
-    invariant is_dealt(buckets, first_buckets, piles) and are_tallied(piles, added)
     invariant every done in segments[..at] {
       every family in done.families { family < family_count }
     }
@@ -287,19 +269,15 @@ fn buckets_of(segments: [Segment], first_buckets: [Int]) -> List<Bucket> {
       (count, (place, earlier)) = (segment.counts[n], added[family])
       bucket = Bucket { set_size: u32(segment.span.size), segment: u32(at), start, count, earlier }
       proof adding_a_bucket(piles[family], segments, at, n, bucket)
-      proof dealing(buckets, first_buckets, piles, family, bucket)
       spec piles = piles.with_item_at(family, piles[family] + [bucket])
       buckets[first_buckets[family] + place] = bucket
       added[family] = (place + 1, earlier + count)
       start += count
     }
 
-    prove every other, pile in piles { is_list_of(pile, segments[..at + 1], other) } by {
-      if not is_among(other, segment.families) { adding_no_bucket(pile, segments, at, other) }
-    }
+    prove every other, pile in piles { is_list_of(pile, segments[..at + 1], other) }
   }
 
-  proof piles_fill_their_slices(buckets, first_buckets, piles, segments)
   buckets
 }
 
@@ -340,7 +318,6 @@ internal fn Lists.candidates(self, family: u32, smallest: Count, largest: Count)
   }
 
   all = @whole(family)
-  prove if @is_sound() { @is_list(all.buckets) }
   large_enough = all.buckets[all.buckets.partition_point(bucket => bucket.set_size < smallest)..]
   count = large_enough.partition_point(bucket => bucket.set_size <= largest)
   Candidates { ..all, buckets: large_enough[..count] }

@@ -57,9 +57,5 @@ internal proof fn order_holds() {
     if a.combined > 0 and b.combined > 0 and c.combined > 0 and is_ahead(a, c) {
       is_ahead(a, b) or is_ahead(b, c)
     }
-  } by {
-    unfold is_ahead(a, b)
-    unfold is_ahead(b, c)
-    unfold is_ahead(a, c)
   }
 }

@@ -4,7 +4,7 @@ part proofs/offers
 
 import ./counting { is_ascending }
 import ./grade {
-  Grade, grade_of, most_combined, packed, packing_keeps_order, profile_part, unpacked, unpacking,
+  grade_of, most_combined, packed, packing_keeps_order, profile_part, unpacked, unpacking,
 }
 import ./picks { Picks }
 import ./stripe { Lanes, Tally, row_lanes }
@@ -65,8 +65,6 @@ internal inline fn offer_best<rows, digits>(
     better = lanes
     shared -= 1
   }
-
-  proof if is_ready { unfold offers.were_made(picks, old picks, shared + 1, limit) }
 }
 
 // Offers some lanes that all have `shared` tags, until one is refused. Returns true if none was.
@@ -97,9 +95,7 @@ inline fn offer_all<rows>(
   grade = grade_of(shared, both_sizes - shared, 0)
   var queue = lanes.queue()
   spec var next = 0
-  proof unfold offers.are_new(picks, shared, limit)
   while queue.pop() is some(lane) {
-    invariant 0 <= next <= rows * row_lanes
     invariant every other in 0..rows * row_lanes {
       queue.has(other) == (other >= next and lanes.has(other))
     }
@@ -114,10 +110,6 @@ inline fn offer_all<rows>(
 
     if not is_taken { return false }
     spec next = lane + 1
-  }
-
-  proof if is_ready {
-    unfold offers.were_made_at(picks, old picks, shared, next, limit)
   }
 
   true

@@ -114,6 +114,8 @@ pub proof fn qualifying_pairs_collide(pairs: Pairs, job: u32, profile: u32, thre
   )
   prove pairs.shared(job, profile) <= tags.size - catalog.rarity.position(tags, first)
   prove reaches(catalog.threshold, pairs.shared(job, profile), pairs.combined(job, profile))
+
+  // If it came after the profile's prefix, the tags from there on would be too few.
   prove catalog.scheme().is_in_prefix(tags, first)
   prove catalog.scheme().is_listed(tags, pairs.family(first))
   unfold catalog.lists.is_index_of(catalog.profiles, catalog.scheme())
@@ -125,9 +127,6 @@ proof fn none_are_shared_earlier(pairs: Pairs, job: u32, profile: u32, position:
   require 0 <= position <= pairs.first_shared(job, profile)
 
   claim pairs.shared(job, profile) == known[position..].count(tag => tags.has(tag))
-
-  prove known == known[..position] + known[position..]
-  prove known[..position].count(tag => tags.has(tag)) == 0
 }
 
 // How many of the tags that they share are in a family.
@@ -164,11 +163,9 @@ pub proof fn qualifying_pairs_are_at_home(pairs: Pairs, job: u32, profile: u32, 
     tags,
     tag => pairs.family(tag) == main,
   )
-  unfold pairs.home(job, profile, main)
   if pairs.shared_in(job, profile, main) > pairs.most_unlisted(main) {
     prove any tag in tags { pairs.family(tag) == main }
     prove catalog.scheme().is_listed(tags, main) or catalog.lists.is_complete(main)
-    unfold catalog.lists.is_index_of(catalog.profiles, catalog.scheme())
   }
 }
 
@@ -194,10 +191,8 @@ internal proof fn sharing_elsewhere(
   (known, tags) = (pairs.known(job), pairs.tags(profile))
   unfold pairs.home(job, profile, main)
   none_are_shared_earlier(pairs, job, profile, position)
-  prove known == known[..position] + known[position..]
   left = known[position..]
   both = left.count(tag => tags.has(tag) and pairs.family(tag) == main)
-  prove both <= pairs.shared_in(job, profile, main)
   prove left.count(tag => tags.has(tag)) + pairs.catalog.families.count_in(left, main)
     <= left.size + both
 }
@@ -233,8 +228,6 @@ internal proof fn grading(pairs: Pairs, job: u32, profile: u32) {
     pairs.is_cutoff(job, grade) and pairs.is_grade_of(job, grade)
   }
 
-  unfold pairs.grade(job, profile)
-  unfold pairs.reaches(job, profile, pairs.catalog.threshold)
   unpacking(pairs.shared(job, profile), pairs.combined(job, profile), profile)
 }
 
@@ -250,8 +243,5 @@ internal proof fn being_below(pairs: Pairs, job: u32, profile: u32, cutoff: Int)
   claim pairs.qualifies(job, profile) and beats(shared, combined, profile, cutoff)
 
   grading(pairs, job, profile)
-  unfold pairs.is_cutoff(job, cutoff)
-  unfold pairs.grade(job, profile)
   packing_keeps_order(shared, combined, profile, cutoff)
-  prove reaches(pairs.catalog.threshold, shared, combined)
 }

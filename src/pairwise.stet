@@ -4,12 +4,10 @@
 part proofs/pairwise
 
 import parallel
-import ./answers {
-  Question, are_by_job, count_ahead, of_job, settling_takes_rivals, the_top_answer,
-}
+import ./answers { Question, are_by_job, of_job, settling_takes_rivals, the_top_answer }
 import ./blocks { Estimate, Piece, Plan }
 import ./catalog { Catalog, Job, Jobs, Sizes, could_qualify }
-import ./counting { flattened, is_chain, is_distinct }
+import ./counting { flattened, is_chain }
 import ./joining { has_the_top, join_blocks }
 import ./matches { Match }
 import ./pairs { Pairs, qualifying_pairs_collide }
@@ -35,10 +33,7 @@ internal fn match_pairwise(
 ) -> List<Match> {
   claim if are_errands(errands, jobs) { are_run(errands, result, Pairs { catalog, jobs }, limit) }
 
-  if errands.is_empty() {
-    proof nothing_is_asked(Pairs { catalog, jobs }, limit)
-    return []
-  }
+  if errands.is_empty() { return [] }
 
   // Each piece of a job looks up all of its tags again, so a block has to cost more than that does.
   largest_job = errands.map(errand => errand.job_size).max() else 0
@@ -59,7 +54,6 @@ fn match_in_blocks(
   claim if are_errands(errands, jobs) { are_run(errands, result, pairs, limit) }
 
   estimates = parallel.filled_by(errands.size, n => estimate(catalog, jobs, errands, n))
-  prove every n, one in estimates { one.job == n and is_right_for(one, errands[n], pairs) }
   plan = Plan(estimates, least_block_cost)
   blocks = parallel.filled_by(plan.block_count(), block => {
     match_block(catalog, jobs, errands, estimates, plan, block, limit)
@@ -68,7 +62,6 @@ fn match_in_blocks(
   spec (work, all) = (Errands { pairs, errands, estimates, plan, limit }, blocks)
   matches = join_blocks(blocks, jobs.sets.count, limit)
   proof if are_errands(errands, jobs) {
-    prove every block, found in all { work.has_found(found, block, block + 1) }
     joining_blocks(work, all, all.size)
     running_errands(work, flattened(all), matches)
   }
@@ -93,12 +86,6 @@ fn match_block(
   var verifier = Verifier(limit)
   pieces = plan.pieces(block)
   for at, piece in pieces {
-    invariant if is_ready {
-      verifier.is_between_jobs()
-        and verifier.shortlist.limit == limit
-        and work.has_searched(verifier.shortlist.finished(), pieces[..at])
-    }
-
     share = Share { start: piece.start, end: piece.end, whole: estimates[piece.job].cost }
     spec before = verifier.shortlist.finished()
     proof if is_ready { a_piece_is_a_share(work, pieces, block, at) }

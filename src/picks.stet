@@ -77,7 +77,6 @@ inline fn Picks.insert(edit self, grade: Grade, limit: Int) {
   claim if is_new { @has_taken(old self, grade, limit) }
 
   spec with_new = inserted(@grades, grade)
-  proof unfold (old self).is_sound(limit)
   var carried = grade
   for at, edit kept in @grades {
     invariant if is_new {
@@ -100,7 +99,6 @@ inline fn Picks.push(edit self, grade: Grade, limit: Int) {
   proved require grade < @cutoff and limit > most_kept_in_order
   claim if is_new { @has_taken(old self, grade, limit) }
 
-  proof unfold (old self).is_sound(limit)
   @grades.push(grade)
   if @grades.size - limit >= limit {
     spec all = @grades

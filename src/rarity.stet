@@ -50,7 +50,6 @@ internal fn Rarity.new(profile_counts: [u32]) -> Rarity {
     ranks[tag] = u32(rank)
   }
 
-  proof pigeonhole_in_range(rarest_first, tag => tag, 0, ranks.size)
   prove every tag in 0..ranks.size { ranks[tag] < ranks.size and rarest_first[ranks[tag]] == tag }
   Rarity { ranks }
 }
@@ -93,10 +92,7 @@ inline fn Rarity.sort_by_counting<rows>(self, edit tags: [u32]) {
 
   var places = [u32(0); rows * row_size]
   for start in 0..tags.size by row_size {
-    invariant every i in 0..min(start, tags.size) { places[i] == @position(tags, tags[i]) }
-
     rarer = count_lower(ranks[..tags.size], ranks[start..start + row_size])
-    prove ranks[..tags.size] == tags.map(tag => @rank(tag))
     for k in 0..row_size { places[start + k] = rarer[k] }
   }
 
@@ -120,9 +116,7 @@ inline fn count_lower(ranks: [u32], row: [u32]) -> [u32; row_size] {
   claim every k in 0..row_size { result[k] == ranks.count(rank => rank < row[k]) }
 
   var lower = [u32(0); row_size]
-  for at, rank in ranks {
-    invariant every k in 0..row_size { lower[k] == ranks[..at].count(other => other < row[k]) }
-
+  for rank in ranks {
     for k in 0..row_size { lower[k] += u32(rank < row[k]) }
   }
 

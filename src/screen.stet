@@ -52,6 +52,7 @@ internal simd fn screen<rows>(
 
   var count = 0
   for at, hopeful in hopefuls {
+    // A miss is written too, but past `count`, where the next one overwrites it.
     invariant 0 <= count <= hits.size
       and are_hits<rows>(hits[..count], hopefuls[..at], stripe, columns)
 
@@ -123,12 +124,5 @@ internal proof fn padding_adds_nothing<rows>(hopeful: Hopeful, stripe: Stripe, c
       stripe.count<rows>(columns[first..][..taken], lane)
         == hopeful.count<rows>(stripe, columns, lane)
     }
-  } by {
-    prove columns[first..][..taken]
-      == columns[first..first + size] + columns[first + size..first + taken]
-    prove stripe.count<rows>(columns[first + size..first + taken], lane) == 0
-    unfold hopeful.count<rows>(stripe, columns, lane)
   }
-
-  unfold hopeful.is_padded<rows>(stripe, columns)
 }

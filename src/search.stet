@@ -25,7 +25,7 @@ import ./pairwise { are_errands, are_run, match_pairwise, question_of }
 import ./picks { best_of, best_settle, count_up_to, in_order, is_rising, settles, sorting_rises }
 import ./sweep { Work, finding_more, is_in_tile, part_of, sweep_block }
 import ./threshold { Count, max_count, qualifies, reaches }
-import ./tiles { Block, Cell, Spot, Tile, cover, cut_into_blocks, part_start }
+import ./tiles { Block, Cell, Spot, Tile, cover, cut_into_blocks }
 import ./verifier { Errand }
 import ./visits {
   Batch, Round, Visit, are_batches, batches_of, main_family_of, main_visits,
@@ -49,10 +49,7 @@ data Tuning { least_block_cost: Int, few_candidates: Int }
 internal fn search(catalog: Catalog, jobs: Jobs, limit: Size) -> List<Match> {
   claim is_the_answer(result, Pairs { catalog, jobs }, limit)
 
-  if jobs.sets.count == 0 or limit == 0 {
-    proof nothing_is_wanted(Pairs { catalog, jobs }, limit)
-    return []
-  }
+  if jobs.sets.count == 0 or limit == 0 { return [] }
 
   // A block has to cost more than its tables do, and so does a small batch of jobs.
   tuning = Tuning {
@@ -78,7 +75,6 @@ fn search_with(catalog: Catalog, jobs: Jobs, limit: Int, tuning: Tuning) -> List
   prove every job: u32 {
     Question.whole(pairs, job, limit).is_answered_by(of_job(matches, job))
   } by {
-    settling_takes_rivals(Question.whole(pairs, job, limit), of_job(both, job))
     the_top_answer(Question.whole(pairs, job, limit), of_job(matches, job), of_job(both, job))
   }
 
@@ -180,7 +176,6 @@ fn run_round(
   limit = findings.limit
   hauls =
     parallel.map(blocks, block => sweep_block(catalog, jobs, visits, block.tiles, cutoffs, limit))
-  prove every at, haul in hauls { work.has_hauled(haul, blocks[at].tiles) }
   prove every job: u32 {
     has_found_all(round, batches, hauled(hauls, job), job, cutoffs, limit)
   } by {
@@ -201,12 +196,9 @@ fn errands(catalog: Catalog, jobs: Jobs, batches: [Batch]) -> List<Errand> {
 
   var left = List<Errand>()
   for at, batch in batches {
-    invariant are_left(left, pairs, batches, at)
-
     spec before = left
     add_errands(catalog, batch, edit left)
     proof leaving_more(before, left[before.size..], pairs, batches, at)
-    prove left == before + left[before.size..]
   }
 
   left
@@ -223,9 +215,6 @@ fn add_errands(catalog: Catalog, batch: Batch, edit errands: List<Errand>) {
   long_sizes = Sizes { ..all_sizes, smallest: largest_short_size + 1 }
   largest = min(catalog.largest_size, catalog.threshold.largest_partner(job_size, job_size))
   for n, main in batch.mains {
-    invariant (old errands).is_prefix_of(errands)
-      and are_left_of(errands[start..], catalog, batch, n)
-
     place = u32(batch.span.start + n)
     if main is none {
       errands.push(Errand { job_size, place, sizes: all_sizes })

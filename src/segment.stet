@@ -97,10 +97,7 @@ inline fn lay_out(families: [u32], edit places: [u32]) -> (List<u32>, u32) {
   claim is_laid_out(families, result.0, old places, places)
 
   var counts = List<u32>(), total: u32 = 0
-  for at, family in families {
-    invariant counts.size == at and total == counts.sum()
-    invariant is_laid_out(families[..at], counts, old places, places)
-
+  for family in families {
     counts.push(places[family])
     total += replace(edit places[family], total)
   }
@@ -135,12 +132,7 @@ inline fn deal(
 
   spec (starts, is_whole) = (starts_of(counts), is_divided(chosen.families, chosen.ends))
   var entries = List.filled(total, u32(0)), owner: u32 = 0
-  proof starts_have_room(counts)
   for at, family in chosen.families {
-    invariant every other, place in places {
-      place == (old places)[other] or any own in families { own == other }
-    }
-
     invariant every n, own in families {
       places[own] == starts[n] + chosen.families[..at].count_of(own)
     }

@@ -185,14 +185,12 @@ internal fn Sets.add(edit self, tags: [u32], tag_count: Int) {
   proved require is_distinct(tags)
   claim @lists == old @lists + [tags]
 
-  proof other_shelves_still_hold(self, tags)
   spec before = @lists
   @count += 1
   @lists = proof_only(@lists + [tags])
   if tags.is_empty() { return }
 
   edit shelf = @shelves.get_or_insert_by(tags.size, () => Shelf(tags.size))
-  prove shelf.holds(before)
   spec was = shelf
   shelf.widen_for(tag_count)
   shelf.push(u32(@count - 1), tags)
@@ -241,9 +239,6 @@ fn spans_of(size: Count, count: Count, step: Int) -> List<Span> {
 
   var spans = List<Span>(), start = 0
   while start < count {
-    invariant 0 <= start <= count and are_in_order(spans) and covers(spans, size, start)
-    invariant every span in spans { span.size == size and span.start < span.end <= start }
-
     end = min(start + step, count)
     spans.push(Span { size, start: u32(start), end: u32(end) })
     start = end
@@ -337,13 +332,8 @@ fn Shelf.add_parts(
       proof if held {
         extending_holds(was, self, more, lists + joined(parts[..at]), part)
       }
-    } else {
-      proof if held {
-        others_change_nothing(self, lists + joined(parts[..at]), part.lists())
-      }
     }
 
-    prove joined(parts[..at + 1]) == joined(parts[..at]) + part.lists()
     earlier_sets += part.sets.count
   }
 }

@@ -3,7 +3,6 @@
 part proofs/shortlist
 
 import ./answers { are_rivals, count_ahead, is_top_of, the_top_stay_ahead }
-import ./counting { is_chain }
 import ./matches { Match, is_ahead, is_better, order_holds }
 
 internal type Shortlist {
@@ -67,7 +66,6 @@ internal fn Shortlist.offer(edit self, candidate: Match) {
     every found in @current() { found == candidate or (old self).current().has(found) }
   }
 
-  proof order_holds()
   if not @has_room_for(candidate) { return }
   @matches.push(candidate)
   prove @current() == (old self).current() + [candidate]

@@ -142,6 +142,7 @@ internal inline fn Stripe.tally<rows, digits>(self, columns: [u32]) -> Tally<row
 
   var tally = Tally<rows, digits>.zero(), at = 0
   while at < columns.size {
+    // Each lane's digits are the number of these columns that have it.
     invariant 0 <= at <= columns.size
       and at % columns_per_step == 0
       and tally.is_of(self, columns[..at])
@@ -212,8 +213,6 @@ inline fn Tally.add(
   }
 
   for row in 0..rows {
-    invariant @is_adding(old self, addend, row, 0, 0)
-
     var carry = [u64(0); row_words]
     for k in 0..row_words {
       invariant @is_adding(old self, addend, row, 0, k)
@@ -232,9 +231,6 @@ inline fn Tally.add(
     }
 
     for digit in 2..digits {
-      invariant @is_adding(old self, addend, row, digit, 0)
-      invariant every k in 0..row_words { carry[k] == (old self).carry_into(addend, row, k, digit) }
-
       for k in 0..row_words {
         invariant @is_adding(old self, addend, row, digit, k)
         invariant every other in 0..row_words {
@@ -265,12 +261,8 @@ internal inline fn Tally.at_least(self, least: Int) -> Lanes<rows> {
   addend = u64((1 << digits) - least)
   var carry = [[u64(0); row_words]; rows]
   for digit in 0..digits {
-    invariant @is_comparing(carry, addend, digit, 0)
-
     added = 0 -% ((addend >> digit) & 1)
     for row in 0..rows {
-      invariant @is_comparing(carry, addend, digit, row * row_words)
-
       for k in 0..row_words {
         invariant @is_comparing(carry, addend, digit, row * row_words + k)
 
@@ -382,10 +374,6 @@ internal inline fn Lanes.queue(self) -> LaneQueue<rows> {
 
   var flat = [u64(0); rows * row_words], words: u64 = 0
   for row in 0..rows {
-    invariant every word in 0..row * row_words {
-      flat[word] == @bits[word / row_words][word % row_words]
-    }
-
     invariant every word in 0..64 {
       has_bit(words, word) == (word < row * row_words and flat[word] != 0)
     }

@@ -4,8 +4,8 @@
 part proofs/buckets, proofs/sweep, proofs/work
 
 import ./catalog { Catalog, Job, Jobs }
-import ./columns { Columns, spelling_lasts }
-import ./counting { is_ascending, is_chain, is_distinct }
+import ./columns { Columns }
+import ./counting { is_ascending, is_chain }
 import ./entries { buckets_have_profiles, buckets_share_none, numbers_at, profiles_in }
 import ./findings { Haul }
 import ./grade { Grade, largest_short_size, unpacked }
@@ -227,8 +227,6 @@ inline fn start_waiting(
 
   var next = first
   while next < visits.size and visits[next].job_size <= largest_job {
-    invariant first <= next <= visits.size and has_more(waiting, old waiting, first, next)
-
     waiting.push(u32(next))
     next += 1
   }
@@ -285,7 +283,6 @@ fn Sweep.gather_hopefuls(edit self, profile_size: u8, ahead: ProofOnly<List<u32>
         next,
         if hopeful_count > hopefuls.size { needed } else { 0 },
       )
-      prove (old @waiting)[..at + 1] == (old @waiting)[..at] + [number]
       gathering_one(
         scan,
         @visitors,
@@ -324,10 +321,10 @@ fn Sweep.search_bucket(edit self, shelf: Shelf, places: [u32]) {
 
   var start = 0
   while start < places.size and not @hopefuls.is_empty() {
+    // Every visitor has taken what it should from the profiles before `start`, hopeful or not.
     invariant 0 <= start <= places.size and if is_ready { @has_passed(old self, start) }
 
     in_stripe = places[start..].first_items(most_rows * row_lanes)
-    spec before = self
     proof if is_ready {
       searching_on(self, old self, shelf, places, start, in_stripe.size)
     }
@@ -338,7 +335,6 @@ fn Sweep.search_bucket(edit self, shelf: Shelf, places: [u32]) {
       else => @search_stripe<most_rows>(shelf, in_stripe)
     }
 
-    proof if is_ready { passing_twice(self, before, old self, start, in_stripe.size) }
     start += in_stripe.size
   }
 
@@ -346,7 +342,6 @@ fn Sweep.search_bucket(edit self, shelf: Shelf, places: [u32]) {
   @stage = proof_only(@stage.after(places.size - start))
   proof if is_ready {
     skipping(before.scan(), @visitors, @hopefuls, before.stage, places.size - start)
-    passing_twice(self, before, old self, start, places.size - start)
   }
 }
 
@@ -360,7 +355,6 @@ simd fn Sweep.search_stripe<rows>(edit self, shelf: Shelf, places: [u32]) {
   hit_count = screen<rows>(@stripe, @columns.of_jobs, @hopefuls, edit @hits)
   spec profiles = numbers_at(shelf.numbers, places)
   proof if is_ready {
-    prove @scan().shows<rows>(@stripe, profiles)
     missing<rows>(@scan(), @visitors, @hopefuls, @stage, @stripe, profiles, @hits[..hit_count])
   }
 

@@ -51,11 +51,7 @@ pub fn TagSets.of(sets: [List<Tag>]) -> TagSets<Tag> fails Full {
   }
 
   var collection = TagSets<Tag>.new()
-  for at, tags in sets {
-    invariant collection.given == sets[..at]
-
-    collection.add(tags)
-  }
+  for tags in sets { collection.add(tags) }
 
   collection
 }
@@ -86,7 +82,6 @@ fn TagSets.with_helpers(
   var helpers = List.filled_by(helper_count, _ => Helper<Tag>())
   while all.count < sets.size {
     invariant all.count <= sets.size and spells_all(all.lists, numbering.names(), sets[..all.count])
-    invariant helpers.size == helper_count
     invariant every helper in helpers { helper.translates_to(numbering.names()) }
 
     of_turn = sets[all.count..].first_items(helper_count * per_turn)
@@ -104,16 +99,10 @@ fn TagSets.with_helpers(
       numbering.names(),
       of_turn,
     )
-    prove sets[..all.count] + of_turn == sets[..all.count + of_turn.size]
     all.add_parts(parts, numbering.tag_count())
   }
 
-  spec names = numbering.names()
-  for helper in helpers {
-    invariant numbering.names() == names
-
-    numbering.add_counts(helper.numbering, helper.new_numbers)
-  }
+  for helper in helpers { numbering.add_counts(helper.numbering, helper.new_numbers) }
 
   TagSets { numbering, sets: Frozen.of(all), given: proof_only(sets) }
 }
@@ -128,15 +117,7 @@ fn share_out<Tag: Key + Copy>(sets: [List<Tag>], edit helpers: [Helper<Tag>], li
   }
 
   count = helpers.size
-  helpers.parallel_each((n, edit shared) => {
-    invariant every k in 0..n {
-      helpers[k].is_full or helpers[k].took_share((old helpers)[k], sets, k, count)
-    }
-
-    invariant every k in n..count { identical(helpers[k], (old helpers)[k]) }
-
-    shared.take_share(sets, n, count, limit)
-  })
+  helpers.parallel_each((n, edit shared) => shared.take_share(sets, n, count, limit))
 
   if helpers.any(helper => helper.is_full) { fail :too_many_tags }
 }
@@ -165,19 +146,12 @@ fn Helper.take_turn(edit self, sets: [List<Tag>], limit: Int) fails Full {
 
   @sets.clear()
   for at, tags in sets {
-    invariant @follows(old self) and @has(sets[..at])
-
     if sets.get(at + 2) is some(soon) {
       for k in 0..soon.size by 2 { soon.prefetch(k) }
     }
 
     check_room_for_tags(@numbering, tags, limit)
-    spec names = @numbering.names()
     @numbering.read_set(tags)
-    proof spelling_more(@sets.lists, names, sets[..at], [@numbering.latest], @numbering.names(), [
-      tags,
-    ])
-    prove sets[..at] + [tags] == sets[..at + 1]
     @sets.add(@numbering.latest, @numbering.tag_count())
   }
 }
@@ -195,16 +169,7 @@ fn catch_up<Tag: Key + Copy>(
     every n, helper in helpers { helper.has_caught_up((old helpers)[n], numbering.names()) }
   }
 
-  for at, edit helper in helpers {
-    invariant (old numbering).names().is_prefix_of(numbering.names())
-    invariant every n in 0..at {
-      helpers[n].has_caught_up((old helpers)[n], numbering.names())
-    }
-
-    invariant every n in at..helpers.size { identical(helpers[n], (old helpers)[n]) }
-
-    helper.catch_up(edit numbering, limit)
-  }
+  for edit helper in helpers { helper.catch_up(edit numbering, limit) }
 }
 
 fn Helper.catch_up(edit self, edit numbering: Numbering<Tag>, limit: Int) fails Full {
@@ -239,9 +204,7 @@ pub fn TagSets.add(edit self, tags: [Tag]) fails Full {
   claim if succeeds { @given == old @given + [tags] } else { identical(self, old self) }
 
   @check_room(tags, max_count)
-  spec names = @numbering.names()
   @numbering.read_set(tags)
-  proof spelling_more(@sets.lists, names, @given, [@numbering.latest], @numbering.names(), [tags])
   @sets.edit_value(sets => sets.add(@numbering.latest, @numbering.tag_count()))
   @given = proof_only(@given + [tags])
 }

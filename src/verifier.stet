@@ -6,13 +6,13 @@ import bitset { BitSet }
 import ./answers { are_rivals, count_ahead, is_top_of, the_top_stay_ahead }
 import ./catalog { Catalog, Job, Jobs, Sizes, could_qualify }
 import ./counting { count_within, is_ascending, is_distinct }
-import ./entries { buckets_have_profiles, listed_profiles_are_in_buckets, profiles_in }
+import ./entries { buckets_have_profiles, profiles_in }
 import ./families { Families }
-import ./lists { Bucket, Candidates, buckets_are_apart }
-import ./matches { Match, is_ahead }
+import ./lists { Bucket, Candidates }
+import ./matches { Match }
 import ./pairs { Pairs, qualifying_pairs_collide }
 import ./sets { Shelf }
-import ./shortlist { Shortlist, the_top_are_rivals }
+import ./shortlist { Shortlist }
 import ./threshold { Count, Threshold, qualifies, reaches }
 
 // How many candidates ahead to load.
@@ -79,13 +79,7 @@ inline fn Collisions.add(edit self, number: Size) -> Bool {
 fn Collisions.clear(edit self) {
   claim is_clear(@is_met)
 
-  for at, number in @all {
-    invariant every other: Int {
-      not @is_met.has(other) or any left in @all[at..] { left == other }
-    }
-
-    @is_met.remove(number)
-  }
+  for number in @all { @is_met.remove(number) }
 
   @all.clear()
 }
@@ -198,7 +192,6 @@ internal fn Verifier.search(edit self, catalog: Catalog, jobs: Jobs, errand: Err
     finishing(task, all, seen, @shortlist.finished()[earlier.size..])
   }
 
-  proof if is_ready { unfold task.has_searched(@searched_families, all, position) }
   remove_all(edit @job_tags, @job.known)
   remove_families(edit @searched_families, @job.known[..position], catalog.families)
   @collisions.clear()
@@ -207,11 +200,7 @@ internal fn Verifier.search(edit self, catalog: Catalog, jobs: Jobs, errand: Err
 inline fn add_all(edit set: BitSet, tags: [u32]) {
   claim has_just(set, tags) or not is_clear(old set)
 
-  for at, tag in tags {
-    invariant has_just(set, tags[..at]) or not is_clear(old set)
-
-    set.add(tag)
-  }
+  for tag in tags { set.add(tag) }
 }
 
 inline fn remove_all(edit set: BitSet, tags: [u32]) {

@@ -3,7 +3,7 @@
 part proofs/visitor
 
 import ./catalog { Catalog, Job }
-import ./columns { Columns, columns_show_tags, padded }
+import ./columns { Columns, padded }
 import ./counting { counting_in_step, is_ascending }
 import ./grade { Grade, beats, is_grade, largest_short_size, needed_to_beat, unpacked }
 import ./offers { Offers, offer_best, offers_in }
@@ -106,11 +106,7 @@ internal inline fn Visitor.take_matches<rows, digits>(
       tally.count(lane) == hopeful.count<rows>(stripe, columns.of_jobs, lane)
     }
 
-    prove scan.are_its_offers(self, offers, hopeful.needed, size) by {
-      unfold scan.is_at(self, stage, hopeful.needed)
-    }
-
-    offers_suit(scan, self, stage, offers, hopeful.needed, size)
+    prove scan.are_its_offers(self, offers, hopeful.needed, size)
   }
 
   offer_best<rows, digits>(

@@ -12,15 +12,15 @@ part proofs/visits
 
 import parallel
 import ./catalog { Catalog, Job, Jobs, Sizes, could_qualify }
-import ./counting { flattened, has_same_items, is_chain }
+import ./counting { flattened, is_chain }
 import ./grade {
   Grade, could_share_enough, is_as_similar, is_grade, largest_short_size, packing_keeps_order,
   threshold_of,
 }
 import ./grouping { grouped, grouping_keeps }
-import ./pairs { Pairs, qualifying_pairs_are_at_home, qualifying_pairs_collide, sharing_elsewhere }
+import ./pairs { Pairs, qualifying_pairs_are_at_home, sharing_elsewhere }
 import ./sets { Span, are_in_order, covers }
-import ./threshold { Count, qualifies }
+import ./threshold { Count }
 
 // The jobs are read in about this many batches, if each has enough tags for a thread.
 const batch_count = 64
@@ -57,9 +57,7 @@ internal fn batches_of(catalog: Catalog, jobs: Jobs, few_candidates: Int) -> Lis
   claim are_batches(result, Pairs { catalog, jobs })
 
   spans = jobs.sets.spans(max(least_batch_tags, jobs.sets.total_size() / batch_count))
-  batches = each_batch(spans, jobs, span => batch_of(catalog, jobs, span, few_candidates))
-  prove batches.map(batch => batch.span) == spans
-  batches
+  each_batch(spans, jobs, span => batch_of(catalog, jobs, span, few_candidates))
 }
 
 fn batch_of(catalog: Catalog, jobs: Jobs, span: Span, few_candidates: Int) -> Batch {
@@ -72,8 +70,6 @@ fn batch_of(catalog: Catalog, jobs: Jobs, span: Span, few_candidates: Int) -> Ba
   if span.size > largest_short_size { return Batch { span, mains } }
 
   for n in 0..mains.size {
-    invariant if span.is_in(jobs.sets) { Batch { span, mains }.is_right(pairs) }
-
     job.load(jobs, shelf, u32(span.start + n), catalog)
     if has_more_candidates(catalog, job, few_candidates) { mains[n] = main_of(catalog, job) }
   }
@@ -102,8 +98,6 @@ fn main_of(catalog: Catalog, job: Job) -> Main? {
 
   var main: u32? = none, most = 0
   for tag in reverse job.known[..job.prefix_size(catalog.threshold)] {
-    invariant if main is some(family) { most == catalog.families.count_in(job.known, family) }
-
     family = catalog.families.of_tag[tag]
     count = catalog.families.count_of(job.known, family)
     if count > most { (main, most) = (family, count) }
@@ -139,8 +133,6 @@ fn main_visits_of(catalog: Catalog, jobs: Jobs, batch: Batch) -> List<Visit> {
   var visits = List<Visit>()
   visits.reserve_exact(batch.mains.size)
   for n, main in batch.mains {
-    invariant if batch.is_right(round.pairs) { round.plans(visits, batch, n) }
-
     spec before = visits
     if main?.family is some(family) {
       visits.push(Visit {
@@ -246,7 +238,6 @@ fn add_other_visits(
   most_unlisted = catalog.lists.most_unlisted(main_family)
   var main_tags_left = catalog.families.count_of(job.known, main_family)
   for position, tag in job.known {
-    invariant (old visits).is_prefix_of(visits)
     invariant main_tags_left == catalog.families.count_in(job.known[position..], main_family)
     invariant if is_loaded {
       round.plans_up_to(visits[start..], number, main_family, position)
@@ -281,10 +272,6 @@ fn add_other_visits(
       planning_a_tag(round, before, visits[start..], number, main_family, position)
     }
   }
-
-  proof if is_loaded {
-    stopping_loses_nothing(round, visits[start..], number, main_family, job.known.size)
-  }
 }
 
 // A few jobs aren't worth waking other threads for, however many sizes they have.
@@ -312,9 +299,7 @@ fn in_order(catalog: Catalog, take batches: List<List<Visit>>) -> List<Visit> {
     count_candidates(catalog, edit chunk)
   })
 
-  spec counted = visits
   visits.retain(visit => visit.candidate_count > 0)
-  proof dropping_keeps_the_order(all, sorted, counted, catalog)
   visits
 }
 

@@ -68,26 +68,6 @@ proof fn searching_on(
     0 <= start <= start + count <= places.size
 
   claim sweep.can_search(shelf, places[start..start + count])
-
-  ahead = first.stage.ahead
-  prove every a in ahead[..start] {
-    every b in ahead[start..] { a < b }
-  }
-
-  prove sweep.stage.is_of(shelf.size)
-  prove numbers_at(shelf.numbers, places[start..start + count]) == ahead[start..][..count]
-}
-
-proof fn passing_twice(sweep: Sweep, before: Sweep, first: Sweep, start: Int, count: Int) {
-  require 0 <= start <= start + count <= first.stage.ahead.size
-  require before.has_passed(first, start), sweep.has_passed(before, count)
-
-  claim sweep.has_passed(first, start + count)
-
-  ahead = first.stage.ahead
-  prove first.stage.met + ahead[..start] + ahead[start..][..count]
-    == first.stage.met + ahead[..start + count]
-  prove ahead[start..][count..] == ahead[start + count..]
 }
 
 proof fn skipping(scan: Scan, visitors: [Visitor], hopefuls: [Hopeful], stage: Stage, count: Int) {
@@ -95,14 +75,6 @@ proof fn skipping(scan: Scan, visitors: [Visitor], hopefuls: [Hopeful], stage: S
   require count == 0 or hopefuls.size == 0
 
   claim are_at(scan, visitors, hopefuls, stage.after(count))
-
-  if count == 0 {
-    prove identical(stage.after(count), stage)
-  } else {
-    prove every visitor in visitors { scan.is_at(visitor, stage.after(count), 0) } by {
-      passing(scan, visitor, stage, 0, count)
-    }
-  }
 }
 
 // Only the hopefuls at the positions in `hits` have yet to go from one stage to the later one.
@@ -158,20 +130,12 @@ proof fn missing<rows>(
   } by {
     visitor = visitors[hopeful.visitor]
     lanes_show_pairs<rows>(scan, visitor, stage, hopeful, stripe, profiles)
-    unfold hopeful.misses<rows>(stripe, scan.columns.of_jobs)
     prove every lane, profile in profiles {
       hopeful.count<rows>(stripe, scan.columns.of_jobs, lane)
         == scan.pairs.shared(visitor.job, profile)
     }
 
-    prove stage.ahead[..profiles.size] == profiles
     passing(scan, visitor, stage, hopeful.needed, profiles.size)
-  }
-
-  prove every visitor in visitors {
-    if scan.is_at(visitor, stage, 0) { scan.is_at(visitor, later, 0) }
-  } by {
-    passing(scan, visitor, stage, 0, profiles.size)
   }
 }
 
@@ -189,8 +153,6 @@ proof fn the_next_hit_is_ready(
     and visitors.get(hopeful.visitor) is some(visitor)
     and visitor.is_hoping_as(hopeful)
     and scan.is_at(visitor, stage, hopeful.needed)
-
-  unfold are_passing(scan, visitors, hopefuls, stage, later, hits)
 }
 
 proof fn taking_a_hit(
@@ -215,15 +177,6 @@ proof fn taking_a_hit(
   require visitor.is_like(earlier[hopeful.visitor]), scan.is_at(visitor, later, hopeful.needed)
 
   claim are_passing(scan, visitors, hopefuls, stage, later, hits[1..])
-
-  unfold are_passing(scan, earlier, earlier_hopefuls, stage, later, hits)
-  prove every n, other in hopefuls { other.visitor == earlier_hopefuls[n].visitor }
-  prove are_of(hopefuls, visitors)
-  prove every n in 0..hopefuls.size {
-    (any hit in hits[1..] { hit == n }) == (n != at and any hit in hits { hit == n })
-  }
-
-  prove every n in 0..visitors.size { is_among(n, hopefuls) == is_among(n, earlier_hopefuls) }
 }
 
 proof fn dropping_losses(
@@ -239,10 +192,6 @@ proof fn dropping_losses(
 
   claim are_at(scan, visitors, kept, later)
   claim kept == hopefuls or any hopeful in hopefuls { hopeful.needed == 0 }
-
-  unfold are_passing(scan, visitors, hopefuls, stage, later, [])
-  filter_is(hopefuls, hopeful => hopeful.needed > 0)
-  prove is_chain(kept, (a, b) => a.visitor < b.visitor)
 }
 
 // It would take no profile that's this large or larger.
@@ -321,8 +270,6 @@ proof fn gathering_one(
   }
 
   claim are_gathered(scan, visitors, hopefuls, stage, done + [number])
-
-  unfold are_gathered(scan, visitors, earlier, stage, done)
 }
 
 proof fn keeping_one(
@@ -341,8 +288,6 @@ proof fn keeping_one(
     or (waiting == earlier and is_finished(scan, visitors[number], size))
 
   claim drops_the_finished(scan, visitors, done + [number], waiting, size)
-
-  unfold drops_the_finished(scan, visitors, done, earlier, size)
 }
 
 proof fn gathering_all(
@@ -360,11 +305,4 @@ proof fn gathering_all(
     only_waiting_could_take(scan, visitors, waiting, size)
 
   claim are_at(scan, visitors, hopefuls, next)
-
-  unfold are_gathered(scan, visitors, hopefuls, next, waiting)
-  prove every n, visitor in visitors {
-    if not is_listed(n, waiting) { scan.is_at(visitor, next, 0) }
-  } by {
-    looking_ahead(scan, visitor, stage, next, 0)
-  }
 }

@@ -72,14 +72,6 @@ proof fn adding_a_run(haul: Haul, earlier: Haul, job: u32, limit: Int) {
       run => slice(earlier.grades, run.position, run.count),
       run => slice(haul.grades, run.position, run.count),
     )
-
-    unfold haul.of(other)
-    unfold earlier.of(other)
-  }
-
-  unfold earlier.is_sound(limit)
-  prove every run in earlier.runs {
-    slice(haul.grades, run.position, run.count) == slice(earlier.grades, run.position, run.count)
   }
 }
 
@@ -96,7 +88,6 @@ proof fn moving_runs(moved: [Run], runs: [Run], blocks: [List<Int>], grades: [In
   if runs.size > 0 {
     last = runs.size - 1
     moving_runs(moved[..last], runs[..last], blocks, grades, job)
-    prove moved == moved[..last] + [moved[last]] and runs == runs[..last] + [runs[last]]
   }
 }
 
@@ -123,16 +114,6 @@ proof fn adding_a_haul(findings: Findings, earlier: Findings, haul: Haul) {
       run => run.grades(earlier.grades),
       run => run.grades(findings.grades),
     )
-    prove flattened(findings.runs) == flattened(earlier.runs) + moved
-    unfold findings.of(job)
-    unfold earlier.of(job)
-    unfold haul.of(job)
-  }
-
-  unfold earlier.is_sound()
-  unfold haul.is_sound(earlier.limit)
-  prove every at, run in findings.runs[block] {
-    run.block() == block and run.start() == haul.runs[at].position
   }
 
   prove every run in flattened(earlier.runs) {
@@ -163,17 +144,9 @@ proof fn a_full_run_sets_a_cutoff(findings: Findings, block: Int, n: Int) {
 
   unfold findings.is_sound()
   (runs, own) = (findings.runs[block], run.grades(findings.grades))
-  flattening_around(findings.runs, block)
   before = flattened(findings.runs[..block]) + runs[..n]
   after = runs[n + 1..] + flattened(findings.runs[block + 1..])
-  prove runs == runs[..n] + [run] + runs[n + 1..]
   prove flattened(findings.runs) == before + [run] + after
-  prove of_job(flattened(findings.runs), run.job)
-    == of_job(before, run.job) + [run] + of_job(after, run.job)
-  prove findings.of(run.job)
-    == grades_of(findings.grades, of_job(before, run.job))
-      + own
-      + grades_of(findings.grades, of_job(after, run.job))
   prove count_up_to(own, own[run.count - 1]) == run.count
 }
 
@@ -207,7 +180,6 @@ proof fn grouping_the_runs(findings: Findings, runs: [Run]) {
     grades_of(findings.grades, of_job(runs, job)) == findings.of(job)
   }
 
-  unfold findings.is_sound()
   grouping_keeps(runs, flattened(findings.runs), run => run.job, (_, _) => true)
 }
 
@@ -217,14 +189,6 @@ proof fn writing_a_job(findings: Findings, runs: [Run]) {
   require runs.size > 0, every run in runs { run.job == runs[0].job }
 
   claim findings.has_written(matches, runs)
-
-  prove every job: u32 {
-    if job == runs[0].job {
-      of_job(runs, job) == runs and with_key(matches, job, found => found.job) == matches
-    } else {
-      of_job(runs, job) == [] and with_key(matches, job, found => found.job) == []
-    }
-  }
 }
 
 proof fn writing_more(findings: Findings, added: [Match], runs: [Run], start: Int, end: Int) {
@@ -237,18 +201,5 @@ proof fn writing_more(findings: Findings, added: [Match], runs: [Run], start: In
     if findings.has_written(matches, runs[..start]) {
       findings.has_written(matches + added, runs[..end])
     }
-  } by {
-    unfold findings.has_written(matches, runs[..start])
-    unfold findings.has_written(added, runs[start..end])
-    prove runs[..end] == runs[..start] + runs[start..end]
-    prove every a in runs[..start] {
-      every b in runs[start..end] { a.job < b.job }
-    }
-
-    prove every job: u32 {
-      of_job(runs[..start], job) == [] or of_job(runs[start..end], job) == []
-    }
-
-    prove is_chain(matches + added, (a, b) => a.job <= b.job)
   }
 }

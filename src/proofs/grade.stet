@@ -9,10 +9,7 @@ proof fn fractions_stay_apart(a: Int, b: Int, c: Int, d: Int) {
   claim if a * d == c * b { a * (1 << 16) / b == c * (1 << 16) / d }
 
   left = a * (1 << 16) / b
-  if a * d == c * b {
-    prove left * b * d <= c * b * (1 << 16) < (left + 1) * b * d
-    prove left * d <= c * (1 << 16) < (left + 1) * d
-  }
+  if a * d == c * b { prove left * b * d <= c * b * (1 << 16) < (left + 1) * b * d }
 }
 
 internal proof fn packing_keeps_order(shared: Int, combined: Int, profile: Int, grade: Grade) {
@@ -44,7 +41,6 @@ proof fn higher_cutoff_lets_in_more(a: Grade, b: Grade, threshold: Threshold, en
 
   claim lets_in_all(max(a, b), threshold, end + 1)
 
-  packing_keeps_order(shared_of(a), combined_of(a), profile_of(a), b)
   packing_keeps_order(shared_of(b), combined_of(b), profile_of(b), a)
 }
 
@@ -56,6 +52,4 @@ internal proof fn unpacking(shared: Int, combined: Int, profile: Int) {
   claim is_grade(grade) and 0 < grade <= Int.max_value()
   claim unpacked(grade).shared == shared and unpacked(grade).combined == combined
   claim unpacked(grade).profile == profile
-
-  prove grade_of(shared, combined, u32(profile)) == grade
 }

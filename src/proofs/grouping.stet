@@ -69,7 +69,6 @@ proof fn sorting_one_more<T: Exact>(
   )
 
   piles = piles_of(all[..at], places.size, key)
-  prove all[..at + 1] == all[..at] + [all[at]] and all == all[..at + 1] + all[at + 1..]
   prove piles[own].size < with_key(all, own, key).size
   dealing(sorted, starts, piles, own, all[at])
   prove piles_of(all[..at + 1], places.size, key) == piles.with_item_at(own, piles[own] + [all[at]])
@@ -97,8 +96,6 @@ proof fn joining_groups<T: Exact>(
   if count > 0 {
     joining_groups(sorted, all, starts, count - 1, key)
     group = with_key(all, count - 1, key)
-    prove done == sorted[..starts[count - 1]] + group
-    prove every item in group { key(item) == count - 1 }
     prove every wanted: u32 {
       with_key(group, wanted, key) == if wanted == count - 1 { group } else { [] }
     }
@@ -112,9 +109,7 @@ proof fn sorting_groups<T: Exact>(sorted: [T], places: [Int], all: [T], key: fn(
 
   claim is_grouping_of(sorted, all, key)
 
-  unfold is_dealt(sorted, starts, piles_of(all, places.size, key))
   joining_groups(sorted, all, starts, places.size, key)
-  prove every wanted: u32 { wanted < places.size or with_key(all, wanted, key) == [] }
 }
 
 // A grouping has the same items, and those with one key keep any order that they had.
@@ -161,9 +156,6 @@ internal proof fn chaining_groups<T: Exact>(
     own = key(items[j])
     group = with_key(items, own, key)
     (earlier, later) = (with_key(items[..j], own, key), with_key(items[j + 1..], own, key))
-    prove items == items[..j] + [items[j]] + items[j + 1..]
     prove group == earlier + [items[j]] + later
-    prove every at, item in earlier { group[at] == item and before(item, group[earlier.size]) }
-    prove earlier.has(items[i])
   }
 }

@@ -35,7 +35,6 @@ proof fn combining<Tag: Exact>(a: [Tag], b: [Tag]) {
 
   all = different(a + b)
   prove every tag in all { a.has(tag) or b.has(tag) }
-  prove (every tag in a { all.has(tag) }) and every tag in b { all.has(tag) }
   count_within(all, tag => a.has(tag), different(a), _ => true)
   count_within(different(a), _ => true, all, tag => a.has(tag))
   count_within(all, tag => b.has(tag), different(b), _ => true)
@@ -60,7 +59,6 @@ proof fn spelling_keeps_counts<Tag: Exact>(
     == numbers.count(number => names.get(number) is some(tag) and others.has(tag))
 
   named = numbers.map(number => names[number])
-  prove is_distinct(named) and has_same_items(named, tags)
   count_within(named, _ => true, different(tags), _ => true)
   count_within(different(tags), _ => true, named, _ => true)
   count_within(named, tag => others.has(tag), different(tags), tag => others.has(tag))
@@ -89,19 +87,15 @@ proof fn one_pair_stands_for_tags<Tag: Exact>(
   spelling_keeps_counts(tags, profile_names, b, a)
   combining(a, b)
   (known, translated) = (pairs.known(job), pairs.jobs.translated(own))
-  prove has_same_items(known, translated) by { unfold known_tags(pairs.catalog, pairs.jobs, job) }
   same_items_count_alike(known, translated, tag => tags.has(tag))
   numbers = own.map(tag => translation.get(tag) else unknown_tag)
   prove not tags.has(unknown_tag)
-  prove translated.count(tag => tags.has(tag)) == numbers.count(tag => tags.has(tag))
-  prove every at, number in own { tags.has(numbers[at]) == b.has(job_names[number]) }
   counting_in_step(
     numbers,
     tag => tags.has(tag),
     own,
     number => job_names.get(number) is some(tag) and b.has(tag),
   )
-  unfold pairs.shared(job, profile)
 }
 
 proof fn numbers_stand_for_tags<Tag: Exact>(
@@ -146,11 +140,8 @@ proof fn the_answer_is_true<Tag: Exact>(
 
   claim every found in matches { is_true(found, jobs, profiles, pairs.catalog.threshold) } by {
     prove of_job(matches, found.job).has(found)
-    unfold Question.whole(pairs, found.job, limit).is_settled_by(of_job(matches, found.job))
     unfold pairs.reaches(found.job, found.profile, pairs.catalog.threshold)
   }
-
-  unfold stands_for(pairs, jobs, profiles)
 }
 
 proof fn the_answer_is_in_order(matches: [Match], pairs: Pairs, limit: Int) {
@@ -158,17 +149,8 @@ proof fn the_answer_is_in_order(matches: [Match], pairs: Pairs, limit: Int) {
 
   claim are_in_order(matches) and has_no_pair_twice(matches)
 
-  prove every job: u32 {
-    is_chain(of_job(matches, job), (a, b) => a.profile != b.profile)
-  } by {
-    settling_takes_rivals(Question.whole(pairs, job, limit), of_job(matches, job))
-  }
-
   chaining_groups(matches, found => found.job, (a, b) => a.profile != b.profile)
   chaining_groups(matches, found => found.job, (a, b) => is_ahead(a, b))
-  prove every a: Match, b: Match {
-    is_ahead(a, b) == outranks(a.shared, a.combined, a.profile, b)
-  }
 }
 
 proof fn leaving_out(matches: [Match], pairs: Pairs, limit: Int, job: u32, profile: u32) {
@@ -183,10 +165,6 @@ proof fn leaving_out(matches: [Match], pairs: Pairs, limit: Int, job: u32, profi
 
   unfold Question.whole(pairs, job, limit).is_settled_by(kept)
   prove count_ahead(kept, pair) == kept.size
-  prove every found in kept { not outranks(pair.shared, pair.combined, profile, found) } by {
-    prove is_ahead(found, pair)
-    unfold is_ahead(found, pair)
-  }
 }
 
 proof fn the_answer_is_complete<Tag: Exact>(
@@ -198,9 +176,7 @@ proof fn the_answer_is_complete<Tag: Exact>(
 ) {
   require is_the_answer(matches, pairs, limit), stands_for(pairs, jobs, profiles)
 
-  claim every job in 0..jobs.size { matches_of(matches, job).size <= limit } by {
-    prove matches_of(matches, job) == of_job(matches, u32(job))
-  }
+  claim every job in 0..jobs.size { matches_of(matches, job).size <= limit }
 
   claim every job, a in jobs {
     every profile, b in profiles {
@@ -212,15 +188,10 @@ proof fn the_answer_is_complete<Tag: Exact>(
       }
     }
   } by {
-    prove pairs.shared(u32(job), u32(profile)) == shared_tags(a, b)
-    prove matches_of(matches, job) == of_job(matches, u32(job))
-    unfold pairs.reaches(u32(job), u32(profile), pairs.catalog.threshold)
     if pairs.qualifies(u32(job), u32(profile)) and not has_pair(matches, job, profile) {
       leaving_out(matches, pairs, limit, u32(job), u32(profile))
     }
   }
-
-  unfold stands_for(pairs, jobs, profiles)
 }
 
 // A job that has as many matches as there can be profiles has every one of them.
@@ -234,8 +205,6 @@ proof fn no_job_fills_up(matches: [Match], profile_count: Int) {
     }
   } by {
     kept = matches_of(matches, job)
-    filter_is(matches, found => found.job == job)
-    prove is_chain(kept, (a, b) => a.job != b.job or a.profile != b.profile)
     pigeonhole_in_range(kept, found => found.profile, 0, profile_count)
   }
 }

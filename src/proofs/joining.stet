@@ -128,7 +128,6 @@ proof fn looking_back(merged: [Match], job: u32, limit: Int) {
     == (merged.size >= limit and merged[merged.size - limit].job == job)
 
   start = merged.find_where(found => found.job == job) else merged.size
-  prove merged == merged[..start] + merged[start..]
   prove of_job(merged[..start], job) == [] and of_job(merged[start..], job) == merged[start..]
 }
 
@@ -151,22 +150,9 @@ proof fn merging_one(
 
   claim has_merged(after, a, b, i + Int(is_from_a), j + Int(not is_from_a), limit)
 
-  unfold has_merged(merged, a, b, i, j, limit)
   order_holds()
-  (next_i, next_j) = (i + Int(is_from_a), j + Int(not is_from_a))
   prove next.combined > 0 and every found in merged { precedes(found, next) and found.combined > 0 }
-  prove next_i == a.size or (precedes(next, a[next_i]) and a[next_i].combined > 0)
-  prove next_j == b.size or (precedes(next, b[next_j]) and b[next_j].combined > 0)
   looking_back(merged, next.job, limit)
-  prove is_dealt_with(after, next, limit)
-  prove every other: Match {
-    if is_dealt_with(merged, other, limit) { is_dealt_with(after, other, limit) }
-  }
-
-  prove every found in after {
-    (next_i == a.size or precedes(found, a[next_i]))
-      and (next_j == b.size or precedes(found, b[next_j]))
-  }
 }
 
 proof fn merging_ends(merged: [Match], a: [Match], b: [Match], limit: Int) {

@@ -244,8 +244,6 @@ proof fn choosing_a_family<rows>(
   }
 
   claim row.is_choice(size, joint_count, prefix_size, chosen, incomplete, left)
-
-  unfold row.is_choice(size, joint_count, prefix_size, done, was_incomplete, was_left)
 }
 
 proof fn row_choice_is_right<rows>(
@@ -271,8 +269,6 @@ proof fn row_choice_is_right<rows>(
   claim is_right_choice(scheme, tags, chosen, incomplete)
 
   joint_count = u32(scheme.families.joint_count)
-  unfold row.is_choice(tags.size, joint_count, prefix_size, chosen, incomplete, 0)
-  prove row.has_lone_families(tags.size, joint_count)
   prove row.ranks[..tags.size] == tags.map(tag => scheme.rarity.rank(tag))
   prove every k, tag in tags {
     if row.can_leave_out(tags.size, joint_count, prefix_size, k, incomplete) {
@@ -281,7 +277,6 @@ proof fn row_choice_is_right<rows>(
   } by {
     family = scheme.families.family(tag)
     count_within(tags, other => scheme.families.family(other) == family, [tag], _ => true)
-    prove prefix_size <= scheme.rarity.position(tags, tag) < tags.size
   }
 }
 

@@ -131,49 +131,6 @@ proof fn adding_a_bucket(pile: [Bucket], segments: [Segment], at: Int, n: Int, b
 
   claim is_list_of(pile + [bucket], segments[..at + 1], family)
   claim pile.size < segments_with(segments, family)
-
-  unfold is_list_of(pile, segments[..at], family)
-  prove (pile + [bucket])[pile.size].segment == at
-  prove segments == segments[..at + 1] + segments[at + 1..]
-}
-
-proof fn adding_no_bucket(pile: [Bucket], segments: [Segment], at: Int, family: Int) {
-  require 0 <= at < segments.size, not is_among(family, segments[at].families)
-  require is_list_of(pile, segments[..at], family)
-
-  claim is_list_of(pile, segments[..at + 1], family)
-
-  unfold is_list_of(pile, segments[..at], family)
-}
-
-proof fn piles_fill_their_slices(
-  buckets: [Bucket],
-  first_buckets: [Int],
-  piles: [List<Bucket>],
-  segments: [Segment],
-) {
-  require is_dealt(buckets, first_buckets, piles), piles.size == first_buckets.size - 1
-  require every family, pile in piles {
-    is_list_of(pile, segments, family)
-      and first_buckets[family + 1] == first_buckets[family] + segments_with(segments, family)
-  }
-
-  require every segment in segments {
-    every family in segment.families { family < piles.size }
-  }
-
-  claim every family: u32 {
-    is_list_of(slice_of(buckets, first_buckets, family), segments, family)
-  }
-
-  unfold is_dealt(buckets, first_buckets, piles)
-  prove every family, pile in piles { slice_of(buckets, first_buckets, family) == pile } by {
-    unfold is_list_of(pile, segments, family)
-  }
-
-  prove every family: u32 {
-    if family >= piles.size { is_list_of([], segments, family) }
-  }
 }
 
 // The segment has each of its span's profiles wherever it has to.
@@ -215,18 +172,7 @@ proof fn segment_is_right(
 
   claim if span.is_in(profiles) { is_right(segment, profiles, lister.scheme(), incomplete) }
 
-  if span.is_in(profiles) {
-    prove lister.has_sets()
-    unfold lister.has_chosen(families, ends, span.end, incomplete)
-    prove every place in span.start..span.end {
-      is_right_choice(
-        lister.scheme(),
-        lister.shelf.tags_at(place),
-        nth(families, ends, place - span.start),
-        incomplete,
-      )
-    }
-  }
+  if span.is_in(profiles) { prove lister.has_sets() }
 }
 
 proof fn noting_more(
@@ -239,12 +185,6 @@ proof fn noting_more(
   require are_right(segments, profiles, scheme, before), is_within(before, incomplete)
 
   claim are_right(segments, profiles, scheme, incomplete)
-
-  prove every segment in segments {
-    if segment.span.is_in(profiles) { is_right(segment, profiles, scheme, incomplete) }
-  } by {
-    unfold is_right(segment, profiles, scheme, before)
-  }
 }
 
 proof fn lists_are_sound(lists: Lists, segments: [Segment]) {
@@ -255,12 +195,7 @@ proof fn lists_are_sound(lists: Lists, segments: [Segment]) {
 
   prove every family: u32 { lists.is_list(lists.buckets_of(family)) } by {
     unfold is_list_of(lists.buckets_of(family), segments, family)
-    prove every bucket in lists.buckets_of(family) { lists.is_bucket(bucket) } by {
-      segment = segments[bucket.segment]
-      unfold segment.is_sound()
-      n = segment.families.find(family) else 0
-      prove lists.places(bucket) == segment.places(n)
-    }
+    prove every bucket in lists.buckets_of(family) { lists.is_bucket(bucket) }
   }
 }
 
@@ -270,12 +205,7 @@ proof fn lists_have_an_entry(lists: Lists, segments: [Segment], at: Int, family:
 
   claim lists.has(family, segments[at].span.size, place)
 
-  segment = segments[at]
   unfold is_list_of(lists.buckets_of(family), segments, family)
-  unfold segment.is_sound()
-  if lists.buckets_of(family).first_where(bucket => bucket.segment == at) is some(bucket) {
-    prove lists.places(bucket) == segment.places(segment.families.find(family) else 0)
-  }
 }
 
 proof fn lists_are_an_index(
@@ -320,27 +250,4 @@ proof fn lists_are_an_index(
       }
     }
   }
-}
-
-// Each entry is a real place, is in just one segment, and has a number of its own.
-internal proof fn buckets_are_apart(
-  lists: Lists,
-  profiles: Sets,
-  scheme: Scheme,
-  a: Bucket,
-  b: Bucket,
-) {
-  require lists.is_index_of(profiles, scheme), lists.is_bucket(a), lists.is_bucket(b)
-
-  claim every place in lists.places(a) { place < profiles.numbers(a.set_size).size }
-  claim every left in lists.places(a) {
-    every right in lists.places(b) {
-      is_same = a.set_size == b.set_size and left == right
-      is_same == (lists.first_number(a) + left == lists.first_number(b) + right)
-        and (a.segment == b.segment or not is_same)
-    }
-  }
-
-  unfold lists.is_index_of(profiles, scheme)
-  unfold lists.is_sound()
 }

@@ -106,10 +106,7 @@ proof fn grades_of_lanes(offers: Offers, a: Int, b: Int) {
   claim unpacked(offers.grade(a)).profile == offers.profiles[a]
   claim if left > right or (left == right and a < b) { offers.grade(a) < offers.grade(b) }
 
-  unpacking(left, offers.both_sizes - left, offers.profiles[a])
   unpacking(right, offers.both_sizes - right, offers.profiles[b])
-  unfold offers.grade(a)
-  unfold offers.grade(b)
   packing_keeps_order(left, offers.both_sizes - left, offers.profiles[a], offers.grade(b))
 }
 
@@ -133,12 +130,6 @@ proof fn the_next_are_new(offers: Offers, picks: Picks, first: Picks, shared: In
   claim shared <= 0 or offers.are_new(picks, shared, limit)
 
   unfold offers.were_made(picks, first, shared + 1, limit)
-  lanes_are_in_order(offers)
-  prove every lane, count in offers.counts {
-    if count > 0 { not first.grades.has(offers.grade(lane)) }
-  } by {
-    grades_of_lanes(offers, lane, lane)
-  }
 }
 
 proof fn offering_a_lane(
@@ -164,11 +155,6 @@ proof fn offering_a_lane(
     offers.were_made_at(picks, first, shared, offers.counts.size, limit)
       and offers.was_refused(picks, shared)
   }
-
-  unfold offers.are_new(first, shared, limit)
-  unfold offers.were_made_at(before, first, shared, next, limit)
-  lanes_are_in_order(offers)
-  prove picks.has_taken(before, grade, limit)
 }
 
 proof fn offering_more(
@@ -183,9 +169,6 @@ proof fn offering_more(
   require offers.were_made_at(picks, before, shared, offers.counts.size, limit)
 
   claim offers.were_made(picks, first, shared, limit)
-
-  unfold offers.were_made(before, first, shared + 1, limit)
-  unfold offers.were_made_at(picks, before, shared, offers.counts.size, limit)
 }
 
 proof fn the_rest_are_worse(
@@ -201,6 +184,5 @@ proof fn the_rest_are_worse(
 
   claim offers.were_made(picks, first, least, limit)
 
-  unfold offers.were_made(picks, first, shared, limit)
   lanes_are_in_order(offers)
 }

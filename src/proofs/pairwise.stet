@@ -21,8 +21,6 @@ internal spec fn are_run(errands: [Errand], matches: [Match], pairs: Pairs, limi
     })
 }
 
-proof fn nothing_is_asked(pairs: Pairs, limit: Int) { claim are_run([], [], pairs, limit) }
-
 spec fn is_wanted(errand: Errand, pairs: Pairs, profile: u32) -> Bool {
   pairs.qualifies(errand.job(pairs.jobs), profile) and errand.sizes.has(pairs.tags(profile).size)
 }
@@ -146,8 +144,6 @@ proof fn a_piece_is_a_share(work: Errands, pieces: [Piece], block: Int, at: Int)
 
   claim 0 <= piece.start < piece.end <= work.estimates[piece.job].cost
   claim every earlier in pieces[..at] { earlier.job != piece.job }
-
-  unfold work.plan.is_block(pieces, block)
 }
 
 proof fn searching_a_piece(
@@ -170,12 +166,8 @@ proof fn searching_a_piece(
 
   claim work.has_searched(matches, pieces[..at + 1])
 
-  unfold work.has_searched(earlier, pieces[..at])
-  prove every found in added { found.job == job } by {
-    unfold task.is_settled_by(added, work.limit)
-  }
+  prove every found in added { found.job == job }
 
-  prove matches == earlier + added and pieces[..at + 1] == pieces[..at] + [piece]
   prove every other in pieces[..at] { work.job(other.job) != job }
   prove of_job(earlier, job) == [] and of_job(added, job) == added
   prove every other: u32 { other == job or of_job(added, other) == [] }
@@ -185,8 +177,6 @@ proof fn an_empty_share_has_nothing(task: Task, limit: Int) {
   require task.share.start == task.share.end
 
   claim task.is_settled_by([], limit)
-
-  prove every profile: u32 { not task.has(profile) }
 }
 
 proof fn searching_a_block(work: Errands, matches: [Match], pieces: [Piece], block: Int) {
@@ -194,8 +184,6 @@ proof fn searching_a_block(work: Errands, matches: [Match], pieces: [Piece], blo
 
   claim work.has_found(matches, block, block + 1)
 
-  unfold work.plan.is_block(pieces, block)
-  unfold work.has_searched(matches, pieces)
   prove every n: u32 {
     if n < work.errands.size {
       task = work.task(n, work.plan.done_before(block, n), work.plan.done_before(block + 1, n))
@@ -204,7 +192,6 @@ proof fn searching_a_block(work: Errands, matches: [Match], pieces: [Piece], blo
   } by {
     if not pieces.any(piece => piece.job == n) {
       prove every piece in pieces { work.job(piece.job) != work.job(n) }
-      prove of_job(matches, work.job(n)) == []
       an_empty_share_has_nothing(
         work.task(n, work.plan.done_before(block, n), work.plan.done_before(block + 1, n)),
         work.limit,
@@ -235,19 +222,12 @@ proof fn joining_shares(
       and not (left.has(profile) and right.has(profile))
   } by {
     unfold left.has(profile)
-    unfold right.has(profile)
     unfold both.has(profile)
     count = work.pairs.catalog.profiles.numbers(work.pairs.tags(profile).size).size
     prove count * left.share.end <= count * both.share.end
   }
 
   unfold left.is_settled_by(first, work.limit)
-  unfold right.is_settled_by(second, work.limit)
-  prove every a in first {
-    every b in second { a != b }
-  }
-
-  prove is_distinct(first + second)
 }
 
 proof fn joining_blocks(work: Errands, blocks: [List<Match>], count: Int) {
@@ -260,30 +240,16 @@ proof fn joining_blocks(work: Errands, blocks: [List<Match>], count: Int) {
 
   decreases count
 
-  if count == 0 {
-    prove every n: u32 {
-      work.task(n, plan.done_before(0, n), plan.done_before(0, n)).is_settled_by([], work.limit)
-    } by {
-      an_empty_share_has_nothing(
-        work.task(n, plan.done_before(0, n), plan.done_before(0, n)),
-        work.limit,
-      )
-    }
-  } else {
+  if count > 0 {
     last = count - 1
     earlier = flattened(blocks[..last])
     joining_blocks(work, blocks, last)
-    unfold work.has_found(earlier, 0, last)
-    unfold work.has_found(blocks[last], last, count)
-    prove all == earlier + blocks[last]
     prove every n: u32 {
       if n < work.errands.size {
         work.task(n, plan.done_before(0, n), plan.done_before(count, n))
           .is_settled_by(of_job(all, work.job(n)), work.limit)
       }
     } by {
-      prove plan.done_before(0, n) == 0
-        and 0 <= plan.done_before(last, n) <= plan.done_before(count, n)
       joining_shares(
         work,
         n,
@@ -311,13 +277,10 @@ proof fn running_an_errand(work: Errands, n: u32, matches: [Match], question: Qu
 
   claim question.is_settled_by(matches)
 
-  unfold is_right_for(work.estimates[n], errand, pairs)
   prove every profile: u32 { task.wants(profile) == question.wants(profile) } by {
     unfold task.has(profile)
     prove cost > 0 or not is_wanted(errand, pairs, profile)
   }
-
-  unfold task.is_settled_by(matches, work.limit)
 }
 
 proof fn running_errands(work: Errands, all: [Match], best: [Match]) {
@@ -336,10 +299,7 @@ proof fn running_errands(work: Errands, all: [Match], best: [Match]) {
     question = question_of(work.errands, pairs, job, limit)
     if work.errands.find_where(errand => errand.job(pairs.jobs) == job) is some(at) {
       n = work.estimates[at].job
-      prove work.plan.done_before(0, n) == 0
       running_an_errand(work, n, of_job(all, job), question)
-    } else {
-      prove of_job(all, job) == [] and question.is_settled_by([])
     }
 
     settling_takes_rivals(question, of_job(all, job))

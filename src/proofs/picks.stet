@@ -68,8 +68,6 @@ spec fn inserted(grades: [Int], new: Int) -> [Int] {
 internal proof fn sorting_rises(grades: [Int]) {
   claim is_permutation(in_order(grades), grades)
   claim if is_distinct(grades) { is_rising(in_order(grades)) }
-
-  permutation_distinct(in_order(grades), grades, grade => grade)
 }
 
 // What's settled by a list is settled by its best `limit`, and any that they leave out is worse.
@@ -87,7 +85,6 @@ internal proof fn best_settle(sorted: [Int], grades: [Int], limit: Int, grade: I
   prove count_up_to(sorted, grade) == count_up_to(grades, grade)
   if not best.has(grade) and not sorted.has(grade) and sorted[limit - 1] > grade {
     prove sorted == sorted[..limit - 1] + sorted[limit - 1..]
-    prove count_up_to(sorted[limit - 1..], grade) == 0
   }
 }
 
@@ -101,17 +98,10 @@ proof fn keeping_the_best(picks: Picks, earlier: Picks, offered: Int, sorted: [I
 
   claim picks.has_taken(earlier, offered, limit)
 
-  unfold earlier.is_sound(limit)
-  sorting_rises(all)
   prove is_rising(sorted) and sorted.size == all.size
-  prove every grade in all { sorted.has(grade) }
   prove every grade in sorted { all.has(grade) }
   if earlier.cutoff != earlier.first and sorted.size >= limit {
-    prove count_up_to(sorted, earlier.cutoff) == count_up_to(all, earlier.cutoff) >= limit
-    if picks.cutoff > earlier.cutoff {
-      prove sorted == sorted[..limit - 1] + sorted[limit - 1..]
-      prove count_up_to(sorted[limit - 1..], earlier.cutoff) == 0
-    }
+    if picks.cutoff > earlier.cutoff { prove count_up_to(sorted[limit - 1..], earlier.cutoff) == 0 }
   }
 
   prove picks.cutoff <= earlier.cutoff
@@ -127,12 +117,9 @@ proof fn writing_the_best(picks: Picks, list: [Int], limit: Int) {
   claim picks.is_written(list, limit)
 
   unfold picks.is_sound(limit)
-  sorting_rises(picks.grades)
   prove every grade: Int {
     if grade < picks.first and picks.accounts_for(grade) { settles(list, grade, limit) }
   } by {
-    prove picks.grades.has(grade)
-      or count_up_to(picks.grades, grade) >= count_up_to(picks.grades, picks.cutoff)
     if list != picks.grades {
       best_settle(in_order(picks.grades), picks.grades, limit, grade)
     }
@@ -143,6 +130,4 @@ internal proof fn rising_is_in_order(grades: [Int]) {
   require is_rising(grades)
 
   claim in_order(grades) == grades
-
-  permutation_sorted(in_order(grades), grades, (a, b) => a < b)
 }

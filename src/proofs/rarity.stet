@@ -10,26 +10,12 @@ internal proof fn one_order(rarity: Rarity, sorted: [u32], tags: [u32]) {
   same_members_sorted(sorted, rarity.in_order(tags), (a, b) => rarity.rank(a) < rarity.rank(b))
 }
 
-proof fn rarer_is_earlier(rarity: Rarity, tags: [u32], a: u32, b: u32) {
-  require rarity.rank(a) < rarity.rank(b)
-
-  claim rarity.position(tags, a) + Int(tags.has(a)) <= rarity.position(tags, b)
-}
-
 proof fn positions_keep_order(rarity: Rarity, tags: [u32]) {
   claim every tag in tags { 0 <= rarity.position(tags, tag) < tags.size }
   claim every a in tags {
     every b in tags {
       (rarity.position(tags, a) < rarity.position(tags, b)) == (rarity.rank(a) < rarity.rank(b))
     }
-  }
-
-  prove every a in tags {
-    every b in tags {
-      if rarity.rank(a) < rarity.rank(b) { rarity.position(tags, a) < rarity.position(tags, b) }
-    }
-  } by {
-    rarer_is_earlier(rarity, tags, a, b)
   }
 }
 
@@ -39,9 +25,7 @@ proof fn placing_sorts(rarity: Rarity, tags: [u32], placed: [u32]) {
 
   claim rarity.is_in_order(placed) and has_same_items(placed, tags)
 
-  positions_keep_order(rarity, tags)
   pigeonhole_in_range(tags, tag => rarity.position(tags, tag), 0, tags.size)
-  prove every at, tag in placed { tags.has(tag) and rarity.position(tags, tag) == at }
 }
 
 internal proof fn positions_in_order(rarity: Rarity, tags: [u32]) {

@@ -38,21 +38,9 @@ proof fn first_cutoffs_let_in_all(pairs: Pairs, cutoffs: [Int]) {
 
   claim are_cutoffs(pairs, cutoffs) and let_in_all(pairs, cutoffs)
 
-  prove every job: u32 {
-    if job < cutoffs.size { pairs.is_cutoff(job, cutoffs[job]) }
-  } by {
-    prove is_as_similar(
-      unpacked(cutoffs[job]).shared,
-      unpacked(cutoffs[job]).combined,
-      cutoffs[job],
-    )
-  }
-
   prove every job: u32, profile: u32 {
     if pairs.is_short_match(job, profile) { pairs.grade(job, profile) < (cutoffs.get(job) else 0) }
   } by {
-    unfold pairs.reaches(job, profile, threshold)
-    unfold pairs.grade(job, profile)
     packing_keeps_order(
       pairs.shared(job, profile),
       pairs.combined(job, profile),
@@ -93,11 +81,6 @@ proof fn planned_work_is_sound(round: Round, batches: [Batch], work: Work) {
   require are_cutoffs(work.pairs, work.cutoffs), 0 < work.limit <= Int.max_value()
 
   claim work.is_sound()
-
-  unfold round.is_planned(work.visits, batches)
-  prove every visit in work.visits { visit.job < work.cutoffs.size } by {
-    unfold visit.is_right(work.pairs)
-  }
 }
 
 spec fn tiles_of(blocks: [Block]) -> [Tile] { blocks.flat_map(block => block.tiles) }
@@ -120,7 +103,6 @@ proof fn hauling_all(work: Work, hauls: [Haul], blocks: [Block], job: u32) {
       blocks[last].tiles,
       job,
     )
-    prove hauls == hauls[..last] + [hauls[last]] and blocks == blocks[..last] + [blocks[last]]
   }
 }
 
@@ -139,16 +121,7 @@ proof fn spotting(pairs: Pairs, tile: Tile, family: u32, bucket: Bucket, index: 
     if other != bucket { not part_of(pairs, tile, other).has(profiles[index]) }
   } by {
     buckets_share_none(pairs, bucket, other)
-    prove every profile in part_of(pairs, tile, other) { profiles_in(pairs, other).has(profile) }
   }
-
-  (start, end) = (
-    part_start(profiles.size, tile.part, tile.part_count),
-    part_start(profiles.size, tile.part + 1, tile.part_count),
-  )
-  prove part_of(pairs, tile, bucket) == profiles[start..end]
-  prove if start <= index < end { profiles[start..end][index - start] == profiles[index] }
-  prove part_of(pairs, tile, bucket).has(profiles[index]) == (start <= index < end)
 }
 
 proof fn counting_tiles(blocks: [Block], cell: Cell) {
@@ -175,7 +148,6 @@ proof fn meeting_once(
   claim work.times_met(tiles, job, profile)
     == Int(any visit in visits { visit.job == job and visit.is_for(pairs, profile) })
 
-  unfold round.is_planned(visits, batches)
   if visits.find_where(visit => visit.job == job and visit.is_for(pairs, profile)) is some(at) {
     family = visits[at].family
     prove every other, visit in visits {
@@ -194,11 +166,8 @@ proof fn meeting_once(
         unfold work.has_pair(tile, job, profile)
       }
 
-      count_same(tiles, tile => work.has_pair(tile, job, profile), tile => tile.has(cell))
       counting_tiles(blocks, cell)
     }
-  } else {
-    prove every tile in tiles { not work.has_pair(tile, job, profile) }
   }
 }
 
@@ -220,7 +189,6 @@ proof fn a_round_finds_all(
 
   claim has_found_all(round, batches, grades, job, work.cutoffs, work.limit)
 
-  unfold work.has_found(grades, tiles_of(blocks), job)
   unfold round.is_planned(visits, batches)
   prove every profile: u32 {
     if pairs.is_short_match(job, profile) {
@@ -231,11 +199,6 @@ proof fn a_round_finds_all(
     }
   } by {
     meeting_once(round, batches, work, blocks, job, profile)
-    if main_family_of(batches, pairs.jobs, job) is some(main)
-        and is_in_round(round, batches, job, profile) {
-      prove round.has_enough(visits, job, main)
-      prove round.wants(job, profile, main) or pairs.grade(job, profile) >= work.cutoff(job)
-    }
   }
 }
 
@@ -309,8 +272,6 @@ proof fn grades_answer(question: Question, grades: [Int]) {
     best_settle(in_order(grades), grades, question.limit, pairs.grade(job, profile))
     if best.find(pairs.grade(job, profile)) is some(at) {
       prove matches[at] == pairs.match_of(job, profile)
-    } else {
-      prove every found in matches { is_ahead(found, pairs.match_of(job, profile)) }
     }
   }
 }
@@ -334,7 +295,6 @@ proof fn two_rounds_answer(
 
   claim question.is_answered_by(matches_of(job, best_of(all, limit)))
 
-  unfold has_found_all(Round.first(pairs), batches, first, job, first_cutoffs, limit)
   unfold has_found_all(Round.second(pairs, cutoffs), batches, second, job, cutoffs, limit)
   prove all == first + second
   prove every grade in all {
@@ -345,8 +305,6 @@ proof fn two_rounds_answer(
 
   prove every j in 0..all.size {
     every i in 0..j { all[i] != all[j] }
-  } by {
-    if all[i] == all[j] { count_of_repeated(all, i, j) }
   }
 
   only_short_jobs_have_mains(batches, pairs, job)

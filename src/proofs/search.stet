@@ -2,14 +2,6 @@
 
 part of search
 
-proof fn nothing_is_wanted(pairs: Pairs, limit: Size) {
-  require pairs.jobs.sets.count == 0 or limit == 0
-
-  claim is_the_answer([], pairs, limit)
-
-  prove every job: u32 { Question.whole(pairs, job, limit).is_settled_by([]) }
-}
-
 // No profile that's too long for the stripes could qualify with a job of this size.
 spec fn has_only_short_partners(catalog: Catalog, job_size: Count) -> Bool {
   every size in largest_short_size + 1..=catalog.largest_size {
@@ -77,19 +69,11 @@ proof fn leaving_more(errands: [Errand], added: [Errand], pairs: Pairs, batches:
     errand.is_of(jobs) and errand.job(jobs) == batch.job(jobs, errand.place - batch.span.start)
   }
 
-  prove every earlier in 0..at {
-    every errand in added { not batches[earlier].span.has(errand.job_size, errand.place) }
-  } by {
-    prove batches.map(one => one.span)[earlier] == batches[earlier].span
-      and batches.map(one => one.span)[at] == batch.span
-  }
-
   prove are_errands(errands + added, jobs)
   prove every n in 0..batch.mains.size {
     is_seen_to(added, pairs, batches, batch.job(jobs, n))
   } by {
     job = batch.job(jobs, n)
-    prove pairs.job_size(job) == batch.span.size
     prove every profile: u32 {
       if pairs.qualifies(job, profile) {
         qualifies(
@@ -99,8 +83,6 @@ proof fn leaving_more(errands: [Errand], added: [Errand], pairs: Pairs, batches:
           pairs.tags(profile).size,
         )
       }
-    } by {
-      unfold pairs.reaches(job, profile, pairs.catalog.threshold)
     }
   }
 }
@@ -125,7 +107,6 @@ proof fn both_ways_settle_all(
 
   claim can_merge(in_stripes, pairwise, limit)
 
-  unfold are_left(errands, pairs, batches, batches.size)
   mains_are_in_their_batches(batches, pairs)
   prove every job: u32 {
     both = of_job(in_stripes, job) + of_job(pairwise, job)

@@ -126,7 +126,6 @@ proof fn pile_has_its_profiles(chosen: Chosen, first_place: u32, family: u32, co
     } by {
       own = nth(chosen.families, chosen.ends, owner)
       prove own[last - start] == chosen.families[last]
-      prove at < start or own[at - start] == chosen.families[at]
     }
   }
 }
@@ -157,7 +156,6 @@ proof fn dealt_segment_is_sound(segment: Segment, chosen: Chosen) {
     starts_of(segment.counts),
     piles(chosen, span.start, segment.families, all),
   )
-  starts_have_room(segment.counts)
   prove every n, family in segment.families {
     segment.places(n) == pile(chosen, span.start, family, all)
   }
@@ -173,12 +171,5 @@ proof fn dealt_segment_is_sound(segment: Segment, chosen: Chosen) {
     segment.has(family, span.start + owner_of(chosen.ends, at))
   } by {
     pile_has_its_profiles(chosen, span.start, family, all)
-  }
-
-  prove every n in 0..chosen.ends.size {
-    every k, family in nth(chosen.families, chosen.ends, n) { segment.has(family, span.start + n) }
-  } by {
-    at = start_of(chosen.ends, n) + k
-    prove chosen.families[at] == family and owner_of(chosen.ends, at) == n
   }
 }

@@ -44,37 +44,12 @@ proof fn rows_of_joined(a: [u32], b: [u32], size: Int, a_count: Int, b_count: In
   }
 }
 
-proof fn rows_of_renumbered(tags: [u32], new_numbers: [u32], size: Int, count: Int) {
-  claim every place in 0..count {
-    row(renumbered(tags, new_numbers), size, place)
-      == renumbered(row(tags, size, place), new_numbers)
-  }
-}
-
-proof fn others_change_nothing(shelf: Shelf, lists: [List<u32>], more: [List<u32>]) {
-  require shelf.holds(lists), every list in more { list.size != shelf.size }
-
-  claim shelf.holds(lists + more)
-}
-
-proof fn other_shelves_still_hold(sets: Sets, tags: [u32]) {
-  claim every size, shelf in sets.shelves {
-    if size != tags.size { shelf.holds(sets.lists + [tags]) }
-  } by {
-    others_change_nothing(shelf, sets.lists, [tags])
-  }
-}
-
 proof fn pushing_holds(was: Shelf, shelf: Shelf, lists: [List<u32>], tags: [u32]) {
   require was.holds(lists), shelf.size == was.size == tags.size, lists.size <= u32.max_value()
   require shelf.numbers == was.numbers + [u32(lists.size)]
   require shelf.tags.items() == was.tags.items() + tags
 
   claim shelf.holds(lists + [tags])
-
-  rows_of_joined(was.tags.items(), tags, was.size, was.numbers.size, 1)
-  prove row(tags, was.size, 0) == tags
-  prove shelf.numbers[was.numbers.size] == lists.size
 }
 
 proof fn extending_holds(was: Shelf, shelf: Shelf, more: Shelf, lists: [List<u32>], part: Part) {
@@ -91,19 +66,12 @@ proof fn extending_holds(was: Shelf, shelf: Shelf, more: Shelf, lists: [List<u32
 
   added = renumbered(more.tags.items(), part.new_numbers)
   rows_of_joined(was.tags.items(), added, was.size, was.numbers.size, more.numbers.size)
-  rows_of_renumbered(more.tags.items(), part.new_numbers, was.size, more.numbers.size)
-  prove every at in was.numbers.size..shelf.numbers.size {
-    shelf.numbers[at] == lists.size + more.numbers[at - was.numbers.size]
-  }
 }
 
 proof fn joined_size(parts: [Part]) {
   claim joined(parts).size == parts.sum(part => Int(part.sets.count))
 
-  if parts.size > 0 {
-    joined_size(parts[..parts.size - 1])
-    prove joined(parts) == joined(parts[..parts.size - 1]) + parts[parts.size - 1].lists()
-  }
+  if parts.size > 0 { joined_size(parts[..parts.size - 1]) }
 }
 
 internal spec fn Span.has(self, size: Int, place: Int) -> Bool {

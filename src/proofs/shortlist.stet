@@ -9,20 +9,12 @@ internal proof fn sorting_gives_the_top(sorted: [Match], all: [Match], limit: In
   }
 
   claim is_top_of(sorted[..min(limit, sorted.size)], all, limit)
-
-  order_holds()
-  permutation_distinct(sorted, all, found => found.profile)
-  permutation_has_same_items(sorted, all)
-  prove is_chain(sorted, (a, b) => is_ahead(a, b))
 }
 
 internal proof fn the_top_are_rivals(best: [Match], all: [Match], limit: Int) {
   require is_top_of(best, all, limit), are_rivals(all)
 
   claim are_rivals(best) and every found in best { all.has(found) }
-
-  unfold is_top_of(best, all, limit)
-  order_holds()
 }
 
 proof fn setting_a_cutoff(shortlist: Shortlist, earlier: Shortlist) {
@@ -45,11 +37,9 @@ proof fn setting_a_cutoff(shortlist: Shortlist, earlier: Shortlist) {
     the_top_stay_ahead(best, all, limit, pair)
   }
 
-  unfold is_top_of(best, all, limit)
   prove every pair: Match {
     if pair.combined > 0 and is_ahead(best[limit - 1], pair) { count_ahead(best, pair) >= limit }
   } by {
     order_holds()
-    prove every found in best { is_ahead(found, pair) }
   }
 }

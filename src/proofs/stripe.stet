@@ -46,8 +46,6 @@ proof fn setting_a_bit<rows>(words: [u64], column: u32, lane: Int) {
           or (other_column == column and other == lane))
     }
   }
-
-  set_bit_if(words[at], lane % 64, true)
 }
 
 proof fn counting_more<rows>(stripe: Stripe, columns: [u32], at: Int, count: Int) {
@@ -59,7 +57,6 @@ proof fn counting_more<rows>(stripe: Stripe, columns: [u32], at: Int, count: Int
       == stripe.count<rows>(columns[..at], lane) + has[0] + has[1] + has[2] + has[3]
   }
 
-  prove columns[..at + 2] == columns[..at] + [columns[at]] + [columns[at + 1]]
   prove count == 2 or columns[..at + 4] == columns[..at + 2] + [columns[at + 2]] + [columns[at + 3]]
 }
 
@@ -192,7 +189,6 @@ proof fn carrying<rows, digits>(
       at,
     )
     unfold sum.count_below(2, row, k, at) 3
-    unfold before.count_below(2, row, k, at) 3
   }
 }
 
@@ -207,9 +203,6 @@ proof fn adding_adds<rows, digits>(
     sum.count(lane) == (before.count(lane) + addend.count(lane / 64, lane % 64)) % (1 << digits)
   } by {
     carrying(sum, before, addend, lane / row_lanes, lane / 64 % row_words, lane % 64, digits)
-    prove lane / row_lanes * row_words + lane / 64 % row_words == lane / 64
-    unfold sum.count(lane)
-    unfold before.count(lane)
   }
 }
 
@@ -252,11 +245,7 @@ proof fn comparing<rows, digits>(
     added = 0 -% ((addend >> last) & 1)
     adding_bits(tally.carry_out(addend, row, k, last), tally.word(last, row, k), added, at)
     prove addend % (1 << end)
-        == addend % (1 << last) + if has_bit(added, at) { 1 << last } else { 0 } by {
-      cases end
-    }
-
-    cases end
+      == addend % (1 << last) + if has_bit(added, at) { 1 << last } else { 0 }
   }
 }
 
@@ -268,7 +257,6 @@ proof fn carrying_out_compares<rows, digits>(tally: Tally<rows, digits>, addend:
       == (tally.count(lane) + addend >= 1 << digits)
   } by {
     comparing(tally, addend, lane / row_lanes, lane / 64 % row_words, lane % 64, digits)
-    unfold tally.count(lane)
   }
 }
 

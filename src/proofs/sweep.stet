@@ -89,10 +89,6 @@ proof fn other_sizes_are_no_use(
     every profile: u32 {
       if scan.wants(visitor, profile) { pairs.tags(profile).size >= smallest }
     }
-  } by {
-    unfold pairs.reaches(visitor.job, profile, pairs.catalog.threshold)
-    prove job_size <= 0
-      or reaches(pairs.catalog.threshold, pairs.shared(visitor.job, profile), job_size)
   }
 }
 
@@ -113,15 +109,12 @@ proof fn the_next_bucket_is_new(pairs: Pairs, tile: Tile, buckets: [Bucket], n: 
   claim met_in(pairs, tile, buckets[..n + 1]) == met + ahead
 
   buckets_have_profiles(pairs, bucket)
-  prove every profile in ahead { profiles_in(pairs, bucket).has(profile) }
   prove every earlier in buckets[..n] {
     every profile in part_of(pairs, tile, earlier) { not ahead.has(profile) }
   } by {
     buckets_share_none(pairs, earlier, bucket)
-    prove profiles_in(pairs, earlier).has(profile)
   }
 
-  prove buckets[..n + 1] == buckets[..n] + [bucket]
   unfold met_in(pairs, tile, buckets[..n + 1])
   unfold met_in(pairs, tile, buckets[..n])
 }
@@ -167,10 +160,6 @@ proof fn leaving_a_bucket(scan: Scan, visitors: [Visitor], hopefuls: [Hopeful], 
   require are_at(scan, visitors, hopefuls, stage), stage.ahead == []
 
   claim every visitor in visitors { scan.is_at(visitor, stage, 0) }
-
-  prove every hopeful in hopefuls { scan.is_at(visitors[hopeful.visitor], stage, 0) } by {
-    unfold scan.is_at(visitors[hopeful.visitor], stage, hopeful.needed)
-  }
 }
 
 proof fn waiting_on(
@@ -189,7 +178,6 @@ proof fn waiting_on(
   claim are_waiting(scan, visitors, waiting, next, size)
 
   unfold are_waiting(scan, earlier, all, next, size)
-  unfold drops_the_finished(scan, earlier, all, waiting, size)
 }
 
 proof fn finishing(
@@ -234,8 +222,6 @@ proof fn finishing(
     }
   }
 
-  unfold are_waiting(scan, visitors, waiting, next, size)
-  unfold pairs.catalog.lists.is_sound()
   prove every bucket in all {
     every profile in part_of(pairs, tile, bucket) { pairs.tags(profile).size == bucket.set_size }
   } by {

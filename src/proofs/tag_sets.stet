@@ -110,10 +110,5 @@ proof fn parts_spell_the_turn<Tag: Key + Copy>(
     } by {
       renumbering_spells(helper, names, helper.sets.lists[k], own[k])
     }
-
-    earlier = sets[..sets.size * n / helpers.size]
-    spelling_more(joined(parts[..n]), names, earlier, parts[n].lists(), names, own)
-    prove joined(parts[..count]) == joined(parts[..n]) + parts[n].lists()
-    prove sets[..sets.size * count / helpers.size] == earlier + own
   }
 }

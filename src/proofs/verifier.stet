@@ -161,24 +161,12 @@ proof fn meeting(
   claim task.has_gathered(now, seen, met)
   claim all.is_prefix_of(seen + profiles_of(met)) and (seen + profiles_of(met)).has(next.profile())
 
-  unfold task.has_marked(marks, all)
   buckets_have_profiles(pairs, bucket)
   at = catalog.lists.places(bucket).find(next.place) else 0
   prove profiles_in(pairs, bucket)[at] == next.profile()
     and marks.has(number) == all.has(next.profile())
   prove task.has(next.profile())
   prove seen + profiles_of(met) == if marks.has(number) { all } else { all + [next.profile()] }
-  prove every other: Bucket {
-    if catalog.lists.is_bucket(other) {
-      every n, place in catalog.lists.places(other) {
-        (catalog.lists.first_number(other) + place == number)
-          == (profiles_in(pairs, other)[n] == next.profile())
-      }
-    }
-  } by {
-    buckets_have_profiles(pairs, other)
-    buckets_are_apart(catalog.lists, catalog.profiles, catalog.scheme(), other, bucket)
-  }
 
   prove task.has_marked(now, seen + profiles_of(met))
 }
@@ -203,16 +191,6 @@ proof fn meeting_a_bucket(
   require every place in places { seen.has(numbers.get(place) else 0) }
 
   claim task.has_all_of(buckets[..at + 1], seen)
-
-  unfold task.has_all_of(buckets[..at], earlier)
-  buckets_have_profiles(task.pairs, bucket)
-  prove every profile in profiles_in(task.pairs, bucket) {
-    seen.has(profile) or not task.has(profile)
-  } by {
-    unfold task.has(profile)
-  }
-
-  prove every profile in earlier { seen.has(profile) }
 }
 
 proof fn the_next_is_new(
@@ -235,11 +213,8 @@ proof fn the_next_is_new(
   claim seen + profiles_of(met[..at + 1]) == done + [profile]
 
   (known, tags) = (pairs.known(task.job), pairs.tags(profile))
-  prove next.shelf.tags_at(next.place) == tags
   count_within(known, tag => tags.has(tag), tags, tag => job_tags.has(tag))
   count_within(tags, tag => job_tags.has(tag), known, tag => tags.has(tag))
-  unfold pairs.shared(task.job, profile)
-  prove every n in 0..at { profiles_of(met)[n] != profiles_of(met)[at] }
 }
 
 // A pair that reaches the higher threshold qualifies, and one that doesn't is no use.
@@ -260,17 +235,8 @@ proof fn raising_the_threshold(
     shortlist.accounts_for(pair) or not pairs.qualifies(job, profile)
   }
 
-  unfold task.has_verified(shortlist, seen)
-  unfold pairs.reaches(job, profile, threshold)
-  unfold pairs.reaches(job, profile, pairs.catalog.threshold)
   if shortlist.cutoff is some(cutoff) {
     prove cutoff == task.match_of(cutoff.profile) and pairs.qualifies(job, cutoff.profile)
-    unfold pairs.reaches(job, cutoff.profile, pairs.catalog.threshold)
-    prove reaches(pairs.catalog.threshold, cutoff.shared, cutoff.combined)
-    unfold is_ahead(cutoff, pair)
-    prove if reaches(threshold, pair.shared, pair.combined) {
-      reaches(pairs.catalog.threshold, pair.shared, pair.combined)
-    }
   }
 }
 
@@ -298,8 +264,6 @@ proof fn verifying(
   claim shortlist.follows(earlier) and task.has_verified(shortlist, seen + [profile])
 
   raising_the_threshold(task, earlier, seen, threshold, profile)
-  unfold task.has_verified(earlier, seen)
-  unfold pairs.reaches(task.job, profile, threshold)
   prove pair.combined == 0 or are_rivals(earlier.current() + [pair])
 }
 
@@ -349,14 +313,6 @@ internal proof fn being_a_candidate(
   }
 
   qualifying_pairs_collide(pairs, job, profile, threshold)
-  listed_profiles_are_in_buckets(pairs, profile, pairs.first_family(job, profile))
-  unfold pairs.reaches(job, profile, threshold)
-  prove qualifies(
-    threshold,
-    pairs.shared(job, profile),
-    pairs.job_size(job),
-    pairs.tags(profile).size,
-  )
   prove every bucket in pairs.catalog.lists.buckets_of(pairs.first_family(job, profile)) {
     if profiles_in(pairs, bucket).has(profile) { bucket.set_size == pairs.tags(profile).size }
   } by {
@@ -393,8 +349,6 @@ proof fn searching_a_list(
 
   claim task.has_searched_at(shortlist, position)
 
-  unfold task.has_verified(shortlist, seen)
-  unfold task.has_all_of(buckets, seen)
   prove every profile: u32 {
     if task.wants(profile)
         and pairs.first_family(job, profile) == pairs.family(known[position])
@@ -404,7 +358,6 @@ proof fn searching_a_list(
   } by {
     if pairs.reaches(job, profile, threshold) {
       being_a_candidate(pairs, job, profile, threshold, position)
-      unfold task.has(profile)
       prove seen.has(profile)
     }
   }
@@ -424,8 +377,6 @@ proof fn lower_pairs_are_no_use(
     if pairs.qualifies(job, profile) and not pairs.reaches(job, profile, threshold) {
       shortlist.accounts_for(task.match_of(profile))
     }
-  } by {
-    raising_the_threshold(task, shortlist, seen, threshold, profile)
   }
 }
 
@@ -450,14 +401,6 @@ proof fn searching_on(
   require searched.has(family) or task.has_searched_at(shortlist, position)
 
   claim task.has_searched(families, shortlist, position + 1)
-
-  unfold task.has_searched(searched, earlier, position)
-  unfold task.has_searched_at(shortlist, position)
-  prove known[..position + 1].map(tag => pairs.family(tag))
-    == known[..position].map(tag => pairs.family(tag)) + [family]
-  prove every at in 0..position { searched.has(pairs.family(known[at])) } by {
-    prove known[..position].map(tag => pairs.family(tag))[at] == pairs.family(known[at])
-  }
 }
 
 proof fn the_prefix_is_enough(
@@ -480,18 +423,10 @@ proof fn the_prefix_is_enough(
   claim every profile: u32 {
     if task.wants(profile) { shortlist.accounts_for(task.match_of(profile)) }
   } by {
-    raising_the_threshold(task, shortlist, seen, threshold, profile)
     if pairs.reaches(job, profile, threshold) {
       qualifying_pairs_collide(pairs, job, profile, threshold)
-      first = pairs.first_shared(job, profile)
-      prove first < position
-        and known[..position].map(tag => pairs.family(tag))[first]
-          == pairs.first_family(job, profile)
     }
   }
-
-  unfold task.has_searched(families, shortlist, position)
-  unfold task.has_verified(shortlist, seen)
 }
 
 proof fn finishing(task: Task, shortlist: Shortlist, seen: [u32], best: [Match]) {
@@ -504,8 +439,6 @@ proof fn finishing(task: Task, shortlist: Shortlist, seen: [u32], best: [Match])
 
   claim task.is_settled_by(best, limit)
 
-  unfold task.has_verified(shortlist, seen)
-  the_top_are_rivals(best, all, limit)
   prove every profile: u32 {
     if task.wants(profile) {
       best.has(task.match_of(profile)) or count_ahead(best, task.match_of(profile)) >= limit

@@ -142,7 +142,6 @@ internal proof fn starting_a_visit(scan: Scan, visitor: Visitor, visit: Visit, s
 
   claim scan.is_at(visitor, stage, 0)
 
-  unfold visit.is_right(pairs)
   prove every profile: u32 {
     if not scan.is_home(visitor, profile) { pairs.shared(job, profile) < visitor.surely_belongs }
   } by {
@@ -150,8 +149,6 @@ internal proof fn starting_a_visit(scan: Scan, visitor: Visitor, visit: Visit, s
       sharing_elsewhere(pairs, job, profile, visit.main_family, 0)
     }
   }
-
-  prove scan.describes(visitor)
 }
 
 proof fn cutoff_is_sound(scan: Scan, visitor: Visitor, met: [u32]) {
@@ -193,7 +190,6 @@ internal proof fn needing(
     prove beats(shared, visitor.size + size - shared, earliest, visitor.picks.cutoff)
   }
 
-  unfold scan.is_at(visitor, stage, was_needed)
   cutoff_is_sound(scan, visitor, stage.met)
 }
 
@@ -252,8 +248,6 @@ proof fn one_more_column<rows>(
       == count_in<rows>(stripe, columns[..at], families, family, lane)
         + Int(stripe.has<rows>(columns[at], lane) and families.get(columns[at]) == family)
   }
-
-  prove columns[..at + 1] == columns[..at] + [columns[at]]
 }
 
 // The rule for which list a pair belongs to, as a stripe sees it.
@@ -297,10 +291,6 @@ proof fn a_lane_shows_a_pair<rows>(
 
   (known, tags, main) = (pairs.known(job), pairs.tags(profile), visitor.main_family)
   unfold scan.shows<rows>(stripe, profiles)
-  columns_show_tags(scan.columns, pairs.catalog.families, visitor.first_column, known, tags)
-  prove every at, column in own {
-    stripe.has<rows>(column, lane) == (at < known.size and tags.has(known[at]))
-  }
 
   prove every at, tag in known { families.get(own[at]) == pairs.family(tag) }
   counting_in_step(own, column => stripe.has<rows>(column, lane), known, tag => tags.has(tag))
@@ -311,12 +301,7 @@ proof fn a_lane_shows_a_pair<rows>(
     tag => tags.has(tag) and pairs.family(tag) == main,
   )
 
-  unfold pairs.shared(job, profile)
-  unfold pairs.home(job, profile, main)
   if pairs.shared(job, profile) > 0 {
-    first = pairs.first_shared(job, profile)
-    prove first < known.size and every at in 0..first { not tags.has(known[at]) }
-    prove own.find_where(column => stripe.has<rows>(column, lane)) == first
     prove first_family<rows>(stripe, own, families, lane) == pairs.first_family(job, profile)
   }
 }
@@ -351,13 +336,6 @@ internal proof fn lanes_show_pairs<rows>(
     a_lane_shows_a_pair<rows>(scan, visitor, stripe, profiles, lane)
   }
 
-  unfold scan.is_at(visitor, stage, hopeful.needed)
-  prove every lane in profiles.size..rows * row_lanes {
-    every column in own { not stripe.has<rows>(column, lane) }
-  } by {
-    unfold scan.shows<rows>(stripe, profiles)
-  }
-
   prove every lane, profile in profiles {
     stripe.count<rows>(own, lane) == pairs.shared(visitor.job, profile)
       and every at in visitor.tag_count..own.size { not stripe.has<rows>(own[at], lane) }
@@ -365,10 +343,7 @@ internal proof fn lanes_show_pairs<rows>(
     a_lane_shows_a_pair<rows>(scan, visitor, stripe, profiles, lane)
   }
 
-  prove every at in 0..own.size { own[at] == all[visitor.first_column + at] }
-  prove hopeful.is_padded<rows>(stripe, all)
   padding_adds_nothing<rows>(hopeful, stripe, all)
-  prove own == all[visitor.first_column..][..padded(visitor.tag_count)]
 }
 
 // The lanes with `needed` tags on offer are those whose pairs share that many and belong here.
@@ -394,26 +369,6 @@ spec fn Scan.are_its_offers(
     }
 }
 
-proof fn offers_suit(
-  scan: Scan,
-  visitor: Visitor,
-  stage: Stage,
-  offers: Offers,
-  needed: Int,
-  size: Int,
-) {
-  require scan.is_at(visitor, stage, needed), identical(stage.pairs, scan.pairs), stage.is_of(size)
-  require offers.profiles.is_prefix_of(stage.ahead),
-    scan.are_its_offers(visitor, offers, needed, size)
-
-  claim offers.suit(visitor.picks, scan.limit)
-
-  unfold scan.is_at(visitor, stage, needed)
-  prove every profile in offers.profiles { stage.ahead.has(profile) }
-  prove every lane, count in offers.counts { count == offers.count(lane) }
-  prove offers.are_sound()
-}
-
 proof fn taking_offers(
   scan: Scan,
   visitor: Visitor,
@@ -436,8 +391,6 @@ proof fn taking_offers(
 
   claim visitor.is_like(earlier) and scan.is_at(visitor, stage.after(profiles.size), next)
 
-  unfold scan.is_at(earlier, stage, was_needed)
-  unfold offers.were_made(visitor.picks, earlier.picks, was_needed, scan.limit)
   cutoff_is_sound(scan, earlier, stage.met)
   later = stage.after(profiles.size)
   prove later.met == stage.met + profiles
@@ -449,9 +402,6 @@ proof fn taking_offers(
         and (grade >= earlier.picks.cutoff or scan.wants(visitor, profile))
     }
   } by {
-    prove stage.ahead[lane] == profile
-    unfold offers.grade(lane)
-    unfold pairs.grade(job, profile)
     grading(pairs, job, profile)
     if pairs.grade(job, profile) < earlier.picks.cutoff {
       being_below(pairs, job, profile, earlier.picks.cutoff)
@@ -465,11 +415,7 @@ proof fn taking_offers(
   }
 
   prove scan.describes(visitor) and scan.has_met(visitor, later.met)
-  prove scan.is_at(visitor, Stage { ..later, ahead: [] }, 0)
   needing(scan, visitor, Stage { ..later, ahead: [] }, 0, needed, size, profiles[profiles.size - 1])
-  prove every profile in later.ahead {
-    profile > profiles[profiles.size - 1] and pairs.tags(profile).size == size
-  }
 }
 
 // A visitor needn't look at profiles that share too few tags with it.
@@ -479,10 +425,6 @@ internal proof fn passing(scan: Scan, visitor: Visitor, stage: Stage, needed: In
     or every profile in stage.ahead[..count] { scan.pairs.shared(visitor.job, profile) < needed }
 
   claim scan.is_at(visitor, stage.after(count), needed)
-
-  unfold scan.is_at(visitor, stage, needed)
-  prove every profile in stage.ahead[..count] { not scan.would_take(visitor, profile) }
-  prove scan.has_met(visitor, stage.met + stage.ahead[..count])
 }
 
 internal proof fn looking_ahead(
@@ -498,6 +440,4 @@ internal proof fn looking_ahead(
   }
 
   claim scan.is_at(visitor, next, needed)
-
-  unfold scan.is_at(visitor, stage, 0)
 }

@@ -55,18 +55,6 @@ internal proof fn mains_are_in_their_batches(batches: [Batch], pairs: Pairs) {
       jobs.sets.numbers(pairs.job_size(job)).size,
     )
   }
-
-  prove every at, batch in batches {
-    every n, main in batch.mains {
-      main_family_of(batches, jobs, batch.job(jobs, n)) == main?.family
-    }
-  } by {
-    (size, place) = (batch.span.size, batch.span.start + n)
-    prove jobs.sets.tags(batch.job(jobs, n)).size == size
-      and jobs.sets.place_of(batch.job(jobs, n)) == place
-    prove every earlier in 0..at { not batches.map(one => one.span)[earlier].has(size, place) }
-    prove batches.find_where(other => other.span.has(size, place)) == at
-  }
 }
 
 internal spec fn Visit.is_for(self, pairs: Pairs, profile: u32) -> Bool {
@@ -201,19 +189,13 @@ proof fn planning_a_tag(
 
   claim round.plans_up_to(visits, job, main, position + 1)
 
-  unfold round.plans_up_to(before, job, main, position)
-  prove known[..position + 1] == known[..position] + [known[position]]
   if visits.size > before.size {
     visit = visits[before.size]
     prove every profile: u32 {
       if visit.is_for(pairs, profile) { pairs.shared(job, profile) <= visit.most_shared }
     } by {
-      sharing_elsewhere(pairs, job, profile, main, 0)
-      prove position <= pairs.first_shared(job, profile)
       sharing_elsewhere(pairs, job, profile, main, position)
     }
-
-    prove visit.is_right(pairs)
   }
 }
 
@@ -235,9 +217,7 @@ proof fn nothing_is_wanted_from(round: Round, job: u32, main: u32, position: Int
     if pairs.first_shared(job, profile) >= position {
       sharing_elsewhere(pairs, job, profile, main, position)
       (shared, combined) = (pairs.shared(job, profile), pairs.combined(job, profile))
-      unfold pairs.grade(job, profile)
       packing_keeps_order(shared, combined, profile, round.cutoffs[job])
-      prove is_as_similar(shared, pairs.job_size(job), round.cutoffs[job])
     }
   }
 }
@@ -263,9 +243,6 @@ proof fn stopping_loses_nothing(round: Round, visits: [Visit], job: u32, main: u
     }
   } by {
     sharing_elsewhere(pairs, job, profile, main, 0)
-    qualifying_pairs_collide(pairs, job, profile, pairs.catalog.threshold)
-    prove known[..position][pairs.first_shared(job, profile)]
-      == known[pairs.first_shared(job, profile)]
   }
 }
 
@@ -282,12 +259,9 @@ proof fn planning_one_more(round: Round, before: [Visit], visits: [Visit], batch
 
   claim round.plans(visits, batch, n + 1)
 
-  unfold round.plans(before, batch, n)
   prove visits == before + added
   prove every visit in added {
     visit.job_size == batch.span.size and visit.place == batch.span.start + n
-  } by {
-    unfold visit.is_right(round.pairs)
   }
 
   prove every visit in before { visit.job != job }
@@ -313,17 +287,11 @@ proof fn chaining_plans(round: Round, lists: [List<Visit>], batches: [Batch], co
   if count > 0 {
     last = count - 1
     chaining_plans(round, lists, batches, last)
-    prove all == flattened(lists[..last]) + lists[last]
     unfold round.plans(lists[last], batches[last], batches[last].mains.size)
     prove every at in 0..last {
       every a in lists[at] {
         every b in lists[last] { may_precede(a, b) }
       }
-    } by {
-      unfold round.plans(lists[at], batches[at], batches[at].mains.size)
-      spans = batches.map(batch => batch.span)
-      prove spans[at].has(a.job_size, a.place) and spans[last].has(b.job_size, b.place)
-      prove pairs.is_at(a.job, a.job_size, a.place) and pairs.is_at(b.job, b.job_size, b.place)
     }
   }
 }
@@ -352,12 +320,6 @@ proof fn joining_plans(round: Round, lists: [List<Visit>], batches: [Batch]) {
     }
   } by {
     unfold round.plans(lists[at], batch, batch.mains.size)
-  }
-
-  prove every job: u32 {
-    if main_family_of(batches, jobs, job) is some(main) { round.has_enough(all, job, main) }
-  } by {
-    cases round.pairs.job_size(job) == 0
   }
 }
 
@@ -390,28 +352,6 @@ spec fn is_ordering_of(visits: [Visit], planned: [Visit], catalog: Catalog) -> B
     }
 }
 
-proof fn dropping_keeps_the_order(
-  planned: [Visit],
-  sorted: [Visit],
-  counted: [Visit],
-  catalog: Catalog,
-) {
-  spec kept = counted.filter(visit => visit.candidate_count > 0)
-
-  require has_same_items(sorted, planned), counted.size == sorted.size
-  require is_chain(sorted, (a, b) => may_precede(a, b))
-    or not is_chain(planned, (a, b) => may_precede(a, b))
-  require every at, visit in counted { visit.is_like(sorted[at]) and visit.is_counted(catalog) }
-
-  claim is_ordering_of(kept, planned, catalog)
-
-  filter_is(counted, visit => visit.candidate_count > 0)
-  if is_chain(planned, (a, b) => may_precede(a, b)) {
-    prove is_chain(counted, (a, b) => may_precede(a, b))
-    prove is_chain(kept, (a, b) => may_precede(a, b))
-  }
-}
-
 proof fn ordering_keeps_the_plan(
   round: Round,
   planned: [Visit],
@@ -425,13 +365,10 @@ proof fn ordering_keeps_the_plan(
   claim round.is_planned(visits, batches)
 
   unfold round.is_planned(planned, batches)
-  unfold is_ordering_of(visits, planned, pairs.catalog)
   prove every other in planned {
     every visit in visits {
       if visit.is_like(other) { visit.is_right(pairs) }
     }
-  } by {
-    unfold other.is_right(pairs)
   }
 
   prove every visit in planned {
@@ -441,15 +378,7 @@ proof fn ordering_keeps_the_plan(
       }
     }
   } by {
-    unfold visit.is_right(pairs)
-    unfold pairs.reaches(visit.job, profile, pairs.catalog.threshold)
     qualifying_pairs_are_at_home(pairs, visit.job, profile, visit.main_family)
-    prove qualifies(
-      pairs.catalog.threshold,
-      pairs.shared(visit.job, profile),
-      visit.job_size,
-      pairs.tags(profile).size,
-    )
   }
 }
 
@@ -458,6 +387,4 @@ internal proof fn only_short_jobs_have_mains(batches: [Batch], pairs: Pairs, job
 
   claim main_family_of(batches, pairs.jobs, job) is none
     or pairs.job_size(job) <= largest_short_size
-
-  unfold main_family_of(batches, pairs.jobs, job)
 }

@@ -58,9 +58,6 @@ internal proof fn finding_more(
   require work.has_found(grades, tiles, job), work.has_found(more, more_tiles, job)
 
   claim work.has_found(grades + more, tiles + more_tiles, job)
-
-  unfold work.has_found(grades, tiles, job)
-  unfold work.has_found(more, more_tiles, job)
 }
 
 proof fn a_tile_is_sound(work: Work, tile: Tile) {
@@ -106,9 +103,6 @@ proof fn admitting_one(
   claim work.are_new(visitors + [visitor], columns, visitors.size + 1)
 
   unfold work.are_new(visitors, earlier, visitors.size)
-  prove every n, other in visitors { work.is_new(other, work.visits[n], columns) } by {
-    spelling_lasts(columns, earlier, other.first_column, work.pairs.known(work.visits[n].job))
-  }
 }
 
 proof fn admitting_all(work: Work, scan: Scan, visitors: [Visitor]) {
@@ -125,8 +119,6 @@ proof fn admitting_all(work: Work, scan: Scan, visitors: [Visitor]) {
   claim every n, visitor in visitors { scan.is_at(visitor, stage, 0) } by {
     starting_a_visit(scan, visitor, work.visits[n], stage)
   }
-
-  unfold work.are_new(visitors, scan.columns, work.visits.size)
 }
 
 // The haul has the best of each visitor's picks, on top of what it had.
@@ -160,14 +152,12 @@ proof fn writing_a_visitor(
 
   claim work.has_found(grades, [tile], job)
 
-  unfold is_done(scan, visitor, tile)
   prove every other in tile.start..tile.end { other == at or work.visits[other].job != job }
   prove every profile: u32 {
     work.has_pair(tile, job, profile)
       == (scan.is_home(visitor, profile) and is_in_tile(pairs, tile, scan.family, profile))
   }
 
-  prove is_distinct(grades)
   prove every profile: u32 {
     if pairs.is_short_match(job, profile) {
       (grade, times) = (pairs.grade(job, profile), work.times_met([tile], job, profile))
@@ -209,12 +199,8 @@ proof fn hauling_a_tile(
       prove every at in tile.start..tile.end {
         visitors[at - tile.start].job == work.visits[at].job
       }
-
-      prove every profile: u32 { not work.has_pair(tile, job, profile) }
-      prove work.has_found(added, [tile], job)
     }
 
     finding_more(work, earlier.of(job), tiles, added, [tile], job)
-    prove haul.of(job) == earlier.of(job) + added
   }
 }
