@@ -334,11 +334,12 @@ internal inline fn Lanes.is_empty(self) -> Bool {
 
   var any = [u64(0); row_words]
   for row in 0..rows {
-    invariant every k in 0..row_words {
-      (any[k] == 0) == every done in 0..row { @bits[done][k] == 0 }
-    }
+    // The union so far is empty only if each of its rows is.
+    invariant is_blank(any) == every done in 0..row { is_blank(@bits[done]) }
 
+    spec before = any
     for k in 0..row_words { any[k] |= @bits[row][k] }
+    proof uniting(before, @bits[row], any)
   }
 
   proof words_have_lanes(self)
@@ -348,6 +349,7 @@ internal inline fn Lanes.is_empty(self) -> Bool {
 // Returns a mask of the words that have any bits.
 inline fn nonzero_words(row: Row) -> u32 {
   claim every k in 0..64 { has_bit(result, k) == (k < row_words and row[k] != 0) }
+  claim (result == 0) == is_blank(row)
 
   var words: u32 = 0
   for k in 0..row_words {

@@ -8,8 +8,34 @@ proof fn fractions_stay_apart(a: Int, b: Int, c: Int, d: Int) {
   claim if a * d < c * b { a * (1 << 16) / b < c * (1 << 16) / d }
   claim if a * d == c * b { a * (1 << 16) / b == c * (1 << 16) / d }
 
-  left = a * (1 << 16) / b
-  if a * d == c * b { prove left * b * d <= c * b * (1 << 16) < (left + 1) * b * d }
+  if a * d < c * b {
+    // They're at least 1 / (b * d) apart, which is more than one step of the 16 bits.
+    prove b * d < 1 << 16
+    rounding_down(a * (1 << 16), b, c * (1 << 16), d, 1)
+  } else if a * d == c * b {
+    // Each is at least the other.
+    rounding_down(a * (1 << 16), b, c * (1 << 16), d, 0)
+    rounding_down(c * (1 << 16), d, a * (1 << 16), b, 0)
+  }
+}
+
+// Fractions that are `gap` apart are still that far apart when they're rounded down.
+proof fn rounding_down(a: Int, b: Int, c: Int, d: Int, gap: Int) {
+  require 0 <= a, 0 < b, 0 <= c, 0 < d, a * d + gap * (b * d) <= c * b
+
+  claim a / b + gap <= c / d
+
+  // Multiply through by both denominators, and then cancel them one at a time.
+  (left, right) = (a / b, c / d)
+  scaling(left * b, a, d)
+  scaling((left + gap) * d, c, b)
+  scaling(right + 1, left + gap, d)
+}
+
+proof fn scaling(a: Int, b: Int, factor: Int) {
+  require factor > 0
+
+  claim (a <= b) == (a * factor <= b * factor)
 }
 
 internal proof fn packing_keeps_order(shared: Int, combined: Int, profile: Int, grade: Grade) {

@@ -260,8 +260,23 @@ proof fn carrying_out_compares<rows, digits>(tally: Tally<rows, digits>, addend:
   }
 }
 
+spec fn is_blank(row: Row) -> Bool {
+  opaque
+  every k in 0..row_words { row[k] == 0 }
+}
+
+proof fn uniting(a: Row, b: Row, union: Row) {
+  require every k in 0..row_words { union[k] == a[k] | b[k] }
+
+  claim is_blank(union) == (is_blank(a) and is_blank(b))
+}
+
 proof fn words_have_lanes<rows>(lanes: Lanes<rows>) {
-  claim every row in 0..rows {
+  claim (every lane in 0..rows * row_lanes { not lanes.has(lane) })
+    == every row in 0..rows { is_blank(lanes.bits[row]) }
+
+  // A word that isn't 0 has a first bit, which is some lane's.
+  prove every row in 0..rows {
     every k in 0..row_words {
       lanes.bits[row][k] == 0
         or lanes.has(row * row_lanes + 64 * k + masks.first_set_bit(lanes.bits[row][k]))
