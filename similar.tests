@@ -32,6 +32,10 @@ test "the best few are the most similar, and a tie goes to the earlier profile" 
   ]
 }
 
+test "a match's similarity is its shared tags over its combined tags" {
+  expect Match { job: 0, profile: 1, shared: 3, combined: 4 }.similarity() == 0.75
+}
+
 test "two thirds reaches 2/3, but not the next number up" {
   jobs = TagSets<Int>.of([[1, 2, 3]])
   profiles = TagSets<Int>.of([[1, 2]])
