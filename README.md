@@ -61,19 +61,19 @@ them makes a copy of the collection, if the index is still in use.
    (src/families.stet).
 2. **Index** each profile under its prefix: just enough of its rarest tags that any qualifying job
    has one of them in its own prefix. It's also listed under a family that it has two tags of
-   (src/threshold.stet, src/lists.stet).
+   (src/threshold.stet, src/lister.stet, src/lists.stet).
 3. **Plan** each job's visits to the lists of its prefix. Its main family comes first, and what it
    finds there often rules out the rest. A pair belongs to just one list, so it's never found twice
    (src/visits.stet).
 4. **Cut** the visits into blocks of similar cost. A crowded list is cut by its jobs and by its
    profiles, so even one job can use many cores (src/tiles.stet).
 5. **Verify** the blocks on threads. A list's profiles become a matrix of bits, in which a job
-   counts the tags that it shares with up to 2,048 of them at once (src/stripe.stet,
-   src/sweep.stet).
+   counts the tags that it shares with up to 2,048 of them at once (src/sweep.stet,
+   src/stripe.stet, src/visitor.stet).
 6. **Join** the blocks' matches in a fixed order (src/findings.stet).
 
 Sets of over 127 tags, and jobs with few candidates, skip steps 3 to 6. Their candidates are cut
-into blocks too, and verified a pair at a time (src/pairwise.stet).
+into blocks too, and verified a pair at a time (src/pairwise.stet, src/verifier.stet).
 
 ## Speed
 These are from four cores of an EPYC with AVX-512, without which matching takes about 1.6 times as
@@ -110,26 +110,38 @@ about 0.35 ms against 2 million market profiles.
 `STET_CORES` in the environment limits the threads. Inside a server's request, it uses only one.
 
 ## What's proved, and what's tested
-Proved, for every threshold and size of set:
+The proofs are of the code that runs, from the lists of tags that you give to the matches that you
+get. They hold for every threshold, limit and size of set. The claims are in src/index.stet.
+
+**Proved,** whenever `all_matches` or `best_matches` returns:
+- Each match is of a real job and profile. Its `shared` and `combined` are their true counts, with a
+  repeated tag counted once, and they reach the threshold with nothing rounded.
+- No pair comes twice. The matches are in order of job, then most similar first, and then by profile.
+- `all_matches` misses no pair that qualifies.
+- `best_matches` gives a job at most `limit` matches. It leaves out a qualifying pair only if the job
+  has `limit` others, and that pair would come after all of them.
+
+Also proved:
 - A threshold is accepted exactly when it's above 0 and at most 1, and it keeps its exact value.
-- The limits on a partner's size rule out no pair that qualifies, and the tags after a set's prefix
-  are too few to qualify by themselves.
-- Where a pair is verified by itself, the number of shared tags that's asked of it is exactly the
-  number that reaches the threshold.
-- The rule that orders a job's matches gives them only one order.
+- When `TagSets.of` or `add` succeeds, the collection holds just the sets that it was given, in
+  order. When `add` fails, the collection is as it was.
 
-Most pairs aren't verified by themselves. They use quicker forms of those last two rules, for sets of
-up to 127 tags (src/grade.stet), and those are only tested: the order against the proved rule for
-every similarity, and the number of shared tags for generated thresholds and sizes.
+**Where the proofs stop:**
+- They don't show that a call returns. Array indexes, arithmetic and preconditions that aren't proved
+  safe are checked at run time, and so are a few counts, such as that the matches fill the room that
+  was made for them. A slip there would be a panic, and never a wrong answer.
+- They take it that work on threads has the result of a plain loop. They also rely on the claims of
+  Stet's own libraries, which are proved separately.
+- They've been checked with `Int` and `Text` tags. For another type of tag, they're checked only when
+  a proof of yours relies on them.
 
-The search that uses the rules is only tested too:
-- That no pair is missed, wrong or found twice, and that the best few are the best, is tested against
-  a plain version that compares every pair. That covers all subsets of 6 tags, generated sets and
-  families, crowds of ties, sets on both sides of 127 tags, and blocks that are cut between any two
-  candidates.
-- That threads don't change the matches or their order is tested by test/threads.sh, which also
-  checks a sample of a million jobs against each of two million profiles.
-- test/full_run.sh checks that the full run gives the same matches as an earlier and quite different
-  search did.
-
-Array indexes and arithmetic that aren't proved safe are checked at run time.
+**Only tested:**
+- That the search finishes without a panic. It's compared with a plain version that tries every pair,
+  on all subsets of 6 tags, generated sets and families, crowds of ties, sets on both sides of 127
+  tags, and blocks that are cut between any two candidates.
+- That real threads don't change the matches or their order. test/threads.sh tests that, and checks
+  a sample of a million jobs against each of two million profiles. test/full_run.sh checks that the
+  full run gives the same matches as an earlier and quite different search did.
+- That a collection refuses a set only when it's full, and the float that `similarity()` gives.
+- The choices that affect only speed: that rare tags come first, which tags make a family, that a
+  cutoff does spare a job some visits, and that blocks cost about the same.
