@@ -116,10 +116,11 @@ get. They hold for every threshold, limit and size of set. The claims are in src
 **Proved,** whenever `all_matches` or `best_matches` returns:
 - Each match is of a real job and profile. Its `shared` and `combined` are their true counts, with a
   repeated tag counted once, and they reach the threshold with nothing rounded.
-- No pair comes twice. The matches are in order of job, then most similar first, and then by profile.
+- No pair comes twice. The matches are in order of job, then most similar first, and then by
+  profile.
 - `all_matches` misses no pair that qualifies.
-- `best_matches` gives a job at most `limit` matches. It leaves out a qualifying pair only if the job
-  has `limit` others, and that pair would come after all of them.
+- `best_matches` gives a job at most `limit` matches. It leaves out a qualifying pair only if the
+  job has `limit` others, and that pair would come after all of them.
 
 Also proved:
 - A threshold is accepted exactly when it's above 0 and at most 1, and it keeps its exact value.
@@ -127,18 +128,18 @@ Also proved:
   order. When `add` fails, the collection is as it was.
 
 **Where the proofs stop:**
-- They don't show that a call returns. Array indexes, arithmetic and preconditions that aren't proved
-  safe are checked at run time, and so are a few counts, such as that the matches fill the room that
-  was made for them. A slip there would be a panic, and never a wrong answer.
+- They don't show that a call returns. Array indexes, arithmetic and preconditions that aren't
+  proved safe are checked at run time, and so are a few counts, such as that the matches fill the
+  room that was made for them. A slip there would be a panic, and never a wrong answer.
 - They take it that work on threads has the result of a plain loop. They also rely on the claims of
   Stet's own libraries, which are proved separately.
-- They've been checked with `Int` and `Text` tags. For another type of tag, they're checked only when
-  a proof of yours relies on them.
+- They've been checked with `Int` and `Text` tags. For another type of tag, they're checked only
+  when a proof of yours relies on them.
 
 **Only tested:**
-- That the search finishes without a panic. It's compared with a plain version that tries every pair,
-  on all subsets of 6 tags, generated sets and families, crowds of ties, sets on both sides of 127
-  tags, and blocks that are cut between any two candidates.
+- That the search finishes without a panic. It's compared with a plain version that tries every
+  pair, on all subsets of 6 tags, generated sets and families, crowds of ties, sets on both sides of
+  127 tags, and blocks that are cut between any two candidates.
 - That real threads don't change the matches or their order. test/threads.sh tests that, and checks
   a sample of a million jobs against each of two million profiles. test/full_run.sh checks that the
   full run gives the same matches as an earlier and quite different search did.
