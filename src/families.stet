@@ -51,7 +51,16 @@ type Ballot { label: u32 = 0, lead: u32 = 0, votes: u32 = 0 }
 // How many profiles have been given a label, and how many of the current one's tags have it.
 type Label { members: u32 = 0, support: u32 = 0, family: u32? = none }
 
-internal fn Families.of(profiles: Sets, tag_count: Int) -> Families {
+// `profile_counts` says how many of the profiles have each tag.
+internal fn Families.of(profiles: Sets, profile_counts: [u32]) -> Families {
+  // Whatever the sample misses, a rare tag never shares a list with a far commoner one.
+  claim result.of_tag.size == profile_counts.size and every a, family in result.of_tag {
+    every b, other in result.of_tag {
+      if family == other { profile_counts[a] <= 512 * profile_counts[b] }
+    }
+  }
+
+  tag_count = profile_counts.size
   var ballots = List.filled(tag_count, Ballot {}), labels = List.filled(1, Label {})
   var tags = List<u32>()
   each_sampled(profiles, (shelf, place) => {

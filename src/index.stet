@@ -35,7 +35,7 @@ pub fn Index.new(profiles: TagSets<Tag>, threshold: Threshold) -> Index<Tag> {
   claim result.profiles == profiles.given and result.catalog.threshold == threshold
 
   profile_counts = profiles.numbering.usage.map((_, usage) => usage.sets)
-  families = Families.of(profiles.sets, profile_counts.size)
+  families = Families.of(profiles.sets, profile_counts)
   Index {
     usage: profiles.numbering.usage,
     catalog: Catalog(profiles.sets, profile_counts, families, threshold),
