@@ -20,6 +20,10 @@ const least_support = 3
 // A tag stays out of a family if that would make its list more than this many times as long.
 const most_dilution = 128
 
+// So does one that's this many times as common as the family's sample would have it. It's mostly in
+// profiles that the sample missed, and would bring them all into the list.
+const most_excess = 4
+
 // Families are numbered from 0. A tag that goes with no others is a family by itself, and those
 // come after the first `joint_count`.
 internal type Families {
@@ -60,34 +64,51 @@ internal fn Families.of(profiles: Sets, profile_counts: [u32]) -> Families {
     }
   }
 
-  tag_count = profile_counts.size
-  var ballots = List.filled(tag_count, Ballot {}), labels = List.filled(1, Label {})
+  step = (profiles.count / least_sample).clamp(1, sampled_one_in)
+  var ballots = List.filled(profile_counts.size, Ballot {}), labels = List.filled(1, Label {})
   var tags = List<u32>()
-  each_sampled(profiles, (shelf, place) => {
+  each_sampled(profiles, step, (shelf, place) => {
     shelf.copy_tags(place, edit tags)
     label = choose_label(tags, ballots, edit labels)
     labels[label].members += 1
     for tag in tags { ballots[tag].vote(label) }
   })
 
-  var joint_count = 0
-  joined = List<u32?>.filled_by(tag_count, tag => {
-    ballot = ballots[tag]
-    edit label = labels[ballot.label]
-    if not ballot.is_clear() or Int(ballot.votes) * most_dilution < label.members { return none }
-    if label.family is none {
-      label.family = u32(joint_count)
-      joint_count += 1
+  // About how many profiles each joint family has.
+  var sizes = List<Int>(), joined = List<u32?>.filled(profile_counts.size, none)
+  for tag, ballot in ballots {
+    invariant joined.size == profile_counts.size and every other, family in joined {
+      if family is some(joint) {
+        joint < sizes.size and suits(profile_counts[other], sizes[joint])
+      }
     }
 
-    label.family
-  })
+    edit label = labels[ballot.label]
+    size = if label.family is some(joint) { sizes[joint] } else { step * label.members }
+    if not ballot.is_clear() or not suits(profile_counts[tag], size) { continue }
+    if label.family is none {
+      label.family = u32(sizes.size)
+      sizes.push(size)
+    }
 
-  Families.numbered(joined, joint_count)
+    joined[tag] = label.family
+  }
+
+  Families.numbered(joined, sizes.size)
+}
+
+fn suits(profile_count: u32, family_size: Int) -> Bool {
+  family_size <= most_dilution * Int(profile_count) and profile_count <= most_excess * family_size
 }
 
 // Gives a family of its own to each tag that isn't in one of the first `joint_count`.
 fn Families.numbered(joined: [u32?], joint_count: Int) -> Families {
+  claim result.of_tag.size == joined.size and every tag, family in result.of_tag {
+    joined[tag] == if family < joint_count { some(family) } else { none }
+  }
+
+  claim result.joint_count == joint_count
+
   var of_tag = List<u32>(), count = joint_count
   of_tag.reserve_exact(joined.size)
   for family in joined {
@@ -107,8 +128,7 @@ fn Families.numbered(joined: [u32?], joint_count: Int) -> Families {
 
 // The sample takes some of each shelf in turn, since profiles with few tags say too little to start
 // with by themselves.
-fn each_sampled(profiles: Sets, visit: fn(Shelf, u32)) {
-  step = (profiles.count / least_sample).clamp(1, sampled_one_in)
+fn each_sampled(profiles: Sets, step: Int, visit: fn(Shelf, u32)) {
   sizes = profiles.sizes().filter(size => least_support <= size <= largest_sampled)
   for turn in 0..turn_count {
     for size in sizes {
