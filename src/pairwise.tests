@@ -48,3 +48,21 @@ test "one job's crowded list is shared among blocks" {
   found = match_in_blocks(catalog, jobs, errands_for(jobs), 5000, 1000)
   expect found.map(one => Int(one.profile)) == List.filled_by(5000, profile => profile)
 }
+
+// Returns how many matches each block finds.
+fn matches_by_block(jobs: [List<Int>], profiles: [List<Int>], least_block_cost: Int) -> List<Int> {
+  (catalog, prepared) = prepare(jobs, profiles, 1, 1000)
+  errands = errands_for(prepared)
+  estimates = List.filled_by(errands.size, n => estimate(catalog, prepared, errands, n))
+  plan = Plan(estimates, least_block_cost)
+  List.filled_by(plan.block_count(), block => {
+    match_block(catalog, prepared, errands, estimates, plan, block, profiles.size).size
+  })
+}
+
+test "a crowd of profiles that each have a different size is shared among the blocks" {
+  profiles = List.filled_by(100, size => List.filled_by(size + 1, tag => tag))
+  found = matches_by_block([[0]], profiles, 26)
+  expect found.size == 4 and found.sum() == 100
+  for count in found { expect count <= 30 }
+}
