@@ -66,3 +66,29 @@ test "a crowd of profiles that each have a different size is shared among the bl
   expect found.size == 4 and found.sum() == 100
   for count in found { expect count <= 30 }
 }
+
+// Some profiles in a row, which each have one of the tags 0 to 3. Their sizes go up by `growth`.
+data Stretch { tag: u8, count: u8, size: u8, growth: u8 }
+
+type JobCount = Int where 1 <= it <= 3
+type LargeBlockCost = Int where 20 <= it <= 200
+
+test "no block verifies over twice its share, wherever the candidates are on the shelves" (
+  stretches: List<Stretch>,
+  job_count: JobCount,
+  block_cost: LargeBlockCost,
+) {
+  var profiles = List<List<Int>>()
+  for stretch in stretches.first_items(6) {
+    for n in 0..stretch.count {
+      size = 1 + (stretch.size + Int(n) * (stretch.growth % 3)) % 40
+      profiles.push(List.filled_by(size, k => if k == 0 { stretch.tag % 4 } else { 10 + k }))
+    }
+  }
+
+  // Each candidate is a match, and is in just one of a job's lists.
+  jobs: List<List<Int>> = [[0, 1, 2], [1], [2, 0]]
+  for count in matches_by_block(jobs[..job_count], profiles + [[3]], block_cost) {
+    expect count <= 2 * block_cost
+  }
+}
