@@ -2,7 +2,8 @@
 //
 // The jobs' costs are laid end to end, and that line is cut at even steps, wherever they fall. So a
 // block may hold thousands of cheap jobs, or one stretch of a crowded job's candidates. The cuts
-// depend only on the costs, and never on the number of threads.
+// depend only on the costs, and never on the number of threads. shares.stet says which profiles a
+// piece of a job gets.
 
 import parallel
 import ./counting { is_chain, is_distinct }
@@ -15,7 +16,11 @@ const most_blocks = 4000
 internal data Estimate { job: u32, cost: Size, group: Int }
 
 // `jobs[n]` is from `job_starts[n]` up to `job_starts[n + 1]` on the line.
-internal type Plan { jobs: List<u32>, job_starts: List<Int>, block_cost: Int where it > 0 }
+internal type Plan {
+  jobs: List<u32>,
+  job_starts: List<Int>,
+  internal readonly block_cost: Int where it > 0,
+}
   claim is_distinct(@jobs) and @job_starts.size == @jobs.size + 1 and @job_starts[0] == 0
   claim is_chain(@job_starts, (a, b) => a <= b)
 

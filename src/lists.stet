@@ -330,6 +330,13 @@ internal fn Candidates.count(self) -> Int {
   last.earlier + last.count - @buckets[0].earlier
 }
 
+// Returns the size and the place of the profile that has this many candidates before it.
+internal fn Candidates.nth(self, n: Int) -> (u32, u32) {
+  in_list = @buckets[0].earlier + n
+  bucket = @buckets[@buckets.partition_point(other => other.earlier <= in_list) - 1]
+  (bucket.set_size, @places_in(bucket)[in_list - bucket.earlier])
+}
+
 // Returns the places of a bucket's profiles on their shelf, in ascending order.
 internal fn Candidates.places_in(self, bucket: Bucket) -> [u32] {
   claim result == places_in(@segments, bucket)

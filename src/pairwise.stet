@@ -4,6 +4,7 @@
 part proofs/pairwise
 
 import parallel
+import random
 import ./answers { Question, are_by_job, of_job, settling_takes_rivals, the_top_answer }
 import ./blocks { Estimate, Piece, Plan }
 import ./catalog { Catalog, Job, Jobs, Sizes, could_qualify }
@@ -11,8 +12,9 @@ import ./counting { flattened, is_chain }
 import ./joining { has_the_top, join_blocks }
 import ./matches { Match }
 import ./pairs { Pairs, qualifying_pairs_collide }
+import ./shares { Address, Sample, are_in_order, share_between, shares_run_forward }
 import ./threshold { reaches }
-import ./verifier { Errand, Share, Task, Verifier, being_a_candidate }
+import ./verifier { Errand, Task, Verifier, being_a_candidate }
 
 // Costs are counted in candidates. Sorting one of a job's tags and finding its list takes about as
 // long as verifying this many.
@@ -23,6 +25,9 @@ const smallest_block = 1 << 12
 
 // A block sets up a bit for each tag and profile, and this many take as long as a candidate.
 const bits_per_cost = 1 << 10
+
+// A job that's cut up has about this many candidates in its sample for each block.
+const samples_per_block = 32
 
 // Returns up to `limit` matches for each errand, in order of job. No job has two errands.
 internal fn match_pairwise(
@@ -55,11 +60,12 @@ fn match_in_blocks(
 
   estimates = parallel.filled_by(errands.size, n => estimate(catalog, jobs, errands, n))
   plan = Plan(estimates, least_block_cost)
+  samples = samples_of(catalog, jobs, errands, estimates, plan)
   blocks = parallel.filled_by(plan.block_count(), block => {
-    match_block(catalog, jobs, errands, estimates, plan, block, limit)
+    match_block(catalog, jobs, errands, estimates, samples, plan, block, limit)
   })
 
-  spec (work, all) = (Errands { pairs, errands, estimates, plan, limit }, blocks)
+  spec (work, all) = (Errands { pairs, errands, estimates, samples, plan, limit }, blocks)
   matches = join_blocks(blocks, jobs.sets.count, limit)
   proof if are_errands(errands, jobs) {
     joining_blocks(work, all, all.size)
@@ -74,11 +80,12 @@ fn match_block(
   jobs: Jobs,
   errands: [Errand],
   estimates: [Estimate],
+  samples: [Sample],
   plan: Plan,
   block: Size,
   limit: Int,
 ) -> List<Match> {
-  spec work = Errands { pairs: Pairs { catalog, jobs }, errands, estimates, plan, limit }
+  spec work = Errands { pairs: Pairs { catalog, jobs }, errands, estimates, samples, plan, limit }
   spec is_ready = work.is_sound() and block < plan.count_of_blocks()
 
   claim if is_ready { work.has_found(result, block, block + 1) }
@@ -86,7 +93,7 @@ fn match_block(
   var verifier = Verifier(limit)
   pieces = plan.pieces(block)
   for at, piece in pieces {
-    share = Share { start: piece.start, end: piece.end, whole: estimates[piece.job].cost }
+    share = samples[piece.job].share(piece.start, piece.end, estimates[piece.job].cost)
     spec before = verifier.shortlist.finished()
     proof if is_ready { a_piece_is_a_share(work, pieces, block, at) }
     verifier.search(catalog, jobs, errands[piece.job], share)
@@ -125,4 +132,42 @@ fn estimate(catalog: Catalog, jobs: Jobs, errands: [Errand], number: Int) -> Est
   proof if errand.is_of(jobs) { none_start_after_the_prefix(errand, pairs) }
   cost = if total == 0 { 0 } else { lookup_cost * job.size + total }
   Estimate { job: u32(number), cost, group }
+}
+
+// A job that costs no more than half a block isn't worth a sample, and is verified in one piece.
+fn samples_of(
+  catalog: Catalog,
+  jobs: Jobs,
+  errands: [Errand],
+  estimates: [Estimate],
+  plan: Plan,
+) -> List<Sample> {
+  claim result.size == errands.size
+
+  step = plan.block_cost.ceil_div(samples_per_block)
+  parallel.filled_by(errands.size, n => {
+    if estimates[n].cost <= plan.block_cost / 2 { return Sample([]) }
+    sample_of(catalog, jobs, errands[n], step)
+  })
+}
+
+// Takes one of each `step` candidates. Which one varies, or lists that are alike could all give the
+// same profile. The seed is fixed, so the shares are the same on every run.
+fn sample_of(catalog: Catalog, jobs: Jobs, errand: Errand, step: Int) -> Sample {
+  var job = Job(), rng = random.new(0), addresses = List<Address>()
+  errand.load(catalog, jobs, edit job)
+
+  var next = rng.below(step), passed = 0
+  for position in 0..job.prefix_size(catalog.threshold) {
+    candidates = catalog.candidates_at(job, position, catalog.threshold, errand.sizes)
+    while next < passed + candidates.count() {
+      (size, place) = candidates.nth(next - passed)
+      addresses.push(Address { size, place })
+      next = addresses.size * step + rng.below(step)
+    }
+
+    passed += candidates.count()
+  }
+
+  Sample(addresses)
 }

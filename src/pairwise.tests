@@ -55,8 +55,9 @@ fn matches_by_block(jobs: [List<Int>], profiles: [List<Int>], least_block_cost: 
   errands = errands_for(prepared)
   estimates = List.filled_by(errands.size, n => estimate(catalog, prepared, errands, n))
   plan = Plan(estimates, least_block_cost)
+  samples = samples_of(catalog, prepared, errands, estimates, plan)
   List.filled_by(plan.block_count(), block => {
-    match_block(catalog, prepared, errands, estimates, plan, block, profiles.size).size
+    match_block(catalog, prepared, errands, estimates, samples, plan, block, profiles.size).size
   })
 }
 

@@ -12,6 +12,7 @@ import ./lists { Bucket, Candidates }
 import ./matches { Match }
 import ./pairs { Pairs, qualifying_pairs_collide }
 import ./sets { Shelf }
+import ./shares { Share, are_in_order }
 import ./shortlist { Shortlist }
 import ./threshold { Count, Threshold, qualifies, reaches }
 
@@ -33,26 +34,6 @@ internal fn Errand.load(self, catalog: Catalog, jobs: Jobs, edit job: Job) {
   claim if @is_of(jobs) { is_loaded(job, Pairs { catalog, jobs }, @job(jobs)) }
 
   job.load(jobs, jobs.sets.shelf(@job_size), @place, catalog)
-}
-
-// A piece of a job has the same share of each shelf as it has of the job's cost.
-internal data Share { start: Int, end: Int, whole: Int }
-
-// Returns the places that are in this share of a shelf.
-fn Share.of(self, shelf: Shelf, places: [u32]) -> [u32] {
-  claim if @is_sound()
-      and is_ascending(places)
-      and every place in places { place < shelf.numbers.size } {
-    every place: u32 {
-      result.has(place) == (places.has(place) and @has(place, shelf.numbers.size))
-    }
-  }
-
-  if @end - @start == @whole { return places }
-  (first, end) = (i128(shelf.count()) * @start / @whole, i128(shelf.count()) * @end / @whole)
-  places[
-    places.partition_point(place => place < first)..places.partition_point(place => place < end)
-  ]
 }
 
 // A profile that a job has collided with.
@@ -119,7 +100,8 @@ internal fn Verifier.search(edit self, catalog: Catalog, jobs: Jobs, errand: Err
   }
 
   spec earlier = (old self).shortlist.finished()
-  spec is_ready = (old self).is_between_jobs() and errand.is_of(jobs) and share.is_sound()
+  spec is_ready =
+    (old self).is_between_jobs() and errand.is_of(jobs) and are_in_order(share.start, share.end)
 
   claim if is_ready {
     @is_between_jobs()
@@ -130,6 +112,7 @@ internal fn Verifier.search(edit self, catalog: Catalog, jobs: Jobs, errand: Err
 
   errand.load(catalog, jobs, edit @job)
   number = jobs.sets.shelf(errand.job_size).numbers[errand.place]
+  sizes = share.sizes_among(errand.sizes)
   add_all(edit @job_tags, @job.known)
 
   // The prefix gets shorter as the threshold rises.
@@ -147,7 +130,7 @@ internal fn Verifier.search(edit self, catalog: Catalog, jobs: Jobs, errand: Err
     spec (searched, before) = (@searched_families, @shortlist)
     if @searched_families.add(catalog.families.of_tag[@job.known[position]]) {
       threshold = threshold_now(@shortlist, catalog)
-      candidates = catalog.candidates_at(@job, position, threshold, errand.sizes)
+      candidates = catalog.candidates_at(@job, position, threshold, sizes)
       proof if is_ready { lower_pairs_are_no_use(task, @shortlist, seen, threshold) }
       met.clear()
       gather(
@@ -259,7 +242,7 @@ inline fn gather(
     shelf = catalog.profiles.shelf(bucket.set_size)
     shelf_start = catalog.lists.shelf_start(bucket)
     proof if is_ready { buckets_have_profiles(task.pairs, bucket) }
-    places = share.of(shelf, candidates.places_in(bucket))
+    places = share.of(bucket.set_size, candidates.places_in(bucket))
     spec earlier = seen + profiles_of(met)
     for n, place in places {
       invariant if is_ready {

@@ -78,6 +78,7 @@ spec data Errands {
   pairs: Pairs,
   errands: List<Errand>,
   estimates: List<Estimate>,
+  samples: List<Sample>,
   plan: Plan,
   limit: Int,
 }
@@ -85,6 +86,7 @@ spec data Errands {
 spec fn Errands.is_sound(self) -> Bool {
   are_errands(@errands, @pairs.jobs)
     and @estimates.size == @errands.size
+    and @samples.size == @errands.size
     and every n, estimate in @estimates {
       estimate.job == n
         and is_right_for(estimate, @errands[n], @pairs)
@@ -100,12 +102,8 @@ spec fn Errands.job(self, n: u32) -> u32 {
 spec fn Errands.task(self, n: u32, start: Int, end: Int) -> Task {
   sizes = @errands.get(n)?.sizes else Sizes { smallest: 1, largest: 0 }
   whole = @estimates.get(n)?.cost else 0
-  Task {
-    pairs: @pairs,
-    job: @job(n),
-    sizes,
-    share: Share { start: start.clamp(0, whole), end: end.clamp(0, whole), whole },
-  }
+  share = share_between(@samples.get(n)?.addresses else [], start, end, whole)
+  Task { pairs: @pairs, job: @job(n), sizes, share }
 }
 
 // The matches are what the blocks from `first` up to `end` have for each errand, and no others.
@@ -136,6 +134,7 @@ spec fn Errands.has_searched(self, matches: [Match], pieces: [Piece]) -> Bool {
 
 proof fn a_piece_is_a_share(work: Errands, pieces: [Piece], block: Int, at: Int) {
   spec piece = pieces[at]
+  spec share = work.task(piece.job, piece.start, piece.end).share
 
   require work.is_sound(),
     work.plan.is_block(pieces, block),
@@ -144,6 +143,14 @@ proof fn a_piece_is_a_share(work: Errands, pieces: [Piece], block: Int, at: Int)
 
   claim 0 <= piece.start < piece.end <= work.estimates[piece.job].cost
   claim every earlier in pieces[..at] { earlier.job != piece.job }
+  claim are_in_order(share.start, share.end)
+
+  shares_run_forward(
+    work.samples[piece.job],
+    piece.start,
+    piece.end,
+    work.estimates[piece.job].cost,
+  )
 }
 
 proof fn searching_a_piece(
@@ -223,8 +230,9 @@ proof fn joining_shares(
   } by {
     unfold left.has(profile)
     unfold both.has(profile)
-    count = work.pairs.catalog.profiles.numbers(work.pairs.tags(profile).size).size
-    prove count * left.share.end <= count * both.share.end
+    if work.samples.get(n) is some(sample) {
+      shares_run_forward(sample, middle, end, work.estimates.get(n)?.cost else 0)
+    }
   }
 
   unfold left.is_settled_by(first, work.limit)

@@ -2,17 +2,6 @@
 
 part of verifier
 
-// Whether a place is in the first `part` of `whole` of a shelf that has `count` sets.
-internal spec fn is_in_first(place: Int, count: Int, part: Int, whole: Int) -> Bool {
-  whole > 0 and place < count * part / whole
-}
-
-internal spec fn Share.is_sound(self) -> Bool { 0 <= @start < @end <= @whole }
-
-internal spec fn Share.has(self, place: Int, count: Int) -> Bool {
-  is_in_first(place, count, @end, @whole) and not is_in_first(place, count, @start, @whole)
-}
-
 internal spec fn is_loaded(job: Job, pairs: Pairs, number: u32) -> Bool {
   job.size == pairs.job_size(number) and job.known == pairs.known(number)
 }
@@ -56,7 +45,7 @@ internal spec data Task { pairs: Pairs, job: u32, sizes: Sizes, share: Share }
 internal spec fn Task.has(self, profile: u32) -> Bool {
   opaque
   (size, profiles) = (@pairs.tags(profile).size, @pairs.catalog.profiles)
-  @sizes.has(size) and @share.has(profiles.place_of(profile), profiles.numbers(size).size)
+  @sizes.has(size) and @share.has(size, profiles.place_of(profile))
 }
 
 internal spec fn Task.wants(self, profile: u32) -> Bool {
@@ -117,13 +106,17 @@ spec fn Task.has_gathered(self, marks: BitSet, seen: [u32], met: [Met]) -> Bool 
   @are_new(seen, met) and @has_marked(marks, seen + profiles_of(met))
 }
 
+// A piece is only given buckets that its share reaches. Otherwise every piece of a job would go
+// through all of them.
 spec fn Task.can_gather(self, candidates: Candidates, catalog: Catalog, share: Share) -> Bool {
   identical(@pairs.catalog, catalog)
     and share == @share
-    and share.is_sound()
+    and are_in_order(share.start, share.end)
     and candidates.is_from(catalog.lists)
     and every bucket in candidates.buckets {
-      catalog.lists.is_bucket(bucket) and @sizes.has(bucket.set_size)
+      catalog.lists.is_bucket(bucket)
+        and @sizes.has(bucket.set_size)
+        and share.reaches(bucket.set_size)
     }
 }
 
@@ -152,8 +145,7 @@ proof fn meeting(
     catalog.lists.is_bucket(bucket),
     task.sizes.has(bucket.set_size)
   require next.shelf.is_in(catalog.profiles), next.shelf.size == bucket.set_size
-  require catalog.lists.places(bucket).has(next.place),
-    task.share.has(next.place, next.shelf.numbers.size)
+  require catalog.lists.places(bucket).has(next.place), task.share.has(bucket.set_size, next.place)
   require 0 <= number <= Int.max_value(),
     every other: Int { now.has(other) == (other == number or marks.has(other)) }
   require identical(met, if marks.has(number) { earlier } else { earlier + [next] })
@@ -185,7 +177,7 @@ proof fn meeting_a_bucket(
   require 0 <= at < buckets.size, catalog.lists.is_bucket(bucket)
   require task.has_all_of(buckets[..at], earlier), earlier.is_prefix_of(seen)
   require every place in catalog.lists.places(bucket) {
-    places.has(place) or not task.share.has(place, numbers.size)
+    places.has(place) or not task.share.has(bucket.set_size, place)
   }
 
   require every place in places { seen.has(numbers.get(place) else 0) }
@@ -344,6 +336,7 @@ proof fn searching_a_list(
   require every bucket in pairs.catalog.lists.buckets_of(pairs.family(known[position])) {
     buckets.has(bucket)
       or not task.sizes.has(bucket.set_size)
+      or not task.share.reaches(bucket.set_size)
       or not could_qualify(threshold, pairs.job_size(job), bucket.set_size, known.size - position)
   }
 
