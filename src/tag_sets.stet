@@ -194,7 +194,11 @@ fn Helper.catch_up(edit self, edit numbering: Numbering<Tag>, limit: Int) fails 
 }
 
 // Returns the number of sets.
-pub fn TagSets.count(self) -> Int { @sets.count }
+pub fn TagSets.count(self) -> Int {
+  claim result == @given.size
+
+  @sets.count
+}
 
 // Adds a set. Its tags may be in any order, and one that's repeated counts once. If this fails, the
 // collection is left as it was.
