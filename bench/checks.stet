@@ -42,7 +42,7 @@ pub fn wrong_job(
     for n, job in jobs {
       shared = u32(tags.count(tag => job.has(tag)))
       combined = u32(job.size + tags.size - shared)
-      if 100 * Int(shared) >= question.percent * combined {
+      if combined > 0 and 100 * Int(shared) >= question.percent * combined {
         expected[n].push(Match { job: u32(numbers[n]), profile: u32(profile), shared, combined })
       }
     }
