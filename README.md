@@ -73,7 +73,8 @@ them makes a copy of the collection, if the index is still in use.
 6. **Join** the blocks' matches in a fixed order (src/findings.stet).
 
 Sets of over 127 tags, and jobs with few candidates, skip steps 3 to 6. Their candidates are cut
-into blocks too, and verified a pair at a time (src/pairwise.stet, src/verifier.stet).
+into blocks too, and verified a pair at a time (src/pairwise.stet, src/shares.stet,
+src/verifier.stet).
 
 ## Speed
 These are from four cores of an EPYC with AVX-512, without which matching takes about 1.6 times as
@@ -107,6 +108,9 @@ bench/shapes.stet describes some other kinds of sets:
 The search is quickest when many jobs go through the same lists. A call with just one job takes
 about 0.35 ms against 2 million market profiles.
 
+A pair with a set of over 127 tags takes far longer to verify. That shows most when nearly all the
+tags are in one family, since such a job then goes through nearly every profile of a suitable size.
+
 `STET_CORES` in the environment limits the threads. Inside a server's request, it uses only one.
 
 ## What's proved, and what's tested
@@ -125,12 +129,15 @@ get. They hold for every threshold, limit and size of set. The claims are in src
 Also proved:
 - A threshold is accepted exactly when it's above 0 and at most 1, and it keeps its exact value.
 - When `TagSets.of` or `add` succeeds, the collection holds just the sets that it was given, in
-  order. When `add` fails, the collection is as it was.
+  order, and `count()` is their number. When `add` fails, the collection is as it was.
+- No tag is in a family with one that's over 512 times as common, by the counts of profiles that the
+  collection keeps. Those counts are only tested.
 
 **Where the proofs stop:**
 - They don't show that a call returns. Array indexes, arithmetic and preconditions that aren't
   proved safe are checked at run time, and so are a few counts, such as that the matches fill the
-  room that was made for them. A slip there would be a panic, and never a wrong answer.
+  room that was made for them. A slip there would be a panic, and never a wrong answer. A few loops
+  aren't proved to end.
 - They take it that work on threads has the result of a plain loop. They also rely on the claims of
   Stet's own libraries, which are proved separately.
 - They've been checked with `Int` and `Text` tags. For another type of tag, they're checked only
@@ -139,10 +146,13 @@ Also proved:
 **Only tested:**
 - That the search finishes without a panic. It's compared with a plain version that tries every
   pair, on all subsets of 6 tags, generated sets and families, crowds of ties, sets on both sides of
-  127 tags, and blocks that are cut between any two candidates.
+  127 tags, and blocks that are cut between any two candidates. test/odd_shapes.sh runs the built
+  search on 200 larger collections of odd shapes.
 - That real threads don't change the matches or their order. test/threads.sh tests that, and checks
   a sample of a million jobs against each of two million profiles. test/full_run.sh checks that the
   full run gives the same matches as an earlier and quite different search did.
 - That a collection refuses a set only when it's full, and the float that `similarity()` gives.
 - The choices that affect only speed: that rare tags come first, which tags make a family, that a
-  cutoff does spare a job some visits, and that blocks cost about the same.
+  cutoff does spare a job some visits, and that blocks cost about the same. For pairwise blocks
+  that's tested by counting the candidates that each verifies, and for stripes only by their
+  estimated costs.
