@@ -99,8 +99,4 @@ internal proof fn shares_run_forward(sample: Sample, start: Int, end: Int, whole
   require start <= end
 
   claim are_in_order(share.start, share.end)
-
-  if 0 < start and end < whole {
-    prove sample.addresses.size * start / whole <= sample.addresses.size * end / whole
-  }
 }

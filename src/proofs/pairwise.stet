@@ -145,6 +145,7 @@ proof fn a_piece_is_a_share(work: Errands, pieces: [Piece], block: Int, at: Int)
   claim every earlier in pieces[..at] { earlier.job != piece.job }
   claim are_in_order(share.start, share.end)
 
+  // The sample is in order, so a later cost gives a later address.
   shares_run_forward(
     work.samples[piece.job],
     piece.start,
