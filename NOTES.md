@@ -1,25 +1,31 @@
 # Notes
 
 ## Open questions
-- **Should a threshold of 0 be allowed?** Every pair would qualify, even with no tag in common, and
-  prefix filtering can't find those. It's refused with an error, as is one above 1. A tiny
-  threshold finds every pair that shares a tag.
-- **Do two empty sets match?** Their similarity is 0/0, which reaches no threshold. So an empty set
-  is accepted and numbered, and matches nothing.
+None.
 
 ## What must always hold
+A profile *suits* a job when it isn't paused, isn't barred by the job, has none of its unwanted tags,
+and has a tag of each of its needs.
+
 1. A pair qualifies exactly when its shared tags divided by its combined tags reach the threshold.
-   Nothing is rounded.
-2. No qualifying pair is missed.
-3. No pair is found twice, and none is returned that doesn't qualify.
-4. A job's best few really are its best: no profile that's left out is more similar than one that's
-   kept.
-5. The same input gives the same matches in the same order, at any thread count.
+   Nothing is rounded, and conditions change neither count.
+2. No job is ever given a profile that doesn't suit it.
+3. No suitable pair that qualifies is missed, unless its job already has its full number of suitable
+   matches, all ahead of it.
+4. No pair is found twice, and none is returned that doesn't qualify.
+5. One job's conditions never affect another's matches.
+6. The same input gives the same matches in the same order, at any thread count.
+7. The memory for the best few doesn't grow with the number of pairs that are ruled out.
+8. Pausing or resuming a profile doesn't rebuild the index or copy the profiles, and affects no other
+   index.
+9. A job that's refused changes nothing, and neither does a number that the index doesn't have.
 
 ## Other rules
 - A collection that's matched with itself gives each set that isn't empty with itself, and each other
-  pair both ways round.
-- Tags are compared exactly, so "SQL" and "sql" are different tags.
+  pair both ways round, unless they're ruled out.
+- Tags are compared exactly, in conditions too, so "SQL" and "sql" are different tags.
 - A job's tag that no profile has still counts toward the combined tags.
 - `best_matches` returns only pairs that qualify, so a job may get fewer than were asked for. A
   limit of 0 gives none.
+- A profile with no tags has a number, so it can be paused like any other.
+- A copy of an index starts with the same profiles paused, and is separate from then on.
