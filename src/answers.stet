@@ -14,7 +14,7 @@ internal spec fn Question.whole(pairs: Pairs, job: u32, limit: Int) -> Question 
 }
 
 internal spec fn Question.wants(self, profile: u32) -> Bool {
-  @pairs.qualifies(@job, profile) and @smallest <= @pairs.tags(profile).size <= @largest
+  @pairs.is_match(@job, profile) and @smallest <= @pairs.tags(profile).size <= @largest
 }
 
 internal spec fn count_ahead(matches: [Match], other: Match) -> Int {

@@ -56,13 +56,13 @@ internal spec fn Pairs.reaches(self, job: u32, profile: u32, threshold: Threshol
   reaches(threshold, @shared(job, profile), @combined(job, profile))
 }
 
-internal spec fn Pairs.qualifies(self, job: u32, profile: u32) -> Bool {
+internal spec fn Pairs.is_match(self, job: u32, profile: u32) -> Bool {
   @reaches(job, profile, @catalog.threshold)
 }
 
 // The pair qualifies, and both of its sets are short.
 internal spec fn Pairs.is_short_match(self, job: u32, profile: u32) -> Bool {
-  @qualifies(job, profile)
+  @is_match(job, profile)
     and @job_size(job) <= largest_short_size
     and @tags(profile).size <= largest_short_size
 }
@@ -97,7 +97,7 @@ internal spec fn Pairs.first_family(self, job: u32, profile: u32) -> u32 {
 pub proof fn qualifying_pairs_collide(pairs: Pairs, job: u32, profile: u32, threshold: Threshold) {
   spec from_first = pairs.known(job).size - pairs.first_shared(job, profile)
 
-  require pairs.qualifies(job, profile), pairs.reaches(job, profile, threshold)
+  require pairs.is_match(job, profile), pairs.reaches(job, profile, threshold)
 
   claim pairs.shared(job, profile) <= from_first
     and reaches(threshold, from_first, pairs.job_size(job))
@@ -151,7 +151,7 @@ internal spec fn Pairs.home(self, job: u32, profile: u32, main: u32) -> u32 {
 
 // A qualifying pair is in the list that it belongs to, whichever family is the main one.
 pub proof fn qualifying_pairs_are_at_home(pairs: Pairs, job: u32, profile: u32, main: u32) {
-  require pairs.qualifies(job, profile)
+  require pairs.is_match(job, profile)
 
   claim pairs.is_in_list(profile, pairs.home(job, profile, main))
 
@@ -224,7 +224,7 @@ internal proof fn grading(pairs: Pairs, job: u32, profile: u32) {
   claim unpacked(grade).shared == pairs.shared(job, profile)
   claim unpacked(grade).combined == pairs.combined(job, profile)
     and unpacked(grade).profile == profile
-  claim if pairs.qualifies(job, profile) {
+  claim if pairs.is_match(job, profile) {
     pairs.is_cutoff(job, grade) and pairs.is_grade_of(job, grade)
   }
 
@@ -240,7 +240,7 @@ internal proof fn being_below(pairs: Pairs, job: u32, profile: u32, cutoff: Int)
     pairs.tags(profile).size <= largest_short_size
   require pairs.is_cutoff(job, cutoff), pairs.grade(job, profile) < cutoff
 
-  claim pairs.qualifies(job, profile) and beats(shared, combined, profile, cutoff)
+  claim pairs.is_match(job, profile) and beats(shared, combined, profile, cutoff)
 
   grading(pairs, job, profile)
   packing_keeps_order(shared, combined, profile, cutoff)

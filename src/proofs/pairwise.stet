@@ -22,7 +22,7 @@ internal spec fn are_run(errands: [Errand], matches: [Match], pairs: Pairs, limi
 }
 
 spec fn is_wanted(errand: Errand, pairs: Pairs, profile: u32) -> Bool {
-  pairs.qualifies(errand.job(pairs.jobs), profile) and errand.sizes.has(pairs.tags(profile).size)
+  pairs.is_match(errand.job(pairs.jobs), profile) and errand.sizes.has(pairs.tags(profile).size)
 }
 
 // An errand only costs nothing if it has nothing to find.

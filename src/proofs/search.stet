@@ -30,7 +30,7 @@ spec fn are_left_of(errands: [Errand], catalog: Catalog, batch: Batch, count: In
 // The job has an errand, unless the rounds find all that it has.
 spec fn is_seen_to(errands: [Errand], pairs: Pairs, batches: [Batch], job: u32) -> Bool {
   (any errand in errands { errand.job(pairs.jobs) == job }) or every profile: u32 {
-    not pairs.qualifies(job, profile)
+    not pairs.is_match(job, profile)
       or pairs.tags(profile).size <= largest_in_stripes(batches, pairs.jobs, job)
   }
 }
@@ -75,7 +75,7 @@ proof fn leaving_more(errands: [Errand], added: [Errand], pairs: Pairs, batches:
   } by {
     job = batch.job(jobs, n)
     prove every profile: u32 {
-      if pairs.qualifies(job, profile) {
+      if pairs.is_match(job, profile) {
         qualifies(
           pairs.catalog.threshold,
           pairs.shared(job, profile),

@@ -49,7 +49,7 @@ internal spec fn Task.has(self, profile: u32) -> Bool {
 }
 
 internal spec fn Task.wants(self, profile: u32) -> Bool {
-  @has(profile) and @pairs.qualifies(@job, profile)
+  @has(profile) and @pairs.is_match(@job, profile)
 }
 
 internal spec fn Task.match_of(self, profile: u32) -> Match { @pairs.match_of(@job, profile) }
@@ -222,13 +222,13 @@ proof fn raising_the_threshold(
   require task.has_verified(shortlist, seen), is_threshold_of(threshold, shortlist, pairs.catalog)
 
   claim if pairs.reaches(job, profile, threshold) {
-    pairs.qualifies(job, profile)
+    pairs.is_match(job, profile)
   } else {
-    shortlist.accounts_for(pair) or not pairs.qualifies(job, profile)
+    shortlist.accounts_for(pair) or not pairs.is_match(job, profile)
   }
 
   if shortlist.cutoff is some(cutoff) {
-    prove cutoff == task.match_of(cutoff.profile) and pairs.qualifies(job, cutoff.profile)
+    prove cutoff == task.match_of(cutoff.profile) and pairs.is_match(job, cutoff.profile)
   }
 }
 
@@ -295,7 +295,7 @@ internal proof fn being_a_candidate(
 ) {
   spec most_shared = pairs.known(job).size - position
 
-  require pairs.qualifies(job, profile),
+  require pairs.is_match(job, profile),
     pairs.reaches(job, profile, threshold),
     position <= pairs.first_shared(job, profile)
 
@@ -328,7 +328,7 @@ proof fn searching_a_list(
     shortlist.follows(earlier)
   require task.has_verified(shortlist, seen), task.has_all_of(buckets, seen)
   require every profile: u32 {
-    if pairs.qualifies(job, profile) and not pairs.reaches(job, profile, threshold) {
+    if pairs.is_match(job, profile) and not pairs.reaches(job, profile, threshold) {
       earlier.accounts_for(task.match_of(profile))
     }
   }
@@ -367,7 +367,7 @@ proof fn lower_pairs_are_no_use(
   require task.has_verified(shortlist, seen), is_threshold_of(threshold, shortlist, pairs.catalog)
 
   claim every profile: u32 {
-    if pairs.qualifies(job, profile) and not pairs.reaches(job, profile, threshold) {
+    if pairs.is_match(job, profile) and not pairs.reaches(job, profile, threshold) {
       shortlist.accounts_for(task.match_of(profile))
     }
   }
