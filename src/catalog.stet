@@ -1,5 +1,6 @@
 // The profiles, ready to be searched, and the jobs in their terms.
 
+import bitset { BitSet }
 import ./counting { is_distinct }
 import ./families { Families }
 import ./lists { Candidates, Lists }
@@ -15,6 +16,8 @@ internal type Catalog {
   internal readonly rarity: Rarity,
   internal readonly families: Families,
   internal readonly lists: Lists,
+  // The paused profiles stay in the lists. Until there's been one, the search needn't look for any.
+  paused: BitSet? = none,
 }
   claim @lists.is_index_of(@profiles, @scheme()) and @lists.is_sound()
   claim every tags in @profiles.lists { tags.size <= @largest_size }
@@ -31,6 +34,7 @@ internal fn Catalog.new(
   threshold: Threshold,
 ) -> Catalog {
   claim result.profiles.lists == (old profiles).lists and result.threshold == threshold
+  claim not result.has_pauses()
 
   rarity = Rarity(profile_counts)
   lists = Lists(profiles, rarity, families, threshold)
@@ -43,6 +47,28 @@ internal fn Catalog.new(
 }
 
 internal fn Catalog.tag_count(self) -> Int { @families.of_tag.size }
+
+internal fn Catalog.has_pauses(self) -> Bool { @paused is not none }
+
+internal inline fn Catalog.is_paused(self, profile: Int) -> Bool {
+  @paused is some(paused) and paused.has(profile)
+}
+
+internal fn Catalog.set_paused(edit self, profile: Count, is_paused: Bool) {
+  claim identical(self, Catalog { ..old self, paused: @paused })
+  claim every other: Int {
+    @is_paused(other) == if other == profile { is_paused } else { (old self).is_paused(other) }
+  }
+
+  var paused = @paused.take() else BitSet()
+  if is_paused { paused.add(profile) } else { paused.remove(profile) }
+  @paused = paused
+}
+
+// Leaves out the places on a shelf whose profiles are paused.
+internal fn Catalog.unpaused(self, shelf: Shelf, places: [u32]) -> List<u32> {
+  places.filter(place => not @is_paused(shelf.numbers[place]))
+}
 
 // Returns the profiles in a family's list that could reach `threshold` with a job, if they share at
 // most `most_shared` tags and have a size within `sizes`.

@@ -18,7 +18,7 @@ import ./numbering { Usage, names_in, spells }
 import ./pairs { Pairs }
 import ./search { search }
 import ./tag_sets { TagSets, spells_all }
-import ./threshold { Threshold, max_count, reaches }
+import ./threshold { Count, Threshold, max_count, reaches }
 
 // Profiles that are ready to be matched with any number of jobs, at one threshold. Later changes to
 // the profiles don't reach it.
@@ -31,8 +31,15 @@ pub type Index<Tag: Key + Copy> {
 }
   claim spells_all(@catalog.profiles.lists, names_in(@usage), @profiles)
 
+pub data NoSuchProfile { profile: Int }
+
+NoSuchProfile is Shown {
+  fn text(self) -> Text { "the index has no profile with the number {@profile}" }
+}
+
 pub fn Index.new(profiles: TagSets<Tag>, threshold: Threshold) -> Index<Tag> {
   claim result.profiles == profiles.given and result.catalog.threshold == threshold
+  claim every profile: Int { not result.catalog.is_paused(profile) }
 
   profile_counts = profiles.numbering.usage.map((_, usage) => usage.sets)
   families = Families.of(profiles.sets, profile_counts)
@@ -43,18 +50,55 @@ pub fn Index.new(profiles: TagSets<Tag>, threshold: Threshold) -> Index<Tag> {
   }
 }
 
-// Returns every qualifying pair. They're in order of job, then from most to least similar, and then
-// in order of profile.
+// Keeps a profile from matching any job, until it's resumed. It keeps its number.
+pub fn Index.pause(edit self, profile: Int) fails NoSuchProfile {
+  claim succeeds == (0 <= profile < old @profiles.size)
+  claim if succeeds {
+    @catalog.is_paused(profile) and @is_otherwise_like(old self, profile)
+  } else {
+    identical(self, old self)
+  }
+
+  @catalog.set_paused(@checked(profile), true)
+}
+
+// Lets a profile match jobs again, however many times it was paused.
+pub fn Index.resume(edit self, profile: Int) fails NoSuchProfile {
+  claim succeeds == (0 <= profile < old @profiles.size)
+  claim if succeeds {
+    not @catalog.is_paused(profile) and @is_otherwise_like(old self, profile)
+  } else {
+    identical(self, old self)
+  }
+
+  @catalog.set_paused(@checked(profile), false)
+}
+
+pub fn Index.is_paused(self, profile: Int) -> Bool fails NoSuchProfile {
+  claim succeeds == (0 <= profile < @profiles.size)
+  claim if succeeds { result == @catalog.is_paused(profile) }
+
+  @catalog.is_paused(@checked(profile))
+}
+
+fn Index.checked(self, profile: Int) -> Count fails NoSuchProfile {
+  if not (0 <= profile < @catalog.profiles.count) { fail NoSuchProfile { profile } }
+  profile
+}
+
+// Returns every qualifying pair whose profile suits the job. They're in order of job, then from
+// most to least similar, and then in order of profile.
 pub fn Index.all_matches(self, jobs: TagSets<Tag>) -> List<Match> {
   spec threshold = @catalog.threshold
 
   claim every found in result { is_true(found, jobs.given, @profiles, threshold) }
+  claim every found in result { @suits(found.profile) }
   claim are_in_order(result) and has_no_pair_twice(result)
 
-  // No qualifying pair is missed.
+  // No suitable pair that qualifies is missed.
   claim every job, a in jobs.given {
     every profile, b in @profiles {
-      if reaches(threshold, shared_tags(a, b), combined_tags(a, b)) {
+      if reaches(threshold, shared_tags(a, b), combined_tags(a, b)) and @suits(profile) {
         has_pair(result, job, profile)
       }
     }
@@ -71,14 +115,18 @@ pub fn Index.best_matches(self, jobs: TagSets<Tag>, limit: Size) -> List<Match> 
   spec threshold = @catalog.threshold
 
   claim every found in result { is_true(found, jobs.given, @profiles, threshold) }
+  claim every found in result { @suits(found.profile) }
   claim are_in_order(result) and has_no_pair_twice(result)
   claim every job in 0..jobs.given.size { matches_of(result, job).size <= limit }
 
-  // A qualifying pair is only left out if its job has all that it may, and they're all better.
+  // A suitable pair that qualifies is only left out if its job has all that it may, and they're all
+  // better.
   claim every job, a in jobs.given {
     every profile, b in @profiles {
       (shared, combined, kept) = (shared_tags(a, b), combined_tags(a, b), matches_of(result, job))
-      if reaches(threshold, shared, combined) and not has_pair(result, job, profile) {
+      if reaches(threshold, shared, combined)
+          and @suits(profile)
+          and not has_pair(result, job, profile) {
         kept.size == limit
           and every found in kept { not outranks(shared, combined, profile, found) }
       }
@@ -109,6 +157,17 @@ fn translation<Tag: Key + Copy>(
     of_profiles.position(of_jobs.key_at(number)).map(known => u32(known)) else unknown_tag
   })
 }
+
+// Nothing has changed since, except perhaps whether this profile is paused.
+spec fn Index.is_otherwise_like(self, earlier: Index<Tag>, profile: Int) -> Bool {
+  @profiles == earlier.profiles
+    and @catalog.threshold == earlier.catalog.threshold
+    and every other: Int {
+      other == profile or @catalog.is_paused(other) == earlier.catalog.is_paused(other)
+    }
+}
+
+spec fn Index.suits(self, profile: Int) -> Bool { not @catalog.is_paused(profile) }
 
 // Some tags, without their repeats.
 spec fn different<Tag: Exact>(tags: [Tag]) -> [Tag] {

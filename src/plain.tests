@@ -31,6 +31,10 @@ pub fn plain_matches(
   all
 }
 
+pub fn suitable(all: [Match], paused: Set<Int>) -> List<Match> {
+  all.filter(found => not paused.has(found.profile))
+}
+
 pub fn first_of_each_job(all: [Match], limit: Int) -> List<Match> {
   all.chunks_by(found => found.job).flat_map(matches => matches.first_items(limit).list())
 }

@@ -193,7 +193,12 @@ fn Sweep.search_list(edit self, catalog: Catalog, tile: Tile, visits: [Visit]) {
     }
 
     @gather_hopefuls(size, proof_only(ahead))
-    @search_bucket(shelf, places)
+    if catalog.has_pauses() {
+      @search_bucket(shelf, catalog.unpaused(shelf, places))
+    } else {
+      @search_bucket(shelf, places)
+    }
+
     proof if is_ready {
       leaving_a_bucket(scan, @visitors, @hopefuls, @stage)
       waiting_on(scan, @visitors, visitors, all_waiting, @waiting, next, size)

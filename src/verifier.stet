@@ -266,7 +266,7 @@ inline fn gather(
   }
 }
 
-// Offers the shortlist each of these profiles that qualifies.
+// Offers the shortlist each of these profiles that qualifies and suits the job.
 fn verify(
   job: u32,
   job_size: Count,
@@ -301,12 +301,15 @@ fn verify(
     spec (before, done) = (shortlist, seen + profiles_of(met[..at]))
     proof if is_ready { the_next_is_new(task, job_tags, shortlist, seen, met, at) }
     if next.shelf.count_if_at_least(next.place, needed, tag => job_tags.has(tag)) is some(shared) {
-      shortlist.offer(Match {
-        job,
-        profile: next.shelf.numbers[next.place],
-        shared: u32(shared),
-        combined: u32(job_size + next.shelf.size - shared),
-      })
+      profile = next.shelf.numbers[next.place]
+      if not catalog.is_paused(profile) {
+        shortlist.offer(Match {
+          job,
+          profile,
+          shared: u32(shared),
+          combined: u32(job_size + next.shelf.size - shared),
+        })
+      }
     }
 
     proof if is_ready {
