@@ -9,12 +9,14 @@
 
 pub module
 
+import ./src/conditions
 import ./src/index
 import ./src/matches
 import ./src/tag_sets
 import ./src/threshold
 
 pub type TagSets<Tag: Key + Copy> = tag_sets.TagSets<Tag>
+pub type Conditions<Tag: Key + Copy> = conditions.Conditions<Tag>
 pub type Threshold = threshold.Threshold
 pub type Index<Tag: Key + Copy> = index.Index<Tag>
 pub type Match = matches.Match

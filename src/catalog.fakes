@@ -1,3 +1,4 @@
+import ./conditions { Conditions }
 import ./families { families_by_remainder }
 
 // Prepares sets whose tags are small numbers. The tags are put in families whether or not they go
@@ -7,6 +8,7 @@ pub fn prepare(
   profiles: [List<Int>],
   percent: Int,
   family_count: Int,
+  conditions: [Conditions<Int>] = [],
 ) -> (Catalog, Jobs) {
   tag_count = 1 + (((jobs + profiles).flatten().max()) else 0)
   var counts = List.filled(tag_count, u32(0))
@@ -18,7 +20,8 @@ pub fn prepare(
   catalog = Catalog(sets_of(profiles, tag_count), counts, families, Threshold.percent(percent))
   translation =
     List.filled_by(tag_count, tag => if counts[tag] > 0 { u32(tag) } else { unknown_tag })
-  (catalog, Jobs { sets: sets_of(jobs, tag_count), translation })
+  filters = conditions.map(of_job => Filter.of(of_job))
+  (catalog, Jobs { sets: sets_of(jobs, tag_count), translation, filters })
 }
 
 fn sets_of(lists: [List<Int>], tag_count: Int) -> Frozen<Sets> {

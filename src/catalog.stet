@@ -3,6 +3,7 @@
 import bitset { BitSet }
 import ./counting { is_distinct }
 import ./families { Families }
+import ./filter { Filter, no_filter }
 import ./lists { Candidates, Lists }
 import ./rarity { Rarity, positions_in_order }
 import ./scheme { Scheme }
@@ -127,6 +128,8 @@ internal const unknown_tag: u32 = u32.max_value()
 internal type Jobs {
   internal readonly sets: Frozen<Sets>,
   internal readonly translation: List<u32>,
+  // By the jobs' numbers. Any jobs after the last of these have no conditions.
+  internal readonly filters: List<Filter>,
 }
   claim keeps_tags_apart(@translation)
 
@@ -138,11 +141,20 @@ internal spec fn keeps_tags_apart(translation: [u32]) -> Bool {
   }
 }
 
-internal fn Jobs.new(take sets: Frozen<Sets>, take translation: List<u32>) -> Jobs {
+internal fn Jobs.new(
+  take sets: Frozen<Sets>,
+  take translation: List<u32>,
+  take filters: List<Filter>,
+) -> Jobs {
   proved require keeps_tags_apart(translation)
   claim result.sets.lists == (old sets).lists and result.translation == old translation
+  claim identical(result.filters, old filters)
 
-  Jobs { sets, translation }
+  Jobs { sets, translation, filters }
+}
+
+internal inline fn Jobs.filter_of(self, job: u32) -> read Filter {
+  @filters.get(job) else no_filter
 }
 
 // The profiles' numbers for those of some tags that they have.

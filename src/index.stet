@@ -12,6 +12,7 @@ import ./counting {
   count_within, counting_in_step, has_same_items, is_distinct, same_items_count_alike,
 }
 import ./families { Families }
+import ./filter { Filter }
 import ./grouping { chaining_groups }
 import ./matches { Match, is_ahead, outranks }
 import ./numbering { Usage, names_in, spells }
@@ -92,13 +93,13 @@ pub fn Index.all_matches(self, jobs: TagSets<Tag>) -> List<Match> {
   spec threshold = @catalog.threshold
 
   claim every found in result { is_true(found, jobs.given, @profiles, threshold) }
-  claim every found in result { @suits(found.profile) }
+  claim every found in result { @suits(found.profile, jobs, found.job) }
   claim are_in_order(result) and has_no_pair_twice(result)
 
   // No suitable pair that qualifies is missed.
   claim every job, a in jobs.given {
     every profile, b in @profiles {
-      if reaches(threshold, shared_tags(a, b), combined_tags(a, b)) and @suits(profile) {
+      if reaches(threshold, shared_tags(a, b), combined_tags(a, b)) and @suits(profile, jobs, job) {
         has_pair(result, job, profile)
       }
     }
@@ -115,7 +116,7 @@ pub fn Index.best_matches(self, jobs: TagSets<Tag>, limit: Size) -> List<Match> 
   spec threshold = @catalog.threshold
 
   claim every found in result { is_true(found, jobs.given, @profiles, threshold) }
-  claim every found in result { @suits(found.profile) }
+  claim every found in result { @suits(found.profile, jobs, found.job) }
   claim are_in_order(result) and has_no_pair_twice(result)
   claim every job in 0..jobs.given.size { matches_of(result, job).size <= limit }
 
@@ -125,7 +126,7 @@ pub fn Index.best_matches(self, jobs: TagSets<Tag>, limit: Size) -> List<Match> 
     every profile, b in @profiles {
       (shared, combined, kept) = (shared_tags(a, b), combined_tags(a, b), matches_of(result, job))
       if reaches(threshold, shared, combined)
-          and @suits(profile)
+          and @suits(profile, jobs, job)
           and not has_pair(result, job, profile) {
         kept.size == limit
           and every found in kept { not outranks(shared, combined, profile, found) }
@@ -133,7 +134,8 @@ pub fn Index.best_matches(self, jobs: TagSets<Tag>, limit: Size) -> List<Match> 
     }
   }
 
-  translated = Jobs(jobs.sets, translation(jobs.numbering.usage, @usage))
+  filters = parallel.map(jobs.conditions, conditions => Filter.of(conditions))
+  translated = Jobs(jobs.sets, translation(jobs.numbering.usage, @usage), filters)
   matches = search(@catalog, translated, limit)
   proof {
     pairs = Pairs { catalog: @catalog, jobs: translated }
@@ -167,7 +169,9 @@ spec fn Index.is_otherwise_like(self, earlier: Index<Tag>, profile: Int) -> Bool
     }
 }
 
-spec fn Index.suits(self, profile: Int) -> Bool { not @catalog.is_paused(profile) }
+spec fn Index.suits(self, profile: Int, jobs: TagSets<Tag>, job: Int) -> Bool {
+  not @catalog.is_paused(profile) and jobs.conditions_of(job).allow(profile)
+}
 
 // Some tags, without their repeats.
 spec fn different<Tag: Exact>(tags: [Tag]) -> [Tag] {

@@ -3,6 +3,7 @@
 part proofs/offers
 
 import ./counting { is_ascending }
+import ./filter { Filter }
 import ./grade {
   grade_of, most_combined, packed, packing_keeps_order, profile_part, unpacked, unpacking,
 }
@@ -10,8 +11,8 @@ import ./picks { Picks }
 import ./stripe { Lanes, Tally, row_lanes }
 import ./threshold { max_count }
 
-// Offers each of the `belonging` lanes that has `least` tags or more. `both_sizes` is the job's
-// size and the profiles' added together.
+// Offers each of the `belonging` lanes that has `least` tags or more, unless it's barred.
+// `both_sizes` is the job's size and the profiles' added together.
 internal inline fn offer_best<rows, digits>(
   edit picks: Picks,
   tally: Tally<rows, digits>,
@@ -19,6 +20,7 @@ internal inline fn offer_best<rows, digits>(
   least: Int,
   both_sizes: u8,
   profiles: [u32],
+  filter: Filter,
   limit: Int,
 ) {
   spec offers = offers_in(tally, belonging, both_sizes, profiles)
@@ -45,6 +47,7 @@ internal inline fn offer_best<rows, digits>(
       lanes.without(better),
       shared,
       profiles,
+      filter,
       limit,
       both_sizes,
       proof_only(offers),
@@ -73,6 +76,7 @@ inline fn offer_all<rows>(
   lanes: Lanes<rows>,
   shared: Int,
   profiles: [u32],
+  filter: Filter,
   limit: Int,
   both_sizes: u8,
   offers: ProofOnly<Offers>,
@@ -101,6 +105,8 @@ inline fn offer_all<rows>(
     }
 
     invariant if is_ready { offers.were_made_at(picks, old picks, shared, next, limit) }
+
+    if filter.bars(profiles[lane]) { continue }
 
     spec before = picks
     is_taken = picks.offer(grade + profile_part(profiles[lane]), limit)

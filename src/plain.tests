@@ -2,6 +2,7 @@
 // the package's. Also some inputs to try it on.
 
 import random
+import ./conditions { Conditions }
 import ./matches { Match }
 
 pub fn plain_matches(
@@ -31,8 +32,11 @@ pub fn plain_matches(
   all
 }
 
-pub fn suitable(all: [Match], paused: Set<Int>) -> List<Match> {
-  all.filter(found => not paused.has(found.profile))
+pub fn suitable(all: [Match], conditions: [Conditions<Int>], paused: Set<Int>) -> List<Match> {
+  all.filter(found => {
+    asked = conditions[found.job]
+    not paused.has(found.profile) and not asked.barred.has(found.profile)
+  })
 }
 
 pub fn first_of_each_job(all: [Match], limit: Int) -> List<Match> {

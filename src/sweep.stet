@@ -92,6 +92,8 @@ fn Sweep.start_tile(
   cutoffs: [Grade],
   edit job: Job,
 ) {
+  from jobs
+
   spec pairs = Pairs { catalog, jobs }
   spec work = Work { pairs, visits, cutoffs, limit: old @limit }
   spec is_ready = work.is_sound() and is_to_one_list(visits, 0, visits.size)
@@ -120,8 +122,9 @@ fn Sweep.start_tile(
     spec (visitors, columns) = (@visitors, @columns)
     proof if is_ready { unfold visit.is_right(pairs) }
     job.load(jobs, shelf, visit.place, catalog)
+    filter = jobs.filter_of(visit.job)
     first_column = @columns.add(job.known, catalog.families)
-    @visitors.push(Visitor(visit, job, cutoffs[visit.job], first_column, catalog))
+    @visitors.push(Visitor(visit, job, filter, cutoffs[visit.job], first_column, catalog))
     proof if is_ready {
       admitting_one(work, visitors, columns, @visitors[at], @columns)
     }

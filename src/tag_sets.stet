@@ -3,6 +3,7 @@
 part proofs/tag_sets
 
 import parallel
+import ./conditions { Conditions }
 import ./counting { is_distinct }
 import ./numbering { Numbering, spells }
 import ./sets { Part, Sets, joined, renumbered }
@@ -14,15 +15,23 @@ const most_helpers = 8
 const least_per_helper = 10_000
 const most_per_turn = 40_000
 
-// Sets are numbered from 0, in the order that they're added.
+// Sets are numbered from 0, in the order that they're added. A set may have conditions, which only
+// count when the collection is used as the jobs.
 pub type TagSets<Tag: Key + Copy> {
   internal readonly numbering: Numbering<Tag>,
   // An index shares these, so they're only copied if more are added while it's alive.
   internal readonly sets: Frozen<Sets>,
+  // By the sets' numbers. Any sets after the last of these have none.
+  internal readonly conditions: List<Conditions<Tag>> = [],
   // The sets as they were given.
   internal readonly given: ProofOnly<List<List<Tag>>>,
 }
   claim spells_all(@sets.lists, @numbering.names(), @given)
+  claim @conditions.size <= @given.size
+
+internal spec fn TagSets.conditions_of(self, number: Int) -> Conditions<Tag> {
+  @conditions.get(number) else Conditions {}
+}
 
 pub type Full = too_many_sets | too_many_tags
 
@@ -36,14 +45,14 @@ Full is Shown {
 }
 
 pub fn TagSets.new() -> TagSets<Tag> {
-  claim result.given.size == 0
+  claim result.given.size == 0 and result.conditions.size == 0
 
   TagSets { numbering: Numbering(), sets: Frozen.of(Sets.new()), given: proof_only([]) }
 }
 
 // Gives the same collection as adding each set would, but uses all cores.
 pub fn TagSets.of(sets: [List<Tag>]) -> TagSets<Tag> fails Full {
-  claim if succeeds { result.given == sets }
+  claim if succeeds { result.given == sets and result.conditions.size == 0 }
 
   helper_count = min(sets.size / least_per_helper, most_helpers)
   if helper_count > 1 {
@@ -54,6 +63,18 @@ pub fn TagSets.of(sets: [List<Tag>]) -> TagSets<Tag> fails Full {
   for tags in sets { collection.add(tags) }
 
   collection
+}
+
+// The same, for jobs that each have the conditions at their own position.
+pub fn TagSets.of_jobs(sets: [List<Tag>], take conditions: List<Conditions<Tag>>) -> TagSets<Tag>
+    fails Full {
+  require conditions.size == sets.size
+
+  claim if succeeds { result.given == sets and result.conditions == old conditions }
+
+  var jobs = TagSets<Tag>.of(sets)
+  jobs.conditions = conditions
+  jobs
 }
 
 // Numbers tags in its own way, and has the whole collection's number for each.
@@ -74,7 +95,7 @@ fn TagSets.with_helpers(
 ) -> TagSets<Tag> fails Full {
   require helper_count > 0, per_turn > 0
 
-  claim if succeeds { result.given == sets }
+  claim if succeeds { result.given == sets and result.conditions.size == 0 }
 
   if sets.size > limit { fail :too_many_sets }
 
@@ -206,11 +227,27 @@ pub fn TagSets.add(edit self, tags: [Tag]) fails Full {
   from tags
 
   claim if succeeds { @given == old @given + [tags] } else { identical(self, old self) }
+  claim @conditions == old @conditions
 
   @check_room(tags, max_count)
   @numbering.read_set(tags)
   @sets.edit_value(sets => sets.add(@numbering.latest, @numbering.tag_count()))
   @given = proof_only(@given + [tags])
+}
+
+// The same, for a job that has conditions.
+pub fn TagSets.add_job(edit self, tags: [Tag], take conditions: Conditions<Tag>) fails Full {
+  from tags, conditions
+
+  spec job = old @given.size
+
+  claim if succeeds { @given == old @given + [tags] } else { identical(self, old self) }
+  claim if succeeds { @conditions_of(job) == old conditions }
+  claim every other in 0..job { @conditions_of(other) == (old self).conditions_of(other) }
+
+  @add(tags)
+  @conditions.grow_to(@count() - 1, Conditions {})
+  @conditions.push(conditions)
 }
 
 fn TagSets.check_room(self, tags: [Tag], limit: Int) fails Full {

@@ -8,6 +8,7 @@ import ./catalog { Catalog, Job, Jobs, Sizes, could_qualify }
 import ./counting { count_within, is_ascending, is_distinct }
 import ./entries { buckets_have_profiles, profiles_in }
 import ./families { Families }
+import ./filter { Filter }
 import ./lists { Bucket, Candidates }
 import ./matches { Match }
 import ./pairs { Pairs, qualifying_pairs_collide }
@@ -146,6 +147,7 @@ internal fn Verifier.search(edit self, catalog: Catalog, jobs: Jobs, errand: Err
         number,
         @job.size,
         @job_tags,
+        jobs.filter_of(number),
         met,
         catalog,
         edit @shortlist,
@@ -271,6 +273,7 @@ fn verify(
   job: u32,
   job_size: Count,
   job_tags: BitSet,
+  filter: Filter,
   met: [Met],
   catalog: Catalog,
   edit shortlist: Shortlist,
@@ -302,7 +305,7 @@ fn verify(
     proof if is_ready { the_next_is_new(task, job_tags, shortlist, seen, met, at) }
     if next.shelf.count_if_at_least(next.place, needed, tag => job_tags.has(tag)) is some(shared) {
       profile = next.shelf.numbers[next.place]
-      if not catalog.is_paused(profile) {
+      if not catalog.is_paused(profile) and not filter.bars(profile) {
         shortlist.offer(Match {
           job,
           profile,

@@ -5,6 +5,7 @@ part proofs/visitor
 import ./catalog { Catalog, Job }
 import ./columns { Columns, padded }
 import ./counting { counting_in_step, is_ascending }
+import ./filter { Filter }
 import ./grade { Grade, beats, is_grade, largest_short_size, needed_to_beat, unpacked }
 import ./offers { Offers, offer_best, offers_in }
 import ./pairs { Pairs, being_below, grading, sharing_elsewhere }
@@ -15,6 +16,7 @@ import ./visits { Visit }
 
 internal data Visitor {
   job: u32,
+  filter: read Filter,
   picks: Picks,
   first_column: Int,
   main_family: u32,
@@ -30,16 +32,20 @@ internal data Visitor {
 internal inline fn Visitor.new(
   visit: Visit,
   job: Job,
+  filter: Filter,
   cutoff: Grade,
   first_column: Int,
   catalog: Catalog,
 ) -> Visitor {
+  from filter
+
   claim result.is_new(visit, job.known, cutoff, catalog) and result.first_column == first_column
 
   main_tags = catalog.families.count_of(job.known, visit.main_family)
   most_unlisted = catalog.lists.most_unlisted(visit.main_family)
   Visitor {
     job: visit.job,
+    filter,
     picks: Picks(cutoff),
     first_column,
     main_family: visit.main_family,
@@ -116,6 +122,7 @@ internal inline fn Visitor.take_matches<rows, digits>(
     hopeful.needed,
     @size + size,
     profiles,
+    @filter,
     limit,
   )
 

@@ -1,5 +1,5 @@
 import similar { Index, NoSuchProfile, TagSets, Threshold }
-import /src/plain { first_of_each_job, plain_matches, related_sets, suitable }
+import /src/plain { first_of_each_job, plain_matches, related_sets }
 import ./samples { index_of_crowd, index_of_six, profiles_in, six, skills }
 
 fn best_two(index: Index<Text>) -> List<Int> {
@@ -82,7 +82,7 @@ test "it agrees with the plain version after any pauses and resumes" (
   }
 
   for profile in 0..profiles.size { expect index.is_paused(profile) == paused.has(profile) }
-  expected = suitable(plain_matches(jobs, profiles, 1, 4), paused)
+  expected = plain_matches(jobs, profiles, 1, 4).filter(found => not paused.has(found.profile))
   expect index.all_matches(TagSets<Int>.of(jobs)) == expected
   expect index.best_matches(TagSets<Int>.of(jobs), 2) == first_of_each_job(expected, 2)
 }
