@@ -24,3 +24,4 @@ pub type Match = matches.Match
 pub type Full = tag_sets.Full
 pub type BadThreshold = threshold.BadThreshold
 pub type NoSuchProfile = index.NoSuchProfile
+pub type EmptyNeed = conditions.EmptyNeed

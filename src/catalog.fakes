@@ -1,5 +1,6 @@
 import ./conditions { Conditions }
 import ./families { families_by_remainder }
+import ./numbering { Usage }
 
 // Prepares sets whose tags are small numbers. The tags are put in families whether or not they go
 // together, which mustn't change any match.
@@ -20,7 +21,8 @@ pub fn prepare(
   catalog = Catalog(sets_of(profiles, tag_count), counts, families, Threshold.percent(percent))
   translation =
     List.filled_by(tag_count, tag => if counts[tag] > 0 { u32(tag) } else { unknown_tag })
-  filters = conditions.map(of_job => Filter.of(of_job))
+  usage = Map.of_pairs(List.filled_by(tag_count, tag => (tag, Usage {})))
+  filters = conditions.map(of_job => Filter.of(of_job, usage))
   (catalog, Jobs { sets: sets_of(jobs, tag_count), translation, filters })
 }
 

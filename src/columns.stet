@@ -1,6 +1,7 @@
-// Gives a column of the stripes to each tag that a tile's jobs have.
+// Gives a column of the stripes to each tag that a tile's jobs have, or name in a condition.
 
 import ./families { Families }
+import ./filter { Filter }
 import ./stripe { columns_per_step, empty_column, unused_column }
 
 const first_own_column = 2
@@ -77,15 +78,26 @@ internal inline fn Columns.add(edit self, tags: [u32], families: Families) -> In
   for tag in tags {
     invariant are_inverses(@of_tag, @tags) and @families.size == first_own_column + @tags.size
 
-    if @of_tag[tag] == unused_column {
-      @of_tag[tag] = u32(@families.size)
-      @tags.push(tag)
-      @families.push(families.of_tag[tag])
-    }
-
+    @include(tag, families)
     @of_jobs.push(@of_tag[tag])
   }
 
   @of_jobs.grow_to(@of_jobs.size.round_up(columns_per_step), empty_column)
   first
+}
+
+// Gives a column to each tag that a job's conditions name.
+internal inline fn Columns.add_filter(edit self, filter: Filter, families: Families) {
+  for tag in filter.unwanted { @include(tag, families) }
+  for need in filter.needs {
+    for tag in need { @include(tag, families) }
+  }
+}
+
+inline fn Columns.include(edit self, tag: u32, families: Families) {
+  if @of_tag[tag] == unused_column {
+    @of_tag[tag] = u32(@families.size)
+    @tags.push(tag)
+    @families.push(families.of_tag[tag])
+  }
 }

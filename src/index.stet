@@ -134,7 +134,7 @@ pub fn Index.best_matches(self, jobs: TagSets<Tag>, limit: Size) -> List<Match> 
     }
   }
 
-  filters = parallel.map(jobs.conditions, conditions => Filter.of(conditions))
+  filters = parallel.map(jobs.conditions, conditions => Filter.of(conditions, @usage))
   translated = Jobs(jobs.sets, translation(jobs.numbering.usage, @usage), filters)
   matches = search(@catalog, translated, limit)
   proof {
@@ -170,7 +170,9 @@ spec fn Index.is_otherwise_like(self, earlier: Index<Tag>, profile: Int) -> Bool
 }
 
 spec fn Index.suits(self, profile: Int, jobs: TagSets<Tag>, job: Int) -> Bool {
-  not @catalog.is_paused(profile) and jobs.conditions_of(job).allow(profile)
+  not @catalog.is_paused(profile)
+    and @profiles.get(profile) is some(tags)
+    and jobs.conditions_of(job).allow(profile, tags)
 }
 
 // Some tags, without their repeats.

@@ -32,10 +32,18 @@ pub fn plain_matches(
   all
 }
 
-pub fn suitable(all: [Match], conditions: [Conditions<Int>], paused: Set<Int>) -> List<Match> {
+pub fn suitable(
+  all: [Match],
+  profiles: [List<Int>],
+  conditions: [Conditions<Int>],
+  paused: Set<Int>,
+) -> List<Match> {
   all.filter(found => {
-    asked = conditions[found.job]
-    not paused.has(found.profile) and not asked.barred.has(found.profile)
+    (asked, tags) = (conditions[found.job], profiles[found.profile])
+    not paused.has(found.profile)
+      and not asked.barred.has(found.profile)
+      and not tags.any(tag => asked.unwanted.has(tag))
+      and asked.needs.all(need => tags.any(tag => need.has(tag)))
   })
 }
 

@@ -123,6 +123,7 @@ fn Sweep.start_tile(
     proof if is_ready { unfold visit.is_right(pairs) }
     job.load(jobs, shelf, visit.place, catalog)
     filter = jobs.filter_of(visit.job)
+    @columns.add_filter(filter, catalog.families)
     first_column = @columns.add(job.known, catalog.families)
     @visitors.push(Visitor(visit, job, filter, cutoffs[visit.job], first_column, catalog))
     proof if is_ready {

@@ -3,7 +3,7 @@
 part proofs/tag_sets
 
 import parallel
-import ./conditions { Conditions }
+import ./conditions { Conditions, EmptyNeed }
 import ./counting { is_distinct }
 import ./numbering { Numbering, spells }
 import ./sets { Part, Sets, joined, renumbered }
@@ -67,10 +67,13 @@ pub fn TagSets.of(sets: [List<Tag>]) -> TagSets<Tag> fails Full {
 
 // The same, for jobs that each have the conditions at their own position.
 pub fn TagSets.of_jobs(sets: [List<Tag>], take conditions: List<Conditions<Tag>>) -> TagSets<Tag>
-    fails Full {
+    fails Full | EmptyNeed {
   require conditions.size == sets.size
 
   claim if succeeds { result.given == sets and result.conditions == old conditions }
+  claim (fails EmptyNeed) == any of_job in old conditions { of_job.has_empty_need() }
+
+  for job, of_job in conditions { of_job.check(job) }
 
   var jobs = TagSets<Tag>.of(sets)
   jobs.conditions = conditions
@@ -236,7 +239,8 @@ pub fn TagSets.add(edit self, tags: [Tag]) fails Full {
 }
 
 // The same, for a job that has conditions.
-pub fn TagSets.add_job(edit self, tags: [Tag], take conditions: Conditions<Tag>) fails Full {
+pub fn TagSets.add_job(edit self, tags: [Tag], take conditions: Conditions<Tag>)
+    fails Full | EmptyNeed {
   from tags, conditions
 
   spec job = old @given.size
@@ -244,7 +248,9 @@ pub fn TagSets.add_job(edit self, tags: [Tag], take conditions: Conditions<Tag>)
   claim if succeeds { @given == old @given + [tags] } else { identical(self, old self) }
   claim if succeeds { @conditions_of(job) == old conditions }
   claim every other in 0..job { @conditions_of(other) == (old self).conditions_of(other) }
+  claim (fails EmptyNeed) == (old conditions).has_empty_need()
 
+  conditions.check(@count())
   @add(tags)
   @conditions.grow_to(@count() - 1, Conditions {})
   @conditions.push(conditions)

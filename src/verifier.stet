@@ -66,11 +66,24 @@ fn Collisions.clear(edit self) {
   @all.clear()
 }
 
+// Room to look up a profile's tags in. It's left empty after each.
+type ProfileTags { list: List<u32> = [], set: BitSet = BitSet() }
+  claim is_clear(@set)
+
+fn ProfileTags.pass(edit self, filter: Filter, profile: Met) -> Bool {
+  profile.shelf.copy_tags(profile.place, edit @list)
+  add_all(edit @set, @list)
+  is_accepted = filter.accepts(@set)
+  remove_all(edit @set, @list)
+  is_accepted
+}
+
 // Its sets are left empty after each job.
 internal type Verifier {
   internal readonly shortlist: Shortlist,
   job: Job = Job(),
   job_tags: BitSet = BitSet(),
+  profile_tags: ProfileTags = ProfileTags {},
   searched_families: BitSet = BitSet(),
   collisions: Collisions = Collisions {},
 }
@@ -150,6 +163,7 @@ internal fn Verifier.search(edit self, catalog: Catalog, jobs: Jobs, errand: Err
         jobs.filter_of(number),
         met,
         catalog,
+        edit @profile_tags,
         edit @shortlist,
         proof_only(task),
         proof_only(seen),
@@ -276,6 +290,7 @@ fn verify(
   filter: Filter,
   met: [Met],
   catalog: Catalog,
+  edit profile_tags: ProfileTags,
   edit shortlist: Shortlist,
   task: ProofOnly<Task>,
   seen: ProofOnly<List<u32>>,
@@ -305,7 +320,10 @@ fn verify(
     proof if is_ready { the_next_is_new(task, job_tags, shortlist, seen, met, at) }
     if next.shelf.count_if_at_least(next.place, needed, tag => job_tags.has(tag)) is some(shared) {
       profile = next.shelf.numbers[next.place]
-      if not catalog.is_paused(profile) and not filter.bars(profile) {
+      suits = not catalog.is_paused(profile)
+        and not filter.bars(profile)
+        and (not filter.names_tags() or profile_tags.pass(filter, next))
+      if suits {
         shortlist.offer(Match {
           job,
           profile,

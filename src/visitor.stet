@@ -105,7 +105,8 @@ internal inline fn Visitor.take_matches<rows, digits>(
     @lanes_belonging<rows>(stripe, own, columns.families, family)
   }
 
-  spec offers = offers_in(tally, belonging, u8(min(@size + size, 255)), profiles)
+  on_offer = belonging.within(@filter.lanes_accepted<rows>(stripe, columns.of_tag))
+  spec offers = offers_in(tally, on_offer, u8(min(@size + size, 255)), profiles)
   proof if is_ready {
     lanes_show_pairs<rows>(scan, self, stage, hopeful, stripe, profiles)
     prove every lane in 0..rows * row_lanes {
@@ -118,7 +119,7 @@ internal inline fn Visitor.take_matches<rows, digits>(
   offer_best<rows, digits>(
     edit @picks,
     tally,
-    belonging,
+    on_offer,
     hopeful.needed,
     @size + size,
     profiles,
