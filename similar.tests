@@ -1,10 +1,23 @@
 import random
-import ./src/plain { first_of_each_job, plain_matches, related_sets }
+import ./src/plain {
+  first_of_each_job, plain_matches, related_sets, some_conditions, some_pauses, suitable,
+}
 
+// Checks the matches with nobody ruled out, and then with some conditions and pauses.
 fn check(jobs: [List<Int>], profiles: [List<Int>], numerator: Int, denominator: Int) {
-  index = Index(TagSets<Int>.of(profiles), Threshold(numerator, denominator))
+  var index = Index(TagSets<Int>.of(profiles), Threshold(numerator, denominator))
   expected = plain_matches(jobs, profiles, numerator, denominator)
-  job_sets = TagSets<Int>.of(jobs)
+  check_limits(index, TagSets<Int>.of(jobs), expected)
+
+  var rng = random.new(expected.size + numerator)
+  conditions = some_conditions(edit rng, jobs, profiles)
+  paused = some_pauses(edit rng, profiles.size)
+  for profile in paused { index.pause(profile) }
+  job_sets = TagSets<Int>.of_jobs(jobs, conditions)
+  check_limits(index, job_sets, suitable(expected, profiles, conditions, paused))
+}
+
+fn check_limits(index: Index<Int>, job_sets: TagSets<Int>, expected: [Match]) {
   expect index.all_matches(job_sets) == expected
   for limit in [0, 1, 2, 5] {
     expect index.best_matches(job_sets, limit) == first_of_each_job(expected, limit)

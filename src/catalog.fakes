@@ -10,6 +10,7 @@ pub fn prepare(
   percent: Int,
   family_count: Int,
   conditions: [Conditions<Int>] = [],
+  paused: [Int] = [],
 ) -> (Catalog, Jobs) {
   tag_count = 1 + (((jobs + profiles).flatten().max()) else 0)
   var counts = List.filled(tag_count, u32(0))
@@ -18,7 +19,9 @@ pub fn prepare(
   }
 
   families = families_by_remainder(tag_count, family_count)
-  catalog = Catalog(sets_of(profiles, tag_count), counts, families, Threshold.percent(percent))
+  var catalog = Catalog(sets_of(profiles, tag_count), counts, families, Threshold.percent(percent))
+  for profile in paused { catalog.set_paused(profile, true) }
+
   translation =
     List.filled_by(tag_count, tag => if counts[tag] > 0 { u32(tag) } else { unknown_tag })
   usage = Map.of_pairs(List.filled_by(tag_count, tag => (tag, Usage {})))

@@ -1,5 +1,8 @@
+import random
 import ./catalog { prepare }
-import ./plain { first_of_each_job, plain_matches, related_sets }
+import ./plain {
+  first_of_each_job, plain_matches, related_sets, some_conditions, some_pauses, suitable,
+}
 import ./threshold { max_count }
 
 fn errands_for(jobs: Jobs) -> List<Errand> {
@@ -13,10 +16,22 @@ fn errands_for(jobs: Jobs) -> List<Errand> {
   })
 }
 
+// Checks the search with nobody ruled out, and then with some conditions and pauses.
 fn check_cuts(jobs: [List<Int>], profiles: [List<Int>], percent: Int, families: Int, cost: Int) {
   (catalog, prepared) = prepare(jobs, profiles, percent, families)
   all = plain_matches(jobs, profiles, percent, 100)
-  for limit in [1, 3, profiles.size] {
+  check_limits(catalog, prepared, all, cost)
+
+  var rng = random.new(all.size + families + cost)
+  conditions = some_conditions(edit rng, jobs, profiles)
+  paused = some_pauses(edit rng, profiles.size)
+  (with_pauses, with_conditions) =
+    prepare(jobs, profiles, percent, families, conditions, paused.keys())
+  check_limits(with_pauses, with_conditions, suitable(all, profiles, conditions, paused), cost)
+}
+
+fn check_limits(catalog: Catalog, prepared: Jobs, all: [Match], cost: Int) {
+  for limit in [1, 3, catalog.profiles.count] {
     found = match_in_blocks(catalog, prepared, errands_for(prepared), limit, cost)
     expect found == first_of_each_job(all, limit)
   }

@@ -83,3 +83,30 @@ pub fn related_sets(
   jobs = variations(edit rng, bases, count, tag_count)
   (jobs, variations(edit rng, bases, 3 * count, tag_count))
 }
+
+// Returns conditions for each job, of which any part may be left out. They name the tags of the
+// sets, and now and then a tag or a number that nobody has.
+pub fn some_conditions(
+  edit rng: random.Rng,
+  jobs: [List<Int>],
+  profiles: [List<Int>],
+) -> List<Conditions<Int>> {
+  tags = (jobs + profiles).flatten() + [-1]
+  jobs.map(_ => Conditions {
+    needs: List.filled_by(rng.below(3), _ => some_of(edit rng, tags, 1 + rng.below(3))),
+    unwanted: some_of(edit rng, tags, rng.below(2) * rng.below(3)),
+    barred: List.filled_by(rng.below(2) * rng.below(profiles.size + 1), _ => {
+      rng.below(profiles.size + 2) - 1
+    }),
+  })
+}
+
+fn some_of(edit rng: random.Rng, tags: [Int], count: Int) -> List<Int> {
+  List.filled_by(count, _ => tags[rng.below(tags.size)])
+}
+
+// Returns the profiles to pause, which may be anything from none of them to nearly all.
+pub fn some_pauses(edit rng: random.Rng, profile_count: Int) -> Set<Int> {
+  chance = [0.0, 0.3, 0.3, 0.9][rng.below(4)]
+  Set.of(List.filled_by(profile_count, profile => profile).filter(_ => rng.chance(chance)))
+}

@@ -1,10 +1,25 @@
+import random
 import ./catalog { prepare }
-import ./plain { first_of_each_job, plain_matches, related_sets }
+import ./plain {
+  first_of_each_job, plain_matches, related_sets, some_conditions, some_pauses, suitable,
+}
 
+// Checks the search with nobody ruled out, and then with some conditions and pauses.
 fn check_cuts(jobs: [List<Int>], profiles: [List<Int>], percent: Int, families: Int, cost: Int) {
   (catalog, prepared) = prepare(jobs, profiles, percent, families)
   all = plain_matches(jobs, profiles, percent, 100)
-  for limit in [1, 3, 33, profiles.size] {
+  check_limits(catalog, prepared, all, cost)
+
+  var rng = random.new(all.size + families + cost)
+  conditions = some_conditions(edit rng, jobs, profiles)
+  paused = some_pauses(edit rng, profiles.size)
+  (with_pauses, with_conditions) =
+    prepare(jobs, profiles, percent, families, conditions, paused.keys())
+  check_limits(with_pauses, with_conditions, suitable(all, profiles, conditions, paused), cost)
+}
+
+fn check_limits(catalog: Catalog, prepared: Jobs, all: [Match], cost: Int) {
+  for limit in [1, 3, 33, catalog.profiles.count] {
     for few in [0, 10] {
       tuning = Tuning { least_block_cost: cost, few_candidates: few }
       expect search_with(catalog, prepared, limit, tuning) == first_of_each_job(all, limit)
