@@ -37,6 +37,7 @@ fn known_numbers<Tag: Key + Copy>(tags: [Tag], of_profiles: Map<Tag, Usage>) -> 
 internal inline fn Filter.bars(self, profile: u32) -> Bool {
   claim result == @barred.has(profile)
 
+  if @barred.is_empty() { return false }
   @barred.get(@barred.partition_point(barred => barred < profile)) == profile
 }
 

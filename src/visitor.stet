@@ -105,7 +105,12 @@ internal inline fn Visitor.take_matches<rows, digits>(
     @lanes_belonging<rows>(stripe, own, columns.families, family)
   }
 
-  on_offer = belonging.within(@filter.lanes_accepted<rows>(stripe, columns.of_tag))
+  on_offer = if @filter.names_tags() {
+    belonging.within(@filter.lanes_accepted<rows>(stripe, columns.of_tag))
+  } else {
+    belonging
+  }
+
   spec offers = offers_in(tally, on_offer, u8(min(@size + size, 255)), profiles)
   proof if is_ready {
     lanes_show_pairs<rows>(scan, self, stage, hopeful, stripe, profiles)
