@@ -1,6 +1,6 @@
 // Checks on a benchmark's matches.
 
-import similar { Match }
+import similar { Conditions, Match }
 
 const checked_jobs = 16
 
@@ -19,12 +19,14 @@ pub fn summary(matches: [Match]) -> Text {
 pub data Question { jobs: Size, profiles: Size, percent: Int, limit: Size? }
 
 // Returns a job whose matches aren't those that comparing it with every profile gives. The two
-// functions replace a list with the tags of a numbered set.
+// `draw` functions replace a list with the tags of a numbered set.
 pub fn wrong_job(
   question: Question,
   matches: [Match],
   draw_job: fn(Int, edit List<Int>),
   draw_profile: fn(Int, edit List<Int>),
+  conditions_of: fn(Int) -> Conditions<Int>,
+  is_paused: fn(Int) -> Bool,
 ) -> Int? {
   count = min(checked_jobs, question.jobs)
   numbers = List.filled_by(count, n => n * question.jobs / count)
@@ -34,15 +36,20 @@ pub fn wrong_job(
     jobs.push(Set.of(tags))
   }
 
+  conditions = numbers.map(conditions_of)
   var expected = List.filled(count, List<Match>())
   for profile in 0..question.profiles {
+    if is_paused(profile) { continue }
+
     draw_profile(profile, edit tags)
     tags.sort()
     tags.dedup()
     for n, job in jobs {
       shared = u32(tags.count(tag => job.has(tag)))
       combined = u32(job.size + tags.size - shared)
-      if combined > 0 and 100 * Int(shared) >= question.percent * combined {
+      if combined > 0
+          and 100 * Int(shared) >= question.percent * combined
+          and allow(conditions[n], profile, tags) {
         expected[n].push(Match { job: u32(numbers[n]), profile: u32(profile), shared, combined })
       }
     }
@@ -57,4 +64,10 @@ pub fn wrong_job(
   }
 
   none
+}
+
+fn allow(conditions: Conditions<Int>, profile: Int, tags: [Int]) -> Bool {
+  conditions.needs.all(need => need.any(tag => tags.has(tag)))
+    and not conditions.unwanted.any(tag => tags.has(tag))
+    and not conditions.barred.has(profile)
 }

@@ -1,18 +1,20 @@
 // Times a marketplace's full run, from adding sets of skill names to having the matches. It asks
-// once for all matches at 50%, and once for each job's best 10 at 30%.
+// once for all matches at 50%, and once for each job's best 10 at 30%. With `conditions`, each
+// job needs one of its own skills and bars five profiles, and a third of the profiles are paused.
 //
 // It prints a digest of each answer. The times, and on Linux the memory, go to standard error.
 
 import io
 import parallel
 import random
-import similar { Index, Match, TagSets, Threshold }
+import similar { Conditions, Index, Match, TagSets, Threshold }
 import ./checks { Question, summary, wrong_job }
 import ./shapes { popular }
 
 const trade_count = 200
 const skills_per_trade = 100
 const general_skills = 5000
+const barred_per_job = 5
 
 table Side | seed: Int | least: Int | most: Int {
   job      | 1         | 3          | 12
@@ -58,6 +60,25 @@ fn Side.listings(self, count: Size, names: [Text]) -> List<List<Text>> {
   })
 }
 
+fn draw_conditions(job: Int, profile_count: Int) -> Conditions<Int> {
+  var rng = random.stream(4, job), skills = List<Int>()
+  Side.job.draw(job, edit skills)
+  Conditions {
+    needs: [[skills[rng.below(skills.size)]]],
+    barred: List.filled_by(barred_per_job, _ => rng.below(max(1, profile_count))),
+  }
+}
+
+fn named(conditions: Conditions<Int>, names: [Text]) -> Conditions<Text> {
+  needs = conditions.needs.map(need => need.map(skill => copy names[skill]))
+  Conditions { needs, barred: conditions.barred }
+}
+
+fn is_booked(profile: Int) -> Bool {
+  var rng = random.stream(5, profile)
+  rng.below(3) == 0
+}
+
 type Adding = one_by_one | all_at_once
 
 fn Adding.collect(self, listings: [List<Text>]) -> TagSets<Text> {
@@ -68,13 +89,27 @@ fn Adding.collect(self, listings: [List<Text>]) -> TagSets<Text> {
   sets
 }
 
-fn read_options() -> (Adding, Size, Size)? {
+fn Adding.collect_jobs(
+  self,
+  listings: [List<Text>],
+  take conditions: List<Conditions<Text>>,
+) -> TagSets<Text> {
+  if self is :all_at_once { return TagSets<Text>.of_jobs(listings, conditions) }
+
+  var jobs = TagSets<Text>.new()
+  for job, of_job in take conditions { jobs.add_job(listings[job], of_job) }
+  jobs
+}
+
+fn read_options() -> (Adding, Size, Size, Bool)? {
   args = Env.args()
-  [adding, jobs, profiles] = args else return none
+  has_conditions = args.size == 4 and args[3] == "conditions"
+  [adding, jobs, profiles] = args[..args.size - Int(has_conditions)] else return none
   (
     try Adding.from_name(try adding.utf8()),
     try Size.of(try jobs.to_int()),
     try Size.of(try profiles.to_int()),
+    has_conditions,
   )
 }
 
@@ -85,9 +120,16 @@ fn memory(measure: Str) -> Int? {
   (try (try line.words().get(1)).to_int()) / 1024
 }
 
-fn answer(jobs: TagSets<Text>, profiles: TagSets<Text>, question: Question) -> List<Match> {
+fn answer(
+  jobs: TagSets<Text>,
+  profiles: TagSets<Text>,
+  question: Question,
+  booked: [Int],
+) -> List<Match> {
   started = Clock.monotonic()
-  index = Index(profiles, Threshold.percent(question.percent))
+  var index = Index(profiles, Threshold.percent(question.percent))
+  for profile in booked { index.pause(profile) }
+
   indexed = Clock.monotonic()
   matches = match question.limit {
     some(limit) => index.best_matches(jobs, limit)
@@ -99,14 +141,19 @@ fn answer(jobs: TagSets<Text>, profiles: TagSets<Text>, question: Question) -> L
 }
 
 fn main() -> u8 {
-  (adding, job_count, profile_count) = read_options() else {
-    Log.line("usage: full_run one_by_one|all_at_once JOBS PROFILES")
+  (adding, job_count, profile_count, has_conditions) = read_options() else {
+    Log.line("usage: full_run one_by_one|all_at_once JOBS PROFILES [conditions]")
     return 2
   }
 
   names = skill_names()
   job_listings = Side.job.listings(job_count, names)
   profile_listings = Side.profile.listings(profile_count, names)
+  conditions = parallel.filled_by(if has_conditions { job_count } else { 0 }, job => {
+    named(draw_conditions(job, profile_count), names)
+  })
+
+  booked = List.filled_by(if has_conditions { profile_count } else { 0 }, n => n).filter(is_booked)
   questions = [
     Question { jobs: job_count, profiles: profile_count, percent: 50, limit: none },
     Question { jobs: job_count, profiles: profile_count, percent: 30, limit: 10 },
@@ -114,10 +161,15 @@ fn main() -> u8 {
 
   memory_before = memory("VmRSS:")
   started = Clock.monotonic()
-  jobs = adding.collect(job_listings)
+  jobs = if has_conditions {
+    adding.collect_jobs(job_listings, conditions)
+  } else {
+    adding.collect(job_listings)
+  }
+
   profiles = adding.collect(profile_listings)
   Log.line("add {(Clock.monotonic() - started).ms()} ms")
-  answers = questions.map(question => answer(jobs, profiles, question))
+  answers = questions.map(question => answer(jobs, profiles, question, booked))
   Log.line("total {(Clock.monotonic() - started).ms()} ms")
   if memory_before is some(before) and memory("VmHWM:") is some(peak) {
     // Using the listings here keeps their memory from being freed for the package to reuse.
@@ -131,6 +183,8 @@ fn main() -> u8 {
       answers[n],
       (job, edit skills) => Side.job.draw(job, edit skills),
       (profile, edit skills) => Side.profile.draw(profile, edit skills),
+      job => if has_conditions { draw_conditions(job, profile_count) } else { Conditions {} },
+      profile => has_conditions and is_booked(profile),
     )
 
     if wrong is some(job) {

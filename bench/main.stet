@@ -2,7 +2,7 @@
 //
 // It prints the number of matches and a digest of them in order. The times go to standard error.
 
-import similar { Index, TagSets, Threshold }
+import similar { Conditions, Index, TagSets, Threshold }
 import ./checks { Question, summary, wrong_job }
 import ./shapes { Shape }
 
@@ -60,6 +60,8 @@ fn main() -> u8 {
     matches,
     (job, edit tags) => shape.draw(job_seed, job, edit tags),
     (profile, edit tags) => shape.draw(profile_seed, profile, edit tags),
+    _ => Conditions {},
+    _ => false,
   )
 
   if wrong is some(job) {

@@ -3,7 +3,7 @@
 // The proofs are about calls that return. This looks for a panic, with the real threads and tuning.
 
 import random
-import similar { Index, TagSets, Threshold }
+import similar { Conditions, Index, TagSets, Threshold }
 import ./checks { Question, summary, wrong_job }
 import ./shapes { popular }
 
@@ -68,6 +68,8 @@ fn try_shape(seed: Int) -> Bool {
       matches,
       (job, edit tags) => { tags = jobs[job] },
       (profile, edit tags) => { tags = profiles[profile] },
+      _ => Conditions {},
+      _ => false,
     )
 
     wrong is none
