@@ -40,6 +40,24 @@ fn Population.draw(self, edit rng: random.Rng, count: Int) -> List<List<Int>> {
   })
 }
 
+fn Population.draw_conditions(self, edit rng: random.Rng, profile_count: Int) -> Conditions<Int> {
+  Conditions {
+    needs: List.filled_by(
+      popular(edit rng, 4),
+      _ => @draw_tags(edit rng, 1 + popular(edit rng, 50)),
+    ),
+    unwanted: @draw_tags(edit rng, popular(edit rng, 5)),
+    barred: List.filled_by(popular(edit rng, 1000), _ => rng.below(profile_count + 2) - 1),
+  }
+}
+
+fn Population.draw_tags(self, edit rng: random.Rng, count: Int) -> List<Int> {
+  List.filled_by(count, _ => {
+    original = @originals[popular(edit rng, @originals.size)]
+    if rng.chance(0.2) { popular(edit rng, @tag_count) } else { original[rng.below(original.size)] }
+  })
+}
+
 // Returns false if a job that's checked against every profile has the wrong matches.
 fn try_shape(seed: Int) -> Bool {
   var rng = random.new(seed)
@@ -54,22 +72,44 @@ fn try_shape(seed: Int) -> Bool {
   var collected = TagSets<Int>.of(profiles[..at_once])
   for tags in profiles[at_once..] { collected.add(tags) }
 
-  (index, job_sets) = (Index(collected, Threshold.percent(percent)), TagSets<Int>.of(jobs))
+  var index = Index(collected, Threshold.percent(percent))
   limits: List<Size?> = [none, 1 + rng.below(32), 33 + popular(edit rng, 1000)]
+  var market = Market { seed, jobs, profiles, percent }
+  if not market.is_matched(index, TagSets<Int>.of(jobs), limits) { return false }
+
+  // And again, with some of the profiles ruled out.
+  paused_part = [0.0, 0.3, 0.99][rng.below(3)]
+  market.paused = Set.of(List.filled_by(profiles.size, n => n).filter(_ => rng.chance(paused_part)))
+  for profile in market.paused { index.pause(profile) }
+
+  market.conditions = jobs.map(_ => population.draw_conditions(edit rng, profiles.size))
+  market.is_matched(index, TagSets<Int>.of_jobs(jobs, market.conditions), limits)
+}
+
+data Market {
+  seed: Int,
+  jobs: [List<Int>],
+  profiles: [List<Int>],
+  percent: Int,
+  conditions: List<Conditions<Int>> = [],
+  paused: Set<Int> = Set(),
+}
+
+fn Market.is_matched(self, index: Index<Int>, job_sets: TagSets<Int>, limits: [Size?]) -> Bool {
   limits.all(limit => {
     matches = match limit {
       some(most) => index.best_matches(job_sets, most)
       none => index.all_matches(job_sets)
     }
 
-    Console.print("seed {seed}: {summary(matches)}")
+    Console.print("seed {@seed}: {summary(matches)}")
     wrong = wrong_job(
-      Question { jobs: jobs.size, profiles: profiles.size, percent, limit },
+      Question { jobs: @jobs.size, profiles: @profiles.size, percent: @percent, limit },
       matches,
-      (job, edit tags) => { tags = jobs[job] },
-      (profile, edit tags) => { tags = profiles[profile] },
-      _ => Conditions {},
-      _ => false,
+      (job, edit tags) => { tags = @jobs[job] },
+      (profile, edit tags) => { tags = @profiles[profile] },
+      job => @conditions.get(job) else Conditions {},
+      profile => @paused.has(profile),
     )
 
     wrong is none

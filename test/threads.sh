@@ -31,3 +31,10 @@ expect_same "1 2 3 8" crowded 5 500000 40 1000
 
 # Millions of sets.
 expect_same "2 4" market 1000000 2000000 60 all
+
+# A crowd that's ruled out is cut into blocks, of which most find nothing.
+stet build bench/hidden.stet -o tmp/threads-hidden
+for cores in 1 2 3 8; do
+  [ "$(STET_CORES=$cores tmp/threads-hidden)" = "100000 2/4
+99998 2/2, 99999 2/2, 100000 2/4" ]
+done
