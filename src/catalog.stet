@@ -66,11 +66,6 @@ internal fn Catalog.set_paused(edit self, profile: Count, is_paused: Bool) {
   @paused = paused
 }
 
-// Leaves out the places on a shelf whose profiles are paused.
-internal fn Catalog.unpaused(self, shelf: Shelf, places: [u32]) -> List<u32> {
-  places.filter(place => not @is_paused(shelf.numbers[place]))
-}
-
 // Returns the profiles in a family's list that could reach `threshold` with a job, if they share at
 // most `most_shared` tags and have a size within `sizes`.
 internal fn Catalog.candidates(

@@ -50,6 +50,15 @@ internal spec fn Columns.spell(self, first: Int, tags: [u32]) -> Bool {
   }
 }
 
+internal spec fn Columns.have(self, tags: [u32]) -> Bool {
+  every tag in tags { @tags.has(tag) }
+}
+
+// Each tag that the filter names has a column.
+internal spec fn Columns.cover(self, filter: Filter) -> Bool {
+  @have(filter.unwanted) and every need in filter.needs { @have(need) }
+}
+
 internal spec fn Columns.follow(self, earlier: Columns) -> Bool {
   earlier.tags.is_prefix_of(@tags) and earlier.of_jobs.is_prefix_of(@of_jobs)
 }
@@ -73,12 +82,18 @@ internal inline fn Columns.add(edit self, tags: [u32], families: Families) -> In
   claim @spell(result, tags)
     and @follow(old self)
     and (@are_of(families) or not (old self).are_of(families))
+  claim @have(tags)
 
   first = @of_jobs.size
   for tag in tags {
     invariant are_inverses(@of_tag, @tags) and @families.size == first_own_column + @tags.size
 
-    @include(tag, families)
+    if @of_tag[tag] == unused_column {
+      @of_tag[tag] = u32(@families.size)
+      @tags.push(tag)
+      @families.push(families.of_tag[tag])
+    }
+
     @of_jobs.push(@of_tag[tag])
   }
 
@@ -87,17 +102,16 @@ internal inline fn Columns.add(edit self, tags: [u32], families: Families) -> In
 }
 
 // Gives a column to each tag that a job's conditions name.
-internal inline fn Columns.add_filter(edit self, filter: Filter, families: Families) {
-  for tag in filter.unwanted { @include(tag, families) }
-  for need in filter.needs {
-    for tag in need { @include(tag, families) }
-  }
-}
+internal fn Columns.add_filter(edit self, filter: Filter, families: Families) {
+  claim @cover(filter)
+    and @follow(old self)
+    and (@are_of(families) or not (old self).are_of(families))
 
-inline fn Columns.include(edit self, tag: u32, families: Families) {
-  if @of_tag[tag] == unused_column {
-    @of_tag[tag] = u32(@families.size)
-    @tags.push(tag)
-    @families.push(families.of_tag[tag])
+  _ = @add(filter.unwanted, families)
+  for at, need in filter.needs {
+    invariant @follow(old self) and (@are_of(families) or not (old self).are_of(families))
+    invariant @have(filter.unwanted) and every done in filter.needs[..at] { @have(done) }
+
+    _ = @add(need, families)
   }
 }

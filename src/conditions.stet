@@ -11,15 +11,6 @@ pub data Conditions<Tag: Key + Copy> {
   barred: List<Int> = [],
 }
 
-// The rule itself, for the profile that has this number and these tags.
-internal spec fn Conditions.allow(self, profile: Int, tags: [Tag]) -> Bool {
-  (every need in @needs {
-    any tag in need { tags.has(tag) }
-  })
-    and (every tag in @unwanted { not tags.has(tag) })
-    and not @barred.has(profile)
-}
-
 // `job` is the number that the job would have had.
 pub data EmptyNeed { job: Int }
 

@@ -16,6 +16,10 @@ internal spec fn has_same_items<T: Exact>(a: [T], b: [T]) -> Bool {
   (every item in a { b.has(item) }) and every item in b { a.has(item) }
 }
 
+internal spec fn has_any<T: Exact>(items: [T], wanted: [T]) -> Bool {
+  any item in wanted { items.has(item) }
+}
+
 // If each item that's counted in `a` is counted in `b` too, there are at least as many there.
 internal proof fn count_within<T: Exact>(a: [T], in_a: fn(T) -> Bool, b: [T], in_b: fn(T) -> Bool) {
   require is_distinct(a), every item in a { not in_a(item) or (b.has(item) and in_b(item)) }

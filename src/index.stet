@@ -1,7 +1,7 @@
 // Ties the steps together: rank the tags, index the profiles' prefixes, and search for the jobs.
 //
 // The claims here are the package's rules. They're about the lists of tags that the caller gave,
-// and use only the words at the end of this file, `reaches` and `outranks`.
+// and use only the words at the end of this file, `reaches`, `outranks` and `has_any`.
 
 part proofs/index
 
@@ -9,10 +9,10 @@ import parallel
 import ./answers { Question, count_ahead, is_the_answer, of_job }
 import ./catalog { Catalog, Jobs, unknown_tag }
 import ./counting {
-  count_within, counting_in_step, has_same_items, is_distinct, same_items_count_alike,
+  count_within, counting_in_step, has_any, has_same_items, is_distinct, same_items_count_alike,
 }
 import ./families { Families }
-import ./filter { Filter }
+import ./filter { Filter, naming_the_same }
 import ./grouping { chaining_groups }
 import ./matches { Match, is_ahead, outranks }
 import ./numbering { Usage, names_in, spells }
@@ -140,6 +140,7 @@ pub fn Index.best_matches(self, jobs: TagSets<Tag>, limit: Size) -> List<Match> 
   proof {
     pairs = Pairs { catalog: @catalog, jobs: translated }
     numbers_stand_for_tags(pairs, jobs.numbering.names(), jobs.given, names_in(@usage), @profiles)
+    filters_stand_for_conditions(pairs, self, jobs)
     the_answer_is_true(matches, pairs, limit, jobs.given, @profiles)
     the_answer_is_in_order(matches, pairs, limit)
     the_answer_is_complete(matches, pairs, limit, jobs.given, @profiles)
@@ -169,10 +170,14 @@ spec fn Index.is_otherwise_like(self, earlier: Index<Tag>, profile: Int) -> Bool
     }
 }
 
+// The profile isn't paused, and passes all of the job's conditions.
 spec fn Index.suits(self, profile: Int, jobs: TagSets<Tag>, job: Int) -> Bool {
-  not @catalog.is_paused(profile)
-    and @profiles.get(profile) is some(tags)
-    and jobs.conditions_of(job).allow(profile, tags)
+  conditions = jobs.conditions_of(job)
+  @profiles.get(profile) is some(tags)
+    and not @catalog.is_paused(profile)
+    and (every need in conditions.needs { has_any(tags, need) })
+    and not has_any(tags, conditions.unwanted)
+    and every barred in conditions.barred { barred != profile }
 }
 
 // Some tags, without their repeats.

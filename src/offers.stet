@@ -23,7 +23,7 @@ internal inline fn offer_best<rows, digits>(
   filter: Filter,
   limit: Int,
 ) {
-  spec offers = offers_in(tally, belonging, both_sizes, profiles)
+  spec offers = offers_in(tally, belonging, both_sizes, profiles, filter)
   spec is_ready = offers.suit(old picks, limit)
 
   require least > 0
@@ -85,7 +85,7 @@ inline fn offer_all<rows>(
 
   proved require offers.profiles == profiles and offers.both_sizes == both_sizes and shared > 0
   proved require every lane in 0..rows * row_lanes {
-    lanes.has(lane) == (offers.count(lane) == shared)
+    is_on_offer(lanes, profiles, filter, lane) == (offers.count(lane) == shared)
   }
 
   proved require offers.counts.size == rows * row_lanes
@@ -106,7 +106,14 @@ inline fn offer_all<rows>(
 
     invariant if is_ready { offers.were_made_at(picks, old picks, shared, next, limit) }
 
-    if filter.bars(profiles[lane]) { continue }
+    if filter.bars(profiles[lane]) {
+      proof if is_ready {
+        skipping_a_lane(offers, picks, old picks, shared, next, lane, limit)
+      }
+
+      spec next = lane + 1
+      continue
+    }
 
     spec before = picks
     is_taken = picks.offer(grade + profile_part(profiles[lane]), limit)

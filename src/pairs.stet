@@ -56,11 +56,23 @@ internal spec fn Pairs.reaches(self, job: u32, profile: u32, threshold: Threshol
   reaches(threshold, @shared(job, profile), @combined(job, profile))
 }
 
-internal spec fn Pairs.is_match(self, job: u32, profile: u32) -> Bool {
-  @reaches(job, profile, @catalog.threshold)
+internal spec fn Pairs.suits(self, job: u32, profile: u32) -> Bool {
+  opaque
+
+  claim if result { not @catalog.is_paused(profile) }
+
+  filter = @jobs.filter_of(job)
+  not @catalog.is_paused(profile)
+    and not filter.has_barred(profile)
+    and filter.passes(@tags(profile))
 }
 
-// The pair qualifies, and both of its sets are short.
+// The pair qualifies, and the profile suits the job.
+internal spec fn Pairs.is_match(self, job: u32, profile: u32) -> Bool {
+  @reaches(job, profile, @catalog.threshold) and @suits(job, profile)
+}
+
+// The pair is a match, and both of its sets are short.
 internal spec fn Pairs.is_short_match(self, job: u32, profile: u32) -> Bool {
   @is_match(job, profile)
     and @job_size(job) <= largest_short_size
@@ -240,7 +252,8 @@ internal proof fn being_below(pairs: Pairs, job: u32, profile: u32, cutoff: Int)
     pairs.tags(profile).size <= largest_short_size
   require pairs.is_cutoff(job, cutoff), pairs.grade(job, profile) < cutoff
 
-  claim pairs.is_match(job, profile) and beats(shared, combined, profile, cutoff)
+  claim pairs.reaches(job, profile, pairs.catalog.threshold)
+    and beats(shared, combined, profile, cutoff)
 
   grading(pairs, job, profile)
   packing_keeps_order(shared, combined, profile, cutoff)

@@ -123,7 +123,7 @@ fn Sweep.start_tile(
     proof if is_ready { unfold visit.is_right(pairs) }
     job.load(jobs, shelf, visit.place, catalog)
     filter = jobs.filter_of(visit.job)
-    @columns.add_filter(filter, catalog.families)
+    if filter.names_tags() { @columns.add_filter(filter, catalog.families) }
     first_column = @columns.add(job.known, catalog.families)
     @visitors.push(Visitor(visit, job, filter, cutoffs[visit.job], first_column, catalog))
     proof if is_ready {
@@ -156,7 +156,8 @@ fn Sweep.search_list(edit self, catalog: Catalog, tile: Tile, visits: [Visit]) {
     and 0 <= tile.part < tile.part_count
 
   claim if is_ready {
-    are_like(@visitors, old @visitors)
+    identical(@scan(), scan)
+      and are_like(@visitors, old @visitors)
       and every visitor in @visitors { is_done(scan, visitor, tile) }
   }
 
@@ -189,20 +190,16 @@ fn Sweep.search_list(edit self, catalog: Catalog, tile: Tile, visits: [Visit]) {
 
     shelf = catalog.profiles.shelf(size)
     places = tile.part_of(candidates.places_in(bucket))
-    spec (ahead, visitors, all_waiting) = (part_of(scan.pairs, tile, bucket), @visitors, @waiting)
+    spec (ahead, visitors, all_waiting) =
+      (unpaused(catalog, part_of(scan.pairs, tile, bucket)), @visitors, @waiting)
     proof if is_ready {
       the_next_bucket_is_new(scan.pairs, tile, candidates.buckets, n)
-      prove ahead == numbers_at(shelf.numbers, places)
+      prove part_of(scan.pairs, tile, bucket) == numbers_at(shelf.numbers, places)
       waiting_more(scan, @visitors, @stage, waiting, started, last_size, @waiting, next, size)
     }
 
     @gather_hopefuls(size, proof_only(ahead))
-    if catalog.has_pauses() {
-      @search_bucket(shelf, catalog.unpaused(shelf, places))
-    } else {
-      @search_bucket(shelf, places)
-    }
-
+    @search_unpaused(catalog, shelf, places)
     proof if is_ready {
       leaving_a_bucket(scan, @visitors, @hopefuls, @stage)
       waiting_on(scan, @visitors, visitors, all_waiting, @waiting, next, size)
@@ -320,6 +317,30 @@ fn Sweep.gather_hopefuls(edit self, profile_size: u8, ahead: ProofOnly<List<u32>
   }
 
   @stage = proof_only(next)
+}
+
+// Paused profiles never get into a stripe, so they cost the visitors nothing.
+fn Sweep.search_unpaused(edit self, catalog: Catalog, shelf: Shelf, places: [u32]) {
+  spec is_ready = (old self).is_in_bucket()
+    and (old @stage).is_of(shelf.size)
+    and shelf.is_in((old @stage).pairs.catalog.profiles)
+    and (every place in places { place < shelf.numbers.size })
+    and (old @stage).ahead == unpaused(catalog, numbers_at(shelf.numbers, places))
+
+  claim if is_ready { @has_passed(old self, (old @stage).ahead.size) }
+
+  if catalog.has_pauses() {
+    @search_bucket(shelf, unpaused_places(catalog, shelf, places))
+  } else {
+    @search_bucket(shelf, places)
+  }
+}
+
+fn unpaused_places(catalog: Catalog, shelf: Shelf, places: [u32]) -> List<u32> {
+  claim every place in result { place < shelf.numbers.size }
+  claim numbers_at(shelf.numbers, result) == unpaused(catalog, numbers_at(shelf.numbers, places))
+
+  places.filter(place => not catalog.is_paused(shelf.numbers[place]))
 }
 
 // Takes the hopefuls through the profiles at some places, a stripe at a time.

@@ -71,6 +71,8 @@ type ProfileTags { list: List<u32> = [], set: BitSet = BitSet() }
   claim is_clear(@set)
 
 fn ProfileTags.pass(edit self, filter: Filter, profile: Met) -> Bool {
+  claim result == filter.passes(profile.shelf.tags_at(profile.place))
+
   profile.shelf.copy_tags(profile.place, edit @list)
   add_all(edit @set, @list)
   is_accepted = filter.accepts(@set)
@@ -297,6 +299,7 @@ fn verify(
 ) {
   spec is_ready = identical(task.pairs.catalog, catalog)
     and (job, job_size) == (task.job, task.pairs.job_size(task.job))
+    and identical(filter, task.pairs.jobs.filter_of(job))
     and has_just(job_tags, task.pairs.known(job))
     and task.are_new(seen, met)
     and task.has_verified(old shortlist, seen)
@@ -323,6 +326,7 @@ fn verify(
       suits = not catalog.is_paused(profile)
         and not filter.bars(profile)
         and (not filter.names_tags() or profile_tags.pass(filter, next))
+      prove if is_ready { suits == task.pairs.suits(job, profile) }
       if suits {
         shortlist.offer(Match {
           job,

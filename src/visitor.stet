@@ -4,8 +4,8 @@ part proofs/visitor
 
 import ./catalog { Catalog, Job }
 import ./columns { Columns, padded }
-import ./counting { counting_in_step, is_ascending }
-import ./filter { Filter }
+import ./counting { counting_in_step, has_any, is_ascending }
+import ./filter { Filter, is_in_any }
 import ./grade { Grade, beats, is_grade, largest_short_size, needed_to_beat, unpacked }
 import ./offers { Offers, offer_best, offers_in }
 import ./pairs { Pairs, being_below, grading, sharing_elsewhere }
@@ -40,6 +40,7 @@ internal inline fn Visitor.new(
   from filter
 
   claim result.is_new(visit, job.known, cutoff, catalog) and result.first_column == first_column
+  claim identical(result.filter, filter)
 
   main_tags = catalog.families.count_of(job.known, visit.main_family)
   most_unlisted = catalog.lists.most_unlisted(visit.main_family)
@@ -111,13 +112,14 @@ internal inline fn Visitor.take_matches<rows, digits>(
     belonging
   }
 
-  spec offers = offers_in(tally, on_offer, u8(min(@size + size, 255)), profiles)
+  spec offers = offers_in(tally, on_offer, u8(min(@size + size, 255)), profiles, @filter)
   proof if is_ready {
     lanes_show_pairs<rows>(scan, self, stage, hopeful, stripe, profiles)
     prove every lane in 0..rows * row_lanes {
       tally.count(lane) == hopeful.count<rows>(stripe, columns.of_jobs, lane)
     }
 
+    lanes_show_who_suits<rows>(scan, self, stage, hopeful.needed, stripe, profiles)
     prove scan.are_its_offers(self, offers, hopeful.needed, size)
   }
 

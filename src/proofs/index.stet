@@ -129,6 +129,48 @@ proof fn numbers_stand_for_tags<Tag: Exact>(
   }
 }
 
+proof fn one_filter_stands_for_conditions<Tag: Key + Copy>(
+  pairs: Pairs,
+  index: Index<Tag>,
+  jobs: TagSets<Tag>,
+  job: u32,
+  profile: u32,
+) {
+  spec (filter, conditions) = (pairs.jobs.filter_of(job), jobs.conditions_of(job))
+
+  require identical(pairs.catalog, index.catalog), profile < index.profiles.size
+  require filter.stands_for(conditions, index.usage)
+
+  claim pairs.suits(job, profile) == index.suits(profile, jobs, job)
+
+  (names, numbers, tags) = (names_in(index.usage), pairs.tags(profile), index.profiles[profile])
+  naming_the_same(names, numbers, tags, filter.unwanted, conditions.unwanted)
+  prove every n, need in filter.needs {
+    has_any(numbers, need) == has_any(tags, conditions.needs[n])
+  } by {
+    naming_the_same(names, numbers, tags, need, conditions.needs[n])
+  }
+}
+
+proof fn filters_stand_for_conditions<Tag: Key + Copy>(
+  pairs: Pairs,
+  index: Index<Tag>,
+  jobs: TagSets<Tag>,
+) {
+  require identical(pairs.catalog, index.catalog), pairs.jobs.filters.size == jobs.conditions.size
+  require every job, filter in pairs.jobs.filters {
+    filter.stands_for(jobs.conditions[job], index.usage)
+  }
+
+  claim every job: u32, profile: u32 {
+    profile >= index.profiles.size or pairs.suits(job, profile) == index.suits(profile, jobs, job)
+  } by {
+    if profile < index.profiles.size {
+      one_filter_stands_for_conditions(pairs, index, jobs, job, profile)
+    }
+  }
+}
+
 proof fn the_answer_is_true<Tag: Exact>(
   matches: [Match],
   pairs: Pairs,
@@ -141,6 +183,10 @@ proof fn the_answer_is_true<Tag: Exact>(
   claim every found in matches { is_true(found, jobs, profiles, pairs.catalog.threshold) } by {
     prove of_job(matches, found.job).has(found)
     unfold pairs.reaches(found.job, found.profile, pairs.catalog.threshold)
+  }
+
+  claim every found in matches { pairs.suits(found.job, found.profile) } by {
+    prove of_job(matches, found.job).has(found)
   }
 }
 
@@ -182,6 +228,7 @@ proof fn the_answer_is_complete<Tag: Exact>(
     every profile, b in profiles {
       (shared, combined, kept) = (shared_tags(a, b), combined_tags(a, b), matches_of(matches, job))
       if reaches(pairs.catalog.threshold, shared, combined)
+          and pairs.suits(u32(job), u32(profile))
           and not has_pair(matches, job, profile) {
         kept.size == limit
           and every found in kept { not outranks(shared, combined, profile, found) }

@@ -5,11 +5,21 @@ part of offers
 // Each lane's number of shared tags, which is 0 if it's not on offer, and its profile.
 internal spec data Offers { counts: List<Int>, both_sizes: u8, profiles: List<u32> }
 
+internal spec fn is_on_offer<rows>(
+  lanes: Lanes<rows>,
+  profiles: [u32],
+  filter: Filter,
+  lane: Int,
+) -> Bool {
+  lanes.has(lane) and not filter.has_barred(profiles.get(lane) else 0)
+}
+
 internal spec fn offers_in<rows, digits>(
   tally: Tally<rows, digits>,
   belonging: Lanes<rows>,
   both_sizes: u8,
   profiles: [u32],
+  filter: Filter,
 ) -> Offers {
   opaque
 
@@ -17,11 +27,12 @@ internal spec fn offers_in<rows, digits>(
     and result.profiles == profiles
     and result.counts.size == rows * row_lanes
   claim every lane in 0..rows * row_lanes {
-    result.count(lane) == if belonging.has(lane) { tally.count(lane) } else { 0 }
+    result.count(lane)
+      == if is_on_offer(belonging, profiles, filter, lane) { tally.count(lane) } else { 0 }
   }
 
   counts = range_list(0, rows * row_lanes)
-    .map(lane => if belonging.has(lane) { tally.count(lane) } else { 0 })
+    .map(lane => if is_on_offer(belonging, profiles, filter, lane) { tally.count(lane) } else { 0 })
   Offers { counts, both_sizes, profiles }
 }
 
@@ -155,6 +166,21 @@ proof fn offering_a_lane(
     offers.were_made_at(picks, first, shared, offers.counts.size, limit)
       and offers.was_refused(picks, shared)
   }
+}
+
+proof fn skipping_a_lane(
+  offers: Offers,
+  picks: Picks,
+  first: Picks,
+  shared: Int,
+  next: Int,
+  lane: Int,
+  limit: Int,
+) {
+  require offers.were_made_at(picks, first, shared, next, limit)
+  require next <= lane, every other in next..=lane { offers.count(other) != shared }
+
+  claim offers.were_made_at(picks, first, shared, lane + 1, limit)
 }
 
 proof fn offering_more(

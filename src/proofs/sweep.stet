@@ -15,14 +15,29 @@ internal spec fn is_in_tile(pairs: Pairs, tile: Tile, family: u32, profile: u32)
   any bucket in pairs.catalog.lists.buckets_of(family) { part_of(pairs, tile, bucket).has(profile) }
 }
 
+spec fn unpaused(catalog: Catalog, profiles: [u32]) -> [u32] {
+  opaque
+
+  claim every profile: u32 {
+    result.has(profile) == (profiles.has(profile) and not catalog.is_paused(profile))
+  }
+
+  claim if is_ascending(profiles) { is_ascending(result) }
+  claim catalog.has_pauses() or result == profiles
+
+  profiles.filter(profile => not catalog.is_paused(profile))
+}
+
 spec fn met_in(pairs: Pairs, tile: Tile, buckets: [Bucket]) -> [u32] {
   opaque
 
   claim every profile: u32 {
-    result.has(profile) == any bucket in buckets { part_of(pairs, tile, bucket).has(profile) }
+    result.has(profile) == any bucket in buckets {
+      unpaused(pairs.catalog, part_of(pairs, tile, bucket)).has(profile)
+    }
   }
 
-  buckets.flat_map(bucket => part_of(pairs, tile, bucket))
+  buckets.flat_map(bucket => unpaused(pairs.catalog, part_of(pairs, tile, bucket)))
 }
 
 // The visitor's picks are the best of what it wants in the tile.
@@ -94,12 +109,14 @@ proof fn other_sizes_are_no_use(
 
 proof fn the_next_bucket_is_new(pairs: Pairs, tile: Tile, buckets: [Bucket], n: Int) {
   spec (bucket, met) = (buckets[n], met_in(pairs, tile, buckets[..n]))
-  spec ahead = part_of(pairs, tile, bucket)
+  spec ahead = unpaused(pairs.catalog, part_of(pairs, tile, bucket))
 
   require pairs.catalog.lists.is_list(buckets), 0 <= n < buckets.size
 
   claim is_ascending(ahead) and every profile in ahead {
-    pairs.tags(profile).size == bucket.set_size and not met.has(profile)
+    pairs.tags(profile).size == bucket.set_size
+      and not met.has(profile)
+      and not pairs.catalog.is_paused(profile)
   }
 
   claim every place in pairs.catalog.lists.places(bucket) {

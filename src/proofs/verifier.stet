@@ -222,7 +222,7 @@ proof fn raising_the_threshold(
   require task.has_verified(shortlist, seen), is_threshold_of(threshold, shortlist, pairs.catalog)
 
   claim if pairs.reaches(job, profile, threshold) {
-    pairs.is_match(job, profile)
+    pairs.reaches(job, profile, pairs.catalog.threshold)
   } else {
     shortlist.accounts_for(pair) or not pairs.is_match(job, profile)
   }
@@ -244,7 +244,8 @@ proof fn verifying(
 
   require task.has_verified(earlier, seen), is_threshold_of(threshold, earlier, pairs.catalog)
   require task.has(profile), not seen.has(profile)
-  require if not reaches(threshold, pair.shared, pair.combined) {
+  require if not (reaches(threshold, pair.shared, pair.combined)
+      and pairs.suits(task.job, profile)) {
     identical(shortlist, earlier)
   } else if earlier.is_sound() and are_rivals(earlier.current() + [pair]) {
     shortlist.is_sound()

@@ -6,6 +6,7 @@ part of visitor
 internal spec data Scan { pairs: Pairs, columns: Columns, family: u32, limit: Int }
 
 // The tile's profiles that have been gone through, and those that are left in the current bucket.
+// Any that are paused are in neither.
 internal spec data Stage { pairs: Pairs, met: List<u32>, ahead: List<u32> }
 
 internal spec fn Stage.first(pairs: Pairs) -> Stage { Stage { pairs, met: [], ahead: [] } }
@@ -16,9 +17,11 @@ internal spec fn Stage.after(self, count: Int) -> Stage {
 }
 
 internal spec fn Stage.is_of(self, size: Int) -> Bool {
-  0 < size <= largest_short_size
-    and is_ascending(@ahead)
-    and every profile in @ahead { @pairs.tags(profile).size == size and not @met.has(profile) }
+  0 < size <= largest_short_size and is_ascending(@ahead) and every profile in @ahead {
+    @pairs.tags(profile).size == size
+      and not @met.has(profile)
+      and not @pairs.catalog.is_paused(profile)
+  }
 }
 
 internal spec fn Visitor.is_hoping_as(self, hopeful: Hopeful) -> Bool {
@@ -94,6 +97,8 @@ spec fn Scan.describes(self, visitor: Visitor) -> Bool {
     and visitor.is_one_enough == @pairs.catalog.lists.is_complete(visitor.main_family)
     and @columns.spell(visitor.first_column, known)
     and @columns.are_of(@pairs.catalog.families)
+    and identical(visitor.filter, @pairs.jobs.filter_of(job))
+    and @columns.cover(visitor.filter)
     and every profile: u32 {
       shared = @pairs.shared(job, profile)
       if @is_home(visitor, profile) {
@@ -139,6 +144,7 @@ internal proof fn starting_a_visit(scan: Scan, visitor: Visitor, visit: Visit, s
   require pairs.is_cutoff(job, visitor.picks.first), stage.met == [], stage.ahead == []
   require scan.columns.spell(visitor.first_column, pairs.known(job)),
     scan.columns.are_of(pairs.catalog.families)
+  require identical(visitor.filter, pairs.jobs.filter_of(job)), scan.columns.cover(visitor.filter)
 
   claim scan.is_at(visitor, stage, 0)
 
@@ -346,7 +352,52 @@ internal proof fn lanes_show_pairs<rows>(
   padding_adds_nothing<rows>(hopeful, stripe, all)
 }
 
-// The lanes with `needed` tags on offer are those whose pairs share that many and belong here.
+proof fn a_lane_shows_some_tags<rows>(
+  scan: Scan,
+  stripe: Stripe,
+  profiles: [u32],
+  lane: Int,
+  tags: [u32],
+) {
+  require scan.shows<rows>(stripe, profiles), 0 <= lane < profiles.size, scan.columns.have(tags)
+
+  claim is_in_any<rows>(tags, stripe, scan.columns.of_tag, lane)
+    == has_any(scan.pairs.tags(profiles[lane]), tags)
+
+  unfold scan.shows<rows>(stripe, profiles)
+}
+
+// A profile suits the job just when its lane passes the filter and it isn't barred.
+proof fn lanes_show_who_suits<rows>(
+  scan: Scan,
+  visitor: Visitor,
+  stage: Stage,
+  needed: Int,
+  stripe: Stripe,
+  profiles: [u32],
+) {
+  spec (pairs, filter) = (scan.pairs, visitor.filter)
+
+  require scan.is_at(visitor, stage, needed), scan.shows<rows>(stripe, profiles)
+  require every profile in profiles { not pairs.catalog.is_paused(profile) }
+
+  claim every lane, profile in profiles {
+    pairs.suits(visitor.job, profile)
+      == (not filter.has_barred(profile)
+        and (not filter.names_tags()
+          or filter.passes_lane<rows>(stripe, scan.columns.of_tag, lane)))
+  } by {
+    a_lane_shows_some_tags<rows>(scan, stripe, profiles, lane, filter.unwanted)
+    prove every need in filter.needs {
+      is_in_any<rows>(need, stripe, scan.columns.of_tag, lane) == has_any(pairs.tags(profile), need)
+    } by {
+      a_lane_shows_some_tags<rows>(scan, stripe, profiles, lane, need)
+    }
+  }
+}
+
+// The lanes with `needed` tags on offer are those whose pairs share that many, belong here and
+// suit.
 spec fn Scan.are_its_offers(
   self,
   visitor: Visitor,
@@ -362,7 +413,10 @@ spec fn Scan.are_its_offers(
         shared = @pairs.shared(visitor.job, profile)
         (count == 0 or count == shared)
           and (needed <= 0
-            or (count >= needed) == (shared >= needed and @is_home(visitor, profile)))
+            or (count >= needed)
+              == (shared >= needed
+                and @is_home(visitor, profile)
+                and @pairs.suits(visitor.job, profile)))
       } else {
         count == 0
       }

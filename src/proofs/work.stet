@@ -88,6 +88,8 @@ spec fn Work.is_new(self, visitor: Visitor, visit: Visit, columns: Columns) -> B
   known = @pairs.known(visit.job)
   visitor.is_new(visit, known, @cutoff(visit.job), @pairs.catalog)
     and columns.spell(visitor.first_column, known)
+    and identical(visitor.filter, @pairs.jobs.filter_of(visit.job))
+    and columns.cover(visitor.filter)
 }
 
 proof fn admitting_one(
