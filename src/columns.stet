@@ -108,10 +108,5 @@ internal fn Columns.add_filter(edit self, filter: Filter, families: Families) {
     and (@are_of(families) or not (old self).are_of(families))
 
   _ = @add(filter.unwanted, families)
-  for at, need in filter.needs {
-    invariant @follow(old self) and (@are_of(families) or not (old self).are_of(families))
-    invariant @have(filter.unwanted) and every done in filter.needs[..at] { @have(done) }
-
-    _ = @add(need, families)
-  }
+  for need in filter.needs { _ = @add(need, families) }
 }

@@ -93,13 +93,7 @@ internal inline fn Filter.lanes_accepted<rows>(
   }
 
   var lanes = Lanes<rows>.all_if(true).without(lanes_with_any<rows>(@unwanted, stripe, column_of))
-  for at, need in @needs {
-    invariant every lane in 0..rows * row_lanes {
-      lanes.has(lane)
-        == (not is_in_any<rows>(@unwanted, stripe, column_of, lane)
-          and every done in @needs[..at] { is_in_any<rows>(done, stripe, column_of, lane) })
-    }
-
+  for need in @needs {
     lanes = lanes.within(lanes_with_any<rows>(need, stripe, column_of))
   }
 
@@ -112,13 +106,7 @@ inline fn lanes_with_any<rows>(tags: [u32], stripe: Stripe, column_of: [u32]) ->
   }
 
   var lanes = Lanes<rows>.all_if(false)
-  for at, tag in tags {
-    invariant every lane in 0..rows * row_lanes {
-      lanes.has(lane) == is_in_any<rows>(tags[..at], stripe, column_of, lane)
-    }
-
-    lanes = lanes.union(stripe.lanes_in<rows>(column_of[tag]))
-  }
+  for tag in tags { lanes = lanes.union(stripe.lanes_in<rows>(column_of[tag])) }
 
   lanes
 }

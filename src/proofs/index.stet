@@ -145,6 +145,8 @@ proof fn one_filter_stands_for_conditions<Tag: Key + Copy>(
 
   (names, numbers, tags) = (names_in(index.usage), pairs.tags(profile), index.profiles[profile])
   naming_the_same(names, numbers, tags, filter.unwanted, conditions.unwanted)
+
+  // The same goes for each need.
   prove every n, need in filter.needs {
     has_any(numbers, need) == has_any(tags, conditions.needs[n])
   } by {
@@ -185,9 +187,7 @@ proof fn the_answer_is_true<Tag: Exact>(
     unfold pairs.reaches(found.job, found.profile, pairs.catalog.threshold)
   }
 
-  claim every found in matches { pairs.suits(found.job, found.profile) } by {
-    prove of_job(matches, found.job).has(found)
-  }
+  claim every found in matches { pairs.suits(found.job, found.profile) }
 }
 
 proof fn the_answer_is_in_order(matches: [Match], pairs: Pairs, limit: Int) {

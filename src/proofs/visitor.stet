@@ -363,8 +363,6 @@ proof fn a_lane_shows_some_tags<rows>(
 
   claim is_in_any<rows>(tags, stripe, scan.columns.of_tag, lane)
     == has_any(scan.pairs.tags(profiles[lane]), tags)
-
-  unfold scan.shows<rows>(stripe, profiles)
 }
 
 // A profile suits the job just when its lane passes the filter and it isn't barred.
@@ -388,6 +386,8 @@ proof fn lanes_show_who_suits<rows>(
           or filter.passes_lane<rows>(stripe, scan.columns.of_tag, lane)))
   } by {
     a_lane_shows_some_tags<rows>(scan, stripe, profiles, lane, filter.unwanted)
+
+    // The same goes for each need.
     prove every need in filter.needs {
       is_in_any<rows>(need, stripe, scan.columns.of_tag, lane) == has_any(pairs.tags(profile), need)
     } by {
