@@ -1,6 +1,7 @@
-// Matches a few jobs with the freelancers who have most of their skills.
+// Matches a few jobs with the freelancers who have most of their skills, and then with just those
+// who can take them.
 
-import similar { Index, TagSets, Threshold }
+import similar { Conditions, Index, TagSets, Threshold }
 
 const jobs: List<(Text, Text)> = [
   ("Payments API", "go postgres docker grpc"),
@@ -23,11 +24,33 @@ fn skill_sets(listings: [(Text, Text)]) -> TagSets<Str> {
   sets
 }
 
-fn main() {
-  index = Index(skill_sets(freelancers), Threshold.percent(50))
-  for found in index.best_matches(skill_sets(jobs), 2) {
+fn number_of(name: Str) -> Int {
+  freelancers.find_where(listing => listing.0 == name) else panic("the name is a freelancer's")
+}
+
+fn print_shortlists(index: Index<Str>, job_sets: TagSets<Str>) {
+  for found in index.best_matches(job_sets, 2) {
     (title, _) = jobs[found.job]
     (name, _) = freelancers[found.profile]
     Console.print("{title}: {name} shares {found.shared} of {found.combined} skills")
   }
+}
+
+fn main() {
+  var index = Index(skill_sets(freelancers), Threshold.percent(50))
+  print_shortlists(index, skill_sets(jobs))
+
+  Console.print("\nWith conditions, and Ada booked:")
+  picky_jobs = TagSets<Str>.of_jobs(jobs.map(job => job.1.words().list()), [
+    Conditions { needs: [["go"], ["docker", "podman"]] },
+    Conditions { unwanted: ["php"], barred: [number_of("Dara")] },
+    Conditions {},
+  ])
+
+  index.pause(number_of("Ada"))
+  print_shortlists(index, picky_jobs)
+
+  Console.print("\nOnce Ada is free again:")
+  index.resume(number_of("Ada"))
+  print_shortlists(index, picky_jobs)
 }
