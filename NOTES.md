@@ -4,8 +4,8 @@
 None.
 
 ## What must always hold
-A profile *suits* a job when it isn't paused, isn't barred by the job, has none of its unwanted tags,
-and has a tag of each of its needs.
+A profile *suits* a job when it isn't paused, isn't barred by the job, has none of its unwanted
+tags, and has a tag of each of its needs.
 
 1. A pair qualifies exactly when its shared tags divided by its combined tags reach the threshold.
    Nothing is rounded, and conditions change neither count.
@@ -16,13 +16,13 @@ and has a tag of each of its needs.
 5. One job's conditions never affect another's matches.
 6. The same input gives the same matches in the same order, at any thread count.
 7. The memory for the best few doesn't grow with the number of pairs that are ruled out.
-8. Pausing or resuming a profile doesn't rebuild the index or copy the profiles, and affects no other
-   index.
+8. Pausing or resuming a profile doesn't rebuild the index or copy the profiles, and affects no
+   other index.
 9. A job that's refused changes nothing, and neither does a number that the index doesn't have.
 
 ## Other rules
-- A collection that's matched with itself gives each set that isn't empty with itself, and each other
-  pair both ways round, unless they're ruled out.
+- A collection that's matched with itself gives each set that isn't empty with itself, and each
+  other pair both ways round, unless they're ruled out.
 - Tags are compared exactly, in conditions too, so "SQL" and "sql" are different tags.
 - A job's tag that no profile has still counts toward the combined tags.
 - `best_matches` returns only pairs that qualify, so a job may get fewer than were asked for. A

@@ -2,6 +2,7 @@
 
 Finds every sufficiently similar pair between two collections of tag sets, such as a marketplace's
 jobs and profiles, or just the best few for each job. It handles millions of sets, on all cores.
+Each job can have conditions, and profiles can be paused.
 
 A pair qualifies when the tags that both sets have, divided by the tags that either has, reach your
 threshold. That's the Jaccard index, and it's compared as an exact fraction.
@@ -37,7 +38,7 @@ job 0, profile 1: 2/3
 | `TagSets<Tag>.new()`, `.add(tags)` | Collect the same sets one at a time, on one core. |
 | `Threshold(2, 3)`, `Threshold.percent(60)` | Make a threshold. They fail unless it's above 0 and at most 1. |
 | `Index(profiles, threshold)` | Indexes the profiles. Keep it to match more jobs later. |
-| `index.all_matches(jobs)` | Returns every qualifying pair, by job, then most similar first, and then by profile. |
+| `index.all_matches(jobs)` | Returns every qualifying pair that suits, by job, then most similar first, and then by profile. |
 | `index.best_matches(jobs, 10)` | Returns the first 10 of each job's matches, in that same order. |
 
 A `Match` has `job`, `profile`, `shared` and `combined`, and `similarity()` gives a float for
@@ -51,7 +52,62 @@ batches are much quicker for each job than small ones.
 An index shares its profiles' memory. Profiles that are added later don't reach it, and the first of
 them makes a copy of the collection, if the index is still in use.
 
-[demo/main.stet](demo/main.stet) leads from matches back to names. To run it:
+### Conditions and pausing
+A profile *suits* a job when it isn't paused and passes all of that job's conditions. Only those are
+returned, so one that doesn't suit never takes up a place among the best few.
+
+```stet
+import market/similar { Conditions, Index, TagSets, Threshold }
+
+fn main() {
+  profiles = TagSets<Text>.of([
+    ["go", "sql", "mysql"],
+    ["go", "sql", "postgres"],
+    ["go", "sql", "postgres", "agency"],
+    ["go", "sql"],
+    ["go", "mysql"],
+  ])
+
+  var jobs = TagSets<Text>.new()
+  jobs.add_job(["go", "sql"], Conditions {
+    needs: [["go"], ["postgres", "mysql"]],
+    unwanted: ["agency"],
+    barred: [0],
+  })
+
+  var index = Index(profiles, Threshold.percent(30))
+  index.pause(1)
+  Console.print("{index.best_matches(jobs, 2).map(found => found.profile)}")
+  index.resume(1)
+  Console.print("{index.best_matches(jobs, 2).map(found => found.profile)}")
+}
+```
+```text
+[4]
+[1, 4]
+```
+
+Any part of a `Conditions` may be left out. They may name tags that the job doesn't have, or that no
+profile has. They never change a pair's `shared` or `combined`, and it still has to qualify.
+
+| Part | A profile is ruled out if |
+|-|-|
+| `needs` | It has no tag of one of these lists. |
+| `unwanted` | It has any of these tags. |
+| `barred` | Its number is one of these. A number that the index doesn't have bars nobody. |
+
+| Call | What it does |
+|-|-|
+| `jobs.add_job(tags, conditions)` | Adds a job that has conditions. It can be mixed with `add`. |
+| `TagSets<Tag>.of_jobs(lists, conditions)` | Collects jobs all at once. It needs one `Conditions` for each list, and panics if the two sizes differ. |
+| `index.pause(profile)`, `.resume(profile)` | Keep a profile from matching any job, and let it again. Nothing is rebuilt or copied, and twice is the same as once. |
+| `index.is_paused(profile)` | Says whether it's paused. Each index has its own pauses, and starts with none. |
+
+The first two fail with `EmptyNeed` if a need has no tags, and the others with `NoSuchProfile` for a
+number that the index doesn't have. Then nothing changes.
+
+[demo/main.stet](demo/main.stet) leads from matches back to names, with and without conditions. To
+run it:
 
     stet build demo/main.stet -o tmp/demo && tmp/demo
 
@@ -76,6 +132,11 @@ Sets of over 127 tags, and jobs with few candidates, skip steps 3 to 6. Their ca
 into blocks too, and verified a pair at a time (src/pairwise.stet, src/shares.stet,
 src/verifier.stet).
 
+Paused profiles are left out of the matrix. The tags that conditions name get columns in it, so a
+job's needs and unwanted tags are also tried on up to 2,048 profiles at once. A barred profile is
+skipped when it would otherwise be kept (src/filter.stet). No pair that's ruled out is kept as a
+match, even for a while.
+
 ## Speed
 These are from four cores of an EPYC with AVX-512, without which matching takes about 1.6 times as
 long. The sets are made up, and the times leave out making them.
@@ -90,6 +151,21 @@ takes 1.9 s, and 0.7 GB beyond the caller's own lists of names:
 | Index, and find each job's best 10 at 30% | 8.2M | 0.9 s |
 
     stet build bench/full_run.stet -o tmp/full && tmp/full all_at_once 1000000 4000000
+
+With one must-have skill and five barred profiles for each job, and a third of the profiles paused,
+the full run takes 4.0 s, and 0.75 GB beyond the caller's names and conditions. That's from another
+machine, four cores of a Xeon with AVX-512, where it takes 2.4 s without them:
+
+| Step | Matches | Time |
+|-|-:|-:|
+| Collect both sides with `TagSets.of_jobs` and `TagSets.of` | | 0.7 s |
+| Index, pause, and find all matches at 50% | 2.8M | 1.1 s |
+| Index, pause, and find each job's best 10 at 30% | 6.5M | 2.2 s |
+
+    tmp/full all_at_once 1000000 4000000 conditions
+
+Conditions don't narrow the lists that a job goes through, so one that few profiles suit has to go
+through all of its candidates. Time and memory also grow with the number of tags that are named.
 
 bench/shapes.stet describes some other kinds of sets:
 
@@ -114,22 +190,30 @@ tags are in one family, since such a job then goes through nearly every profile 
 `STET_CORES` in the environment limits the threads. Inside a server's request, it uses only one.
 
 ## What's proved, and what's tested
-The proofs are of the code that runs, from the lists of tags that you give to the matches that you
-get. They hold for every threshold, limit and size of set. The claims are in src/index.stet.
+The proofs are of the code that runs, from the tags and conditions that you give to the matches that
+you get. They hold for every threshold, limit and size of set. The claims are in src/index.stet.
 
 **Proved,** whenever `all_matches` or `best_matches` returns:
 - Each match is of a real job and profile. Its `shared` and `combined` are their true counts, with a
   repeated tag counted once, and they reach the threshold with nothing rounded.
+- No job is given a profile that's paused or barred, has an unwanted tag or fails a need.
 - No pair comes twice. The matches are in order of job, then most similar first, and then by
   profile.
-- `all_matches` misses no pair that qualifies.
-- `best_matches` gives a job at most `limit` matches. It leaves out a qualifying pair only if the
-  job has `limit` others, and that pair would come after all of them.
+- `all_matches` misses no suitable pair that qualifies.
+- `best_matches` gives a job at most `limit` matches. It leaves out a suitable pair that qualifies
+  only if the job has `limit` others, and that pair would come after all of them.
+
+Those leave just one answer for a job, whatever conditions the other jobs have.
 
 Also proved:
 - A threshold is accepted exactly when it's above 0 and at most 1, and it keeps its exact value.
 - When `TagSets.of` or `add` succeeds, the collection holds just the sets that it was given, in
   order, and `count()` is their number. When `add` fails, the collection is as it was.
+- The same goes for `of_jobs` and `add_job`, and each job keeps just the conditions that it was
+  given. They fail with `EmptyNeed` exactly when a need has no tags.
+- A new index has nobody paused. `pause` and `resume` change whether that one profile is paused, and
+  no other's, and `is_paused` gives what the search goes by. All three fail exactly when the index
+  doesn't have the number, and then change nothing.
 - No tag is in a family with one that's over 512 times as common, by the counts of profiles that the
   collection keeps. Those counts are only tested.
 
@@ -147,12 +231,17 @@ Also proved:
 - That the search finishes without a panic. It's compared with a plain version that tries every
   pair, on all subsets of 6 tags, generated sets and families, crowds of ties, sets on both sides of
   127 tags, and blocks that are cut between any two candidates. test/odd_shapes.sh runs the built
-  search on 200 larger collections of odd shapes.
+  search on 200 larger collections of odd shapes. All of those run with and without conditions and
+  pauses.
 - That real threads don't change the matches or their order. test/threads.sh tests that, and checks
   a sample of a million jobs against each of two million profiles. test/full_run.sh checks that the
   full run gives the same matches as an earlier and quite different search did.
+  test/conditions_run.sh checks a sample of the full run with conditions against every profile.
 - That a collection refuses a set only when it's full, and the float that `similarity()` gives.
 - The choices that affect only speed: that rare tags come first, which tags make a family, that a
   cutoff does spare a job some visits, and that blocks cost about the same. For pairwise blocks
   that's tested by counting the candidates that each verifies, and for stripes only by their
   estimated costs.
+
+**Only measured by hand:** that pausing is quick and copies nothing, and that the memory for the
+best few doesn't grow with the pairs that are ruled out.

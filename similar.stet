@@ -6,6 +6,9 @@
 //
 // A pair's similarity is the number of tags that both sets have, divided by the number that either
 // has. That's also known as the Jaccard index.
+//
+// A job that's added with `Conditions` only gets the profiles that pass them, and a profile that's
+// paused in an index matches no job.
 
 pub module
 

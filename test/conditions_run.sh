@@ -1,6 +1,6 @@
 #!/bin/sh
-# Runs a marketplace's full run with conditions and pauses. The program fails if a job that it checks
-# against every profile is wrong. The listings take 4 GB.
+# Runs a marketplace's full run with conditions and pauses. The program fails if a job that it
+# checks against every profile is wrong. The listings take 4 GB.
 set -e
 
 mkdir -p tmp
