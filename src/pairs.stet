@@ -109,7 +109,8 @@ internal spec fn Pairs.first_family(self, job: u32, profile: u32) -> u32 {
 pub proof fn qualifying_pairs_collide(pairs: Pairs, job: u32, profile: u32, threshold: Threshold) {
   spec from_first = pairs.known(job).size - pairs.first_shared(job, profile)
 
-  require pairs.is_match(job, profile), pairs.reaches(job, profile, threshold)
+  require pairs.reaches(job, profile, pairs.catalog.threshold),
+    pairs.reaches(job, profile, threshold)
 
   claim pairs.shared(job, profile) <= from_first
     and reaches(threshold, from_first, pairs.job_size(job))
@@ -163,7 +164,7 @@ internal spec fn Pairs.home(self, job: u32, profile: u32, main: u32) -> u32 {
 
 // A qualifying pair is in the list that it belongs to, whichever family is the main one.
 pub proof fn qualifying_pairs_are_at_home(pairs: Pairs, job: u32, profile: u32, main: u32) {
-  require pairs.is_match(job, profile)
+  require pairs.reaches(job, profile, pairs.catalog.threshold)
 
   claim pairs.is_in_list(profile, pairs.home(job, profile, main))
 

@@ -296,7 +296,7 @@ internal proof fn being_a_candidate(
 ) {
   spec most_shared = pairs.known(job).size - position
 
-  require pairs.is_match(job, profile),
+  require pairs.reaches(job, profile, pairs.catalog.threshold),
     pairs.reaches(job, profile, threshold),
     position <= pairs.first_shared(job, profile)
 
