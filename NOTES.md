@@ -1,19 +1,22 @@
 # Notes
 
 ## Open questions
-None.
+- The ticket's cases only raise a job's threshold. It says that one is used "in place of" the
+  index's, so a lower one works too, at the cost of indexing the profiles again during that call.
+  Will small batches of such jobs be common? An index could be told to prepare for them.
 
 ## What must always hold
 A profile *suits* a job when it isn't paused, isn't barred by the job, has none of its unwanted
-tags, and has a tag of each of its needs.
+tags, and has a tag of each of its needs. A job's *threshold* is its own if it has one, whether
+that's above or below the index's, and otherwise the index's.
 
-1. A pair qualifies exactly when its shared tags divided by its combined tags reach the threshold.
-   Nothing is rounded, and conditions change neither count.
+1. A pair qualifies exactly when its shared tags divided by its combined tags reach its job's
+   threshold. Nothing is rounded, and conditions and thresholds change neither count.
 2. No job is ever given a profile that doesn't suit it.
 3. No suitable pair that qualifies is missed, unless its job already has its full number of suitable
    matches, all ahead of it.
 4. No pair is found twice, and none is returned that doesn't qualify.
-5. One job's conditions never affect another's matches.
+5. One job's conditions and threshold never affect another's matches.
 6. The same input gives the same matches in the same order, at any thread count.
 7. The memory for the best few doesn't grow with the number of pairs that are ruled out.
 8. Pausing or resuming a profile doesn't rebuild the index or copy the profiles, and affects no
