@@ -95,20 +95,20 @@ internal fn first_cutoff(threshold: Threshold) -> Grade {
     }
   }
 
-  var cutoff = grade_of(1, 1, max_count)
-  for combined in 2..most_combined + 1 {
-    invariant is_grade(cutoff) and profile_of(cutoff) == max_count
-    invariant reaches(threshold, shared_of(cutoff), combined_of(cutoff))
+  // Two fractions close in on the threshold, as neighbors in a Farey sequence. The simplest
+  // fraction between two such neighbors has the sums of their parts.
+  var low = (0, 1), high = (1, 1)
+  while low.1 + high.1 <= most_combined {
+    invariant are_neighbors(low, high)
+    invariant reaches(threshold, high.0, high.1) and not reaches(threshold, low.0, low.1)
+    decreases 2 * most_combined - low.1 - high.1
 
-    // It's the least similarity that qualifies, of the denominators so far.
-    invariant lets_in_all(cutoff, threshold, combined)
-
-    least = grade_of(threshold.smallest_partner(combined), combined, max_count)
-    proof higher_cutoff_lets_in_more(cutoff, least, threshold, combined)
-    cutoff = max(cutoff, least)
+    middle = (low.0 + high.0, low.1 + high.1)
+    if threshold.is_reached_by(middle.0, middle.1) { high = middle } else { low = middle }
   }
 
-  cutoff
+  proof nothing_lies_between(threshold, low, high)
+  grade_of(high.0, high.1, max_count)
 }
 
 // A short pair's grade is below the first cutoff exactly when the pair qualifies.

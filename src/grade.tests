@@ -47,6 +47,19 @@ test "the first cutoff asks for as many shared tags as the threshold" (
   }
 }
 
+test "the first cutoff is exact for a threshold on a short pair's similarity, or just beside it" (
+  a: Short,
+  b: Short,
+  overlap: u8,
+) {
+  (found, scale) = (any_match(a, b, overlap, 0), 1 << 55)
+  nudge = each(-1, 0, Int(found.shared < found.combined))
+  cutoff = first_cutoff(Threshold(scale * found.shared + nudge, scale * found.combined))
+  expect (found.grade() < cutoff) == (nudge <= 0)
+}
+
+expect first_cutoff(Threshold(1, Int.max_value())) == grade_of(1, most_combined, max_count)
+
 test "a pair beats a cutoff exactly when it shares as many tags as are needed" (
   a: Short,
   b: Short,

@@ -48,6 +48,14 @@ pub spec fn qualifies(threshold: Threshold, shared: Int, a: Int, b: Int) -> Bool
   reaches(threshold, shared, a + b - shared)
 }
 
+internal fn Threshold.is_reached_by(self, shared: Int, combined: Int) -> Bool {
+  require combined > 0
+
+  claim result == reaches(self, shared, combined)
+
+  i128(shared) * @denominator >= i128(combined) * @numerator
+}
+
 // Returns how many tags two sets of these sizes have to share. That may be more than either has.
 internal fn Threshold.least_shared(self, a: Count, b: Count) -> Int {
   require a > 0

@@ -1,4 +1,4 @@
-// Why 16 bits are enough to put grades in order.
+// Why 16 bits are enough to put grades in order, and why the first cutoff is exact.
 
 part of grade
 
@@ -52,22 +52,27 @@ internal proof fn packing_keeps_order(shared: Int, combined: Int, profile: Int, 
   fractions_stay_apart(other.combined - other.shared, other.combined, combined - shared, combined)
 }
 
-// Every pair that qualifies with fewer than `end` combined tags is as similar as the cutoff.
-spec fn lets_in_all(cutoff: Grade, threshold: Threshold, end: Int) -> Bool {
-  every combined in 1..end {
-    every shared in 1..=combined {
-      if reaches(threshold, shared, combined) { is_as_similar(shared, combined, cutoff) }
-    }
-  }
+// Two similarities, as shared and combined tags, that are as close as their denominators allow.
+spec fn are_neighbors(low: (Int, Int), high: (Int, Int)) -> Bool {
+  0 <= low.0 < low.1 <= most_combined
+    and 0 < high.0 <= high.1 <= most_combined
+    and high.0 * low.1 - low.0 * high.1 == 1
 }
 
-proof fn higher_cutoff_lets_in_more(a: Grade, b: Grade, threshold: Threshold, end: Int) {
-  require is_grade(a), is_grade(b), lets_in_all(a, threshold, end), combined_of(b) == end
-  require every shared in 0..=end { reaches(threshold, shared, end) == (shared >= shared_of(b)) }
+proof fn nothing_lies_between(threshold: Threshold, low: (Int, Int), high: (Int, Int)) {
+  require are_neighbors(low, high), low.1 + high.1 > most_combined
+  require reaches(threshold, high.0, high.1), not reaches(threshold, low.0, low.1)
 
-  claim lets_in_all(max(a, b), threshold, end + 1)
-
-  packing_keeps_order(shared_of(b), combined_of(b), profile_of(b), a)
+  claim every combined in 1..=most_combined {
+    every shared in 1..=combined {
+      reaches(threshold, shared, combined) == (shared * high.1 >= high.0 * combined)
+    }
+  } by {
+    // If it were both above one and below the other, `combined` would be too large.
+    (above, below) = (shared * low.1 - low.0 * combined, high.0 * combined - shared * high.1)
+    prove combined == above * high.1 + below * low.1
+    prove above <= 0 or below <= 0
+  }
 }
 
 internal proof fn unpacking(shared: Int, combined: Int, profile: Int) {
