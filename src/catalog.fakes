@@ -11,6 +11,7 @@ pub fn prepare(
   family_count: Int,
   conditions: [Conditions<Int>] = [],
   paused: [Int] = [],
+  own_thresholds: [Threshold?] = [],
 ) -> (Catalog, Jobs) {
   tag_count = 1 + (((jobs + profiles).flatten().max()) else 0)
   var counts = List.filled(tag_count, u32(0))
@@ -26,7 +27,16 @@ pub fn prepare(
     List.filled_by(tag_count, tag => if counts[tag] > 0 { u32(tag) } else { unknown_tag })
   usage = Map.of_pairs(List.filled_by(tag_count, tag => (tag, Usage {})))
   filters = conditions.map(of_job => Filter.of(of_job, usage))
-  (catalog, Jobs { sets: sets_of(jobs, tag_count), translation, filters })
+  thresholds = own_thresholds.map(own => own else catalog.threshold)
+  prepared = Jobs {
+    sets: sets_of(jobs, tag_count),
+    translation,
+    filters,
+    thresholds,
+    usual_threshold: catalog.threshold,
+  }
+
+  (catalog.lowered_for(prepared) else catalog, prepared)
 }
 
 fn sets_of(lists: [List<Int>], tag_count: Int) -> Frozen<Sets> {

@@ -11,6 +11,7 @@ import ./sets { Sets, Shelf }
 import ./threshold { Count, Threshold, max_count, qualifies, reaches }
 
 internal type Catalog {
+  // The lists are only sure to have the pairs that reach this.
   internal readonly threshold: Threshold,
   internal readonly profiles: Frozen<Sets>,
   internal readonly largest_size: Count,
@@ -45,6 +46,33 @@ internal fn Catalog.new(
   }
 
   Catalog { threshold, largest_size, profiles, rarity, families, lists }
+}
+
+// No job's threshold is too low for the lists.
+internal spec fn Catalog.serves(self, jobs: Jobs) -> Bool {
+  every job: u32 { not jobs.threshold_of(job).is_below(@threshold) }
+}
+
+// Returns a catalog with longer prefixes, if some job's threshold is too low for this one. That
+// lists all of the profiles again.
+internal fn Catalog.lowered_for(self, jobs: Jobs) -> Catalog? {
+  var lowest = jobs.usual_threshold
+  for threshold in jobs.thresholds {
+    if threshold.is_below(lowest) { lowest = threshold }
+  }
+
+  if not lowest.is_below(@threshold) { return none }
+
+  // `..self` would copy the old lists too.
+  Catalog {
+    threshold: lowest,
+    profiles: @profiles,
+    largest_size: @largest_size,
+    rarity: @rarity,
+    families: @families,
+    lists: Lists(@profiles, @rarity, @families, lowest),
+    paused: @paused,
+  }
 }
 
 internal fn Catalog.tag_count(self) -> Int { @families.of_tag.size }
@@ -125,6 +153,9 @@ internal type Jobs {
   internal readonly translation: List<u32>,
   // By the jobs' numbers. Any jobs after the last of these have no conditions.
   internal readonly filters: List<Filter>,
+  // Also by their numbers. Any jobs after the last of these have the usual one.
+  internal readonly thresholds: List<Threshold>,
+  internal readonly usual_threshold: Threshold,
 }
   claim keeps_tags_apart(@translation)
 
@@ -140,16 +171,23 @@ internal fn Jobs.new(
   take sets: Frozen<Sets>,
   take translation: List<u32>,
   take filters: List<Filter>,
+  take thresholds: List<Threshold>,
+  usual_threshold: Threshold,
 ) -> Jobs {
   proved require keeps_tags_apart(translation)
   claim result.sets.lists == (old sets).lists and result.translation == old translation
   claim identical(result.filters, old filters)
+  claim result.thresholds == old thresholds and result.usual_threshold == usual_threshold
 
-  Jobs { sets, translation, filters }
+  Jobs { sets, translation, filters, thresholds, usual_threshold }
 }
 
 internal inline fn Jobs.filter_of(self, job: u32) -> read Filter {
   @filters.get(job) else no_filter
+}
+
+internal inline fn Jobs.threshold_of(self, job: u32) -> Threshold {
+  @thresholds.get(job) else @usual_threshold
 }
 
 // The profiles' numbers for those of some tags that they have.

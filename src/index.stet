@@ -135,10 +135,13 @@ pub fn Index.best_matches(self, jobs: TagSets<Tag>, limit: Size) -> List<Match> 
   }
 
   filters = parallel.map(jobs.conditions, conditions => Filter.of(conditions, @usage))
-  translated = Jobs(jobs.sets, translation(jobs.numbering.usage, @usage), filters)
-  matches = search(@catalog, translated, limit)
+  numbers = translation(jobs.numbering.usage, @usage)
+  translated = Jobs(jobs.sets, numbers, filters, [], @catalog.threshold)
+  lowered = @catalog.lowered_for(translated)
+  catalog = lowered else @catalog
+  matches = search(catalog, translated, limit)
   proof {
-    pairs = Pairs { catalog: @catalog, jobs: translated }
+    pairs = Pairs { catalog, jobs: translated }
     numbers_stand_for_tags(pairs, jobs.numbering.names(), jobs.given, names_in(@usage), @profiles)
     filters_stand_for_conditions(pairs, self, jobs)
     the_answer_is_true(matches, pairs, limit, jobs.given, @profiles)

@@ -118,11 +118,12 @@ fn estimate(catalog: Catalog, jobs: Jobs, errands: [Errand], number: Int) -> Est
 
   var job = Job(), total = 0, longest = 0, group = 0
   errands[number].load(catalog, jobs, edit job)
-  for position in 0..job.prefix_size(catalog.threshold) {
+  threshold = errands[number].threshold(jobs)
+  for position in 0..job.prefix_size(threshold) {
     invariant total >= 0
       and if errand.is_of(jobs) and total == 0 { starts_later(errand, pairs, position) }
 
-    candidates = catalog.candidates_at(job, position, catalog.threshold, errands[number].sizes)
+    candidates = catalog.candidates_at(job, position, threshold, errands[number].sizes)
     count = candidates.count()
     proof if errand.is_of(jobs) and count == 0 { none_start_here(errand, pairs, position) }
     total += count
@@ -156,10 +157,11 @@ fn samples_of(
 fn sample_of(catalog: Catalog, jobs: Jobs, errand: Errand, step: Int) -> Sample {
   var job = Job(), rng = random.new(0), addresses = List<Address>()
   errand.load(catalog, jobs, edit job)
+  threshold = errand.threshold(jobs)
 
   var next = rng.below(step), passed = 0
-  for position in 0..job.prefix_size(catalog.threshold) {
-    candidates = catalog.candidates_at(job, position, catalog.threshold, errand.sizes)
+  for position in 0..job.prefix_size(threshold) {
+    candidates = catalog.candidates_at(job, position, threshold, errand.sizes)
     while next < passed + candidates.count() {
       (size, place) = candidates.nth(next - passed)
       addresses.push(Address { size, place })

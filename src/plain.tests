@@ -4,22 +4,30 @@
 import random
 import ./conditions { Conditions }
 import ./matches { Match }
+import ./threshold { Threshold }
 
 pub fn plain_matches(
   jobs: [List<Int>],
   profiles: [List<Int>],
   numerator: Int,
   denominator: Int,
+  own_thresholds: [Threshold?] = [],
 ) -> List<Match> {
   profile_sets = profiles.map(tags => Set.of(tags))
   var all = List<Match>()
   for job, tags in jobs {
     job_set = Set.of(tags)
+    (part, whole) = if job < own_thresholds.size and own_thresholds[job] is some(own) {
+      (own.numerator, own.denominator)
+    } else {
+      (numerator, denominator)
+    }
+
     var found = List<Match>()
     for profile, profile_set in profile_sets {
       shared = u32(job_set.count(tag => profile_set.has(tag)))
       combined = u32(profile_set.size + job_set.count(tag => not profile_set.has(tag)))
-      if combined > 0 and i128(shared) * denominator >= i128(combined) * numerator {
+      if combined > 0 and i128(shared) * whole >= i128(combined) * part {
         found.push(Match { job: u32(job), profile: u32(profile), shared, combined })
       }
     }
@@ -103,6 +111,15 @@ pub fn some_conditions(
 
 fn some_of(edit rng: random.Rng, tags: [Int], count: Int) -> List<Int> {
   List.filled_by(count, _ => tags[rng.below(tags.size)])
+}
+
+// Returns a threshold for most jobs. The fractions are simple, so many pairs are exactly on one.
+pub fn some_thresholds(edit rng: random.Rng, job_count: Int) -> List<Threshold?> {
+  List<Threshold?>.filled_by(job_count, _ => {
+    if rng.chance(0.3) { return none }
+    whole = 1 + rng.below(12)
+    Threshold(1 + rng.below(whole), whole)
+  })
 }
 
 // Returns the profiles to pause, which may be anything from none of them to nearly all.

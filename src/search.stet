@@ -100,7 +100,7 @@ fn match_in_stripes(
   }
 
   var findings = Findings(limit)
-  var cutoffs = List.filled(jobs.sets.count, first_cutoff(catalog.threshold))
+  var cutoffs = first_cutoffs_of(jobs)
   proof first_cutoffs_let_in_all(pairs, cutoffs)
 
   first_round = main_visits(catalog, jobs, batches)
@@ -138,6 +138,12 @@ fn match_in_stripes(
   }
 
   findings.into_matches(jobs.sets.count)
+}
+
+fn first_cutoffs_of(jobs: Jobs) -> List<Grade> {
+  var cutoffs = parallel.map(jobs.thresholds, threshold => first_cutoff(threshold))
+  cutoffs.grow_to(jobs.sets.count, first_cutoff(jobs.usual_threshold))
+  cutoffs
 }
 
 fn run_round(

@@ -1,10 +1,12 @@
 import random
 import ./catalog { prepare }
 import ./plain {
-  first_of_each_job, plain_matches, related_sets, some_conditions, some_pauses, suitable,
+  first_of_each_job, plain_matches, related_sets, some_conditions, some_pauses, some_thresholds,
+  suitable,
 }
 
-// Checks the search with nobody ruled out, and then with some conditions and pauses.
+// Checks the search with nobody ruled out, then with some conditions and pauses, and then with the
+// jobs' own thresholds as well.
 fn check_cuts(jobs: [List<Int>], profiles: [List<Int>], percent: Int, families: Int, cost: Int) {
   (catalog, prepared) = prepare(jobs, profiles, percent, families)
   all = plain_matches(jobs, profiles, percent, 100)
@@ -16,6 +18,12 @@ fn check_cuts(jobs: [List<Int>], profiles: [List<Int>], percent: Int, families: 
   (with_pauses, with_conditions) =
     prepare(jobs, profiles, percent, families, conditions, paused.keys())
   check_limits(with_pauses, with_conditions, suitable(all, profiles, conditions, paused), cost)
+
+  thresholds = some_thresholds(edit rng, jobs.size)
+  by_own = plain_matches(jobs, profiles, percent, 100, thresholds)
+  (lowered, with_thresholds) =
+    prepare(jobs, profiles, percent, families, conditions, paused.keys(), thresholds)
+  check_limits(lowered, with_thresholds, suitable(by_own, profiles, conditions, paused), cost)
 }
 
 fn check_limits(catalog: Catalog, prepared: Jobs, all: [Match], cost: Int) {

@@ -56,6 +56,10 @@ internal fn Threshold.is_reached_by(self, shared: Int, combined: Int) -> Bool {
   i128(shared) * @denominator >= i128(combined) * @numerator
 }
 
+internal fn Threshold.is_below(self, other: Threshold) -> Bool {
+  not other.is_reached_by(@numerator, @denominator)
+}
+
 // Returns how many tags two sets of these sizes have to share. That may be more than either has.
 internal fn Threshold.least_shared(self, a: Count, b: Count) -> Int {
   require a > 0

@@ -31,6 +31,12 @@ internal spec fn Errand.is_of(self, jobs: Jobs) -> Bool {
   @place < jobs.sets.numbers(@job_size).size
 }
 
+internal fn Errand.threshold(self, jobs: Jobs) -> Threshold {
+  claim if @is_of(jobs) { result == jobs.threshold_of(@job(jobs)) }
+
+  jobs.threshold_of(jobs.sets.shelf(@job_size).numbers[@place])
+}
+
 internal fn Errand.load(self, catalog: Catalog, jobs: Jobs, edit job: Job) {
   claim if @is_of(jobs) { is_loaded(job, Pairs { catalog, jobs }, @job(jobs)) }
 
@@ -128,13 +134,14 @@ internal fn Verifier.search(edit self, catalog: Catalog, jobs: Jobs, errand: Err
 
   errand.load(catalog, jobs, edit @job)
   number = jobs.sets.shelf(errand.job_size).numbers[errand.place]
+  job_threshold = jobs.threshold_of(number)
   sizes = share.sizes_among(errand.sizes)
   add_all(edit @job_tags, @job.known)
 
   // The prefix gets shorter as the threshold rises.
   var position = 0, met = List<Met>()
   spec var seen = List<u32>()
-  while position < @job.prefix_size(threshold_now(@shortlist, catalog)) {
+  while position < @job.prefix_size(threshold_now(@shortlist, job_threshold)) {
     invariant if is_ready {
       0 <= position <= @job.known.size
         and @shortlist.follows((old self).shortlist)
@@ -145,7 +152,7 @@ internal fn Verifier.search(edit self, catalog: Catalog, jobs: Jobs, errand: Err
 
     spec (searched, before) = (@searched_families, @shortlist)
     if @searched_families.add(catalog.families.of_tag[@job.known[position]]) {
-      threshold = threshold_now(@shortlist, catalog)
+      threshold = threshold_now(@shortlist, job_threshold)
       candidates = catalog.candidates_at(@job, position, threshold, sizes)
       proof if is_ready { lower_pairs_are_no_use(task, @shortlist, seen, threshold) }
       met.clear()
@@ -162,6 +169,7 @@ internal fn Verifier.search(edit self, catalog: Catalog, jobs: Jobs, errand: Err
         number,
         @job.size,
         @job_tags,
+        job_threshold,
         jobs.filter_of(number),
         met,
         catalog,
@@ -185,7 +193,14 @@ internal fn Verifier.search(edit self, catalog: Catalog, jobs: Jobs, errand: Err
 
   spec all = @shortlist
   proof if is_ready {
-    the_prefix_is_enough(task, @searched_families, all, seen, position, threshold_now(all, catalog))
+    the_prefix_is_enough(
+      task,
+      @searched_families,
+      all,
+      seen,
+      position,
+      threshold_now(all, job_threshold),
+    )
   }
 
   @shortlist.finish_job()
@@ -289,6 +304,7 @@ fn verify(
   job: u32,
   job_size: Count,
   job_tags: BitSet,
+  job_threshold: Threshold,
   filter: Filter,
   met: [Met],
   catalog: Catalog,
@@ -317,7 +333,7 @@ fn verify(
 
     if met.get(at + lookahead) is some(soon) { soon.shelf.prefetch(soon.place) }
 
-    threshold = threshold_now(shortlist, catalog)
+    threshold = threshold_now(shortlist, job_threshold)
     needed = threshold.least_shared(job_size, next.shelf.size)
     spec (before, done) = (shortlist, seen + profiles_of(met[..at]))
     proof if is_ready { the_next_is_new(task, job_tags, shortlist, seen, met, at) }
@@ -344,9 +360,9 @@ fn verify(
 }
 
 // Once a job has enough matches, the last of them sets a higher threshold for the rest.
-fn threshold_now(shortlist: Shortlist, catalog: Catalog) -> Threshold {
-  claim is_threshold_of(result, shortlist, catalog)
+fn threshold_now(shortlist: Shortlist, job_threshold: Threshold) -> Threshold {
+  claim is_threshold_of(result, shortlist, job_threshold)
 
-  cutoff = shortlist.cutoff else return catalog.threshold
+  cutoff = shortlist.cutoff else return job_threshold
   Threshold(cutoff.shared, cutoff.combined) catch _ { panic("a match shares some of its tags") }
 }

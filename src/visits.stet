@@ -71,14 +71,16 @@ fn batch_of(catalog: Catalog, jobs: Jobs, span: Span, few_candidates: Int) -> Ba
 
   for n in 0..mains.size {
     job.load(jobs, shelf, u32(span.start + n), catalog)
-    if has_more_candidates(catalog, job, few_candidates) { mains[n] = main_of(catalog, job) }
+    prefix = job.known[..job.prefix_size(jobs.threshold_of(shelf.numbers[span.start + n]))]
+    if has_more_candidates(catalog, prefix, few_candidates) {
+      mains[n] = main_of(catalog, job, prefix)
+    }
   }
 
   Batch { span, mains }
 }
 
-fn has_more_candidates(catalog: Catalog, job: Job, per_tag: Int) -> Bool {
-  prefix = job.known[..job.prefix_size(catalog.threshold)]
+fn has_more_candidates(catalog: Catalog, prefix: [u32], per_tag: Int) -> Bool {
   var count = 0
   for tag in reverse prefix {
     count += catalog.lists.size_of(catalog.families.of_tag[tag])
@@ -88,7 +90,7 @@ fn has_more_candidates(catalog: Catalog, job: Job, per_tag: Int) -> Bool {
   false
 }
 
-fn main_of(catalog: Catalog, job: Job) -> Main? {
+fn main_of(catalog: Catalog, job: Job, prefix: [u32]) -> Main? {
   claim if result is some(main) {
     main.most_elsewhere
       == job.known.size
@@ -97,7 +99,7 @@ fn main_of(catalog: Catalog, job: Job) -> Main? {
   }
 
   var main: u32? = none, most = 0
-  for tag in reverse job.known[..job.prefix_size(catalog.threshold)] {
+  for tag in reverse prefix {
     family = catalog.families.of_tag[tag]
     count = catalog.families.count_of(job.known, family)
     if count > most { (main, most) = (family, count) }

@@ -31,16 +31,18 @@ spec fn Met.profile(self) -> u32 { @shelf.numbers.get(@place) else 0 }
 
 spec fn profiles_of(met: [Met]) -> [u32] { met.map(one => one.profile()) }
 
-spec fn is_threshold_of(threshold: Threshold, shortlist: Shortlist, catalog: Catalog) -> Bool {
+spec fn is_threshold_of(threshold: Threshold, shortlist: Shortlist, of_job: Threshold) -> Bool {
   if shortlist.cutoff is some(cutoff) {
     threshold.numerator == cutoff.shared and threshold.denominator == cutoff.combined
   } else {
-    threshold == catalog.threshold
+    threshold == of_job
   }
 }
 
 // One job, and the profiles to match it with.
 internal spec data Task { pairs: Pairs, job: u32, sizes: Sizes, share: Share }
+
+spec fn Task.threshold(self) -> Threshold { @pairs.jobs.threshold_of(@job) }
 
 internal spec fn Task.has(self, profile: u32) -> Bool {
   opaque
@@ -219,7 +221,8 @@ proof fn raising_the_threshold(
 ) {
   spec (pairs, job, pair) = (task.pairs, task.job, task.match_of(profile))
 
-  require task.has_verified(shortlist, seen), is_threshold_of(threshold, shortlist, pairs.catalog)
+  require task.has_verified(shortlist, seen),
+    is_threshold_of(threshold, shortlist, task.threshold())
 
   claim if pairs.reaches(job, profile, threshold) {
     pairs.reaches(job, profile, pairs.catalog.threshold)
@@ -242,7 +245,7 @@ proof fn verifying(
 ) {
   spec (pairs, pair) = (task.pairs, task.match_of(profile))
 
-  require task.has_verified(earlier, seen), is_threshold_of(threshold, earlier, pairs.catalog)
+  require task.has_verified(earlier, seen), is_threshold_of(threshold, earlier, task.threshold())
   require task.has(profile), not seen.has(profile)
   require if not (reaches(threshold, pair.shared, pair.combined)
       and pairs.suits(task.job, profile)) {
@@ -325,7 +328,7 @@ proof fn searching_a_list(
   spec (pairs, job, known) = (task.pairs, task.job, task.pairs.known(task.job))
 
   require 0 <= position < known.size,
-    is_threshold_of(threshold, earlier, pairs.catalog),
+    is_threshold_of(threshold, earlier, task.threshold()),
     shortlist.follows(earlier)
   require task.has_verified(shortlist, seen), task.has_all_of(buckets, seen)
   require every profile: u32 {
@@ -365,7 +368,8 @@ proof fn lower_pairs_are_no_use(
 ) {
   spec (pairs, job) = (task.pairs, task.job)
 
-  require task.has_verified(shortlist, seen), is_threshold_of(threshold, shortlist, pairs.catalog)
+  require task.has_verified(shortlist, seen),
+    is_threshold_of(threshold, shortlist, task.threshold())
 
   claim every profile: u32 {
     if pairs.is_match(job, profile) and not pairs.reaches(job, profile, threshold) {
@@ -408,7 +412,7 @@ proof fn the_prefix_is_enough(
   spec (pairs, job, known) = (task.pairs, task.job, task.pairs.known(task.job))
 
   require task.has_searched(families, shortlist, position), task.has_verified(shortlist, seen)
-  require is_threshold_of(threshold, shortlist, pairs.catalog)
+  require is_threshold_of(threshold, shortlist, task.threshold())
   require every at in max(position, 0)..known.size {
     not reaches(threshold, known.size - at, pairs.job_size(job))
   }
