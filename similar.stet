@@ -8,7 +8,8 @@
 // has. That's also known as the Jaccard index.
 //
 // A job that's added with `Conditions` only gets the profiles that pass them, and a profile that's
-// paused in an index matches no job.
+// paused in an index matches no job. A job that's added with a `Threshold` goes by that one, in
+// place of the index's.
 
 pub module
 

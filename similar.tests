@@ -1,9 +1,11 @@
 import random
 import ./src/plain {
-  first_of_each_job, plain_matches, related_sets, some_conditions, some_pauses, suitable,
+  first_of_each_job, plain_matches, related_sets, some_conditions, some_pauses, some_thresholds,
+  suitable,
 }
 
-// Checks the matches with nobody ruled out, and then with some conditions and pauses.
+// Checks the matches with nobody ruled out, and then with some conditions and pauses. Each is also
+// checked with the jobs' own thresholds.
 fn check(jobs: [List<Int>], profiles: [List<Int>], numerator: Int, denominator: Int) {
   var index = Index(TagSets<Int>.of(profiles), Threshold(numerator, denominator))
   expected = plain_matches(jobs, profiles, numerator, denominator)
@@ -12,9 +14,16 @@ fn check(jobs: [List<Int>], profiles: [List<Int>], numerator: Int, denominator: 
   var rng = random.new(expected.size + numerator)
   conditions = some_conditions(edit rng, jobs, profiles)
   paused = some_pauses(edit rng, profiles.size)
+  thresholds = some_thresholds(edit rng, jobs.size)
+  by_own = plain_matches(jobs, profiles, numerator, denominator, thresholds)
+  check_limits(index, TagSets<Int>.of_jobs(jobs, jobs.map(_ => Conditions {}), thresholds), by_own)
+
   for profile in paused { index.pause(profile) }
   job_sets = TagSets<Int>.of_jobs(jobs, conditions)
   check_limits(index, job_sets, suitable(expected, profiles, conditions, paused))
+
+  with_thresholds = TagSets<Int>.of_jobs(jobs, conditions, thresholds)
+  check_limits(index, with_thresholds, suitable(by_own, profiles, conditions, paused))
 }
 
 fn check_limits(index: Index<Int>, job_sets: TagSets<Int>, expected: [Match]) {

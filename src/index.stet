@@ -21,8 +21,8 @@ import ./search { search }
 import ./tag_sets { TagSets, spells_all }
 import ./threshold { Count, Threshold, max_count, reaches }
 
-// Profiles that are ready to be matched with any number of jobs, at one threshold. Later changes to
-// the profiles don't reach it.
+// Profiles that are ready to be matched with any number of jobs. Its threshold is for the jobs that
+// have none of their own. Later changes to the profiles don't reach it.
 pub type Index<Tag: Key + Copy> {
   // A tag's number is its position in this map, as it is in the profiles'.
   usage: Map<Tag, Usage>,
@@ -89,15 +89,19 @@ fn Index.checked(self, profile: Int) -> Count fails NoSuchProfile {
 
 // Returns every qualifying pair whose profile suits the job. They're in order of job, then from
 // most to least similar, and then in order of profile.
+//
+// If a job's own threshold is below the index's, the profiles are indexed again for this call.
 pub fn Index.all_matches(self, jobs: TagSets<Tag>) -> List<Match> {
-  spec threshold = @catalog.threshold
+  claim every found in result {
+    is_true(found, jobs.given, @profiles, @threshold_for(jobs, found.job))
+  }
 
-  claim every found in result { is_true(found, jobs.given, @profiles, threshold) }
   claim every found in result { @suits(found.profile, jobs, found.job) }
   claim are_in_order(result) and has_no_pair_twice(result)
 
   // No suitable pair that qualifies is missed.
   claim every job, a in jobs.given {
+    threshold = @threshold_for(jobs, job)
     every profile, b in @profiles {
       if reaches(threshold, shared_tags(a, b), combined_tags(a, b)) and @suits(profile, jobs, job) {
         has_pair(result, job, profile)
@@ -113,9 +117,10 @@ pub fn Index.all_matches(self, jobs: TagSets<Tag>) -> List<Match> {
 // Returns the first `limit` of each job's matches, in the same order as `all_matches`. That's
 // usually faster, since a job that has enough matches only looks for better ones.
 pub fn Index.best_matches(self, jobs: TagSets<Tag>, limit: Size) -> List<Match> {
-  spec threshold = @catalog.threshold
+  claim every found in result {
+    is_true(found, jobs.given, @profiles, @threshold_for(jobs, found.job))
+  }
 
-  claim every found in result { is_true(found, jobs.given, @profiles, threshold) }
   claim every found in result { @suits(found.profile, jobs, found.job) }
   claim are_in_order(result) and has_no_pair_twice(result)
   claim every job in 0..jobs.given.size { matches_of(result, job).size <= limit }
@@ -123,6 +128,7 @@ pub fn Index.best_matches(self, jobs: TagSets<Tag>, limit: Size) -> List<Match> 
   // A suitable pair that qualifies is only left out if its job has all that it may, and they're all
   // better.
   claim every job, a in jobs.given {
+    threshold = @threshold_for(jobs, job)
     every profile, b in @profiles {
       (shared, combined, kept) = (shared_tags(a, b), combined_tags(a, b), matches_of(result, job))
       if reaches(threshold, shared, combined)
@@ -135,8 +141,9 @@ pub fn Index.best_matches(self, jobs: TagSets<Tag>, limit: Size) -> List<Match> 
   }
 
   filters = parallel.map(jobs.conditions, conditions => Filter.of(conditions, @usage))
+  thresholds = jobs.thresholds.map(own => own else @catalog.threshold)
   numbers = translation(jobs.numbering.usage, @usage)
-  translated = Jobs(jobs.sets, numbers, filters, [], @catalog.threshold)
+  translated = Jobs(jobs.sets, numbers, filters, thresholds, @catalog.threshold)
   lowered = @catalog.lowered_for(translated)
   catalog = lowered else @catalog
   matches = search(catalog, translated, limit)
@@ -171,6 +178,10 @@ spec fn Index.is_otherwise_like(self, earlier: Index<Tag>, profile: Int) -> Bool
     and every other: Int {
       other == profile or @catalog.is_paused(other) == earlier.catalog.is_paused(other)
     }
+}
+
+spec fn Index.threshold_for(self, jobs: TagSets<Tag>, job: Int) -> Threshold {
+  jobs.own_threshold(job) else @catalog.threshold
 }
 
 // The profile isn't paused, and passes all of the job's conditions.

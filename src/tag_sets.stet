@@ -7,7 +7,7 @@ import ./conditions { Conditions, EmptyNeed }
 import ./counting { is_distinct }
 import ./numbering { Numbering, spells }
 import ./sets { Part, Sets, joined, renumbered }
-import ./threshold { max_count }
+import ./threshold { Threshold, max_count }
 
 // `of` has up to this many helpers number the tags, if each has enough sets for a thread. They take
 // a limited number at a time, so that they hold little memory.
@@ -15,22 +15,33 @@ const most_helpers = 8
 const least_per_helper = 10_000
 const most_per_turn = 40_000
 
-// Sets are numbered from 0, in the order that they're added. A set may have conditions, which only
-// count when the collection is used as the jobs.
+// Sets are numbered from 0, in the order that they're added. A set may have conditions and a
+// threshold, which only count when the collection is used as the jobs.
 pub type TagSets<Tag: Key + Copy> {
   internal readonly numbering: Numbering<Tag>,
   // An index shares these, so they're only copied if more are added while it's alive.
   internal readonly sets: Frozen<Sets>,
   // By the sets' numbers. Any sets after the last of these have none.
   internal readonly conditions: List<Conditions<Tag>> = [],
+  // And the same for their own thresholds.
+  internal readonly thresholds: List<Threshold?> = [],
   // The sets as they were given.
   internal readonly given: ProofOnly<List<List<Tag>>>,
 }
   claim spells_all(@sets.lists, @numbering.names(), @given)
-  claim @conditions.size <= @given.size
+  claim @conditions.size <= @given.size and @thresholds.size <= @given.size
 
 internal spec fn TagSets.conditions_of(self, number: Int) -> Conditions<Tag> {
   @conditions.get(number) else Conditions {}
+}
+
+internal spec fn TagSets.own_threshold(self, number: Int) -> Threshold? {
+  if 0 <= number < @thresholds.size { @thresholds[number] } else { none }
+}
+
+// None of the sets has conditions or a threshold.
+internal spec fn TagSets.has_only_tags(self) -> Bool {
+  @conditions.size == 0 and @thresholds.size == 0
 }
 
 pub type Full = too_many_sets | too_many_tags
@@ -45,14 +56,14 @@ Full is Shown {
 }
 
 pub fn TagSets.new() -> TagSets<Tag> {
-  claim result.given.size == 0 and result.conditions.size == 0
+  claim result.given.size == 0 and result.has_only_tags()
 
   TagSets { numbering: Numbering(), sets: Frozen.of(Sets.new()), given: proof_only([]) }
 }
 
 // Gives the same collection as adding each set would, but uses all cores.
 pub fn TagSets.of(sets: [List<Tag>]) -> TagSets<Tag> fails Full {
-  claim if succeeds { result.given == sets and result.conditions.size == 0 }
+  claim if succeeds { result.given == sets and result.has_only_tags() }
 
   helper_count = min(sets.size / least_per_helper, most_helpers)
   if helper_count > 1 {
@@ -65,18 +76,24 @@ pub fn TagSets.of(sets: [List<Tag>]) -> TagSets<Tag> fails Full {
   collection
 }
 
-// The same, for jobs that each have the conditions at their own position.
-pub fn TagSets.of_jobs(sets: [List<Tag>], take conditions: List<Conditions<Tag>>) -> TagSets<Tag>
-    fails Full | EmptyNeed {
-  require conditions.size == sets.size
+// The same, for jobs that each have the conditions at their own position, and the threshold there
+// if any are given.
+pub fn TagSets.of_jobs(
+  sets: [List<Tag>],
+  take conditions: List<Conditions<Tag>>,
+  take thresholds: List<Threshold?> = [],
+) -> TagSets<Tag> fails Full | EmptyNeed {
+  require conditions.size == sets.size, thresholds.size == sets.size or thresholds.is_empty()
 
   claim if succeeds { result.given == sets and result.conditions == old conditions }
+  claim if succeeds { result.thresholds == old thresholds }
   claim (fails EmptyNeed) == any of_job in old conditions { of_job.has_empty_need() }
 
   for job, of_job in conditions { of_job.check(job) }
 
   var jobs = TagSets<Tag>.of(sets)
   jobs.conditions = conditions
+  jobs.thresholds = thresholds
   jobs
 }
 
@@ -98,7 +115,7 @@ fn TagSets.with_helpers(
 ) -> TagSets<Tag> fails Full {
   require helper_count > 0, per_turn > 0
 
-  claim if succeeds { result.given == sets and result.conditions.size == 0 }
+  claim if succeeds { result.given == sets and result.has_only_tags() }
 
   if sets.size > limit { fail :too_many_sets }
 
@@ -230,7 +247,7 @@ pub fn TagSets.add(edit self, tags: [Tag]) fails Full {
   from tags
 
   claim if succeeds { @given == old @given + [tags] } else { identical(self, old self) }
-  claim @conditions == old @conditions
+  claim @conditions == old @conditions and @thresholds == old @thresholds
 
   @check_room(tags, max_count)
   @numbering.read_set(tags)
@@ -238,22 +255,34 @@ pub fn TagSets.add(edit self, tags: [Tag]) fails Full {
   @given = proof_only(@given + [tags])
 }
 
-// The same, for a job that has conditions.
-pub fn TagSets.add_job(edit self, tags: [Tag], take conditions: Conditions<Tag>)
-    fails Full | EmptyNeed {
+// The same, for a job that has conditions, or a threshold to use in place of the index's.
+pub fn TagSets.add_job(
+  edit self,
+  tags: [Tag],
+  take conditions: Conditions<Tag> = Conditions {},
+  threshold: Threshold? = none,
+) fails Full | EmptyNeed {
   from tags, conditions
 
   spec job = old @given.size
 
   claim if succeeds { @given == old @given + [tags] } else { identical(self, old self) }
-  claim if succeeds { @conditions_of(job) == old conditions }
+  claim if succeeds {
+    @conditions_of(job) == old conditions and @own_threshold(job) == threshold
+  }
+
   claim every other in 0..job { @conditions_of(other) == (old self).conditions_of(other) }
+  claim every other in 0..job { @own_threshold(other) == (old self).own_threshold(other) }
   claim (fails EmptyNeed) == (old conditions).has_empty_need()
 
   conditions.check(@count())
   @add(tags)
   @conditions.grow_to(@count() - 1, Conditions {})
   @conditions.push(conditions)
+  if threshold is not none {
+    @thresholds.grow_to(@count() - 1, none)
+    @thresholds.push(threshold)
+  }
 }
 
 fn TagSets.check_room(self, tags: [Tag], limit: Int) fails Full {

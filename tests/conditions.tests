@@ -1,15 +1,5 @@
-import similar { Conditions, EmptyNeed, Index, Match, TagSets, Threshold }
-import ./samples { index_of_crowd, index_of_six, profiles_in, six, skills }
-
-type Adding = one_by_one | all_at_once
-
-fn Adding.collect(self, sets: [List<Text>], conditions: [Conditions<Text>]) -> TagSets<Text> {
-  if self is :all_at_once { return TagSets<Text>.of_jobs(sets, conditions) }
-
-  var jobs = TagSets<Text>.new()
-  for job, tags in sets { jobs.add_job(tags, conditions[job]) }
-  jobs
-}
+import similar { Conditions, EmptyNeed, Index, TagSets, Threshold }
+import ./samples { Adding, counts_in, index_of_crowd, index_of_six, profiles_in, six, skills }
 
 fn job_with(conditions: Conditions<Text>) -> TagSets<Text> {
   each(Adding.all).collect([skills], [conditions])
@@ -41,10 +31,6 @@ test "jobs with and without conditions can be added in any order" {
   jobs.add(skills)
   expect index_of_six().best_matches(jobs, 1).map(found => (found.job, found.profile))
     == [(0, 0), (2, 1), (3, 0), (5, 3), (6, 0)]
-}
-
-fn counts_in(matches: [Match]) -> List<Text> {
-  matches.map(found => "{found.profile}: {found.shared}/{found.combined}")
 }
 
 test "a profile has to have one tag of each need" {

@@ -1,6 +1,6 @@
-// The profiles that most of the cases for pausing and conditions use.
+// The profiles that most of the cases for pausing, conditions and thresholds use.
 
-import similar { Index, Match, TagSets, Threshold }
+import similar { Conditions, Index, Match, TagSets, Threshold }
 
 pub const skills: List<Text> = ["go", "sql", "docker"]
 
@@ -26,3 +26,25 @@ pub fn index_of_crowd() -> Index<Text> {
 }
 
 pub fn profiles_in(matches: [Match]) -> List<Int> { matches.map(found => Int(found.profile)) }
+
+pub fn counts_in(matches: [Match]) -> List<Text> {
+  matches.map(found => "{found.profile}: {found.shared}/{found.combined}")
+}
+
+pub type Adding = one_by_one | all_at_once
+
+pub fn Adding.collect(
+  self,
+  sets: [List<Text>],
+  conditions: [Conditions<Text>],
+  thresholds: [Threshold?] = [],
+) -> TagSets<Text> {
+  if self is :all_at_once { return TagSets<Text>.of_jobs(sets, conditions, thresholds) }
+
+  var jobs = TagSets<Text>.new()
+  for job, tags in sets {
+    jobs.add_job(tags, conditions[job], thresholds.get(job) else none)
+  }
+
+  jobs
+}
