@@ -1,6 +1,6 @@
 // Checks on a benchmark's matches.
 
-import similar { Conditions, Match }
+import similar { Conditions, Match, Threshold }
 
 const checked_jobs = 16
 
@@ -18,6 +18,10 @@ pub fn summary(matches: [Match]) -> Text {
 
 pub data Question { jobs: Size, profiles: Size, percent: Int, limit: Size? }
 
+pub fn as_thresholds(own_percents: [Int?]) -> List<Threshold?> {
+  own_percents.map(own => own.map(percent => Threshold.percent(percent)))
+}
+
 // Returns a job whose matches aren't those that comparing it with every profile gives. The two
 // `draw` functions replace a list with the tags of a numbered set.
 pub fn wrong_job(
@@ -27,6 +31,7 @@ pub fn wrong_job(
   draw_profile: fn(Int, edit List<Int>),
   conditions_of: fn(Int) -> Conditions<Int>,
   is_paused: fn(Int) -> Bool,
+  own_percents: [Int?] = [],
 ) -> Int? {
   count = min(checked_jobs, question.jobs)
   numbers = List.filled_by(count, n => n * question.jobs / count)
@@ -37,6 +42,7 @@ pub fn wrong_job(
   }
 
   conditions = numbers.map(conditions_of)
+  percents = numbers.map(number => (own_percents.get(number) else none) else question.percent)
   var expected = List.filled(count, List<Match>())
   for profile in 0..question.profiles {
     if is_paused(profile) { continue }
@@ -48,7 +54,7 @@ pub fn wrong_job(
       shared = u32(tags.count(tag => job.has(tag)))
       combined = u32(job.size + tags.size - shared)
       if combined > 0
-          and 100 * Int(shared) >= question.percent * combined
+          and 100 * Int(shared) >= percents[n] * combined
           and allow(conditions[n], profile, tags) {
         expected[n].push(Match { job: u32(numbers[n]), profile: u32(profile), shared, combined })
       }

@@ -1,6 +1,7 @@
 // Times a marketplace's full run, from adding sets of skill names to having the matches. It asks
 // once for all matches at 50%, and once for each job's best 10 at 30%. With `conditions`, each
 // job needs one of its own skills and bars five profiles, and a third of the profiles are paused.
+// With `thresholds`, two jobs in three have their own, from 40% to 100%.
 //
 // It prints a digest of each answer. The times, and on Linux the memory, go to standard error.
 
@@ -8,7 +9,7 @@ import io
 import parallel
 import random
 import similar { Conditions, Index, Match, TagSets, Threshold }
-import ./checks { Question, summary, wrong_job }
+import ./checks { Question, as_thresholds, summary, wrong_job }
 import ./shapes { popular }
 
 const trade_count = 200
@@ -79,6 +80,11 @@ fn is_booked(profile: Int) -> Bool {
   rng.below(3) == 0
 }
 
+fn draw_percent(job: Int) -> Int? {
+  var rng = random.stream(6, job)
+  if rng.below(3) == 0 { none } else { 40 + rng.below(61) }
+}
+
 type Adding = one_by_one | all_at_once
 
 fn Adding.collect(self, listings: [List<Text>]) -> TagSets<Text> {
@@ -93,23 +99,32 @@ fn Adding.collect_jobs(
   self,
   listings: [List<Text>],
   take conditions: List<Conditions<Text>>,
+  take thresholds: List<Threshold?>,
 ) -> TagSets<Text> {
-  if self is :all_at_once { return TagSets<Text>.of_jobs(listings, conditions) }
+  if self is :all_at_once {
+    return TagSets<Text>.of_jobs(listings, conditions, thresholds)
+  }
 
   var jobs = TagSets<Text>.new()
-  for job, of_job in take conditions { jobs.add_job(listings[job], of_job) }
+  for job, of_job in take conditions {
+    jobs.add_job(listings[job], of_job, thresholds.get(job) else none)
+  }
+
   jobs
 }
 
-fn read_options() -> (Adding, Size, Size, Bool)? {
+fn read_options() -> (Adding, Size, Size, Bool, Bool)? {
   args = Env.args()
-  has_conditions = args.size == 4 and args[3] == "conditions"
-  [adding, jobs, profiles] = args[..args.size - Int(has_conditions)] else return none
+  has_conditions = args.size > 3 and args[3] == "conditions"
+  has_thresholds = args.size > 3 and args[args.size - 1] == "thresholds"
+  [adding, jobs, profiles] =
+    args[..args.size - Int(has_conditions) - Int(has_thresholds)] else return none
   (
     try Adding.from_name(try adding.utf8()),
     try Size.of(try jobs.to_int()),
     try Size.of(try profiles.to_int()),
     has_conditions,
+    has_thresholds,
   )
 }
 
@@ -141,18 +156,20 @@ fn answer(
 }
 
 fn main() -> u8 {
-  (adding, job_count, profile_count, has_conditions) = read_options() else {
-    Log.line("usage: full_run one_by_one|all_at_once JOBS PROFILES [conditions]")
+  (adding, job_count, profile_count, has_conditions, has_thresholds) = read_options() else {
+    Log.line("usage: full_run one_by_one|all_at_once JOBS PROFILES [conditions] [thresholds]")
     return 2
   }
 
   names = skill_names()
   job_listings = Side.job.listings(job_count, names)
   profile_listings = Side.profile.listings(profile_count, names)
-  conditions = parallel.filled_by(if has_conditions { job_count } else { 0 }, job => {
-    named(draw_conditions(job, profile_count), names)
+  has_only_tags = not has_conditions and not has_thresholds
+  conditions = parallel.filled_by(if has_only_tags { 0 } else { job_count }, job => {
+    if has_conditions { named(draw_conditions(job, profile_count), names) } else { Conditions {} }
   })
 
+  own_percents = List.filled_by(if has_thresholds { job_count } else { 0 }, draw_percent)
   booked = List.filled_by(if has_conditions { profile_count } else { 0 }, n => n).filter(is_booked)
   questions = [
     Question { jobs: job_count, profiles: profile_count, percent: 50, limit: none },
@@ -161,10 +178,10 @@ fn main() -> u8 {
 
   memory_before = memory("VmRSS:")
   started = Clock.monotonic()
-  jobs = if has_conditions {
-    adding.collect_jobs(job_listings, conditions)
-  } else {
+  jobs = if has_only_tags {
     adding.collect(job_listings)
+  } else {
+    adding.collect_jobs(job_listings, conditions, as_thresholds(own_percents))
   }
 
   profiles = adding.collect(profile_listings)
@@ -185,6 +202,7 @@ fn main() -> u8 {
       (profile, edit skills) => Side.profile.draw(profile, edit skills),
       job => if has_conditions { draw_conditions(job, profile_count) } else { Conditions {} },
       profile => has_conditions and is_booked(profile),
+      own_percents,
     )
 
     if wrong is some(job) {

@@ -4,7 +4,7 @@
 
 import random
 import similar { Conditions, Index, TagSets, Threshold }
-import ./checks { Question, summary, wrong_job }
+import ./checks { Question, as_thresholds, summary, wrong_job }
 import ./shapes { popular }
 
 // The search changes its methods around most of these.
@@ -83,7 +83,15 @@ fn try_shape(seed: Int) -> Bool {
   for profile in market.paused { index.pause(profile) }
 
   market.conditions = jobs.map(_ => population.draw_conditions(edit rng, profiles.size))
-  market.is_matched(index, TagSets<Int>.of_jobs(jobs, market.conditions), limits)
+  with_conditions = TagSets<Int>.of_jobs(jobs, market.conditions)
+  if not market.is_matched(index, with_conditions, limits) { return false }
+
+  // And with the jobs' own thresholds, which in half of the shapes may be below the index's.
+  least = if rng.chance(0.5) { 1 } else { percent }
+  market.own_percents =
+    jobs.map(_ => if rng.chance(0.7) { some(least + rng.below(101 - least)) } else { none })
+  thresholds = as_thresholds(market.own_percents)
+  market.is_matched(index, TagSets<Int>.of_jobs(jobs, market.conditions, thresholds), limits)
 }
 
 data Market {
@@ -93,6 +101,7 @@ data Market {
   percent: Int,
   conditions: List<Conditions<Int>> = [],
   paused: Set<Int> = Set(),
+  own_percents: List<Int?> = [],
 }
 
 fn Market.is_matched(self, index: Index<Int>, job_sets: TagSets<Int>, limits: [Size?]) -> Bool {
@@ -110,6 +119,7 @@ fn Market.is_matched(self, index: Index<Int>, job_sets: TagSets<Int>, limits: [S
       (profile, edit tags) => { tags = @profiles[profile] },
       job => @conditions.get(job) else Conditions {},
       profile => @paused.has(profile),
+      @own_percents,
     )
 
     wrong is none
