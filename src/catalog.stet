@@ -53,11 +53,21 @@ internal spec fn Catalog.serves(self, jobs: Jobs) -> Bool {
   every job: u32 { not jobs.threshold_of(job).is_below(@threshold) }
 }
 
+internal spec fn Catalog.has_the_profiles_of(self, other: Catalog) -> Bool {
+  @profiles.lists == other.profiles.lists
+    and every profile: Int { @is_paused(profile) == other.is_paused(profile) }
+}
+
 // Returns a catalog with longer prefixes, if some job's threshold is too low for this one. That
 // lists all of the profiles again.
 internal fn Catalog.lowered_for(self, jobs: Jobs) -> Catalog? {
+  claim (result else self).serves(jobs) and (result else self).has_the_profiles_of(self)
+
   var lowest = jobs.usual_threshold
-  for threshold in jobs.thresholds {
+  for at, threshold in jobs.thresholds {
+    invariant not jobs.usual_threshold.is_below(lowest)
+    invariant every earlier in jobs.thresholds[..at] { not earlier.is_below(lowest) }
+
     if threshold.is_below(lowest) { lowest = threshold }
   }
 
@@ -157,7 +167,7 @@ internal type Jobs {
   internal readonly thresholds: List<Threshold>,
   internal readonly usual_threshold: Threshold,
 }
-  claim keeps_tags_apart(@translation)
+  claim keeps_tags_apart(@translation) and @thresholds.size <= @sets.count
 
 internal spec fn keeps_tags_apart(translation: [u32]) -> Bool {
   every b in 0..translation.size {
@@ -174,7 +184,7 @@ internal fn Jobs.new(
   take thresholds: List<Threshold>,
   usual_threshold: Threshold,
 ) -> Jobs {
-  proved require keeps_tags_apart(translation)
+  proved require keeps_tags_apart(translation) and thresholds.size <= sets.count
   claim result.sets.lists == (old sets).lists and result.translation == old translation
   claim identical(result.filters, old filters)
   claim result.thresholds == old thresholds and result.usual_threshold == usual_threshold

@@ -67,9 +67,12 @@ internal spec fn Pairs.suits(self, job: u32, profile: u32) -> Bool {
     and filter.passes(@tags(profile))
 }
 
-// The pair qualifies, and the profile suits the job.
+// The pair qualifies, and the profile suits the job. The catalog's threshold rules out nothing
+// more, as long as the catalog `serves` the jobs.
 internal spec fn Pairs.is_match(self, job: u32, profile: u32) -> Bool {
-  @reaches(job, profile, @catalog.threshold) and @suits(job, profile)
+  @reaches(job, profile, @jobs.threshold_of(job))
+    and @reaches(job, profile, @catalog.threshold)
+    and @suits(job, profile)
 }
 
 // The pair is a match, and both of its sets are short.
@@ -215,7 +218,7 @@ internal spec fn Pairs.is_grade_of(self, job: u32, grade: Int) -> Bool {
   @is_short_match(job, unpacked(grade).profile) and grade == @grade(job, unpacked(grade).profile)
 }
 
-// A job's cutoff reaches the threshold, and is either one of its grades or no profile's.
+// A job's cutoff reaches both thresholds, and is either one of its grades or no profile's.
 internal spec fn Pairs.is_cutoff(self, job: u32, cutoff: Int) -> Bool {
   opaque
 
@@ -223,6 +226,7 @@ internal spec fn Pairs.is_cutoff(self, job: u32, cutoff: Int) -> Bool {
 
   Match { profile, shared, combined, .. } = unpacked(cutoff)
   is_grade(cutoff)
+    and reaches(@jobs.threshold_of(job), shared, combined)
     and reaches(@catalog.threshold, shared, combined)
     and (profile == max_count or cutoff == @grade(job, profile))
 }
@@ -253,6 +257,7 @@ internal proof fn being_below(pairs: Pairs, job: u32, profile: u32, cutoff: Int)
     pairs.tags(profile).size <= largest_short_size
   require pairs.is_cutoff(job, cutoff), pairs.grade(job, profile) < cutoff
 
+  claim pairs.reaches(job, profile, pairs.jobs.threshold_of(job))
   claim pairs.reaches(job, profile, pairs.catalog.threshold)
     and beats(shared, combined, profile, cutoff)
 

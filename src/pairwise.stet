@@ -36,6 +36,7 @@ internal fn match_pairwise(
   errands: [Errand],
   limit: Int,
 ) -> List<Match> {
+  proved require catalog.serves(jobs)
   claim if are_errands(errands, jobs) { are_run(errands, result, Pairs { catalog, jobs }, limit) }
 
   if errands.is_empty() { return [] }
@@ -56,6 +57,7 @@ fn match_in_blocks(
 ) -> List<Match> {
   spec pairs = Pairs { catalog, jobs }
 
+  proved require catalog.serves(jobs)
   claim if are_errands(errands, jobs) { are_run(errands, result, pairs, limit) }
 
   estimates = parallel.filled_by(errands.size, n => estimate(catalog, jobs, errands, n))

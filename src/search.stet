@@ -24,7 +24,7 @@ import ./pairs { Pairs, being_below, grading, qualifying_pairs_are_at_home }
 import ./pairwise { are_errands, are_run, match_pairwise, question_of }
 import ./picks { best_of, best_settle, count_up_to, in_order, is_rising, settles, sorting_rises }
 import ./sweep { Work, finding_more, is_in_tile, part_of, sweep_block }
-import ./threshold { Count, max_count, qualifies, reaches }
+import ./threshold { Count, Threshold, max_count, qualifies, reaches, reaching_a_lower }
 import ./tiles { Block, Cell, Spot, Tile, cover, cut_into_blocks }
 import ./verifier { Errand }
 import ./visits {
@@ -47,6 +47,7 @@ data Tuning { least_block_cost: Int, few_candidates: Int }
 
 // Returns each job's best `limit` matches, in order.
 internal fn search(catalog: Catalog, jobs: Jobs, limit: Size) -> List<Match> {
+  proved require catalog.serves(jobs)
   claim is_the_answer(result, Pairs { catalog, jobs }, limit)
 
   if jobs.sets.count == 0 or limit == 0 { return [] }
@@ -63,6 +64,7 @@ internal fn search(catalog: Catalog, jobs: Jobs, limit: Size) -> List<Match> {
 fn search_with(catalog: Catalog, jobs: Jobs, limit: Int, tuning: Tuning) -> List<Match> {
   spec pairs = Pairs { catalog, jobs }
 
+  proved require catalog.serves(jobs)
   claim is_the_answer(result, pairs, limit)
 
   batches = batches_of(catalog, jobs, tuning.few_candidates)
@@ -92,7 +94,7 @@ fn match_in_stripes(
   spec pairs = Pairs { catalog, jobs }
 
   require limit > 0
-  proved require are_batches(batches, pairs)
+  proved require catalog.serves(jobs) and are_batches(batches, pairs)
 
   claim are_by_job(result)
   claim every job: u32 {
@@ -141,6 +143,9 @@ fn match_in_stripes(
 }
 
 fn first_cutoffs_of(jobs: Jobs) -> List<Grade> {
+  claim result.size == jobs.sets.count
+  claim every job, cutoff in result { is_first_cutoff(cutoff, jobs.threshold_of(u32(job))) }
+
   var cutoffs = parallel.map(jobs.thresholds, threshold => first_cutoff(threshold))
   cutoffs.grow_to(jobs.sets.count, first_cutoff(jobs.usual_threshold))
   cutoffs

@@ -57,7 +57,15 @@ internal fn Threshold.is_reached_by(self, shared: Int, combined: Int) -> Bool {
 }
 
 internal fn Threshold.is_below(self, other: Threshold) -> Bool {
+  claim result == (@numerator * other.denominator < other.numerator * @denominator)
+
   not other.is_reached_by(@numerator, @denominator)
+}
+
+internal proof fn reaching_a_lower(high: Threshold, low: Threshold, shared: Int, combined: Int) {
+  require not high.is_below(low)
+
+  claim if reaches(high, shared, combined) { reaches(low, shared, combined) }
 }
 
 // Returns how many tags two sets of these sizes have to share. That may be more than either has.

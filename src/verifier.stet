@@ -15,7 +15,7 @@ import ./pairs { Pairs, qualifying_pairs_collide }
 import ./sets { Shelf }
 import ./shares { Share, are_in_order }
 import ./shortlist { Shortlist }
-import ./threshold { Count, Threshold, qualifies, reaches }
+import ./threshold { Count, Threshold, qualifies, reaches, reaching_a_lower }
 
 // How many candidates ahead to load.
 const lookahead = 8
@@ -122,8 +122,10 @@ internal fn Verifier.search(edit self, catalog: Catalog, jobs: Jobs, errand: Err
   }
 
   spec earlier = (old self).shortlist.finished()
-  spec is_ready =
-    (old self).is_between_jobs() and errand.is_of(jobs) and are_in_order(share.start, share.end)
+  spec is_ready = (old self).is_between_jobs()
+    and catalog.serves(jobs)
+    and errand.is_of(jobs)
+    and are_in_order(share.start, share.end)
 
   claim if is_ready {
     @is_between_jobs()
@@ -315,6 +317,7 @@ fn verify(
 ) {
   spec is_ready = identical(task.pairs.catalog, catalog)
     and (job, job_size) == (task.job, task.pairs.job_size(task.job))
+    and job_threshold == task.threshold()
     and identical(filter, task.pairs.jobs.filter_of(job))
     and has_just(job_tags, task.pairs.known(job))
     and task.are_new(seen, met)

@@ -138,7 +138,7 @@ proof fn one_filter_stands_for_conditions<Tag: Key + Copy>(
 ) {
   spec (filter, conditions) = (pairs.jobs.filter_of(job), jobs.conditions_of(job))
 
-  require identical(pairs.catalog, index.catalog), profile < index.profiles.size
+  require pairs.catalog.has_the_profiles_of(index.catalog), profile < index.profiles.size
   require filter.stands_for(conditions, index.usage)
 
   claim pairs.suits(job, profile) == index.suits(profile, jobs, job)
@@ -159,7 +159,8 @@ proof fn filters_stand_for_conditions<Tag: Key + Copy>(
   index: Index<Tag>,
   jobs: TagSets<Tag>,
 ) {
-  require identical(pairs.catalog, index.catalog), pairs.jobs.filters.size == jobs.conditions.size
+  require pairs.catalog.has_the_profiles_of(index.catalog),
+    pairs.jobs.filters.size == jobs.conditions.size
   require every job, filter in pairs.jobs.filters {
     filter.stands_for(jobs.conditions[job], index.usage)
   }
@@ -182,9 +183,11 @@ proof fn the_answer_is_true<Tag: Exact>(
 ) {
   require is_the_answer(matches, pairs, limit), stands_for(pairs, jobs, profiles)
 
-  claim every found in matches { is_true(found, jobs, profiles, pairs.catalog.threshold) } by {
+  claim every found in matches {
+    is_true(found, jobs, profiles, pairs.jobs.threshold_of(found.job))
+  } by {
     prove of_job(matches, found.job).has(found)
-    unfold pairs.reaches(found.job, found.profile, pairs.catalog.threshold)
+    unfold pairs.reaches(found.job, found.profile, pairs.jobs.threshold_of(found.job))
   }
 
   claim every found in matches { pairs.suits(found.job, found.profile) }
@@ -221,13 +224,14 @@ proof fn the_answer_is_complete<Tag: Exact>(
   profiles: [List<Tag>],
 ) {
   require is_the_answer(matches, pairs, limit), stands_for(pairs, jobs, profiles)
+  require pairs.catalog.serves(pairs.jobs)
 
   claim every job in 0..jobs.size { matches_of(matches, job).size <= limit }
 
   claim every job, a in jobs {
     every profile, b in profiles {
       (shared, combined, kept) = (shared_tags(a, b), combined_tags(a, b), matches_of(matches, job))
-      if reaches(pairs.catalog.threshold, shared, combined)
+      if reaches(pairs.jobs.threshold_of(u32(job)), shared, combined)
           and pairs.suits(u32(job), u32(profile))
           and not has_pair(matches, job, profile) {
         kept.size == limit
@@ -235,6 +239,8 @@ proof fn the_answer_is_complete<Tag: Exact>(
       }
     }
   } by {
+    threshold = pairs.jobs.threshold_of(u32(job))
+    reaching_a_lower(threshold, pairs.catalog.threshold, shared_tags(a, b), combined_tags(a, b))
     if pairs.is_match(u32(job), u32(profile)) and not has_pair(matches, job, profile) {
       leaving_out(matches, pairs, limit, u32(job), u32(profile))
     }

@@ -42,7 +42,8 @@ spec fn starts_later(errand: Errand, pairs: Pairs, position: Int) -> Bool {
 }
 
 proof fn none_start_here(errand: Errand, pairs: Pairs, position: Int) {
-  spec (job, threshold) = (errand.job(pairs.jobs), pairs.catalog.threshold)
+  spec job = errand.job(pairs.jobs)
+  spec threshold = pairs.jobs.threshold_of(job)
   spec known = pairs.known(job)
 
   require 0 <= position < known.size
@@ -61,7 +62,8 @@ proof fn none_start_here(errand: Errand, pairs: Pairs, position: Int) {
 }
 
 proof fn none_start_after_the_prefix(errand: Errand, pairs: Pairs) {
-  spec (job, threshold) = (errand.job(pairs.jobs), pairs.catalog.threshold)
+  spec job = errand.job(pairs.jobs)
+  spec threshold = pairs.jobs.threshold_of(job)
 
   claim every profile: u32 {
     if is_wanted(errand, pairs, profile) {
@@ -85,6 +87,7 @@ spec data Errands {
 
 spec fn Errands.is_sound(self) -> Bool {
   are_errands(@errands, @pairs.jobs)
+    and @pairs.catalog.serves(@pairs.jobs)
     and @estimates.size == @errands.size
     and @samples.size == @errands.size
     and every n, estimate in @estimates {

@@ -22,21 +22,30 @@ spec fn let_in_all(pairs: Pairs, cutoffs: [Int]) -> Bool {
   }
 }
 
-proof fn first_cutoffs_let_in_all(pairs: Pairs, cutoffs: [Int]) {
-  spec threshold = pairs.catalog.threshold
-
-  require cutoffs.size == pairs.jobs.sets.count
-  require every cutoff in cutoffs {
-    is_grade(cutoff)
-      and unpacked(cutoff).profile == max_count
-      and every combined in 1..=most_combined {
-        every shared in 1..=combined {
-          reaches(threshold, shared, combined) == is_as_similar(shared, combined, cutoff)
-        }
+spec fn is_first_cutoff(cutoff: Int, threshold: Threshold) -> Bool {
+  is_grade(cutoff)
+    and unpacked(cutoff).profile == max_count
+    and every combined in 1..=most_combined {
+      every shared in 1..=combined {
+        reaches(threshold, shared, combined) == is_as_similar(shared, combined, cutoff)
       }
-  }
+    }
+}
+
+proof fn first_cutoffs_let_in_all(pairs: Pairs, cutoffs: [Int]) {
+  spec jobs = pairs.jobs
+
+  require pairs.catalog.serves(jobs), cutoffs.size == jobs.sets.count
+  require every job, cutoff in cutoffs { is_first_cutoff(cutoff, jobs.threshold_of(u32(job))) }
 
   claim are_cutoffs(pairs, cutoffs) and let_in_all(pairs, cutoffs)
+
+  prove every job: u32 {
+    if job < cutoffs.size { pairs.is_cutoff(job, cutoffs[job]) }
+  } by {
+    least = unpacked(cutoffs[job])
+    reaching_a_lower(jobs.threshold_of(job), pairs.catalog.threshold, least.shared, least.combined)
+  }
 
   prove every job: u32, profile: u32 {
     if pairs.is_short_match(job, profile) { pairs.grade(job, profile) < (cutoffs.get(job) else 0) }

@@ -73,6 +73,7 @@ internal spec fn Task.is_settled_by(self, matches: [Match], limit: Int) -> Bool 
 spec fn Task.has_verified(self, shortlist: Shortlist, seen: [u32]) -> Bool {
   opaque
   shortlist.is_sound()
+    and @pairs.catalog.serves(@pairs.jobs)
     and (every found in shortlist.current() {
       found == @match_of(found.profile) and @wants(found.profile) and seen.has(found.profile)
     })
@@ -225,11 +226,13 @@ proof fn raising_the_threshold(
     is_threshold_of(threshold, shortlist, task.threshold())
 
   claim if pairs.reaches(job, profile, threshold) {
-    pairs.reaches(job, profile, pairs.catalog.threshold)
+    pairs.reaches(job, profile, task.threshold())
+      and pairs.reaches(job, profile, pairs.catalog.threshold)
   } else {
     shortlist.accounts_for(pair) or not pairs.is_match(job, profile)
   }
 
+  reaching_a_lower(task.threshold(), pairs.catalog.threshold, pair.shared, pair.combined)
   if shortlist.cutoff is some(cutoff) {
     prove cutoff == task.match_of(cutoff.profile) and pairs.is_match(job, cutoff.profile)
   }
