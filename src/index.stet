@@ -19,7 +19,7 @@ import ./numbering { Usage, names_in, spells }
 import ./pairs { Pairs }
 import ./search { search }
 import ./tag_sets { TagSets, spells_all }
-import ./threshold { Count, Threshold, max_count, reaches, reaching_a_lower }
+import ./threshold { Count, Threshold, max_count, reaches }
 
 // Profiles that are ready to be matched with any number of jobs. Its threshold is for the jobs that
 // have none of their own. Later changes to the profiles don't reach it.

@@ -24,7 +24,7 @@ import ./pairs { Pairs, being_below, grading, qualifying_pairs_are_at_home }
 import ./pairwise { are_errands, are_run, match_pairwise, question_of }
 import ./picks { best_of, best_settle, count_up_to, in_order, is_rising, settles, sorting_rises }
 import ./sweep { Work, finding_more, is_in_tile, part_of, sweep_block }
-import ./threshold { Count, Threshold, max_count, qualifies, reaches, reaching_a_lower }
+import ./threshold { Count, Threshold, max_count, qualifies, reaches }
 import ./tiles { Block, Cell, Spot, Tile, cover, cut_into_blocks }
 import ./verifier { Errand }
 import ./visits {

@@ -239,8 +239,6 @@ proof fn the_answer_is_complete<Tag: Exact>(
       }
     }
   } by {
-    threshold = pairs.jobs.threshold_of(u32(job))
-    reaching_a_lower(threshold, pairs.catalog.threshold, shared_tags(a, b), combined_tags(a, b))
     if pairs.is_match(u32(job), u32(profile)) and not has_pair(matches, job, profile) {
       leaving_out(matches, pairs, limit, u32(job), u32(profile))
     }

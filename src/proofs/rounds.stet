@@ -40,13 +40,6 @@ proof fn first_cutoffs_let_in_all(pairs: Pairs, cutoffs: [Int]) {
 
   claim are_cutoffs(pairs, cutoffs) and let_in_all(pairs, cutoffs)
 
-  prove every job: u32 {
-    if job < cutoffs.size { pairs.is_cutoff(job, cutoffs[job]) }
-  } by {
-    least = unpacked(cutoffs[job])
-    reaching_a_lower(jobs.threshold_of(job), pairs.catalog.threshold, least.shared, least.combined)
-  }
-
   prove every job: u32, profile: u32 {
     if pairs.is_short_match(job, profile) { pairs.grade(job, profile) < (cutoffs.get(job) else 0) }
   } by {
