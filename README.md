@@ -2,7 +2,7 @@
 
 Finds every sufficiently similar pair between two collections of tag sets, such as a marketplace's
 jobs and profiles, or just the best few for each job. It handles millions of sets, on all cores.
-Each job can have conditions, and profiles can be paused.
+Each job can have conditions and a threshold of its own, and profiles can be paused.
 
 A pair qualifies when the tags that both sets have, divided by the tags that either has, reach your
 threshold. That's the Jaccard index, and it's compared as an exact fraction.
@@ -111,6 +111,47 @@ run it:
 
     stet build demo/main.stet -o tmp/demo && tmp/demo
 
+### A job's own threshold
+A job that has its own threshold goes by that one, in place of the index's.
+
+```stet
+import market/similar { Index, TagSets, Threshold }
+
+fn main() {
+  profiles = TagSets<Text>.of([["go", "sql", "docker"], ["go", "sql"], ["go"]])
+
+  var jobs = TagSets<Text>.new()
+  jobs.add(["go", "sql", "docker"])
+  jobs.add_job(["go", "sql", "docker"], threshold: Threshold.percent(90))
+  jobs.add_job(["go", "sql", "docker"], threshold: Threshold(1, 3))
+
+  for found in Index(profiles, Threshold.percent(50)).all_matches(jobs) {
+    Console.print("job {found.job}, profile {found.profile}: {found.shared}/{found.combined}")
+  }
+}
+```
+```text
+job 0, profile 0: 3/3
+job 0, profile 1: 2/3
+job 1, profile 0: 3/3
+job 2, profile 0: 3/3
+job 2, profile 1: 2/3
+job 2, profile 2: 1/3
+```
+
+| Call | What it does |
+|-|-|
+| `jobs.add_job(tags, conditions, threshold)` | Adds a job with its own threshold. Either of the last two may be left out. |
+| `TagSets<Tag>.of_jobs(lists, conditions, thresholds)` | Collects such jobs all at once. `thresholds` is either empty, or has a `Threshold` or `none` for each list. Any other size panics. |
+
+Like conditions, thresholds are ignored when a collection is used as the profiles.
+
+**A threshold that's below the index's costs time.** An index only lists enough of each profile for
+its own threshold. So a call with any such job indexes the profiles again, once for the whole batch,
+and drops that when it returns. For a call with just one job, against 2 million market profiles,
+that's about 50 ms in place of 0.3 ms. If you'll make many small calls, give the index the lowest
+threshold that you offer, and give each job its own.
+
 ## How it works
 1. **Rank** the tags from rarest to commonest among the profiles (src/rarity.stet). A sample shows
    which tags go together, such as the skills of one trade, and each such *family* shares one list
@@ -136,6 +177,9 @@ Paused profiles are left out of the matrix. The tags that conditions name get co
 job's needs and unwanted tags are also tried on up to 2,048 profiles at once. A barred profile is
 skipped when it would otherwise be kept (src/filter.stet). No pair that's ruled out is kept as a
 match, even for a while.
+
+A job's threshold sets its own prefix, and the least that a pair has to share to be kept. If the
+lowest in a batch is below the index's, step 2 is done again for that one (src/catalog.stet).
 
 ## Speed
 These are from four cores of an EPYC with AVX-512, without which matching takes about 1.6 times as
@@ -167,6 +211,12 @@ machine, four cores of a Xeon with AVX-512, where it takes 2.4 s without them:
 Conditions don't narrow the lists that a job goes through, so one that few profiles suit has to go
 through all of its candidates. Time and memory also grow with the number of tags that are named.
 
+If two jobs in three have their own threshold, from 40% to 100%, the full run takes 2.4 to 3.0 s on
+the Xeon. Jobs are slower when the profiles were indexed for a much lower threshold than theirs: one
+job at 1% made a large batch at 60% take about 1.5 times as long.
+
+    tmp/full all_at_once 1000000 4000000 thresholds
+
 bench/shapes.stet describes some other kinds of sets:
 
 | Sets | Jobs | Profiles | Threshold | Wanted | Matches | Index | Match | Peak memory |
@@ -190,12 +240,14 @@ tags are in one family, since such a job then goes through nearly every profile 
 `STET_CORES` in the environment limits the threads. Inside a server's request, it uses only one.
 
 ## What's proved, and what's tested
-The proofs are of the code that runs, from the tags and conditions that you give to the matches that
-you get. They hold for every threshold, limit and size of set. The claims are in src/index.stet.
+The proofs are of the code that runs, from the tags, conditions and thresholds that you give to the
+matches that you get. They hold for every threshold, limit and size of set. The claims are in
+src/index.stet.
 
 **Proved,** whenever `all_matches` or `best_matches` returns:
 - Each match is of a real job and profile. Its `shared` and `combined` are their true counts, with a
-  repeated tag counted once, and they reach the threshold with nothing rounded.
+  repeated tag counted once, and they reach the job's threshold with nothing rounded. Here and
+  below, that's its own if it has one, higher or lower, and otherwise the index's.
 - No job is given a profile that's paused or barred, has an unwanted tag or fails a need.
 - No pair comes twice. The matches are in order of job, then most similar first, and then by
   profile.
@@ -203,14 +255,14 @@ you get. They hold for every threshold, limit and size of set. The claims are in
 - `best_matches` gives a job at most `limit` matches. It leaves out a suitable pair that qualifies
   only if the job has `limit` others, and that pair would come after all of them.
 
-Those leave just one answer for a job, whatever conditions the other jobs have.
+Those leave just one answer for a job, whatever conditions and thresholds the other jobs have.
 
 Also proved:
 - A threshold is accepted exactly when it's above 0 and at most 1, and it keeps its exact value.
 - When `TagSets.of` or `add` succeeds, the collection holds just the sets that it was given, in
   order, and `count()` is their number. When `add` fails, the collection is as it was.
-- The same goes for `of_jobs` and `add_job`, and each job keeps just the conditions that it was
-  given. They fail with `EmptyNeed` exactly when a need has no tags.
+- The same goes for `of_jobs` and `add_job`, and each job keeps just the conditions and the
+  threshold that it was given. They fail with `EmptyNeed` exactly when a need has no tags.
 - A new index has nobody paused. `pause` and `resume` change whether that one profile is paused, and
   no other's, and `is_paused` gives what the search goes by. All three fail exactly when the index
   doesn't have the number, and then change nothing.
@@ -231,12 +283,13 @@ Also proved:
 - That the search finishes without a panic. It's compared with a plain version that tries every
   pair, on all subsets of 6 tags, generated sets and families, crowds of ties, sets on both sides of
   127 tags, and blocks that are cut between any two candidates. test/odd_shapes.sh runs the built
-  search on 200 larger collections of odd shapes. All of those run with and without conditions and
-  pauses.
+  search on 200 larger collections of odd shapes. All of those run with and without conditions,
+  pauses and jobs' own thresholds.
 - That real threads don't change the matches or their order. test/threads.sh tests that, and checks
   a sample of a million jobs against each of two million profiles. test/full_run.sh checks that the
   full run gives the same matches as an earlier and quite different search did.
-  test/conditions_run.sh checks a sample of the full run with conditions against every profile.
+  test/conditions_run.sh checks a sample of the full run with conditions against every profile, and
+  test/thresholds_run.sh does the same with thresholds.
 - That a collection refuses a set only when it's full, and the float that `similarity()` gives.
 - The choices that affect only speed: that rare tags come first, which tags make a family, that a
   cutoff does spare a job some visits, and that blocks cost about the same. For pairwise blocks
