@@ -241,13 +241,14 @@ tags are in one family, since such a job then goes through nearly every profile 
 
 ## What's proved, and what's tested
 The proofs are of the code that runs, from the tags, conditions and thresholds that you give to the
-matches that you get. They hold for every threshold, limit and size of set. The claims are in
-src/index.stet.
+matches that you get. They hold for every threshold, limit and size of set. The main claims are in
+src/index.stet, src/tag_sets.stet and src/threshold.stet.
+
+Below, a job's threshold is its own if it has one, higher or lower, and otherwise the index's.
 
 **Proved,** whenever `all_matches` or `best_matches` returns:
 - Each match is of a real job and profile. Its `shared` and `combined` are their true counts, with a
-  repeated tag counted once, and they reach the job's threshold with nothing rounded. Here and
-  below, that's its own if it has one, higher or lower, and otherwise the index's.
+  repeated tag counted once, and they reach the job's threshold with nothing rounded.
 - No job is given a profile that's paused or barred, has an unwanted tag or fails a need.
 - No pair comes twice. The matches are in order of job, then most similar first, and then by
   profile.
@@ -259,23 +260,24 @@ Those leave just one answer for a job, whatever conditions and thresholds the ot
 
 Also proved:
 - A threshold is accepted exactly when it's above 0 and at most 1, and it keeps its exact value.
-- When `TagSets.of` or `add` succeeds, the collection holds just the sets that it was given, in
-  order, and `count()` is their number. When `add` fails, the collection is as it was.
-- The same goes for `of_jobs` and `add_job`, and each job keeps just the conditions and the
-  threshold that it was given. They fail with `EmptyNeed` exactly when a need has no tags.
+- A collection holds just the sets that it accepted, in order, and `count()` is their number. Each
+  job keeps just the conditions and the threshold that it was given.
+- `of_jobs` and `add_job` fail with `EmptyNeed` exactly when a need has no tags. When `add` or
+  `add_job` fails, the collection is as it was.
 - A new index has nobody paused. `pause` and `resume` change whether that one profile is paused, and
   no other's, and `is_paused` gives what the search goes by. All three fail exactly when the index
   doesn't have the number, and then change nothing.
-- No tag is in a family with one that's over 512 times as common, by the counts of profiles that the
-  collection keeps. Those counts are only tested.
+- No tag shares a list in the index with one that was counted in over 512 times as many profiles.
+  The counting is only tested.
 
 **Where the proofs stop:**
-- They don't show that a call returns. Array indexes, arithmetic and preconditions that aren't
-  proved safe are checked at run time, and so are a few counts, such as that the matches fill the
-  room that was made for them. A slip there would be a panic, and never a wrong answer. A few loops
-  aren't proved to end.
-- They take it that work on threads has the result of a plain loop. They also rely on the claims of
-  Stet's own libraries, which are proved separately.
+- They say nothing about time or memory. One job can't change another's matches, but its low
+  threshold can make the whole batch far slower. REVIEWS.md has the slow cases that are known.
+- They don't show that a call returns. Some array indexes, arithmetic and counts are only checked at
+  run time, where a slip would be a panic, and never a wrong answer. A few loops aren't proved to
+  end.
+- They assume that work on several threads gives the same result as on one. They also rely on the
+  claims of Stet's own libraries, which are proved separately.
 - They've been checked with `Int` and `Text` tags. For another type of tag, they're checked only
   when a proof of yours relies on them.
 
