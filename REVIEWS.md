@@ -1,23 +1,24 @@
 # Reviews
 
 ## 2027-01-08, at d273b29
-I found no wrong match, and no panic on input that README.md allows. There are three bugs, all in
-time or memory. The times are for the search alone, on four cores of a noisy Xeon. "Drawn" tags are
-`Int`s, each picked evenly and separately from its range.
+I found no wrong match, and no panic on a valid call. There are three bugs, all in time or memory.
+The times are for the search alone, on four cores of a noisy Xeon. "Drawn" tags are `Int`s, each
+picked evenly and separately from its range.
 
 ### Bugs, worst first
 **1. One job with a lower threshold can make its whole batch take minutes.**
-- Input: 100,000 profiles, each with 150 tags drawn from 0..3,000 and 150 from 3,000..53,000, indexed
-  at 70%. 20,000 jobs, each with 300 drawn from 0..3,000. So the jobs use only common words, and the
-  profiles have rare ones too. Job 0 alone has its own threshold, of 40%. Call `all_matches`.
+- Input: 100,000 profiles, each with 150 tags drawn from 0..3,000 and 150 from 3,000..53,000,
+  indexed at 70%. 20,000 jobs, each with 300 drawn from 0..3,000. So the jobs use only common words,
+  and the profiles have rare ones too. Job 0 alone has its own threshold, of 40%. Call
+  `all_matches`.
 - Right: about half a second. The batch takes 0.07 s without that threshold, and job 0 takes 0.4 s
   by itself with it. The ticket's aim is that callers needn't sort jobs into batches by threshold,
   and README.md's example of this cost is "about 1.5 times as long".
 - Seen: 161 s, to find no matches. README.md's advice to index at the lowest threshold is no way
   out: an index at 40%, with every job at its own 70%, takes 158 s.
 - Short sets show it too. Take 4 million profiles with 4 tags drawn from 0..30 and 4 from
-  30..50,030, indexed at 70%, and 1 million jobs with 8 from 0..30. That takes 0.13 s, and 4.7 s once
-  job 0 has 30%. Job 0 takes 0.25 s by itself.
+  30..50,030, indexed at 70%, and 1 million jobs with 8 from 0..30. That takes 0.13 s, and 4.7 s
+  once job 0 has 30%. Job 0 takes 0.25 s by itself.
 
 **2. Short sets from a few thousand tags take a minute or more at high thresholds.**
 - Input: 1 million jobs and 2 million profiles, each with 50 tags drawn from 0..5,000. Index at 100%
@@ -25,9 +26,9 @@ time or memory. The times are for the search alone, on four cores of a noisy Xeo
 - Right: about a second, since SPEC.md indexes "just enough of each set", which at 100% is one tag.
   With the tags drawn from 0..7,000 it takes 0.95 s. README.md only warns of such slowness for sets
   of over 127 tags.
-- Seen: 64 s, and 93 s at 90%, to find no matches. With 20 tags from 0..1,000, 4 million profiles and
-  95%, it's 51 s, against 1.4 s from 0..2,000. The inputs aren't hard in themselves: a scratch copy
-  with a list for each tag took 1.0 s, 8.0 s and 1.8 s on those three.
+- Seen: 64 s, and 93 s at 90%, to find no matches. With 20 tags from 0..1,000, 4 million profiles
+  and 95%, it's 51 s, against 1.4 s from 0..2,000. The inputs aren't hard in themselves: a scratch
+  copy with a list for each tag took 1.0 s, 8.0 s and 1.8 s on those three.
 
 **3. `best_matches` can need over twice the memory that README.md allows for.**
 - Input: 400,000 jobs and 1 million profiles, each with 20 tags drawn from 0..5,000. Index at 5% and
@@ -38,26 +39,29 @@ time or memory. The times are for the search alone, on four cores of a noisy Xeo
   bench's "scattered" (200,000 against 2 million, best 100) takes about 80 at 5%, and 32 at 20%.
 
 ### For the owner to decide
-README.md or NOTES.md names each of these, so I don't count them as bugs, but they could hurt.
+README.md, NOTES.md or a signature names each of these, so I don't count them as bugs, but they
+could hurt.
 - Is the step at 128 tags acceptable? The best 10 for 5,000 jobs against 100,000 profiles, all with
   the same tags, takes 0.08 s with 127 tags and 33 s with 128.
-- Should a need that nobody meets be quick? On "crowded" (1 million against 2 million, 50%, best 10),
-  giving each job a need for a tag that no profile has takes the search from 0.7 s to 29 s.
-- Will single jobs below the index's threshold be common? Each call took 0.25 to 0.55 s against
-  4 million profiles.
+- Should a need that nobody meets be quick? On "crowded" (1 million against 2 million, 50%, best
+  10), giving each job a need for a tag that no profile has takes the search from 0.7 s to 29 s.
+- Will single jobs below the index's threshold be common? Each call took 0.25 to 0.55 s against 4
+  million profiles.
 - Should `of_jobs(lists, [], thresholds)` work? It panics, though `[]` is accepted for `thresholds`,
   and `add_job` lets the conditions be left out.
+- Should the largest `Int` work as a limit, to mean none? It panics, since a limit is a `Size`,
+  which ends at 2^56. README.md doesn't say so.
 
 ### What I tried, and found right
 - From a separate project that adds the package: README.md's three examples, jobs from each of the
   ticket's six cases, odd text as tags (empty, NUL, two spellings of "é", a megabyte), pausing after
   copying an index, and 64 searches of one index in parallel.
-- 6,000 drawn markets, at 1, 2, 3 or 8 threads, with every job compared with every profile by a plain
-  version of my own. They had empty sets, crowds of ties, sizes around 16, 32, 64, 127 and 255, and
-  limits from 0 to 2^56. Thresholds were above and below the index's, from 1/(2^63 - 1) to 1, and
-  just on each side of small fractions. Those were mixed with conditions, barred numbers far out of
-  range, pauses, refused jobs, both ways of collecting, and profiles added after indexing.
+- 6,000 drawn markets, at 1, 2, 3 or 8 threads, with every job compared with every profile by a
+  plain version of my own. They had empty sets, crowds of ties, sizes around 16, 32, 64, 127 and
+  255, and limits from 0 to 2^56. Thresholds were above and below the index's, from 1/(2^63 - 1) to
+  1, and just on each side of small fractions. Those were mixed with conditions, barred numbers far
+  out of range, pauses, refused jobs, both ways of collecting, and profiles added after indexing.
 - For panics only: sets of a million tags, 30 million profiles for one job, and 30 million jobs for
   one profile. I didn't run the limit of 2^31 - 1 sets or tags.
-- 5 million market jobs with their own 60%, against 10 million profiles indexed at 70%, give the same
-  digest as plain jobs do against an index at 60%.
+- 5 million market jobs with their own 60%, against 10 million profiles indexed at 70%, give the
+  same digest as plain jobs do against an index at 60%.
