@@ -65,3 +65,63 @@ could hurt.
   one profile. I didn't run the limit of 2^31 - 1 sets or tags.
 - 5 million market jobs with their own 60%, against 10 million profiles indexed at 70%, give the
   same digest as plain jobs do against an index at 60%.
+
+## 2027-01-08, second review, at fa3df72
+The code is as it was for the review above, whose bugs are still open. I looked where that one
+didn't, and saw no wrong match or panic. There are two more bugs, both in time. Times and "drawn"
+mean what they do above. Both bugs have 1 million jobs and 4 million profiles, with no conditions or
+own thresholds, and call `best_matches(jobs, 10)`.
+
+### Bugs, worst first
+**4. Pausing the few profiles that have too many tags makes the search slower, and it takes
+minutes.**
+- Input: the sets of bench/full_run.stet, as `Int`s, except that every 100th profile has 128 skills,
+  at most 90 of them from its trade. Index at 5%, as a caller might to give every job ten matches.
+  Pause those 40,000 profiles, as a marketplace might for listing every skill.
+- Right: about 2 s, since a paused profile matches no job. If they have 127 skills each, the call
+  takes 2.1 s and gives 10 million matches with the same digest.
+- Seen: 91 s, where it's 46 s if they aren't paused. At 1% it's 309 s, against 81 s unpaused and
+  2.7 s with 127 skills. At the full run's own 30% it's 6.7 s, against 1.8 s with 127. README.md
+  says that long sets are slow to verify, but not that paused ones are, or that pausing costs time.
+
+**5. Short sets with a few very common tags and a few rare ones take over a minute.**
+- Input: each job and each profile has 3 to 6 tags drawn from 0..12, as in bench's "crowded", and 4
+  drawn from 100..2,000,100. Think of a few categories and some free keywords. Index at 20%.
+- Right: under 10 s, since each half of the work is quick. The call takes 3.9 s if the jobs' rare
+  tags are ones that no profile has. With the rare tags alone, `all_matches` at 1% lists all 32
+  million pairs that share one in 3.4 s.
+- Seen: 78 s, and 69 s at 30%. No set has over 10 tags, so none of README.md's warnings applies. The
+  full run's sets, with 4 such tags added to each, take only 5.6 s.
+
+### For the owner to decide
+- Will jobs have many different unwanted tags, such as the names of employers? README.md says that
+  time grows with the tags named, but not how much. Take "crowded" (1 million against 4 million,
+  50%, best 10), give each profile one tag of its own, and give each job 10 of those, drawn, as
+  unwanted. That takes 62 s. Barring the same profiles by number gives the same digest in 3.3 s.
+  On the full run, with each profile given one of a million such tags, 20 for each job take the best
+  10 from 2 s to between 11 and 18 s.
+- May a few long profiles slow every job? README.md says that they show most when nearly all tags
+  are in one family, but bug 4's market has 200 trades. With nobody paused, its best 10 at 5% takes
+  3.1 s if that 1% of the profiles have 127 skills, and 46 to 54 s if they have 128.
+- Should a batch's working memory be limited, or at least described? Unlike bug 3, this needs no
+  matches and no limit. With 1 million jobs and 100,000 profiles, each with 100 tags drawn
+  from 0..1,000,000, `all_matches` at 30% adds 3.3 GB to return none. With 130 tags it adds 0.08 GB.
+
+### What I tried, and found right
+All of it was from separate projects that add the package. I compared the package's answers with
+each other, and not again with a plain version.
+- 14 types of tag, among them `Str`, `[u8]`, `Int?`, `Bool`, `i128`, tuples, records, variants,
+  `Box` and `Frozen`. On 100,000 sets with repeated tags and a need each, collecting all at once
+  agreed with one at a time, and a job's own threshold with the index's.
+- `stet release`, of the package and of a caller with a record for its tags.
+- A server with an index of 4 million profiles. 48 requests, 8 at a time, with thresholds on both
+  sides of the index's, each got the answer that `main` did.
+- Searches under a limit on CPU time or memory, or a deadline. Each was stopped or gave the whole
+  answer, and the index gave the same answer afterward.
+- Two things that README.md says are only measured by hand. 40 million pauses and resumes take
+  0.1 s. With every pair ruled out, 8 times as many profiles added at most 3 MB to the search.
+- Pausing numbers such as -1 and 2^32, which fails as it should, and a mixed batch with long sets,
+  pauses and unwanted tags, which has one digest with `STET_CORES` at 1, 4 and 64.
+- For time and panics only: 20 million calls that alternate `add` and `add_job`, 10 million
+  different tags, tags that are all multiples of 2^32, 100,000 barred profiles for each job, 99.9%
+  or all of the profiles paused, and limits of 32 and 33.
