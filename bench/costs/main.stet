@@ -1,5 +1,5 @@
 // Checks that a search costs about what an easier one of the same size does. Each kind of input has
-// cases at full size. It needs Linux.
+// cases at full size, and smaller ones that are drawn from a seed. It needs Linux.
 
 import ./thresholds
 import ./trials { Verdict }
@@ -8,8 +8,9 @@ fn main() -> u8 {
   var verdict = Verdict {}
   match Env.args().map(arg => arg.utf8_lossy()) {
     ["thresholds"] => thresholds.at_full_size(edit verdict)
+    ["thresholds", word] if word.to_int() is some(seed) => thresholds.drawn(edit verdict, seed)
     else => {
-      Log.line("usage: costs thresholds")
+      Log.line("usage: costs thresholds [SEED]")
       return 2
     }
   }

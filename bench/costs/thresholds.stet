@@ -1,5 +1,6 @@
 // A batch with several thresholds costs about what an index and a batch for each of them would.
 
+import random
 import similar { Conditions, Index, Match, TagSets, Threshold }
 import ../checks { as_thresholds }
 import ./trials { Pool, Trial, Verdict, drawn_sets }
@@ -52,6 +53,35 @@ fn with_short_sets(edit verdict: Verdict) {
   expected = alone.matches + rest.matches.map(found => Match { ..found, job: found.job + 1 })
   verdict.check(together.matches == expected, "each job gets what it does apart")
   verdict.check_work(together, alone.work + rest.work)
+}
+
+// The jobs have only common tags, so a lower threshold brings far more profiles into their lists.
+pub fn drawn(edit verdict: Verdict, seed: Int) {
+  var rng = random.new(seed)
+  size = [10, 30, 100, 200][seed % 4]
+  common = size * (4 + rng.below(6))
+  rare = size * (45 + rng.below(15)) / 100
+  profiles = TagSets<Int>.of(drawn_sets(seed, 12_000_000 / size, [
+    Pool(size - rare, common),
+    Pool(rare, 50_000),
+  ]))
+
+  jobs =
+    drawn_sets(seed + 1, if size > 127 { 3000 } else { 8_000_000 / size }, [Pool(size, common)])
+  high = List.filled_by(1 + rng.below(2), _ => 60 + rng.below(21))
+  low = List.filled_by(1 + rng.below(2), _ => 15 + rng.below(20))
+  var percents = jobs.map(_ => high[rng.below(high.size)])
+  for percent in low { percents[rng.below(jobs.size)] = percent }
+
+  apart = one_threshold_at_a_time(jobs, percents, profiles)
+  batch = with_percents(jobs, job => percents[job])
+  for usual in [low[0], 35 + rng.below(25), high[0]] {
+    index = Index(profiles, Threshold.percent(usual))
+    together =
+      Trial("{size} tags at {low} and {high}, indexed at {usual}%", () => index.all_matches(batch))
+    verdict.check(together.matches == apart.matches, "each job gets what it does apart")
+    verdict.check_work(together, apart.work)
+  }
 }
 
 fn one_threshold_at_a_time(jobs: [List<Int>], percents: [Int], profiles: TagSets<Int>) -> Trial {
