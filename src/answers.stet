@@ -4,7 +4,7 @@ import ./counting { count_within, is_chain, is_distinct }
 import ./grouping { with_key }
 import ./matches { Match, is_ahead, order_holds }
 import ./pairs { Pairs }
-import ./threshold { max_count }
+import ./threshold { Band, max_count }
 
 // One job's best `limit`, among the profiles whose size is from `smallest` to `largest`.
 internal spec data Question { pairs: Pairs, job: u32, limit: Int, smallest: Int, largest: Int }
@@ -14,7 +14,7 @@ internal spec fn Question.whole(pairs: Pairs, job: u32, limit: Int) -> Question 
 }
 
 internal spec fn Question.wants(self, profile: u32) -> Bool {
-  @pairs.is_match(@job, profile) and @smallest <= @pairs.tags(profile).size <= @largest
+  @pairs.is_wanted(@job, profile) and @smallest <= @pairs.tags(profile).size <= @largest
 }
 
 internal spec fn count_ahead(matches: [Match], other: Match) -> Int {
@@ -51,6 +51,17 @@ internal spec fn are_by_job(matches: [Match]) -> Bool {
 internal spec fn is_the_answer(matches: [Match], pairs: Pairs, limit: Int) -> Bool {
   are_by_job(matches) and every job: u32 {
     Question.whole(pairs, job, limit).is_answered_by(of_job(matches, job))
+  }
+}
+
+// The same for the jobs whose thresholds are in a band, with nothing for the others.
+internal spec fn answers_band(matches: [Match], pairs: Pairs, band: Band, limit: Int) -> Bool {
+  are_by_job(matches) and every job: u32 {
+    if band.has(pairs.jobs.threshold_of(job)) {
+      Question.whole(pairs, job, limit).is_answered_by(of_job(matches, job))
+    } else {
+      of_job(matches, job) == []
+    }
   }
 }
 
@@ -126,4 +137,12 @@ internal proof fn wanting_the_same(a: Question, b: Question, matches: [Match]) {
   require a.is_settled_by(matches)
 
   claim b.is_settled_by(matches)
+}
+
+internal proof fn wanting_nothing(question: Question, matches: [Match]) {
+  require question.is_settled_by(matches), question.largest < question.smallest
+
+  claim matches == []
+
+  if matches.size > 0 { prove question.wants(matches[0].profile) }
 }

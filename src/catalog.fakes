@@ -1,6 +1,7 @@
 import ./conditions { Conditions }
 import ./families { families_by_remainder }
 import ./numbering { Usage }
+import ./threshold { Band }
 
 // Prepares sets whose tags are small numbers. The tags are put in families whether or not they go
 // together, which mustn't change any match.
@@ -36,8 +37,11 @@ pub fn prepare(
     usual_threshold: catalog.threshold,
   }
 
-  (catalog.lowered_for(prepared) else catalog, prepared)
+  (catalog.relisted(prepared.lowest_threshold()), prepared)
 }
+
+// All the thresholds that a catalog serves.
+pub fn band_of(catalog: Catalog) -> Band { Band { floor: catalog.threshold } }
 
 fn sets_of(lists: [List<Int>], tag_count: Int) -> Frozen<Sets> {
   var sets = Sets.new()

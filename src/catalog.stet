@@ -48,39 +48,29 @@ internal fn Catalog.new(
   Catalog { threshold, largest_size, profiles, rarity, families, lists }
 }
 
-// No job's threshold is too low for the lists.
-internal spec fn Catalog.serves(self, jobs: Jobs) -> Bool {
-  every job: u32 { not jobs.threshold_of(job).is_below(@threshold) }
+// The threshold isn't too low for the lists.
+internal spec fn Catalog.serves(self, threshold: Threshold) -> Bool {
+  not threshold.is_below(@threshold)
 }
 
 internal spec fn Catalog.has_the_profiles_of(self, other: Catalog) -> Bool {
   @profiles.lists == other.profiles.lists
+    and identical(@rarity, other.rarity)
     and every profile: Int { @is_paused(profile) == other.is_paused(profile) }
 }
 
-// Returns a catalog with longer prefixes, if some job's threshold is too low for this one. That
-// lists all of the profiles again.
-internal fn Catalog.lowered_for(self, jobs: Jobs) -> Catalog? {
-  claim (result else self).serves(jobs) and (result else self).has_the_profiles_of(self)
-
-  var lowest = jobs.usual_threshold
-  for at, threshold in jobs.thresholds {
-    invariant not jobs.usual_threshold.is_below(lowest)
-    invariant every earlier in jobs.thresholds[..at] { not earlier.is_below(lowest) }
-
-    if threshold.is_below(lowest) { lowest = threshold }
-  }
-
-  if not lowest.is_below(@threshold) { return none }
+// Lists all of the profiles again, for another threshold.
+internal fn Catalog.relisted(self, threshold: Threshold) -> Catalog {
+  claim result.threshold == threshold and result.has_the_profiles_of(self)
 
   // `..self` would copy the old lists too.
   Catalog {
-    threshold: lowest,
+    threshold,
     profiles: @profiles,
     largest_size: @largest_size,
     rarity: @rarity,
     families: @families,
-    lists: Lists(@profiles, @rarity, @families, lowest),
+    lists: Lists(@profiles, @rarity, @families, threshold),
     paused: @paused,
   }
 }
@@ -198,6 +188,20 @@ internal inline fn Jobs.filter_of(self, job: u32) -> read Filter {
 
 internal inline fn Jobs.threshold_of(self, job: u32) -> Threshold {
   @thresholds.get(job) else @usual_threshold
+}
+
+internal fn Jobs.lowest_threshold(self) -> Threshold {
+  claim every job: u32 { not @threshold_of(job).is_below(result) }
+
+  var lowest = @usual_threshold
+  for at, threshold in @thresholds {
+    invariant not @usual_threshold.is_below(lowest)
+    invariant every earlier in @thresholds[..at] { not earlier.is_below(lowest) }
+
+    if threshold.is_below(lowest) { lowest = threshold }
+  }
+
+  lowest
 }
 
 // The profiles' numbers for those of some tags that they have.

@@ -7,6 +7,7 @@ part proofs/index
 
 import parallel
 import ./answers { Question, count_ahead, is_the_answer, of_job }
+import ./bands { search_in_bands }
 import ./catalog { Catalog, Jobs, unknown_tag }
 import ./counting {
   count_within, counting_in_step, has_any, has_same_items, is_distinct, same_items_count_alike,
@@ -17,9 +18,9 @@ import ./grouping { chaining_groups }
 import ./matches { Match, is_ahead, outranks }
 import ./numbering { Usage, names_in, spells }
 import ./pairs { Pairs }
-import ./search { search }
 import ./tag_sets { TagSets, spells_all }
 import ./threshold { Count, Threshold, max_count, reaches }
+import ./waste { band_cost_of }
 
 // Profiles that are ready to be matched with any number of jobs. Its threshold is for the jobs that
 // have none of their own. Later changes to the profiles don't reach it.
@@ -91,6 +92,7 @@ fn Index.checked(self, profile: Int) -> Count fails NoSuchProfile {
 // most to least similar, and then in order of profile.
 //
 // If a job's own threshold is below the index's, the profiles are indexed again for this call.
+// They may be for higher ones too, where that saves time.
 pub fn Index.all_matches(self, jobs: TagSets<Tag>) -> List<Match> {
   claim every found in result {
     is_true(found, jobs.given, @profiles, @threshold_for(jobs, found.job))
@@ -144,11 +146,9 @@ pub fn Index.best_matches(self, jobs: TagSets<Tag>, limit: Size) -> List<Match> 
   thresholds = jobs.thresholds.map(own => own else @catalog.threshold)
   numbers = translation(jobs.numbering.usage, @usage)
   translated = Jobs(jobs.sets, numbers, filters, thresholds, @catalog.threshold)
-  lowered = @catalog.lowered_for(translated)
-  catalog = lowered else @catalog
-  matches = search(catalog, translated, limit)
+  matches = search_in_bands(@catalog, translated, limit, band_cost_of(@catalog, translated))
   proof {
-    pairs = Pairs { catalog, jobs: translated }
+    pairs = Pairs { catalog: @catalog, jobs: translated }
     numbers_stand_for_tags(pairs, jobs.numbering.names(), jobs.given, names_in(@usage), @profiles)
     filters_stand_for_conditions(pairs, self, jobs)
     the_answer_is_true(matches, pairs, limit, jobs.given, @profiles)

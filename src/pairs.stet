@@ -67,12 +67,26 @@ internal spec fn Pairs.suits(self, job: u32, profile: u32) -> Bool {
     and filter.passes(@tags(profile))
 }
 
-// The pair qualifies, and the profile suits the job. The catalog's threshold rules out nothing
-// more, as long as the catalog `serves` the jobs.
+// The pair qualifies, and the profile suits the job.
+internal spec fn Pairs.is_wanted(self, job: u32, profile: u32) -> Bool {
+  @reaches(job, profile, @jobs.threshold_of(job)) and @suits(job, profile)
+}
+
+// The catalog's threshold rules out nothing more, as long as the catalog `serves` the job's.
 internal spec fn Pairs.is_match(self, job: u32, profile: u32) -> Bool {
-  @reaches(job, profile, @jobs.threshold_of(job))
-    and @reaches(job, profile, @catalog.threshold)
-    and @suits(job, profile)
+  @is_wanted(job, profile) and @reaches(job, profile, @catalog.threshold)
+}
+
+internal spec fn Pairs.is_served(self, job: u32) -> Bool {
+  @catalog.serves(@jobs.threshold_of(job))
+}
+
+internal proof fn being_served(pairs: Pairs, job: u32) {
+  require pairs.is_served(job)
+
+  claim every profile: u32 {
+    pairs.is_match(job, profile) == pairs.is_wanted(job, profile)
+  }
 }
 
 // The pair is a match, and both of its sets are short.

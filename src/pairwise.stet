@@ -11,7 +11,7 @@ import ./catalog { Catalog, Job, Jobs, Sizes, could_qualify }
 import ./counting { flattened, is_chain }
 import ./joining { has_the_top, join_blocks }
 import ./matches { Match }
-import ./pairs { Pairs, qualifying_pairs_collide }
+import ./pairs { Pairs, being_served, qualifying_pairs_collide }
 import ./shares { Address, Sample, are_in_order, share_between, shares_run_forward }
 import ./threshold { reaches }
 import ./verifier { Errand, Task, Verifier, being_a_candidate }
@@ -36,7 +36,7 @@ internal fn match_pairwise(
   errands: [Errand],
   limit: Int,
 ) -> List<Match> {
-  proved require catalog.serves(jobs)
+  proved require every errand in errands { catalog.serves(jobs.threshold_of(errand.job(jobs))) }
   claim if are_errands(errands, jobs) { are_run(errands, result, Pairs { catalog, jobs }, limit) }
 
   if errands.is_empty() { return [] }
@@ -57,7 +57,7 @@ fn match_in_blocks(
 ) -> List<Match> {
   spec pairs = Pairs { catalog, jobs }
 
-  proved require catalog.serves(jobs)
+  proved require every errand in errands { catalog.serves(jobs.threshold_of(errand.job(jobs))) }
   claim if are_errands(errands, jobs) { are_run(errands, result, pairs, limit) }
 
   estimates = parallel.filled_by(errands.size, n => estimate(catalog, jobs, errands, n))

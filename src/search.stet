@@ -4,8 +4,8 @@ part proofs/rounds, proofs/search
 
 import parallel
 import ./answers {
-  Question, are_by_job, are_rivals, count_ahead, is_the_answer, joining_sizes, of_job,
-  settling_takes_rivals, the_top_answer, wanting_the_same,
+  Question, answers_band, are_by_job, are_rivals, count_ahead, joining_sizes, of_job,
+  settling_takes_rivals, the_top_answer, wanting_nothing, wanting_the_same,
 }
 import ./catalog { Catalog, Jobs, Sizes }
 import ./counting { is_chain, is_distinct }
@@ -20,16 +20,16 @@ import ./grade {
 import ./joining { can_merge, merge_matches }
 import ./lists { Bucket }
 import ./matches { Match, is_ahead }
-import ./pairs { Pairs, being_below, grading, qualifying_pairs_are_at_home }
+import ./pairs { Pairs, being_below, being_served, grading, qualifying_pairs_are_at_home }
 import ./pairwise { are_errands, are_run, match_pairwise, question_of }
 import ./picks { best_of, best_settle, count_up_to, in_order, is_rising, settles, sorting_rises }
 import ./sweep { Work, finding_more, is_in_tile, part_of, sweep_block }
-import ./threshold { Count, Threshold, max_count, qualifies, reaches }
+import ./threshold { Band, Count, Threshold, highest_threshold, max_count, qualifies, reaches }
 import ./tiles { Block, Cell, Spot, Tile, cover, cut_into_blocks }
 import ./verifier { Errand }
 import ./visits {
   Batch, Round, Visit, are_batches, batches_of, main_family_of, main_visits,
-  mains_are_in_their_batches, only_short_jobs_have_mains, other_visits,
+  mains_are_in_their_batches, only_short_jobs_have_mains, only_the_band_has_mains, other_visits,
 }
 
 // A smaller block wouldn't be worth giving to another thread.
@@ -45,12 +45,12 @@ const tags_per_candidate = 128
 // These decide how the work is done, and never what it finds.
 data Tuning { least_block_cost: Int, few_candidates: Int }
 
-// Returns each job's best `limit` matches, in order.
-internal fn search(catalog: Catalog, jobs: Jobs, limit: Size) -> List<Match> {
-  proved require catalog.serves(jobs)
-  claim is_the_answer(result, Pairs { catalog, jobs }, limit)
+// Returns the best `limit` matches of each job whose threshold is in the band, in order.
+internal fn search(catalog: Catalog, jobs: Jobs, band: Band, limit: Size) -> List<Match> {
+  require jobs.sets.count > 0
+  proved require catalog.serves(band.floor)
 
-  if jobs.sets.count == 0 or limit == 0 { return [] }
+  claim answers_band(result, Pairs { catalog, jobs }, band, limit)
 
   // A block has to cost more than its tables do, and so does a small batch of jobs.
   tuning = Tuning {
@@ -58,24 +58,33 @@ internal fn search(catalog: Catalog, jobs: Jobs, limit: Size) -> List<Match> {
     few_candidates: few_candidates + catalog.tag_count() / tags_per_candidate / jobs.sets.count,
   }
 
-  search_with(catalog, jobs, limit, tuning)
+  search_with(catalog, jobs, band, limit, tuning)
 }
 
-fn search_with(catalog: Catalog, jobs: Jobs, limit: Int, tuning: Tuning) -> List<Match> {
+fn search_with(
+  catalog: Catalog,
+  jobs: Jobs,
+  band: Band,
+  limit: Int,
+  tuning: Tuning,
+) -> List<Match> {
   spec pairs = Pairs { catalog, jobs }
 
-  proved require catalog.serves(jobs)
-  claim is_the_answer(result, pairs, limit)
+  proved require catalog.serves(band.floor)
+  claim answers_band(result, pairs, band, limit)
 
-  batches = batches_of(catalog, jobs, tuning.few_candidates)
-  in_stripes = match_in_stripes(catalog, jobs, batches, limit, tuning.least_block_cost)
-  left = errands(catalog, jobs, batches)
+  batches = batches_of(catalog, jobs, band, tuning.few_candidates)
+  proof only_the_band_has_mains(batches, pairs, band)
+  in_stripes = match_in_stripes(catalog, jobs, band, batches, limit, tuning.least_block_cost)
+  left = errands(catalog, jobs, band, batches)
   pairwise = match_pairwise(catalog, jobs, left, limit)
   spec both = in_stripes + pairwise
-  proof both_ways_settle_all(pairs, batches, left, in_stripes, pairwise, limit)
+  proof both_ways_settle_all(pairs, band, batches, left, in_stripes, pairwise, limit)
   matches = merge_matches(in_stripes, pairwise, limit)
   prove every job: u32 {
-    Question.whole(pairs, job, limit).is_answered_by(of_job(matches, job))
+    if band.has(jobs.threshold_of(job)) {
+      Question.whole(pairs, job, limit).is_answered_by(of_job(matches, job))
+    }
   } by {
     the_top_answer(Question.whole(pairs, job, limit), of_job(matches, job), of_job(both, job))
   }
@@ -87,6 +96,7 @@ fn search_with(catalog: Catalog, jobs: Jobs, limit: Int, tuning: Tuning) -> List
 fn match_in_stripes(
   catalog: Catalog,
   jobs: Jobs,
+  band: Band,
   batches: [Batch],
   limit: Int,
   least_block_cost: Int,
@@ -94,7 +104,8 @@ fn match_in_stripes(
   spec pairs = Pairs { catalog, jobs }
 
   require limit > 0
-  proved require catalog.serves(jobs) and are_batches(batches, pairs)
+  proved require catalog.serves(band.floor) and are_batches(batches, pairs)
+  proved require has_mains_within(batches, jobs, band)
 
   claim are_by_job(result)
   claim every job: u32 {
@@ -102,8 +113,8 @@ fn match_in_stripes(
   }
 
   var findings = Findings(limit)
-  var cutoffs = first_cutoffs_of(jobs)
-  proof first_cutoffs_let_in_all(pairs, cutoffs)
+  var cutoffs = first_cutoffs_of(jobs, band)
+  proof first_cutoffs_let_in_all(pairs, band, cutoffs)
 
   first_round = main_visits(catalog, jobs, batches)
   spec first_cutoffs = cutoffs
@@ -142,12 +153,15 @@ fn match_in_stripes(
   findings.into_matches(jobs.sets.count)
 }
 
-fn first_cutoffs_of(jobs: Jobs) -> List<Grade> {
-  claim result.size == jobs.sets.count
-  claim every job, cutoff in result { is_first_cutoff(cutoff, jobs.threshold_of(u32(job))) }
+// A job that's outside the band makes no visits, so it's spared the work, and gets the strictest.
+fn first_cutoffs_of(jobs: Jobs, band: Band) -> List<Grade> {
+  claim are_first_cutoffs(result, jobs, band)
 
-  var cutoffs = parallel.map(jobs.thresholds, threshold => first_cutoff(threshold))
-  cutoffs.grow_to(jobs.sets.count, first_cutoff(jobs.usual_threshold))
+  strictest = first_cutoff(highest_threshold)
+  var cutoffs =
+    parallel.map(jobs.thresholds, own => if band.has(own) { first_cutoff(own) } else { strictest })
+  usual = jobs.usual_threshold
+  cutoffs.grow_to(jobs.sets.count, if band.has(usual) { first_cutoff(usual) } else { strictest })
   cutoffs
 }
 
@@ -199,38 +213,42 @@ fn run_round(
 
 // Returns what the rounds leave: all of a job that has no main family, and the others' long
 // profiles.
-fn errands(catalog: Catalog, jobs: Jobs, batches: [Batch]) -> List<Errand> {
+fn errands(catalog: Catalog, jobs: Jobs, band: Band, batches: [Batch]) -> List<Errand> {
   spec pairs = Pairs { catalog, jobs }
 
   proved require are_batches(batches, pairs)
-  claim are_left(result, pairs, batches, batches.size)
+  claim are_left(result, pairs, band, batches, batches.size)
 
   var left = List<Errand>()
   for at, batch in batches {
     spec before = left
-    add_errands(catalog, batch, edit left)
-    proof leaving_more(before, left[before.size..], pairs, batches, at)
+    add_errands(catalog, jobs, band, batch, edit left)
+    proof leaving_more(before, left[before.size..], pairs, band, batches, at)
   }
 
   left
 }
 
-fn add_errands(catalog: Catalog, batch: Batch, edit errands: List<Errand>) {
+fn add_errands(catalog: Catalog, jobs: Jobs, band: Band, batch: Batch, edit errands: List<Errand>) {
   spec start = old errands.size
 
   claim (old errands).is_prefix_of(errands)
-    and are_left_of(errands[start..], catalog, batch, batch.mains.size)
+    and are_left_of(errands[start..], Pairs { catalog, jobs }, band, batch, batch.mains.size)
 
   job_size = batch.span.size
   all_sizes = Sizes { smallest: 1, largest: catalog.largest_size }
   long_sizes = Sizes { ..all_sizes, smallest: largest_short_size + 1 }
   largest = min(catalog.largest_size, catalog.threshold.largest_partner(job_size, job_size))
+  numbers = jobs.sets.shelf(job_size).numbers
   for n, main in batch.mains {
     place = u32(batch.span.start + n)
-    if main is none {
-      errands.push(Errand { job_size, place, sizes: all_sizes })
-    } else if largest > largest_short_size {
-      errands.push(Errand { job_size, place, sizes: long_sizes })
+    if (main is none or largest > largest_short_size)
+        and band.has(jobs.threshold_of(numbers[place])) {
+      errands.push(Errand {
+        job_size,
+        place,
+        sizes: if main is none { all_sizes } else { long_sizes },
+      })
     }
   }
 }

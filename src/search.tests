@@ -1,5 +1,5 @@
 import random
-import ./catalog { prepare }
+import ./catalog { band_of, prepare }
 import ./plain {
   first_of_each_job, plain_matches, related_sets, some_conditions, some_pauses, some_thresholds,
   suitable,
@@ -30,7 +30,8 @@ fn check_limits(catalog: Catalog, prepared: Jobs, all: [Match], cost: Int) {
   for limit in [1, 3, 33, catalog.profiles.count] {
     for few in [0, 10] {
       tuning = Tuning { least_block_cost: cost, few_candidates: few }
-      expect search_with(catalog, prepared, limit, tuning) == first_of_each_job(all, limit)
+      expect search_with(catalog, prepared, band_of(catalog), limit, tuning)
+        == first_of_each_job(all, limit)
     }
   }
 }
@@ -75,9 +76,13 @@ test "lists of one size fill stripes of each height, and several in a row" {
 
 test "one job's crowded list is shared among blocks" {
   (catalog, jobs) = prepare([[1]], List.filled(5000, [1]), 100, 2)
-  visits = main_visits(catalog, jobs, batches_of(catalog, jobs, 0))
+  visits = main_visits(catalog, jobs, batches_of(catalog, jobs, band_of(catalog), 0))
   expect cut_into_blocks(visits, 50_000).size == 6
 
-  found = search_with(catalog, jobs, 5000, Tuning { least_block_cost: 50_000, few_candidates: 0 })
+  found = search_with(catalog, jobs, band_of(catalog), 5000, Tuning {
+    least_block_cost: 50_000,
+    few_candidates: 0,
+  })
+
   expect found.map(one => Int(one.profile)) == List.filled_by(5000, profile => profile)
 }

@@ -11,6 +11,8 @@ pub type Count = Int where 0 <= it <= max_count
 pub type Threshold { pub readonly numerator: Int, pub readonly denominator: Int }
   where 0 < numerator <= denominator
 
+internal const highest_threshold = Threshold { numerator: 1, denominator: 1 }
+
 pub data BadThreshold { numerator: Int, denominator: Int }
 
 BadThreshold is Shown {
@@ -61,6 +63,17 @@ internal fn Threshold.is_below(self, other: Threshold) -> Bool {
 
   not other.is_reached_by(@numerator, @denominator)
 }
+
+// The thresholds from `floor` on that are below `ceiling`, if there is one.
+internal data Band { floor: Threshold, ceiling: Threshold? = none }
+
+internal fn Band.has(self, threshold: Threshold) -> Bool {
+  if threshold.is_below(@floor) { return false }
+  ceiling = @ceiling else return true
+  threshold.is_below(ceiling)
+}
+
+internal spec fn Band.is_in_order(self) -> Bool { not (@ceiling else @floor).is_below(@floor) }
 
 internal proof fn reaching_a_lower(high: Threshold, low: Threshold, shared: Int, combined: Int) {
   require not high.is_below(low)

@@ -28,9 +28,13 @@ internal data Block { tiles: List<Tile> = [], cost: Int = 0 }
 // The visits to one list, the cost of going through its stripes, and the cost of filling them.
 type Grid { start: Int, end: Int, visit_cost: Int, fill_cost: Int }
 
-fn cost_of(visit: Visit) -> Int {
-  cost_per_visit + Int(visit.candidate_count) * visit.job_size / candidates_per_tag_cost
+internal fn visit_cost(job_size: Int, candidate_count: Int) -> Int {
+  cost_per_visit + candidate_count * job_size / candidates_per_tag_cost
 }
+
+internal fn fill_cost(profile_count: Int) -> Int { cost_per_profile * profile_count }
+
+fn cost_of(visit: Visit) -> Int { visit_cost(visit.job_size, visit.candidate_count) }
 
 // Returns the costliest blocks first, so that no thread is left with a large one at the end.
 internal fn cut_into_blocks(visits: [Visit], least_block_cost: Int) -> List<Block> {
@@ -67,7 +71,7 @@ fn grids_of(visits: [Visit]) -> List<Grid> {
     edit grid = grids[grids.size - 1]
     grid.end += 1
     grid.visit_cost += cost_of(visit)
-    grid.fill_cost = max(grid.fill_cost, cost_per_profile * Int(visit.candidate_count))
+    grid.fill_cost = max(grid.fill_cost, fill_cost(visit.candidate_count))
   }
 
   grids

@@ -123,7 +123,7 @@ internal fn Verifier.search(edit self, catalog: Catalog, jobs: Jobs, errand: Err
 
   spec earlier = (old self).shortlist.finished()
   spec is_ready = (old self).is_between_jobs()
-    and catalog.serves(jobs)
+    and task.pairs.is_served(task.job)
     and errand.is_of(jobs)
     and are_in_order(share.start, share.end)
 

@@ -20,7 +20,7 @@ import ./grade {
 import ./grouping { grouped, grouping_keeps }
 import ./pairs { Pairs, qualifying_pairs_are_at_home, sharing_elsewhere }
 import ./sets { Span, are_in_order, covers }
-import ./threshold { Count }
+import ./threshold { Band, Count }
 
 // The jobs are read in about this many batches, if each has enough tags for a thread.
 const batch_count = 64
@@ -49,29 +49,40 @@ internal data Visit {
 // A job's main family, and how many of its tags a pair that doesn't belong there could share.
 internal data Main { family: u32, most_elsewhere: u8 }
 
-// Some jobs of one size, and each one's main family, or none if it's to be matched pairwise.
+// Some jobs of one size, and each one's main family, or none if it makes no visits.
 internal data Batch { span: Span, mains: List<Main?> }
 
-// A job is left to be matched pairwise if its lists have no more than `few_candidates` on average.
-internal fn batches_of(catalog: Catalog, jobs: Jobs, few_candidates: Int) -> List<Batch> {
+// Only the band's jobs make visits. One is left to be matched pairwise if its lists have no more
+// than `few_candidates` on average.
+internal fn batches_of(
+  catalog: Catalog,
+  jobs: Jobs,
+  band: Band,
+  few_candidates: Int,
+) -> List<Batch> {
   claim are_batches(result, Pairs { catalog, jobs })
+  claim every batch in result { batch.is_within(band, jobs) }
 
   spans = jobs.sets.spans(max(least_batch_tags, jobs.sets.total_size() / batch_count))
-  each_batch(spans, jobs, span => batch_of(catalog, jobs, span, few_candidates))
+  each_batch(spans, jobs, span => batch_of(catalog, jobs, band, span, few_candidates))
 }
 
-fn batch_of(catalog: Catalog, jobs: Jobs, span: Span, few_candidates: Int) -> Batch {
+fn batch_of(catalog: Catalog, jobs: Jobs, band: Band, span: Span, few_candidates: Int) -> Batch {
   spec pairs = Pairs { catalog, jobs }
 
   claim result.span == span and if span.is_in(jobs.sets) { result.is_right(pairs) }
+  claim result.is_within(band, jobs)
 
   shelf = jobs.sets.shelf(span.size)
   var job = Job(), mains = List<Main?>.filled(span.end - span.start, none)
   if span.size > largest_short_size { return Batch { span, mains } }
 
   for n in 0..mains.size {
+    threshold = jobs.threshold_of(shelf.numbers[span.start + n])
+    if not band.has(threshold) { continue }
+
     job.load(jobs, shelf, u32(span.start + n), catalog)
-    prefix = job.known[..job.prefix_size(jobs.threshold_of(shelf.numbers[span.start + n]))]
+    prefix = job.known[..job.prefix_size(threshold)]
     if has_more_candidates(catalog, prefix, few_candidates) {
       mains[n] = main_of(catalog, job, prefix)
     }

@@ -1,4 +1,4 @@
-import ./catalog { prepare }
+import ./catalog { band_of, prepare }
 import ./grade { first_cutoff, grade_of }
 
 // Tags 10, 20 and 30 are one family. Tags 1 and 3 are rarer, and each in another. A `stray` profile
@@ -16,14 +16,14 @@ fn crowd(has_stray: Bool = true) -> (Catalog, Jobs) {
 
 test "a job is matched pairwise if it's long, or has few candidates" {
   (catalog, jobs) = crowd()
-  mains = batches_of(catalog, jobs, 4)
+  mains = batches_of(catalog, jobs, band_of(catalog), 4)
     .map(batch => (Int(batch.span.size), batch.mains.map(main => main?.family)))
   expect mains == [(1, [none]), (5, [0]), (128, [none])]
 }
 
 test "a job visits its main family first, and then the rest of its prefix" {
   (catalog, jobs) = crowd()
-  batches = batches_of(catalog, jobs, 4)
+  batches = batches_of(catalog, jobs, band_of(catalog), 4)
   first = main_visits(catalog, jobs, batches)
   expect first.map(visit => (visit.place, visit.family, visit.candidate_count)) == [(0, 0, 40)]
 
@@ -34,11 +34,13 @@ test "a job visits its main family first, and then the rest of its prefix" {
 test "a high cutoff spares a job its other visits" {
   (catalog, jobs) = crowd()
   cutoffs = List.filled(4, grade_of(4, 5, 0))
-  expect other_visits(catalog, jobs, batches_of(catalog, jobs, 4), cutoffs).is_empty()
+  expect other_visits(catalog, jobs, batches_of(catalog, jobs, band_of(catalog), 4), cutoffs)
+    .is_empty()
 }
 
 test "a job is spared more if its main family's list has every profile with any of those tags" {
   (catalog, jobs) = crowd(has_stray: false)
   cutoffs = List.filled(4, first_cutoff(catalog.threshold))
-  expect other_visits(catalog, jobs, batches_of(catalog, jobs, 4), cutoffs).is_empty()
+  expect other_visits(catalog, jobs, batches_of(catalog, jobs, band_of(catalog), 4), cutoffs)
+    .is_empty()
 }

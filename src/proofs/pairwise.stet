@@ -87,7 +87,7 @@ spec data Errands {
 
 spec fn Errands.is_sound(self) -> Bool {
   are_errands(@errands, @pairs.jobs)
-    and @pairs.catalog.serves(@pairs.jobs)
+    and (every errand in @errands { @pairs.is_served(errand.job(@pairs.jobs)) })
     and @estimates.size == @errands.size
     and @samples.size == @errands.size
     and every n, estimate in @estimates {
@@ -289,6 +289,7 @@ proof fn running_an_errand(work: Errands, n: u32, matches: [Match], question: Qu
 
   claim question.is_settled_by(matches)
 
+  being_served(pairs, work.job(n))
   prove every profile: u32 { task.wants(profile) == question.wants(profile) } by {
     unfold task.has(profile)
     prove cost > 0 or not is_wanted(errand, pairs, profile)

@@ -7,6 +7,12 @@ spec fn largest_in_stripes(batches: [Batch], jobs: Jobs, job: u32) -> Int {
   if main_family_of(batches, jobs, job) is none { 0 } else { largest_short_size }
 }
 
+spec fn has_mains_within(batches: [Batch], jobs: Jobs, band: Band) -> Bool {
+  every job: u32 {
+    main_family_of(batches, jobs, job) is none or band.has(jobs.threshold_of(job))
+  }
+}
+
 spec fn short_question(pairs: Pairs, batches: [Batch], job: u32, limit: Int) -> Question {
   Question { pairs, job, limit, smallest: 1, largest: largest_in_stripes(batches, pairs.jobs, job) }
 }
@@ -16,8 +22,8 @@ spec fn are_cutoffs(pairs: Pairs, cutoffs: [Int]) -> Bool {
     and every job: u32 { job >= cutoffs.size or pairs.is_cutoff(job, cutoffs[job]) }
 }
 
-spec fn let_in_all(pairs: Pairs, cutoffs: [Int]) -> Bool {
-  every job: u32, profile: u32 {
+spec fn let_in_all(pairs: Pairs, cutoffs: [Int], job: u32) -> Bool {
+  every profile: u32 {
     if pairs.is_short_match(job, profile) { pairs.grade(job, profile) < (cutoffs.get(job) else 0) }
   }
 }
@@ -32,16 +38,27 @@ spec fn is_first_cutoff(cutoff: Int, threshold: Threshold) -> Bool {
     }
 }
 
-proof fn first_cutoffs_let_in_all(pairs: Pairs, cutoffs: [Int]) {
+spec fn are_first_cutoffs(cutoffs: [Int], jobs: Jobs, band: Band) -> Bool {
+  cutoffs.size == jobs.sets.count and every job, cutoff in cutoffs {
+    own = jobs.threshold_of(u32(job))
+    is_first_cutoff(cutoff, if band.has(own) { own } else { highest_threshold })
+  }
+}
+
+proof fn first_cutoffs_let_in_all(pairs: Pairs, band: Band, cutoffs: [Int]) {
   spec jobs = pairs.jobs
 
-  require pairs.catalog.serves(jobs), cutoffs.size == jobs.sets.count
-  require every job, cutoff in cutoffs { is_first_cutoff(cutoff, jobs.threshold_of(u32(job))) }
+  require pairs.catalog.serves(band.floor), are_first_cutoffs(cutoffs, jobs, band)
 
-  claim are_cutoffs(pairs, cutoffs) and let_in_all(pairs, cutoffs)
+  claim are_cutoffs(pairs, cutoffs)
+  claim every job: u32 {
+    if band.has(jobs.threshold_of(job)) { let_in_all(pairs, cutoffs, job) }
+  }
 
   prove every job: u32, profile: u32 {
-    if pairs.is_short_match(job, profile) { pairs.grade(job, profile) < (cutoffs.get(job) else 0) }
+    if band.has(jobs.threshold_of(job)) and pairs.is_short_match(job, profile) {
+      pairs.grade(job, profile) < (cutoffs.get(job) else 0)
+    }
   } by {
     packing_keeps_order(
       pairs.shared(job, profile),
@@ -291,7 +308,9 @@ proof fn two_rounds_answer(
   spec (second, question) = (all[first.size..], short_question(pairs, batches, job, limit))
 
   require first.is_prefix_of(all), limit > 0, earlier.limit == limit, are_batches(batches, pairs)
-  require let_in_all(pairs, first_cutoffs), earlier.has_lowered(first_cutoffs, cutoffs)
+  require main_family_of(batches, pairs.jobs, job) is none
+    or (pairs.is_served(job) and let_in_all(pairs, first_cutoffs, job))
+  require earlier.has_lowered(first_cutoffs, cutoffs)
   require has_found_all(Round.first(pairs), batches, first, job, first_cutoffs, limit)
   require has_found_all(Round.second(pairs, cutoffs), batches, second, job, cutoffs, limit)
 
@@ -310,6 +329,7 @@ proof fn two_rounds_answer(
   }
 
   only_short_jobs_have_mains(batches, pairs, job)
+  if pairs.is_served(job) { being_served(pairs, job) }
   prove every profile: u32 {
     if question.wants(profile) {
       pairs.is_short_match(job, profile) and settles(all, pairs.grade(job, profile), limit)

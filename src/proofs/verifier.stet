@@ -73,7 +73,7 @@ internal spec fn Task.is_settled_by(self, matches: [Match], limit: Int) -> Bool 
 spec fn Task.has_verified(self, shortlist: Shortlist, seen: [u32]) -> Bool {
   opaque
   shortlist.is_sound()
-    and @pairs.catalog.serves(@pairs.jobs)
+    and @pairs.is_served(@job)
     and (every found in shortlist.current() {
       found == @match_of(found.profile) and @wants(found.profile) and seen.has(found.profile)
     })

@@ -17,6 +17,20 @@ internal spec fn Batch.is_right(self, pairs: Pairs) -> Bool {
     }
 }
 
+internal spec fn Batch.is_within(self, band: Band, jobs: Jobs) -> Bool {
+  every n, main in @mains { main is none or band.has(jobs.threshold_of(@job(jobs, n))) }
+}
+
+internal proof fn only_the_band_has_mains(batches: [Batch], pairs: Pairs, band: Band) {
+  spec jobs = pairs.jobs
+
+  require are_batches(batches, pairs), every batch in batches { batch.is_within(band, jobs) }
+
+  claim every job: u32 {
+    main_family_of(batches, jobs, job) is none or band.has(jobs.threshold_of(job))
+  }
+}
+
 // Each job that isn't empty is in one batch.
 internal spec fn are_batches(batches: [Batch], pairs: Pairs) -> Bool {
   spans = batches.map(batch => batch.span)

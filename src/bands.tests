@@ -1,0 +1,75 @@
+import random
+import ./catalog { prepare }
+import ./plain {
+  first_of_each_job, plain_matches, related_sets, some_conditions, some_pauses, some_thresholds,
+  suitable,
+}
+
+type Percent = Int where 1 <= it <= 100
+type FamilyCount = Int where 1 <= it <= 40
+type CostBits = Int where 8 <= it <= 14
+
+test "the matches don't depend on where the bands end" (
+  seed: u32,
+  percent: Percent,
+  families: FamilyCount,
+  cost_bits: CostBits,
+) {
+  var rng = random.new(seed)
+  (jobs, profiles) = related_sets(seed, 10, 10, 40)
+  conditions = some_conditions(edit rng, jobs, profiles)
+  (paused, thresholds) =
+    (some_pauses(edit rng, profiles.size), some_thresholds(edit rng, jobs.size))
+  (lowered, prepared) = prepare(jobs, profiles, percent, families, conditions, [], thresholds)
+  var catalog = lowered.relisted(Threshold.percent(percent))
+  for profile in paused { catalog.set_paused(profile, true) }
+
+  all = suitable(
+    plain_matches(jobs, profiles, percent, 100, thresholds),
+    profiles,
+    conditions,
+    paused,
+  )
+  for limit in [2, profiles.size] {
+    expect search_in_bands(catalog, prepared, limit, 1 << cost_bits)
+      == first_of_each_job(all, limit)
+  }
+}
+
+// Returns where each band starts, and whether it has lists of its own. Each profile has a rare tag
+// and one of the jobs', which is only in its prefix at 50% or less.
+fn bands_of(percent: Int, own_percents: [Int]) -> List<(Int, Bool)> {
+  profiles = List<List<Int>>.filled_by(200, n => [n % 2, 2 + n])
+  thresholds = own_percents.map(own => some(Threshold.percent(own)))
+  (lowered, jobs) = prepare(
+    List.filled(thresholds.size, [0, 1]),
+    profiles,
+    percent,
+    1000,
+    own_thresholds: thresholds,
+  )
+  catalog = lowered.relisted(Threshold.percent(percent))
+
+  var bands = List<(Int, Bool)>(), next: Threshold? = jobs.lowest_threshold()
+  while next is some(floor) {
+    (band, relisted) = band_from(floor, catalog, jobs, 1000)
+    bands.push((floor.numerator, relisted is not none))
+    next = band.ceiling
+  }
+
+  bands
+}
+
+test "the other jobs keep the index's lists when one job needs longer ones" {
+  expect bands_of(70, [40, 70, 90]) == [(40, true), (70, false)]
+  expect bands_of(70, [40, 90]) == [(40, true), (70, false)]
+}
+
+test "jobs get shorter lists than the index's when that pays" {
+  expect bands_of(40, [40, 70, 90]) == [(40, false), (70, true)]
+}
+
+test "thresholds that would get the same lists are one band" {
+  expect bands_of(70, [60, 70, 80, 90]) == [(60, true)]
+  expect bands_of(20, [20, 30, 50]) == [(20, false)]
+}
