@@ -8,3 +8,4 @@ program=tmp/costs-slow
 stet build bench/costs/main.stet -o "$program"
 
 "$program" thresholds
+"$program" keywords

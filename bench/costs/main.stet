@@ -1,6 +1,7 @@
 // Checks that a search costs about what an easier one of the same size does. Each kind of input has
 // cases at full size, and smaller ones that are drawn from a seed. It needs Linux.
 
+import ./keywords
 import ./thresholds
 import ./trials { Verdict }
 
@@ -9,8 +10,9 @@ fn main() -> u8 {
   match Env.args().map(arg => arg.utf8_lossy()) {
     ["thresholds"] => thresholds.at_full_size(edit verdict)
     ["thresholds", word] if word.to_int() is some(seed) => thresholds.drawn(edit verdict, seed)
+    ["keywords"] => keywords.at_full_size(edit verdict)
     else => {
-      Log.line("usage: costs thresholds [SEED]")
+      Log.line("usage: costs thresholds|keywords [SEED]")
       return 2
     }
   }
