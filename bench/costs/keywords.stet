@@ -1,5 +1,6 @@
 // Sets of common categories and rare keywords cost about what the two kinds of tag do apart.
 
+import random
 import similar { Index, Match, TagSets, Threshold }
 import ./trials { Pool, Trial, Verdict, drawn_sets }
 
@@ -17,6 +18,22 @@ pub fn at_full_size(edit verdict: Verdict) {
   ]
 
   verdict.check(matches[..2] == expected, "job 0's best are the added profiles")
+}
+
+pub fn drawn(edit verdict: Verdict, seed: Int) {
+  var rng = random.new(seed)
+  categories = Pool { least: 3, most: 6 + rng.below(4), size: 8 + rng.below(8) }
+  keywords = Pool { least: 2 + rng.below(3), most: 4 + rng.below(5), size: 400_000 << rng.below(3) }
+  jobs = drawn_sets(seed, 300_000, [categories, keywords])
+  profiles = drawn_sets(seed + 1, 1_000_000, [categories, keywords])
+  _ = compare_with_halves(
+    edit verdict,
+    jobs,
+    profiles,
+    categories.size,
+    5 + rng.below(25),
+    1 + rng.below(20),
+  )
 }
 
 fn compare_with_halves(

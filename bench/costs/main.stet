@@ -11,6 +11,7 @@ fn main() -> u8 {
     ["thresholds"] => thresholds.at_full_size(edit verdict)
     ["thresholds", word] if word.to_int() is some(seed) => thresholds.drawn(edit verdict, seed)
     ["keywords"] => keywords.at_full_size(edit verdict)
+    ["keywords", word] if word.to_int() is some(seed) => keywords.drawn(edit verdict, seed)
     else => {
       Log.line("usage: costs thresholds|keywords [SEED]")
       return 2
