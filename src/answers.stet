@@ -6,15 +6,25 @@ import ./matches { Match, is_ahead, order_holds }
 import ./pairs { Pairs }
 import ./threshold { Band, max_count }
 
-// One job's best `limit`, among the profiles whose size is from `smallest` to `largest`.
-internal spec data Question { pairs: Pairs, job: u32, limit: Int, smallest: Int, largest: Int }
+// One job's best `limit`, among the profiles whose size is from `smallest` to `largest`, and that
+// share its head.
+internal spec data Question {
+  pairs: Pairs,
+  job: u32,
+  limit: Int,
+  smallest: Int,
+  largest: Int,
+  head_size: u8? = none,
+}
 
 internal spec fn Question.whole(pairs: Pairs, job: u32, limit: Int) -> Question {
   Question { pairs, job, limit, smallest: 1, largest: max_count }
 }
 
 internal spec fn Question.wants(self, profile: u32) -> Bool {
-  @pairs.is_wanted(@job, profile) and @smallest <= @pairs.tags(profile).size <= @largest
+  @pairs.is_wanted(@job, profile)
+    and @smallest <= @pairs.tags(profile).size <= @largest
+    and @pairs.shares_head(@job, profile, @head_size)
 }
 
 internal spec fn count_ahead(matches: [Match], other: Match) -> Int {
@@ -132,7 +142,13 @@ internal proof fn joining_sizes(question: Question, cut: Int, small: [Match], la
 
 // Two questions that want the same profiles have the same answers.
 internal proof fn wanting_the_same(a: Question, b: Question, matches: [Match]) {
-  require identical(b, Question { ..a, smallest: b.smallest, largest: b.largest })
+  require identical(b, Question {
+    ..a,
+    smallest: b.smallest,
+    largest: b.largest,
+    head_size: b.head_size,
+  })
+
   require every profile: u32 { a.wants(profile) == b.wants(profile) }
   require a.is_settled_by(matches)
 

@@ -156,6 +156,8 @@ internal type Jobs {
   // Also by their numbers. Any jobs after the last of these have the usual one.
   internal readonly thresholds: List<Threshold>,
   internal readonly usual_threshold: Threshold,
+  // How many of each job's rarest known tags to treat as unknown, if any.
+  internal readonly hidden: List<u8> = [],
 }
   claim keeps_tags_apart(@translation) and @thresholds.size <= @sets.count
 
@@ -176,10 +178,20 @@ internal fn Jobs.new(
 ) -> Jobs {
   proved require keeps_tags_apart(translation) and thresholds.size <= sets.count
   claim result.sets.lists == (old sets).lists and result.translation == old translation
-  claim identical(result.filters, old filters)
+  claim identical(result.filters, old filters) and result.hidden == []
   claim result.thresholds == old thresholds and result.usual_threshold == usual_threshold
 
   Jobs { sets, translation, filters, thresholds, usual_threshold }
+}
+
+internal spec fn Jobs.is_otherwise_like(self, other: Jobs) -> Bool {
+  identical(self, Jobs { ..other, hidden: @hidden })
+}
+
+internal fn Jobs.hiding(self, take hidden: List<u8>) -> Jobs {
+  claim result.hidden == old hidden and result.is_otherwise_like(self)
+
+  Jobs { ..self, hidden }
 }
 
 internal inline fn Jobs.filter_of(self, job: u32) -> read Filter {
@@ -221,7 +233,8 @@ internal spec fn known_tags(catalog: Catalog, jobs: Jobs, job: Int) -> [u32] {
     positions_in_order(catalog.rarity, jobs.translated(jobs.sets.tags(job)))
   }
 
-  catalog.rarity.in_order(jobs.translated(jobs.sets.tags(job)))
+  all = catalog.rarity.in_order(jobs.translated(jobs.sets.tags(job)))
+  all[min(Int(jobs.hidden.get(job) else 0), all.size)..]
 }
 
 // One job. `known` has those of its tags that some profile has, from rarest to commonest.
@@ -245,6 +258,7 @@ internal fn Job.load(edit self, jobs: Jobs, shelf: Shelf, place: u32, catalog: C
   })
 
   catalog.rarity.sort(edit @known)
+  if not jobs.hidden.is_empty() { @known.remove_range(0, jobs.hidden[shelf.numbers[place]]) }
 }
 
 // Returns how many of the known tags are in the job's prefix, which starts with the unknown ones.

@@ -117,6 +117,12 @@ internal spec fn Pairs.first_shared(self, job: u32, profile: u32) -> Int {
   @known(job).find_where(tag => @tags(profile).has(tag)) else @known(job).size
 }
 
+// They share one of the job's first `head_size` known tags, if that's asked for.
+internal spec fn Pairs.shares_head(self, job: u32, profile: u32, head_size: u8?) -> Bool {
+  size = head_size else return true
+  @first_shared(job, profile) < size
+}
+
 internal spec fn Pairs.first_family(self, job: u32, profile: u32) -> u32 {
   @family(@known(job).get(@first_shared(job, profile)) else 0)
 }
@@ -151,7 +157,7 @@ pub proof fn qualifying_pairs_collide(pairs: Pairs, job: u32, profile: u32, thre
   unfold catalog.lists.is_index_of(catalog.profiles, catalog.scheme())
 }
 
-proof fn none_are_shared_earlier(pairs: Pairs, job: u32, profile: u32, position: Int) {
+internal proof fn none_are_shared_earlier(pairs: Pairs, job: u32, profile: u32, position: Int) {
   spec (known, tags) = (pairs.known(job), pairs.tags(profile))
 
   require 0 <= position <= pairs.first_shared(job, profile)

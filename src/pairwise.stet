@@ -121,7 +121,7 @@ fn estimate(catalog: Catalog, jobs: Jobs, errands: [Errand], number: Int) -> Est
   var job = Job(), total = 0, longest = 0, group = 0
   errands[number].load(catalog, jobs, edit job)
   threshold = errands[number].threshold(jobs)
-  for position in 0..job.prefix_size(threshold) {
+  for position in 0..errands[number].prefix_size(job, threshold) {
     invariant total >= 0
       and if errand.is_of(jobs) and total == 0 { starts_later(errand, pairs, position) }
 
@@ -162,7 +162,7 @@ fn sample_of(catalog: Catalog, jobs: Jobs, errand: Errand, step: Int) -> Sample 
   threshold = errand.threshold(jobs)
 
   var next = rng.below(step), passed = 0
-  for position in 0..job.prefix_size(threshold) {
+  for position in 0..errand.prefix_size(job, threshold) {
     candidates = catalog.candidates_at(job, position, threshold, errand.sizes)
     while next < passed + candidates.count() {
       (size, place) = candidates.nth(next - passed)

@@ -17,6 +17,7 @@ import ./grade {
   Grade, first_cutoff, is_as_similar, is_grade, largest_short_size, most_combined,
   packing_keeps_order, unpacked,
 }
+import ./heads { head_errands, restore_heads, without_heads }
 import ./joining { can_merge, merge_matches }
 import ./lists { Bucket }
 import ./matches { Match, is_ahead }
@@ -42,13 +43,24 @@ const few_candidates = 4
 // candidate in each of a job's lists.
 const tags_per_candidate = 128
 
+// A job's main list is at least this many times as long as any in its head.
+const head_ratio = 8192
+
+// Taking out any heads costs about this much for each job in the batch, as tiles count it.
+const trimming_cost = 1000
+
 // These decide how the work is done, and never what it finds.
-data Tuning { least_block_cost: Int, few_candidates: Int }
+data Tuning {
+  least_block_cost: Int,
+  few_candidates: Int,
+  head_ratio: Int = head_ratio,
+  trimming_cost: Int = trimming_cost,
+}
 
 // Returns the best `limit` matches of each job whose threshold is in the band, in order.
 internal fn search(catalog: Catalog, jobs: Jobs, band: Band, limit: Size) -> List<Match> {
   require jobs.sets.count > 0
-  proved require catalog.serves(band.floor)
+  proved require catalog.serves(band.floor) and jobs.hidden == []
 
   claim answers_band(result, Pairs { catalog, jobs }, band, limit)
 
@@ -70,10 +82,36 @@ fn search_with(
 ) -> List<Match> {
   spec pairs = Pairs { catalog, jobs }
 
-  proved require catalog.serves(band.floor)
+  proved require catalog.serves(band.floor) and jobs.hidden == []
   claim answers_band(result, pairs, band, limit)
 
-  batches = batches_of(catalog, jobs, band, tuning.few_candidates)
+  batches = batches_of(catalog, jobs, band, tuning.few_candidates, tuning.head_ratio)
+  heads = head_errands(catalog, jobs, batches, tuning.trimming_cost, proof_only(band))
+  if heads.is_empty() {
+    return match_batches(catalog, jobs, band, batches, limit, tuning)
+  }
+
+  trimmed = without_heads(jobs, heads)
+  of_trimmed = batches_of(catalog, trimmed, band, tuning.few_candidates, tuning.head_ratio)
+  headless = match_batches(catalog, trimmed, band, of_trimmed, limit, tuning)
+  restore_heads(catalog, jobs, heads, headless, limit, proof_only(band), proof_only(trimmed))
+}
+
+fn match_batches(
+  catalog: Catalog,
+  jobs: Jobs,
+  band: Band,
+  batches: [Batch],
+  limit: Int,
+  tuning: Tuning,
+) -> List<Match> {
+  spec pairs = Pairs { catalog, jobs }
+
+  proved require catalog.serves(band.floor) and are_batches(batches, pairs)
+  proved require every batch in batches { batch.is_within(band, jobs) }
+
+  claim answers_band(result, pairs, band, limit)
+
   proof only_the_band_has_mains(batches, pairs, band)
   in_stripes = match_in_stripes(catalog, jobs, band, batches, limit, tuning.least_block_cost)
   left = errands(catalog, jobs, band, batches)

@@ -28,8 +28,14 @@ fn check_cuts(jobs: [List<Int>], profiles: [List<Int>], percent: Int, families: 
 
 fn check_limits(catalog: Catalog, prepared: Jobs, all: [Match], cost: Int) {
   for limit in [1, 3, 33, catalog.profiles.count] {
-    for few in [0, 10] {
-      tuning = Tuning { least_block_cost: cost, few_candidates: few }
+    for (few, ratio) in [(0, head_ratio), (10, head_ratio), (0, 2)] {
+      tuning = Tuning {
+        least_block_cost: cost,
+        few_candidates: few,
+        head_ratio: ratio,
+        trimming_cost: 0,
+      }
+
       expect search_with(catalog, prepared, band_of(catalog), limit, tuning)
         == first_of_each_job(all, limit)
     }
@@ -48,6 +54,16 @@ test "the matches don't depend on the families, or on where the blocks are cut" 
 ) {
   (jobs, profiles) = related_sets(seed, 30, 10, 16)
   check_cuts(jobs[..6], profiles, percent, families, block_cost)
+}
+
+test "pairs that share a rare keyword keep their true counts" (seed: u32, percent: Percent) {
+  var rng = random.new(seed)
+  sets = List<List<Int>>.filled_by(50, _ => {
+    List.filled_by(1 + rng.below(5), _ => rng.below(4))
+      + List.filled_by(rng.below(4), _ => 4 + rng.below(20))
+  })
+
+  check_cuts(sets[..5], sets[3..], percent, 8 + rng.below(20), smallest_block)
 }
 
 test "a cut may fall between any two candidates" {
@@ -76,7 +92,7 @@ test "lists of one size fill stripes of each height, and several in a row" {
 
 test "one job's crowded list is shared among blocks" {
   (catalog, jobs) = prepare([[1]], List.filled(5000, [1]), 100, 2)
-  visits = main_visits(catalog, jobs, batches_of(catalog, jobs, band_of(catalog), 0))
+  visits = main_visits(catalog, jobs, batches_of(catalog, jobs, band_of(catalog), 0, head_ratio))
   expect cut_into_blocks(visits, 50_000).size == 6
 
   found = search_with(catalog, jobs, band_of(catalog), 5000, Tuning {

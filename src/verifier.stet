@@ -5,7 +5,7 @@ part proofs/verifier
 import bitset { BitSet }
 import ./answers { are_rivals, count_ahead, is_top_of, the_top_stay_ahead }
 import ./catalog { Catalog, Job, Jobs, Sizes, could_qualify }
-import ./counting { count_within, is_ascending, is_distinct }
+import ./counting { count_within, has_any, is_ascending, is_distinct }
 import ./entries { buckets_have_profiles, profiles_in }
 import ./families { Families }
 import ./filter { Filter }
@@ -21,7 +21,8 @@ import ./threshold { Count, Threshold, qualifies, reaches, reaching_a_lower }
 const lookahead = 8
 
 // A job, by its size and its place on that shelf, and the sizes of the profiles to match it with.
-internal data Errand { job_size: Count, place: u32, sizes: Sizes }
+// With a `head_size`, they also have to have one of that many of its rarest tags.
+internal data Errand { job_size: Count, place: u32, sizes: Sizes, head_size: u8? = none }
 
 internal spec fn Errand.job(self, jobs: Jobs) -> u32 {
   jobs.sets.numbers(@job_size).get(@place) else 0
@@ -43,8 +44,20 @@ internal fn Errand.load(self, catalog: Catalog, jobs: Jobs, edit job: Job) {
   job.load(jobs, jobs.sets.shelf(@job_size), @place, catalog)
 }
 
+// Returns how many of the job's tags have lists to go through.
+internal fn Errand.prefix_size(self, job: Job, threshold: Threshold) -> Int {
+  min(job.prefix_size(threshold), @head_size.map(size => Int(size)) else job.size)
+}
+
 // A profile that a job has collided with.
 type Met { shelf: read Shelf, place: u32 }
+
+fn Met.shares_head(self, job: Job, head_size: u8?) -> Bool {
+  claim result == if head_size is some(size) { has_any(@shelf.tags_at(@place), job.known[..size]) }
+
+  head = job.known[..head_size else return true]
+  @shelf.count_if_at_least(@place, 1, tag => head.has(tag)) is not none
+}
 
 // The profiles that a job has collided with so far, by their order on the shelves, as a set and as
 // a list.
@@ -118,6 +131,7 @@ internal fn Verifier.search(edit self, catalog: Catalog, jobs: Jobs, errand: Err
     pairs: Pairs { catalog, jobs },
     job: errand.job(jobs),
     sizes: errand.sizes,
+    head_size: errand.head_size,
     share,
   }
 
@@ -143,7 +157,7 @@ internal fn Verifier.search(edit self, catalog: Catalog, jobs: Jobs, errand: Err
   // The prefix gets shorter as the threshold rises.
   var position = 0, met = List<Met>()
   spec var seen = List<u32>()
-  while position < @job.prefix_size(threshold_now(@shortlist, job_threshold)) {
+  while position < errand.prefix_size(@job, threshold_now(@shortlist, job_threshold)) {
     invariant if is_ready {
       0 <= position <= @job.known.size
         and @shortlist.follows((old self).shortlist)
@@ -169,7 +183,8 @@ internal fn Verifier.search(edit self, catalog: Catalog, jobs: Jobs, errand: Err
       )
       verify(
         number,
-        @job.size,
+        @job,
+        errand.head_size,
         @job_tags,
         job_threshold,
         jobs.filter_of(number),
@@ -304,7 +319,8 @@ inline fn gather(
 // Offers the shortlist each of these profiles that qualifies and suits the job.
 fn verify(
   job: u32,
-  job_size: Count,
+  loaded: Job,
+  head_size: u8?,
   job_tags: BitSet,
   job_threshold: Threshold,
   filter: Filter,
@@ -316,7 +332,8 @@ fn verify(
   seen: ProofOnly<List<u32>>,
 ) {
   spec is_ready = identical(task.pairs.catalog, catalog)
-    and (job, job_size) == (task.job, task.pairs.job_size(task.job))
+    and (job, head_size) == (task.job, task.head_size)
+    and is_loaded(loaded, task.pairs, job)
     and job_threshold == task.threshold()
     and identical(filter, task.pairs.jobs.filter_of(job))
     and has_just(job_tags, task.pairs.known(job))
@@ -337,7 +354,7 @@ fn verify(
     if met.get(at + lookahead) is some(soon) { soon.shelf.prefetch(soon.place) }
 
     threshold = threshold_now(shortlist, job_threshold)
-    needed = threshold.least_shared(job_size, next.shelf.size)
+    needed = threshold.least_shared(loaded.size, next.shelf.size)
     spec (before, done) = (shortlist, seen + profiles_of(met[..at]))
     proof if is_ready { the_next_is_new(task, job_tags, shortlist, seen, met, at) }
     if next.shelf.count_if_at_least(next.place, needed, tag => job_tags.has(tag)) is some(shared) {
@@ -346,12 +363,14 @@ fn verify(
         and not filter.bars(profile)
         and (not filter.names_tags() or profile_tags.pass(filter, next))
       prove if is_ready { suits == task.pairs.suits(job, profile) }
-      if suits {
+      is_wanted = suits and next.shares_head(loaded, head_size)
+      prove if is_ready and suits { is_wanted == task.pairs.shares_head(job, profile, head_size) }
+      if is_wanted {
         shortlist.offer(Match {
           job,
           profile,
           shared: u32(shared),
-          combined: u32(job_size + next.shelf.size - shared),
+          combined: u32(loaded.size + next.shelf.size - shared),
         })
       }
     }

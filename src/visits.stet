@@ -46,28 +46,37 @@ internal data Visit {
   most_shared: u8,
 }
 
-// A job's main family, and how many of its tags a pair that doesn't belong there could share.
-internal data Main { family: u32, most_elsewhere: u8 }
+// A job's main family, and how many of its tags a pair that doesn't belong there could share. For
+// its head, see heads.stet.
+internal data Main { family: u32, most_elsewhere: u8, head_size: u8 }
 
 // Some jobs of one size, and each one's main family, or none if it makes no visits.
 internal data Batch { span: Span, mains: List<Main?> }
 
 // Only the band's jobs make visits. One is left to be matched pairwise if its lists have no more
-// than `few_candidates` on average.
+// than `few_candidates` on average. A main list is `head_ratio` times as long as any in the head.
 internal fn batches_of(
   catalog: Catalog,
   jobs: Jobs,
   band: Band,
   few_candidates: Int,
+  head_ratio: Int,
 ) -> List<Batch> {
   claim are_batches(result, Pairs { catalog, jobs })
   claim every batch in result { batch.is_within(band, jobs) }
 
   spans = jobs.sets.spans(max(least_batch_tags, jobs.sets.total_size() / batch_count))
-  each_batch(spans, jobs, span => batch_of(catalog, jobs, band, span, few_candidates))
+  each_batch(spans, jobs, span => batch_of(catalog, jobs, band, span, few_candidates, head_ratio))
 }
 
-fn batch_of(catalog: Catalog, jobs: Jobs, band: Band, span: Span, few_candidates: Int) -> Batch {
+fn batch_of(
+  catalog: Catalog,
+  jobs: Jobs,
+  band: Band,
+  span: Span,
+  few_candidates: Int,
+  head_ratio: Int,
+) -> Batch {
   spec pairs = Pairs { catalog, jobs }
 
   claim result.span == span and if span.is_in(jobs.sets) { result.is_right(pairs) }
@@ -84,7 +93,7 @@ fn batch_of(catalog: Catalog, jobs: Jobs, band: Band, span: Span, few_candidates
     job.load(jobs, shelf, u32(span.start + n), catalog)
     prefix = job.known[..job.prefix_size(threshold)]
     if has_more_candidates(catalog, prefix, few_candidates) {
-      mains[n] = main_of(catalog, job, prefix)
+      mains[n] = main_of(catalog, job, prefix, head_ratio)
     }
   }
 
@@ -101,7 +110,7 @@ fn has_more_candidates(catalog: Catalog, prefix: [u32], per_tag: Int) -> Bool {
   false
 }
 
-fn main_of(catalog: Catalog, job: Job, prefix: [u32]) -> Main? {
+fn main_of(catalog: Catalog, job: Job, prefix: [u32], head_ratio: Int) -> Main? {
   claim if result is some(main) {
     main.most_elsewhere
       == job.known.size
@@ -118,7 +127,19 @@ fn main_of(catalog: Catalog, job: Job, prefix: [u32]) -> Main? {
   }
 
   family = try main
-  Main { family, most_elsewhere: u8(job.known.size - most + catalog.lists.most_unlisted(family)) }
+  Main {
+    family,
+    most_elsewhere: u8(job.known.size - most + catalog.lists.most_unlisted(family)),
+    head_size: head_size_of(catalog, prefix, family, head_ratio),
+  }
+}
+
+fn head_size_of(catalog: Catalog, prefix: [u32], main_family: u32, head_ratio: Int) -> u8 {
+  longest = catalog.lists.size_of(main_family) / head_ratio
+  if longest == 0 { return 0 }
+
+  size = prefix.find_where(tag => catalog.lists.size_of(catalog.families.of_tag[tag]) > longest)
+  u8(size else panic("the main family is in the prefix"))
 }
 
 // Returns the first round's visits, in order.
@@ -199,7 +220,7 @@ fn other_visits_of(catalog: Catalog, jobs: Jobs, batch: Batch, cutoffs: [Grade])
     }
 
     spec before = visits
-    if main is some(Main { family, most_elsewhere }) {
+    if main is some(Main { family, most_elsewhere, .. }) {
       place = u32(batch.span.start + n)
       number = shelf.numbers[place]
       if could_share_enough(cutoffs[number], u8(shelf.size), most_elsewhere) {

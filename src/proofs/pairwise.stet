@@ -9,9 +9,10 @@ internal spec fn are_errands(errands: [Errand], jobs: Jobs) -> Bool {
 
 // What a job's errand asks for, which is nothing if it has none.
 internal spec fn question_of(errands: [Errand], pairs: Pairs, job: u32, limit: Int) -> Question {
-  sizes = errands.first_where(errand => errand.job(pairs.jobs) == job)?.sizes
-    else Sizes { smallest: 1, largest: 0 }
-  Question { pairs, job, limit, smallest: sizes.smallest, largest: sizes.largest }
+  errand = errands.first_where(errand => errand.job(pairs.jobs) == job)
+    else return Question { pairs, job, limit, smallest: 1, largest: 0 }
+  Errand { sizes, head_size, .. } = errand
+  Question { pairs, job, limit, smallest: sizes.smallest, largest: sizes.largest, head_size }
 }
 
 internal spec fn are_run(errands: [Errand], matches: [Match], pairs: Pairs, limit: Int) -> Bool {
@@ -22,7 +23,9 @@ internal spec fn are_run(errands: [Errand], matches: [Match], pairs: Pairs, limi
 }
 
 spec fn is_wanted(errand: Errand, pairs: Pairs, profile: u32) -> Bool {
-  pairs.is_match(errand.job(pairs.jobs), profile) and errand.sizes.has(pairs.tags(profile).size)
+  pairs.is_match(errand.job(pairs.jobs), profile)
+    and errand.sizes.has(pairs.tags(profile).size)
+    and pairs.shares_head(errand.job(pairs.jobs), profile, errand.head_size)
 }
 
 // An errand only costs nothing if it has nothing to find.
@@ -106,7 +109,7 @@ spec fn Errands.task(self, n: u32, start: Int, end: Int) -> Task {
   sizes = @errands.get(n)?.sizes else Sizes { smallest: 1, largest: 0 }
   whole = @estimates.get(n)?.cost else 0
   share = share_between(@samples.get(n)?.addresses else [], start, end, whole)
-  Task { pairs: @pairs, job: @job(n), sizes, share }
+  Task { pairs: @pairs, job: @job(n), sizes, head_size: @errands.get(n)?.head_size, share }
 }
 
 // The matches are what the blocks from `first` up to `end` have for each errand, and no others.
@@ -285,6 +288,7 @@ proof fn running_an_errand(work: Errands, n: u32, matches: [Match], question: Qu
     limit: work.limit,
     smallest: errand.sizes.smallest,
     largest: errand.sizes.largest,
+    head_size: errand.head_size,
   })
 
   claim question.is_settled_by(matches)

@@ -20,6 +20,7 @@ spec fn are_left_of(errands: [Errand], pairs: Pairs, band: Band, batch: Batch, c
         and errand.sizes.smallest
           == (if batch.mains[n] is none { 1 } else { largest_short_size + 1 })
         and errand.sizes.largest == pairs.catalog.largest_size
+        and errand.head_size is none
         and band.has(pairs.jobs.threshold_of(batch.job(pairs.jobs, n)))
     })
     and every n in 0..count {
@@ -65,6 +66,7 @@ spec fn are_left(
     and (every errand in errands {
       errand.sizes.smallest == largest_in_stripes(batches, pairs.jobs, errand.job(pairs.jobs)) + 1
         and errand.sizes.largest == pairs.catalog.largest_size
+        and errand.head_size is none
         and band.has(pairs.jobs.threshold_of(errand.job(pairs.jobs)))
         and any at in 0..count { batches[at].span.has(errand.job_size, errand.place) }
     })

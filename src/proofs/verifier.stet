@@ -40,7 +40,7 @@ spec fn is_threshold_of(threshold: Threshold, shortlist: Shortlist, of_job: Thre
 }
 
 // One job, and the profiles to match it with.
-internal spec data Task { pairs: Pairs, job: u32, sizes: Sizes, share: Share }
+internal spec data Task { pairs: Pairs, job: u32, sizes: Sizes, head_size: u8?, share: Share }
 
 spec fn Task.threshold(self) -> Threshold { @pairs.jobs.threshold_of(@job) }
 
@@ -51,7 +51,7 @@ internal spec fn Task.has(self, profile: u32) -> Bool {
 }
 
 internal spec fn Task.wants(self, profile: u32) -> Bool {
-  @has(profile) and @pairs.is_match(@job, profile)
+  @has(profile) and @pairs.is_match(@job, profile) and @pairs.shares_head(@job, profile, @head_size)
 }
 
 internal spec fn Task.match_of(self, profile: u32) -> Match { @pairs.match_of(@job, profile) }
@@ -251,7 +251,8 @@ proof fn verifying(
   require task.has_verified(earlier, seen), is_threshold_of(threshold, earlier, task.threshold())
   require task.has(profile), not seen.has(profile)
   require if not (reaches(threshold, pair.shared, pair.combined)
-      and pairs.suits(task.job, profile)) {
+      and pairs.suits(task.job, profile)
+      and pairs.shares_head(task.job, profile, task.head_size)) {
     identical(shortlist, earlier)
   } else if earlier.is_sound() and are_rivals(earlier.current() + [pair]) {
     shortlist.is_sound()
@@ -416,9 +417,10 @@ proof fn the_prefix_is_enough(
 
   require task.has_searched(families, shortlist, position), task.has_verified(shortlist, seen)
   require is_threshold_of(threshold, shortlist, task.threshold())
-  require every at in max(position, 0)..known.size {
-    not reaches(threshold, known.size - at, pairs.job_size(job))
-  }
+  require (task.head_size is some(size) and position >= size)
+    or every at in max(position, 0)..known.size {
+      not reaches(threshold, known.size - at, pairs.job_size(job))
+    }
 
   claim are_rivals(shortlist.current())
   claim every profile: u32 {

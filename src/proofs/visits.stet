@@ -10,7 +10,7 @@ internal spec fn Batch.is_right(self, pairs: Pairs) -> Bool {
   @span.is_in(pairs.jobs.sets)
     and @mains.size == @span.end - @span.start
     and every n, main in @mains {
-      if main is some(Main { family, most_elsewhere }) {
+      if main is some(Main { family, most_elsewhere, .. }) {
         @span.size <= largest_short_size
           and most_elsewhere >= pairs.most_elsewhere(@job(pairs.jobs, n), family, 0)
       }

@@ -1,0 +1,152 @@
+// Takes the rarest tags out of the jobs that visit crowded lists, and follows those by themselves.
+//
+// A job's *head* is those of its rarest tags whose lists are tiny beside its main family's, such as
+// free keywords beside categories. In the main list they'd each need a column that's nearly always
+// empty, and would keep the job hoping until the last profile. So the search goes on as if no
+// profile had them, and the few profiles that do have one are verified pairwise.
+
+part proofs/heads
+
+import ./answers {
+  Question, answers_band, are_by_job, are_rivals, count_ahead, is_top_of, of_job,
+  settling_takes_rivals, the_top_answer, wanting_nothing, wanting_the_same,
+}
+import ./catalog { Catalog, Jobs, Sizes, known_tags }
+import ./counting { count_within, is_chain }
+import ./joining { can_merge, has_the_top, merge_matches }
+import ./matches { Match, is_ahead, order_holds }
+import ./pairs { Pairs, none_are_shared_earlier }
+import ./pairwise { are_errands, are_run, match_pairwise, question_of }
+import ./threshold { Band, max_count }
+import ./tiles { visit_cost }
+import ./verifier { Errand }
+import ./visits { Batch, Main, are_batches }
+
+const all_sizes = Sizes { smallest: 1, largest: max_count }
+
+// Returns an errand for each job that has a head, unless their main visits cost too little to pay
+// for taking those out, at `cost_per_job` for the whole batch.
+internal fn head_errands(
+  catalog: Catalog,
+  jobs: Jobs,
+  batches: [Batch],
+  cost_per_job: Int,
+  band: ProofOnly<Band>,
+) -> List<Errand> {
+  proved require are_batches(batches, Pairs { catalog, jobs })
+  proved require every batch in batches { batch.is_within(band, jobs) }
+
+  claim are_heads(result, jobs, band)
+
+  var errands = List<Errand>(), main_cost = 0
+  for at, batch in batches {
+    invariant are_from(errands, batches[..at], jobs, band)
+
+    spec before = errands
+    main_cost += add_heads(catalog, batch, edit errands)
+    proof one_more_batch(before, errands[before.size..], batches, at, Pairs { catalog, jobs }, band)
+  }
+
+  if main_cost >= cost_per_job * jobs.sets.count { errands } else { [] }
+}
+
+// Returns what those jobs' main visits cost.
+fn add_heads(catalog: Catalog, batch: Batch, edit errands: List<Errand>) -> Int {
+  spec start = old errands.size
+
+  claim (old errands).is_prefix_of(errands)
+    and are_heads_of(errands[start..], batch, batch.mains.size)
+
+  var cost = 0
+  for n, main in batch.mains {
+    invariant (old errands).is_prefix_of(errands) and are_heads_of(errands[start..], batch, n)
+
+    if main is some(Main { family, head_size, .. }) and head_size > 0 {
+      place = u32(batch.span.start + n)
+      errands.push(Errand { job_size: batch.span.size, place, sizes: all_sizes, head_size })
+      cost += visit_cost(batch.span.size, catalog.lists.size_of(family))
+    }
+  }
+
+  cost
+}
+
+internal fn without_heads(jobs: Jobs, errands: [Errand]) -> Jobs {
+  proved require are_errands(errands, jobs)
+  claim are_trimmed(result, jobs, errands)
+
+  var hidden = List.filled(jobs.sets.count, u8(0))
+  for at, errand in errands {
+    invariant hidden.size == jobs.sets.count and every job: u32 {
+      (hidden.get(job) else 0) == head_size_of(errands[..at], jobs, job)
+    }
+
+    hidden[jobs.sets.shelf(errand.job_size).numbers[errand.place]] = errand.head_size else 0
+  }
+
+  jobs.hiding(hidden)
+}
+
+// Returns the jobs' best matches, given those that they have without their heads.
+internal fn restore_heads(
+  catalog: Catalog,
+  jobs: Jobs,
+  errands: [Errand],
+  take headless: List<Match>,
+  limit: Int,
+  band: ProofOnly<Band>,
+  trimmed: ProofOnly<Jobs>,
+) -> List<Match> {
+  spec pairs = Pairs { catalog, jobs }
+
+  require limit > 0
+  proved require catalog.serves(band.floor) and are_heads(errands, jobs, band)
+  proved require jobs.hidden == [] and are_trimmed(trimmed, jobs, errands)
+  proved require answers_band(headless, Pairs { catalog, jobs: trimmed }, band, limit)
+
+  claim answers_band(result, pairs, band, limit)
+
+  by_head = match_pairwise(catalog, jobs, errands, limit)
+  others = without_pairs(headless, by_head)
+  spec parts = Parts { pairs, trimmed, band, errands, headless: old headless, by_head, limit }
+  proof parts_can_merge(parts, others)
+  spec both = others + by_head
+  matches = merge_matches(others, by_head, limit)
+  proof parts_answer(parts, both, matches)
+  matches
+}
+
+// Leaves out the pairs that are in `known` too. Both lists are in order of job.
+fn without_pairs(take matches: List<Match>, known: [Match]) -> List<Match> {
+  spec all = old matches
+
+  proved require are_by_job(matches) and are_by_job(known)
+  claim result == unknown_pairs(all, known)
+
+  // `profiles` has those that are known for the job of the last match.
+  var profiles = Set<u32>(), next = 0, kept = 0, job: u32 = 0
+  for at in 0..matches.size {
+    invariant matches.size == all.size and 0 <= kept <= at and matches[at..] == all[at..]
+    invariant matches[..kept] == unknown_pairs(all[..at], known)
+    invariant has_read(profiles, known, next, job) and every later in all[at..] { later.job >= job }
+
+    found = matches[at]
+    if found.job != job { profiles.clear() }
+    job = found.job
+    while known.get(next) is some(pair) and pair.job <= job {
+      invariant has_read(profiles, known, next, job)
+
+      if pair.job == job { profiles.add(pair.profile) }
+      next += 1
+    }
+
+    prove found == all[at] and profiles.has(found.profile) == is_known(found, known)
+    if not profiles.has(found.profile) {
+      matches[kept] = found
+      kept += 1
+    }
+  }
+
+  matches.truncate(kept)
+  matches
+}

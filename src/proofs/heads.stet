@@ -1,0 +1,391 @@
+// Why a job's best are among its best without its head, and its best that share a tag of the head.
+//
+// Hiding the head only makes a pair look worse, and only if it shares one of those tags. Then it's
+// either found again with its true count, or enough better ones are.
+
+part of heads
+
+spec fn is_head(errand: Errand, jobs: Jobs, band: Band) -> Bool {
+  errand.sizes == all_sizes
+    and errand.head_size is not none
+    and band.has(jobs.threshold_of(errand.job(jobs)))
+}
+
+internal spec fn are_heads(errands: [Errand], jobs: Jobs, band: Band) -> Bool {
+  are_errands(errands, jobs) and every errand in errands { is_head(errand, jobs, band) }
+}
+
+// The errands are for some of the first `count` jobs of a batch.
+spec fn are_heads_of(errands: [Errand], batch: Batch, count: Int) -> Bool {
+  count <= batch.mains.size
+    and is_chain(errands, (a, b) => a.place < b.place)
+    and every errand in errands {
+      n = errand.place - batch.span.start
+      errand.job_size == batch.span.size
+        and errand.sizes == all_sizes
+        and errand.head_size is not none
+        and 0 <= n < count
+        and batch.mains[n] is not none
+    }
+}
+
+spec fn are_from(errands: [Errand], batches: [Batch], jobs: Jobs, band: Band) -> Bool {
+  are_heads(errands, jobs, band) and every errand in errands {
+    any batch in batches { batch.span.has(errand.job_size, errand.place) }
+  }
+}
+
+proof fn one_more_batch(
+  errands: [Errand],
+  added: [Errand],
+  batches: [Batch],
+  at: Int,
+  pairs: Pairs,
+  band: Band,
+) {
+  spec (batch, jobs) = (batches[at], pairs.jobs)
+
+  require are_batches(batches, pairs), 0 <= at < batches.size, batch.is_within(band, jobs)
+  require are_from(errands, batches[..at], jobs, band), are_heads_of(added, batch, batch.mains.size)
+
+  claim are_from(errands + added, batches[..at + 1], jobs, band)
+
+  prove every errand in added {
+    errand.is_of(jobs) and errand.job(jobs) == batch.job(jobs, errand.place - batch.span.start)
+  }
+
+  prove are_errands(errands + added, jobs)
+}
+
+spec fn head_size_of(errands: [Errand], jobs: Jobs, job: u32) -> Int {
+  errand = errands.first_where(errand => errand.job(jobs) == job) else return 0
+  errand.head_size else 0
+}
+
+internal spec fn are_trimmed(trimmed: Jobs, jobs: Jobs, errands: [Errand]) -> Bool {
+  trimmed.is_otherwise_like(jobs) and every job: u32 {
+    (trimmed.hidden.get(job) else 0) == head_size_of(errands, jobs, job)
+  }
+}
+
+// One job, with its head and without it.
+spec data Trimming { pairs: Pairs, trimmed: Jobs, job: u32, limit: Int }
+
+spec fn Trimming.is_sound(self) -> Bool {
+  @trimmed.is_otherwise_like(@pairs.jobs) and @pairs.jobs.hidden == [] and @limit > 0
+}
+
+spec fn Trimming.head_size(self) -> u8 { @trimmed.hidden.get(@job) else 0 }
+spec fn Trimming.whole(self) -> Question { Question.whole(@pairs, @job, @limit) }
+spec fn Trimming.by_head(self) -> Question { Question { ..@whole(), head_size: @head_size() } }
+
+spec fn Trimming.headless(self) -> Question {
+  Question.whole(Pairs { ..@pairs, jobs: @trimmed }, @job, @limit)
+}
+
+// What hiding the head does to each pair.
+spec fn Trimming.understates(self, profile: u32) -> Bool {
+  (pair, seen) = (@pairs.match_of(@job, profile), @headless().pairs.match_of(@job, profile))
+  if @pairs.shares_head(@job, profile, @head_size()) {
+    (seen == pair or is_ahead(pair, seen))
+      and (@whole().wants(profile) or not @headless().wants(profile))
+  } else {
+    seen == pair and @whole().wants(profile) == @headless().wants(profile)
+  }
+}
+
+proof fn sharing_fewer(whole: Pairs, fewer: Pairs, job: u32, profile: u32) {
+  spec threshold = whole.jobs.threshold_of(job)
+
+  require fewer.shared(job, profile) <= whole.shared(job, profile)
+  require fewer.job_size(job) == whole.job_size(job), fewer.tags(profile) == whole.tags(profile)
+
+  claim whole.reaches(job, profile, threshold) or not fewer.reaches(job, profile, threshold)
+  claim fewer.shared(job, profile) == whole.shared(job, profile)
+    or is_ahead(whole.match_of(job, profile), fewer.match_of(job, profile))
+}
+
+proof fn hiding_understates(trimming: Trimming, profile: u32) {
+  require trimming.is_sound()
+
+  claim trimming.understates(profile)
+
+  (pairs, fewer, job) = (trimming.pairs, trimming.headless().pairs, trimming.job)
+  unfold known_tags(pairs.catalog, pairs.jobs, job)
+  unfold known_tags(pairs.catalog, fewer.jobs, job)
+  cut = min(Int(trimming.head_size()), pairs.known(job).size)
+  prove fewer.known(job) == pairs.known(job)[cut..]
+  unfold pairs.shared(job, profile)
+  unfold fewer.shared(job, profile)
+  sharing_fewer(pairs, fewer, job, profile)
+  prove pairs.suits(job, profile) == fewer.suits(job, profile)
+  if not pairs.shares_head(job, profile, trimming.head_size()) {
+    none_are_shared_earlier(pairs, job, profile, cut)
+    sharing_fewer(fewer, pairs, job, profile)
+  }
+}
+
+spec fn Trimming.has_parts(self, headless: [Match], by_head: [Match]) -> Bool {
+  @limit > 0
+    and @headless().is_settled_by(headless)
+    and @by_head().is_settled_by(by_head)
+    and every profile: u32 { @understates(profile) }
+}
+
+spec fn Trimming.is_exact(self, found: Match) -> Bool {
+  not @pairs.shares_head(@job, found.profile, @head_size())
+}
+
+spec fn Trimming.exact(self, headless: [Match], by_head: [Match]) -> [Match] {
+  headless.filter(found => @is_exact(found)) + by_head
+}
+
+spec fn is_known(found: Match, known: [Match]) -> Bool {
+  any pair in known { pair.job == found.job and pair.profile == found.profile }
+}
+
+spec fn unknown_pairs(matches: [Match], known: [Match]) -> [Match] {
+  matches.filter(found => not is_known(found, known))
+}
+
+// The set has the job's profiles among the first `count` pairs, none of which is of a later job.
+spec fn has_read(profiles: Set<u32>, known: [Match], count: Int, job: u32) -> Bool {
+  0 <= count <= known.size
+    and (every pair in known[..count] { pair.job <= job })
+    and every profile: u32 {
+      profiles.has(profile)
+        == any pair in known[..count] { pair.job == job and pair.profile == profile }
+    }
+}
+
+proof fn falling_behind(matches: [Match], a: Match, b: Match) {
+  require are_rivals(matches), a.combined > 0, b.combined > 0, a == b or is_ahead(a, b)
+
+  claim count_ahead(matches, a) <= count_ahead(matches, b)
+
+  order_holds()
+  prove every found in matches { is_ahead(found, b) or not is_ahead(found, a) }
+}
+
+// A match that's understated has been found again, or else enough are ahead of it.
+proof fn being_understated(trimming: Trimming, headless: [Match], by_head: [Match], found: Match) {
+  spec pair = trimming.pairs.match_of(trimming.job, found.profile)
+
+  require trimming.has_parts(headless, by_head), headless.has(found)
+
+  claim found.combined > 0 and pair.combined > 0 and (pair == found or is_ahead(pair, found))
+  claim if trimming.is_exact(found) {
+    pair == found and trimming.whole().wants(found.profile) and not is_known(found, by_head)
+  } else {
+    by_head.has(pair) or count_ahead(by_head, found) >= trimming.limit
+  }
+
+  unfold trimming.headless().is_settled_by(headless)
+  unfold trimming.by_head().is_settled_by(by_head)
+  prove trimming.understates(found.profile)
+  settling_takes_rivals(trimming.by_head(), by_head)
+  falling_behind(by_head, pair, found)
+}
+
+proof fn staying_behind(trimming: Trimming, headless: [Match], by_head: [Match], other: Match) {
+  spec (pairs, job, exact) = (trimming.pairs, trimming.job, trimming.exact(headless, by_head))
+
+  require trimming.has_parts(headless, by_head), other.combined > 0
+  require count_ahead(headless, other) >= trimming.limit
+
+  claim count_ahead(exact, other) >= trimming.limit
+
+  settling_takes_rivals(trimming.headless(), headless)
+  settling_takes_rivals(trimming.by_head(), by_head)
+  ahead = headless.filter(found => is_ahead(found, other))
+  if ahead.first_where(found => count_ahead(by_head, found) >= trimming.limit) is some(beaten) {
+    falling_behind(by_head, beaten, other)
+  } else {
+    prove every found in ahead {
+      pair = pairs.match_of(job, found.profile)
+      exact.has(pair) and is_ahead(pair, other)
+    } by {
+      being_understated(trimming, headless, by_head, found)
+      order_holds()
+    }
+
+    pigeonhole(
+      ahead,
+      found => pairs.match_of(job, found.profile),
+      exact.filter(found => is_ahead(found, other)),
+    )
+  }
+}
+
+proof fn the_exact_settle(trimming: Trimming, headless: [Match], by_head: [Match]) {
+  spec (pairs, job, exact) = (trimming.pairs, trimming.job, trimming.exact(headless, by_head))
+
+  require trimming.has_parts(headless, by_head)
+
+  claim trimming.whole().is_settled_by(exact)
+
+  unfold trimming.headless().is_settled_by(headless)
+  unfold trimming.by_head().is_settled_by(by_head)
+  prove every profile: u32 {
+    pair = pairs.match_of(job, profile)
+    not trimming.whole().wants(profile)
+      or exact.has(pair)
+      or count_ahead(exact, pair) >= trimming.limit
+  } by {
+    pair = pairs.match_of(job, profile)
+    prove trimming.understates(profile)
+    if trimming.whole().wants(profile) and count_ahead(headless, pair) >= trimming.limit {
+      staying_behind(trimming, headless, by_head, pair)
+    }
+  }
+}
+
+// Fewer than `limit` are ahead of any of the top.
+proof fn few_beat_the_top(best: [Match], all: [Match], limit: Int, kept: Match) {
+  require is_top_of(best, all, limit), are_rivals(all), best.has(kept)
+
+  claim count_ahead(all, kept) < limit
+
+  order_holds()
+  unfold is_top_of(best, all, limit)
+  count_within(all, found => is_ahead(found, kept), best, found => is_ahead(found, kept))
+}
+
+proof fn parts_are_rivals(trimming: Trimming, headless: [Match], by_head: [Match]) {
+  require trimming.has_parts(headless, by_head)
+
+  claim are_rivals(unknown_pairs(headless, by_head) + by_head)
+
+  settling_takes_rivals(trimming.headless(), headless)
+  settling_takes_rivals(trimming.by_head(), by_head)
+}
+
+proof fn the_top_is_exact(trimming: Trimming, headless: [Match], by_head: [Match], best: [Match]) {
+  spec (all, exact) =
+    (unknown_pairs(headless, by_head) + by_head, trimming.exact(headless, by_head))
+
+  require trimming.has_parts(headless, by_head), is_top_of(best, all, trimming.limit)
+
+  claim trimming.whole().is_answered_by(best)
+
+  parts_are_rivals(trimming, headless, by_head)
+  settling_takes_rivals(trimming.headless(), headless)
+  prove every found in headless {
+    if trimming.is_exact(found) {
+      not is_known(found, by_head)
+    } else {
+      is_known(found, by_head) or not best.has(found)
+    }
+  } by {
+    being_understated(trimming, headless, by_head, found)
+    if best.has(found) { few_beat_the_top(best, all, trimming.limit, found) }
+  }
+
+  unfold is_top_of(best, all, trimming.limit)
+  prove is_top_of(best, exact, trimming.limit)
+  the_exact_settle(trimming, headless, by_head)
+  the_top_answer(trimming.whole(), best, exact)
+}
+
+// The two searches' answers, for all the jobs of a band.
+spec data Parts {
+  pairs: Pairs,
+  trimmed: Jobs,
+  band: Band,
+  errands: List<Errand>,
+  headless: List<Match>,
+  by_head: List<Match>,
+  limit: Int,
+}
+
+spec fn Parts.are_sound(self) -> Bool {
+  @limit > 0
+    and @pairs.jobs.hidden == []
+    and are_heads(@errands, @pairs.jobs, @band)
+    and are_trimmed(@trimmed, @pairs.jobs, @errands)
+    and answers_band(@headless, Pairs { ..@pairs, jobs: @trimmed }, @band, @limit)
+    and are_run(@errands, @by_head, @pairs, @limit)
+}
+
+spec fn Parts.trimming(self, job: u32) -> Trimming {
+  Trimming { pairs: @pairs, trimmed: @trimmed, job, limit: @limit }
+}
+
+proof fn parts_of_a_job(parts: Parts, job: u32) {
+  spec (headless, by_head) = (of_job(parts.headless, job), of_job(parts.by_head, job))
+
+  require parts.are_sound()
+
+  claim if parts.band.has(parts.pairs.jobs.threshold_of(job)) {
+    parts.trimming(job).has_parts(headless, by_head)
+  } else {
+    headless == [] and by_head == []
+  }
+
+  (trimming, asked) =
+    (parts.trimming(job), question_of(parts.errands, parts.pairs, job, parts.limit))
+  if parts.band.has(parts.pairs.jobs.threshold_of(job)) {
+    wanting_the_same(asked, trimming.by_head(), by_head)
+    prove every profile: u32 { trimming.understates(profile) } by {
+      hiding_understates(trimming, profile)
+    }
+  } else {
+    wanting_nothing(asked, by_head)
+  }
+}
+
+proof fn unknown_pairs_of_a_job(matches: [Match], known: [Match], job: u32) {
+  claim of_job(unknown_pairs(matches, known), job)
+    == unknown_pairs(of_job(matches, job), of_job(known, job))
+  decreases matches.size
+
+  if matches.last() is some(last) {
+    unknown_pairs_of_a_job(matches[..matches.size - 1], known, job)
+    prove last.job != job or is_known(last, known) == is_known(last, of_job(known, job))
+  }
+}
+
+proof fn parts_can_merge(parts: Parts, others: [Match]) {
+  require parts.are_sound(), others == unknown_pairs(parts.headless, parts.by_head)
+
+  claim can_merge(others, parts.by_head, parts.limit)
+
+  prove every job: u32 {
+    own = of_job(others, job)
+    own.size <= parts.limit
+      and is_chain(own, (a, b) => is_ahead(a, b))
+      and are_rivals(own + of_job(parts.by_head, job))
+  } by {
+    parts_of_a_job(parts, job)
+    unknown_pairs_of_a_job(parts.headless, parts.by_head, job)
+    if parts.band.has(parts.pairs.jobs.threshold_of(job)) {
+      parts_are_rivals(parts.trimming(job), of_job(parts.headless, job), of_job(parts.by_head, job))
+    }
+  }
+}
+
+proof fn parts_answer(parts: Parts, all: [Match], best: [Match]) {
+  require parts.are_sound(), all == unknown_pairs(parts.headless, parts.by_head) + parts.by_head
+  require has_the_top(best, all, parts.limit)
+
+  claim answers_band(best, parts.pairs, parts.band, parts.limit)
+
+  prove every job: u32 {
+    if parts.band.has(parts.pairs.jobs.threshold_of(job)) {
+      parts.trimming(job).whole().is_answered_by(of_job(best, job))
+    } else {
+      of_job(best, job) == []
+    }
+  } by {
+    (headless, by_head) = (of_job(parts.headless, job), of_job(parts.by_head, job))
+    parts_of_a_job(parts, job)
+    unknown_pairs_of_a_job(parts.headless, parts.by_head, job)
+    prove of_job(all, job) == unknown_pairs(headless, by_head) + by_head
+    if parts.band.has(parts.pairs.jobs.threshold_of(job)) {
+      parts_are_rivals(parts.trimming(job), headless, by_head)
+      the_top_is_exact(parts.trimming(job), headless, by_head, of_job(best, job))
+    } else {
+      prove of_job(all, job) == []
+    }
+  }
+}
