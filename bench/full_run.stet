@@ -10,53 +10,24 @@ import parallel
 import random
 import similar { Conditions, Index, Match, TagSets, Threshold }
 import ./checks { Question, as_thresholds, summary, wrong_job }
-import ./shapes { popular }
+import ./skills { Side, skill_count }
 
-const trade_count = 200
-const skills_per_trade = 100
-const general_skills = 5000
 const barred_per_job = 5
-
-table Side | seed: Int | least: Int | most: Int {
-  job      | 1         | 3          | 12
-  profile  | 2         | 5          | 30
-}
-
-// Replaces `skills` with a set's, which are all different. One set in twenty is long.
-fn Side.draw(self, number: Int, edit skills: List<Int>) {
-  var rng = random.stream(@seed, number)
-  size = if rng.chance(0.05) { 30 + rng.below(61) } else { @least + rng.below(@most - @least + 1) }
-  first_of_trade = general_skills + skills_per_trade * popular(edit rng, trade_count)
-
-  skills.clear()
-  for count in 0..size {
-    is_general = rng.chance(0.25)
-    while skills.size == count {
-      skills.push_unique(
-        if is_general {
-          popular(edit rng, general_skills)
-        } else {
-          first_of_trade + popular(edit rng, skills_per_trade)
-        }
-      )
-    }
-  }
-}
 
 // Returns a different name for each skill, of 4 to 20 letters and digits.
 fn skill_names() -> List<Text> {
   var rng = random.new(3)
-  List.filled_by(general_skills + trade_count * skills_per_trade, skill => {
+  List.filled_by(skill_count, skill => {
     letters = List.filled_by(3 + rng.below(13), _ => Char(u8(97 + rng.below(26))))
     "{Text.from_chars(letters)}{skill}"
   })
 }
 
 // Each set has its own copies of its names, as it would if it came from a file or a database.
-fn Side.listings(self, count: Size, names: [Text]) -> List<List<Text>> {
+fn listings_of(side: Side, count: Size, names: [Text]) -> List<List<Text>> {
   parallel.filled_by(count, number => {
     var skills = List<Int>()
-    @draw(number, edit skills)
+    side.draw(number, edit skills)
     skills.map(skill => copy names[skill])
   })
 }
@@ -162,8 +133,8 @@ fn main() -> u8 {
   }
 
   names = skill_names()
-  job_listings = Side.job.listings(job_count, names)
-  profile_listings = Side.profile.listings(profile_count, names)
+  job_listings = listings_of(:job, job_count, names)
+  profile_listings = listings_of(:profile, profile_count, names)
   has_only_tags = not has_conditions and not has_thresholds
   conditions = parallel.filled_by(if has_only_tags { 0 } else { job_count }, job => {
     if has_conditions { named(draw_conditions(job, profile_count), names) } else { Conditions {} }

@@ -9,3 +9,4 @@ stet build bench/costs/main.stet -o "$program"
 
 "$program" thresholds
 "$program" keywords
+"$program" pauses

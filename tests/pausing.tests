@@ -1,4 +1,4 @@
-import similar { Index, NoSuchProfile, TagSets, Threshold }
+import similar { Index, Match, NoSuchProfile, TagSets, Threshold }
 import /src/plain { first_of_each_job, plain_matches, related_sets }
 import ./samples { index_of_crowd, index_of_six, profiles_in, six, skills }
 
@@ -57,6 +57,24 @@ test "the best are found behind a crowd that's paused" {
   for profile in 0..=99_997 { index.pause(profile) }
   found = index.best_matches(TagSets<Text>.of([["go", "sql"]]), 3)
   expect profiles_in(found) == [99_998, 99_999, 100_000]
+}
+
+test "long profiles are paused and resumed like any others" {
+  sets = [100, 128, 50, 200].map(size => List.filled_by(size, tag => tag + 1))
+  jobs = TagSets<Int>.of(sets[..1])
+  first = Match { job: 0, profile: 0, shared: 100, combined: 128 }
+  second = Match { job: 0, profile: 1, shared: 50, combined: 100 }
+  third = Match { job: 0, profile: 2, shared: 100, combined: 200 }
+
+  var index = Index(TagSets<Int>.of(sets[1..]), Threshold.percent(5))
+  expect index.best_matches(jobs, 2) == [first, second]
+  index.pause(0)
+  expect index.best_matches(jobs, 2) == [second, third]
+  index.pause(2)
+  expect index.best_matches(jobs, 2) == [second]
+  index.resume(0)
+  index.resume(2)
+  expect index.best_matches(jobs, 2) == [first, second]
 }
 
 type Step = pause(u8) | resume(u8)

@@ -2,6 +2,7 @@
 // cases at full size, and smaller ones that are drawn from a seed. It needs Linux.
 
 import ./keywords
+import ./pauses
 import ./thresholds
 import ./trials { Verdict }
 
@@ -12,8 +13,9 @@ fn main() -> u8 {
     ["thresholds", word] if word.to_int() is some(seed) => thresholds.drawn(edit verdict, seed)
     ["keywords"] => keywords.at_full_size(edit verdict)
     ["keywords", word] if word.to_int() is some(seed) => keywords.drawn(edit verdict, seed)
+    ["pauses"] => pauses.at_full_size(edit verdict)
     else => {
-      Log.line("usage: costs thresholds|keywords [SEED]")
+      Log.line("usage: costs thresholds|keywords|pauses [SEED]")
       return 2
     }
   }
