@@ -14,3 +14,4 @@ stet build bench/costs/main.stet -o "$program"
 export STET_CORES=4
 for seed in 0 1 2 3; do "$program" thresholds $seed; done
 for seed in 0 1; do "$program" keywords $seed; done
+for seed in 0 1 2 3; do "$program" pauses $seed; done

@@ -14,6 +14,7 @@ fn main() -> u8 {
     ["keywords"] => keywords.at_full_size(edit verdict)
     ["keywords", word] if word.to_int() is some(seed) => keywords.drawn(edit verdict, seed)
     ["pauses"] => pauses.at_full_size(edit verdict)
+    ["pauses", word] if word.to_int() is some(seed) => pauses.drawn(edit verdict, seed)
     else => {
       Log.line("usage: costs thresholds|keywords|pauses [SEED]")
       return 2
