@@ -20,9 +20,16 @@ test "the matches don't depend on where the bands end" (
   conditions = some_conditions(edit rng, jobs, profiles)
   (paused, thresholds) =
     (some_pauses(edit rng, profiles.size), some_thresholds(edit rng, jobs.size))
-  (lowered, prepared) = prepare(jobs, profiles, percent, families, conditions, [], thresholds)
-  var catalog = lowered.relisted(Threshold.percent(percent))
-  for profile in paused { catalog.set_paused(profile, true) }
+  (catalog, prepared) = prepare(
+    jobs,
+    profiles,
+    percent,
+    families,
+    conditions,
+    paused.keys(),
+    thresholds,
+    is_lowered: false,
+  )
 
   all = suitable(
     plain_matches(jobs, profiles, percent, 100, thresholds),
@@ -41,14 +48,14 @@ test "the matches don't depend on where the bands end" (
 fn bands_of(percent: Int, own_percents: [Int]) -> List<(Int, Bool)> {
   profiles = List<List<Int>>.filled_by(200, n => [n % 2, 2 + n])
   thresholds = own_percents.map(own => some(Threshold.percent(own)))
-  (lowered, jobs) = prepare(
+  (catalog, jobs) = prepare(
     List.filled(thresholds.size, [0, 1]),
     profiles,
     percent,
     1000,
     own_thresholds: thresholds,
+    is_lowered: false,
   )
-  catalog = lowered.relisted(Threshold.percent(percent))
 
   var bands = List<(Int, Bool)>(), next: Threshold? = jobs.lowest_threshold()
   while next is some(floor) {
@@ -72,4 +79,14 @@ test "jobs get shorter lists than the index's when that pays" {
 test "thresholds that would get the same lists are one band" {
   expect bands_of(70, [60, 70, 80, 90]) == [(60, true)]
   expect bands_of(20, [20, 30, 50]) == [(20, false)]
+}
+
+test "paused profiles are left out of a call's lists if jobs would meet them pairwise" {
+  (size, first_paused, is_relisted) = each((127, 1, false), (128, 0, false), (128, 1, true))
+  profiles = List.filled(40, List.filled_by(size, tag => tag))
+  paused = List.filled_by(40, profile => profile).filter(profile => profile >= first_paused)
+  (catalog, jobs) = prepare([[0, 1, 2]], profiles, 1, 1000, paused: paused)
+  (band, relisted) = band_from(catalog.threshold, catalog, jobs, 1000)
+  expect band.ceiling is none and (relisted is not none) == is_relisted
+  expect (relisted else catalog).lists.size_of(0) == if is_relisted { 1 } else { 40 }
 }

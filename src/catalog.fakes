@@ -4,7 +4,7 @@ import ./numbering { Usage }
 import ./threshold { Band }
 
 // Prepares sets whose tags are small numbers. The tags are put in families whether or not they go
-// together, which mustn't change any match.
+// together, which mustn't change any match. If `is_lowered`, the catalog serves every job.
 pub fn prepare(
   jobs: [List<Int>],
   profiles: [List<Int>],
@@ -13,6 +13,7 @@ pub fn prepare(
   conditions: [Conditions<Int>] = [],
   paused: [Int] = [],
   own_thresholds: [Threshold?] = [],
+  is_lowered: Bool = true,
 ) -> (Catalog, Jobs) {
   tag_count = 1 + (((jobs + profiles).flatten().max()) else 0)
   var counts = List.filled(tag_count, u32(0))
@@ -37,7 +38,9 @@ pub fn prepare(
     usual_threshold: catalog.threshold,
   }
 
-  (catalog.relisted(prepared.lowest_threshold()), prepared)
+  lowest = prepared.lowest_threshold()
+  if is_lowered and lowest.is_below(catalog.threshold) { catalog = catalog.relisted(lowest) }
+  (catalog, prepared)
 }
 
 // All the thresholds that a catalog serves.

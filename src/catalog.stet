@@ -4,6 +4,7 @@ import bitset { BitSet }
 import ./counting { is_distinct }
 import ./families { Families }
 import ./filter { Filter, no_filter }
+import ./grade { largest_short_size }
 import ./lists { Candidates, Lists }
 import ./rarity { Rarity, positions_in_order }
 import ./scheme { Scheme }
@@ -18,11 +19,13 @@ internal type Catalog {
   internal readonly rarity: Rarity,
   internal readonly families: Families,
   internal readonly lists: Lists,
-  // The paused profiles stay in the lists. Until there's been one, the search needn't look for any.
+  // The paused profiles stay in an index's own lists. Until there's been one, the search needn't
+  // look for any.
   paused: BitSet? = none,
 }
   claim @lists.is_index_of(@profiles, @scheme()) and @lists.is_sound()
   claim every tags in @profiles.lists { tags.size <= @largest_size }
+  claim every profile: Int { @is_paused(profile) or not @lists.left_out.has(profile) }
 
 internal spec fn Catalog.scheme(self) -> Scheme {
   Scheme { rarity: @rarity, families: @families, threshold: @threshold }
@@ -36,10 +39,10 @@ internal fn Catalog.new(
   threshold: Threshold,
 ) -> Catalog {
   claim result.profiles.lists == (old profiles).lists and result.threshold == threshold
-  claim not result.has_pauses()
+  claim not result.has_pauses() and result.lists.leave_out_nobody()
 
   rarity = Rarity(profile_counts)
-  lists = Lists(profiles, rarity, families, threshold)
+  lists = Lists(profiles, rarity, families, threshold, BitSet())
   largest_size = profiles.sizes().last() else 0
   prove every number, tags in profiles.lists {
     tags.size == 0 or profiles.place_of(number) < profiles.numbers(tags.size).size
@@ -59,7 +62,7 @@ internal spec fn Catalog.has_the_profiles_of(self, other: Catalog) -> Bool {
     and every profile: Int { @is_paused(profile) == other.is_paused(profile) }
 }
 
-// Lists all of the profiles again, for another threshold.
+// Lists the profiles that aren't paused again, for any threshold.
 internal fn Catalog.relisted(self, threshold: Threshold) -> Catalog {
   claim result.threshold == threshold and result.has_the_profiles_of(self)
 
@@ -70,7 +73,7 @@ internal fn Catalog.relisted(self, threshold: Threshold) -> Catalog {
     largest_size: @largest_size,
     rarity: @rarity,
     families: @families,
-    lists: Lists(@profiles, @rarity, @families, threshold),
+    lists: Lists(@profiles, @rarity, @families, threshold, @paused else BitSet()),
     paused: @paused,
   }
 }
@@ -83,7 +86,25 @@ internal inline fn Catalog.is_paused(self, profile: Int) -> Bool {
   @paused is some(paused) and paused.has(profile)
 }
 
+// Returns false if every profile that's too long for the stripes is paused.
+internal fn Catalog.has_long_profiles(self) -> Bool {
+  claim result or every profile: u32 {
+    @is_paused(profile) or @profiles.tags(profile).size <= largest_short_size
+  }
+
+  prove every profile: u32 {
+    size = @profiles.tags(profile).size
+    size == 0 or @profiles.numbers(size).get(@profiles.place_of(profile)) == profile
+  }
+
+  @profiles.sizes().any(size => {
+    size > largest_short_size
+      and @profiles.shelf(size).numbers.any(profile => not @is_paused(profile))
+  })
+}
+
 internal fn Catalog.set_paused(edit self, profile: Count, is_paused: Bool) {
+  proved require @lists.leave_out_nobody()
   claim identical(self, Catalog { ..old self, paused: @paused })
   claim every other: Int {
     @is_paused(other) == if other == profile { is_paused } else { (old self).is_paused(other) }

@@ -32,6 +32,7 @@ pub type Index<Tag: Key + Copy> {
   profiles: ProofOnly<List<List<Tag>>>,
 }
   claim spells_all(@catalog.profiles.lists, names_in(@usage), @profiles)
+  claim @catalog.lists.leave_out_nobody()
 
 pub data NoSuchProfile { profile: Int }
 
@@ -92,7 +93,7 @@ fn Index.checked(self, profile: Int) -> Count fails NoSuchProfile {
 // most to least similar, and then in order of profile.
 //
 // If a job's own threshold is below the index's, the profiles are indexed again for this call.
-// They may be for higher ones too, where that saves time.
+// They may be for higher ones too, or to leave out paused profiles, where that saves time.
 pub fn Index.all_matches(self, jobs: TagSets<Tag>) -> List<Match> {
   claim every found in result {
     is_true(found, jobs.given, @profiles, @threshold_for(jobs, found.job))

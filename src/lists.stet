@@ -39,6 +39,8 @@ internal type Lists {
   // The joint families whose lists have every profile with any of their tags.
   complete: BitSet,
   spans: ProofOnly<List<Span>>,
+  // The profiles that are in no list.
+  internal readonly left_out: ProofOnly<BitSet>,
 }
 
 // The entries of one list that are in one segment. It's never empty. `earlier` counts the list's
@@ -53,12 +55,16 @@ internal spec fn Lists.is_index_of(self, profiles: Sets, scheme: Scheme) -> Bool
   opaque
   @is_sound() and (every span in @spans { span.is_in(profiles) }) and every profile: u32 {
     tags = profiles.tags(profile)
-    every tag in tags {
+    @left_out.has(profile) or every tag in tags {
       family = scheme.families.family(tag)
       @has(family, tags.size, profiles.place_of(profile))
         or not (scheme.is_listed(tags, family) or @is_complete(family))
     }
   }
+}
+
+internal spec fn Lists.leave_out_nobody(self) -> Bool {
+  every profile: Int { not @left_out.has(profile) }
 }
 
 // Whether a family's list has the profile at a place on a shelf.
@@ -75,10 +81,11 @@ internal fn Lists.new(
   rarity: Rarity,
   families: Families,
   threshold: Threshold,
+  left_out: BitSet,
 ) -> Lists {
   spec scheme = Scheme { rarity, families, threshold }
 
-  claim result.is_index_of(profiles, scheme)
+  claim result.is_index_of(profiles, scheme) and identical(result.left_out, left_out)
 
   total_size = profiles.total_size()
   spans = profiles.spans((total_size / largest_share).clamp(least_segment_tags, max_count / 2))
@@ -87,15 +94,18 @@ internal fn Lists.new(
   by_cost = spans.sorted_by(span => -span.size * (span.end - span.start))
   task_count = (total_size / least_segment_tags).clamp(1, most_tasks)
   tasks = parallel.filled_by(task_count, task => {
-    list_spans(profiles, rarity, families, threshold, by_cost, task, task_count)
+    list_spans(profiles, rarity, families, threshold, left_out, by_cost, task, task_count)
   })
 
   var segments = List<Segment>(), incomplete = BitSet()
-  prove every task in tasks { are_right(task.segments, profiles, scheme, task.incomplete) }
+  prove every task in tasks {
+    are_right(task.segments, profiles, scheme, left_out, task.incomplete)
+  }
+
   for task in take tasks {
     spec before = incomplete
     incomplete.add_all(task.incomplete)
-    proof noting_more(segments, profiles, scheme, before, incomplete)
+    proof noting_more(segments, profiles, scheme, left_out, before, incomplete)
     segments.append(task.segments)
   }
 
@@ -104,11 +114,16 @@ internal fn Lists.new(
 
   spec all = segments
   prove every at, segment in all {
-    segment.span == spans[at] and is_right(segment, profiles, scheme, incomplete)
+    segment.span == spans[at] and is_right(segment, profiles, scheme, left_out, incomplete)
   }
 
-  lists = Lists.of(segments, families.count, families_without(incomplete, families.joint_count))
-  proof lists_are_an_index(lists, all, profiles, scheme, incomplete)
+  lists = Lists.of(
+    segments,
+    families.count,
+    families_without(incomplete, families.joint_count),
+    proof_only(left_out),
+  )
+  proof lists_are_an_index(lists, all, profiles, scheme, left_out, incomplete)
   lists
 }
 
@@ -121,13 +136,14 @@ fn list_spans(
   rarity: Rarity,
   families: Families,
   threshold: Threshold,
+  left_out: BitSet,
   spans: [Span],
   first: Int,
   step: Int,
 ) -> Task {
   spec scheme = Scheme { rarity, families, threshold }
 
-  claim are_right(result.segments, profiles, scheme, result.incomplete)
+  claim are_right(result.segments, profiles, scheme, left_out, result.incomplete)
 
   var task = Task {}, places = Places(families.count)
   for n in first..spans.size by step {
@@ -141,9 +157,21 @@ fn list_spans(
 
     spec before = task
     chosen = lister.choose(edit task.incomplete)
-    segment = Segment(spans[n], chosen, edit places)
-    proof segment_is_right(lister, chosen.families, chosen.ends, segment, profiles, task.incomplete)
-    proof noting_more(before.segments, profiles, scheme, before.incomplete, task.incomplete)
+    var segment = Segment(spans[n], chosen, edit places)
+    proof segment_is_right(
+      lister, chosen.families, chosen.ends, segment, profiles, left_out, task.incomplete,
+    )
+    if not left_out.is_empty() {
+      spec whole = segment
+      segment = segment.without(left_out, lister.shelf.numbers)
+      proof if spans[n].is_in(profiles) {
+        leaving_out(whole, segment, profiles, scheme, left_out, task.incomplete)
+      }
+    }
+
+    proof noting_more(
+      before.segments, profiles, scheme, left_out, before.incomplete, task.incomplete,
+    )
     task.segments.push(segment)
   }
 
@@ -164,12 +192,18 @@ fn families_without(incomplete: BitSet, count: Int) -> BitSet {
 }
 
 // The segments have to be in the order that the lists are.
-fn Lists.of(take segments: List<Segment>, family_count: Size, take complete: BitSet) -> Lists {
+fn Lists.of(
+  take segments: List<Segment>,
+  family_count: Size,
+  take complete: BitSet,
+  left_out: ProofOnly<BitSet>,
+) -> Lists {
   proved require every segment in segments {
     segment.is_sound() and segment.span.start < segment.span.end
   }
 
   claim result.is_made_of(old segments) and identical(result.complete, old complete)
+  claim identical(result.left_out, left_out)
 
   spec all = segments
   first_buckets = first_buckets_of(segments, family_count)
@@ -191,6 +225,7 @@ fn Lists.of(take segments: List<Segment>, family_count: Size, take complete: Bit
     buckets,
     complete,
     spans: proof_only(spans_of(all)),
+    left_out,
   }
 }
 

@@ -14,7 +14,7 @@ fn check_lists(lists: [List<Int>], tag_count: Int, family_count: Int, smallest: 
   var profiles = Sets.new()
   for list in lists { profiles.add(Set.of(list).map(tag => u32(tag)), tag_count) }
   families = families_by_remainder(tag_count, family_count)
-  index = Lists(profiles, Rarity(List.filled(tag_count, u32(1))), families, threshold)
+  index = Lists(profiles, Rarity(List.filled(tag_count, u32(1))), families, threshold, BitSet())
 
   sorted = lists.map(list => Set.of(list).keys().sorted())
   for family in 0..families.count {

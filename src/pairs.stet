@@ -106,6 +106,12 @@ internal spec fn Pairs.is_in_list(self, profile: u32, family: u32) -> Bool {
   @catalog.lists.has(family, @tags(profile).size, @catalog.profiles.place_of(profile))
 }
 
+internal spec fn Pairs.is_left_out(self, profile: u32) -> Bool {
+  claim if result { @catalog.is_paused(profile) }
+
+  @catalog.lists.left_out.has(profile)
+}
+
 // Where the rarest tag that they share is among the job's known ones.
 internal spec fn Pairs.first_shared(self, job: u32, profile: u32) -> Int {
   opaque
@@ -128,7 +134,8 @@ internal spec fn Pairs.first_family(self, job: u32, profile: u32) -> u32 {
 }
 
 // Prefix filtering. The first tag that a qualifying pair shares is in the job's prefix, and the
-// profile is in the list of that tag's family. The same goes for any higher threshold.
+// profile is in the list of that tag's family, unless a call has left it out for being paused. An
+// index's own lists leave out nobody. The same goes for any higher threshold.
 pub proof fn qualifying_pairs_collide(pairs: Pairs, job: u32, profile: u32, threshold: Threshold) {
   spec from_first = pairs.known(job).size - pairs.first_shared(job, profile)
 
@@ -137,7 +144,7 @@ pub proof fn qualifying_pairs_collide(pairs: Pairs, job: u32, profile: u32, thre
 
   claim pairs.shared(job, profile) <= from_first
     and reaches(threshold, from_first, pairs.job_size(job))
-  claim pairs.is_in_list(profile, pairs.first_family(job, profile))
+  claim pairs.is_in_list(profile, pairs.first_family(job, profile)) or pairs.is_left_out(profile)
 
   (known, tags, catalog) = (pairs.known(job), pairs.tags(profile), pairs.catalog)
   none_are_shared_earlier(pairs, job, profile, pairs.first_shared(job, profile))
@@ -189,7 +196,7 @@ internal spec fn Pairs.home(self, job: u32, profile: u32, main: u32) -> u32 {
 pub proof fn qualifying_pairs_are_at_home(pairs: Pairs, job: u32, profile: u32, main: u32) {
   require pairs.reaches(job, profile, pairs.catalog.threshold)
 
-  claim pairs.is_in_list(profile, pairs.home(job, profile, main))
+  claim pairs.is_in_list(profile, pairs.home(job, profile, main)) or pairs.is_left_out(profile)
 
   (known, tags, catalog) = (pairs.known(job), pairs.tags(profile), pairs.catalog)
   qualifying_pairs_collide(pairs, job, profile, catalog.threshold)

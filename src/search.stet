@@ -257,19 +257,28 @@ fn errands(catalog: Catalog, jobs: Jobs, band: Band, batches: [Batch]) -> List<E
   proved require are_batches(batches, pairs)
   claim are_left(result, pairs, band, batches, batches.size)
 
+  has_long = catalog.has_long_profiles()
   var left = List<Errand>()
   for at, batch in batches {
     spec before = left
-    add_errands(catalog, jobs, band, batch, edit left)
+    add_errands(catalog, jobs, band, batch, has_long, edit left)
     proof leaving_more(before, left[before.size..], pairs, band, batches, at)
   }
 
   left
 }
 
-fn add_errands(catalog: Catalog, jobs: Jobs, band: Band, batch: Batch, edit errands: List<Errand>) {
+fn add_errands(
+  catalog: Catalog,
+  jobs: Jobs,
+  band: Band,
+  batch: Batch,
+  has_long_profiles: Bool,
+  edit errands: List<Errand>,
+) {
   spec start = old errands.size
 
+  proved require has_long_profiles or has_only_short_profiles(catalog)
   claim (old errands).is_prefix_of(errands)
     and are_left_of(errands[start..], Pairs { catalog, jobs }, band, batch, batch.mains.size)
 
@@ -277,11 +286,11 @@ fn add_errands(catalog: Catalog, jobs: Jobs, band: Band, batch: Batch, edit erra
   all_sizes = Sizes { smallest: 1, largest: catalog.largest_size }
   long_sizes = Sizes { ..all_sizes, smallest: largest_short_size + 1 }
   largest = min(catalog.largest_size, catalog.threshold.largest_partner(job_size, job_size))
+  has_long_partners = has_long_profiles and largest > largest_short_size
   numbers = jobs.sets.shelf(job_size).numbers
   for n, main in batch.mains {
     place = u32(batch.span.start + n)
-    if (main is none or largest > largest_short_size)
-        and band.has(jobs.threshold_of(numbers[place])) {
+    if (main is none or has_long_partners) and band.has(jobs.threshold_of(numbers[place])) {
       errands.push(Errand {
         job_size,
         place,

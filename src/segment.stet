@@ -2,6 +2,7 @@
 
 part proofs/segment
 
+import bitset { BitSet }
 import ./counting { dealing, has_room, has_same_items, is_ascending, is_dealt, is_distinct }
 import ./lister { Chosen, is_divided, nth, start_of }
 import ./sets { Span }
@@ -69,6 +70,37 @@ internal fn Segment.new(span: Span, chosen: Chosen, edit room: Places) -> Segmen
   segment = Segment { span, entries, families, counts }
   proof if is_of_span { dealt_segment_is_sound(segment, chosen) }
   segment
+}
+
+// Leaves out some profiles' entries. `numbers` has the profile at each place on the shelf.
+internal fn Segment.without(self, left_out: BitSet, numbers: [u32]) -> Segment {
+  claim result.span == @span
+  claim if @is_sound() { result.keeps(self, @families.size, left_out, numbers) }
+
+  var kept = Segment { span: @span, entries: [], families: [], counts: [] }, start = 0
+  for n, family in @families {
+    invariant kept.span == @span and start == @start(n)
+    invariant if @is_sound() { kept.keeps(self, n, left_out, numbers) }
+
+    spec before = kept
+    places = @entries[start..start + @counts[n]].filter(place => not left_out.has(numbers[place]))
+    if not places.is_empty() { kept.add(family, places) }
+    proof if @is_sound() {
+      keeping_a_family(kept, before, self, n, places, left_out, numbers)
+    }
+
+    start += @counts[n]
+  }
+
+  kept
+}
+
+fn Segment.add(edit self, family: u32, places: [u32]) {
+  claim @has_added(old self, family, places)
+
+  @entries.extend(places)
+  @families.push(family)
+  @counts.push(u32(places.size))
 }
 
 // Counts how often each family is chosen, and returns those that are.

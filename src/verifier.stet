@@ -357,11 +357,13 @@ fn verify(
     needed = threshold.least_shared(loaded.size, next.shelf.size)
     spec (before, done) = (shortlist, seen + profiles_of(met[..at]))
     proof if is_ready { the_next_is_new(task, job_tags, shortlist, seen, met, at) }
-    if next.shelf.count_if_at_least(next.place, needed, tag => job_tags.has(tag)) is some(shared) {
+    is_paused = catalog.has_pauses() and catalog.is_paused(next.shelf.numbers[next.place])
+    if not is_paused
+        and next.shelf.count_if_at_least(next.place, needed, tag => job_tags.has(tag))
+          is some(shared) {
       profile = next.shelf.numbers[next.place]
-      suits = not catalog.is_paused(profile)
-        and not filter.bars(profile)
-        and (not filter.names_tags() or profile_tags.pass(filter, next))
+      suits =
+        not filter.bars(profile) and (not filter.names_tags() or profile_tags.pass(filter, next))
       prove if is_ready { suits == task.pairs.suits(job, profile) }
       is_wanted = suits and next.shares_head(loaded, head_size)
       prove if is_ready and suits { is_wanted == task.pairs.shares_head(job, profile, head_size) }

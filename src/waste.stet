@@ -1,7 +1,9 @@
-// Estimates the time that jobs would waste on lists that were made for a lower threshold.
+// Estimates the time that jobs would waste on lists that were made for a lower threshold, or that
+// have paused profiles.
 //
 // It takes a sample of the jobs, and looks at a few of their candidates, picked in proportion to
-// their cost. A candidate is *wasted* if it wouldn't be in that list at the job's own threshold.
+// their cost. A candidate is *wasted* if it wouldn't be in that list at the job's own threshold, or
+// if it's paused and met pairwise. In stripes, a paused profile costs next to nothing.
 // Costs are roughly in processor cycles, as they are for tiles.
 
 import bitset { BitSet }
@@ -9,6 +11,7 @@ import random
 import ./catalog { Catalog, Job, Jobs, Sizes }
 import ./grade { largest_short_size }
 import ./lists { Candidates }
+import ./sets { Shelf }
 import ./threshold { Count, Threshold, max_count }
 import ./tiles { fill_cost, visit_cost }
 import ./visits { short_sizes }
@@ -45,13 +48,16 @@ internal fn first_wasteful(
 ) -> Threshold? {
   claim if result is some(threshold) { not threshold.is_below(floor) }
 
-  if jobs.thresholds.is_empty() { return none }
+  if jobs.thresholds.is_empty() and not catalog.has_pauses() { return none }
 
-  var survey = Survey { cost_per_probe: band_cost.ceil_div(probes_per_band) }
+  var survey = Survey {
+    cost_per_probe: band_cost.ceil_div(probes_per_band),
+    has_long_profiles: catalog.has_long_profiles(),
+  }
+
   for sampled in sample_of(jobs, edit survey.rng) {
-    if sampled.threshold.is_below(floor) or not catalog.threshold.is_below(sampled.threshold) {
-      continue
-    }
+    could_waste = catalog.has_pauses() or catalog.threshold.is_below(sampled.threshold)
+    if sampled.threshold.is_below(floor) or not could_waste { continue }
 
     survey.add_job(catalog, jobs, sampled)
     if survey.wasted >= probes_per_band { return sampled.threshold }
@@ -88,6 +94,7 @@ fn sample_of(jobs: Jobs, edit rng: random.Rng) -> List<Sampled> {
 
 type Survey {
   cost_per_probe: Int,
+  has_long_profiles: Bool,
   wasted: Int = 0,
   // The lists that a short job has visited, and so paid to put in stripes.
   filled: BitSet = BitSet(),
@@ -109,14 +116,21 @@ fn Survey.add_job(edit self, catalog: Catalog, jobs: Jobs, sampled: Sampled) {
     family = catalog.families.of_tag[job.known[position]]
     if not visited.add(family) { continue }
 
-    in_pairs = catalog.candidates_at(job, position, threshold, pairwise)
-    @probe(catalog, in_pairs, family, threshold, weight * pair_cost * in_pairs.count())
+    if not is_short or @has_long_profiles {
+      in_pairs = catalog.candidates_at(job, position, threshold, pairwise)
+      @probe(catalog, in_pairs, weight * pair_cost * in_pairs.count(), (shelf, met) => {
+        catalog.is_paused(shelf.numbers[met])
+          or not is_needed(catalog, shelf, met, family, threshold)
+      })
+    }
 
     in_stripes = catalog.candidates_at(job, position, threshold, short_sizes)
     count = in_stripes.count()
     if is_short and count > 0 {
       filling = if @filled.add(family) { fill_cost(count) } else { 0 }
-      @probe(catalog, in_stripes, family, threshold, weight * visit_cost(size, count) + filling)
+      @probe(catalog, in_stripes, weight * visit_cost(size, count) + filling, (shelf, met) => {
+        not is_needed(catalog, shelf, met, family, threshold)
+      })
     }
   }
 }
@@ -126,21 +140,28 @@ fn Survey.probe(
   edit self,
   catalog: Catalog,
   candidates: Candidates,
-  family: u32,
-  threshold: Threshold,
   cost: Int,
+  is_wasted: fn(Shelf, u32) -> Bool,
 ) {
-  var tags = List<u32>()
   for _ in 0..(cost + @rng.below(@cost_per_probe)) / @cost_per_probe {
     (size, place) = candidates.nth(@rng.below(candidates.count()))
-    catalog.profiles.shelf(size).copy_tags(place, edit tags)
-    catalog.rarity.sort(edit tags)
-    @wasted += Int(not would_be_listed(catalog, tags, family, threshold))
+    @wasted += Int(is_wasted(catalog.profiles.shelf(size), place))
   }
 }
 
-// The tags are a profile's, from rarest to commonest.
-fn would_be_listed(catalog: Catalog, tags: [u32], family: u32, threshold: Threshold) -> Bool {
+// Returns true if a profile in a family's list would be there at this threshold too.
+fn is_needed(
+  catalog: Catalog,
+  shelf: Shelf,
+  place: u32,
+  family: u32,
+  threshold: Threshold,
+) -> Bool {
+  if not catalog.threshold.is_below(threshold) { return true }
+
+  var tags = List<u32>()
+  shelf.copy_tags(place, edit tags)
+  catalog.rarity.sort(edit tags)
   catalog.families.count_of(tags, family) >= 2
     or catalog.families.count_of(tags[..threshold.prefix_size(tags.size)], family) >= 1
 }

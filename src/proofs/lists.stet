@@ -134,11 +134,18 @@ proof fn adding_a_bucket(pile: [Bucket], segments: [Segment], at: Int, n: Int, b
 }
 
 // The segment has each of its span's profiles wherever it has to.
-spec fn is_right(segment: Segment, profiles: Sets, scheme: Scheme, incomplete: BitSet) -> Bool {
+spec fn is_right(
+  segment: Segment,
+  profiles: Sets,
+  scheme: Scheme,
+  left_out: BitSet,
+  incomplete: BitSet,
+) -> Bool {
   opaque
   segment.is_sound() and every place in segment.span.start..segment.span.end {
-    tags = profiles.tags(profiles.numbers(segment.span.size).get(place) else 0)
-    every tag in tags {
+    profile = profiles.numbers(segment.span.size).get(place) else 0
+    tags = profiles.tags(profile)
+    left_out.has(profile) or every tag in tags {
       family = scheme.families.family(tag)
       segment.has(family, place)
         or (not scheme.is_listed(tags, family) and is_noted(scheme.families, family, incomplete))
@@ -146,9 +153,15 @@ spec fn is_right(segment: Segment, profiles: Sets, scheme: Scheme, incomplete: B
   }
 }
 
-spec fn are_right(segments: [Segment], profiles: Sets, scheme: Scheme, incomplete: BitSet) -> Bool {
+spec fn are_right(
+  segments: [Segment],
+  profiles: Sets,
+  scheme: Scheme,
+  left_out: BitSet,
+  incomplete: BitSet,
+) -> Bool {
   every segment in segments {
-    not segment.span.is_in(profiles) or is_right(segment, profiles, scheme, incomplete)
+    not segment.span.is_in(profiles) or is_right(segment, profiles, scheme, left_out, incomplete)
   }
 }
 
@@ -158,6 +171,7 @@ proof fn segment_is_right(
   ends: [u32],
   segment: Segment,
   profiles: Sets,
+  left_out: BitSet,
   incomplete: BitSet,
 ) {
   spec span = lister.span
@@ -170,21 +184,42 @@ proof fn segment_is_right(
     }
   }
 
-  claim if span.is_in(profiles) { is_right(segment, profiles, lister.scheme(), incomplete) }
+  claim if span.is_in(profiles) {
+    is_right(segment, profiles, lister.scheme(), left_out, incomplete)
+  }
 
   if span.is_in(profiles) { prove lister.has_sets() }
+}
+
+proof fn leaving_out(
+  whole: Segment,
+  kept: Segment,
+  profiles: Sets,
+  scheme: Scheme,
+  left_out: BitSet,
+  incomplete: BitSet,
+) {
+  require is_right(whole, profiles, scheme, left_out, incomplete), kept.span == whole.span
+  require if whole.is_sound() {
+    kept.keeps(whole, whole.families.size, left_out, profiles.numbers(whole.span.size))
+  }
+
+  claim is_right(kept, profiles, scheme, left_out, incomplete)
+
+  unfold is_right(whole, profiles, scheme, left_out, incomplete)
 }
 
 proof fn noting_more(
   segments: [Segment],
   profiles: Sets,
   scheme: Scheme,
+  left_out: BitSet,
   before: BitSet,
   incomplete: BitSet,
 ) {
-  require are_right(segments, profiles, scheme, before), is_within(before, incomplete)
+  require are_right(segments, profiles, scheme, left_out, before), is_within(before, incomplete)
 
-  claim are_right(segments, profiles, scheme, incomplete)
+  claim are_right(segments, profiles, scheme, left_out, incomplete)
 }
 
 proof fn lists_are_sound(lists: Lists, segments: [Segment]) {
@@ -213,11 +248,13 @@ proof fn lists_are_an_index(
   segments: [Segment],
   profiles: Sets,
   scheme: Scheme,
+  left_out: BitSet,
   incomplete: BitSet,
 ) {
   spec spans = spans_of(segments)
 
-  require lists.is_made_of(segments), are_right(segments, profiles, scheme, incomplete)
+  require lists.is_made_of(segments), are_right(segments, profiles, scheme, left_out, incomplete)
+  require identical(lists.left_out, left_out)
   require are_in_order(spans), every span in spans { span.is_in(profiles) }
   require every size: Count { covers(spans, size, profiles.numbers(size).size) }
   require every family: u32 {
@@ -227,13 +264,13 @@ proof fn lists_are_an_index(
   claim lists.is_index_of(profiles, scheme)
 
   prove every segment in segments {
-    is_right(segment, profiles, scheme, incomplete) and segment.is_sound()
+    is_right(segment, profiles, scheme, left_out, incomplete) and segment.is_sound()
   }
 
   lists_are_sound(lists, segments)
   prove every profile: u32 {
     tags = profiles.tags(profile)
-    every tag in tags {
+    left_out.has(profile) or every tag in tags {
       family = scheme.families.family(tag)
       lists.has(family, tags.size, profiles.place_of(profile))
         or not (scheme.is_listed(tags, family) or lists.is_complete(family))
@@ -242,7 +279,7 @@ proof fn lists_are_an_index(
     (size, place) = (profiles.tags(profile).size, profiles.place_of(profile))
     prove covers(spans, size, profiles.numbers(size).size)
     if spans.find_where(span => span.has(size, place)) is some(at) {
-      unfold is_right(segments[at], profiles, scheme, incomplete)
+      unfold is_right(segments[at], profiles, scheme, left_out, incomplete)
       prove every family: u32 {
         if segments[at].has(family, place) { lists.has(family, size, place) }
       } by {

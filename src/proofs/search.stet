@@ -2,9 +2,15 @@
 
 part of search
 
-// No profile that's too long for the stripes could qualify with a job of this size.
+spec fn has_only_short_profiles(catalog: Catalog) -> Bool {
+  every profile: u32 {
+    catalog.is_paused(profile) or catalog.profiles.tags(profile).size <= largest_short_size
+  }
+}
+
+// No profile that's too long for the stripes could match a job of this size.
 spec fn has_only_short_partners(catalog: Catalog, job_size: Count) -> Bool {
-  every size in largest_short_size + 1..=catalog.largest_size {
+  has_only_short_profiles(catalog) or every size in largest_short_size + 1..=catalog.largest_size {
     every shared in 0..=job_size { not qualifies(catalog.threshold, shared, job_size, size) }
   }
 }

@@ -173,3 +173,74 @@ proof fn dealt_segment_is_sound(segment: Segment, chosen: Chosen) {
     pile_has_its_profiles(chosen, span.start, family, all)
   }
 }
+
+// It has the entries of the first `count` families of the whole, but for those that are left out.
+internal spec fn Segment.keeps(
+  self,
+  whole: Segment,
+  count: Int,
+  left_out: BitSet,
+  numbers: [u32],
+) -> Bool {
+  0 <= count <= whole.families.size
+    and @is_sound()
+    and @entries.size == @counts.sum()
+    and (every family in @families { whole.families[..count].has(family) })
+    and every n in 0..count {
+      every place in whole.places(n) {
+        left_out.has(numbers.get(place) else 0) or @has(whole.families[n], place)
+      }
+    }
+}
+
+spec fn Segment.has_added(self, earlier: Segment, family: u32, places: [u32]) -> Bool {
+  @span == earlier.span
+    and @entries == earlier.entries + places
+    and @families == earlier.families + [family]
+    and @counts.last() is some(count)
+    and count == places.size
+    and @counts == earlier.counts + [count]
+}
+
+proof fn adding_a_family(segment: Segment, earlier: Segment, family: u32, places: [u32]) {
+  require segment.has_added(earlier, family, places), earlier.is_sound()
+  require earlier.entries.size == earlier.counts.sum()
+
+  claim segment.places(earlier.families.size) == places
+  claim every n in 0..earlier.families.size { segment.places(n) == earlier.places(n) }
+
+  unfold earlier.is_sound()
+  prove every n in 0..=earlier.counts.size { segment.start(n) == earlier.start(n) }
+}
+
+proof fn keeping_a_family(
+  kept: Segment,
+  earlier: Segment,
+  whole: Segment,
+  n: Int,
+  places: [u32],
+  left_out: BitSet,
+  numbers: [u32],
+) {
+  require whole.is_sound(), n < whole.families.size, earlier.keeps(whole, n, left_out, numbers)
+  require earlier.span == whole.span, is_ascending(places)
+  require every place: u32 {
+    places.has(place)
+      == (whole.places(n).has(place) and not left_out.has(numbers.get(place) else 0))
+  }
+
+  require if places.size == 0 {
+    kept == earlier
+  } else {
+    kept.has_added(earlier, whole.families[n], places)
+  }
+
+  claim kept.keeps(whole, n + 1, left_out, numbers)
+
+  if places.size > 0 {
+    adding_a_family(kept, earlier, whole.families[n], places)
+    unfold whole.is_sound()
+    unfold earlier.is_sound()
+    prove kept.is_sound()
+  }
+}

@@ -306,6 +306,7 @@ internal proof fn being_a_candidate(
   require pairs.reaches(job, profile, pairs.catalog.threshold),
     pairs.reaches(job, profile, threshold),
     position <= pairs.first_shared(job, profile)
+  require not pairs.is_left_out(profile)
 
   claim could_qualify(threshold, pairs.job_size(job), pairs.tags(profile).size, most_shared)
   claim any bucket in pairs.catalog.lists.buckets_of(pairs.first_family(job, profile)) {
