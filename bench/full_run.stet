@@ -5,11 +5,11 @@
 //
 // It prints a digest of each answer. The times, and on Linux the memory, go to standard error.
 
-import io
 import parallel
 import random
 import similar { Conditions, Index, Match, TagSets, Threshold }
 import ./checks { Question, as_thresholds, summary, wrong_job }
+import ./memory { memory }
 import ./skills { Side, skill_count }
 
 const barred_per_job = 5
@@ -97,13 +97,6 @@ fn read_options() -> (Adding, Size, Size, Bool, Bool)? {
     has_conditions,
     has_thresholds,
   )
-}
-
-// Returns one of Linux's measures of this process's memory, in megabytes.
-fn memory(measure: Str) -> Int? {
-  status = io.read("/proc/self/status") catch _ { return none }
-  line = try status.utf8_lossy().lines().first_where(line => line.starts_with(measure))
-  (try (try line.words().get(1)).to_int()) / 1024
 }
 
 fn answer(

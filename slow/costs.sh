@@ -10,3 +10,4 @@ stet build bench/costs/main.stet -o "$program"
 "$program" thresholds
 "$program" keywords
 "$program" pauses
+"$program" best_few

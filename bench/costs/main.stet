@@ -1,6 +1,7 @@
 // Checks that a search costs about what an easier one of the same size does. Each kind of input has
 // cases at full size, and smaller ones that are drawn from a seed. It needs Linux.
 
+import ./best_few
 import ./keywords
 import ./pauses
 import ./thresholds
@@ -15,8 +16,9 @@ fn main() -> u8 {
     ["keywords", word] if word.to_int() is some(seed) => keywords.drawn(edit verdict, seed)
     ["pauses"] => pauses.at_full_size(edit verdict)
     ["pauses", word] if word.to_int() is some(seed) => pauses.drawn(edit verdict, seed)
+    ["best_few"] => best_few.at_full_size(edit verdict)
     else => {
-      Log.line("usage: costs thresholds|keywords|pauses [SEED]")
+      Log.line("usage: costs thresholds|keywords|pauses|best_few [SEED]")
       return 2
     }
   }
