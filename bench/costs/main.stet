@@ -17,6 +17,7 @@ fn main() -> u8 {
     ["pauses"] => pauses.at_full_size(edit verdict)
     ["pauses", word] if word.to_int() is some(seed) => pauses.drawn(edit verdict, seed)
     ["best_few"] => best_few.at_full_size(edit verdict)
+    ["best_few", word] if word.to_int() is some(seed) => best_few.drawn(edit verdict, seed)
     else => {
       Log.line("usage: costs thresholds|keywords|pauses|best_few [SEED]")
       return 2
