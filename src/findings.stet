@@ -3,11 +3,13 @@
 part proofs/findings
 
 import parallel
-import ./counting { flattened, is_chain }
+import ./counting { flattened, is_chain, is_distinct }
 import ./grade { Grade, match_of, unpacked }
 import ./grouping { grouped, grouping_keeps, is_grouping_of, with_key }
 import ./matches { Match }
-import ./picks { Picks, best_of, count_up_to, is_rising, keep_best, rising_is_in_order }
+import ./picks {
+  Picks, best_of, count_up_to, is_rising, keep_best, rising_is_in_order, sorting_rises,
+}
 
 // The matches are written out in up to this many parts, if each has enough runs for a thread.
 const most_parts = 64
@@ -59,6 +61,62 @@ internal fn Haul.add(edit self, job: u32, picks: Picks, limit: Int) {
 
   proof if (old self).is_sound(limit) and picks.is_sound(limit) {
     adding_a_run(self, old self, job, limit)
+  }
+}
+
+fn Haul.add_best(edit self, job: u32, grades: [Grade], limit: ProofOnly<Int>) {
+  spec is_ready = (old self).is_sound(limit) and is_run(grades, grades.size, limit)
+
+  claim if is_ready {
+    @is_sound(limit) and every other: u32 {
+      @of(other) == (old self).of(other) + if other == job { grades } else { [] }
+    }
+  }
+
+  @runs.push(Run { job, count: u32(grades.size), position: @grades.size })
+  @grades.extend(grades)
+  proof if is_ready { adding_a_run(self, old self, job, limit) }
+}
+
+internal fn Haul.size(self) -> Int { @grades.size }
+
+// Returns hauls that have one run for each job, with its best `limit` grades.
+internal fn thinned(take hauls: List<Haul>, job_count: Size, limit: Int) -> List<Haul> {
+  proved require every haul in hauls { haul.is_sound(limit) }
+  proved require every job: u32 { is_distinct(hauled(hauls, job)) }
+
+  claim every haul in result { haul.is_sound(limit) }
+  claim every job: u32 {
+    hauled(result, job) == best_of(hauled(old hauls, job), limit)
+  }
+
+  var findings = Findings(limit)
+  findings.add(hauls)
+  spec all = findings
+  runs = grouped(findings.runs.take(), job_count, run => run.job)
+  proof grouping_the_runs(all, runs)
+  bounds = cut_between_jobs(runs, (runs.size / least_part_size).clamp(1, most_parts))
+  best = parallel.filled_by(
+    bounds.size - 1,
+    part => findings.best_of_each(runs[bounds[part]..bounds[part + 1]]),
+  )
+  proof thinning_parts(findings, best, runs, bounds, best.size)
+  best
+}
+
+// Lowers the cutoff of each job that has enough matches in one run.
+internal fn lower_cutoffs_by(hauls: [Haul], limit: Int, edit cutoffs: [Grade]) {
+  proved require every haul in hauls { haul.is_sound(limit) }
+  claim have_lowered(hauls, limit, old cutoffs, cutoffs)
+
+  for at, haul in hauls {
+    for n, run in haul.runs {
+      if run.count == limit {
+        last = haul.grades[run.position + run.count - 1]
+        proof a_full_run_is_enough(hauls, limit, at, n)
+        cutoffs[run.job] = min(cutoffs[run.job], last)
+      }
+    }
   }
 }
 
@@ -210,6 +268,28 @@ fn Findings.write(self, runs: [Run], edit out: [Match]) {
   }
 
   if at != out.size { panic("the matches have been counted") }
+}
+
+fn Findings.best_of_each(self, runs: [Run]) -> Haul {
+  spec is_ready = @can_thin(runs)
+
+  claim if is_ready { @has_thinned([result], runs) }
+
+  var haul = Haul(), grades = List<Grade>(), start = 0
+  haul.grades.reserve_exact(@count_matches(runs))
+  while start < runs.size {
+    invariant if is_ready {
+      is_between_jobs(runs, start) and @has_thinned([haul], runs[..start])
+    }
+
+    end = end_of_job(runs, start)
+    @gather(runs, start, end, edit grades)
+    proof if is_ready { thinning_a_job(self, runs, start, end) }
+    haul.add_best(runs[start].job, grades, proof_only(@limit))
+    start = end
+  }
+
+  haul
 }
 
 // Replaces `grades` with the best of one job's, whose runs are from `start` up to `end`.

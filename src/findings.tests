@@ -22,6 +22,10 @@ fn check_best(seed: Int, job_count: Int, offer_count: Int, limit: Int) {
     expected.extend(qualifying.sorted_by(offer => 4 - offer.shared).first_items(limit))
   }
 
+  best = thinned(copy hauls, job_count, limit)
+  expect best.sum(haul => haul.size()) == expected.size
+  if each(false, true) { hauls = best }
+
   var findings = Findings(limit)
   findings.add(hauls.split_off(1))
   findings.add(hauls)

@@ -29,6 +29,11 @@ const bits_per_cost = 1 << 10
 // A job that's cut up has about this many candidates in its sample for each block.
 const samples_per_block = 32
 
+// Cutting jobs up may add this many matches that won't be kept, or more if it would otherwise leave
+// too few blocks for the threads.
+const spare_matches = 1 << 20
+const least_blocks = 32
+
 // Returns up to `limit` matches for each errand, in order of job. No job has two errands.
 internal fn match_pairwise(
   catalog: Catalog,
@@ -61,7 +66,9 @@ fn match_in_blocks(
   claim if are_errands(errands, jobs) { are_run(errands, result, pairs, limit) }
 
   estimates = parallel.filled_by(errands.size, n => estimate(catalog, jobs, errands, n))
-  plan = Plan(estimates, least_block_cost)
+  total_cost = estimates.sum(one => Int(one.cost))
+  plan =
+    Plan(estimates, max(least_block_cost, total_cost / most_cuts(catalog, errands.size, limit)))
   samples = samples_of(catalog, jobs, errands, estimates, plan)
   blocks = parallel.filled_by(plan.block_count(), block => {
     match_block(catalog, jobs, errands, estimates, samples, plan, block, limit)
@@ -75,6 +82,13 @@ fn match_in_blocks(
   }
 
   matches
+}
+
+// Each cut through a job may find another `limit` matches, which are only wanted if there's no real
+// limit.
+fn most_cuts(catalog: Catalog, errand_count: Int, limit: Int) -> Int {
+  if limit >= catalog.profiles.count { return Int.max_value() }
+  max(least_blocks, max(errand_count / 4, spare_matches / limit))
 }
 
 fn match_block(

@@ -12,7 +12,7 @@ import ./counting { is_chain, is_distinct }
 import ./entries {
   buckets_have_profiles, buckets_share_none, listed_profiles_are_in_buckets, profiles_in,
 }
-import ./findings { Findings, Haul, hauled, matches_of }
+import ./findings { Findings, hauled, matches_of }
 import ./grade {
   Grade, first_cutoff, is_as_similar, is_grade, largest_short_size, most_combined,
   packing_keeps_order, unpacked,
@@ -24,7 +24,7 @@ import ./matches { Match, is_ahead }
 import ./pairs { Pairs, being_below, being_served, grading, qualifying_pairs_are_at_home }
 import ./pairwise { are_errands, are_run, match_pairwise, question_of }
 import ./picks { best_of, best_settle, count_up_to, in_order, is_rising, settles, sorting_rises }
-import ./sweep { Work, finding_more, is_in_tile, part_of, sweep_block }
+import ./sweep { Work, is_in_tile, part_of }
 import ./threshold { Band, Count, Threshold, highest_threshold, max_count, qualifies, reaches }
 import ./tiles { Block, Cell, Spot, Tile, cover, cut_into_blocks }
 import ./verifier { Errand }
@@ -32,6 +32,7 @@ import ./visits {
   Batch, Round, Visit, are_batches, batches_of, main_family_of, main_visits,
   mains_are_in_their_batches, only_short_jobs_have_mains, only_the_band_has_mains, other_visits,
 }
+import ./waves { Waves, tiles_of }
 
 // A smaller block wouldn't be worth giving to another thread.
 const smallest_block = 1 << 18
@@ -49,12 +50,16 @@ const head_ratio = 8192
 // Taking out any heads costs about this much for each job in the batch, as tiles count it.
 const trimming_cost = 1000
 
+// This many grades take too little memory to be worth thinning.
+const spare_grades = 1 << 21
+
 // These decide how the work is done, and never what it finds.
 data Tuning {
   least_block_cost: Int,
   few_candidates: Int,
   head_ratio: Int = head_ratio,
   trimming_cost: Int = trimming_cost,
+  spare_grades: Int = spare_grades,
 }
 
 // Returns the best `limit` matches of each job whose threshold is in the band, in order.
@@ -113,7 +118,7 @@ fn match_batches(
   claim answers_band(result, pairs, band, limit)
 
   proof only_the_band_has_mains(batches, pairs, band)
-  in_stripes = match_in_stripes(catalog, jobs, band, batches, limit, tuning.least_block_cost)
+  in_stripes = match_in_stripes(catalog, jobs, band, batches, limit, tuning)
   left = errands(catalog, jobs, band, batches)
   pairwise = match_pairwise(catalog, jobs, left, limit)
   spec both = in_stripes + pairwise
@@ -137,7 +142,7 @@ fn match_in_stripes(
   band: Band,
   batches: [Batch],
   limit: Int,
-  least_block_cost: Int,
+  tuning: Tuning,
 ) -> List<Match> {
   spec pairs = Pairs { catalog, jobs }
 
@@ -162,7 +167,7 @@ fn match_in_stripes(
     jobs,
     first_round,
     cutoffs,
-    least_block_cost,
+    tuning,
     proof_only(Round.first(pairs)),
     batches,
   )
@@ -177,7 +182,7 @@ fn match_in_stripes(
     jobs,
     second_round,
     cutoffs,
-    least_block_cost,
+    tuning,
     proof_only(Round.second(pairs, cutoffs)),
     batches,
   )
@@ -209,7 +214,7 @@ fn run_round(
   jobs: Jobs,
   visits: [Visit],
   cutoffs: [Grade],
-  least_block_cost: Int,
+  tuning: Tuning,
   round: ProofOnly<Round>,
   batches: [Batch],
 ) {
@@ -235,14 +240,26 @@ fn run_round(
   }
 
   proof planned_work_is_sound(round, batches, work)
-  blocks = cut_into_blocks(visits, least_block_cost)
   limit = findings.limit
-  hauls =
-    parallel.map(blocks, block => sweep_block(catalog, jobs, visits, block.tiles, cutoffs, limit))
+
+  // With no real limit, every grade is wanted.
+  waves = if limit < catalog.profiles.count {
+    Waves(visits, jobs.sets.count, limit, tuning.spare_grades)
+  } else {
+    Waves {}
+  }
+
+  blocks = cut_into_blocks(visits, tuning.least_block_cost, waves.count)
+  prove every job: u32, profile: u32 {
+    if work.pairs.is_match(job, profile) { work.times_met(tiles_of(blocks), job, profile) <= 1 }
+  } by {
+    meeting_once(round, batches, work, blocks, job, profile)
+  }
+
+  hauls = waves.sweep(catalog, jobs, visits, blocks, cutoffs, limit)
   prove every job: u32 {
     has_found_all(round, batches, hauled(hauls, job), job, cutoffs, limit)
   } by {
-    hauling_all(work, hauls, blocks, job)
     a_round_finds_all(round, batches, work, blocks, hauled(hauls, job), job)
   }
 

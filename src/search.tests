@@ -34,6 +34,7 @@ fn check_limits(catalog: Catalog, prepared: Jobs, all: [Match], cost: Int) {
         few_candidates: few,
         head_ratio: ratio,
         trimming_cost: 0,
+        spare_grades: if ratio == head_ratio { 1 } else { spare_grades },
       }
 
       expect search_with(catalog, prepared, band_of(catalog), limit, tuning)

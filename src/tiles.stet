@@ -15,6 +15,9 @@ const largest_share = 24
 // for costs that were misjudged.
 const blocks_per_tile = 4
 
+// A wave has at least this many blocks, for the threads to share.
+const least_wave_size = 8
+
 // Costs are roughly in processor cycles.
 const cost_per_visit = 500
 const cost_per_profile = 60
@@ -37,7 +40,11 @@ internal fn fill_cost(profile_count: Int) -> Int { cost_per_profile * profile_co
 fn cost_of(visit: Visit) -> Int { visit_cost(visit.job_size, visit.candidate_count) }
 
 // Returns the costliest blocks first, so that no thread is left with a large one at the end.
-internal fn cut_into_blocks(visits: [Visit], least_block_cost: Int) -> List<Block> {
+internal fn cut_into_blocks(
+  visits: [Visit],
+  least_block_cost: Int,
+  wave_count: Int = 1,
+) -> List<Block> {
   require least_block_cost > 0
 
   // Each visit meets each of its list's profiles in exactly one tile.
@@ -45,7 +52,7 @@ internal fn cut_into_blocks(visits: [Visit], least_block_cost: Int) -> List<Bloc
 
   grids = grids_of(visits)
   total = grids.sum(grid => grid.visit_cost + grid.fill_cost)
-  tile_cost = max(least_block_cost, total / largest_share)
+  tile_cost = max(least_block_cost, total / max(largest_share, least_wave_size * wave_count))
 
   var cutter = Cutter { tile_cost, block_cost: max(least_block_cost, tile_cost / blocks_per_tile) }
   for at, grid in grids {
@@ -55,6 +62,24 @@ internal fn cut_into_blocks(visits: [Visit], least_block_cost: Int) -> List<Bloc
   }
 
   cutter.into_blocks(visits)
+}
+
+// Returns where each wave of the blocks ends. There are up to `count`, of similar cost.
+internal fn cut_into_waves(blocks: [Block], count: Int) -> List<Int> {
+  claim result.last() == blocks.size
+
+  wave_cost = blocks.sum(block => block.cost).ceil_div(max(1, count))
+  var ends = List<Int>(), cost = 0
+  for at, block in blocks {
+    if cost >= wave_cost and at - (ends.last() else 0) >= least_wave_size {
+      ends.push(at)
+      cost = 0
+    }
+
+    cost += block.cost
+  }
+
+  ends + [blocks.size]
 }
 
 fn grids_of(visits: [Visit]) -> List<Grid> {

@@ -49,3 +49,9 @@ test "each visit meets each profile in exactly one tile" (lists: List<List<u8>>,
 
   for of_visit in met { expect of_visit.sorted() == profiles }
 }
+
+test "waves have similar costs, and enough blocks for the threads" {
+  blocks = List.filled(8, Block { cost: 30 }) + List.filled(24, Block { cost: 5 })
+  expect cut_into_waves(blocks, 1) == [32]
+  expect cut_into_waves(blocks, 6) == [8, 20, 32]
+}

@@ -124,12 +124,39 @@ proof fn adding_a_haul(findings: Findings, earlier: Findings, haul: Haul) {
 // Each cutoff is as it was, or else a grade that the job has, and has `limit` as good as.
 internal spec fn Findings.has_lowered(self, before: [Grade], cutoffs: [Grade]) -> Bool {
   before.size == cutoffs.size and every job: u32 {
-    job >= cutoffs.size or cutoffs[job] == before[job] or @is_enough(job, cutoffs[job])
+    job >= cutoffs.size or cutoffs[job] == before[job] or is_enough(@of(job), cutoffs[job], @limit)
   }
 }
 
-internal spec fn Findings.is_enough(self, job: u32, cutoff: Int) -> Bool {
-  @of(job).has(cutoff) and count_up_to(@of(job), cutoff) >= @limit
+// The same, for some hauls.
+internal spec fn have_lowered(hauls: [Haul], limit: Int, before: [Int], cutoffs: [Int]) -> Bool {
+  before.size == cutoffs.size and every job: u32 {
+    job >= cutoffs.size
+      or cutoffs[job] == before[job]
+      or is_enough(hauled(hauls, job), cutoffs[job], limit)
+  }
+}
+
+spec fn is_enough(grades: [Int], cutoff: Int, limit: Int) -> Bool {
+  grades.has(cutoff) and count_up_to(grades, cutoff) >= limit
+}
+
+proof fn a_full_run_is_enough(hauls: [Haul], limit: Int, at: Int, n: Int) {
+  spec haul = hauls[at]
+  spec run = haul.runs[n]
+
+  require 0 <= at < hauls.size, haul.is_sound(limit), 0 <= n < haul.runs.size, run.count == limit
+
+  claim haul.grades.get(run.position + run.count - 1) is some(last)
+    and is_enough(hauled(hauls, run.job), last, limit)
+
+  unfold haul.is_sound(limit)
+  unfold haul.of(run.job)
+  own = slice(haul.grades, run.position, run.count)
+  prove haul.runs == haul.runs[..n] + [run] + haul.runs[n + 1..]
+  prove count_up_to(own, own[run.count - 1]) == run.count
+  prove is_enough(haul.of(run.job), own[run.count - 1], limit)
+  prove identical(hauls, hauls[..at] + [haul] + hauls[at + 1..])
 }
 
 proof fn a_full_run_sets_a_cutoff(findings: Findings, block: Int, n: Int) {
@@ -140,7 +167,7 @@ proof fn a_full_run_sets_a_cutoff(findings: Findings, block: Int, n: Int) {
 
   claim findings.grades.get(block) is some(grades)
     and grades.get(run.start() + run.count - 1) is some(last)
-    and findings.is_enough(run.job, last)
+    and is_enough(findings.of(run.job), last, findings.limit)
 
   unfold findings.is_sound()
   (runs, own) = (findings.runs[block], run.grades(findings.grades))
@@ -201,5 +228,75 @@ proof fn writing_more(findings: Findings, added: [Match], runs: [Run], start: In
     if findings.has_written(matches, runs[..start]) {
       findings.has_written(matches + added, runs[..end])
     }
+  }
+}
+
+spec fn Findings.can_thin(self, runs: [Run]) -> Bool {
+  @can_write(runs) and every job: u32 { is_distinct(grades_of(@grades, of_job(runs, job))) }
+}
+
+// The hauls have the best of each job's runs.
+spec fn Findings.has_thinned(self, hauls: [Haul], runs: [Run]) -> Bool {
+  (every haul in hauls { haul.is_sound(@limit) }) and every job: u32 {
+    hauled(hauls, job) == best_of(grades_of(@grades, of_job(runs, job)), @limit)
+  }
+}
+
+// A job's runs are all on one side of a cut that's between jobs.
+proof fn cutting_between_jobs(runs: [Run], start: Int, end: Int) {
+  require is_chain(runs, (a, b) => a.job <= b.job), 0 <= start <= end <= runs.size
+  require is_between_jobs(runs, start), is_between_jobs(runs, end)
+
+  claim every job: u32 {
+    (before, within) = (of_job(runs[..start], job), of_job(runs[start..end], job))
+    of_job(runs[..end], job) == before + within
+      and (within == [] or (before == [] and within == of_job(runs, job)))
+  } by {
+    prove runs == runs[..start] + runs[start..end] + runs[end..]
+    if of_job(runs[start..end], job).first() is some(first) {
+      prove runs[start..end].has(first) and first.job == job
+      prove of_job(runs[..start], job) == [] and of_job(runs[end..], job) == []
+    }
+  }
+}
+
+proof fn thinning_a_job(findings: Findings, runs: [Run], start: Int, end: Int) {
+  spec best = best_of(grades_of(findings.grades, runs[start..end]), findings.limit)
+
+  require findings.can_thin(runs), 0 <= start < end <= runs.size
+  require is_between_jobs(runs, start), is_between_jobs(runs, end)
+  require every at in start..end { runs[at].job == runs[start].job }
+
+  claim is_run(best, best.size, findings.limit) and of_job(runs[..start], runs[start].job) == []
+  claim every job: u32 {
+    of_job(runs[..end], job)
+      == if job == runs[start].job { runs[start..end] } else { of_job(runs[..start], job) }
+  }
+
+  cutting_between_jobs(runs, start, end)
+  prove of_job(runs[start..end], runs[start].job) == runs[start..end]
+  prove runs[start..end] == [runs[start]] + runs[start + 1..end]
+  sorting_rises(grades_of(findings.grades, runs[start..end]))
+}
+
+proof fn thinning_parts(findings: Findings, hauls: [Haul], runs: [Run], bounds: [Int], count: Int) {
+  require findings.can_thin(runs), bounds.size == hauls.size + 1, 0 <= count <= hauls.size
+  require bounds[0] == 0, every bound in bounds { is_between_jobs(runs, bound) }
+  require every at, haul in hauls {
+    bounds[at] <= bounds[at + 1]
+      and if findings.can_thin(runs[bounds[at]..bounds[at + 1]]) {
+        findings.has_thinned([haul], runs[bounds[at]..bounds[at + 1]])
+      }
+  }
+
+  claim findings.has_thinned(hauls[..count], runs[..bounds[count]])
+  decreases count
+
+  if count > 0 {
+    (start, end) = (bounds[count - 1], bounds[count])
+    thinning_parts(findings, hauls, runs, bounds, count - 1)
+    cutting_between_jobs(runs, start, end)
+    prove findings.can_thin(runs[start..end])
+    prove identical(hauls[..count], hauls[..count - 1] + [hauls[count - 1]])
   }
 }

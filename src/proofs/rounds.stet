@@ -102,29 +102,6 @@ proof fn planned_work_is_sound(round: Round, batches: [Batch], work: Work) {
   claim work.is_sound()
 }
 
-spec fn tiles_of(blocks: [Block]) -> [Tile] { blocks.flat_map(block => block.tiles) }
-
-proof fn hauling_all(work: Work, hauls: [Haul], blocks: [Block], job: u32) {
-  require hauls.size == blocks.size,
-    every at, haul in hauls { work.has_hauled(haul, blocks[at].tiles) }
-
-  claim work.has_found(hauled(hauls, job), tiles_of(blocks), job)
-  decreases hauls.size
-
-  if hauls.size > 0 {
-    last = hauls.size - 1
-    hauling_all(work, hauls[..last], blocks[..last], job)
-    finding_more(
-      work,
-      hauled(hauls[..last], job),
-      tiles_of(blocks[..last]),
-      hauls[last].of(job),
-      blocks[last].tiles,
-      job,
-    )
-  }
-}
-
 // A tile has a profile of its list just when it has its spot.
 proof fn spotting(pairs: Pairs, tile: Tile, family: u32, bucket: Bucket, index: Size) {
   spec (lists, profiles) = (pairs.catalog.lists, profiles_in(pairs, bucket))
