@@ -11,3 +11,4 @@ stet build bench/costs/main.stet -o "$program"
 "$program" keywords
 "$program" pauses
 "$program" best_few
+"$program" duplicates

@@ -2,6 +2,7 @@
 // cases at full size, and smaller ones that are drawn from a seed. It needs Linux.
 
 import ./best_few
+import ./duplicates
 import ./keywords
 import ./pauses
 import ./thresholds
@@ -18,8 +19,9 @@ fn main() -> u8 {
     ["pauses", word] if word.to_int() is some(seed) => pauses.drawn(edit verdict, seed)
     ["best_few"] => best_few.at_full_size(edit verdict)
     ["best_few", word] if word.to_int() is some(seed) => best_few.drawn(edit verdict, seed)
+    ["duplicates"] => duplicates.at_full_size(edit verdict)
     else => {
-      Log.line("usage: costs thresholds|keywords|pauses|best_few [SEED]")
+      Log.line("usage: costs thresholds|keywords|pauses|best_few|duplicates [SEED]")
       return 2
     }
   }
