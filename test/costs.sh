@@ -16,3 +16,4 @@ for seed in 0 1 2 3; do "$program" thresholds $seed; done
 for seed in 0 1; do "$program" keywords $seed; done
 for seed in 0 1 2 3; do "$program" pauses $seed; done
 for seed in 0 1 2 3 4; do "$program" best_few $seed; done
+for seed in 0 1 2; do "$program" duplicates $seed; done

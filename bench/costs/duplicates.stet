@@ -1,12 +1,20 @@
 // At a high threshold, sets cost about the same whether or not their tags are common enough to pass
 // for one family.
 
+import random
 import similar { Index, Match, TagSets, Threshold }
 import ./trials { Pool, Trial, Verdict, drawn_sets }
 
 pub fn at_full_size(edit verdict: Verdict) {
   compare_pools(edit verdict, 1_000_000, 2_000_000, Pool(50, 5000), Pool(50, 7000), 100)
   compare_pools(edit verdict, 1_000_000, 4_000_000, Pool(20, 1000), Pool(20, 2000), 95)
+}
+
+pub fn drawn(edit verdict: Verdict, seed: Int) {
+  var rng = random.new(seed)
+  size = 20 + rng.below(60)
+  (dense, sparse) = (Pool(size, size * (30 + rng.below(size))), Pool(size, size * 160))
+  compare_pools(edit verdict, 200_000, 400_000, dense, sparse, 95 + rng.below(6))
 }
 
 fn compare_pools(

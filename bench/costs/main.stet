@@ -20,6 +20,7 @@ fn main() -> u8 {
     ["best_few"] => best_few.at_full_size(edit verdict)
     ["best_few", word] if word.to_int() is some(seed) => best_few.drawn(edit verdict, seed)
     ["duplicates"] => duplicates.at_full_size(edit verdict)
+    ["duplicates", word] if word.to_int() is some(seed) => duplicates.drawn(edit verdict, seed)
     else => {
       Log.line("usage: costs thresholds|keywords|pauses|best_few|duplicates [SEED]")
       return 2
