@@ -5,6 +5,7 @@ import ./counting { is_distinct }
 import ./families { Families }
 import ./filter { Filter, no_filter }
 import ./grade { largest_short_size }
+import ./kinship { Kinship }
 import ./lists { Candidates, Lists }
 import ./rarity { Rarity, positions_in_order }
 import ./scheme { Scheme }
@@ -17,7 +18,8 @@ internal type Catalog {
   internal readonly profiles: Frozen<Sets>,
   internal readonly largest_size: Count,
   internal readonly rarity: Rarity,
-  internal readonly families: Families,
+  internal readonly kinship: Kinship,
+  internal readonly families: Frozen<Families>,
   internal readonly lists: Lists,
   // The paused profiles stay in an index's own lists. Until there's been one, the search needn't
   // look for any.
@@ -25,6 +27,7 @@ internal type Catalog {
 }
   claim @lists.is_index_of(@profiles, @scheme()) and @lists.is_sound()
   claim every tags in @profiles.lists { tags.size <= @largest_size }
+  claim @families.divide(@kinship.families)
   claim every profile: Int { @is_paused(profile) or not @lists.left_out.has(profile) }
 
 internal spec fn Catalog.scheme(self) -> Scheme {
@@ -35,20 +38,23 @@ internal spec fn Catalog.scheme(self) -> Scheme {
 internal fn Catalog.new(
   take profiles: Frozen<Sets>,
   profile_counts: [u32],
-  take families: Families,
+  take all_families: Families,
   threshold: Threshold,
 ) -> Catalog {
   claim result.profiles.lists == (old profiles).lists and result.threshold == threshold
   claim not result.has_pauses() and result.lists.leave_out_nobody()
+  claim result.kinship.families.of_tag == (old all_families).of_tag
 
   rarity = Rarity(profile_counts)
+  kinship = Kinship(profiles, rarity, all_families)
+  families = kinship.families_at(threshold)
   lists = Lists(profiles, rarity, families, threshold, BitSet())
   largest_size = profiles.sizes().last() else 0
   prove every number, tags in profiles.lists {
     tags.size == 0 or profiles.place_of(number) < profiles.numbers(tags.size).size
   }
 
-  Catalog { threshold, largest_size, profiles, rarity, families, lists }
+  Catalog { threshold, largest_size, profiles, rarity, kinship, families, lists }
 }
 
 // The threshold isn't too low for the lists.
@@ -66,14 +72,17 @@ internal spec fn Catalog.has_the_profiles_of(self, other: Catalog) -> Bool {
 internal fn Catalog.relisted(self, threshold: Threshold) -> Catalog {
   claim result.threshold == threshold and result.has_the_profiles_of(self)
 
+  families = @kinship.families_at(threshold)
+
   // `..self` would copy the old lists too.
   Catalog {
     threshold,
     profiles: @profiles,
     largest_size: @largest_size,
     rarity: @rarity,
-    families: @families,
-    lists: Lists(@profiles, @rarity, @families, threshold, @paused else BitSet()),
+    kinship: @kinship,
+    families,
+    lists: Lists(@profiles, @rarity, families, threshold, @paused else BitSet()),
     paused: @paused,
   }
 }

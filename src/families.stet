@@ -101,6 +101,33 @@ fn suits(profile_count: u32, family_size: Int) -> Bool {
   family_size <= most_dilution * Int(profile_count) and profile_count <= most_excess * family_size
 }
 
+// Tags are only together in these families if they are in the others.
+internal spec fn Families.divide(self, whole: Families) -> Bool {
+  opaque
+  @of_tag.size == whole.of_tag.size and every a, family in @of_tag {
+    every b, other in @of_tag { family != other or whole.of_tag[a] == whole.of_tag[b] }
+  }
+}
+
+// Keeps just some of the joint families, and leaves the others' tags by themselves.
+internal fn Families.keeping(self, is_kept: [Bool]) -> Families {
+  claim result.divide(self)
+
+  var numbers = List<u32?>(), count = 0
+  for keeps in is_kept {
+    invariant every b, number in numbers {
+      if number is some(own) {
+        own < count and every a in 0..b { numbers[a] != number }
+      }
+    }
+
+    numbers.push(if keeps { u32(count) } else { none })
+    count += Int(keeps)
+  }
+
+  Families.numbered(@of_tag.map(family => numbers.get(family) else none), count)
+}
+
 // Gives a family of its own to each tag that isn't in one of the first `joint_count`.
 fn Families.numbered(joined: [u32?], joint_count: Int) -> Families {
   claim result.of_tag.size == joined.size and every tag, family in result.of_tag {
@@ -128,7 +155,7 @@ fn Families.numbered(joined: [u32?], joint_count: Int) -> Families {
 
 // The sample takes some of each shelf in turn, since profiles with few tags say too little to start
 // with by themselves.
-fn each_sampled(profiles: Sets, step: Int, visit: fn(Shelf, u32)) {
+internal fn each_sampled(profiles: Sets, step: Int, visit: fn(Shelf, u32)) {
   sizes = profiles.sizes().filter(size => least_support <= size <= largest_sampled)
   for turn in 0..turn_count {
     for size in sizes {

@@ -113,14 +113,14 @@ fn Survey.add_job(edit self, catalog: Catalog, jobs: Jobs, sampled: Sampled) {
   var job = Job(), visited = Set<u32>()
   job.load(jobs, jobs.sets.shelf(size), place, catalog)
   for position in 0..job.prefix_size(threshold) {
-    family = catalog.families.of_tag[job.known[position]]
+    tag = job.known[position]
+    family = catalog.families.of_tag[tag]
     if not visited.add(family) { continue }
 
     if not is_short or @has_long_profiles {
       in_pairs = catalog.candidates_at(job, position, threshold, pairwise)
       @probe(catalog, in_pairs, weight * pair_cost * in_pairs.count(), (shelf, met) => {
-        catalog.is_paused(shelf.numbers[met])
-          or not is_needed(catalog, shelf, met, family, threshold)
+        catalog.is_paused(shelf.numbers[met]) or not is_needed(catalog, shelf, met, tag, threshold)
       })
     }
 
@@ -129,7 +129,7 @@ fn Survey.add_job(edit self, catalog: Catalog, jobs: Jobs, sampled: Sampled) {
     if is_short and count > 0 {
       filling = if @filled.add(family) { fill_cost(count) } else { 0 }
       @probe(catalog, in_stripes, weight * visit_cost(size, count) + filling, (shelf, met) => {
-        not is_needed(catalog, shelf, met, family, threshold)
+        not is_needed(catalog, shelf, met, tag, threshold)
       })
     }
   }
@@ -149,19 +149,17 @@ fn Survey.probe(
   }
 }
 
-// Returns true if a profile in a family's list would be there at this threshold too.
-fn is_needed(
-  catalog: Catalog,
-  shelf: Shelf,
-  place: u32,
-  family: u32,
-  threshold: Threshold,
-) -> Bool {
+// Returns true if a profile in the list for a tag would be there at this threshold too.
+fn is_needed(catalog: Catalog, shelf: Shelf, place: u32, tag: u32, threshold: Threshold) -> Bool {
   if not catalog.threshold.is_below(threshold) { return true }
 
   var tags = List<u32>()
   shelf.copy_tags(place, edit tags)
   catalog.rarity.sort(edit tags)
-  catalog.families.count_of(tags, family) >= 2
-    or catalog.families.count_of(tags[..threshold.prefix_size(tags.size)], family) >= 1
+  prefix = tags[..threshold.prefix_size(tags.size)]
+
+  families = catalog.kinship.families
+  family = families.of_tag[tag]
+  if catalog.kinship.is_broken_up(family, threshold) { return prefix.has(tag) }
+  families.count_of(tags, family) >= 2 or families.count_of(prefix, family) >= 1
 }
