@@ -1,9 +1,10 @@
 # Notes
 
 ## Open questions
-- The ticket's cases only raise a job's threshold. It says that one is used "in place of" the
-  index's, so a lower one works too, at the cost of indexing the profiles again during that call.
-  Will small batches of such jobs be common? An index could be told to prepare for them.
+- README.md allows about 48 bytes a match, and the owner lets a batch's working memory go beyond
+  that. I counted as working memory what threads hold when they share one crowded list for a few
+  jobs, which at a limit of 10,000 came to 130 bytes a match. Is that acceptable? Avoiding it would
+  slow small batches that have a large limit and few matches.
 
 ## What must always hold
 A profile *suits* a job when it isn't paused, isn't barred by the job, has none of its unwanted
@@ -22,6 +23,7 @@ that's above or below the index's, and otherwise the index's.
 8. Pausing or resuming a profile doesn't rebuild the index or copy the profiles, and affects no
    other index.
 9. A job that's refused changes nothing, and neither does a number that the index doesn't have.
+10. Neither one job's threshold nor a paused profile makes the other jobs much slower.
 
 ## Other rules
 - A collection that's matched with itself gives each set that isn't empty with itself, and each

@@ -47,7 +47,8 @@ tags.
 
 Matches take 16 bytes each, and up to about three times that while they're put in order. If all of
 them wouldn't fit in memory, use `best_matches`, or give the index a batch of jobs at a time. Large
-batches are much quicker for each job than small ones.
+batches are much quicker for each job than small ones. A search also needs working memory, which is
+under [Limits](#limits).
 
 An index shares its profiles' memory. Profiles that are added later don't reach it, and the first of
 them makes a copy of the collection, if the index is still in use.
@@ -147,15 +148,19 @@ job 2, profile 2: 1/3
 Like conditions, thresholds are ignored when a collection is used as the profiles.
 
 **A threshold that's below the index's costs time.** An index only lists enough of each profile for
-its own threshold. So a call with any such job indexes the profiles again, once for the whole batch,
-and drops that when it returns. For a call with just one job, against 2 million market profiles,
-that's about 50 ms in place of 0.3 ms. If you'll make many small calls, give the index the lowest
-threshold that you offer, and give each job its own.
+its own threshold. So a call with any such job indexes the profiles again, and drops that when it
+returns. For a call with just one job, against 2 million market profiles, that's about 50 ms in
+place of 0.3 ms. If you'll make many small calls, give the index the lowest threshold that you
+offer, and give each job its own.
+
+You needn't sort jobs into batches by threshold. A call also indexes again for its higher thresholds
+where that saves time, so it takes about as long as an index and a batch for each would, or less.
 
 ## How it works
 1. **Rank** the tags from rarest to commonest among the profiles (src/rarity.stet). A sample shows
    which tags go together, such as the skills of one trade, and each such *family* shares one list
-   (src/families.stet).
+   (src/families.stet). A large family is broken up at thresholds where a list for each tag is much
+   quicker (src/kinship.stet).
 2. **Index** each profile under its prefix: just enough of its rarest tags that any qualifying job
    has one of them in its own prefix. It's also listed under a family that it has two tags of
    (src/threshold.stet, src/lister.stet, src/lists.stet).
@@ -171,15 +176,22 @@ threshold that you offer, and give each job its own.
 
 Sets of over 127 tags, and jobs with few candidates, skip steps 3 to 6. Their candidates are cut
 into blocks too, and verified a pair at a time (src/pairwise.stet, src/shares.stet,
-src/verifier.stet).
+src/verifier.stet). So are the few profiles that share a job's *head*, which is any tags that are
+thousands of times rarer than its main family. The matrix then leaves those tags out
+(src/heads.stet).
+
+For the best few, a round that could find a great many matches runs in waves, and each job keeps
+just its best between them (src/waves.stet).
 
 Paused profiles are left out of the matrix. The tags that conditions name get columns in it, so a
 job's needs and unwanted tags are also tried on up to 2,048 profiles at once. A barred profile is
 skipped when it would otherwise be kept (src/filter.stet). No pair that's ruled out is kept as a
 match, even for a while.
 
-A job's threshold sets its own prefix, and the least that a pair has to share to be kept. If the
-lowest in a batch is below the index's, step 2 is done again for that one (src/catalog.stet).
+A job's threshold sets its own prefix, and the least that a pair has to share to be kept. A batch
+is searched in *bands* of thresholds, and usually in just one. Step 2 is done again for a band that
+starts below the index's threshold, or when a sample shows that jobs would waste more time than that
+takes, on entries that are for lower thresholds or are paused (src/bands.stet, src/waste.stet).
 
 ## Speed
 These are from four cores of an EPYC with AVX-512, without which matching takes about 1.6 times as
@@ -208,12 +220,8 @@ machine, four cores of a Xeon with AVX-512, where it takes 2.4 s without them:
 
     tmp/full all_at_once 1000000 4000000 conditions
 
-Conditions don't narrow the lists that a job goes through, so one that few profiles suit has to go
-through all of its candidates. Time and memory also grow with the number of tags that are named.
-
 If two jobs in three have their own threshold, from 40% to 100%, the full run takes 2.4 to 3.0 s on
-the Xeon. Jobs are slower when the profiles were indexed for a much lower threshold than theirs: one
-job at 1% made a large batch at 60% take about 1.5 times as long.
+the Xeon. One job at 1% makes a large batch of market jobs at 60% take about 1.3 times as long.
 
     tmp/full all_at_once 1000000 4000000 thresholds
 
@@ -234,10 +242,42 @@ bench/shapes.stet describes some other kinds of sets:
 The search is quickest when many jobs go through the same lists. A call with just one job takes
 about 0.35 ms against 2 million market profiles.
 
-A pair with a set of over 127 tags takes far longer to verify. That shows most when nearly all the
-tags are in one family, since such a job then goes through nearly every profile of a suitable size.
-
 `STET_CORES` in the environment limits the threads. Inside a server's request, it uses only one.
+
+slow/costs.sh times the search on some harder sets. These are from the Xeon:
+
+| Sets | Jobs | Profiles | Threshold | Wanted | Match |
+|-|-:|-:|-|-|-:|
+| 300 tags, with only common ones in the jobs | 20,000 | 0.1M | 70%, and one job at 40% | all | 0.3 s |
+| 3 to 6 of 12 categories, and 4 of 2M keywords | 1M | 4M | 20% | best 10 | 9 to 10 s |
+| the full run's, with 1% at 128 skills and paused | 1M | 4M | 5% | best 10 | 2.4 s |
+| 20 of 5,000 tags (0.9 GB more than the best 1) | 0.4M | 1M | 5% | best 100 | 9 s |
+| 50 of 5,000 tags | 1M | 2M | 100% | all | 0.8 s |
+
+## Limits
+The times here are from the Xeon, for each job's best 10.
+
+- **Sets of over 127 tags are slow, even a few,** unless they're paused profiles. If 1% of the full
+  run's profiles have 128 skills, a search at 5% takes 35 s, against about 3 s with 127. It's worst
+  when nearly all the tags are in one family: 5,000 jobs and 100,000 profiles that all have the same
+  tags take 20 s with 128 of them, and 0.06 s with 127.
+- **A need that few profiles meet is slow.** Conditions don't narrow the lists, so such a job goes
+  through all of its candidates. Giving every job a need that nobody meets takes "crowded" from
+  0.5 s to 20 s.
+- **So are many different unwanted tags,** since each tag that's named takes a column. If 4 million
+  "crowded" profiles each have a tag of their own, and a million jobs each list 10 of those as
+  unwanted, that takes 60 to 70 s. Barring the same profiles by number takes 3.4 s.
+- **Keywords beside crowded categories cost more the less rare they are.** The categories and
+  keywords above take 23 s if there are only 100,000 different keywords.
+- **A batch needs working memory beyond its matches, and nothing caps it.** It's about 35 to 50
+  bytes for each list that a job visits, which can be one for each tag. A million jobs with 100 of a
+  million tags each, against 100,000 such profiles at 30%, add 3.3 GB to find nothing. Smaller
+  batches need less.
+- **A large limit for a small batch needs working memory too,** since each thread keeps its own best
+  for the same jobs. The best 10,000 for 1,000 "crowded" jobs add 1.3 GB, or 130 bytes a match.
+- **The largest limit is 2^56,** and a larger one panics. For no limit, use `all_matches`.
+- **`of_jobs` needs a `Conditions` for each job,** even if you only want to give thresholds. Use
+  `Conditions {}` for a job that has none. Passing `[]` for them all panics.
 
 ## What's proved, and what's tested
 The proofs are of the code that runs, from the tags, conditions and thresholds that you give to the
@@ -271,8 +311,7 @@ Also proved:
   The counting is only tested.
 
 **Where the proofs stop:**
-- They say nothing about time or memory. One job can't change another's matches, but its low
-  threshold can make the whole batch far slower. REVIEWS.md has the slow cases that are known.
+- They say nothing about time or memory. The slow cases that are known are under Limits.
 - They don't show that a call returns. Some array indexes, arithmetic and counts are only checked at
   run time, where a slip would be a panic, and never a wrong answer. A few loops aren't proved to
   end.
@@ -297,6 +336,10 @@ Also proved:
   cutoff does spare a job some visits, and that blocks cost about the same. For pairwise blocks
   that's tested by counting the candidates that each verifies, and for stripes only by their
   estimated costs.
+- That hard inputs cost about what easier ones do. test/costs.sh draws mixed thresholds, categories
+  with keywords, long paused profiles and high thresholds, and allows each three times the processor
+  time of an easier twin. It also checks the best few against 48 bytes a match. slow/costs.sh does
+  the same at full size, and is run by hand.
 
 **Only measured by hand:** that pausing is quick and copies nothing, and that the memory for the
 best few doesn't grow with the pairs that are ruled out.

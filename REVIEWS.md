@@ -1,5 +1,7 @@
 # Reviews
 
+Bugs 1 to 5 below have been fixed, and README.md has the limits that the owner chose to keep.
+
 ## 2027-01-08, at d273b29
 I found no wrong match, and no panic on a valid call. There are three bugs, all in time or memory.
 The times are for the search alone, on four cores of a noisy Xeon. "Drawn" tags are `Int`s, each
