@@ -269,10 +269,10 @@ The times here are from the Xeon, for each job's best 10.
   unwanted, that takes 60 to 70 s. Barring the same profiles by number takes 3.4 s.
 - **Keywords beside crowded categories cost more the less rare they are.** The categories and
   keywords above take 23 s if there are only 100,000 different keywords.
-- **A batch needs working memory beyond its matches, and nothing caps it.** It's about 35 to 50
-  bytes for each list that a job visits, which can be one for each tag. A million jobs with 100 of a
-  million tags each, against 100,000 such profiles at 30%, add 3.3 GB to find nothing. Smaller
-  batches need less.
+- **A batch needs working memory beyond its matches, and nothing caps it.** It's about 50 bytes for
+  each list that a job visits, which can be one for each tag. A million jobs with 100 of a million
+  tags each, against 100,000 such profiles at 30%, add 3.3 GB and take 87 s to find nothing. Smaller
+  batches need less. A call that indexes again also holds a second set of lists while it runs.
 - **A large limit for a small batch needs working memory too,** since each thread keeps its own best
   for the same jobs. The best 10,000 for 1,000 "crowded" jobs add 1.3 GB, or 130 bytes a match.
 - **The largest limit is 2^56,** and a larger one panics. For no limit, use `all_matches`.
