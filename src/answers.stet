@@ -159,6 +159,4 @@ internal proof fn wanting_nothing(question: Question, matches: [Match]) {
   require question.is_settled_by(matches), question.largest < question.smallest
 
   claim matches == []
-
-  if matches.size > 0 { prove question.wants(matches[0].profile) }
 }

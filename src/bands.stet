@@ -36,6 +36,7 @@ internal fn search_in_bands(
   lowest = jobs.lowest_threshold()
   var matches = List<Match>(), next: Threshold? = lowest
   while next is some(floor) {
+    // The jobs below `next` have their answers, and the others have nothing yet.
     invariant answers_band(matches, pairs, Band { floor: lowest, ceiling: next }, limit)
     invariant if next is some(threshold) { not threshold.is_below(lowest) }
 

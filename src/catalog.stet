@@ -101,11 +101,6 @@ internal fn Catalog.has_long_profiles(self) -> Bool {
     @is_paused(profile) or @profiles.tags(profile).size <= largest_short_size
   }
 
-  prove every profile: u32 {
-    size = @profiles.tags(profile).size
-    size == 0 or @profiles.numbers(size).get(@profiles.place_of(profile)) == profile
-  }
-
   @profiles.sizes().any(size => {
     size > largest_short_size
       and @profiles.shelf(size).numbers.any(profile => not @is_paused(profile))
@@ -236,9 +231,8 @@ internal fn Jobs.lowest_threshold(self) -> Threshold {
   claim every job: u32 { not @threshold_of(job).is_below(result) }
 
   var lowest = @usual_threshold
-  for at, threshold in @thresholds {
+  for threshold in @thresholds {
     invariant not @usual_threshold.is_below(lowest)
-    invariant every earlier in @thresholds[..at] { not earlier.is_below(lowest) }
 
     if threshold.is_below(lowest) { lowest = threshold }
   }

@@ -40,8 +40,6 @@ internal fn head_errands(
 
   var errands = List<Errand>(), main_cost = 0
   for at, batch in batches {
-    invariant are_from(errands, batches[..at], jobs, band)
-
     spec before = errands
     main_cost += add_heads(catalog, batch, edit errands)
     proof one_more_batch(before, errands[before.size..], batches, at, Pairs { catalog, jobs }, band)
@@ -140,7 +138,6 @@ fn without_pairs(take matches: List<Match>, known: [Match]) -> List<Match> {
       next += 1
     }
 
-    prove found == all[at] and profiles.has(found.profile) == is_known(found, known)
     if not profiles.has(found.profile) {
       matches[kept] = found
       kept += 1

@@ -66,9 +66,7 @@ internal fn Waves.sweep(
   }
 
   var hauls = List<Haul>(), lowered = copy cutoffs, start = 0, kept = 0
-  proof nothing_is_found(work)
-  for at, end in ends {
-    invariant start == (ends.get(at - 1) else 0) and 0 <= start <= blocks.size
+  for end in ends {
     invariant have_found(hauls, work, blocks[..start]) and are_lowered(lowered, work, hauls)
 
     spec earlier = hauls

@@ -2,19 +2,6 @@
 
 part of bands
 
-proof fn relisting_keeps_pairs(a: Pairs, b: Pairs, job: u32, profile: u32) {
-  require a.catalog.has_the_profiles_of(b.catalog), identical(a.jobs, b.jobs)
-
-  claim a.match_of(job, profile) == b.match_of(job, profile)
-  claim a.is_wanted(job, profile) == b.is_wanted(job, profile)
-
-  unfold known_tags(a.catalog, a.jobs, job)
-  unfold known_tags(b.catalog, b.jobs, job)
-  unfold a.shared(job, profile)
-  unfold b.shared(job, profile)
-  prove a.shared(job, profile) == b.shared(job, profile)
-}
-
 proof fn relisting_keeps_an_answer(matches: [Match], a: Pairs, b: Pairs, job: u32, limit: Int) {
   require a.catalog.has_the_profiles_of(b.catalog), identical(a.jobs, b.jobs)
   require Question.whole(a, job, limit).is_settled_by(matches)
@@ -24,8 +11,6 @@ proof fn relisting_keeps_an_answer(matches: [Match], a: Pairs, b: Pairs, job: u3
   prove every profile: u32 {
     a.match_of(job, profile) == b.match_of(job, profile)
       and a.is_wanted(job, profile) == b.is_wanted(job, profile)
-  } by {
-    relisting_keeps_pairs(a, b, job, profile)
   }
 }
 
@@ -111,7 +96,6 @@ proof fn joining_bands(
     (question, both) = (Question.whole(pairs, job, limit), of_job(earlier + found, job))
     own = pairs.jobs.threshold_of(job)
     prove joined.has(own) == (band.has(own) or Band { floor: lowest, ceiling: band.floor }.has(own))
-    prove both == of_job(earlier, job) + of_job(found, job)
     if joined.has(own) {
       settling_takes_rivals(question, both)
       the_top_answer(question, of_job(merged, job), both)

@@ -150,8 +150,6 @@ proof fn a_full_run_is_enough(hauls: [Haul], limit: Int, at: Int, n: Int) {
   claim haul.grades.get(run.position + run.count - 1) is some(last)
     and is_enough(hauled(hauls, run.job), last, limit)
 
-  unfold haul.is_sound(limit)
-  unfold haul.of(run.job)
   own = slice(haul.grades, run.position, run.count)
   prove haul.runs == haul.runs[..n] + [run] + haul.runs[n + 1..]
   prove count_up_to(own, own[run.count - 1]) == run.count
@@ -252,9 +250,7 @@ proof fn cutting_between_jobs(runs: [Run], start: Int, end: Int) {
     of_job(runs[..end], job) == before + within
       and (within == [] or (before == [] and within == of_job(runs, job)))
   } by {
-    prove runs == runs[..start] + runs[start..end] + runs[end..]
     if of_job(runs[start..end], job).first() is some(first) {
-      prove runs[start..end].has(first) and first.job == job
       prove of_job(runs[..start], job) == [] and of_job(runs[end..], job) == []
     }
   }
@@ -275,7 +271,6 @@ proof fn thinning_a_job(findings: Findings, runs: [Run], start: Int, end: Int) {
 
   cutting_between_jobs(runs, start, end)
   prove of_job(runs[start..end], runs[start].job) == runs[start..end]
-  prove runs[start..end] == [runs[start]] + runs[start + 1..end]
   sorting_rises(grades_of(findings.grades, runs[start..end]))
 }
 

@@ -49,12 +49,6 @@ proof fn one_more_batch(
   require are_from(errands, batches[..at], jobs, band), are_heads_of(added, batch, batch.mains.size)
 
   claim are_from(errands + added, batches[..at + 1], jobs, band)
-
-  prove every errand in added {
-    errand.is_of(jobs) and errand.job(jobs) == batch.job(jobs, errand.place - batch.span.start)
-  }
-
-  prove are_errands(errands + added, jobs)
 }
 
 spec fn head_size_of(errands: [Errand], jobs: Jobs, job: u32) -> Int {
@@ -115,8 +109,6 @@ proof fn hiding_understates(trimming: Trimming, profile: u32) {
   unfold known_tags(pairs.catalog, fewer.jobs, job)
   cut = min(Int(trimming.head_size()), pairs.known(job).size)
   prove fewer.known(job) == pairs.known(job)[cut..]
-  unfold pairs.shared(job, profile)
-  unfold fewer.shared(job, profile)
   sharing_fewer(pairs, fewer, job, profile)
   prove pairs.suits(job, profile) == fewer.suits(job, profile)
   if not pairs.shares_head(job, profile, trimming.head_size()) {
@@ -162,9 +154,6 @@ proof fn falling_behind(matches: [Match], a: Match, b: Match) {
   require are_rivals(matches), a.combined > 0, b.combined > 0, a == b or is_ahead(a, b)
 
   claim count_ahead(matches, a) <= count_ahead(matches, b)
-
-  order_holds()
-  prove every found in matches { is_ahead(found, b) or not is_ahead(found, a) }
 }
 
 // A match that's understated has been found again, or else enough are ahead of it.
@@ -180,10 +169,8 @@ proof fn being_understated(trimming: Trimming, headless: [Match], by_head: [Matc
     by_head.has(pair) or count_ahead(by_head, found) >= trimming.limit
   }
 
-  unfold trimming.headless().is_settled_by(headless)
   unfold trimming.by_head().is_settled_by(by_head)
   prove trimming.understates(found.profile)
-  settling_takes_rivals(trimming.by_head(), by_head)
   falling_behind(by_head, pair, found)
 }
 
@@ -196,7 +183,6 @@ proof fn staying_behind(trimming: Trimming, headless: [Match], by_head: [Match],
   claim count_ahead(exact, other) >= trimming.limit
 
   settling_takes_rivals(trimming.headless(), headless)
-  settling_takes_rivals(trimming.by_head(), by_head)
   ahead = headless.filter(found => is_ahead(found, other))
   if ahead.first_where(found => count_ahead(by_head, found) >= trimming.limit) is some(beaten) {
     falling_behind(by_head, beaten, other)
@@ -206,7 +192,6 @@ proof fn staying_behind(trimming: Trimming, headless: [Match], by_head: [Match],
       exact.has(pair) and is_ahead(pair, other)
     } by {
       being_understated(trimming, headless, by_head, found)
-      order_holds()
     }
 
     pigeonhole(
@@ -246,8 +231,6 @@ proof fn few_beat_the_top(best: [Match], all: [Match], limit: Int, kept: Match) 
 
   claim count_ahead(all, kept) < limit
 
-  order_holds()
-  unfold is_top_of(best, all, limit)
   count_within(all, found => is_ahead(found, kept), best, found => is_ahead(found, kept))
 }
 
@@ -257,7 +240,6 @@ proof fn parts_are_rivals(trimming: Trimming, headless: [Match], by_head: [Match
   claim are_rivals(unknown_pairs(headless, by_head) + by_head)
 
   settling_takes_rivals(trimming.headless(), headless)
-  settling_takes_rivals(trimming.by_head(), by_head)
 }
 
 proof fn the_top_is_exact(trimming: Trimming, headless: [Match], by_head: [Match], best: [Match]) {
@@ -269,7 +251,6 @@ proof fn the_top_is_exact(trimming: Trimming, headless: [Match], by_head: [Match
   claim trimming.whole().is_answered_by(best)
 
   parts_are_rivals(trimming, headless, by_head)
-  settling_takes_rivals(trimming.headless(), headless)
   prove every found in headless {
     if trimming.is_exact(found) {
       not is_known(found, by_head)

@@ -205,8 +205,6 @@ proof fn leaving_out(
   }
 
   claim is_right(kept, profiles, scheme, left_out, incomplete)
-
-  unfold is_right(whole, profiles, scheme, left_out, incomplete)
 }
 
 proof fn noting_more(

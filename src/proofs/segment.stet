@@ -208,9 +208,6 @@ proof fn adding_a_family(segment: Segment, earlier: Segment, family: u32, places
 
   claim segment.places(earlier.families.size) == places
   claim every n in 0..earlier.families.size { segment.places(n) == earlier.places(n) }
-
-  unfold earlier.is_sound()
-  prove every n in 0..=earlier.counts.size { segment.start(n) == earlier.start(n) }
 }
 
 proof fn keeping_a_family(
@@ -239,8 +236,6 @@ proof fn keeping_a_family(
 
   if places.size > 0 {
     adding_a_family(kept, earlier, whole.families[n], places)
-    unfold whole.is_sound()
-    unfold earlier.is_sound()
     prove kept.is_sound()
   }
 }

@@ -28,10 +28,6 @@ spec fn are_lowered(cutoffs: [Int], work: Work, hauls: [Haul]) -> Bool {
   }
 }
 
-proof fn nothing_is_found(work: Work) {
-  claim every job: u32 { work.has_found([], [], job) }
-}
-
 proof fn hauling_all(work: Work, hauls: [Haul], blocks: [Block], job: u32) {
   require hauls.size == blocks.size,
     every at, haul in hauls { work.has_hauled(haul, blocks[at].tiles) }
@@ -70,14 +66,6 @@ proof fn finding_the_better(
 
   claim work.has_found(grades + more, tiles + more_tiles, job)
 
-  prove every profile: u32 {
-    lowered.times_met(more_tiles, job, profile) == work.times_met(more_tiles, job, profile)
-  } by {
-    prove every tile in more_tiles {
-      lowered.has_pair(tile, job, profile) == work.has_pair(tile, job, profile)
-    }
-  }
-
   prove every grade: Int {
     grade < lowered.cutoff(job)
       or count_up_to(grades, grade) >= count_up_to(grades, lowered.cutoff(job))
@@ -100,7 +88,6 @@ proof fn adding_a_wave(
   claim have_found(hauls + more, work, blocks[..end]) and are_lowered(cutoffs, work, hauls + more)
 
   (tiles, more_tiles) = (tiles_of(blocks[..start]), tiles_of(blocks[start..end]))
-  prove blocks[..end] == blocks[..start] + blocks[start..end]
   prove every job: u32 {
     work.has_found(hauled(hauls + more, job), tiles + more_tiles, job)
   } by {
@@ -116,7 +103,6 @@ proof fn counting_once(grades: [Int]) {
 
   if grades.last() is some(last) {
     earlier = grades[..grades.size - 1]
-    prove grades == earlier + [last] and not earlier.has(last)
     counting_once(earlier)
   }
 }
@@ -128,7 +114,6 @@ proof fn grades_are_distinct(work: Work, hauls: [Haul], blocks: [Block], end: In
     grades = hauled(hauls, job)
     prove tiles_of(blocks) == tiles_of(blocks[..end]) + tiles_of(blocks[end..])
     unfold work.has_found(grades, tiles_of(blocks[..end]), job)
-    prove every grade in grades { grades.count_of(grade) == 1 }
     counting_once(grades)
   }
 }
@@ -139,12 +124,7 @@ proof fn keeping_enough(grades: [Int], limit: Int, cutoff: Int) {
   claim count_up_to(best_of(grades, limit), cutoff) >= limit
 
   sorted = in_order(grades)
-  sorting_rises(grades)
-  prove count_up_to(sorted, cutoff) == count_up_to(grades, cutoff)
-  if sorted[limit - 1] > cutoff {
-    prove sorted == sorted[..limit - 1] + sorted[limit - 1..]
-    prove count_up_to(sorted[limit - 1..], cutoff) == 0
-  }
+  if sorted[limit - 1] > cutoff { prove count_up_to(sorted[limit - 1..], cutoff) == 0 }
 }
 
 proof fn keeping_the_best(work: Work, grades: [Int], tiles: [Tile], job: u32) {
@@ -203,7 +183,6 @@ proof fn lowering_again(work: Work, hauls: [Haul], before: [Int], cutoffs: [Int]
       work.pairs.is_cutoff(job, cutoffs[job])
     }
   } by {
-    unfold work.has_found(hauled(hauls, job), tiles_of(blocks), job)
     grading(work.pairs, job, unpacked(cutoffs[job]).profile)
   }
 }
