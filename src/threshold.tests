@@ -5,6 +5,13 @@ expect Threshold(-1, -2) fails BadThreshold { .. }
 expect Threshold.percent(101) fails BadThreshold { .. }
 expect Threshold.percent(60) == Threshold(60, 100)
 
+test "the error says what a threshold has to be, and what this one was" {
+  var message = ""
+  _ = Threshold.percent(0) catch e { message = "{e}" }
+  expect message
+    == "a threshold has to be above 0 and at most 1, in positive numbers, but this one is 0/100"
+}
+
 test "a pair that's exactly at the threshold qualifies" {
   // 3 shared tags out of 5.
   expect Threshold(3, 5).least_shared(4, 4) == 3

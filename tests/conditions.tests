@@ -1,5 +1,7 @@
 import similar { Conditions, EmptyNeed, Index, TagSets, Threshold }
-import ./samples { Adding, counts_in, index_of_crowd, index_of_six, profiles_in, six, skills }
+import ./samples {
+  Adding, counts_in, in_full, index_of_crowd, index_of_six, profiles_in, six, skills,
+}
 
 fn job_with(conditions: Conditions<Text>) -> TagSets<Text> {
   each(Adding.all).collect([skills], [conditions])
@@ -73,6 +75,13 @@ test "a need with no tags is refused, and nothing changes" {
 
 expect "{EmptyNeed { job: 1 }}" == "job 1 has a need with no tags, which no profile could meet"
 
+test "of several jobs that have a need with no tags, the first is named" {
+  bad = Conditions<Int> { needs: [[]] }
+  var message = ""
+  _ = TagSets<Int>.of_jobs([[1], [], [2]], [Conditions {}, bad, bad]) catch e { message = "{e}" }
+  expect message == "job 1 has a need with no tags, which no profile could meet"
+}
+
 test "an unwanted tag rules a profile out" {
   job = job_with(Conditions { unwanted: ["agency", "cobol"], barred: [99, 0, 0] })
   expect profiles_in(index_of_six().all_matches(job)) == [1, 2, 4]
@@ -115,4 +124,33 @@ test "conditions can name borrowed tags" {
   }
 
   expect profiles_in(Index(sets, Threshold(2, 3)).all_matches(sets)) == [0, 0]
+}
+
+test "conditions are ignored when the collection is used as the profiles" {
+  var profiles = TagSets<Int>.new()
+  profiles.add_job([1, 2], Conditions { needs: [[9]], unwanted: [1], barred: [0] })
+  index = Index(profiles, Threshold.percent(50))
+  expect in_full(index.all_matches(TagSets<Int>.of([[1, 2]]))) == ["(0, 0) 2/2"]
+}
+
+test "jobs with rare tags beside a crowd's each go by their own conditions and threshold" {
+  tags: List<Int> = [1, 2, 3, 7, 8]
+  crowd = List<List<Int>>.filled(100_000, [1, 2, 3])
+  profiles = TagSets<Int>.of(crowd + [tags, [1, 2, 3, 7], [1, 2, 3, 8, 9], [7, 8, 9]])
+  var index = Index(profiles, Threshold.percent(50))
+  index.pause(100_000)
+
+  var jobs = TagSets<Int>.of([tags])
+  jobs.add_job(tags, Conditions { unwanted: [9], barred: [0] })
+  jobs.add_job(tags, Conditions { needs: [[9]] }, Threshold(1, 3))
+  expect in_full(index.best_matches(jobs, 3)) == [
+    "(0, 100001) 4/5",
+    "(0, 100002) 4/6",
+    "(0, 0) 3/5",
+    "(1, 100001) 4/5",
+    "(1, 1) 3/5",
+    "(1, 2) 3/5",
+    "(2, 100002) 4/6",
+    "(2, 100003) 2/6",
+  ]
 }

@@ -1,6 +1,6 @@
-import similar { Index, Match, NoSuchProfile, TagSets, Threshold }
+import similar { Conditions, Index, Match, NoSuchProfile, TagSets, Threshold }
 import /src/plain { first_of_each_job, plain_matches, related_sets }
-import ./samples { index_of_crowd, index_of_six, profiles_in, six, skills }
+import ./samples { in_full, index_of_crowd, index_of_six, profiles_in, six, skills }
 
 fn best_two(index: Index<Text>) -> List<Int> {
   profiles_in(index.best_matches(TagSets<Text>.of([skills]), 2))
@@ -41,6 +41,17 @@ test "pausing in one index affects no other, made before or after" {
   after = Index(profiles, Threshold(1, 5))
   expect best_two(index) == [3, 2] and best_two(copied) == [1, 3]
   expect best_two(before) == [0, 1] and best_two(after) == [0, 1]
+}
+
+test "a profile that was never paused can be resumed, and pausing in a copy spares the original" {
+  var index = Index(TagSets<Int>.of([[1, 2], [1]]), Threshold.percent(50))
+  index.resume(1)
+  var copied = copy index
+  for profile in 0..2 { copied.pause(profile) }
+
+  job = TagSets<Int>.of_jobs([[1, 2]], [Conditions {}], [each(none, some(Threshold.percent(1)))])
+  expect copied.all_matches(job).is_empty()
+  expect in_full(index.all_matches(job)) == ["(0, 0) 2/2", "(0, 1) 1/2"]
 }
 
 test "an empty profile can be paused, but not one that was added after the index was made" {

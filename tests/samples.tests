@@ -31,6 +31,11 @@ pub fn counts_in(matches: [Match]) -> List<Text> {
   matches.map(found => "{found.profile}: {found.shared}/{found.combined}")
 }
 
+// Writes each match as "(job, profile) shared/combined".
+pub fn in_full(matches: [Match]) -> List<Text> {
+  matches.map(found => "({found.job}, {found.profile}) {found.shared}/{found.combined}")
+}
+
 pub type Adding = one_by_one | all_at_once
 
 pub fn Adding.collect(
