@@ -5,7 +5,7 @@ part proofs/findings
 import parallel
 import ./counting { flattened, is_chain, is_distinct }
 import ./grade { Grade, match_of, unpacked }
-import ./grouping { grouped, grouping_keeps, is_grouping_of, with_key }
+import ./grouping { end_of_group, grouped, grouping_keeps, is_grouping_of, with_key }
 import ./matches { Match }
 import ./picks {
   Picks, best_of, count_up_to, is_rising, keep_best, rising_is_in_order, sorting_rises,
@@ -236,7 +236,7 @@ fn cut_between_jobs(runs: [Run], count: Int) -> List<Int> {
 fn Findings.count_matches(self, runs: [Run]) -> Int {
   var count = 0, start = 0
   while start < runs.size {
-    end = end_of_job(runs, start)
+    end = end_of_group(runs, start, run => run.job)
     count += min(@limit, runs[start..end].sum(run => Int(run.count)))
     start = end
   }
@@ -255,7 +255,7 @@ fn Findings.write(self, runs: [Run], edit out: [Match]) {
       is_between_jobs(runs, start) and @has_written(out[..at], runs[..start])
     }
 
-    end = end_of_job(runs, start)
+    end = end_of_group(runs, start, run => run.job)
     @gather(runs, start, end, edit grades)
     write_matches(runs[start].job, grades, edit out[at..at + grades.size])
     proof if are_sound {
@@ -282,7 +282,7 @@ fn Findings.best_of_each(self, runs: [Run]) -> Haul {
       is_between_jobs(runs, start) and @has_thinned([haul], runs[..start])
     }
 
-    end = end_of_job(runs, start)
+    end = end_of_group(runs, start, run => run.job)
     @gather(runs, start, end, edit grades)
     proof if is_ready { thinning_a_job(self, runs, start, end) }
     haul.add_best(runs[start].job, grades, proof_only(@limit))
@@ -323,16 +323,4 @@ inline fn write_matches(job: u32, grades: [Grade], edit out: [Match]) {
   claim out == matches_of(job, grades)
 
   for n, grade in grades { out[n] = match_of(job, grade) }
-}
-
-inline fn end_of_job(runs: [Run], start: Int) -> Int {
-  require 0 <= start < runs.size
-
-  claim start < result <= runs.size
-    and every at in start..result { runs[at].job == runs[start].job }
-  claim result == runs.size or runs[result].job != runs[start].job
-
-  var end = start + 1
-  while end < runs.size and runs[end].job == runs[start].job { end += 1 }
-  end
 }

@@ -56,3 +56,16 @@ inline fn counts_of<T: Plain>(lists: [List<T>], key_count: Size, key: fn(T) -> u
 
   counts
 }
+
+// Returns where the items stop having the same key as the one at `start`.
+internal inline fn end_of_group<T: Plain>(items: [T], start: Int, key: fn(T) -> u32) -> Int {
+  require 0 <= start < items.size
+
+  claim start < result <= items.size
+    and every at in start..result { key(items[at]) == key(items[start]) }
+  claim result == items.size or key(items[result]) != key(items[start])
+
+  var end = start + 1
+  while end < items.size and key(items[end]) == key(items[start]) { end += 1 }
+  end
+}

@@ -4,7 +4,7 @@ part proofs/joining
 
 import ./answers { are_by_job, are_rivals, is_top_of, of_job }
 import ./counting { flattened, is_chain }
-import ./grouping { chaining_groups, grouped }
+import ./grouping { chaining_groups, end_of_group, grouped }
 import ./matches { Match, comes_before, is_ahead, is_better, order_holds, precedes }
 import ./shortlist { sorting_gives_the_top }
 
@@ -34,7 +34,7 @@ internal fn join_blocks(
     // The front has the best of each job that's been passed.
     invariant has_joined(matches[..kept], all, start, limit)
 
-    end = end_of_job(matches, start)
+    end = end_of_group(matches, start, found => found.job)
     spec before = matches[..kept]
     count = move_best(edit matches[kept..end], start - kept, limit)
     proof joining_a_job(before, matches[kept..kept + count], all, start, end, limit)
@@ -45,18 +45,6 @@ internal fn join_blocks(
   matches.truncate(kept)
   proof unfold has_joined(matches, all, all.size, limit)
   matches
-}
-
-inline fn end_of_job(matches: [Match], start: Int) -> Int {
-  require 0 <= start < matches.size
-
-  claim start < result <= matches.size
-    and every at in start..result { matches[at].job == matches[start].job }
-  claim result == matches.size or matches[result].job != matches[start].job
-
-  var end = start + 1
-  while end < matches.size and matches[end].job == matches[start].job { end += 1 }
-  end
 }
 
 // Moves the best of the matches from `start` on to the front, in order, and returns their number.
