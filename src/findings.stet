@@ -1,4 +1,7 @@
 // Collects the grades of each job's best matches, from blocks of work that run in any order.
+//
+// Each block returns a *haul*, and its grades stay there until they're thinned or made into
+// matches.
 
 part proofs/findings
 
@@ -18,14 +21,8 @@ const least_part_size = 1000
 // How many runs ahead to load.
 const lookahead = 8
 
-// Some of a job's grades, best first. There's a run or more for most jobs, so `position` packs the
-// number of their block and their start in its list.
-type Run { job: u32, count: u32, position: Int }
-
-const start_bits = 40
-
-fn Run.block(self) -> Int { @position >> start_bits }
-fn Run.start(self) -> Int { @position & ((1 << start_bits) - 1) }
+// Some of a job's grades, best first, which are in their haul from `start` on.
+type Run { job: u32, count: u32, start: Int }
 
 // What one block of work has found.
 internal type Haul { grades: List<Grade> = [], runs: List<Run> = [] }
@@ -33,7 +30,7 @@ internal type Haul { grades: List<Grade> = [], runs: List<Run> = [] }
 // All the grades that it has for a job.
 internal spec fn Haul.of(self, job: u32) -> [Int] {
   opaque
-  of_job(@runs, job).flat_map(run => slice(@grades, run.position, run.count))
+  with_key(@runs, job, run => run.job).flat_map(run => slice(@grades, run.start, run.count))
 }
 
 internal fn Haul.new() -> Haul {
@@ -53,10 +50,10 @@ internal fn Haul.add(edit self, job: u32, picks: Picks, limit: Int) {
       and every other: u32 { other == job or @of(other) == (old self).of(other) }
   }
 
-  position = @grades.size
+  start = @grades.size
   picks.write(edit @grades, limit)
-  if @grades.size > position {
-    @runs.push(Run { job, count: u32(@grades.size - position), position })
+  if @grades.size > start {
+    @runs.push(Run { job, count: u32(@grades.size - start), start })
   }
 
   proof if (old self).is_sound(limit) and picks.is_sound(limit) {
@@ -73,12 +70,28 @@ fn Haul.add_best(edit self, job: u32, grades: [Grade], limit: ProofOnly<Int>) {
     }
   }
 
-  @runs.push(Run { job, count: u32(grades.size), position: @grades.size })
+  @runs.push(Run { job, count: u32(grades.size), start: @grades.size })
   @grades.extend(grades)
   proof if is_ready { adding_a_run(self, old self, job, limit) }
 }
 
 internal fn Haul.size(self) -> Int { @grades.size }
+
+// Lowers the cutoff of each job that has enough matches in one run.
+internal fn lower_cutoffs(hauls: [Haul], limit: Int, edit cutoffs: [Grade]) {
+  proved require every haul in hauls { haul.is_sound(limit) }
+  claim have_lowered(hauls, limit, old cutoffs, cutoffs)
+
+  for at, haul in hauls {
+    for n, run in haul.runs {
+      if run.count == limit {
+        last = haul.grades[run.start + run.count - 1]
+        proof a_full_run_is_enough(hauls, limit, at, n)
+        cutoffs[run.job] = min(cutoffs[run.job], last)
+      }
+    }
+  }
+}
 
 // Returns hauls that have one run for each job, with its best `limit` grades.
 internal fn thinned(take hauls: List<Haul>, job_count: Size, limit: Int) -> List<Haul> {
@@ -90,137 +103,99 @@ internal fn thinned(take hauls: List<Haul>, job_count: Size, limit: Int) -> List
     hauled(result, job) == best_of(hauled(old hauls, job), limit)
   }
 
-  var findings = Findings(limit)
-  findings.add(hauls)
-  spec all = findings
-  runs = grouped(findings.runs.take(), job_count, run => run.job)
-  proof grouping_the_runs(all, runs)
-  bounds = cut_between_jobs(runs, (runs.size / least_part_size).clamp(1, most_parts))
-  best = parallel.filled_by(
-    bounds.size - 1,
-    part => findings.best_of_each(runs[bounds[part]..bounds[part + 1]]),
-  )
-  proof thinning_parts(findings, best, runs, bounds, best.size)
+  by_job = ByJob(hauls, job_count, limit)
+  best = parallel.filled_by(by_job.part_count(), part => by_job.best_of_each(by_job.runs_in(part)))
+  proof thinning_parts(by_job, best, best.size)
   best
 }
 
-// Lowers the cutoff of each job that has enough matches in one run.
-internal fn lower_cutoffs_by(hauls: [Haul], limit: Int, edit cutoffs: [Grade]) {
+// Returns each job's best `limit` matches, in order.
+internal fn into_matches(take hauls: List<Haul>, job_count: Size, limit: Int) -> List<Match> {
   proved require every haul in hauls { haul.is_sound(limit) }
-  claim have_lowered(hauls, limit, old cutoffs, cutoffs)
 
-  for at, haul in hauls {
-    for n, run in haul.runs {
-      if run.count == limit {
-        last = haul.grades[run.position + run.count - 1]
-        proof a_full_run_is_enough(hauls, limit, at, n)
-        cutoffs[run.job] = min(cutoffs[run.job], last)
-      }
-    }
-  }
-}
-
-// `grades` and `runs` each have a list for every block.
-internal type Findings {
-  internal readonly limit: Int,
-  grades: List<List<Grade>> = [],
-  runs: List<List<Run>> = [],
-}
-
-// All the grades that have been found for a job.
-internal spec fn Findings.of(self, job: u32) -> [Int] {
-  opaque
-  grades_of(@grades, of_job(flattened(@runs), job))
-}
-
-internal fn Findings.new(limit: Int) -> Findings {
-  claim result.limit == limit and result.is_sound() and every job: u32 { result.of(job) == [] }
-
-  Findings { limit }
-}
-
-internal fn Findings.add(edit self, take hauls: List<Haul>) {
-  spec are_sound = (old self).is_sound() and every haul in old hauls { haul.is_sound(old @limit) }
-
-  claim @limit == old @limit
-  claim if are_sound {
-    @is_sound() and every job: u32 { @of(job) == (old self).of(job) + hauled(old hauls, job) }
+  claim is_chain(result, (a, b) => a.job <= b.job)
+  claim every job: u32 {
+    with_key(result, job, found => found.job)
+      == matches_of(job, best_of(hauled(old hauls, job), limit))
   }
 
-  for haul in take hauls { @add_haul(haul) }
-}
-
-fn Findings.add_haul(edit self, take haul: Haul) {
-  require haul.grades.size < 1 << start_bits
-
-  spec are_sound = (old self).is_sound() and (old haul).is_sound(old @limit)
-
-  claim @limit == old @limit
-  claim if are_sound {
-    @is_sound() and every job: u32 { @of(job) == (old self).of(job) + (old haul).of(job) }
-  }
-
-  Haul { grades, runs: in_haul } = take haul
-  var runs = in_haul
-  for edit run in runs { run.position += @grades.size << start_bits }
-  @grades.push(grades)
-  @runs.push(runs)
-  proof if are_sound { adding_a_haul(self, old self, old haul) }
-}
-
-// Lowers the cutoff of each job that has enough matches in one run.
-internal fn Findings.lower_cutoffs(self, edit cutoffs: [Grade]) {
-  claim if @is_sound() { @has_lowered(old cutoffs, cutoffs) }
-
-  for block, runs in @runs {
-    for n, run in runs {
-      if run.count == @limit {
-        last = @grades[block][run.start() + run.count - 1]
-        proof if @is_sound() { a_full_run_sets_a_cutoff(self, block, n) }
-        cutoffs[run.job] = min(cutoffs[run.job], last)
-      }
-    }
-  }
-}
-
-// Returns each job's best matches, in order.
-internal fn Findings.into_matches(take self, job_count: Size) -> List<Match> {
-  claim if (old self).is_sound() {
-    is_chain(result, (a, b) => a.job <= b.job) and every job: u32 {
-      with_key(result, job, found => found.job)
-        == matches_of(job, best_of((old self).of(job), old @limit))
-    }
-  }
-
-  runs = grouped(@runs.take(), job_count, run => run.job)
-  run_bounds = cut_between_jobs(runs, (runs.size / least_part_size).clamp(1, most_parts))
-  counts = parallel.filled_by(run_bounds.size - 1, part => {
-    @count_matches(runs[run_bounds[part]..run_bounds[part + 1]])
-  })
+  by_job = ByJob(hauls, job_count, limit)
+  counts =
+    parallel.filled_by(by_job.part_count(), part => by_job.count_matches(by_job.runs_in(part)))
 
   var bounds: List<Int> = [0]
   for part, count in counts { bounds.push(bounds[part] + count) }
 
-  spec is_sound = (old self).is_sound()
-  proof if is_sound { grouping_the_runs(old self, runs) }
   var matches =
     List.filled(bounds[counts.size], Match { job: 0, profile: 0, shared: 0, combined: 0 })
   parallel.parts(edit matches, bounds, (part, edit out) => {
-    invariant if is_sound {
-      @has_written(matches[..bounds[part]], runs[..run_bounds[part]])
-    }
+    invariant by_job.has_written(matches[..bounds[part]], by_job.runs[..by_job.bounds[part]])
 
-    @write(runs[run_bounds[part]..run_bounds[part + 1]], edit out)
-    proof if is_sound {
-      writing_more(self, out, runs, run_bounds[part], run_bounds[part + 1])
-    }
+    by_job.write(by_job.runs_in(part), edit out)
+    proof writing_more(by_job, out, by_job.runs, by_job.bounds[part], by_job.bounds[part + 1])
   })
 
   matches
 }
 
+// A run that's been taken out of its haul. There's one or more for most jobs, so to keep it small,
+// `address` packs the number of that haul and the run's start in it.
+type LooseRun { job: u32, count: u32, address: Int }
+
+const start_bits = 40
+
+fn LooseRun.haul(self) -> Int { @address >> start_bits }
+fn LooseRun.start(self) -> Int { @address & ((1 << start_bits) - 1) }
+
+// Leaves the haul with just its grades, so that its runs aren't in memory twice.
+fn Haul.take_runs(edit self, number: Size) -> List<LooseRun> {
+  require @grades.size < 1 << start_bits
+
+  claim @grades == old @grades and are_taken_from(result, old self, number)
+
+  @runs.take().map(run => {
+    LooseRun { job: run.job, count: run.count, address: (number << start_bits) + run.start }
+  })
+}
+
+// Reads some hauls a job at a time. `runs` has all of theirs in order of job, and `bounds` cuts
+// those into parts for the threads.
+type ByJob { hauls: List<Haul>, runs: List<LooseRun>, bounds: List<Int>, limit: Int }
+
+fn ByJob.new(take hauls: List<Haul>, job_count: Size, limit: Int) -> ByJob {
+  proved require every haul in hauls { haul.is_sound(limit) }
+
+  claim result.limit == limit and result.can_write(result.runs) and result.is_cut_between_jobs()
+  claim every job: u32 {
+    grades_of(result.hauls, of_job(result.runs, job)) == hauled(old hauls, job)
+  }
+
+  var lists = List<List<LooseRun>>()
+  for number, edit haul in hauls {
+    invariant lists.size == number and hauls.size == (old hauls).size
+    invariant every at, whole in old hauls {
+      if at < number {
+        hauls[at].grades == whole.grades and are_taken_from(lists[at], whole, at)
+      } else {
+        identical(hauls[at], whole)
+      }
+    }
+
+    lists.push(haul.take_runs(number))
+  }
+
+  runs = grouped(lists, job_count, run => run.job)
+  proof taking_all_runs(lists, hauls, old hauls, limit, lists.size)
+  proof grouping_keeps(runs, flattened(lists), run => run.job, (_, _) => true)
+  bounds = cut_between_jobs(runs, (runs.size / least_part_size).clamp(1, most_parts))
+  ByJob { hauls, runs, bounds, limit }
+}
+
+fn ByJob.part_count(self) -> Int { @bounds.size - 1 }
+fn ByJob.runs_in(self, part: Int) -> [LooseRun] { @runs[@bounds[part]..@bounds[part + 1]] }
+
 // Returns the bounds of `count` parts of about the same size, which each have whole jobs.
-fn cut_between_jobs(runs: [Run], count: Int) -> List<Int> {
+fn cut_between_jobs(runs: [LooseRun], count: Int) -> List<Int> {
   require count > 0
   proved require is_chain(runs, (a, b) => a.job <= b.job)
 
@@ -233,7 +208,7 @@ fn cut_between_jobs(runs: [Run], count: Int) -> List<Int> {
   })
 }
 
-fn Findings.count_matches(self, runs: [Run]) -> Int {
+fn ByJob.count_matches(self, runs: [LooseRun]) -> Int {
   var count = 0, start = 0
   while start < runs.size {
     end = end_of_group(runs, start, run => run.job)
@@ -244,7 +219,7 @@ fn Findings.count_matches(self, runs: [Run]) -> Int {
   count
 }
 
-fn Findings.write(self, runs: [Run], edit out: [Match]) {
+fn ByJob.write(self, runs: [LooseRun], edit out: [Match]) {
   spec are_sound = @can_write(runs)
 
   claim if are_sound { @has_written(out, runs) }
@@ -270,7 +245,7 @@ fn Findings.write(self, runs: [Run], edit out: [Match]) {
   if at != out.size { panic("the matches have been counted") }
 }
 
-fn Findings.best_of_each(self, runs: [Run]) -> Haul {
+fn ByJob.best_of_each(self, runs: [LooseRun]) -> Haul {
   spec is_ready = @can_thin(runs)
 
   claim if is_ready { @has_thinned([result], runs) }
@@ -293,20 +268,20 @@ fn Findings.best_of_each(self, runs: [Run]) -> Haul {
 }
 
 // Replaces `grades` with the best of one job's, whose runs are from `start` up to `end`.
-inline fn Findings.gather(self, runs: [Run], start: Int, end: Int, edit grades: List<Grade>) {
+inline fn ByJob.gather(self, runs: [LooseRun], start: Int, end: Int, edit grades: List<Grade>) {
   require 0 <= start < end <= runs.size
 
   claim if @can_write(runs) {
-    grades == best_of(grades_of(@grades, runs[start..end]), @limit)
+    grades == best_of(grades_of(@hauls, runs[start..end]), @limit)
   }
 
   grades.clear()
   for at in start..end {
-    invariant grades == grades_of(@grades, runs[start..at])
+    invariant grades == grades_of(@hauls, runs[start..at])
 
-    if runs.get(at + lookahead) is some(soon) { @grades[soon.block()].prefetch(soon.start()) }
+    if runs.get(at + lookahead) is some(soon) { @hauls[soon.haul()].grades.prefetch(soon.start()) }
     run = runs[at]
-    grades.extend(@grades[run.block()][run.start()..run.start() + run.count])
+    grades.extend(@hauls[run.haul()].grades[run.start()..run.start() + run.count])
   }
 
   // One run by itself is in order already.

@@ -26,10 +26,8 @@ fn check_best(seed: Int, job_count: Int, offer_count: Int, limit: Int) {
   expect best.sum(haul => haul.size()) == expected.size
   if each(false, true) { hauls = best }
 
-  var findings = Findings(limit)
-  findings.add(hauls.split_off(1))
-  findings.add(hauls)
-  expect findings.into_matches(job_count) == expected
+  later = hauls.split_off(1)
+  expect into_matches(later + hauls, job_count, limit) == expected
 }
 
 type Limit = Int where 1 <= it <= 40
@@ -58,8 +56,7 @@ test "only a job with enough matches gets a lower cutoff" {
   expect not picks.offer(grade_of(2, 4, 6), 2)
   expect picks.offer(grade_of(2, 4, 4), 2)
 
-  var findings = Findings(2), cutoffs = [cutoff; 2]
-  findings.add([haul])
-  findings.lower_cutoffs(edit cutoffs)
+  var cutoffs = [cutoff; 2]
+  lower_cutoffs([haul], 2, edit cutoffs)
   expect cutoffs == [cutoff, grade_of(1, 2, 5)]
 }

@@ -12,7 +12,7 @@ import ./counting { is_chain, is_distinct }
 import ./entries {
   buckets_have_profiles, buckets_share_none, listed_profiles_are_in_buckets, profiles_in,
 }
-import ./findings { Findings, hauled, matches_of }
+import ./findings { Haul, hauled, have_lowered, into_matches, lower_cutoffs, matches_of }
 import ./grade {
   Grade, first_cutoff, is_as_similar, is_grade, largest_short_size, most_combined,
   packing_keeps_order, unpacked,
@@ -155,45 +155,46 @@ fn match_in_stripes(
     short_question(pairs, batches, job, limit).is_answered_by(of_job(result, job))
   }
 
-  var findings = Findings(limit)
   var cutoffs = first_cutoffs_of(jobs, band)
   proof first_cutoffs_let_in_all(pairs, band, cutoffs)
 
   first_round = main_visits(catalog, jobs, batches)
   spec first_cutoffs = cutoffs
-  run_round(
-    edit findings,
+  var hauls = run_round(
     catalog,
     jobs,
     first_round,
     cutoffs,
+    limit,
     tuning,
     proof_only(Round.first(pairs)),
     batches,
   )
-  spec after_first = findings
-  findings.lower_cutoffs(edit cutoffs)
-  proof lowering_leaves_cutoffs(pairs, batches, findings, first_cutoffs, cutoffs)
+  spec first = hauls
+  lower_cutoffs(hauls, limit, edit cutoffs)
+  proof lowering_leaves_cutoffs(pairs, batches, first, limit, first_cutoffs, cutoffs)
 
   second_round = other_visits(catalog, jobs, batches, cutoffs)
-  run_round(
-    edit findings,
+  more = run_round(
     catalog,
     jobs,
     second_round,
     cutoffs,
+    limit,
     tuning,
     proof_only(Round.second(pairs, cutoffs)),
     batches,
   )
+  spec second = more
+  hauls.append(more)
   prove every job: u32 {
     short_question(pairs, batches, job, limit)
-      .is_answered_by(matches_of(job, best_of(findings.of(job), limit)))
+      .is_answered_by(matches_of(job, best_of(hauled(hauls, job), limit)))
   } by {
-    two_rounds_answer(pairs, batches, findings, after_first, first_cutoffs, cutoffs, job)
+    two_rounds_answer(pairs, batches, first, second, limit, first_cutoffs, cutoffs, job)
   }
 
-  findings.into_matches(jobs.sets.count)
+  into_matches(hauls, jobs.sets.count, limit)
 }
 
 // A job that's outside the band makes no visits, so it's spared the work, and gets the strictest.
@@ -209,38 +210,28 @@ fn first_cutoffs_of(jobs: Jobs, band: Band) -> List<Grade> {
 }
 
 fn run_round(
-  edit findings: Findings,
   catalog: Catalog,
   jobs: Jobs,
   visits: [Visit],
   cutoffs: [Grade],
+  limit: Int,
   tuning: Tuning,
   round: ProofOnly<Round>,
   batches: [Batch],
-) {
-  spec work = Work { pairs: round.pairs, visits, cutoffs, limit: old findings.limit }
+) -> List<Haul> {
+  spec work = Work { pairs: round.pairs, visits, cutoffs, limit }
 
   proved require identical(round.pairs, Pairs { catalog, jobs })
     and round.is_planned(visits, batches)
-  proved require findings.is_sound() and findings.limit > 0 and are_cutoffs(round.pairs, cutoffs)
+  proved require limit > 0 and are_cutoffs(round.pairs, cutoffs)
   proved require round.is_first or round.cutoffs == cutoffs
 
-  claim findings.is_sound() and findings.limit == old findings.limit
+  claim every haul in result { haul.is_sound(limit) }
   claim every job: u32 {
-    earlier = (old findings).of(job)
-    earlier.is_prefix_of(findings.of(job))
-      and has_found_all(
-        round,
-        batches,
-        findings.of(job)[earlier.size..],
-        job,
-        cutoffs,
-        findings.limit,
-      )
+    has_found_all(round, batches, hauled(result, job), job, cutoffs, limit)
   }
 
   proof planned_work_is_sound(round, batches, work)
-  limit = findings.limit
 
   // With no real limit, every grade is wanted.
   waves = if limit < catalog.profiles.count {
@@ -263,7 +254,7 @@ fn run_round(
     a_round_finds_all(round, batches, work, blocks, hauled(hauls, job), job)
   }
 
-  findings.add(hauls)
+  hauls
 }
 
 // Returns what the rounds leave: all of a job that has no main family, and the others' long

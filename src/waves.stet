@@ -10,7 +10,7 @@ part proofs/waves
 import parallel
 import ./catalog { Catalog, Jobs }
 import ./counting { is_distinct }
-import ./findings { Haul, hauled, have_lowered, lower_cutoffs_by, thinned }
+import ./findings { Haul, hauled, have_lowered, lower_cutoffs, thinned }
 import ./grade { Grade, unpacked }
 import ./pairs { Pairs, grading }
 import ./picks { best_of, best_settle, count_up_to, in_order, settles, sorting_rises }
@@ -81,7 +81,7 @@ internal fn Waves.sweep(
       proof grades_are_distinct(work, all, blocks, end)
       hauls = thinned(hauls, jobs.sets.count, limit)
       proof thinning_loses_nothing(work, all, hauls, lowered, blocks[..end])
-      lower_cutoffs_by(hauls, limit, edit lowered)
+      lower_cutoffs(hauls, limit, edit lowered)
       proof lowering_again(work, hauls, before, lowered, blocks[..end])
       kept = size_of(hauls)
     }

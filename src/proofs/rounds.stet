@@ -201,13 +201,14 @@ proof fn a_round_finds_all(
 proof fn lowering_leaves_cutoffs(
   pairs: Pairs,
   batches: [Batch],
-  findings: Findings,
+  hauls: [Haul],
+  limit: Int,
   first: [Int],
   cutoffs: [Int],
 ) {
-  require are_cutoffs(pairs, first), findings.has_lowered(first, cutoffs)
+  require are_cutoffs(pairs, first), have_lowered(hauls, limit, first, cutoffs)
   require every job: u32 {
-    has_found_all(Round.first(pairs), batches, findings.of(job), job, first, findings.limit)
+    has_found_all(Round.first(pairs), batches, hauled(hauls, job), job, first, limit)
   }
 
   claim are_cutoffs(pairs, cutoffs)
@@ -215,7 +216,7 @@ proof fn lowering_leaves_cutoffs(
   prove every job: u32 {
     if job < cutoffs.size and cutoffs[job] != first[job] { pairs.is_cutoff(job, cutoffs[job]) }
   } by {
-    unfold has_found_all(Round.first(pairs), batches, findings.of(job), job, first, findings.limit)
+    unfold has_found_all(Round.first(pairs), batches, hauled(hauls, job), job, first, limit)
     grading(pairs, job, unpacked(cutoffs[job]).profile)
   }
 }
@@ -275,19 +276,21 @@ proof fn grades_answer(question: Question, grades: [Int]) {
 proof fn two_rounds_answer(
   pairs: Pairs,
   batches: [Batch],
-  findings: Findings,
-  earlier: Findings,
+  first_hauls: [Haul],
+  second_hauls: [Haul],
+  limit: Int,
   first_cutoffs: [Int],
   cutoffs: [Int],
   job: u32,
 ) {
-  spec (all, first, limit) = (findings.of(job), earlier.of(job), findings.limit)
-  spec (second, question) = (all[first.size..], short_question(pairs, batches, job, limit))
+  spec (first, second) = (hauled(first_hauls, job), hauled(second_hauls, job))
+  spec all = hauled(first_hauls + second_hauls, job)
+  spec question = short_question(pairs, batches, job, limit)
 
-  require first.is_prefix_of(all), limit > 0, earlier.limit == limit, are_batches(batches, pairs)
+  require limit > 0, are_batches(batches, pairs)
   require main_family_of(batches, pairs.jobs, job) is none
     or (pairs.is_served(job) and let_in_all(pairs, first_cutoffs, job))
-  require earlier.has_lowered(first_cutoffs, cutoffs)
+  require have_lowered(first_hauls, limit, first_cutoffs, cutoffs)
   require has_found_all(Round.first(pairs), batches, first, job, first_cutoffs, limit)
   require has_found_all(Round.second(pairs, cutoffs), batches, second, job, cutoffs, limit)
 
