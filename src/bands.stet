@@ -28,7 +28,7 @@ internal fn search_in_bands(
 ) -> List<Match> {
   spec pairs = Pairs { catalog, jobs }
 
-  proved require jobs.hidden == []
+  proved require not jobs.are_headless()
   claim is_the_answer(result, pairs, limit)
 
   if jobs.sets.count == 0 or limit == 0 { return [] }

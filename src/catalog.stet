@@ -181,8 +181,9 @@ internal type Jobs {
   // Also by their numbers. Any jobs after the last of these have the usual one.
   internal readonly thresholds: List<Threshold>,
   internal readonly usual_threshold: Threshold,
-  // How many of each job's rarest known tags to treat as unknown, if any.
-  internal readonly hidden: List<u8> = [],
+  // This is empty unless the jobs are *headless*. Then it has the size of each one's head, whose
+  // tags are treated as if no profile had them. heads.stet says why.
+  internal readonly head_sizes: List<u8> = [],
 }
   claim keeps_tags_apart(@translation) and @thresholds.size <= @sets.count
 
@@ -203,21 +204,23 @@ internal fn Jobs.new(
 ) -> Jobs {
   proved require keeps_tags_apart(translation) and thresholds.size <= sets.count
   claim result.sets.lists == (old sets).lists and result.translation == old translation
-  claim identical(result.filters, old filters) and result.hidden == []
+  claim identical(result.filters, old filters) and not result.are_headless()
   claim result.thresholds == old thresholds and result.usual_threshold == usual_threshold
 
   Jobs { sets, translation, filters, thresholds, usual_threshold }
 }
 
 internal spec fn Jobs.is_otherwise_like(self, other: Jobs) -> Bool {
-  identical(self, Jobs { ..other, hidden: @hidden })
+  identical(self, Jobs { ..other, head_sizes: @head_sizes })
 }
 
-internal fn Jobs.hiding(self, take hidden: List<u8>) -> Jobs {
-  claim result.hidden == old hidden and result.is_otherwise_like(self)
+internal fn Jobs.headless(self, take head_sizes: List<u8>) -> Jobs {
+  claim result.head_sizes == old head_sizes and result.is_otherwise_like(self)
 
-  Jobs { ..self, hidden }
+  Jobs { ..self, head_sizes }
 }
+
+internal inline fn Jobs.are_headless(self) -> Bool { not @head_sizes.is_empty() }
 
 internal inline fn Jobs.filter_of(self, job: u32) -> read Filter {
   @filters.get(job) else no_filter
@@ -258,10 +261,11 @@ internal spec fn known_tags(catalog: Catalog, jobs: Jobs, job: Int) -> [u32] {
   }
 
   all = catalog.rarity.in_order(jobs.translated(jobs.sets.tags(job)))
-  all[min(Int(jobs.hidden.get(job) else 0), all.size)..]
+  all[min(Int(jobs.head_sizes.get(job) else 0), all.size)..]
 }
 
-// One job. `known` has those of its tags that some profile has, from rarest to commonest.
+// One job. `known` has the tags that it's matched by, from rarest to commonest: those that some
+// profile has, less its head if the jobs are headless. `size` counts all of its tags.
 internal type Job { internal readonly size: Count = 0, internal readonly known: List<u32> = [] }
 
 internal fn Job.new() -> Job { Job {} }
@@ -282,7 +286,9 @@ internal fn Job.load(edit self, jobs: Jobs, shelf: Shelf, place: u32, catalog: C
   })
 
   catalog.rarity.sort(edit @known)
-  if not jobs.hidden.is_empty() { @known.remove_range(0, jobs.hidden[shelf.numbers[place]]) }
+  if jobs.are_headless() {
+    @known.remove_range(0, jobs.head_sizes[shelf.numbers[place]])
+  }
 }
 
 // Returns how many of the known tags are in the job's prefix, which starts with the unknown ones.

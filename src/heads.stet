@@ -2,8 +2,9 @@
 //
 // A job's *head* is those of its rarest tags whose lists are tiny beside its main family's, such as
 // free keywords beside categories. In the main list they'd each need a column that's nearly always
-// empty, and would keep the job hoping until the last profile. So the search goes on as if no
-// profile had them, and the few profiles that do have one are verified pairwise.
+// empty, and would keep the job hoping until the last profile. So the search goes on
+// with *headless* jobs, which are matched by the rest of their tags, and the few profiles that have
+// a tag of the head are verified pairwise.
 
 part proofs/heads
 
@@ -69,44 +70,44 @@ fn add_heads(catalog: Catalog, batch: Batch, edit errands: List<Errand>) -> Int 
   cost
 }
 
-internal fn without_heads(jobs: Jobs, errands: [Errand]) -> Jobs {
+internal fn headless_jobs(jobs: Jobs, errands: [Errand]) -> Jobs {
   proved require are_errands(errands, jobs)
-  claim are_trimmed(result, jobs, errands)
+  claim lack_their_heads(result, jobs, errands)
 
-  var hidden = List.filled(jobs.sets.count, u8(0))
+  var head_sizes = List.filled(jobs.sets.count, u8(0))
   for at, errand in errands {
-    invariant hidden.size == jobs.sets.count and every job: u32 {
-      (hidden.get(job) else 0) == head_size_of(errands[..at], jobs, job)
+    invariant head_sizes.size == jobs.sets.count and every job: u32 {
+      (head_sizes.get(job) else 0) == head_size_of(errands[..at], jobs, job)
     }
 
-    hidden[jobs.sets.shelf(errand.job_size).numbers[errand.place]] = errand.head_size else 0
+    head_sizes[jobs.sets.shelf(errand.job_size).numbers[errand.place]] = errand.head_size else 0
   }
 
-  jobs.hiding(hidden)
+  jobs.headless(head_sizes)
 }
 
-// Returns the jobs' best matches, given those that they have without their heads.
+// Returns the jobs' best matches, given those of the headless jobs.
 internal fn restore_heads(
   catalog: Catalog,
   jobs: Jobs,
   errands: [Errand],
-  take headless: List<Match>,
+  take by_rest: List<Match>,
   limit: Int,
   band: ProofOnly<Band>,
-  trimmed: ProofOnly<Jobs>,
+  headless: ProofOnly<Jobs>,
 ) -> List<Match> {
   spec pairs = Pairs { catalog, jobs }
 
   require limit > 0
   proved require catalog.serves(band.floor) and are_heads(errands, jobs, band)
-  proved require jobs.hidden == [] and are_trimmed(trimmed, jobs, errands)
-  proved require answers_band(headless, Pairs { catalog, jobs: trimmed }, band, limit)
+  proved require not jobs.are_headless() and lack_their_heads(headless, jobs, errands)
+  proved require answers_band(by_rest, Pairs { catalog, jobs: headless }, band, limit)
 
   claim answers_band(result, pairs, band, limit)
 
   by_head = match_pairwise(catalog, jobs, errands, limit)
-  others = without_pairs(headless, by_head)
-  spec parts = Parts { pairs, trimmed, band, errands, headless: old headless, by_head, limit }
+  others = without_pairs(by_rest, by_head)
+  spec parts = Parts { pairs, headless, band, errands, by_rest: old by_rest, by_head, limit }
   proof parts_can_merge(parts, others)
   spec both = others + by_head
   matches = merge_matches(others, by_head, limit)

@@ -17,7 +17,7 @@ import ./grade {
   Grade, first_cutoff, is_as_similar, is_grade, largest_short_size, most_combined,
   packing_keeps_order, unpacked,
 }
-import ./heads { head_errands, restore_heads, without_heads }
+import ./heads { head_errands, headless_jobs, restore_heads }
 import ./joining { can_merge, merge_matches }
 import ./lists { Bucket }
 import ./matches { Match, is_ahead }
@@ -47,8 +47,8 @@ const tags_per_candidate = 128
 // A job's main list is at least this many times as long as any in its head.
 const head_ratio = 8192
 
-// Taking out any heads costs about this much for each job in the batch, as tiles count it.
-const trimming_cost = 1000
+// Making a batch headless costs about this much for each of its jobs, as tiles count it.
+const headless_cost = 1000
 
 // This many grades take too little memory to be worth thinning.
 const spare_grades = 1 << 21
@@ -58,14 +58,14 @@ data Tuning {
   least_block_cost: Int,
   few_candidates: Int,
   head_ratio: Int = head_ratio,
-  trimming_cost: Int = trimming_cost,
+  headless_cost: Int = headless_cost,
   spare_grades: Int = spare_grades,
 }
 
 // Returns the best `limit` matches of each job whose threshold is in the band, in order.
 internal fn search(catalog: Catalog, jobs: Jobs, band: Band, limit: Size) -> List<Match> {
   require jobs.sets.count > 0
-  proved require catalog.serves(band.floor) and jobs.hidden == []
+  proved require catalog.serves(band.floor) and not jobs.are_headless()
 
   claim answers_band(result, Pairs { catalog, jobs }, band, limit)
 
@@ -87,19 +87,19 @@ fn search_with(
 ) -> List<Match> {
   spec pairs = Pairs { catalog, jobs }
 
-  proved require catalog.serves(band.floor) and jobs.hidden == []
+  proved require catalog.serves(band.floor) and not jobs.are_headless()
   claim answers_band(result, pairs, band, limit)
 
   batches = batches_of(catalog, jobs, band, tuning.few_candidates, tuning.head_ratio)
-  heads = head_errands(catalog, jobs, batches, tuning.trimming_cost, proof_only(band))
+  heads = head_errands(catalog, jobs, batches, tuning.headless_cost, proof_only(band))
   if heads.is_empty() {
     return match_batches(catalog, jobs, band, batches, limit, tuning)
   }
 
-  trimmed = without_heads(jobs, heads)
-  of_trimmed = batches_of(catalog, trimmed, band, tuning.few_candidates, tuning.head_ratio)
-  headless = match_batches(catalog, trimmed, band, of_trimmed, limit, tuning)
-  restore_heads(catalog, jobs, heads, headless, limit, proof_only(band), proof_only(trimmed))
+  headless = headless_jobs(jobs, heads)
+  headless_batches = batches_of(catalog, headless, band, tuning.few_candidates, tuning.head_ratio)
+  by_rest = match_batches(catalog, headless, band, headless_batches, limit, tuning)
+  restore_heads(catalog, jobs, heads, by_rest, limit, proof_only(band), proof_only(headless))
 }
 
 fn match_batches(

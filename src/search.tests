@@ -33,7 +33,7 @@ fn check_limits(catalog: Catalog, prepared: Jobs, all: [Match], cost: Int) {
         least_block_cost: cost,
         few_candidates: few,
         head_ratio: ratio,
-        trimming_cost: 0,
+        headless_cost: 0,
         spare_grades: if ratio == head_ratio { 1 } else { spare_grades },
       }
 

@@ -1,7 +1,7 @@
 // Why a job's best are among its best without its head, and its best that share a tag of the head.
 //
-// Hiding the head only makes a pair look worse, and only if it shares one of those tags. Then it's
-// either found again with its true count, or enough better ones are.
+// Leaving out the head only makes a pair look worse, and only if it shares one of those tags. Then
+// it's either found again with its true count, or enough better ones are.
 
 part of heads
 
@@ -56,35 +56,35 @@ spec fn head_size_of(errands: [Errand], jobs: Jobs, job: u32) -> Int {
   errand.head_size else 0
 }
 
-internal spec fn are_trimmed(trimmed: Jobs, jobs: Jobs, errands: [Errand]) -> Bool {
-  trimmed.is_otherwise_like(jobs) and every job: u32 {
-    (trimmed.hidden.get(job) else 0) == head_size_of(errands, jobs, job)
+internal spec fn lack_their_heads(headless: Jobs, jobs: Jobs, errands: [Errand]) -> Bool {
+  headless.is_otherwise_like(jobs) and every job: u32 {
+    (headless.head_sizes.get(job) else 0) == head_size_of(errands, jobs, job)
   }
 }
 
 // One job, with its head and without it.
-spec data Trimming { pairs: Pairs, trimmed: Jobs, job: u32, limit: Int }
+spec data Split { pairs: Pairs, headless: Jobs, job: u32, limit: Int }
 
-spec fn Trimming.is_sound(self) -> Bool {
-  @trimmed.is_otherwise_like(@pairs.jobs) and @pairs.jobs.hidden == [] and @limit > 0
+spec fn Split.is_sound(self) -> Bool {
+  @headless.is_otherwise_like(@pairs.jobs) and not @pairs.jobs.are_headless() and @limit > 0
 }
 
-spec fn Trimming.head_size(self) -> u8 { @trimmed.hidden.get(@job) else 0 }
-spec fn Trimming.whole(self) -> Question { Question.whole(@pairs, @job, @limit) }
-spec fn Trimming.by_head(self) -> Question { Question { ..@whole(), head_size: @head_size() } }
+spec fn Split.head_size(self) -> u8 { @headless.head_sizes.get(@job) else 0 }
+spec fn Split.whole(self) -> Question { Question.whole(@pairs, @job, @limit) }
+spec fn Split.by_head(self) -> Question { Question { ..@whole(), head_size: @head_size() } }
 
-spec fn Trimming.headless(self) -> Question {
-  Question.whole(Pairs { ..@pairs, jobs: @trimmed }, @job, @limit)
+spec fn Split.by_rest(self) -> Question {
+  Question.whole(Pairs { ..@pairs, jobs: @headless }, @job, @limit)
 }
 
-// What hiding the head does to each pair.
-spec fn Trimming.understates(self, profile: u32) -> Bool {
-  (pair, seen) = (@pairs.match_of(@job, profile), @headless().pairs.match_of(@job, profile))
+// What leaving out the head does to each pair.
+spec fn Split.understates(self, profile: u32) -> Bool {
+  (pair, seen) = (@pairs.match_of(@job, profile), @by_rest().pairs.match_of(@job, profile))
   if @pairs.shares_head(@job, profile, @head_size()) {
     (seen == pair or is_ahead(pair, seen))
-      and (@whole().wants(profile) or not @headless().wants(profile))
+      and (@whole().wants(profile) or not @by_rest().wants(profile))
   } else {
-    seen == pair and @whole().wants(profile) == @headless().wants(profile)
+    seen == pair and @whole().wants(profile) == @by_rest().wants(profile)
   }
 }
 
@@ -99,37 +99,37 @@ proof fn sharing_fewer(whole: Pairs, fewer: Pairs, job: u32, profile: u32) {
     or is_ahead(whole.match_of(job, profile), fewer.match_of(job, profile))
 }
 
-proof fn hiding_understates(trimming: Trimming, profile: u32) {
-  require trimming.is_sound()
+proof fn the_rest_understates(split: Split, profile: u32) {
+  require split.is_sound()
 
-  claim trimming.understates(profile)
+  claim split.understates(profile)
 
-  (pairs, fewer, job) = (trimming.pairs, trimming.headless().pairs, trimming.job)
+  (pairs, fewer, job) = (split.pairs, split.by_rest().pairs, split.job)
   unfold known_tags(pairs.catalog, pairs.jobs, job)
   unfold known_tags(pairs.catalog, fewer.jobs, job)
-  cut = min(Int(trimming.head_size()), pairs.known(job).size)
+  cut = min(Int(split.head_size()), pairs.known(job).size)
   prove fewer.known(job) == pairs.known(job)[cut..]
   sharing_fewer(pairs, fewer, job, profile)
   prove pairs.suits(job, profile) == fewer.suits(job, profile)
-  if not pairs.shares_head(job, profile, trimming.head_size()) {
+  if not pairs.shares_head(job, profile, split.head_size()) {
     none_are_shared_earlier(pairs, job, profile, cut)
     sharing_fewer(fewer, pairs, job, profile)
   }
 }
 
-spec fn Trimming.has_parts(self, headless: [Match], by_head: [Match]) -> Bool {
+spec fn Split.has_parts(self, by_rest: [Match], by_head: [Match]) -> Bool {
   @limit > 0
-    and @headless().is_settled_by(headless)
+    and @by_rest().is_settled_by(by_rest)
     and @by_head().is_settled_by(by_head)
     and every profile: u32 { @understates(profile) }
 }
 
-spec fn Trimming.is_exact(self, found: Match) -> Bool {
+spec fn Split.is_exact(self, found: Match) -> Bool {
   not @pairs.shares_head(@job, found.profile, @head_size())
 }
 
-spec fn Trimming.exact(self, headless: [Match], by_head: [Match]) -> [Match] {
-  headless.filter(found => @is_exact(found)) + by_head
+spec fn Split.exact(self, by_rest: [Match], by_head: [Match]) -> [Match] {
+  by_rest.filter(found => @is_exact(found)) + by_head
 }
 
 spec fn is_known(found: Match, known: [Match]) -> Bool {
@@ -157,41 +157,41 @@ proof fn falling_behind(matches: [Match], a: Match, b: Match) {
 }
 
 // A match that's understated has been found again, or else enough are ahead of it.
-proof fn being_understated(trimming: Trimming, headless: [Match], by_head: [Match], found: Match) {
-  spec pair = trimming.pairs.match_of(trimming.job, found.profile)
+proof fn being_understated(split: Split, by_rest: [Match], by_head: [Match], found: Match) {
+  spec pair = split.pairs.match_of(split.job, found.profile)
 
-  require trimming.has_parts(headless, by_head), headless.has(found)
+  require split.has_parts(by_rest, by_head), by_rest.has(found)
 
   claim found.combined > 0 and pair.combined > 0 and (pair == found or is_ahead(pair, found))
-  claim if trimming.is_exact(found) {
-    pair == found and trimming.whole().wants(found.profile) and not is_known(found, by_head)
+  claim if split.is_exact(found) {
+    pair == found and split.whole().wants(found.profile) and not is_known(found, by_head)
   } else {
-    by_head.has(pair) or count_ahead(by_head, found) >= trimming.limit
+    by_head.has(pair) or count_ahead(by_head, found) >= split.limit
   }
 
-  unfold trimming.by_head().is_settled_by(by_head)
-  prove trimming.understates(found.profile)
+  unfold split.by_head().is_settled_by(by_head)
+  prove split.understates(found.profile)
   falling_behind(by_head, pair, found)
 }
 
-proof fn staying_behind(trimming: Trimming, headless: [Match], by_head: [Match], other: Match) {
-  spec (pairs, job, exact) = (trimming.pairs, trimming.job, trimming.exact(headless, by_head))
+proof fn staying_behind(split: Split, by_rest: [Match], by_head: [Match], other: Match) {
+  spec (pairs, job, exact) = (split.pairs, split.job, split.exact(by_rest, by_head))
 
-  require trimming.has_parts(headless, by_head), other.combined > 0
-  require count_ahead(headless, other) >= trimming.limit
+  require split.has_parts(by_rest, by_head), other.combined > 0
+  require count_ahead(by_rest, other) >= split.limit
 
-  claim count_ahead(exact, other) >= trimming.limit
+  claim count_ahead(exact, other) >= split.limit
 
-  settling_takes_rivals(trimming.headless(), headless)
-  ahead = headless.filter(found => is_ahead(found, other))
-  if ahead.first_where(found => count_ahead(by_head, found) >= trimming.limit) is some(beaten) {
+  settling_takes_rivals(split.by_rest(), by_rest)
+  ahead = by_rest.filter(found => is_ahead(found, other))
+  if ahead.first_where(found => count_ahead(by_head, found) >= split.limit) is some(beaten) {
     falling_behind(by_head, beaten, other)
   } else {
     prove every found in ahead {
       pair = pairs.match_of(job, found.profile)
       exact.has(pair) and is_ahead(pair, other)
     } by {
-      being_understated(trimming, headless, by_head, found)
+      being_understated(split, by_rest, by_head, found)
     }
 
     pigeonhole(
@@ -202,25 +202,23 @@ proof fn staying_behind(trimming: Trimming, headless: [Match], by_head: [Match],
   }
 }
 
-proof fn the_exact_settle(trimming: Trimming, headless: [Match], by_head: [Match]) {
-  spec (pairs, job, exact) = (trimming.pairs, trimming.job, trimming.exact(headless, by_head))
+proof fn the_exact_settle(split: Split, by_rest: [Match], by_head: [Match]) {
+  spec (pairs, job, exact) = (split.pairs, split.job, split.exact(by_rest, by_head))
 
-  require trimming.has_parts(headless, by_head)
+  require split.has_parts(by_rest, by_head)
 
-  claim trimming.whole().is_settled_by(exact)
+  claim split.whole().is_settled_by(exact)
 
-  unfold trimming.headless().is_settled_by(headless)
-  unfold trimming.by_head().is_settled_by(by_head)
+  unfold split.by_rest().is_settled_by(by_rest)
+  unfold split.by_head().is_settled_by(by_head)
   prove every profile: u32 {
     pair = pairs.match_of(job, profile)
-    not trimming.whole().wants(profile)
-      or exact.has(pair)
-      or count_ahead(exact, pair) >= trimming.limit
+    not split.whole().wants(profile) or exact.has(pair) or count_ahead(exact, pair) >= split.limit
   } by {
     pair = pairs.match_of(job, profile)
-    prove trimming.understates(profile)
-    if trimming.whole().wants(profile) and count_ahead(headless, pair) >= trimming.limit {
-      staying_behind(trimming, headless, by_head, pair)
+    prove split.understates(profile)
+    if split.whole().wants(profile) and count_ahead(by_rest, pair) >= split.limit {
+      staying_behind(split, by_rest, by_head, pair)
     }
   }
 }
@@ -234,81 +232,79 @@ proof fn few_beat_the_top(best: [Match], all: [Match], limit: Int, kept: Match) 
   count_within(all, found => is_ahead(found, kept), best, found => is_ahead(found, kept))
 }
 
-proof fn parts_are_rivals(trimming: Trimming, headless: [Match], by_head: [Match]) {
-  require trimming.has_parts(headless, by_head)
+proof fn parts_are_rivals(split: Split, by_rest: [Match], by_head: [Match]) {
+  require split.has_parts(by_rest, by_head)
 
-  claim are_rivals(unknown_pairs(headless, by_head) + by_head)
+  claim are_rivals(unknown_pairs(by_rest, by_head) + by_head)
 
-  settling_takes_rivals(trimming.headless(), headless)
+  settling_takes_rivals(split.by_rest(), by_rest)
 }
 
-proof fn the_top_is_exact(trimming: Trimming, headless: [Match], by_head: [Match], best: [Match]) {
-  spec (all, exact) =
-    (unknown_pairs(headless, by_head) + by_head, trimming.exact(headless, by_head))
+proof fn the_top_is_exact(split: Split, by_rest: [Match], by_head: [Match], best: [Match]) {
+  spec (all, exact) = (unknown_pairs(by_rest, by_head) + by_head, split.exact(by_rest, by_head))
 
-  require trimming.has_parts(headless, by_head), is_top_of(best, all, trimming.limit)
+  require split.has_parts(by_rest, by_head), is_top_of(best, all, split.limit)
 
-  claim trimming.whole().is_answered_by(best)
+  claim split.whole().is_answered_by(best)
 
-  parts_are_rivals(trimming, headless, by_head)
-  prove every found in headless {
-    if trimming.is_exact(found) {
+  parts_are_rivals(split, by_rest, by_head)
+  prove every found in by_rest {
+    if split.is_exact(found) {
       not is_known(found, by_head)
     } else {
       is_known(found, by_head) or not best.has(found)
     }
   } by {
-    being_understated(trimming, headless, by_head, found)
-    if best.has(found) { few_beat_the_top(best, all, trimming.limit, found) }
+    being_understated(split, by_rest, by_head, found)
+    if best.has(found) { few_beat_the_top(best, all, split.limit, found) }
   }
 
-  unfold is_top_of(best, all, trimming.limit)
-  prove is_top_of(best, exact, trimming.limit)
-  the_exact_settle(trimming, headless, by_head)
-  the_top_answer(trimming.whole(), best, exact)
+  unfold is_top_of(best, all, split.limit)
+  prove is_top_of(best, exact, split.limit)
+  the_exact_settle(split, by_rest, by_head)
+  the_top_answer(split.whole(), best, exact)
 }
 
 // The two searches' answers, for all the jobs of a band.
 spec data Parts {
   pairs: Pairs,
-  trimmed: Jobs,
+  headless: Jobs,
   band: Band,
   errands: List<Errand>,
-  headless: List<Match>,
+  by_rest: List<Match>,
   by_head: List<Match>,
   limit: Int,
 }
 
 spec fn Parts.are_sound(self) -> Bool {
   @limit > 0
-    and @pairs.jobs.hidden == []
+    and not @pairs.jobs.are_headless()
     and are_heads(@errands, @pairs.jobs, @band)
-    and are_trimmed(@trimmed, @pairs.jobs, @errands)
-    and answers_band(@headless, Pairs { ..@pairs, jobs: @trimmed }, @band, @limit)
+    and lack_their_heads(@headless, @pairs.jobs, @errands)
+    and answers_band(@by_rest, Pairs { ..@pairs, jobs: @headless }, @band, @limit)
     and are_run(@errands, @by_head, @pairs, @limit)
 }
 
-spec fn Parts.trimming(self, job: u32) -> Trimming {
-  Trimming { pairs: @pairs, trimmed: @trimmed, job, limit: @limit }
+spec fn Parts.split(self, job: u32) -> Split {
+  Split { pairs: @pairs, headless: @headless, job, limit: @limit }
 }
 
 proof fn parts_of_a_job(parts: Parts, job: u32) {
-  spec (headless, by_head) = (of_job(parts.headless, job), of_job(parts.by_head, job))
+  spec (by_rest, by_head) = (of_job(parts.by_rest, job), of_job(parts.by_head, job))
 
   require parts.are_sound()
 
   claim if parts.band.has(parts.pairs.jobs.threshold_of(job)) {
-    parts.trimming(job).has_parts(headless, by_head)
+    parts.split(job).has_parts(by_rest, by_head)
   } else {
-    headless == [] and by_head == []
+    by_rest == [] and by_head == []
   }
 
-  (trimming, asked) =
-    (parts.trimming(job), question_of(parts.errands, parts.pairs, job, parts.limit))
+  (split, asked) = (parts.split(job), question_of(parts.errands, parts.pairs, job, parts.limit))
   if parts.band.has(parts.pairs.jobs.threshold_of(job)) {
-    wanting_the_same(asked, trimming.by_head(), by_head)
-    prove every profile: u32 { trimming.understates(profile) } by {
-      hiding_understates(trimming, profile)
+    wanting_the_same(asked, split.by_head(), by_head)
+    prove every profile: u32 { split.understates(profile) } by {
+      the_rest_understates(split, profile)
     }
   } else {
     wanting_nothing(asked, by_head)
@@ -327,7 +323,7 @@ proof fn unknown_pairs_of_a_job(matches: [Match], known: [Match], job: u32) {
 }
 
 proof fn parts_can_merge(parts: Parts, others: [Match]) {
-  require parts.are_sound(), others == unknown_pairs(parts.headless, parts.by_head)
+  require parts.are_sound(), others == unknown_pairs(parts.by_rest, parts.by_head)
 
   claim can_merge(others, parts.by_head, parts.limit)
 
@@ -338,33 +334,33 @@ proof fn parts_can_merge(parts: Parts, others: [Match]) {
       and are_rivals(own + of_job(parts.by_head, job))
   } by {
     parts_of_a_job(parts, job)
-    unknown_pairs_of_a_job(parts.headless, parts.by_head, job)
+    unknown_pairs_of_a_job(parts.by_rest, parts.by_head, job)
     if parts.band.has(parts.pairs.jobs.threshold_of(job)) {
-      parts_are_rivals(parts.trimming(job), of_job(parts.headless, job), of_job(parts.by_head, job))
+      parts_are_rivals(parts.split(job), of_job(parts.by_rest, job), of_job(parts.by_head, job))
     }
   }
 }
 
 proof fn parts_answer(parts: Parts, all: [Match], best: [Match]) {
-  require parts.are_sound(), all == unknown_pairs(parts.headless, parts.by_head) + parts.by_head
+  require parts.are_sound(), all == unknown_pairs(parts.by_rest, parts.by_head) + parts.by_head
   require has_the_top(best, all, parts.limit)
 
   claim answers_band(best, parts.pairs, parts.band, parts.limit)
 
   prove every job: u32 {
     if parts.band.has(parts.pairs.jobs.threshold_of(job)) {
-      parts.trimming(job).whole().is_answered_by(of_job(best, job))
+      parts.split(job).whole().is_answered_by(of_job(best, job))
     } else {
       of_job(best, job) == []
     }
   } by {
-    (headless, by_head) = (of_job(parts.headless, job), of_job(parts.by_head, job))
+    (by_rest, by_head) = (of_job(parts.by_rest, job), of_job(parts.by_head, job))
     parts_of_a_job(parts, job)
-    unknown_pairs_of_a_job(parts.headless, parts.by_head, job)
-    prove of_job(all, job) == unknown_pairs(headless, by_head) + by_head
+    unknown_pairs_of_a_job(parts.by_rest, parts.by_head, job)
+    prove of_job(all, job) == unknown_pairs(by_rest, by_head) + by_head
     if parts.band.has(parts.pairs.jobs.threshold_of(job)) {
-      parts_are_rivals(parts.trimming(job), headless, by_head)
-      the_top_is_exact(parts.trimming(job), headless, by_head, of_job(best, job))
+      parts_are_rivals(parts.split(job), by_rest, by_head)
+      the_top_is_exact(parts.split(job), by_rest, by_head, of_job(best, job))
     } else {
       prove of_job(all, job) == []
     }

@@ -77,7 +77,7 @@ proof fn one_pair_stands_for_tags<Tag: Exact>(
   spec (own, tags, translation) =
     (pairs.jobs.sets.tags(job), pairs.tags(profile), pairs.jobs.translation)
 
-  require translates(translation, job_names, profile_names), pairs.jobs.hidden == []
+  require translates(translation, job_names, profile_names), not pairs.jobs.are_headless()
   require spells(own, job_names, a), spells(tags, profile_names, b)
 
   claim pairs.shared(job, profile) == shared_tags(a, b)
@@ -105,7 +105,8 @@ proof fn numbers_stand_for_tags<Tag: Exact>(
   profile_names: [Tag],
   profiles: [List<Tag>],
 ) {
-  require translates(pairs.jobs.translation, job_names, profile_names), pairs.jobs.hidden == []
+  require translates(pairs.jobs.translation, job_names, profile_names),
+    not pairs.jobs.are_headless()
   require spells_all(pairs.jobs.sets.lists, job_names, jobs),
     spells_all(pairs.catalog.profiles.lists, profile_names, profiles)
 
