@@ -12,7 +12,7 @@ import ./answers {
   Question, answers_band, are_by_job, are_rivals, count_ahead, is_top_of, of_job,
   settling_takes_rivals, the_top_answer, wanting_nothing, wanting_the_same,
 }
-import ./catalog { Catalog, Jobs, Sizes, known_tags }
+import ./catalog { Catalog, HeadSize, Jobs, Sizes, known_tags }
 import ./counting { count_within, is_chain }
 import ./joining { can_merge, has_the_top, merge_matches }
 import ./matches { Match, is_ahead, order_holds }
@@ -60,7 +60,7 @@ fn add_heads(catalog: Catalog, batch: Batch, edit errands: List<Errand>) -> Int 
   for n, main in batch.mains {
     invariant (old errands).is_prefix_of(errands) and are_heads_of(errands[start..], batch, n)
 
-    if main is some(Main { family, head_size, .. }) and head_size > 0 {
+    if main is some(Main { family, head_size: some(head_size), .. }) {
       place = u32(batch.span.start + n)
       errands.push(Errand { job_size: batch.span.size, place, sizes: all_sizes, head_size })
       cost += visit_cost(batch.span.size, catalog.lists.size_of(family))
@@ -74,13 +74,13 @@ internal fn headless_jobs(jobs: Jobs, errands: [Errand]) -> Jobs {
   proved require are_errands(errands, jobs)
   claim lack_their_heads(result, jobs, errands)
 
-  var head_sizes = List.filled(jobs.sets.count, u8(0))
+  var head_sizes = List<HeadSize?>.filled(jobs.sets.count, none)
   for at, errand in errands {
     invariant head_sizes.size == jobs.sets.count and every job: u32 {
-      (head_sizes.get(job) else 0) == head_size_of(errands[..at], jobs, job)
+      (head_sizes.get(job) else none) == head_size_of(errands[..at], jobs, job)
     }
 
-    head_sizes[jobs.sets.shelf(errand.job_size).numbers[errand.place]] = errand.head_size else 0
+    head_sizes[jobs.sets.shelf(errand.job_size).numbers[errand.place]] = errand.head_size
   }
 
   jobs.headless(head_sizes)

@@ -1,7 +1,7 @@
 // What's true of a job and a profile, and why a pair that qualifies can be found in the index. None
 // of this runs: it's what the search is proved against.
 
-import ./catalog { Catalog, Jobs, known_tags }
+import ./catalog { Catalog, HeadSize, Jobs, known_tags }
 import ./counting { count_within }
 import ./grade {
   beats, is_grade, largest_short_size, packed, packing_keeps_order, unpacked, unpacking,
@@ -124,7 +124,7 @@ internal spec fn Pairs.first_shared(self, job: u32, profile: u32) -> Int {
 }
 
 // They share one of the job's first `head_size` known tags, if that's asked for.
-internal spec fn Pairs.shares_head(self, job: u32, profile: u32, head_size: u8?) -> Bool {
+internal spec fn Pairs.shares_head(self, job: u32, profile: u32, head_size: HeadSize?) -> Bool {
   size = head_size else return true
   @first_shared(job, profile) < size
 }

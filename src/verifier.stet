@@ -4,7 +4,7 @@ part proofs/verifier
 
 import bitset { BitSet }
 import ./answers { are_rivals, count_ahead, is_top_of, the_top_stay_ahead }
-import ./catalog { Catalog, Job, Jobs, Sizes, could_qualify }
+import ./catalog { Catalog, HeadSize, Job, Jobs, Sizes, could_qualify }
 import ./counting { count_within, has_any, is_ascending, is_distinct }
 import ./entries { buckets_have_profiles, profiles_in }
 import ./families { Families }
@@ -22,7 +22,7 @@ const lookahead = 8
 
 // A job, by its size and its place on that shelf, and the sizes of the profiles to match it with.
 // With a `head_size`, they also have to have one of that many of its rarest tags.
-internal data Errand { job_size: Count, place: u32, sizes: Sizes, head_size: u8? = none }
+internal data Errand { job_size: Count, place: u32, sizes: Sizes, head_size: HeadSize? = none }
 
 internal spec fn Errand.job(self, jobs: Jobs) -> u32 {
   jobs.sets.numbers(@job_size).get(@place) else 0
@@ -52,7 +52,7 @@ internal fn Errand.prefix_size(self, job: Job, threshold: Threshold) -> Int {
 // A profile that a job has collided with.
 type Met { shelf: read Shelf, place: u32 }
 
-fn Met.shares_head(self, job: Job, head_size: u8?) -> Bool {
+fn Met.shares_head(self, job: Job, head_size: HeadSize?) -> Bool {
   claim result == if head_size is some(size) { has_any(@shelf.tags_at(@place), job.known[..size]) }
 
   head = job.known[..head_size else return true]
@@ -320,7 +320,7 @@ inline fn gather(
 fn verify(
   job: u32,
   loaded: Job,
-  head_size: u8?,
+  head_size: HeadSize?,
   job_tags: BitSet,
   job_threshold: Threshold,
   filter: Filter,

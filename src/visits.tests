@@ -48,7 +48,7 @@ test "a job is spared more if its main family's list has every profile with any 
 test "a job's head is its rarest tags whose lists are far shorter than its main one" {
   profiles = List<List<Int>>.filled_by(40, n => [0, 10] + [1, 2, 3].filter(tag => n < 2 * tag))
   (catalog, jobs) = prepare([[0, 10, 1, 2, 3]], profiles, 1, 10)
-  (ratio, head_size) = each((21, 0), (20, 1), (10, 2), (2, 3))
+  (ratio, head_size) = each((21, none), (20, some(1)), (10, some(2)), (2, some(3)))
   expect batches_of(catalog, jobs, band_of(catalog), 0, ratio)[0].mains[0]?.head_size
-    == u8(head_size)
+    == head_size.map(size => u8(size))
 }

@@ -51,14 +51,13 @@ proof fn one_more_batch(
   claim are_from(errands + added, batches[..at + 1], jobs, band)
 }
 
-spec fn head_size_of(errands: [Errand], jobs: Jobs, job: u32) -> Int {
-  errand = errands.first_where(errand => errand.job(jobs) == job) else return 0
-  errand.head_size else 0
+spec fn head_size_of(errands: [Errand], jobs: Jobs, job: u32) -> HeadSize? {
+  errands.first_where(errand => errand.job(jobs) == job)?.head_size
 }
 
 internal spec fn lack_their_heads(headless: Jobs, jobs: Jobs, errands: [Errand]) -> Bool {
   headless.is_otherwise_like(jobs) and every job: u32 {
-    (headless.head_sizes.get(job) else 0) == head_size_of(errands, jobs, job)
+    headless.head_size_of(job) == head_size_of(errands, jobs, job)
   }
 }
 
@@ -69,9 +68,17 @@ spec fn Split.is_sound(self) -> Bool {
   @headless.is_otherwise_like(@pairs.jobs) and not @pairs.jobs.are_headless() and @limit > 0
 }
 
-spec fn Split.head_size(self) -> u8 { @headless.head_sizes.get(@job) else 0 }
 spec fn Split.whole(self) -> Question { Question.whole(@pairs, @job, @limit) }
-spec fn Split.by_head(self) -> Question { Question { ..@whole(), head_size: @head_size() } }
+
+spec fn Split.shares_head(self, profile: u32) -> Bool {
+  @headless.head_size_of(@job) is some(size) and @pairs.shares_head(@job, profile, size)
+}
+
+// This asks for nothing if the job has no head.
+spec fn Split.by_head(self) -> Question {
+  head_size = @headless.head_size_of(@job) else return Question { ..@whole(), largest: 0 }
+  Question { ..@whole(), head_size }
+}
 
 spec fn Split.by_rest(self) -> Question {
   Question.whole(Pairs { ..@pairs, jobs: @headless }, @job, @limit)
@@ -80,7 +87,7 @@ spec fn Split.by_rest(self) -> Question {
 // What leaving out the head does to each pair.
 spec fn Split.understates(self, profile: u32) -> Bool {
   (pair, seen) = (@pairs.match_of(@job, profile), @by_rest().pairs.match_of(@job, profile))
-  if @pairs.shares_head(@job, profile, @head_size()) {
+  if @shares_head(profile) {
     (seen == pair or is_ahead(pair, seen))
       and (@whole().wants(profile) or not @by_rest().wants(profile))
   } else {
@@ -107,11 +114,11 @@ proof fn the_rest_understates(split: Split, profile: u32) {
   (pairs, fewer, job) = (split.pairs, split.by_rest().pairs, split.job)
   unfold known_tags(pairs.catalog, pairs.jobs, job)
   unfold known_tags(pairs.catalog, fewer.jobs, job)
-  cut = min(Int(split.head_size()), pairs.known(job).size)
+  cut = min(Int(split.headless.head_size_of(job) else 0), pairs.known(job).size)
   prove fewer.known(job) == pairs.known(job)[cut..]
   sharing_fewer(pairs, fewer, job, profile)
   prove pairs.suits(job, profile) == fewer.suits(job, profile)
-  if not pairs.shares_head(job, profile, split.head_size()) {
+  if not split.shares_head(profile) {
     none_are_shared_earlier(pairs, job, profile, cut)
     sharing_fewer(fewer, pairs, job, profile)
   }
@@ -124,9 +131,7 @@ spec fn Split.has_parts(self, by_rest: [Match], by_head: [Match]) -> Bool {
     and every profile: u32 { @understates(profile) }
 }
 
-spec fn Split.is_exact(self, found: Match) -> Bool {
-  not @pairs.shares_head(@job, found.profile, @head_size())
-}
+spec fn Split.is_exact(self, found: Match) -> Bool { not @shares_head(found.profile) }
 
 spec fn Split.exact(self, by_rest: [Match], by_head: [Match]) -> [Match] {
   by_rest.filter(found => @is_exact(found)) + by_head

@@ -40,7 +40,7 @@ spec fn is_threshold_of(threshold: Threshold, shortlist: Shortlist, of_job: Thre
 }
 
 // One job, and the profiles to match it with.
-internal spec data Task { pairs: Pairs, job: u32, sizes: Sizes, head_size: u8?, share: Share }
+internal spec data Task { pairs: Pairs, job: u32, sizes: Sizes, head_size: HeadSize?, share: Share }
 
 spec fn Task.threshold(self) -> Threshold { @pairs.jobs.threshold_of(@job) }
 
