@@ -35,7 +35,7 @@ internal fn head_errands(
   band: ProofOnly<Band>,
 ) -> List<Errand> {
   proved require are_batches(batches, Pairs { catalog, jobs })
-  proved require every batch in batches { batch.is_within(band, jobs) }
+  proved require every batch in batches { batch.is_routed_for(band, jobs) }
 
   claim are_heads(result, jobs, band)
 
@@ -54,13 +54,13 @@ fn add_heads(catalog: Catalog, batch: Batch, edit errands: List<Errand>) -> Int 
   spec start = old errands.size
 
   claim (old errands).is_prefix_of(errands)
-    and are_heads_of(errands[start..], batch, batch.mains.size)
+    and are_heads_of(errands[start..], batch, batch.routes.size)
 
   var cost = 0
-  for n, main in batch.mains {
+  for n, route in batch.routes {
     invariant (old errands).is_prefix_of(errands) and are_heads_of(errands[start..], batch, n)
 
-    if main is some(Main { family, head_size: some(head_size), .. }) {
+    if route is :in_stripes(Main { family, head_size: some(head_size), .. }) {
       place = u32(batch.span.start + n)
       errands.push(Errand { job_size: batch.span.size, place, sizes: all_sizes, head_size })
       cost += visit_cost(batch.span.size, catalog.lists.size_of(family))

@@ -113,13 +113,13 @@ fn match_batches(
   spec pairs = Pairs { catalog, jobs }
 
   proved require catalog.serves(band.floor) and are_batches(batches, pairs)
-  proved require every batch in batches { batch.is_within(band, jobs) }
+  proved require every batch in batches { batch.is_routed_for(band, jobs) }
 
   claim answers_band(result, pairs, band, limit)
 
   proof only_the_band_has_mains(batches, pairs, band)
   in_stripes = match_in_stripes(catalog, jobs, band, batches, limit, tuning)
-  left = errands(catalog, jobs, band, batches)
+  left = errands(catalog, batches, proof_only(jobs), proof_only(band))
   pairwise = match_pairwise(catalog, jobs, left, limit)
   spec both = in_stripes + pairwise
   proof both_ways_settle_all(pairs, band, batches, left, in_stripes, pairwise, limit)
@@ -135,7 +135,7 @@ fn match_batches(
   matches
 }
 
-// Returns the best short profiles for each job that has a main family.
+// Returns the best short profiles for each job whose route is in stripes.
 fn match_in_stripes(
   catalog: Catalog,
   jobs: Jobs,
@@ -257,19 +257,25 @@ fn run_round(
   hauls
 }
 
-// Returns what the rounds leave: all of a job that has no main family, and the others' long
-// profiles.
-fn errands(catalog: Catalog, jobs: Jobs, band: Band, batches: [Batch]) -> List<Errand> {
+// Returns what the rounds leave: all of a pairwise job, and the long profiles of one in stripes.
+fn errands(
+  catalog: Catalog,
+  batches: [Batch],
+  jobs: ProofOnly<Jobs>,
+  band: ProofOnly<Band>,
+) -> List<Errand> {
   spec pairs = Pairs { catalog, jobs }
 
   proved require are_batches(batches, pairs)
+  proved require every batch in batches { batch.is_routed_for(band, jobs) }
+
   claim are_left(result, pairs, band, batches, batches.size)
 
   has_long = catalog.has_long_profiles()
   var left = List<Errand>()
   for at, batch in batches {
     spec before = left
-    add_errands(catalog, jobs, band, batch, has_long, edit left)
+    add_errands(catalog, batch, has_long, edit left)
     proof leaving_more(before, left[before.size..], pairs, band, batches, at)
   }
 
@@ -278,8 +284,6 @@ fn errands(catalog: Catalog, jobs: Jobs, band: Band, batches: [Batch]) -> List<E
 
 fn add_errands(
   catalog: Catalog,
-  jobs: Jobs,
-  band: Band,
   batch: Batch,
   has_long_profiles: Bool,
   edit errands: List<Errand>,
@@ -288,22 +292,20 @@ fn add_errands(
 
   proved require has_long_profiles or has_only_short_profiles(catalog)
   claim (old errands).is_prefix_of(errands)
-    and are_left_of(errands[start..], Pairs { catalog, jobs }, band, batch, batch.mains.size)
+    and are_left_of(errands[start..], catalog, batch, batch.routes.size)
 
   job_size = batch.span.size
   all_sizes = Sizes { smallest: 1, largest: catalog.largest_size }
   long_sizes = Sizes { ..all_sizes, smallest: largest_short_size + 1 }
   largest = min(catalog.largest_size, catalog.threshold.largest_partner(job_size, job_size))
   has_long_partners = has_long_profiles and largest > largest_short_size
-  numbers = jobs.sets.shelf(job_size).numbers
-  for n, main in batch.mains {
+  for n, route in batch.routes {
     place = u32(batch.span.start + n)
-    if (main is none or has_long_partners) and band.has(jobs.threshold_of(numbers[place])) {
-      errands.push(Errand {
-        job_size,
-        place,
-        sizes: if main is none { all_sizes } else { long_sizes },
-      })
+    match route {
+      :pairwise => errands.push(Errand { job_size, place, sizes: all_sizes })
+      :in_stripes(_) if has_long_partners =>
+        errands.push(Errand { job_size, place, sizes: long_sizes })
+      :in_stripes(_) | :outside_band => {}
     }
   }
 }

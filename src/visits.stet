@@ -50,8 +50,21 @@ internal data Visit {
 // its head, see heads.stet.
 internal data Main { family: u32, most_elsewhere: u8, head_size: HeadSize? }
 
-// Some jobs of one size, and each one's main family, or none if it makes no visits.
-internal data Batch { span: Span, mains: List<Main?> }
+// How the search of one band deals with a job.
+internal type Route =
+  // Its threshold is in another band, so it gets no matches in this one.
+  | outside_band
+  // It's too long for stripes, or has too few candidates, so it makes no visits.
+  | pairwise
+  // It makes visits for its short profiles. Any long ones are still matched pairwise.
+  | in_stripes(Main)
+
+internal fn Route.main(self) -> Main? {
+  if self is :in_stripes(main) { main } else { none }
+}
+
+// Some jobs of one size, and each one's route.
+internal data Batch { span: Span, routes: List<Route> }
 
 // Only the band's jobs make visits. One is left to be matched pairwise if its lists have no more
 // than `few_candidates` on average. A main list is `head_ratio` times as long as any in the head.
@@ -63,7 +76,7 @@ internal fn batches_of(
   head_ratio: Int,
 ) -> List<Batch> {
   claim are_batches(result, Pairs { catalog, jobs })
-  claim every batch in result { batch.is_within(band, jobs) }
+  claim every batch in result { batch.is_routed_for(band, jobs) }
 
   spans = jobs.sets.spans(max(least_batch_tags, jobs.sets.total_size() / batch_count))
   each_batch(spans, jobs, span => batch_of(catalog, jobs, band, span, few_candidates, head_ratio))
@@ -80,24 +93,30 @@ fn batch_of(
   spec pairs = Pairs { catalog, jobs }
 
   claim result.span == span and if span.is_in(jobs.sets) { result.is_right(pairs) }
-  claim result.is_within(band, jobs)
+  claim result.is_routed_for(band, jobs)
 
   shelf = jobs.sets.shelf(span.size)
-  var job = Job(), mains = List<Main?>.filled(span.end - span.start, none)
-  if span.size > largest_short_size { return Batch { span, mains } }
+  var job = Job(), routes = List.filled(span.end - span.start, Route.pairwise)
+  for n in 0..routes.size {
+    invariant routes.size == span.end - span.start and every at, route in routes {
+      (route is :outside_band)
+        == (at < n and not band.has(jobs.threshold_of(Batch { span, routes }.job(jobs, at))))
+    }
 
-  for n in 0..mains.size {
     threshold = jobs.threshold_of(shelf.numbers[span.start + n])
-    if not band.has(threshold) { continue }
-
-    job.load(jobs, shelf, u32(span.start + n), catalog)
-    prefix = job.known[..job.prefix_size(threshold)]
-    if has_more_candidates(catalog, prefix, few_candidates) {
-      mains[n] = main_of(catalog, job, prefix, head_ratio)
+    if not band.has(threshold) {
+      routes[n] = :outside_band
+    } else if span.size <= largest_short_size {
+      job.load(jobs, shelf, u32(span.start + n), catalog)
+      prefix = job.known[..job.prefix_size(threshold)]
+      if has_more_candidates(catalog, prefix, few_candidates)
+          and main_of(catalog, job, prefix, head_ratio) is some(main) {
+        routes[n] = :in_stripes(main)
+      }
     }
   }
 
-  Batch { span, mains }
+  Batch { span, routes }
 }
 
 fn has_more_candidates(catalog: Catalog, prefix: [u32], per_tag: Int) -> Bool {
@@ -160,15 +179,15 @@ internal fn main_visits(catalog: Catalog, jobs: Jobs, batches: [Batch]) -> List<
 fn main_visits_of(catalog: Catalog, jobs: Jobs, batch: Batch) -> List<Visit> {
   spec round = Round.first(Pairs { catalog, jobs })
 
-  claim if batch.is_right(round.pairs) { round.plans(result, batch, batch.mains.size) }
+  claim if batch.is_right(round.pairs) { round.plans(result, batch, batch.routes.size) }
 
   size = batch.span.size
   numbers = jobs.sets.shelf(size).numbers
   var visits = List<Visit>()
-  visits.reserve_exact(batch.mains.size)
-  for n, main in batch.mains {
+  visits.reserve_exact(batch.routes.size)
+  for n, route in batch.routes {
     spec before = visits
-    if main?.family is some(family) {
+    if route is :in_stripes(Main { family, .. }) {
       visits.push(Visit {
         job: numbers[batch.span.start + n],
         place: u32(batch.span.start + n),
@@ -208,19 +227,19 @@ internal fn other_visits(
 fn other_visits_of(catalog: Catalog, jobs: Jobs, batch: Batch, cutoffs: [Grade]) -> List<Visit> {
   spec round = Round.second(Pairs { catalog, jobs }, cutoffs)
 
-  claim if batch.is_right(round.pairs) { round.plans(result, batch, batch.mains.size) }
+  claim if batch.is_right(round.pairs) { round.plans(result, batch, batch.routes.size) }
 
   shelf = jobs.sets.shelf(batch.span.size)
   var visits = List<Visit>(), job = Job()
-  for n, main in batch.mains {
+  for n, route in batch.routes {
     invariant if batch.is_right(round.pairs) { round.plans(visits, batch, n) }
 
-    if n + lookahead < batch.mains.size {
+    if n + lookahead < batch.routes.size {
       cutoffs.prefetch(shelf.numbers[batch.span.start + n + lookahead])
     }
 
     spec before = visits
-    if main is some(Main { family, most_elsewhere, .. }) {
+    if route is :in_stripes(Main { family, most_elsewhere, .. }) {
       place = u32(batch.span.start + n)
       number = shelf.numbers[place]
       if could_share_enough(cutoffs[number], u8(shelf.size), most_elsewhere) {

@@ -1,5 +1,6 @@
 import ./catalog { band_of, prepare }
 import ./grade { first_cutoff, grade_of }
+import ./threshold { Threshold }
 
 // Tags 10, 20 and 30 are one family. Tags 1 and 3 are rarer, and each in another. A `stray` profile
 // has one tag of the first family, which isn't in its prefix.
@@ -16,9 +17,16 @@ fn crowd(has_stray: Bool = true) -> (Catalog, Jobs) {
 
 test "a job is matched pairwise if it's long, or has few candidates" {
   (catalog, jobs) = crowd()
-  mains = batches_of(catalog, jobs, band_of(catalog), 4, 100)
-    .map(batch => (Int(batch.span.size), batch.mains.map(main => main?.family)))
-  expect mains == [(1, [none]), (5, [0]), (128, [none])]
+  batches = batches_of(catalog, jobs, band_of(catalog), 4, 100)
+  expect batches.map(batch => Int(batch.span.size)) == [1, 5, 128]
+  expect batches[0].routes == [:pairwise] and batches[2].routes == [:pairwise]
+  expect batches[1].routes is [:in_stripes(Main { family: 0, .. })]
+}
+
+test "a job that's outside the band is marked as that, however long it is" {
+  (catalog, jobs) = crowd()
+  batches = batches_of(catalog, jobs, Band { floor: Threshold.percent(41) }, 4, 100)
+  expect batches.flat_map(batch => batch.routes) == List.filled(3, Route.outside_band)
 }
 
 test "a job visits its main family first, and then the rest of its prefix" {
@@ -49,6 +57,6 @@ test "a job's head is its rarest tags whose lists are far shorter than its main 
   profiles = List<List<Int>>.filled_by(40, n => [0, 10] + [1, 2, 3].filter(tag => n < 2 * tag))
   (catalog, jobs) = prepare([[0, 10, 1, 2, 3]], profiles, 1, 10)
   (ratio, head_size) = each((21, none), (20, some(1)), (10, some(2)), (2, some(3)))
-  expect batches_of(catalog, jobs, band_of(catalog), 0, ratio)[0].mains[0]?.head_size
+  expect batches_of(catalog, jobs, band_of(catalog), 0, ratio)[0].routes[0].main()?.head_size
     == head_size.map(size => u8(size))
 }

@@ -17,7 +17,7 @@ internal spec fn are_heads(errands: [Errand], jobs: Jobs, band: Band) -> Bool {
 
 // The errands are for some of the first `count` jobs of a batch.
 spec fn are_heads_of(errands: [Errand], batch: Batch, count: Int) -> Bool {
-  count <= batch.mains.size
+  count <= batch.routes.size
     and is_chain(errands, (a, b) => a.place < b.place)
     and every errand in errands {
       n = errand.place - batch.span.start
@@ -25,7 +25,7 @@ spec fn are_heads_of(errands: [Errand], batch: Batch, count: Int) -> Bool {
         and errand.sizes == all_sizes
         and errand.head_size is not none
         and 0 <= n < count
-        and batch.mains[n] is not none
+        and batch.routes[n] is :in_stripes(_)
     }
 }
 
@@ -45,8 +45,9 @@ proof fn one_more_batch(
 ) {
   spec (batch, jobs) = (batches[at], pairs.jobs)
 
-  require are_batches(batches, pairs), 0 <= at < batches.size, batch.is_within(band, jobs)
-  require are_from(errands, batches[..at], jobs, band), are_heads_of(added, batch, batch.mains.size)
+  require are_batches(batches, pairs), 0 <= at < batches.size, batch.is_routed_for(band, jobs)
+  require are_from(errands, batches[..at], jobs, band),
+    are_heads_of(added, batch, batch.routes.size)
 
   claim are_from(errands + added, batches[..at + 1], jobs, band)
 }

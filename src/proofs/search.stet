@@ -16,23 +16,23 @@ spec fn has_only_short_partners(catalog: Catalog, job_size: Count) -> Bool {
 }
 
 // The errands are for the first `count` jobs of a batch.
-spec fn are_left_of(errands: [Errand], pairs: Pairs, band: Band, batch: Batch, count: Int) -> Bool {
-  count <= batch.mains.size
+spec fn are_left_of(errands: [Errand], catalog: Catalog, batch: Batch, count: Int) -> Bool {
+  count <= batch.routes.size
     and is_chain(errands, (a, b) => a.place < b.place)
     and (every errand in errands {
       n = errand.place - batch.span.start
       errand.job_size == batch.span.size
         and 0 <= n < count
+        and batch.routes[n] is not :outside_band
         and errand.sizes.smallest
-          == (if batch.mains[n] is none { 1 } else { largest_short_size + 1 })
-        and errand.sizes.largest == pairs.catalog.largest_size
+          == (if batch.routes[n] is :pairwise { 1 } else { largest_short_size + 1 })
+        and errand.sizes.largest == catalog.largest_size
         and errand.head_size is none
-        and band.has(pairs.jobs.threshold_of(batch.job(pairs.jobs, n)))
     })
     and every n in 0..count {
       (any errand in errands { errand.place == batch.span.start + n })
-        or (batch.mains[n] is not none and has_only_short_partners(pairs.catalog, batch.span.size))
-        or not band.has(pairs.jobs.threshold_of(batch.job(pairs.jobs, n)))
+        or (batch.routes[n] is :in_stripes(_) and has_only_short_partners(catalog, batch.span.size))
+        or batch.routes[n] is :outside_band
     }
 }
 
@@ -77,7 +77,7 @@ spec fn are_left(
         and any at in 0..count { batches[at].span.has(errand.job_size, errand.place) }
     })
     and every at in 0..count {
-      every n in 0..batches[at].mains.size {
+      every n in 0..batches[at].routes.size {
         is_seen_to(errands, pairs, band, batches, batches[at].job(pairs.jobs, n))
       }
     }
@@ -96,7 +96,8 @@ proof fn leaving_more(
   require are_batches(batches, pairs),
     0 <= at < batches.size,
     are_left(errands, pairs, band, batches, at)
-  require are_left_of(added, pairs, band, batch, batch.mains.size)
+  require batch.is_routed_for(band, jobs),
+    are_left_of(added, pairs.catalog, batch, batch.routes.size)
 
   claim are_left(errands + added, pairs, band, batches, at + 1)
 
@@ -107,7 +108,7 @@ proof fn leaving_more(
   }
 
   prove are_errands(errands + added, jobs)
-  prove every n in 0..batch.mains.size {
+  prove every n in 0..batch.routes.size {
     is_seen_to(added, pairs, band, batches, batch.job(jobs, n))
   } by {
     job = batch.job(jobs, n)

@@ -8,23 +8,25 @@ internal spec fn Batch.job(self, jobs: Jobs, n: Int) -> u32 {
 
 internal spec fn Batch.is_right(self, pairs: Pairs) -> Bool {
   @span.is_in(pairs.jobs.sets)
-    and @mains.size == @span.end - @span.start
-    and every n, main in @mains {
-      if main is some(Main { family, most_elsewhere, .. }) {
+    and @routes.size == @span.end - @span.start
+    and every n, route in @routes {
+      if route is :in_stripes(Main { family, most_elsewhere, .. }) {
         @span.size <= largest_short_size
           and most_elsewhere >= pairs.most_elsewhere(@job(pairs.jobs, n), family, 0)
       }
     }
 }
 
-internal spec fn Batch.is_within(self, band: Band, jobs: Jobs) -> Bool {
-  every n, main in @mains { main is none or band.has(jobs.threshold_of(@job(jobs, n))) }
+internal spec fn Batch.is_routed_for(self, band: Band, jobs: Jobs) -> Bool {
+  every n, route in @routes {
+    (route is not :outside_band) == band.has(jobs.threshold_of(@job(jobs, n)))
+  }
 }
 
 internal proof fn only_the_band_has_mains(batches: [Batch], pairs: Pairs, band: Band) {
   spec jobs = pairs.jobs
 
-  require are_batches(batches, pairs), every batch in batches { batch.is_within(band, jobs) }
+  require are_batches(batches, pairs), every batch in batches { batch.is_routed_for(band, jobs) }
 
   claim every job: u32 {
     main_family_of(batches, jobs, job) is none or band.has(jobs.threshold_of(job))
@@ -43,7 +45,7 @@ internal spec fn main_family_of(batches: [Batch], jobs: Jobs, job: u32) -> u32? 
   opaque
   (size, place) = (jobs.sets.tags(job).size, jobs.sets.place_of(job))
   at = try batches.find_where(batch => batch.span.has(size, place))
-  (try batches[at].mains.get(place - batches[at].span.start))?.family
+  (try batches[at].routes.get(place - batches[at].span.start)).main()?.family
 }
 
 internal proof fn mains_are_in_their_batches(batches: [Batch], pairs: Pairs) {
@@ -52,15 +54,15 @@ internal proof fn mains_are_in_their_batches(batches: [Batch], pairs: Pairs) {
   require are_batches(batches, pairs)
 
   claim every batch in batches {
-    every n, main in batch.mains {
-      main_family_of(batches, jobs, batch.job(jobs, n)) == main?.family
+    every n, route in batch.routes {
+      main_family_of(batches, jobs, batch.job(jobs, n)) == route.main()?.family
     }
   }
 
   claim every job: u32 {
     pairs.job_size(job) == 0 or any batch in batches {
       n = jobs.sets.place_of(job) - batch.span.start
-      0 <= n < batch.mains.size and batch.job(jobs, n) == job
+      0 <= n < batch.routes.size and batch.job(jobs, n) == job
     }
   } by {
     prove covers(
@@ -138,17 +140,17 @@ internal spec fn Round.is_planned(self, visits: [Visit], batches: [Batch]) -> Bo
 // The same, for the first `count` jobs of a batch.
 spec fn Round.plans(self, visits: [Visit], batch: Batch, count: Int) -> Bool {
   opaque
-  0 <= count <= batch.mains.size
+  0 <= count <= batch.routes.size
     and @allows(visits)
     and (every visit in visits {
       n = visit.place - batch.span.start
       visit.job_size == batch.span.size
         and 0 <= n < count
         and visit.job == batch.job(@pairs.jobs, n)
-        and batch.mains[n]?.family == visit.main_family
+        and batch.routes[n].main()?.family == visit.main_family
     })
     and every n in 0..count {
-      if batch.mains[n] is some(main) {
+      if batch.routes[n] is :in_stripes(main) {
         @has_enough(visits, batch.job(@pairs.jobs, n), main.family)
       }
     }
@@ -263,9 +265,9 @@ proof fn stopping_loses_nothing(round: Round, visits: [Visit], job: u32, main: u
 proof fn planning_one_more(round: Round, before: [Visit], visits: [Visit], batch: Batch, n: Int) {
   spec (job, added) = (batch.job(round.pairs.jobs, n), visits[before.size..])
 
-  require batch.is_right(round.pairs), 0 <= n < batch.mains.size
+  require batch.is_right(round.pairs), 0 <= n < batch.routes.size
   require round.plans(before, batch, n), before.is_prefix_of(visits)
-  require if batch.mains[n] is some(main) {
+  require if batch.routes[n] is :in_stripes(main) {
     round.plans_job(added, job, main.family)
   } else {
     added == []
@@ -285,7 +287,7 @@ proof fn chaining_plans(round: Round, lists: [List<Visit>], batches: [Batch], co
   spec (all, pairs) = (flattened(lists[..count]), round.pairs)
 
   require are_batches(batches, pairs), 0 <= count <= lists.size == batches.size
-  require every at, batch in batches { round.plans(lists[at], batch, batch.mains.size) }
+  require every at, batch in batches { round.plans(lists[at], batch, batch.routes.size) }
 
   claim round.allows(all)
   claim every visit in all {
@@ -301,7 +303,7 @@ proof fn chaining_plans(round: Round, lists: [List<Visit>], batches: [Batch], co
   if count > 0 {
     last = count - 1
     chaining_plans(round, lists, batches, last)
-    unfold round.plans(lists[last], batches[last], batches[last].mains.size)
+    unfold round.plans(lists[last], batches[last], batches[last].routes.size)
     prove every at in 0..last {
       every a in lists[at] {
         every b in lists[last] { may_precede(a, b) }
@@ -314,7 +316,7 @@ proof fn joining_plans(round: Round, lists: [List<Visit>], batches: [Batch]) {
   spec (all, jobs) = (flattened(lists), round.pairs.jobs)
 
   require are_batches(batches, round.pairs), lists.size == batches.size
-  require every at, batch in batches { round.plans(lists[at], batch, batch.mains.size) }
+  require every at, batch in batches { round.plans(lists[at], batch, batch.routes.size) }
 
   claim round.is_planned(all, batches)
 
@@ -325,15 +327,17 @@ proof fn joining_plans(round: Round, lists: [List<Visit>], batches: [Batch]) {
       main_family_of(batches, jobs, visit.job) == visit.main_family
     }
   } by {
-    unfold round.plans(lists[at], batches[at], batches[at].mains.size)
+    unfold round.plans(lists[at], batches[at], batches[at].routes.size)
   }
 
   prove every at, batch in batches {
-    every n, main in batch.mains {
-      if main is some(Main { family, .. }) { round.has_enough(all, batch.job(jobs, n), family) }
+    every n, route in batch.routes {
+      if route is :in_stripes(Main { family, .. }) {
+        round.has_enough(all, batch.job(jobs, n), family)
+      }
     }
   } by {
-    unfold round.plans(lists[at], batch, batch.mains.size)
+    unfold round.plans(lists[at], batch, batch.routes.size)
   }
 }
 
