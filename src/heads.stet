@@ -80,7 +80,7 @@ internal fn headless_jobs(jobs: Jobs, errands: [Errand]) -> Jobs {
       (head_sizes.get(job) else none) == head_size_of(errands[..at], jobs, job)
     }
 
-    head_sizes[jobs.sets.shelf(errand.job_size).numbers[errand.place]] = errand.head_size
+    head_sizes[errand.job_number(jobs)] = errand.head_size
   }
 
   jobs.headless(head_sizes)

@@ -32,10 +32,16 @@ internal spec fn Errand.is_of(self, jobs: Jobs) -> Bool {
   @place < jobs.sets.numbers(@job_size).size
 }
 
+internal fn Errand.job_number(self, jobs: Jobs) -> u32 {
+  claim if @is_of(jobs) { result == @job(jobs) }
+
+  jobs.sets.shelf(@job_size).numbers[@place]
+}
+
 internal fn Errand.threshold(self, jobs: Jobs) -> Threshold {
   claim if @is_of(jobs) { result == jobs.threshold_of(@job(jobs)) }
 
-  jobs.threshold_of(jobs.sets.shelf(@job_size).numbers[@place])
+  jobs.threshold_of(@job_number(jobs))
 }
 
 internal fn Errand.load(self, catalog: Catalog, jobs: Jobs, edit job: Job) {
@@ -52,12 +58,7 @@ internal fn Errand.prefix_size(self, job: Job, threshold: Threshold) -> Int {
 // A profile that a job has collided with.
 type Met { shelf: read Shelf, place: u32 }
 
-fn Met.shares_head(self, job: Job, head_size: HeadSize?) -> Bool {
-  claim result == if head_size is some(size) { has_any(@shelf.tags_at(@place), job.known[..size]) }
-
-  head = job.known[..head_size else return true]
-  @shelf.count_if_at_least(@place, 1, tag => head.has(tag)) is not none
-}
+inline fn Met.number(self) -> u32 { @shelf.numbers[@place] }
 
 // The profiles that a job has collided with so far, by their order on the shelves, as a set and as
 // a list.
@@ -97,6 +98,16 @@ fn ProfileTags.pass(edit self, filter: Filter, profile: Met) -> Bool {
   is_accepted = filter.accepts(@set)
   remove_all(edit @set, @list)
   is_accepted
+}
+
+// All that an errand asks of a profile. `tags` has the job's known tags as a set.
+type Query {
+  number: u32,
+  job: read Job,
+  tags: read BitSet,
+  threshold: Threshold,
+  filter: read Filter,
+  head_size: HeadSize?,
 }
 
 // Its sets are left empty after each job.
@@ -149,15 +160,23 @@ internal fn Verifier.search(edit self, catalog: Catalog, jobs: Jobs, errand: Err
   }
 
   errand.load(catalog, jobs, edit @job)
-  number = jobs.sets.shelf(errand.job_size).numbers[errand.place]
-  job_threshold = jobs.threshold_of(number)
-  sizes = share.sizes_among(errand.sizes)
   add_all(edit @job_tags, @job.known)
+  number = errand.job_number(jobs)
+  query = Query {
+    number,
+    job: @job,
+    tags: @job_tags,
+    threshold: jobs.threshold_of(number),
+    filter: jobs.filter_of(number),
+    head_size: errand.head_size,
+  }
+
+  sizes = share.sizes_among(errand.sizes)
 
   // The prefix gets shorter as the threshold rises.
   var position = 0, met = List<Met>()
   spec var seen = List<u32>()
-  while position < errand.prefix_size(@job, threshold_now(@shortlist, job_threshold)) {
+  while position < errand.prefix_size(@job, threshold_now(@shortlist, query.threshold)) {
     invariant if is_ready {
       0 <= position <= @job.known.size
         and @shortlist.follows((old self).shortlist)
@@ -168,7 +187,7 @@ internal fn Verifier.search(edit self, catalog: Catalog, jobs: Jobs, errand: Err
 
     spec (searched, before) = (@searched_families, @shortlist)
     if @searched_families.add(catalog.families.of_tag[@job.known[position]]) {
-      threshold = threshold_now(@shortlist, job_threshold)
+      threshold = threshold_now(@shortlist, query.threshold)
       candidates = catalog.candidates_at(@job, position, threshold, sizes)
       proof if is_ready { lower_pairs_are_no_use(task, @shortlist, seen, threshold) }
       met.clear()
@@ -182,12 +201,7 @@ internal fn Verifier.search(edit self, catalog: Catalog, jobs: Jobs, errand: Err
         proof_only(seen),
       )
       verify(
-        number,
-        @job,
-        errand.head_size,
-        @job_tags,
-        job_threshold,
-        jobs.filter_of(number),
+        query,
         met,
         catalog,
         edit @profile_tags,
@@ -216,7 +230,7 @@ internal fn Verifier.search(edit self, catalog: Catalog, jobs: Jobs, errand: Err
       all,
       seen,
       position,
-      threshold_now(all, job_threshold),
+      threshold_now(all, query.threshold),
     )
   }
 
@@ -318,12 +332,7 @@ inline fn gather(
 
 // Offers the shortlist each of these profiles that qualifies and suits the job.
 fn verify(
-  job: u32,
-  loaded: Job,
-  head_size: HeadSize?,
-  job_tags: BitSet,
-  job_threshold: Threshold,
-  filter: Filter,
+  query: Query,
   met: [Met],
   catalog: Catalog,
   edit profile_tags: ProfileTags,
@@ -331,12 +340,7 @@ fn verify(
   task: ProofOnly<Task>,
   seen: ProofOnly<List<u32>>,
 ) {
-  spec is_ready = identical(task.pairs.catalog, catalog)
-    and (job, head_size) == (task.job, task.head_size)
-    and is_loaded(loaded, task.pairs, job)
-    and job_threshold == task.threshold()
-    and identical(filter, task.pairs.jobs.filter_of(job))
-    and has_just(job_tags, task.pairs.known(job))
+  spec is_ready = task.is_asked_by(query, catalog)
     and task.are_new(seen, met)
     and task.has_verified(old shortlist, seen)
 
@@ -353,34 +357,63 @@ fn verify(
 
     if met.get(at + lookahead) is some(soon) { soon.shelf.prefetch(soon.place) }
 
-    threshold = threshold_now(shortlist, job_threshold)
-    needed = threshold.least_shared(loaded.size, next.shelf.size)
+    threshold = threshold_now(shortlist, query.threshold)
     spec (before, done) = (shortlist, seen + profiles_of(met[..at]))
-    proof if is_ready { the_next_is_new(task, job_tags, shortlist, seen, met, at) }
-    is_paused = catalog.has_pauses() and catalog.is_paused(next.shelf.numbers[next.place])
-    if not is_paused
-        and next.shelf.count_if_at_least(next.place, needed, tag => job_tags.has(tag))
-          is some(shared) {
-      profile = next.shelf.numbers[next.place]
-      suits =
-        not filter.bars(profile) and (not filter.names_tags() or profile_tags.pass(filter, next))
-      prove if is_ready { suits == task.pairs.suits(job, profile) }
-      is_wanted = suits and next.shares_head(loaded, head_size)
-      prove if is_ready and suits { is_wanted == task.pairs.shares_head(job, profile, head_size) }
-      if is_wanted {
-        shortlist.offer(Match {
-          job,
-          profile,
-          shared: u32(shared),
-          combined: u32(loaded.size + next.shelf.size - shared),
-        })
-      }
+    proof if is_ready { the_next_is_new(task, seen, met, at) }
+    if query.match_with(next, threshold, catalog, edit profile_tags, task) is some(found) {
+      shortlist.offer(found)
     }
 
     proof if is_ready {
       verifying(task, before, shortlist, done, next.profile(), threshold)
     }
   }
+}
+
+// Returns the job's match with a profile, or none if that's ruled out or doesn't reach `threshold`.
+// The order of these tests only affects the time.
+inline fn Query.match_with(
+  self,
+  met: Met,
+  threshold: Threshold,
+  catalog: Catalog,
+  edit profile_tags: ProfileTags,
+  task: ProofOnly<Task>,
+) -> Match? {
+  spec is_ready = task.is_asked_by(self, catalog) and met.is_in(catalog)
+
+  claim if is_ready {
+    (result is not none) == task.accepts(met.profile(), threshold)
+      and if result is some(found) { found == task.match_of(met.profile()) }
+  }
+
+  // This is first so that a long profile that's paused is never counted. Its number isn't likely to
+  // be in the cache, so that's only read if there are pauses.
+  if catalog.has_pauses() and catalog.is_paused(met.number()) { return none }
+
+  // The count stops early and rules out most candidates, so few get to the tests after it.
+  proof if is_ready { counting_the_shared(task, @tags, met) }
+  needed = threshold.least_shared(@job.size, met.shelf.size)
+  shared = try met.shelf.count_if_at_least(met.place, needed, tag => @tags.has(tag))
+
+  // Barring needs only the number, while the other conditions need a copy of the tags.
+  profile = met.number()
+  if @filter.bars(profile) { return none }
+  if @filter.names_tags() and not profile_tags.pass(@filter, met) { return none }
+
+  // This is last since it seldom fails, as the profile came from the list for a tag of the head.
+  if not @shares_head(met) { return none }
+
+  combined = @job.size + met.shelf.size - shared
+  Match { job: @number, profile, shared: u32(shared), combined: u32(combined) }
+}
+
+fn Query.shares_head(self, met: Met) -> Bool {
+  claim result
+    == if @head_size is some(size) { has_any(met.shelf.tags_at(met.place), @job.known[..size]) }
+
+  head = @job.known[..@head_size else return true]
+  met.shelf.count_if_at_least(met.place, 1, tag => head.has(tag)) is not none
 }
 
 // Once a job has enough matches, the last of them sets a higher threshold for the rest.

@@ -29,6 +29,10 @@ internal spec fn Verifier.is_between_jobs(self) -> Bool {
 
 spec fn Met.profile(self) -> u32 { @shelf.numbers.get(@place) else 0 }
 
+spec fn Met.is_in(self, catalog: Catalog) -> Bool {
+  @shelf.is_in(catalog.profiles) and @place < @shelf.numbers.size
+}
+
 spec fn profiles_of(met: [Met]) -> [u32] { met.map(one => one.profile()) }
 
 spec fn is_threshold_of(threshold: Threshold, shortlist: Shortlist, of_job: Threshold) -> Bool {
@@ -55,6 +59,23 @@ internal spec fn Task.wants(self, profile: u32) -> Bool {
 }
 
 internal spec fn Task.match_of(self, profile: u32) -> Match { @pairs.match_of(@job, profile) }
+
+spec fn Task.is_asked_by(self, query: Query, catalog: Catalog) -> Bool {
+  identical(@pairs.catalog, catalog)
+    and (query.number, query.head_size) == (@job, @head_size)
+    and is_loaded(query.job, @pairs, @job)
+    and query.threshold == @threshold()
+    and identical(query.filter, @pairs.jobs.filter_of(@job))
+    and has_just(query.tags, @pairs.known(@job))
+}
+
+// The pair is worth offering to a shortlist that has this threshold.
+spec fn Task.accepts(self, profile: u32, threshold: Threshold) -> Bool {
+  pair = @match_of(profile)
+  reaches(threshold, pair.shared, pair.combined)
+    and @pairs.suits(@job, profile)
+    and @pairs.shares_head(@job, profile, @head_size)
+}
 
 // The matches are true and different, and any that's wanted is only left out for enough better
 // ones.
@@ -98,10 +119,7 @@ spec fn Task.has_marked(self, marks: BitSet, seen: [u32]) -> Bool {
 
 spec fn Task.are_new(self, seen: [u32], met: [Met]) -> Bool {
   is_distinct(profiles_of(met)) and every one in met {
-    one.shelf.is_in(@pairs.catalog.profiles)
-      and one.place < one.shelf.numbers.size
-      and @has(one.profile())
-      and not seen.has(one.profile())
+    one.is_in(@pairs.catalog) and @has(one.profile()) and not seen.has(one.profile())
   }
 }
 
@@ -188,24 +206,23 @@ proof fn meeting_a_bucket(
   claim task.has_all_of(buckets[..at + 1], seen)
 }
 
-proof fn the_next_is_new(
-  task: Task,
-  job_tags: BitSet,
-  shortlist: Shortlist,
-  seen: [u32],
-  met: [Met],
-  at: Int,
-) {
-  spec (pairs, next) = (task.pairs, met[at])
-  spec (profile, done) = (next.profile(), seen + profiles_of(met[..at]))
+proof fn the_next_is_new(task: Task, seen: [u32], met: [Met], at: Int) {
+  spec (profile, done) = (met[at].profile(), seen + profiles_of(met[..at]))
 
-  require 0 <= at < met.size, task.are_new(seen, met), task.has_verified(shortlist, done)
-  require has_just(job_tags, pairs.known(task.job))
+  require 0 <= at < met.size, task.are_new(seen, met)
 
-  claim next.shelf.tags_at(next.place).count(tag => job_tags.has(tag))
-    == pairs.shared(task.job, profile)
-  claim next.shelf.size == pairs.tags(profile).size and task.has(profile) and not done.has(profile)
+  claim met[at].is_in(task.pairs.catalog) and task.has(profile) and not done.has(profile)
   claim seen + profiles_of(met[..at + 1]) == done + [profile]
+}
+
+proof fn counting_the_shared(task: Task, job_tags: BitSet, met: Met) {
+  spec (pairs, profile) = (task.pairs, met.profile())
+
+  require met.is_in(pairs.catalog), has_just(job_tags, pairs.known(task.job))
+
+  claim met.shelf.tags_at(met.place).count(tag => job_tags.has(tag))
+    == pairs.shared(task.job, profile)
+  claim met.shelf.size == pairs.tags(profile).size
 
   (known, tags) = (pairs.known(task.job), pairs.tags(profile))
   count_within(known, tag => tags.has(tag), tags, tag => job_tags.has(tag))
@@ -246,13 +263,11 @@ proof fn verifying(
   profile: u32,
   threshold: Threshold,
 ) {
-  spec (pairs, pair) = (task.pairs, task.match_of(profile))
+  spec pair = task.match_of(profile)
 
   require task.has_verified(earlier, seen), is_threshold_of(threshold, earlier, task.threshold())
   require task.has(profile), not seen.has(profile)
-  require if not (reaches(threshold, pair.shared, pair.combined)
-      and pairs.suits(task.job, profile)
-      and pairs.shares_head(task.job, profile, task.head_size)) {
+  require if not task.accepts(profile, threshold) {
     identical(shortlist, earlier)
   } else if earlier.is_sound() and are_rivals(earlier.current() + [pair]) {
     shortlist.is_sound()
