@@ -23,7 +23,7 @@ internal spec fn Question.whole(pairs: Pairs, job: u32, limit: Int) -> Question 
 }
 
 internal spec fn Question.wants(self, profile: u32) -> Bool {
-  @pairs.is_wanted(@job, profile)
+  @pairs.is_match(@job, profile)
     and @smallest <= @pairs.tags(profile).size <= @largest
     and @pairs.shares_head(@job, profile, @head_size)
 }

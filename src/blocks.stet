@@ -1,9 +1,11 @@
-// Cuts the jobs that are matched pairwise into blocks of similar cost, for threads to share.
+// Cuts the pairwise search's errands into blocks of similar cost, for threads to share.
 //
-// The jobs' costs are laid end to end, and that line is cut at even steps, wherever they fall. So a
-// block may hold thousands of cheap jobs, or one stretch of a crowded job's candidates. The cuts
-// depend only on the costs, and never on the number of threads. shares.stet says which profiles a
-// piece of a job gets.
+// The errands' costs are laid end to end, and that line is cut at even steps, wherever they fall.
+// So a block may hold thousands of cheap errands, or one stretch of a crowded errand's candidates.
+// The cuts depend only on the costs, and never on the number of threads. shares.stet says which
+// profiles a piece of an errand gets.
+//
+// An errand is known here by its position in the list of them, which isn't its job's number.
 
 import parallel
 import ./counting { is_chain, is_distinct }
@@ -11,82 +13,89 @@ import ./counting { is_chain, is_distinct }
 // Many more blocks than threads make up for costs that were misjudged.
 const most_blocks = 4000
 
-// Jobs in one group read much the same memory. They're put next to each other on the line, so that
-// the later ones find it in the cache.
-internal data Estimate { job: u32, cost: Size, group: Int }
+// Errands in one group read much the same memory. They're put next to each other on the line, so
+// that the later ones find it in the cache.
+internal data Estimate { errand: u32, cost: Size, group: Int }
 
-// `jobs[n]` is from `job_starts[n]` up to `job_starts[n + 1]` on the line.
+// `errands[n]` is from `errand_starts[n]` up to `errand_starts[n + 1]` on the line.
 internal type Plan {
-  jobs: List<u32>,
-  job_starts: List<Int>,
+  errands: List<u32>,
+  errand_starts: List<Int>,
   internal readonly block_cost: Int where it > 0,
 }
-  claim is_distinct(@jobs) and @job_starts.size == @jobs.size + 1 and @job_starts[0] == 0
-  claim is_chain(@job_starts, (a, b) => a <= b)
+  claim is_distinct(@errands)
+    and @errand_starts.size == @errands.size + 1
+    and @errand_starts[0] == 0
+  claim is_chain(@errand_starts, (a, b) => a <= b)
 
-// How much of a job is in the blocks before this one.
-internal spec fn Plan.done_before(self, block: Int, job: u32) -> Int {
-  n = @jobs.find(job) else return 0
-  (block * @block_cost).clamp(@job_starts[n], @job_starts[n + 1]) - @job_starts[n]
+// How much of an errand is in the blocks before this one.
+internal spec fn Plan.done_before(self, block: Int, errand: u32) -> Int {
+  n = @errands.find(errand) else return 0
+  (block * @block_cost).clamp(@errand_starts[n], @errand_starts[n + 1]) - @errand_starts[n]
 }
 
-spec fn Plan.has_none_in(self, block: Int, job: u32) -> Bool {
-  @done_before(block, job) == @done_before(block + 1, job)
+spec fn Plan.has_none_in(self, block: Int, errand: u32) -> Bool {
+  @done_before(block, errand) == @done_before(block + 1, errand)
 }
 
 internal spec fn Plan.is_piece(self, piece: Piece, block: Int) -> Bool {
-  piece.start == @done_before(block, piece.job)
-    and piece.end == @done_before(block + 1, piece.job)
+  piece.start == @done_before(block, piece.errand)
+    and piece.end == @done_before(block + 1, piece.errand)
     and 0 <= piece.start < piece.end
 }
 
-// The pieces are the parts of the jobs that are in the block, one for each.
+// The pieces are the parts of the errands that are in the block, one for each.
 internal spec fn Plan.is_block(self, pieces: [Piece], block: Int) -> Bool {
   opaque
-  is_chain(pieces, (a, b) => a.job != b.job)
+  is_chain(pieces, (a, b) => a.errand != b.errand)
     and (every piece in pieces { @is_piece(piece, block) })
-    and every job: u32 {
-      @has_none_in(block, job) or any piece in pieces { piece.job == job }
+    and every errand: u32 {
+      @has_none_in(block, errand) or any piece in pieces { piece.errand == errand }
     }
 }
 
 internal spec fn Plan.count_of_blocks(self) -> Int {
-  (@job_starts[@jobs.size] + @block_cost - 1) / @block_cost
+  (@errand_starts[@errands.size] + @block_cost - 1) / @block_cost
 }
 
-// The part of a job that's in one block, measured from the job's start.
-internal data Piece { job: u32, start: Int, end: Int }
+// The part of an errand that's in one block, measured from the errand's start.
+internal data Piece { errand: u32, start: Int, end: Int }
 
-// A job that costs nothing is in no block.
+// An errand that costs nothing is in no block.
 internal fn Plan.new(take estimates: List<Estimate>, least_block_cost: Int) -> Plan {
   require least_block_cost > 0
 
-  proved require is_chain(estimates, (a, b) => a.job != b.job)
+  proved require is_chain(estimates, (a, b) => a.errand != b.errand)
 
-  // All of each job is in some block.
+  // All of each errand is in some block.
   claim every estimate in old estimates {
-    result.done_before(result.count_of_blocks(), estimate.job) == estimate.cost
+    result.done_before(result.count_of_blocks(), estimate.errand) == estimate.cost
   }
 
   parallel.sort_by_int(edit estimates, estimate => estimate.group)
-  jobs = estimates.map(estimate => estimate.job)
+  errands = estimates.map(estimate => estimate.errand)
 
-  var job_starts: List<Int> = [0], total = 0
-  job_starts.reserve(jobs.size)
+  var errand_starts: List<Int> = [0], total = 0
+  errand_starts.reserve(errands.size)
   for at, estimate in estimates {
-    invariant job_starts.size == at + 1 and job_starts[0] == 0 and job_starts[at] == total
-    invariant every n in 0..at { job_starts[n + 1] == job_starts[n] + estimates[n].cost }
+    invariant errand_starts.size == at + 1 and errand_starts[0] == 0 and errand_starts[at] == total
+    invariant every n in 0..at { errand_starts[n + 1] == errand_starts[n] + estimates[n].cost }
 
     total += estimate.cost
-    job_starts.push(total)
+    errand_starts.push(total)
   }
 
-  plan = Plan { jobs, job_starts, block_cost: max(least_block_cost, total.ceil_div(most_blocks)) }
-  prove every n, estimate in estimates { plan.jobs.find(estimate.job) == n }
+  plan = Plan {
+    errands,
+    errand_starts,
+    block_cost: max(least_block_cost, total.ceil_div(most_blocks)),
+  }
+
+  prove every n, estimate in estimates { plan.errands.find(estimate.errand) == n }
   plan
 }
 
-fn Plan.total_cost(self) -> Int { @job_starts[@job_starts.size - 1] }
+fn Plan.total_cost(self) -> Int { @errand_starts[@errand_starts.size - 1] }
 
 internal fn Plan.block_count(self) -> Int {
   claim result == @count_of_blocks()
@@ -101,22 +110,22 @@ internal fn Plan.pieces(self, block: Size) -> List<Piece> {
   start = block * @block_cost
   end = min(start + @block_cost, @total_cost())
 
-  var pieces = List<Piece>(), n = @job_starts.partition_point(at => at <= start) - 1
-  while @job_starts[n] < end {
-    invariant 0 <= n <= @jobs.size
-      and (n == @jobs.size or @job_starts[n + 1] > start)
-      and is_chain(pieces, (a, b) => a.job != b.job)
-    invariant every piece in pieces { @jobs[..n].has(piece.job) and @is_piece(piece, block) }
-    invariant every job in @jobs[..n] {
-      @has_none_in(block, job) or any piece in pieces { piece.job == job }
+  var pieces = List<Piece>(), n = @errand_starts.partition_point(at => at <= start) - 1
+  while @errand_starts[n] < end {
+    invariant 0 <= n <= @errands.size
+      and (n == @errands.size or @errand_starts[n + 1] > start)
+      and is_chain(pieces, (a, b) => a.errand != b.errand)
+    invariant every piece in pieces { @errands[..n].has(piece.errand) and @is_piece(piece, block) }
+    invariant every errand in @errands[..n] {
+      @has_none_in(block, errand) or any piece in pieces { piece.errand == errand }
     }
 
-    (job_start, job_end) = (@job_starts[n], @job_starts[n + 1])
-    if job_start < job_end {
+    (errand_start, errand_end) = (@errand_starts[n], @errand_starts[n + 1])
+    if errand_start < errand_end {
       pieces.push(Piece {
-        job: @jobs[n],
-        start: max(start, job_start) - job_start,
-        end: min(end, job_end) - job_start,
+        errand: @errands[n],
+        start: max(start, errand_start) - errand_start,
+        end: min(end, errand_end) - errand_start,
       })
     }
 

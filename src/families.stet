@@ -79,13 +79,13 @@ internal fn Families.of(profiles: Sets, profile_counts: [u32]) -> Families {
   for tag, ballot in ballots {
     invariant joined.size == profile_counts.size and every other, family in joined {
       if family is some(joint) {
-        joint < sizes.size and suits(profile_counts[other], sizes[joint])
+        joint < sizes.size and may_join(profile_counts[other], sizes[joint])
       }
     }
 
     edit label = labels[ballot.label]
     size = if label.family is some(joint) { sizes[joint] } else { step * label.members }
-    if not ballot.is_clear() or not suits(profile_counts[tag], size) { continue }
+    if not ballot.is_clear() or not may_join(profile_counts[tag], size) { continue }
     if label.family is none {
       label.family = u32(sizes.size)
       sizes.push(size)
@@ -97,7 +97,8 @@ internal fn Families.of(profiles: Sets, profile_counts: [u32]) -> Families {
   Families.numbered(joined, sizes.size)
 }
 
-fn suits(profile_count: u32, family_size: Int) -> Bool {
+// Whether a tag that this many profiles have is neither too rare nor too common for a family.
+fn may_join(profile_count: u32, family_size: Int) -> Bool {
   family_size <= most_dilution * Int(profile_count) and profile_count <= most_excess * family_size
 }
 

@@ -68,13 +68,14 @@ internal spec fn Pairs.suits(self, job: u32, profile: u32) -> Bool {
 }
 
 // The pair qualifies, and the profile suits the job.
-internal spec fn Pairs.is_wanted(self, job: u32, profile: u32) -> Bool {
+internal spec fn Pairs.is_match(self, job: u32, profile: u32) -> Bool {
   @reaches(job, profile, @jobs.threshold_of(job)) and @suits(job, profile)
 }
 
-// The catalog's threshold rules out nothing more, as long as the catalog `serves` the job's.
-internal spec fn Pairs.is_match(self, job: u32, profile: u32) -> Bool {
-  @is_wanted(job, profile) and @reaches(job, profile, @catalog.threshold)
+// A match that also reaches the catalog's threshold, so that the lists are sure to have it. That's
+// every match, as long as the catalog `serves` the job's threshold.
+internal spec fn Pairs.is_indexed_match(self, job: u32, profile: u32) -> Bool {
+  @is_match(job, profile) and @reaches(job, profile, @catalog.threshold)
 }
 
 internal spec fn Pairs.is_served(self, job: u32) -> Bool {
@@ -85,13 +86,13 @@ internal proof fn being_served(pairs: Pairs, job: u32) {
   require pairs.is_served(job)
 
   claim every profile: u32 {
-    pairs.is_match(job, profile) == pairs.is_wanted(job, profile)
+    pairs.is_indexed_match(job, profile) == pairs.is_match(job, profile)
   }
 }
 
-// The pair is a match, and both of its sets are short.
+// The pair is an indexed match, and both of its sets are short.
 internal spec fn Pairs.is_short_match(self, job: u32, profile: u32) -> Bool {
-  @is_match(job, profile)
+  @is_indexed_match(job, profile)
     and @job_size(job) <= largest_short_size
     and @tags(profile).size <= largest_short_size
 }
@@ -268,7 +269,7 @@ internal proof fn grading(pairs: Pairs, job: u32, profile: u32) {
   claim unpacked(grade).shared == pairs.shared(job, profile)
   claim unpacked(grade).combined == pairs.combined(job, profile)
     and unpacked(grade).profile == profile
-  claim if pairs.is_match(job, profile) {
+  claim if pairs.is_indexed_match(job, profile) {
     pairs.is_cutoff(job, grade) and pairs.is_grade_of(job, grade)
   }
 

@@ -21,7 +21,7 @@ import ./verifier { Errand, Task, Verifier, being_a_candidate }
 const lookup_cost = 2
 
 // A smaller block wouldn't be worth giving to another thread.
-const smallest_block = 1 << 12
+const least_block_candidates = 1 << 12
 
 // A block sets up a bit for each tag and profile, and this many take as long as a candidate.
 const bits_per_cost = 1 << 10
@@ -49,7 +49,7 @@ internal fn match_pairwise(
   // Each piece of a job looks up all of its tags again, so a block has to cost more than that does.
   largest_job = errands.map(errand => errand.job_size).max() else 0
   setup_cost = (catalog.tag_count() + catalog.profiles.count) / bits_per_cost
-  least_block_cost = max(smallest_block, 2 * (lookup_cost * largest_job + setup_cost))
+  least_block_cost = max(least_block_candidates, 2 * (lookup_cost * largest_job + setup_cost))
   match_in_blocks(catalog, jobs, errands, limit, least_block_cost)
 }
 
@@ -109,10 +109,10 @@ fn match_block(
   var verifier = Verifier(limit)
   pieces = plan.pieces(block)
   for at, piece in pieces {
-    share = samples[piece.job].share(piece.start, piece.end, estimates[piece.job].cost)
+    share = samples[piece.errand].share(piece.start, piece.end, estimates[piece.errand].cost)
     spec before = verifier.shortlist.finished()
     proof if is_ready { a_piece_is_a_share(work, pieces, block, at) }
-    verifier.search(catalog, jobs, errands[piece.job], share)
+    verifier.search(catalog, jobs, errands[piece.errand], share)
     proof if is_ready {
       searching_a_piece(work, before, verifier.shortlist.finished(), pieces, at)
     }
@@ -130,7 +130,7 @@ fn estimate(catalog: Catalog, jobs: Jobs, errands: [Errand], number: Int) -> Est
   spec pairs = Pairs { catalog, jobs }
   spec errand = errands[number]
 
-  claim result.job == number and is_right_for(result, errand, pairs)
+  claim result.errand == number and is_right_for(result, errand, pairs)
 
   var job = Job(), total = 0, longest = 0, group = 0
   errands[number].load(catalog, jobs, edit job)
@@ -148,7 +148,7 @@ fn estimate(catalog: Catalog, jobs: Jobs, errands: [Errand], number: Int) -> Est
 
   proof if errand.is_of(jobs) { none_start_after_the_prefix(errand, pairs) }
   cost = if total == 0 { 0 } else { lookup_cost * job.size + total }
-  Estimate { job: u32(number), cost, group }
+  Estimate { errand: u32(number), cost, group }
 }
 
 // A job that costs no more than half a block isn't worth a sample, and is verified in one piece.

@@ -35,7 +35,7 @@ import ./visits {
 import ./waves { Waves, tiles_of }
 
 // A smaller block wouldn't be worth giving to another thread.
-const smallest_block = 1 << 18
+const least_block_cycles = 1 << 18
 
 // A list with this many candidates is quicker to verify pairwise.
 const few_candidates = 4
@@ -71,7 +71,7 @@ internal fn search(catalog: Catalog, jobs: Jobs, band: Band, limit: Size) -> Lis
 
   // A block has to cost more than its tables do, and so does a small batch of jobs.
   tuning = Tuning {
-    least_block_cost: max(smallest_block, 4 * catalog.tag_count()),
+    least_block_cost: max(least_block_cycles, 4 * catalog.tag_count()),
     few_candidates: few_candidates + catalog.tag_count() / tags_per_candidate / jobs.sets.count,
   }
 
@@ -242,7 +242,9 @@ fn run_round(
 
   blocks = cut_into_blocks(visits, tuning.least_block_cost, waves.count)
   prove every job: u32, profile: u32 {
-    if work.pairs.is_match(job, profile) { work.times_met(tiles_of(blocks), job, profile) <= 1 }
+    if work.pairs.is_indexed_match(job, profile) {
+      work.times_met(tiles_of(blocks), job, profile) <= 1
+    }
   } by {
     meeting_once(round, batches, work, blocks, job, profile)
   }

@@ -64,7 +64,7 @@ test "pairs that share a rare keyword keep their true counts" (seed: u32, percen
       + List.filled_by(rng.below(4), _ => 4 + rng.below(20))
   })
 
-  check_cuts(sets[..5], sets[3..], percent, 8 + rng.below(20), smallest_block)
+  check_cuts(sets[..5], sets[3..], percent, 8 + rng.below(20), least_block_cycles)
 }
 
 test "a cut may fall between any two candidates" {
@@ -74,7 +74,7 @@ test "a cut may fall between any two candidates" {
 
 test "every pair of sets of up to 6 tags belongs to one list, however they're put in families" {
   subsets = List.filled_by(64, bits => [0, 1, 2, 3, 4, 5].filter(tag => ((bits >> tag) & 1) == 1))
-  check_cuts(subsets, subsets, each(1, 34, 50, 75), each(1..=6), smallest_block)
+  check_cuts(subsets, subsets, each(1, 34, 50, 75), each(1..=6), least_block_cycles)
 }
 
 test "sets on both sides of the longest that stripes take are matched with each other" {
@@ -82,7 +82,7 @@ test "sets on both sides of the longest that stripes take are matched with each 
     List<List<Int>>.filled_by(6, shift => List.filled_by(size, tag => tag + shift / 2))
   })
 
-  check_cuts(sets, sets, each(1, 60), each(3, 300), smallest_block)
+  check_cuts(sets, sets, each(1, 60), each(3, 300), least_block_cycles)
 }
 
 test "lists of one size fill stripes of each height, and several in a row" {

@@ -107,17 +107,19 @@ type Helper<Tag: Key + Copy> {
 
 fn Helper.new() -> Helper<Tag> { Helper { numbering: Numbering() } }
 
+// `capacity` is the most sets, and the most different tags, that a collection may have. Only tests
+// give less than `max_count`.
 fn TagSets.with_helpers(
   sets: [List<Tag>],
   helper_count: Int,
   per_turn: Int,
-  limit: Int,
+  capacity: Int,
 ) -> TagSets<Tag> fails Full {
   require helper_count > 0, per_turn > 0
 
   claim if succeeds { result.given == sets and result.has_only_tags() }
 
-  if sets.size > limit { fail :too_many_sets }
+  if sets.size > capacity { fail :too_many_sets }
 
   var numbering = Numbering<Tag>(), all = Sets()
   var helpers = List.filled_by(helper_count, _ => Helper<Tag>())
@@ -127,8 +129,8 @@ fn TagSets.with_helpers(
 
     of_turn = sets[all.count..].first_items(helper_count * per_turn)
     spec names = numbering.names()
-    share_out(of_turn, edit helpers, limit)
-    catch_up(edit helpers, edit numbering, limit)
+    share_out(of_turn, edit helpers, capacity)
+    catch_up(edit helpers, edit numbering, capacity)
 
     parts = helpers.map(helper => Part { sets: helper.sets, new_numbers: helper.new_numbers })
     proof parts_spell_the_turn(helpers, parts, numbering.names(), of_turn, helper_count)
@@ -149,7 +151,7 @@ fn TagSets.with_helpers(
 }
 
 // Replaces the helpers' sets with an even share of these each.
-fn share_out<Tag: Key + Copy>(sets: [List<Tag>], edit helpers: [Helper<Tag>], limit: Int)
+fn share_out<Tag: Key + Copy>(sets: [List<Tag>], edit helpers: [Helper<Tag>], capacity: Int)
     fails Full {
   from sets
 
@@ -158,13 +160,13 @@ fn share_out<Tag: Key + Copy>(sets: [List<Tag>], edit helpers: [Helper<Tag>], li
   }
 
   count = helpers.size
-  helpers.parallel_each((n, edit shared) => shared.take_share(sets, n, count, limit))
+  helpers.parallel_each((n, edit shared) => shared.take_share(sets, n, count, capacity))
 
   if helpers.any(helper => helper.is_full) { fail :too_many_tags }
 }
 
 // This doesn't fail, since a proof can't follow a parallel loop that may.
-fn Helper.take_share(edit self, sets: [List<Tag>], n: Int, count: Int, limit: Int) {
+fn Helper.take_share(edit self, sets: [List<Tag>], n: Int, count: Int, capacity: Int) {
   require 0 <= n < count
   from sets
 
@@ -172,7 +174,7 @@ fn Helper.take_share(edit self, sets: [List<Tag>], n: Int, count: Int, limit: In
 
   // Neighbors in the list share cache lines, so each works on its own stack.
   var helper = replace(edit self, Helper<Tag>())
-  helper.take_turn(sets[sets.size * n / count..sets.size * (n + 1) / count], limit) catch _ {
+  helper.take_turn(sets[sets.size * n / count..sets.size * (n + 1) / count], capacity) catch _ {
     helper.is_full = true
   }
 
@@ -180,7 +182,7 @@ fn Helper.take_share(edit self, sets: [List<Tag>], n: Int, count: Int, limit: In
 }
 
 // Replaces the helper's sets with these.
-fn Helper.take_turn(edit self, sets: [List<Tag>], limit: Int) fails Full {
+fn Helper.take_turn(edit self, sets: [List<Tag>], capacity: Int) fails Full {
   from sets
 
   claim if succeeds { @follows(old self) and @has(sets) }
@@ -191,7 +193,7 @@ fn Helper.take_turn(edit self, sets: [List<Tag>], limit: Int) fails Full {
       for k in 0..soon.size by 2 { soon.prefetch(k) }
     }
 
-    check_room_for_tags(@numbering, tags, limit)
+    check_room_for_tags(@numbering, tags, capacity)
     @numbering.read_set(tags)
     @sets.add(@numbering.latest, @numbering.tag_count())
   }
@@ -201,7 +203,7 @@ fn Helper.take_turn(edit self, sets: [List<Tag>], limit: Int) fails Full {
 fn catch_up<Tag: Key + Copy>(
   edit helpers: [Helper<Tag>],
   edit numbering: Numbering<Tag>,
-  limit: Int,
+  capacity: Int,
 ) fails Full {
   proved require every helper in helpers { helper.translates_to(numbering.names()) }
 
@@ -210,10 +212,10 @@ fn catch_up<Tag: Key + Copy>(
     every n, helper in helpers { helper.has_caught_up((old helpers)[n], numbering.names()) }
   }
 
-  for edit helper in helpers { helper.catch_up(edit numbering, limit) }
+  for edit helper in helpers { helper.catch_up(edit numbering, capacity) }
 }
 
-fn Helper.catch_up(edit self, edit numbering: Numbering<Tag>, limit: Int) fails Full {
+fn Helper.catch_up(edit self, edit numbering: Numbering<Tag>, capacity: Int) fails Full {
   proved require @translates_to(numbering.names())
 
   claim (old numbering).names().is_prefix_of(numbering.names())
@@ -229,7 +231,7 @@ fn Helper.catch_up(edit self, edit numbering: Numbering<Tag>, limit: Int) fails 
     invariant @new_numbers.size == first + n and @translates_to(numbering.names())
 
     number = position else numbering.number_for(usage.key_at(first + n))
-    if number >= limit { fail :too_many_tags }
+    if number >= capacity { fail :too_many_tags }
     @new_numbers.push(u32(number))
   }
 }
@@ -285,15 +287,15 @@ pub fn TagSets.add_job(
   }
 }
 
-fn TagSets.check_room(self, tags: [Tag], limit: Int) fails Full {
-  if @count() >= limit { fail :too_many_sets }
-  check_room_for_tags(@numbering, tags, limit)
+fn TagSets.check_room(self, tags: [Tag], capacity: Int) fails Full {
+  if @count() >= capacity { fail :too_many_sets }
+  check_room_for_tags(@numbering, tags, capacity)
 }
 
 // The new tags are only counted when they might not fit.
-fn check_room_for_tags<Tag: Key + Copy>(numbering: Numbering<Tag>, tags: [Tag], limit: Int)
+fn check_room_for_tags<Tag: Key + Copy>(numbering: Numbering<Tag>, tags: [Tag], capacity: Int)
     fails Full {
-  room = limit - numbering.tag_count()
+  room = capacity - numbering.tag_count()
   if tags.size > room and Set.of(tags).count(tag => not numbering.usage.has(tag)) > room {
     fail :too_many_tags
   }

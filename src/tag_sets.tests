@@ -50,22 +50,22 @@ test "parts that fit by themselves are refused if they don't fit together" {
   expect TagSets<Int>.with_helpers([[1, 2], [2]], 2, 5, 2).count() == 2
 }
 
-type SmallLimit = Int where 0 <= it <= 12
+type SmallCapacity = Int where 0 <= it <= 12
 
 test "sets are refused exactly when there are too many of them, or of their tags" (
   drawn: List<List<u8>>,
   helper_count: Few,
   per_turn: Few,
-  limit: SmallLimit,
+  capacity: SmallCapacity,
 ) {
   lists = drawn.first_items(8).map(list => list.map(tag => tag % 12))
-  fits = lists.size <= limit and Set.of(lists.flatten()).size <= limit
-  count = TagSets<u8>.with_helpers(lists, helper_count, per_turn, limit).count() catch _ { -1 }
+  fits = lists.size <= capacity and Set.of(lists.flatten()).size <= capacity
+  count = TagSets<u8>.with_helpers(lists, helper_count, per_turn, capacity).count() catch _ { -1 }
   expect count == if fits { lists.size } else { -1 }
 
   var one_by_one = TagSets<u8>.new(), has_room = true
   for tags in lists {
-    one_by_one.check_room(tags, limit) catch _ { has_room = false }
+    one_by_one.check_room(tags, capacity) catch _ { has_room = false }
     one_by_one.add(tags)
   }
 

@@ -105,7 +105,8 @@ fn grids_of(visits: [Visit]) -> List<Grid> {
 // The full blocks so far, and the one that's being filled.
 type Cutter { tile_cost: Int, block_cost: Int, blocks: List<Block> = [], block: Block = Block {} }
 
-// Divides a grid's visits into bands of even cost, which is about a tile's for each part at most.
+// Divides a grid's visits into stretches of even cost, which is about a tile's for each part at
+// most.
 fn Cutter.add_grid(edit self, visits: [Visit], grid: Grid) {
   proved require is_to_one_list(visits, grid.start, grid.end) and @covers(visits, grid.start)
   claim @covers(visits, grid.end)
@@ -113,11 +114,11 @@ fn Cutter.add_grid(edit self, visits: [Visit], grid: Grid) {
   part_count = grid.fill_cost.ceil_div(@tile_cost)
   most_cost = @tile_cost * part_count
   if grid.visit_cost <= most_cost {
-    @add_band(visits, grid.start, grid.end, part_count, grid.visit_cost + grid.fill_cost)
+    @add_stretch(visits, grid.start, grid.end, part_count, grid.visit_cost + grid.fill_cost)
     return
   }
 
-  band_cost = grid.visit_cost.ceil_div(grid.visit_cost.ceil_div(most_cost))
+  stretch_cost = grid.visit_cost.ceil_div(grid.visit_cost.ceil_div(most_cost))
   var start = grid.start, cost = 0
   for at in grid.start..grid.end {
     invariant grid.start <= start <= at
@@ -125,15 +126,22 @@ fn Cutter.add_grid(edit self, visits: [Visit], grid: Grid) {
       and (at < grid.end or start == at)
 
     cost += cost_of(visits[at])
-    if cost >= band_cost or at + 1 == grid.end {
-      @add_band(visits, start, at + 1, part_count, cost + grid.fill_cost)
+    if cost >= stretch_cost or at + 1 == grid.end {
+      @add_stretch(visits, start, at + 1, part_count, cost + grid.fill_cost)
       (start, cost) = (at + 1, 0)
     }
   }
 }
 
 // Adds a tile for each part of the list's profiles.
-fn Cutter.add_band(edit self, visits: [Visit], start: Int, end: Int, part_count: Int, cost: Int) {
+fn Cutter.add_stretch(
+  edit self,
+  visits: [Visit],
+  start: Int,
+  end: Int,
+  part_count: Int,
+  cost: Int,
+) {
   require part_count > 0
   proved require is_to_one_list(visits, start, end) and @covers(visits, start)
 

@@ -10,7 +10,7 @@ proof fn relisting_keeps_an_answer(matches: [Match], a: Pairs, b: Pairs, job: u3
 
   prove every profile: u32 {
     a.match_of(job, profile) == b.match_of(job, profile)
-      and a.is_wanted(job, profile) == b.is_wanted(job, profile)
+      and a.is_match(job, profile) == b.is_match(job, profile)
   }
 }
 

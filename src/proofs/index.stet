@@ -207,7 +207,7 @@ proof fn leaving_out(matches: [Match], pairs: Pairs, limit: Int, job: u32, profi
   spec (kept, pair) = (of_job(matches, job), pairs.match_of(job, profile))
 
   require is_the_answer(matches, pairs, limit),
-    pairs.is_wanted(job, profile),
+    pairs.is_match(job, profile),
     not has_pair(matches, job, profile)
 
   claim kept.size == limit
@@ -239,7 +239,7 @@ proof fn the_answer_is_complete<Tag: Exact>(
       }
     }
   } by {
-    if pairs.is_wanted(u32(job), u32(profile)) and not has_pair(matches, job, profile) {
+    if pairs.is_match(u32(job), u32(profile)) and not has_pair(matches, job, profile) {
       leaving_out(matches, pairs, limit, u32(job), u32(profile))
     }
   }

@@ -23,7 +23,7 @@ internal spec fn are_run(errands: [Errand], matches: [Match], pairs: Pairs, limi
 }
 
 spec fn is_wanted(errand: Errand, pairs: Pairs, profile: u32) -> Bool {
-  pairs.is_match(errand.job(pairs.jobs), profile)
+  pairs.is_indexed_match(errand.job(pairs.jobs), profile)
     and errand.sizes.has(pairs.tags(profile).size)
     and pairs.shares_head(errand.job(pairs.jobs), profile, errand.head_size)
 }
@@ -94,9 +94,9 @@ spec fn Errands.is_sound(self) -> Bool {
     and @estimates.size == @errands.size
     and @samples.size == @errands.size
     and every n, estimate in @estimates {
-      estimate.job == n
+      estimate.errand == n
         and is_right_for(estimate, @errands[n], @pairs)
-        and @plan.done_before(@plan.count_of_blocks(), estimate.job) == estimate.cost
+        and @plan.done_before(@plan.count_of_blocks(), estimate.errand) == estimate.cost
     }
 }
 
@@ -129,34 +129,34 @@ spec fn Errands.has_found(self, matches: [Match], first: Int, end: Int) -> Bool 
 spec fn Errands.has_searched(self, matches: [Match], pieces: [Piece]) -> Bool {
   opaque
   (every found in matches {
-    any piece in pieces { @job(piece.job) == found.job }
+    any piece in pieces { @job(piece.errand) == found.job }
   })
     and every piece in pieces {
-      piece.job < @errands.size
-        and @task(piece.job, piece.start, piece.end)
-          .is_settled_by(of_job(matches, @job(piece.job)), @limit)
+      piece.errand < @errands.size
+        and @task(piece.errand, piece.start, piece.end)
+          .is_settled_by(of_job(matches, @job(piece.errand)), @limit)
     }
 }
 
 proof fn a_piece_is_a_share(work: Errands, pieces: [Piece], block: Int, at: Int) {
   spec piece = pieces[at]
-  spec share = work.task(piece.job, piece.start, piece.end).share
+  spec share = work.task(piece.errand, piece.start, piece.end).share
 
   require work.is_sound(),
     work.plan.is_block(pieces, block),
     0 <= block < work.plan.count_of_blocks()
-  require 0 <= at < pieces.size, piece.job < work.errands.size
+  require 0 <= at < pieces.size, piece.errand < work.errands.size
 
-  claim 0 <= piece.start < piece.end <= work.estimates[piece.job].cost
-  claim every earlier in pieces[..at] { earlier.job != piece.job }
+  claim 0 <= piece.start < piece.end <= work.estimates[piece.errand].cost
+  claim every earlier in pieces[..at] { earlier.errand != piece.errand }
   claim are_in_order(share.start, share.end)
 
   // The sample is in order, so a later cost gives a later address.
   shares_run_forward(
-    work.samples[piece.job],
+    work.samples[piece.errand],
     piece.start,
     piece.end,
-    work.estimates[piece.job].cost,
+    work.estimates[piece.errand].cost,
   )
 }
 
@@ -168,21 +168,21 @@ proof fn searching_a_piece(
   at: Int,
 ) {
   spec (piece, added) = (pieces[at], matches[earlier.size..])
-  spec (task, job) = (work.task(piece.job, piece.start, piece.end), work.job(piece.job))
+  spec (task, job) = (work.task(piece.errand, piece.start, piece.end), work.job(piece.errand))
 
   require work.is_sound(),
     0 <= at < pieces.size,
-    piece.job < work.errands.size,
+    piece.errand < work.errands.size,
     earlier.is_prefix_of(matches)
   require work.has_searched(earlier, pieces[..at]),
-    every other in pieces[..at] { other.job != piece.job }
+    every other in pieces[..at] { other.errand != piece.errand }
   require task.is_settled_by(added, work.limit)
 
   claim work.has_searched(matches, pieces[..at + 1])
 
   prove every found in added { found.job == job }
 
-  prove every other in pieces[..at] { work.job(other.job) != job }
+  prove every other in pieces[..at] { work.job(other.errand) != job }
   prove of_job(earlier, job) == [] and of_job(added, job) == added
   prove every other: u32 { other == job or of_job(added, other) == [] }
 }
@@ -204,8 +204,8 @@ proof fn searching_a_block(work: Errands, matches: [Match], pieces: [Piece], blo
       task.is_settled_by(of_job(matches, work.job(n)), work.limit)
     }
   } by {
-    if not pieces.any(piece => piece.job == n) {
-      prove every piece in pieces { work.job(piece.job) != work.job(n) }
+    if not pieces.any(piece => piece.errand == n) {
+      prove every piece in pieces { work.job(piece.errand) != work.job(n) }
       an_empty_share_has_nothing(
         work.task(n, work.plan.done_before(block, n), work.plan.done_before(block + 1, n)),
         work.limit,
@@ -315,7 +315,7 @@ proof fn running_errands(work: Errands, all: [Match], best: [Match]) {
   } by {
     question = question_of(work.errands, pairs, job, limit)
     if work.errands.find_where(errand => errand.job(pairs.jobs) == job) is some(at) {
-      n = work.estimates[at].job
+      n = work.estimates[at].errand
       running_an_errand(work, n, of_job(all, job), question)
     }
 

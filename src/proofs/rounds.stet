@@ -139,7 +139,7 @@ proof fn meeting_once(
   require identical(pairs, round.pairs),
     round.is_planned(visits, batches),
     cover(blocks, visits, visits.size)
-  require pairs.is_match(job, profile), visits.size <= Size.max_items()
+  require pairs.is_indexed_match(job, profile), visits.size <= Size.max_items()
 
   claim work.times_met(tiles, job, profile)
     == Int(any visit in visits { visit.job == job and visit.is_for(pairs, profile) })

@@ -47,7 +47,7 @@ spec fn is_seen_to(
   (any errand in errands { errand.job(pairs.jobs) == job })
     or not band.has(pairs.jobs.threshold_of(job))
     or every profile: u32 {
-      not pairs.is_match(job, profile)
+      not pairs.is_indexed_match(job, profile)
         or pairs.tags(profile).size <= largest_in_stripes(batches, pairs.jobs, job)
     }
 }
@@ -113,7 +113,7 @@ proof fn leaving_more(
   } by {
     job = batch.job(jobs, n)
     prove every profile: u32 {
-      if pairs.is_match(job, profile) {
+      if pairs.is_indexed_match(job, profile) {
         qualifies(
           pairs.catalog.threshold,
           pairs.shared(job, profile),

@@ -55,7 +55,9 @@ internal spec fn Task.has(self, profile: u32) -> Bool {
 }
 
 internal spec fn Task.wants(self, profile: u32) -> Bool {
-  @has(profile) and @pairs.is_match(@job, profile) and @pairs.shares_head(@job, profile, @head_size)
+  @has(profile)
+    and @pairs.is_indexed_match(@job, profile)
+    and @pairs.shares_head(@job, profile, @head_size)
 }
 
 internal spec fn Task.match_of(self, profile: u32) -> Match { @pairs.match_of(@job, profile) }
@@ -246,12 +248,12 @@ proof fn raising_the_threshold(
     pairs.reaches(job, profile, task.threshold())
       and pairs.reaches(job, profile, pairs.catalog.threshold)
   } else {
-    shortlist.accounts_for(pair) or not pairs.is_match(job, profile)
+    shortlist.accounts_for(pair) or not pairs.is_indexed_match(job, profile)
   }
 
   reaching_a_lower(task.threshold(), pairs.catalog.threshold, pair.shared, pair.combined)
   if shortlist.cutoff is some(cutoff) {
-    prove cutoff == task.match_of(cutoff.profile) and pairs.is_match(job, cutoff.profile)
+    prove cutoff == task.match_of(cutoff.profile) and pairs.is_indexed_match(job, cutoff.profile)
   }
 }
 
@@ -352,7 +354,7 @@ proof fn searching_a_list(
     shortlist.follows(earlier)
   require task.has_verified(shortlist, seen), task.has_all_of(buckets, seen)
   require every profile: u32 {
-    if pairs.is_match(job, profile) and not pairs.reaches(job, profile, threshold) {
+    if pairs.is_indexed_match(job, profile) and not pairs.reaches(job, profile, threshold) {
       earlier.accounts_for(task.match_of(profile))
     }
   }
@@ -392,7 +394,7 @@ proof fn lower_pairs_are_no_use(
     is_threshold_of(threshold, shortlist, task.threshold())
 
   claim every profile: u32 {
-    if pairs.is_match(job, profile) and not pairs.reaches(job, profile, threshold) {
+    if pairs.is_indexed_match(job, profile) and not pairs.reaches(job, profile, threshold) {
       shortlist.accounts_for(task.match_of(profile))
     }
   }

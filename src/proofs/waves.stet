@@ -9,7 +9,9 @@ internal spec fn can_sweep(work: Work, blocks: [Block]) -> Bool {
   work.is_sound()
     and (every block in blocks { block.is_of(work.visits) })
     and every job: u32, profile: u32 {
-      if work.pairs.is_match(job, profile) { work.times_met(tiles_of(blocks), job, profile) <= 1 }
+      if work.pairs.is_indexed_match(job, profile) {
+        work.times_met(tiles_of(blocks), job, profile) <= 1
+      }
     }
 }
 
