@@ -1,36 +1,28 @@
 import random
-import ./src/plain {
-  first_of_each_job, plain_matches, related_sets, some_conditions, some_pauses, some_thresholds,
-  suitable,
-}
+import ./src/markets { Market, Percent }
+import ./src/plain { first_of_each_job, related_sets }
 
-// Checks the matches with nobody ruled out, and then with some conditions and pauses. Each is also
-// checked with the jobs' own thresholds.
 fn check(jobs: [List<Int>], profiles: [List<Int>], numerator: Int, denominator: Int) {
-  var index = Index(TagSets<Int>.of(profiles), Threshold(numerator, denominator))
-  expected = plain_matches(jobs, profiles, numerator, denominator)
-  check_limits(index, TagSets<Int>.of(jobs), expected)
+  market = Market { jobs, profiles, threshold: Threshold(numerator, denominator) }
+  unpaused = Index(TagSets<Int>.of(profiles), market.threshold)
+  market.check_variants(seed: numerator, (variant, expected) => {
+    var index = copy unpaused
+    for profile in variant.paused { index.pause(profile) }
 
-  var rng = random.new(expected.size + numerator)
-  conditions = some_conditions(edit rng, jobs, profiles)
-  paused = some_pauses(edit rng, profiles.size)
-  thresholds = some_thresholds(edit rng, jobs.size)
-  by_own = plain_matches(jobs, profiles, numerator, denominator, thresholds)
-  check_limits(index, TagSets<Int>.of_jobs(jobs, jobs.map(_ => Conditions {}), thresholds), by_own)
-
-  for profile in paused { index.pause(profile) }
-  job_sets = TagSets<Int>.of_jobs(jobs, conditions)
-  check_limits(index, job_sets, suitable(expected, profiles, conditions, paused))
-
-  with_thresholds = TagSets<Int>.of_jobs(jobs, conditions, thresholds)
-  check_limits(index, with_thresholds, suitable(by_own, profiles, conditions, paused))
+    job_sets = jobs_of(variant)
+    expect index.all_matches(job_sets) == expected
+    for limit in [0, 1, 2, 5] {
+      expect index.best_matches(job_sets, limit) == first_of_each_job(expected, limit)
+    }
+  })
 }
 
-fn check_limits(index: Index<Int>, job_sets: TagSets<Int>, expected: [Match]) {
-  expect index.all_matches(job_sets) == expected
-  for limit in [0, 1, 2, 5] {
-    expect index.best_matches(job_sets, limit) == first_of_each_job(expected, limit)
+fn jobs_of(market: Market) -> TagSets<Int> {
+  if market.conditions.is_empty() and market.own_thresholds.is_empty() {
+    return TagSets<Int>.of(market.jobs)
   }
+
+  TagSets<Int>.of_jobs(market.jobs, market.conditions_of_each_job(), market.own_thresholds)
 }
 
 test "matches come by job, then best first, and then by profile" {
@@ -85,7 +77,6 @@ test "every pair of sets of up to 6 tags, at every threshold that tells them apa
   check(subsets, subsets, each(1..=denominator), denominator)
 }
 
-type Percent = Int where 1 <= it <= 100
 type FewTags = Int where 0 <= it < 8
 
 test "it agrees with the plain version on any sets" (

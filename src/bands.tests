@@ -1,11 +1,6 @@
-import random
-import ./catalog { prepare }
-import ./plain {
-  first_of_each_job, plain_matches, related_sets, some_conditions, some_pauses, some_thresholds,
-  suitable,
-}
+import ./markets { Market, Percent }
+import ./plain { first_of_each_job, related_sets }
 
-type Percent = Int where 1 <= it <= 100
 type FamilyCount = Int where 1 <= it <= 40
 type CostBits = Int where 8 <= it <= 14
 
@@ -15,28 +10,10 @@ test "the matches don't depend on where the bands end" (
   families: FamilyCount,
   cost_bits: CostBits,
 ) {
-  var rng = random.new(seed)
   (jobs, profiles) = related_sets(seed, 10, 10, 40)
-  conditions = some_conditions(edit rng, jobs, profiles)
-  (paused, thresholds) =
-    (some_pauses(edit rng, profiles.size), some_thresholds(edit rng, jobs.size))
-  (catalog, prepared) = prepare(
-    jobs,
-    profiles,
-    percent,
-    families,
-    conditions,
-    paused.keys(),
-    thresholds,
-    is_lowered: false,
-  )
-
-  all = suitable(
-    plain_matches(jobs, profiles, percent, 100, thresholds),
-    profiles,
-    conditions,
-    paused,
-  )
+  market = Market { jobs, profiles, threshold: Threshold.percent(percent) }.with_drawn_rules(seed)
+  (catalog, prepared) = market.prepare(families)
+  all = market.expected()
   for limit in [2, profiles.size] {
     expect search_in_bands(catalog, prepared, limit, 1 << cost_bits)
       == first_of_each_job(all, limit)
@@ -46,17 +23,14 @@ test "the matches don't depend on where the bands end" (
 // Returns where each band starts, and whether it has lists of its own. Each profile has a rare tag
 // and one of the jobs', which is only in its prefix at 50% or less.
 fn bands_of(percent: Int, own_percents: [Int]) -> List<(Int, Bool)> {
-  profiles = List<List<Int>>.filled_by(200, n => [n % 2, 2 + n])
-  thresholds = own_percents.map(own => some(Threshold.percent(own)))
-  (catalog, jobs) = prepare(
-    List.filled(thresholds.size, [0, 1]),
-    profiles,
-    percent,
-    1000,
-    own_thresholds: thresholds,
-    is_lowered: false,
-  )
+  market = Market {
+    jobs: List.filled(own_percents.size, [0, 1]),
+    profiles: List<List<Int>>.filled_by(200, n => [n % 2, 2 + n]),
+    threshold: Threshold.percent(percent),
+    own_thresholds: own_percents.map(own => some(Threshold.percent(own))),
+  }
 
+  (catalog, jobs) = market.prepare()
   var bands = List<(Int, Bool)>(), next: Threshold? = jobs.lowest_threshold()
   while next is some(floor) {
     (band, relisted) = band_from(floor, catalog, jobs, 1000)
@@ -84,8 +58,9 @@ test "thresholds that would get the same lists are one band" {
 test "paused profiles are left out of a call's lists if jobs would meet them pairwise" {
   (size, first_paused, is_relisted) = each((127, 1, false), (128, 0, false), (128, 1, true))
   profiles = List.filled(40, List.filled_by(size, tag => tag))
-  paused = List.filled_by(40, profile => profile).filter(profile => profile >= first_paused)
-  (catalog, jobs) = prepare([[0, 1, 2]], profiles, 1, 1000, paused: paused)
+  paused = Set.of(List.filled_by(40, profile => profile)[first_paused..])
+  market = Market { jobs: [[0, 1, 2]], profiles, threshold: Threshold.percent(1), paused }
+  (catalog, jobs) = market.prepare()
   (band, relisted) = band_from(catalog.threshold, catalog, jobs, 1000)
   expect band.ceiling is none and (relisted is not none) == is_relisted
   expect (relisted else catalog).lists.size_of(0) == if is_relisted { 1 } else { 40 }

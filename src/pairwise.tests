@@ -1,10 +1,6 @@
-import random
-import ./catalog { prepare }
-import ./plain {
-  first_of_each_job, plain_matches, related_sets, some_conditions, some_pauses, some_thresholds,
-  suitable,
-}
-import ./threshold { max_count }
+import ./markets { Market, Percent }
+import ./plain { first_of_each_job, related_sets }
+import ./threshold { Threshold, max_count }
 
 fn errands_for(jobs: Jobs) -> List<Errand> {
   sizes = Sizes { smallest: 1, largest: max_count }
@@ -17,35 +13,15 @@ fn errands_for(jobs: Jobs) -> List<Errand> {
   })
 }
 
-// Checks the search with nobody ruled out, then with some conditions and pauses, and then with the
-// jobs' own thresholds as well.
-fn check_cuts(jobs: [List<Int>], profiles: [List<Int>], percent: Int, families: Int, cost: Int) {
-  (catalog, prepared) = prepare(jobs, profiles, percent, families)
-  all = plain_matches(jobs, profiles, percent, 100)
-  check_limits(catalog, prepared, all, cost)
-
-  var rng = random.new(all.size + families + cost)
-  conditions = some_conditions(edit rng, jobs, profiles)
-  paused = some_pauses(edit rng, profiles.size)
-  (with_pauses, with_conditions) =
-    prepare(jobs, profiles, percent, families, conditions, paused.keys())
-  check_limits(with_pauses, with_conditions, suitable(all, profiles, conditions, paused), cost)
-
-  thresholds = some_thresholds(edit rng, jobs.size)
-  by_own = plain_matches(jobs, profiles, percent, 100, thresholds)
-  (lowered, with_thresholds) =
-    prepare(jobs, profiles, percent, families, conditions, paused.keys(), thresholds)
-  check_limits(lowered, with_thresholds, suitable(by_own, profiles, conditions, paused), cost)
+fn check_pairwise(market: Market, family_count: Int, block_cost: Int) {
+  market.check_prepared(family_count, seed: block_cost, (catalog, jobs, expected) => {
+    for limit in [1, 3, catalog.profiles.count] {
+      found = match_in_blocks(catalog, jobs, errands_for(jobs), limit, block_cost)
+      expect found == first_of_each_job(expected, limit)
+    }
+  })
 }
 
-fn check_limits(catalog: Catalog, prepared: Jobs, all: [Match], cost: Int) {
-  for limit in [1, 3, catalog.profiles.count] {
-    found = match_in_blocks(catalog, prepared, errands_for(prepared), limit, cost)
-    expect found == first_of_each_job(all, limit)
-  }
-}
-
-type Percent = Int where 1 <= it <= 100
 type FamilyCount = Int where 1 <= it <= 12
 type BlockCost = Int where 5 <= it <= 500
 
@@ -56,16 +32,24 @@ test "the matches don't depend on the families, or on where the blocks are cut" 
   block_cost: BlockCost,
 ) {
   (jobs, profiles) = related_sets(seed, 6, 8, 12)
-  check_cuts(jobs, profiles, percent, families, block_cost)
+  market = Market { jobs, profiles, threshold: Threshold.percent(percent) }
+  check_pairwise(market, families, block_cost)
 }
 
 test "a cut may fall between any two candidates" {
   (jobs, profiles) = related_sets(each(1, 2, 3), 20, 5, 6)
-  check_cuts(jobs[..3], profiles, each(20, 50), 6, each(1, 2, 7))
+  market = Market { jobs: jobs[..3], profiles, threshold: Threshold.percent(each(20, 50)) }
+  check_pairwise(market, family_count: 6, block_cost: each(1, 2, 7))
 }
 
 test "one job's crowded list is shared among blocks" {
-  (catalog, jobs) = prepare([[1]], List.filled(5000, [1]), 100, 2)
+  market = Market {
+    jobs: [[1]],
+    profiles: List.filled(5000, [1]),
+    threshold: Threshold.percent(100),
+  }
+
+  (catalog, jobs) = market.prepare()
   expect Plan([estimate(catalog, jobs, errands_for(jobs), 0)], 1000).block_count() == 6
 
   found = match_in_blocks(catalog, jobs, errands_for(jobs), 5000, 1000)
@@ -74,7 +58,7 @@ test "one job's crowded list is shared among blocks" {
 
 // Returns how many matches each block finds.
 fn matches_by_block(jobs: [List<Int>], profiles: [List<Int>], least_block_cost: Int) -> List<Int> {
-  (catalog, prepared) = prepare(jobs, profiles, 1, 1000)
+  (catalog, prepared) = Market { jobs, profiles, threshold: Threshold.percent(1) }.prepare()
   errands = errands_for(prepared)
   estimates = List.filled_by(errands.size, n => estimate(catalog, prepared, errands, n))
   plan = Plan(estimates, least_block_cost)

@@ -1,5 +1,5 @@
-import ./catalog { band_of, prepare }
 import ./grade { first_cutoff, grade_of }
+import ./markets { Market, band_of }
 import ./threshold { Threshold }
 
 // Tags 10, 20 and 30 are one family. Tags 1 and 3 are rarer, and each in another. A `stray` profile
@@ -7,12 +7,13 @@ import ./threshold { Threshold }
 fn crowd(has_stray: Bool = true) -> (Catalog, Jobs) {
   all = List<List<Int>>.filled(20, [1, 3, 10, 20, 30])
   profiles = all + List<List<Int>>.filled(20, [10, 20, 30])
-  prepare(
-    [[1, 3, 10, 20, 30], [], List.filled_by(128, tag => tag), [7]],
-    profiles + [[7], if has_stray { [1, 3, 5, 30] } else { [] }],
-    40,
-    10,
-  )
+  market = Market {
+    jobs: [[1, 3, 10, 20, 30], [], List.filled_by(128, tag => tag), [7]],
+    profiles: profiles + [[7], if has_stray { [1, 3, 5, 30] } else { [] }],
+    threshold: Threshold.percent(40),
+  }
+
+  market.prepare(family_count: 10)
 }
 
 test "a job is matched pairwise if it's long, or has few candidates" {
@@ -55,7 +56,8 @@ test "a job is spared more if its main family's list has every profile with any 
 
 test "a job's head is its rarest tags whose lists are far shorter than its main one" {
   profiles = List<List<Int>>.filled_by(40, n => [0, 10] + [1, 2, 3].filter(tag => n < 2 * tag))
-  (catalog, jobs) = prepare([[0, 10, 1, 2, 3]], profiles, 1, 10)
+  market = Market { jobs: [[0, 10, 1, 2, 3]], profiles, threshold: Threshold.percent(1) }
+  (catalog, jobs) = market.prepare(family_count: 10)
   (ratio, head_size) = each((21, none), (20, some(1)), (10, some(2)), (2, some(3)))
   expect batches_of(catalog, jobs, band_of(catalog), 0, ratio)[0].routes[0].main()?.head_size
     == head_size.map(size => u8(size))
