@@ -1,6 +1,6 @@
 // What it means for some matches to be a job's best. None of this runs.
 
-import ./catalog { HeadSize }
+import ./catalog { HeadSize, no_head }
 import ./counting { count_within, is_chain, is_distinct }
 import ./grouping { with_key }
 import ./matches { Match, is_ahead, order_holds }
@@ -15,7 +15,7 @@ internal spec data Question {
   limit: Int,
   smallest: Int,
   largest: Int,
-  head_size: HeadSize? = none,
+  head_size: HeadSize = no_head,
 }
 
 internal spec fn Question.whole(pairs: Pairs, job: u32, limit: Int) -> Question {

@@ -172,8 +172,11 @@ internal spec fn Sizes.has(self, size: Int) -> Bool { @smallest <= size <= @larg
 // Stands for a tag that no profile has. Those are the rarest of all, and are never shared.
 internal const unknown_tag: u32 = u32.max_value()
 
-// How many tags are in a job's head. A job that has no head has `none`, and never 0.
-internal type HeadSize = u8 where it > 0
+// How many tags are in a job's head. It isn't optional, since that would take more memory for every
+// job.
+internal type HeadSize = u8
+
+internal const no_head: HeadSize = 0
 
 // Jobs number their tags by themselves, and `translation` has the profiles' number for each.
 internal type Jobs {
@@ -186,7 +189,7 @@ internal type Jobs {
   internal readonly usual_threshold: Threshold,
   // This is empty unless the jobs are *headless*. Then it has the size of each one's head, whose
   // tags are treated as if no profile had them. heads.stet says why.
-  internal readonly head_sizes: List<HeadSize?> = [],
+  internal readonly head_sizes: List<HeadSize> = [],
 }
   claim keeps_tags_apart(@translation) and @thresholds.size <= @sets.count
 
@@ -217,7 +220,7 @@ internal spec fn Jobs.is_otherwise_like(self, other: Jobs) -> Bool {
   identical(self, Jobs { ..other, head_sizes: @head_sizes })
 }
 
-internal fn Jobs.headless(self, take head_sizes: List<HeadSize?>) -> Jobs {
+internal fn Jobs.headless(self, take head_sizes: List<HeadSize>) -> Jobs {
   claim result.head_sizes == old head_sizes and result.is_otherwise_like(self)
 
   Jobs { ..self, head_sizes }
@@ -225,7 +228,7 @@ internal fn Jobs.headless(self, take head_sizes: List<HeadSize?>) -> Jobs {
 
 internal inline fn Jobs.are_headless(self) -> Bool { not @head_sizes.is_empty() }
 
-internal spec fn Jobs.head_size_of(self, job: Int) -> HeadSize? { @head_sizes.get(job) else none }
+internal spec fn Jobs.head_size_of(self, job: Int) -> HeadSize { @head_sizes.get(job) else no_head }
 
 internal inline fn Jobs.filter_of(self, job: u32) -> read Filter {
   @filters.get(job) else no_filter
@@ -266,7 +269,7 @@ internal spec fn known_tags(catalog: Catalog, jobs: Jobs, job: Int) -> [u32] {
   }
 
   all = catalog.rarity.in_order(jobs.translated(jobs.sets.tags(job)))
-  all[min(Int(jobs.head_size_of(job) else 0), all.size)..]
+  all[min(Int(jobs.head_size_of(job)), all.size)..]
 }
 
 // One job. `known` has the tags that it's matched by, from rarest to commonest: those that some
@@ -291,8 +294,8 @@ internal fn Job.load(edit self, jobs: Jobs, shelf: Shelf, place: u32, catalog: C
   })
 
   catalog.rarity.sort(edit @known)
-  if jobs.are_headless() and jobs.head_sizes[shelf.numbers[place]] is some(head_size) {
-    @known.remove_range(0, head_size)
+  if jobs.are_headless() {
+    @known.remove_range(0, jobs.head_sizes[shelf.numbers[place]])
   }
 }
 

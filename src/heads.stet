@@ -12,7 +12,7 @@ import ./answers {
   Question, answers_band, are_by_job, are_rivals, count_ahead, is_top_of, of_job,
   settling_takes_rivals, the_top_answer, wanting_nothing, wanting_the_same,
 }
-import ./catalog { Catalog, HeadSize, Jobs, Sizes, known_tags }
+import ./catalog { Catalog, HeadSize, Jobs, Sizes, known_tags, no_head }
 import ./counting { count_within, is_chain }
 import ./joining { can_merge, has_the_top, merge_matches }
 import ./matches { Match, is_ahead, order_holds }
@@ -60,7 +60,7 @@ fn add_heads(catalog: Catalog, batch: Batch, edit errands: List<Errand>) -> Int 
   for n, route in batch.routes {
     invariant (old errands).is_prefix_of(errands) and are_heads_of(errands[start..], batch, n)
 
-    if route is :in_stripes(Main { family, head_size: some(head_size), .. }) {
+    if route is :in_stripes(Main { family, head_size, .. }) and head_size != no_head {
       place = u32(batch.span.start + n)
       errands.push(Errand { job_size: batch.span.size, place, sizes: all_sizes, head_size })
       cost += visit_cost(batch.span.size, catalog.lists.size_of(family))
@@ -74,10 +74,10 @@ internal fn headless_jobs(jobs: Jobs, errands: [Errand]) -> Jobs {
   proved require are_errands(errands, jobs)
   claim lack_their_heads(result, jobs, errands)
 
-  var head_sizes = List<HeadSize?>.filled(jobs.sets.count, none)
+  var head_sizes = List.filled(jobs.sets.count, no_head)
   for at, errand in errands {
     invariant head_sizes.size == jobs.sets.count and every job: u32 {
-      (head_sizes.get(job) else none) == head_size_of(errands[..at], jobs, job)
+      (head_sizes.get(job) else no_head) == head_size_of(errands[..at], jobs, job)
     }
 
     head_sizes[errand.job_number(jobs)] = errand.head_size

@@ -1,7 +1,7 @@
 // What's true of a job and a profile, and why a pair that qualifies can be found in the index. None
 // of this runs: it's what the search is proved against.
 
-import ./catalog { Catalog, HeadSize, Jobs, known_tags }
+import ./catalog { Catalog, HeadSize, Jobs, known_tags, no_head }
 import ./counting { count_within }
 import ./grade {
   beats, is_grade, largest_short_size, packed, packing_keeps_order, unpacked, unpacking,
@@ -124,10 +124,9 @@ internal spec fn Pairs.first_shared(self, job: u32, profile: u32) -> Int {
   @known(job).find_where(tag => @tags(profile).has(tag)) else @known(job).size
 }
 
-// They share one of the job's first `head_size` known tags, if that's asked for.
-internal spec fn Pairs.shares_head(self, job: u32, profile: u32, head_size: HeadSize?) -> Bool {
-  size = head_size else return true
-  @first_shared(job, profile) < size
+// They share one of the job's first `head_size` known tags, if it has a head.
+internal spec fn Pairs.shares_head(self, job: u32, profile: u32, head_size: HeadSize) -> Bool {
+  head_size == no_head or @first_shared(job, profile) < head_size
 }
 
 internal spec fn Pairs.first_family(self, job: u32, profile: u32) -> u32 {

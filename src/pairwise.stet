@@ -7,7 +7,7 @@ import parallel
 import random
 import ./answers { Question, are_by_job, of_job, settling_takes_rivals, the_top_answer }
 import ./blocks { Estimate, Piece, Plan }
-import ./catalog { Catalog, Job, Jobs, Sizes, could_qualify }
+import ./catalog { Catalog, Job, Jobs, Sizes, could_qualify, no_head }
 import ./counting { flattened, is_chain }
 import ./joining { has_the_top, join_blocks }
 import ./matches { Match }

@@ -7,7 +7,7 @@ import ./answers {
   Question, answers_band, are_by_job, are_rivals, count_ahead, joining_sizes, of_job,
   settling_takes_rivals, the_top_answer, wanting_nothing, wanting_the_same,
 }
-import ./catalog { Catalog, Jobs, Sizes }
+import ./catalog { Catalog, Jobs, Sizes, no_head }
 import ./counting { is_chain, is_distinct }
 import ./entries {
   buckets_have_profiles, buckets_share_none, listed_profiles_are_in_buckets, profiles_in,

@@ -4,7 +4,7 @@ part proofs/verifier
 
 import bitset { BitSet }
 import ./answers { are_rivals, count_ahead, is_top_of, the_top_stay_ahead }
-import ./catalog { Catalog, HeadSize, Job, Jobs, Sizes, could_qualify }
+import ./catalog { Catalog, HeadSize, Job, Jobs, Sizes, could_qualify, no_head }
 import ./counting { count_within, has_any, is_ascending, is_distinct }
 import ./entries { buckets_have_profiles, profiles_in }
 import ./families { Families }
@@ -21,8 +21,8 @@ import ./threshold { Count, Threshold, qualifies, reaches, reaching_a_lower }
 const lookahead = 8
 
 // A job, by its size and its place on that shelf, and the sizes of the profiles to match it with.
-// With a `head_size`, they also have to have one of that many of its rarest tags.
-internal data Errand { job_size: Count, place: u32, sizes: Sizes, head_size: HeadSize? = none }
+// If the errand is for a head, they also have to have one of its tags.
+internal data Errand { job_size: Count, place: u32, sizes: Sizes, head_size: HeadSize = no_head }
 
 internal spec fn Errand.job(self, jobs: Jobs) -> u32 {
   jobs.sets.numbers(@job_size).get(@place) else 0
@@ -52,7 +52,8 @@ internal fn Errand.load(self, catalog: Catalog, jobs: Jobs, edit job: Job) {
 
 // Returns how many of the job's tags have lists to go through.
 internal fn Errand.prefix_size(self, job: Job, threshold: Threshold) -> Int {
-  min(job.prefix_size(threshold), @head_size.map(size => Int(size)) else job.size)
+  size = job.prefix_size(threshold)
+  if @head_size == no_head { size } else { min(size, Int(@head_size)) }
 }
 
 // A profile that a job has collided with.
@@ -107,7 +108,7 @@ type Query {
   tags: read BitSet,
   threshold: Threshold,
   filter: read Filter,
-  head_size: HeadSize?,
+  head_size: HeadSize,
 }
 
 // Its sets are left empty after each job.
@@ -410,9 +411,13 @@ inline fn Query.match_with(
 
 fn Query.shares_head(self, met: Met) -> Bool {
   claim result
-    == if @head_size is some(size) { has_any(met.shelf.tags_at(met.place), @job.known[..size]) }
+    == if @head_size != no_head {
+      has_any(met.shelf.tags_at(met.place), @job.known[..@head_size])
+    }
 
-  head = @job.known[..@head_size else return true]
+  if @head_size == no_head { return true }
+
+  head = @job.known[..@head_size]
   met.shelf.count_if_at_least(met.place, 1, tag => head.has(tag)) is not none
 }
 

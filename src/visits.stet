@@ -11,7 +11,7 @@
 part proofs/visits
 
 import parallel
-import ./catalog { Catalog, HeadSize, Job, Jobs, Sizes, could_qualify }
+import ./catalog { Catalog, HeadSize, Job, Jobs, Sizes, could_qualify, no_head }
 import ./counting { flattened, is_chain }
 import ./grade {
   Grade, could_share_enough, is_as_similar, is_grade, largest_short_size, packing_keeps_order,
@@ -48,7 +48,7 @@ internal data Visit {
 
 // A job's main family, and how many of its tags a pair that doesn't belong there could share. For
 // its head, see heads.stet.
-internal data Main { family: u32, most_elsewhere: u8, head_size: HeadSize? }
+internal data Main { family: u32, most_elsewhere: u8, head_size: HeadSize }
 
 // How the search of one band deals with a job.
 internal type Route =
@@ -153,12 +153,12 @@ fn main_of(catalog: Catalog, job: Job, prefix: [u32], head_ratio: Int) -> Main? 
   }
 }
 
-fn head_size_of(catalog: Catalog, prefix: [u32], main_family: u32, head_ratio: Int) -> HeadSize? {
+fn head_size_of(catalog: Catalog, prefix: [u32], main_family: u32, head_ratio: Int) -> HeadSize {
   longest = catalog.lists.size_of(main_family) / head_ratio
-  if longest == 0 { return none }
+  if longest == 0 { return no_head }
 
   size = prefix.find_where(tag => catalog.lists.size_of(catalog.families.of_tag[tag]) > longest)
-  HeadSize.of(u8(size else panic("the main family is in the prefix")))
+  u8(size else panic("the main family is in the prefix"))
 }
 
 // Returns the first round's visits, in order.

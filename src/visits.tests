@@ -58,7 +58,7 @@ test "a job's head is its rarest tags whose lists are far shorter than its main 
   profiles = List<List<Int>>.filled_by(40, n => [0, 10] + [1, 2, 3].filter(tag => n < 2 * tag))
   market = Market { jobs: [[0, 10, 1, 2, 3]], profiles, threshold: Threshold.percent(1) }
   (catalog, jobs) = market.prepare(family_count: 10)
-  (ratio, head_size) = each((21, none), (20, some(1)), (10, some(2)), (2, some(3)))
+  (ratio, head_size) = each((21, 0), (20, 1), (10, 2), (2, 3))
   expect batches_of(catalog, jobs, band_of(catalog), 0, ratio)[0].routes[0].main()?.head_size
-    == head_size.map(size => u8(size))
+    == u8(head_size)
 }

@@ -7,7 +7,7 @@ part of heads
 
 spec fn is_head(errand: Errand, jobs: Jobs, band: Band) -> Bool {
   errand.sizes == all_sizes
-    and errand.head_size is not none
+    and errand.head_size != no_head
     and band.has(jobs.threshold_of(errand.job(jobs)))
 }
 
@@ -23,7 +23,7 @@ spec fn are_heads_of(errands: [Errand], batch: Batch, count: Int) -> Bool {
       n = errand.place - batch.span.start
       errand.job_size == batch.span.size
         and errand.sizes == all_sizes
-        and errand.head_size is not none
+        and errand.head_size != no_head
         and 0 <= n < count
         and batch.routes[n] is :in_stripes(_)
     }
@@ -52,8 +52,8 @@ proof fn one_more_batch(
   claim are_from(errands + added, batches[..at + 1], jobs, band)
 }
 
-spec fn head_size_of(errands: [Errand], jobs: Jobs, job: u32) -> HeadSize? {
-  errands.first_where(errand => errand.job(jobs) == job)?.head_size
+spec fn head_size_of(errands: [Errand], jobs: Jobs, job: u32) -> HeadSize {
+  errands.first_where(errand => errand.job(jobs) == job)?.head_size else no_head
 }
 
 internal spec fn lack_their_heads(headless: Jobs, jobs: Jobs, errands: [Errand]) -> Bool {
@@ -69,16 +69,17 @@ spec fn Split.is_sound(self) -> Bool {
   @headless.is_otherwise_like(@pairs.jobs) and not @pairs.jobs.are_headless() and @limit > 0
 }
 
+spec fn Split.head_size(self) -> HeadSize { @headless.head_size_of(@job) }
 spec fn Split.whole(self) -> Question { Question.whole(@pairs, @job, @limit) }
 
 spec fn Split.shares_head(self, profile: u32) -> Bool {
-  @headless.head_size_of(@job) is some(size) and @pairs.shares_head(@job, profile, size)
+  @head_size() != no_head and @pairs.shares_head(@job, profile, @head_size())
 }
 
 // This asks for nothing if the job has no head.
 spec fn Split.by_head(self) -> Question {
-  head_size = @headless.head_size_of(@job) else return Question { ..@whole(), largest: 0 }
-  Question { ..@whole(), head_size }
+  if @head_size() == no_head { return Question { ..@whole(), largest: 0 } }
+  Question { ..@whole(), head_size: @head_size() }
 }
 
 spec fn Split.by_rest(self) -> Question {
@@ -115,8 +116,10 @@ proof fn the_rest_understates(split: Split, profile: u32) {
   (pairs, fewer, job) = (split.pairs, split.by_rest().pairs, split.job)
   unfold known_tags(pairs.catalog, pairs.jobs, job)
   unfold known_tags(pairs.catalog, fewer.jobs, job)
-  cut = min(Int(split.headless.head_size_of(job) else 0), pairs.known(job).size)
+  cut = min(Int(split.head_size()), pairs.known(job).size)
   prove fewer.known(job) == pairs.known(job)[cut..]
+  tags = pairs.tags(profile)
+  count_within(fewer.known(job), tag => tags.has(tag), pairs.known(job), tag => tags.has(tag))
   sharing_fewer(pairs, fewer, job, profile)
   prove pairs.suits(job, profile) == fewer.suits(job, profile)
   if not split.shares_head(profile) {

@@ -191,7 +191,11 @@ proof fn the_answer_is_true<Tag: Exact>(
     unfold pairs.reaches(found.job, found.profile, pairs.jobs.threshold_of(found.job))
   }
 
-  claim every found in matches { pairs.suits(found.job, found.profile) }
+  claim every found in matches { pairs.suits(found.job, found.profile) } by {
+    // Each match is in its job's answer, which has only what its question wants.
+    prove of_job(matches, found.job).has(found)
+    prove Question.whole(pairs, found.job, limit).wants(found.profile)
+  }
 }
 
 proof fn the_answer_is_in_order(matches: [Match], pairs: Pairs, limit: Int) {

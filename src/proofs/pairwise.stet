@@ -107,9 +107,10 @@ spec fn Errands.job(self, n: u32) -> u32 {
 // The part of an errand from `start` up to `end` of its cost.
 spec fn Errands.task(self, n: u32, start: Int, end: Int) -> Task {
   sizes = @errands.get(n)?.sizes else Sizes { smallest: 1, largest: 0 }
+  head_size = @errands.get(n)?.head_size else no_head
   whole = @estimates.get(n)?.cost else 0
   share = share_between(@samples.get(n)?.addresses else [], start, end, whole)
-  Task { pairs: @pairs, job: @job(n), sizes, head_size: @errands.get(n)?.head_size, share }
+  Task { pairs: @pairs, job: @job(n), sizes, head_size, share }
 }
 
 // The matches are what the blocks from `first` up to `end` have for each errand, and no others.

@@ -27,7 +27,7 @@ spec fn are_left_of(errands: [Errand], catalog: Catalog, batch: Batch, count: In
         and errand.sizes.smallest
           == (if batch.routes[n] is :pairwise { 1 } else { largest_short_size + 1 })
         and errand.sizes.largest == catalog.largest_size
-        and errand.head_size is none
+        and errand.head_size == no_head
     })
     and every n in 0..count {
       (any errand in errands { errand.place == batch.span.start + n })
@@ -72,7 +72,7 @@ spec fn are_left(
     and (every errand in errands {
       errand.sizes.smallest == largest_in_stripes(batches, pairs.jobs, errand.job(pairs.jobs)) + 1
         and errand.sizes.largest == pairs.catalog.largest_size
-        and errand.head_size is none
+        and errand.head_size == no_head
         and band.has(pairs.jobs.threshold_of(errand.job(pairs.jobs)))
         and any at in 0..count { batches[at].span.has(errand.job_size, errand.place) }
     })

@@ -44,7 +44,7 @@ spec fn is_threshold_of(threshold: Threshold, shortlist: Shortlist, of_job: Thre
 }
 
 // One job, and the profiles to match it with.
-internal spec data Task { pairs: Pairs, job: u32, sizes: Sizes, head_size: HeadSize?, share: Share }
+internal spec data Task { pairs: Pairs, job: u32, sizes: Sizes, head_size: HeadSize, share: Share }
 
 spec fn Task.threshold(self) -> Threshold { @pairs.jobs.threshold_of(@job) }
 
@@ -435,7 +435,7 @@ proof fn the_prefix_is_enough(
 
   require task.has_searched(families, shortlist, position), task.has_verified(shortlist, seen)
   require is_threshold_of(threshold, shortlist, task.threshold())
-  require (task.head_size is some(size) and position >= size)
+  require (task.head_size != no_head and position >= task.head_size)
     or every at in max(position, 0)..known.size {
       not reaches(threshold, known.size - at, pairs.job_size(job))
     }
