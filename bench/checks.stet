@@ -1,5 +1,6 @@
 // Checks on a benchmark's matches.
 
+import bitset { BitSet }
 import similar { Conditions, Match, Threshold }
 
 const checked_jobs = 16
@@ -16,46 +17,49 @@ pub fn summary(matches: [Match]) -> Text {
   "{matches.size} matches, digest {hash.hex(16)}"
 }
 
-pub data Question { jobs: Size, profiles: Size, percent: Int, limit: Size? }
+// One call to an index. `percent` is the index's threshold.
+pub data Question { jobs: Size, profiles: Size, percent: Int, limit: Size?, paused: [Int] = [] }
+
+pub data Job {
+  tags: List<Int>,
+  conditions: Conditions<Int> = Conditions {},
+  own_percent: Int? = none,
+}
 
 pub fn as_thresholds(own_percents: [Int?]) -> List<Threshold?> {
   own_percents.map(own => own.map(percent => Threshold.percent(percent)))
 }
 
-// Returns a job whose matches aren't those that comparing it with every profile gives. The two
-// `draw` functions replace a list with the tags of a numbered set.
+// Returns a job whose matches aren't those that comparing it with every profile gives. There are
+// millions of profiles, so `draw_profile` replaces a list with one's tags, and doesn't make its
+// own.
 pub fn wrong_job(
   question: Question,
   matches: [Match],
-  draw_job: fn(Int, edit List<Int>),
+  draw_job: fn(Int) -> Job,
   draw_profile: fn(Int, edit List<Int>),
-  conditions_of: fn(Int) -> Conditions<Int>,
-  is_paused: fn(Int) -> Bool,
-  own_percents: [Int?] = [],
 ) -> Int? {
   count = min(checked_jobs, question.jobs)
   numbers = List.filled_by(count, n => n * question.jobs / count)
-  var tags = List<Int>(), jobs = List<Set<Int>>()
-  for number in numbers {
-    draw_job(number, edit tags)
-    jobs.push(Set.of(tags))
-  }
+  jobs = numbers.map(draw_job)
+  tag_sets = jobs.map(job => Set.of(job.tags))
+  percents = jobs.map(job => job.own_percent else question.percent)
+  var paused = BitSet()
+  for profile in question.paused { paused.add(profile) }
 
-  conditions = numbers.map(conditions_of)
-  percents = numbers.map(number => (own_percents.get(number) else none) else question.percent)
-  var expected = List.filled(count, List<Match>())
+  var tags = List<Int>(), expected = List.filled(count, List<Match>())
   for profile in 0..question.profiles {
-    if is_paused(profile) { continue }
+    if paused.has(profile) { continue }
 
     draw_profile(profile, edit tags)
     tags.sort()
     tags.dedup()
-    for n, job in jobs {
+    for n, job in tag_sets {
       shared = u32(tags.count(tag => job.has(tag)))
       combined = u32(job.size + tags.size - shared)
       if combined > 0
           and 100 * Int(shared) >= percents[n] * combined
-          and allow(conditions[n], profile, tags) {
+          and allow(jobs[n].conditions, profile, tags) {
         expected[n].push(Match { job: u32(numbers[n]), profile: u32(profile), shared, combined })
       }
     }

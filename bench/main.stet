@@ -2,8 +2,8 @@
 //
 // It prints the number of matches and a digest of them in order. The times go to standard error.
 
-import similar { Conditions, Index, TagSets, Threshold }
-import ./checks { Question, summary, wrong_job }
+import similar { Index, TagSets, Threshold }
+import ./checks { Job, Question, summary, wrong_job }
 import ./shapes { Shape }
 
 const job_seed = 1
@@ -32,6 +32,12 @@ fn collection(shape: Shape, seed: Int, count: Int) -> TagSets<Int> {
   sets
 }
 
+fn draw_job(shape: Shape, number: Int) -> Job {
+  var tags = List<Int>()
+  shape.draw(job_seed, number, edit tags)
+  Job { tags }
+}
+
 fn main() -> u8 {
   (shape, question) = read_options() else {
     Log.line("usage: bench market|crowded|long|scattered|documents JOBS PROFILES PERCENT all|LIMIT")
@@ -58,10 +64,8 @@ fn main() -> u8 {
   wrong = wrong_job(
     question,
     matches,
-    (job, edit tags) => shape.draw(job_seed, job, edit tags),
+    job => draw_job(shape, job),
     (profile, edit tags) => shape.draw(profile_seed, profile, edit tags),
-    _ => Conditions {},
-    _ => false,
   )
 
   if wrong is some(job) {

@@ -4,7 +4,7 @@
 
 import random
 import similar { Conditions, Index, TagSets, Threshold }
-import ./checks { Question, as_thresholds, summary, wrong_job }
+import ./checks { Job, Question, as_thresholds, summary, wrong_job }
 import ./shapes { popular }
 
 // The search changes its methods around most of these.
@@ -79,7 +79,7 @@ fn try_shape(seed: Int) -> Bool {
 
   // And again, with some of the profiles ruled out.
   paused_part = [0.0, 0.3, 0.99][rng.below(3)]
-  market.paused = Set.of(List.filled_by(profiles.size, n => n).filter(_ => rng.chance(paused_part)))
+  market.paused = List.filled_by(profiles.size, n => n).filter(_ => rng.chance(paused_part))
   for profile in market.paused { index.pause(profile) }
 
   market.conditions = jobs.map(_ => population.draw_conditions(edit rng, profiles.size))
@@ -100,8 +100,16 @@ data Market {
   profiles: [List<Int>],
   percent: Int,
   conditions: List<Conditions<Int>> = [],
-  paused: Set<Int> = Set(),
+  paused: List<Int> = [],
   own_percents: List<Int?> = [],
+}
+
+fn Market.job(self, number: Int) -> Job {
+  Job {
+    tags: @jobs[number],
+    conditions: @conditions.get(number) else Conditions {},
+    own_percent: @own_percents.get(number) else none,
+  }
 }
 
 fn Market.is_matched(self, index: Index<Int>, job_sets: TagSets<Int>, limits: [Size?]) -> Bool {
@@ -113,13 +121,16 @@ fn Market.is_matched(self, index: Index<Int>, job_sets: TagSets<Int>, limits: [S
 
     Console.print("seed {@seed}: {summary(matches)}")
     wrong = wrong_job(
-      Question { jobs: @jobs.size, profiles: @profiles.size, percent: @percent, limit },
+      Question {
+        jobs: @jobs.size,
+        profiles: @profiles.size,
+        percent: @percent,
+        limit,
+        paused: @paused,
+      },
       matches,
-      (job, edit tags) => { tags = @jobs[job] },
+      job => @job(job),
       (profile, edit tags) => { tags = @profiles[profile] },
-      job => @conditions.get(job) else Conditions {},
-      profile => @paused.has(profile),
-      @own_percents,
     )
 
     wrong is none

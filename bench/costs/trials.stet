@@ -3,8 +3,8 @@
 import io
 import parallel
 import random
-import similar { Conditions, Index, Match, TagSets }
-import ../checks { Question, summary, wrong_job }
+import similar { Match }
+import ../checks { Job, Question, summary, wrong_job }
 
 // A set draws from `least` to `most` of a pool's tags, each picked evenly and separately.
 pub data Pool { least: Int, most: Int, size: Int }
@@ -70,10 +70,8 @@ pub fn Verdict.check_sample(
   wrong = wrong_job(
     Question { jobs: jobs.size, profiles: profiles.size, percent, limit },
     trial.matches,
-    (job, edit tags) => { tags = jobs[job] },
+    job => Job { tags: jobs[job] },
     (profile, edit tags) => { tags = profiles[profile] },
-    _ => Conditions {},
-    _ => false,
   )
 
   @check(wrong is none, "{trial.name} gives what comparing with every profile does")
