@@ -1,17 +1,7 @@
 #!/bin/sh
-# Runs a marketplace's full run with conditions and pauses. The program fails if a job that it
-# checks against every profile is wrong. The listings take 4 GB.
+# Runs a marketplace's full run with conditions and pauses.
 set -e
+. test/support/marketplace.sh
 
-mkdir -p tmp
-program=tmp/conditions-run-test
-stet build bench/full_run.stet -o "$program"
-
-"$program" all_at_once 1000000 4000000 conditions
-
-# Neither the way that the jobs are added nor the number of threads changes anything.
-expected=$(STET_CORES=1 "$program" one_by_one 50000 400000 conditions)
-for cores in 3 8; do
-  printed=$(STET_CORES=$cores "$program" all_at_once 50000 400000 conditions)
-  [ "$printed" = "$expected" ]
-done
+full_run conditions
+expect_same_every_way conditions

@@ -33,8 +33,8 @@ expect_same "1 2 3 8" crowded 5 500000 40 1000
 expect_same "2 4" market 1000000 2000000 60 all
 
 # A crowd that's ruled out is cut into blocks, of which most find nothing.
-stet build bench/hidden.stet -o tmp/threads-hidden
+stet build tests/ruled_out_crowd.stet -o tmp/threads-crowd
 for cores in 1 2 3 8; do
-  [ "$(STET_CORES=$cores tmp/threads-hidden)" = "100000 2/4
+  [ "$(STET_CORES=$cores tmp/threads-crowd)" = "100000 2/4
 99998 2/2, 99999 2/2, 100000 2/4" ]
 done

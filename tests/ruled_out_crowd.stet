@@ -1,4 +1,5 @@
-// Prints a job's best matches when they're hidden behind a crowd of 100,000 that's ruled out.
+// Prints a job's best matches when they come after a crowd of 100,000 that's ruled out.
+// test/threads.sh builds this, to run it on real threads.
 
 import similar { Conditions, Index, Match, TagSets, Threshold }
 
