@@ -171,18 +171,7 @@ fn ByJob.new(take hauls: List<Haul>, job_count: Size, limit: Int) -> ByJob {
   }
 
   var lists = List<List<LooseRun>>()
-  for number, edit haul in hauls {
-    invariant lists.size == number and hauls.size == (old hauls).size
-    invariant every at, whole in old hauls {
-      if at < number {
-        hauls[at].grades == whole.grades and are_taken_from(lists[at], whole, at)
-      } else {
-        identical(hauls[at], whole)
-      }
-    }
-
-    lists.push(haul.take_runs(number))
-  }
+  for number, edit haul in hauls { lists.push(haul.take_runs(number)) }
 
   runs = grouped(lists, job_count, run => run.job)
   proof taking_all_runs(lists, hauls, old hauls, limit, lists.size)

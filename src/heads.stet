@@ -75,13 +75,7 @@ internal fn headless_jobs(jobs: Jobs, errands: [Errand]) -> Jobs {
   claim lack_their_heads(result, jobs, errands)
 
   var head_sizes = List.filled(jobs.sets.count, no_head)
-  for at, errand in errands {
-    invariant head_sizes.size == jobs.sets.count and every job: u32 {
-      (head_sizes.get(job) else no_head) == head_size_of(errands[..at], jobs, job)
-    }
-
-    head_sizes[errand.job_number(jobs)] = errand.head_size
-  }
+  for errand in errands { head_sizes[errand.job_number(jobs)] = errand.head_size }
 
   jobs.headless(head_sizes)
 }

@@ -98,11 +98,6 @@ fn batch_of(
   shelf = jobs.sets.shelf(span.size)
   var job = Job(), routes = List.filled(span.end - span.start, Route.pairwise)
   for n in 0..routes.size {
-    invariant routes.size == span.end - span.start and every at, route in routes {
-      (route is :outside_band)
-        == (at < n and not band.has(jobs.threshold_of(Batch { span, routes }.job(jobs, at))))
-    }
-
     threshold = jobs.threshold_of(shelf.numbers[span.start + n])
     if not band.has(threshold) {
       routes[n] = :outside_band

@@ -132,8 +132,6 @@ proof fn taking_all_runs(
     last = count - 1
     taking_all_runs(lists, hauls, wholes, limit, last)
     taking_runs(lists[last], hauls, last, wholes[last], limit)
-    prove runs == flattened(lists[..last]) + lists[last]
-    prove identical(wholes[..count], wholes[..last] + [wholes[last]])
   }
 }
 
@@ -235,10 +233,6 @@ proof fn cutting_between_jobs(runs: [LooseRun], start: Int, end: Int) {
     (before, within) = (of_job(runs[..start], job), of_job(runs[start..end], job))
     of_job(runs[..end], job) == before + within
       and (within == [] or (before == [] and within == of_job(runs, job)))
-  } by {
-    if of_job(runs[start..end], job).first() is some(first) {
-      prove of_job(runs[..start], job) == [] and of_job(runs[end..], job) == []
-    }
   }
 }
 

@@ -114,8 +114,6 @@ proof fn the_rest_understates(split: Split, profile: u32) {
   claim split.understates(profile)
 
   (pairs, fewer, job) = (split.pairs, split.by_rest().pairs, split.job)
-  unfold known_tags(pairs.catalog, pairs.jobs, job)
-  unfold known_tags(pairs.catalog, fewer.jobs, job)
   cut = min(Int(split.head_size()), pairs.known(job).size)
   prove fewer.known(job) == pairs.known(job)[cut..]
   tags = pairs.tags(profile)

@@ -159,7 +159,6 @@ proof fn meeting_once(
       cell = Cell { visit: at, spot: Spot { index, size: bucket.count } }
       prove every tile in tiles { work.has_pair(tile, job, profile) == tile.has(cell) } by {
         spotting(pairs, tile, family, bucket, index)
-        unfold work.has_pair(tile, job, profile)
       }
 
       counting_tiles(blocks, cell)
@@ -240,7 +239,6 @@ proof fn grades_answer(question: Question, grades: [Int]) {
 
   claim question.is_answered_by(matches)
 
-  sorting_rises(grades)
   prove is_rising(best) and every grade in best { grades.has(grade) }
   prove every at, grade in best { matches[at] == pairs.match_of(job, unpacked(grade).profile) } by {
     grading(pairs, job, unpacked(grade).profile)
@@ -255,7 +253,6 @@ proof fn grades_answer(question: Question, grades: [Int]) {
   } by {
     grading(pairs, job, profile)
     being_below(pairs, job, unpacked(grade).profile, pairs.grade(job, profile))
-    unfold is_ahead(matches[at], pairs.match_of(job, profile))
   }
 
   prove is_chain(matches, (a, b) => is_ahead(a, b)) and is_distinct(matches)
@@ -267,9 +264,6 @@ proof fn grades_answer(question: Question, grades: [Int]) {
   } by {
     grading(pairs, job, profile)
     best_settle(in_order(grades), grades, question.limit, pairs.grade(job, profile))
-    if best.find(pairs.grade(job, profile)) is some(at) {
-      prove matches[at] == pairs.match_of(job, profile)
-    }
   }
 }
 
@@ -296,7 +290,6 @@ proof fn two_rounds_answer(
 
   claim question.is_answered_by(matches_of(job, best_of(all, limit)))
 
-  unfold has_found_all(Round.second(pairs, cutoffs), batches, second, job, cutoffs, limit)
   prove all == first + second
   prove every grade in all {
     all.count_of(grade) == 1
@@ -316,7 +309,6 @@ proof fn two_rounds_answer(
     }
   } by {
     grade = pairs.grade(job, profile)
-    prove pairs.is_short_match(job, profile) and job < cutoffs.size
     prove grade < cutoffs[job] or count_up_to(first, grade) >= count_up_to(first, cutoffs[job])
   }
 

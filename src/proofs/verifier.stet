@@ -281,7 +281,6 @@ proof fn verifying(
   claim shortlist.follows(earlier) and task.has_verified(shortlist, seen + [profile])
 
   raising_the_threshold(task, earlier, seen, threshold, profile)
-  prove pair.combined == 0 or are_rivals(earlier.current() + [pair])
 }
 
 // The families of the tags before `position` have been searched, for every pair that starts there.
@@ -331,11 +330,6 @@ internal proof fn being_a_candidate(
   }
 
   qualifying_pairs_collide(pairs, job, profile, threshold)
-  prove every bucket in pairs.catalog.lists.buckets_of(pairs.first_family(job, profile)) {
-    if profiles_in(pairs, bucket).has(profile) { bucket.set_size == pairs.tags(profile).size }
-  } by {
-    buckets_have_profiles(pairs, bucket)
-  }
 }
 
 proof fn searching_a_list(

@@ -275,7 +275,6 @@ proof fn planning_one_more(round: Round, before: [Visit], visits: [Visit], batch
 
   claim round.plans(visits, batch, n + 1)
 
-  prove visits == before + added
   prove every visit in added {
     visit.job_size == batch.span.size and visit.place == batch.span.start + n
   }
@@ -322,13 +321,6 @@ proof fn joining_plans(round: Round, lists: [List<Visit>], batches: [Batch]) {
 
   chaining_plans(round, lists, batches, lists.size)
   mains_are_in_their_batches(batches, round.pairs)
-  prove every at, list in lists {
-    every visit in list {
-      main_family_of(batches, jobs, visit.job) == visit.main_family
-    }
-  } by {
-    unfold round.plans(lists[at], batches[at], batches[at].routes.size)
-  }
 
   prove every at, batch in batches {
     every n, route in batch.routes {
